@@ -1,0 +1,38 @@
+// Places and heights. They're whole numbers, so a glide that's worked out ahead of time comes out
+// exactly the same when it's flown.
+
+// Time passes in ticks of this many seconds.
+pub const tick_seconds = 4
+pub const ticks_a_minute = 60 / tick_seconds
+
+// Heights are in centimeters, so 150 m is written as `150 * meter`.
+pub const meter = 100
+
+// Meters east and south of the map's top left corner.
+pub data Point { x: Int, y: Int }
+
+// A place in the air, with its height above the sea.
+pub data Fix { at: Point, height: Int }
+
+pub fn whole(number: F64) -> Int { number.round().to_int_clamped() }
+
+pub fn km(east: F64, south: F64) -> Point {
+  Point { x: whole(east * 1000.0), y: whole(south * 1000.0) }
+}
+
+pub fn Point.distance_to(self, other: Point) -> F64 {
+  (east, south) = (F64(other.x - @x), F64(other.y - @y))
+  (east * east + south * south).sqrt()
+}
+
+pub fn Point.is_within(self, meters: Int, other: Point) -> Bool {
+  (east, south) = (other.x - @x, other.y - @y)
+  east * east + south * south <= meters * meters
+}
+
+// Angles are in radians, clockwise from east.
+pub fn Point.angle_to(self, other: Point) -> F64 { F64(other.y - @y).atan2(F64(other.x - @x)) }
+
+pub fn Point.moved(self, angle: F64, meters: F64) -> Point {
+  Point { x: @x + whole(angle.cos() * meters), y: @y + whole(angle.sin() * meters) }
+}
