@@ -1,0 +1,49 @@
+// The outline of the ground that a glider can still reach. It's found by gliding off in every
+// direction until the ground gets in the way.
+import math { tau }
+import ./glide { Glide, Wing, plan }
+import ./space { Fix, Point }
+import ./world { World }
+
+pub const directions = 120
+
+// No glider gets this far, in meters.
+const horizon = 150_000.0
+
+// The corners of the outline, clockwise from due east.
+pub fn outline(world: World, wing: Wing, from: Fix) -> List<Point> {
+  claim result.size == directions
+  claim every direction in 0..directions {
+    ends_at(world, plan(world.wind, wing, from, far_off(from.at, direction)), result[direction])
+  }
+
+  var corners = List<Point>()
+  for direction in 0..directions {
+    corners.push(end_of(world, plan(world.wind, wing, from, far_off(from.at, direction))))
+  }
+
+  corners
+}
+
+fn far_off(from: Point, direction: Int) -> Point {
+  from.moved(tau * F64(direction) / F64(directions), horizon)
+}
+
+// The glide stays off the ground all the way to `end`, and can't go a tick further.
+spec fn ends_at(world: World, glide: Glide, end: Point) -> Bool {
+  any last in 0..=glide.ticks {
+    glide.after(last).at == end
+      and (every tick in 1..=last { world.clearance(glide.after(tick)) >= 0 })
+      and (last == glide.ticks or world.clearance(glide.after(last + 1)) < 0)
+  }
+}
+
+fn end_of(world: World, glide: Glide) -> Point {
+  claim ends_at(world, glide, result)
+
+  for flown in 0..glide.ticks {
+    if world.clearance(glide.after(flown + 1)) < 0 { return glide.after(flown).at }
+  }
+
+  glide.after(glide.ticks).at
+}

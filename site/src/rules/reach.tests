@@ -1,0 +1,28 @@
+import ./fixtures { above, country, trainer }
+import ./space { km }
+import ./world { Wind }
+
+// The corners that are due east, south, west and north, in km to one decimal place.
+fn compass_corners(world: World, meters: Int) -> List<Text> {
+  corners = outline(world, trainer, above(km(20.0, 20.0), meters))
+  [0, 1, 2, 3].map(quarter => {
+    corner = corners[quarter * directions / 4]
+    "{(F64(corner.x) / 1000.0).to_fixed(1)} {(F64(corner.y) / 1000.0).to_fixed(1)}"
+  })
+}
+
+test "in still air over a plain it's a circle, which shrinks as the glider sinks" {
+  expect compass_corners(country(), 800) == ["36.0 20.0", "20.0 36.0", "4.0 20.0", "20.0 4.0"]
+  expect compass_corners(country(), 100) == ["22.0 20.0", "20.0 22.0", "18.0 20.0", "20.0 18.0"]
+  expect compass_corners(country(), 0).all(corner => corner == "20.0 20.0")
+}
+
+test "the wind pushes it downwind, and narrows it" {
+  windy = country(wind: Wind { east: 7 })
+  expect compass_corners(windy, 500) == ["32.8 20.0", "20.0 29.6", "12.8 20.0", "20.0 10.4"]
+}
+
+test "a ridge cuts it off, unless the glider is high enough to cross" {
+  expect compass_corners(country(ridge: 650), 800)[0] == "29.5 20.0"
+  expect compass_corners(country(ridge: 300), 800)[0] == "36.0 20.0"
+}
