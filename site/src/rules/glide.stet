@@ -52,7 +52,8 @@ pub fn Glide.spare_height(self, world: World) -> Int? {
     spare >= 0 and clears(world, self, spare) and not clears(world, self, spare + 1)
   }
 
-  var least = world.clearance(@after(0))
+  // Starting with the far end rules out most hopeless glides at once.
+  var least = world.clearance(@after(@ticks))
   for tick in 0..=@ticks {
     invariant every earlier in 0..tick { world.clearance(@after(earlier)) >= least }
     invariant any lowest in 0..=@ticks { world.clearance(@after(lowest)) == least }

@@ -1,0 +1,94 @@
+// Which fields a glider can reach, how safely, and which of them is best.
+import ./glide { Glide, Wing, clears, plan }
+import ./space { Fix, meter }
+import ./world { Field, World }
+
+// A pilot wants a glide to some field that stays this far above the ground all the way. Any height
+// beyond that is the safety margin.
+pub const reserve = 150 * meter
+
+// A glide to a field, and the closest that it comes to the ground.
+pub data Approach { field: Field, glide: Glide, spare: Int }
+
+// It's none if the field is out of reach.
+pub fn approach_to(world: World, wing: Wing, from: Fix, field: Field) -> Approach? {
+  claim (result is not none) == reaches(world, wing, from, field, 0)
+  claim if result is some(found) { found.field == field and is_sound(world, wing, from, found) }
+
+  glide = plan(world.wind, wing, from, field.at)
+  Approach { field, glide, spare: try glide.spare_height(world) }
+}
+
+pub spec fn reaches(world: World, wing: Wing, from: Fix, field: Field, gap: Int) -> Bool {
+  clears(world, plan(world.wind, wing, from, field.at), gap)
+}
+
+pub spec fn can_land(world: World, wing: Wing, from: Fix, gap: Int) -> Bool {
+  any field in world.fields { reaches(world, wing, from, field, gap) }
+}
+
+// Whether any field can be reached with at least `gap` to spare.
+pub fn has_refuge(world: World, wing: Wing, from: Fix, gap: Size) -> Bool {
+  claim result == can_land(world, wing, from, gap)
+
+  for field in world.fields {
+    if approach_to(world, wing, from, field) is some(found) and found.spare >= gap { return true }
+  }
+
+  false
+}
+
+// The height that could be lost before the reserve is touched. It's none if no field is in reach.
+pub fn margin(world: World, wing: Wing, from: Fix) -> Int? {
+  spares = world.fields.filter_map(field => approach_to(world, wing, from, field)?.spare)
+  (try spares.max()) - reserve
+}
+
+// The best field is home, or else an airstrip, or else a farm. Among those of one kind, it's the
+// one that leaves the most height to spare.
+pub fn best_approach(world: World, wing: Wing, from: Fix) -> Approach? {
+  claim (result is not none) == can_land(world, wing, from, 0)
+  claim if result is some(best) { is_best(world, wing, from, best) }
+
+  var best: Approach? = none
+  for at, field in world.fields {
+    invariant if best is none {
+      every i in 0..at { not reaches(world, wing, from, world.fields[i], 0) }
+    }
+
+    invariant if best is some(known) {
+      world.fields.has(known.field)
+        and is_sound(world, wing, from, known)
+        and every i in 0..at { not is_better(world, wing, from, world.fields[i], known) }
+    }
+
+    found = approach_to(world, wing, from, field) else continue
+    if best is some(known) and not found.beats(known) { continue }
+    best = found
+  }
+
+  best
+}
+
+fn Approach.beats(self, other: Approach) -> Bool {
+  (@field.kind.rank, @spare) > (other.field.kind.rank, other.spare)
+}
+
+pub spec fn is_best(world: World, wing: Wing, from: Fix, best: Approach) -> Bool {
+  world.fields.has(best.field)
+    and is_sound(world, wing, from, best)
+    and every other in world.fields { not is_better(world, wing, from, other, best) }
+}
+
+// The approach is the real glide from here to its field, and has just what it says to spare.
+pub spec fn is_sound(world: World, wing: Wing, from: Fix, approach: Approach) -> Bool {
+  approach.glide == plan(world.wind, wing, from, approach.field.at)
+    and approach.spare >= 0
+    and clears(world, approach.glide, approach.spare)
+    and not clears(world, approach.glide, approach.spare + 1)
+}
+
+spec fn is_better(world: World, wing: Wing, from: Fix, other: Field, than: Approach) -> Bool {
+  (other.kind.rank > than.field.kind.rank and reaches(world, wing, from, other, 0))
+    or (other.kind == than.field.kind and reaches(world, wing, from, other, than.spare + 1))
+}
