@@ -22,6 +22,7 @@ pub fn plan(wind: Wind, wing: Wing, from: Fix, to: Point) -> Glide {
 
 // A pilot points into a crosswind to hold a straight track, which leaves less speed along it.
 pub fn ticks_between(wind: Wind, airspeed: Airspeed, from: Point, to: Point) -> Ticks {
+  if from == to { return 1 }
   angle = from.angle_to(to)
   tailwind = F64(wind.east) * angle.cos() + F64(wind.south) * angle.sin()
   crosswind = F64(wind.east) * angle.sin() - F64(wind.south) * angle.cos()
@@ -31,18 +32,23 @@ pub fn ticks_between(wind: Wind, airspeed: Airspeed, from: Point, to: Point) -> 
 
 // Where the glider is once it has flown for `flown` ticks.
 pub fn Glide.after(self, flown: Int) -> Fix {
-  claim result.height == @from.height - @sink * flown
-  claim if flown == 0 { result == @from }
-  claim if flown == @ticks { result.at == @to }
+  Fix { at: @place_after(flown), height: @from.height - @sink * flown }
+}
 
-  x = @from.at.x + (@to.x - @from.at.x) * flown / @ticks
-  y = @from.at.y + (@to.y - @from.at.y) * flown / @ticks
-  Fix { at: Point { x, y }, height: @from.height - @sink * flown }
+pub fn Glide.place_after(self, flown: Int) -> Point {
+  if flown <= 0 { return @from.at }
+  if flown >= @ticks { return @to }
+  @from.at.toward(@to, F64(flown) / F64(@ticks))
+}
+
+// How far above the ground a glide is at one of its ticks.
+pub spec fn gap_at(world: World, glide: Glide, tick: Int) -> Int {
+  glide.from.height - glide.sink * tick - world.terrain.height_at(glide.place_after(tick))
 }
 
 // The glide is at least `gap` above the ground at every tick, from its start to its end.
 pub spec fn clears(world: World, glide: Glide, gap: Int) -> Bool {
-  every tick in 0..=glide.ticks { world.clearance(glide.after(tick)) >= gap }
+  every tick in 0..=glide.ticks { gap_at(world, glide, tick) >= gap }
 }
 
 // The closest that the glide comes to the ground, or none if it runs into it.
@@ -55,8 +61,8 @@ pub fn Glide.spare_height(self, world: World) -> Int? {
   // Starting with the far end rules out most hopeless glides at once.
   var least = world.clearance(@after(@ticks))
   for tick in 0..=@ticks {
-    invariant every earlier in 0..tick { world.clearance(@after(earlier)) >= least }
-    invariant any lowest in 0..=@ticks { world.clearance(@after(lowest)) == least }
+    invariant every earlier in 0..tick { gap_at(world, self, earlier) >= least }
+    invariant any lowest in 0..=@ticks { gap_at(world, self, lowest) == least }
 
     least = min(least, world.clearance(@after(tick)))
     if least < 0 { return none }

@@ -1,5 +1,5 @@
 // Which fields a glider can reach, how safely, and which of them is best.
-import ./glide { Glide, Wing, clears, plan }
+import ./glide { Glide, Wing, clears, gap_at, plan }
 import ./space { Fix, meter }
 import ./world { Field, World }
 
@@ -25,6 +25,40 @@ pub spec fn reaches(world: World, wing: Wing, from: Fix, field: Field, gap: Int)
 
 pub spec fn can_land(world: World, wing: Wing, from: Fix, gap: Int) -> Bool {
   any field in world.fields { reaches(world, wing, from, field, gap) }
+}
+
+pub proof fn is_above_ground(world: World, wing: Wing, fix: Fix, gap: Size) {
+  require can_land(world, wing, fix, gap)
+  claim fix.height >= world.terrain.height_at(fix.at)
+
+  prove every field in world.fields {
+    if reaches(world, wing, fix, field, gap) {
+      gap_at(world, plan(world.wind, wing, fix, field.at), 0) >= 0
+    }
+  }
+}
+
+pub proof fn height_only_helps(world: World, wing: Wing, low: Fix, high: Fix) {
+  require can_land(world, wing, low, 0) and high.at == low.at and high.height >= low.height
+  claim can_land(world, wing, high, 0)
+
+  prove every field in world.fields {
+    if reaches(world, wing, low, field, 0) { reaches(world, wing, high, field, 0) }
+  } by {
+    stays_clear(
+      world,
+      plan(world.wind, wing, low, field.at),
+      plan(world.wind, wing, high, field.at),
+    )
+  }
+}
+
+proof fn stays_clear(world: World, low: Glide, high: Glide) {
+  require high.from.at == low.from.at and high.from.height >= low.from.height
+  require high.to == low.to and high.ticks == low.ticks and high.sink == low.sink
+  claim if clears(world, low, 0) { clears(world, high, 0) }
+
+  prove every tick in 0..=low.ticks { gap_at(world, high, tick) >= gap_at(world, low, tick) }
 }
 
 // Whether any field can be reached with at least `gap` to spare.

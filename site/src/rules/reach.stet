@@ -1,7 +1,7 @@
 // The outline of the ground that a glider can still reach. It's found by gliding off in every
 // direction until the ground gets in the way.
 import math { tau }
-import ./glide { Glide, Wing, plan }
+import ./glide { Glide, Wing, gap_at, plan }
 import ./space { Fix, Point }
 import ./world { World }
 
@@ -32,9 +32,9 @@ fn far_off(from: Point, direction: Int) -> Point {
 // The glide stays off the ground all the way to `end`, and can't go a tick further.
 spec fn ends_at(world: World, glide: Glide, end: Point) -> Bool {
   any last in 0..=glide.ticks {
-    glide.after(last).at == end
-      and (every tick in 1..=last { world.clearance(glide.after(tick)) >= 0 })
-      and (last == glide.ticks or world.clearance(glide.after(last + 1)) < 0)
+    glide.place_after(last) == end
+      and (every tick in 1..=last { gap_at(world, glide, tick) >= 0 })
+      and (last == glide.ticks or gap_at(world, glide, last + 1) < 0)
   }
 }
 
@@ -42,8 +42,10 @@ fn end_of(world: World, glide: Glide) -> Point {
   claim ends_at(world, glide, result)
 
   for flown in 0..glide.ticks {
-    if world.clearance(glide.after(flown + 1)) < 0 { return glide.after(flown).at }
+    invariant every tick in 1..=flown { gap_at(world, glide, tick) >= 0 }
+
+    if world.clearance(glide.after(flown + 1)) < 0 { return glide.place_after(flown) }
   }
 
-  glide.after(glide.ticks).at
+  glide.place_after(glide.ticks)
 }

@@ -16,12 +16,15 @@ pub data Fix { at: Point, height: Int }
 
 pub fn whole(number: F64) -> Int { number.round().to_int_clamped() }
 
+// The number that's a share of the way between two others, and never beyond either.
+pub fn blend(from: F64, to: F64, share: F64) -> F64 { from + (to - from) * share.clamp(0.0, 1.0) }
+
 pub fn km(east: F64, south: F64) -> Point {
   Point { x: whole(east * 1000.0), y: whole(south * 1000.0) }
 }
 
 pub fn Point.distance_to(self, other: Point) -> F64 {
-  (east, south) = (F64(other.x - @x), F64(other.y - @y))
+  (east, south) = (F64(other.x) - F64(@x), F64(other.y) - F64(@y))
   (east * east + south * south).sqrt()
 }
 
@@ -31,7 +34,16 @@ pub fn Point.is_within(self, meters: Int, other: Point) -> Bool {
 }
 
 // Angles are in radians, clockwise from east.
-pub fn Point.angle_to(self, other: Point) -> F64 { F64(other.y - @y).atan2(F64(other.x - @x)) }
+pub fn Point.angle_to(self, other: Point) -> F64 {
+  (F64(other.y) - F64(@y)).atan2(F64(other.x) - F64(@x))
+}
+
+pub fn Point.toward(self, other: Point, share: F64) -> Point {
+  Point {
+    x: whole(blend(F64(@x), F64(other.x), share)),
+    y: whole(blend(F64(@y), F64(other.y), share)),
+  }
+}
 
 pub fn Point.moved(self, angle: F64, meters: F64) -> Point {
   Point { x: @x + whole(angle.cos() * meters), y: @y + whole(angle.sin() * meters) }

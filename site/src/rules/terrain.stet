@@ -1,5 +1,5 @@
 // The height of the ground, from a grid of samples.
-import ./space { Point }
+import ./space { Point, blend, whole }
 
 pub type Terrain {
   pub readonly spacing: Int,
@@ -7,6 +7,7 @@ pub type Terrain {
   pub readonly rows: Int,
   samples: List<Int>,
 }
+  claim @spacing > 0 and @columns >= 2 and @rows >= 2 and @samples.size == @columns * @rows
 
 // Samples `height_at` every `spacing` meters, from the origin to `corner`.
 pub fn Terrain.survey(corner: Point, spacing: Int, height_at: fn(Point) -> Int) -> Terrain {
@@ -29,13 +30,11 @@ pub fn Terrain.sample(self, column: Int, row: Int) -> Int { @samples[row * @colu
 
 // The ground slopes evenly between samples, and goes on level beyond the map's edges.
 pub fn Terrain.height_at(self, at: Point) -> Int {
-  x = at.x.clamp(0, (@columns - 1) * @spacing)
-  y = at.y.clamp(0, (@rows - 1) * @spacing)
-  column = min(x / @spacing, @columns - 2)
-  row = min(y / @spacing, @rows - 2)
-  east = x - column * @spacing
-  south = y - row * @spacing
-  upper = @sample(column, row) * (@spacing - east) + @sample(column + 1, row) * east
-  lower = @sample(column, row + 1) * (@spacing - east) + @sample(column + 1, row + 1) * east
-  (upper * (@spacing - south) + lower * south) / (@spacing * @spacing)
+  claim never panics
+
+  (x, y) = (F64(at.x) / F64(@spacing), F64(at.y) / F64(@spacing))
+  (column, row) = (x.to_int_clamped(0, @columns - 2), y.to_int_clamped(0, @rows - 2))
+  upper = blend(F64(@sample(column, row)), F64(@sample(column + 1, row)), x - F64(column))
+  lower = blend(F64(@sample(column, row + 1)), F64(@sample(column + 1, row + 1)), x - F64(column))
+  whole(blend(upper, lower, y - F64(row)))
 }

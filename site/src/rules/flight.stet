@@ -1,0 +1,174 @@
+// One glider, from its launch to its landing. Other files say where they'd like it to go, but only
+// this one can move it, so no order can put it into a hill or out of reach of a field.
+import ./glide { Glide, Wing, clears, plan }
+import ./landing {
+  Approach, approach_to, best_approach, can_land, has_refuge, is_above_ground, is_best, reserve,
+}
+import ./space { Fix, Point, meter, tick_seconds }
+import ./tow
+import ./world { Field, World }
+
+// The height that's lost in a tick of circling down over a field, with the airbrakes out.
+const airbrake_sink = 4 * meter * tick_seconds
+
+pub data Landing { approach: Approach, flown: Int, is_diversion: Bool }
+
+pub type Phase =
+  | parked(Field)
+  | towed
+  | gliding(glide: Glide, flown: Int)
+  | circling
+  | landing(Landing)
+
+pub type Flight {
+  pub readonly world: Frozen<World>,
+  pub readonly wing: Wing,
+  pub readonly fix: Fix,
+  pub readonly phase: Phase,
+}
+  // Whatever else happens, the glider is never below the ground.
+  claim @fix.height >= @world.terrain.height_at(@fix.at)
+  claim is_safe(@world.value, @wing, @fix, @phase)
+
+spec fn is_safe(world: World, wing: Wing, fix: Fix, phase: Phase) -> Bool {
+  match phase {
+    :parked(field) => world.fields.has(field) and fix.at == field.at and world.clearance(fix) == 0
+    :towed => can_land(world, wing, fix, 0)
+    :circling => can_land(world, wing, fix, reserve)
+    :gliding(glide, flown) => {
+      can_land(world, wing, fix, reserve)
+        and is_real(world, wing, glide)
+        and is_on(fix, glide, flown)
+    }
+    :landing(landing) => will_arrive(world, wing, fix, landing)
+  }
+}
+
+spec fn is_real(world: World, wing: Wing, glide: Glide) -> Bool {
+  glide == plan(world.wind, wing, glide.from, glide.to)
+}
+
+spec fn is_on(fix: Fix, glide: Glide, flown: Int) -> Bool {
+  fix.at == glide.place_after(flown) and fix.height == glide.from.height - glide.sink * flown
+}
+
+// The glider is on a clear glide to a field, or has flown it and is overhead.
+spec fn will_arrive(world: World, wing: Wing, fix: Fix, landing: Landing) -> Bool {
+  (field, glide) = (landing.approach.field, landing.approach.glide)
+  world.fields.has(field)
+    and glide.to == field.at
+    and is_real(world, wing, glide)
+    and clears(world, glide, 0)
+    and 0 <= landing.flown <= glide.ticks
+    and if landing.flown < glide.ticks {
+      is_on(fix, glide, landing.flown)
+    } else {
+      fix.at == field.at
+    }
+}
+
+pub fn Flight.new(world: Frozen<World>, wing: Wing) -> Flight {
+  home = world.home()
+  fix = Fix { at: home.at, height: world.terrain.height_at(home.at) }
+  Flight { world, wing, fix, phase: :parked(home) }
+}
+
+// Whether the pilot is off the tow and hasn't begun to land.
+pub fn Flight.is_soaring(self) -> Bool { @phase is :gliding(_, _) | :circling }
+
+pub fn Flight.launch(edit self) {
+  :parked(field) = @phase else return
+  @fix = tow.lift_off(@world.value, @wing, field)
+  @phase = :towed
+}
+
+pub fn Flight.follow_tug(edit self, toward: Point) {
+  require @phase is :towed
+
+  @fix = tow.next_fix(@world.value, @wing, @fix, toward)
+  proof is_above_ground(@world.value, @wing, @fix, 0)
+  if tow.can_release(@world.value, @wing, @fix) { @phase = :circling }
+}
+
+pub fn Flight.glide_toward(edit self, target: Point) {
+  require @is_soaring()
+  claim @fix.height == old @fix.height - @wing.sink()
+  claim if @phase is :gliding(glide, _) { glide.to == target }
+
+  (glide, flown) = match @phase {
+    :gliding(begun, ticks) if begun.to == target and ticks < begun.ticks => (begun, ticks + 1)
+    else => (plan(@world.wind, @wing, @fix, target), 1)
+  }
+
+  @press_on(glide.after(flown), :gliding(glide, flown))
+}
+
+// Circles for a tick in air that rises by `lift`, and drifts with it.
+pub fn Flight.circle(edit self, lift: Int) {
+  require @is_soaring()
+
+  next = Fix { at: @world.wind.carry(@fix.at, 1), height: @fix.height + lift - @wing.sink() }
+  @press_on(next, :circling)
+}
+
+// The pilot makes the move if it leaves a safety margin, and otherwise diverts.
+fn Flight.press_on(edit self, next: Fix, phase: Phase) {
+  proved require @is_soaring() and phase is :gliding(_, _) | :circling
+  proved require if phase is :gliding(glide, flown) {
+    is_real(@world.value, @wing, glide) and is_on(next, glide, flown)
+  }
+
+  claim @wing == old @wing
+  claim if can_land(@world.value, @wing, next, reserve) {
+    @fix == next and @phase == phase
+  } else {
+    @phase is :landing(landing)
+      and landing.is_diversion
+      and is_best(@world.value, @wing, old @fix, landing.approach)
+      and is_on(@fix, landing.approach.glide, 1)
+  }
+
+  if has_refuge(@world.value, @wing, next, reserve) {
+    proof is_above_ground(@world.value, @wing, next, reserve)
+    @fix = next
+    @phase = phase
+    return
+  }
+
+  approach = best_approach(@world.value, @wing, @fix) else panic("a field is always in reach")
+  @fix = approach.glide.after(1)
+  @phase = :landing(Landing { approach, flown: 1, is_diversion: true })
+}
+
+// Begins the final glide to a field, if that can be flown without touching the reserve.
+pub fn Flight.try_to_land(edit self, field: Field) -> Bool {
+  require @is_soaring() and @world.fields.has(field)
+
+  approach = approach_to(@world.value, @wing, @fix, field) else return false
+  if approach.spare < reserve { return false }
+  @phase = :landing(Landing { approach, flown: 0, is_diversion: false })
+  true
+}
+
+pub fn Flight.continue_landing(edit self) {
+  :landing(landing) = @phase else return
+  if landing.flown < landing.approach.glide.ticks {
+    @fix = landing.approach.glide.after(landing.flown + 1)
+    @phase = :landing(Landing { ..landing, flown: landing.flown + 1 })
+  } else if @world.clearance(@fix) > airbrake_sink {
+    @fix.height -= airbrake_sink
+  } else {
+    @fix.height = @world.terrain.height_at(@fix.at)
+    @phase = :parked(landing.approach.field)
+  }
+}
+
+// A pilot who turned away from a ridge gets the margin back over the valley. They want a little
+// more than none before they give up a landing, or they'd divert again at once.
+pub fn Flight.can_break_off(self) -> Bool {
+  @phase is :landing(_) and has_refuge(@world.value, @wing, @fix, reserve + 50 * meter)
+}
+
+pub fn Flight.break_off(edit self) {
+  if @can_break_off() { @phase = :circling }
+}
