@@ -1,7 +1,11 @@
 // A small country whose answers can be worked out by hand.
+import ./flight { Flight }
 import ./glide { Wing }
+import ./pilot { Pilot }
 import ./space { Fix, Point, km, meter }
+import ./task { Task, TurningPoint }
 import ./terrain { Terrain }
+import ./weather { Thermal }
 import ./world { Field, Wind, World }
 
 // In still air it covers 100 m in a tick and loses 5 m, so it glides 20 to 1.
@@ -21,3 +25,16 @@ pub fn country(wind: Wind = Wind {}, ridge: Int = 0) -> World {
 }
 
 pub fn above(at: Point, meters: Int) -> Fix { Fix { at, height: meters * meter } }
+
+// A pilot who has just come off the tow, 720 m above the club, with a task to each of `places`.
+pub fn off_tow(places: [Point], wind: Wind = Wind {}) -> Pilot {
+  var flight = Flight(Frozen.of(country(wind: wind)), trainer)
+  flight.launch()
+  while flight.phase is :towed { flight.follow_tug(club.at) }
+  Pilot(flight, Task(places.map(at => TurningPoint { name: "Mill", at })))
+}
+
+// The trainer climbs in it by 8 m a tick, up to 1,500 m.
+pub fn thermal_at(source: Point, ends: Int = 1000, wind: Wind = Wind {}) -> Thermal {
+  Thermal { source, wind, born: 0, ends, strength: 325, top: 1500 * meter }
+}

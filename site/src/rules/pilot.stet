@@ -1,0 +1,143 @@
+// What a pilot does from one tick to the next. Left alone, they fly straight round their task and
+// never stop to climb, so it's up to the player to send them to thermals.
+import ./flight { Flight }
+import ./space { Point }
+import ./task { Task }
+import ./weather { Thermal }
+import ./world { Field }
+
+// A glider is in a thermal if it's within this many meters of the middle.
+const core_radius = 300
+
+pub type Order = climb(Thermal) | go_via(Point) | land_at(Field) | fly_task
+
+// What a pilot has to say on the radio.
+pub type News =
+  | topped_out
+  | lift_died
+  | rounded(name: Text)
+  | final_glide(Field)
+  | diverting(Field)
+  | landed(Field)
+
+// Somewhere to go first, before pressing on.
+pub type Detour = cloud(Thermal) | place(Point)
+
+pub type Pilot {
+  pub readonly flight: Flight,
+  pub readonly task: Task,
+  pub readonly detour: Detour? = none,
+  // The field that the pilot has been told to land at, instead of flying the task.
+  pub readonly bound_for: Field? = none,
+}
+
+pub fn Pilot.new(take flight: Flight, take task: Task) -> Pilot { Pilot { flight, task } }
+
+pub fn Pilot.parked_at(self) -> Field? {
+  if @flight.phase is :parked(field) { field } else { none }
+}
+
+pub fn Pilot.is_flying(self) -> Bool { @flight.phase is not :parked(_) }
+pub fn Pilot.is_home(self) -> Bool { @flight.phase is :parked(field) and field.kind == :home }
+pub fn Pilot.has_completed(self) -> Bool { @is_home() and @task.next() is none }
+pub fn Pilot.can_launch(self) -> Bool { @is_home() and not @has_completed() }
+
+// A pilot who has no margin left is busy landing, and takes no orders.
+pub fn Pilot.is_listening(self) -> Bool {
+  match @flight.phase {
+    :parked(_) => @can_launch()
+    :landing(_) => @flight.can_break_off()
+    else => true
+  }
+}
+
+pub fn Pilot.obey(edit self, order: Order) {
+  claim identical(@task, old @task) and @flight.fix == old @flight.fix
+
+  if not @is_listening() { return }
+  @flight.break_off()
+  match order {
+    :climb(thermal) => @detour = :cloud(thermal)
+    :go_via(place) => @detour = :place(place)
+    :land_at(field) => (@detour, @bound_for) = (none, field)
+    :fly_task => (@detour, @bound_for) = (none, none)
+  }
+}
+
+// A task has to be done in one flight, so each launch starts it afresh.
+pub fn Pilot.launch(edit self) {
+  @flight.launch()
+  @task = Task(@task.points)
+  @bound_for = none
+}
+
+pub fn Pilot.advance(edit self, tick: Int) -> List<News> {
+  var news = List<News>()
+  was_soaring = @flight.is_soaring()
+  match @flight.phase {
+    :parked(_) => return news
+    :towed => @flight.follow_tug(@target(tick))
+    :landing(_) => @flight.continue_landing()
+    :gliding(_, _) | :circling => {
+      if @end_detour(tick) is some(reason) { news.push(reason) }
+      @soar(tick)
+    }
+  }
+
+  done = @task.rounded.size
+  @task.pass_over(@flight.fix.at, tick)
+  if @task.rounded.size > done { news.push(:rounded(@task.points[done].name)) }
+  if was_soaring and @flight.phase is :landing(landing) {
+    field = landing.approach.field
+    news.push(if landing.is_diversion { :diverting(field) } else { :final_glide(field) })
+  }
+
+  if @flight.phase is :landing(_) { @detour = none }
+  if @flight.phase is :parked(field) { news.push(:landed(field)) }
+  news
+}
+
+// The place that the pilot is making for.
+fn Pilot.target(self, tick: Int) -> Point {
+  match @detour {
+    some(:cloud(thermal)) => thermal.place(tick)
+    some(:place(place)) => place
+    none => @bound_for?.at else @task.next()?.at else @flight.world.home().at
+  }
+}
+
+// The field to land at, once there's nowhere else to go first.
+fn Pilot.last_stop(self) -> Field? {
+  if @detour is not none { return none }
+  if @bound_for is none and @task.next() is none { @flight.world.home() } else { @bound_for }
+}
+
+fn Pilot.is_in(self, thermal: Thermal, tick: Int) -> Bool {
+  @flight.fix.at.is_within(core_radius, thermal.place(tick))
+}
+
+// Drops a detour that's over, and says why if that's worth a call.
+fn Pilot.end_detour(edit self, tick: Int) -> News? {
+  reason: News? = match @detour {
+    some(:cloud(thermal)) if not thermal.is_rising(tick) => :lift_died
+    some(:cloud(thermal)) if @is_in(thermal, tick) and @flight.fix.height >= thermal.top =>
+      :topped_out
+    some(:place(place)) if @flight.fix.at == place => none
+    else => return none
+  }
+
+  @detour = none
+  reason
+}
+
+fn Pilot.soar(edit self, tick: Int) {
+  if @detour is some(:cloud(thermal)) and @is_in(thermal, tick) {
+    // The lift stops at cloudbase.
+    to_top = thermal.top - @flight.fix.height + @flight.wing.sink()
+    @flight.circle(min(thermal.lift(), to_top))
+  } else if @last_stop() is some(field) and @flight.try_to_land(field) {
+    @flight.continue_landing()
+  } else {
+    @flight.glide_toward(@target(tick))
+  }
+}

@@ -1,0 +1,66 @@
+import ./fixtures { above, club, off_tow, strip, thermal_at }
+import ./space { km, meter }
+import ./world { Wind }
+
+fn fly(edit pilot: Pilot, from: Int, to: Int) -> List<News> {
+  var news = List<News>()
+  for tick in from..to { news.append(pilot.advance(tick)) }
+  news
+}
+
+test "a pilot flies a short task unaided" {
+  var pilot = off_tow([km(15.0, 20.0)])
+  expect fly(edit pilot, 0, 200) == [:rounded("Mill"), :final_glide(club), :landed(club)]
+  expect pilot.has_completed() and not pilot.can_launch()
+}
+
+test "a longer task fails without a climb, and succeeds with one" {
+  var unaided = off_tow([km(8.0, 20.0)])
+  expect fly(edit unaided, 0, 500) == [:diverting(club), :landed(club)]
+  expect not unaided.has_completed() and unaided.can_launch()
+
+  var helped = off_tow([km(8.0, 20.0)])
+  helped.obey(:climb(thermal_at(km(17.0, 20.0))))
+  expect fly(edit helped, 0, 500)
+    == [:topped_out, :rounded("Mill"), :final_glide(club), :landed(club)]
+}
+
+test "a pilot climbs at the thermal's rate less their own sink, and drifts with it" {
+  wind = Wind { east: 5 }
+  var pilot = off_tow([km(8.0, 20.0)], wind: wind)
+  pilot.obey(:climb(thermal_at(club.at, wind: wind)))
+  _ = fly(edit pilot, 1, 51)
+  expect pilot.flight.fix == above(km(21.0, 20.0), 720 + 50 * 8)
+  _ = fly(edit pilot, 51, 99)
+  expect pilot.flight.fix.height == 1500 * meter
+}
+
+test "a pilot leaves a thermal that has died" {
+  var pilot = off_tow([km(8.0, 20.0)])
+  pilot.obey(:climb(thermal_at(club.at, ends: 10)))
+  expect fly(edit pilot, 0, 11) == [:lift_died]
+  expect pilot.flight.fix == above(km(19.9, 20.0), 795)
+}
+
+test "a pilot with no margin won't be talked out of landing" {
+  var pilot = off_tow([km(8.0, 20.0)])
+  expect fly(edit pilot, 0, 60) == [:diverting(club)]
+  pilot.obey(:climb(thermal_at(km(14.0, 20.0))))
+  expect fly(edit pilot, 60, 200) == [:landed(club)]
+}
+
+test "a pilot who's told to land still means to after a climb" {
+  var pilot = off_tow([km(8.0, 20.0)])
+  pilot.obey(:land_at(strip))
+  pilot.obey(:climb(thermal_at(club.at)))
+  expect fly(edit pilot, 0, 500) == [:topped_out, :final_glide(strip), :landed(strip)]
+  expect not pilot.is_listening()
+}
+
+test "a second launch starts the task again" {
+  var pilot = off_tow([km(17.0, 20.0), km(2.0, 20.0)])
+  _ = fly(edit pilot, 0, 200)
+  expect pilot.is_home() and pilot.task.rounded.size == 1
+  pilot.launch()
+  expect pilot.task.rounded.is_empty()
+}
