@@ -1,4 +1,5 @@
 // A small country whose answers can be worked out by hand.
+import ./day { Day }
 import ./flight { Flight }
 import ./glide { Wing }
 import ./pilot { Pilot }
@@ -37,4 +38,11 @@ pub fn off_tow(places: [Point], wind: Wind = Wind {}) -> Pilot {
 // The trainer climbs in it by 8 m a tick, up to 1,500 m.
 pub fn thermal_at(source: Point, ends: Int = 1000, wind: Wind = Wind {}) -> Thermal {
   Thermal { source, wind, born: 0, ends, strength: 325, top: 1500 * meter }
+}
+
+// Three pilots on the ground at the club, each with a task to `turn` and back.
+pub fn small_day(turn: Point, thermals: List<Thermal> = []) -> Day {
+  world = Frozen.of(country())
+  pilot = Pilot(Flight(world, trainer), Task([TurningPoint { name: "Mill", at: turn }]))
+  Day(world, thermals, [pilot, pilot, pilot])
 }

@@ -142,8 +142,9 @@ fn Flight.press_on(edit self, next: Fix, phase: Phase) {
 
 // Begins the final glide to a field, if that can be flown without touching the reserve.
 pub fn Flight.try_to_land(edit self, field: Field) -> Bool {
-  require @is_soaring() and @world.fields.has(field)
+  require @is_soaring()
 
+  if not @world.fields.has(field) { return false }
   approach = approach_to(@world.value, @wing, @fix, field) else return false
   if approach.spare < reserve { return false }
   @phase = :landing(Landing { approach, flown: 0, is_diversion: false })

@@ -42,6 +42,11 @@ pub fn Pilot.is_home(self) -> Bool { @flight.phase is :parked(field) and field.k
 pub fn Pilot.has_completed(self) -> Bool { @is_home() and @task.next() is none }
 pub fn Pilot.can_launch(self) -> Bool { @is_home() and not @has_completed() }
 
+// Whether the pilot has been sent somewhere that's still worth going to.
+pub fn Pilot.has_detour(self, tick: Int) -> Bool {
+  if @detour is some(:cloud(thermal)) { thermal.is_rising(tick) } else { @detour is not none }
+}
+
 // A pilot who has no margin left is busy landing, and takes no orders.
 pub fn Pilot.is_listening(self) -> Bool {
   match @flight.phase {
@@ -72,6 +77,8 @@ pub fn Pilot.launch(edit self) {
 }
 
 pub fn Pilot.advance(edit self, tick: Int) -> List<News> {
+  claim if @flight.phase is :towed { old @flight.phase is :towed }
+
   var news = List<News>()
   was_soaring = @flight.is_soaring()
   match @flight.phase {

@@ -1,0 +1,124 @@
+// A day at the club: the pilots, the sky, and the one towplane that they share.
+import ./clock { last_tow, minutes }
+import ./glide { ticks_between }
+import ./pilot { News, Order, Pilot }
+import ./space { Fix, Point }
+import ./tow
+import ./weather { Thermal }
+import ./world { World }
+
+// Pilots are known by their positions in the day's list.
+pub type Tug = ready | towing(pilot: Int) | returning(from: Point, since: Int, due: Int)
+
+pub data Call { tick: Int, pilot: Int, news: News }
+
+// A line in a pilot's flight recorder.
+pub data Sample { tick: Int, fix: Fix }
+
+const ticks_a_sample = 5
+
+pub type Day {
+  pub readonly world: Frozen<World>,
+  thermals: Frozen<List<Thermal>>,
+  pub readonly pilots: List<Pilot>,
+  pub readonly traces: List<List<Sample>>,
+  pub readonly tick: Int = 0,
+  pub readonly tug: Tug = :ready,
+  pub readonly queue: List<Int> = [],
+  pub readonly radio: List<Call> = [],
+}
+  // There's one towplane, so no two gliders are ever on tow at once.
+  claim every i in 0..@pilots.size {
+    if @pilots[i].flight.phase is :towed { @tug == :towing(i) }
+  }
+
+pub fn Day.new(
+  world: Frozen<World>,
+  take thermals: List<Thermal>,
+  take pilots: List<Pilot>,
+) -> Day {
+  require pilots.all(pilot => not pilot.is_flying())
+
+  traces = pilots.map(_ => List<Sample>())
+  Day { world, thermals: Frozen.of(thermals), pilots, traces }
+}
+
+// The thermals whose clouds are in the sky now, including those that have stopped rising.
+pub fn Day.clouds(self) -> List<Thermal> { @thermals.filter(thermal => thermal.has_cloud(@tick)) }
+
+pub fn Day.can_tow(self, pilot: Int) -> Bool { @tick < last_tow and @pilots[pilot].can_launch() }
+
+pub fn Day.can_order(self, pilot: Int) -> Bool {
+  if @pilots[pilot].is_flying() { @pilots[pilot].is_listening() } else { @can_tow(pilot) }
+}
+
+// The day is over once nobody is in the air, and nobody else can launch.
+pub fn Day.is_over(self) -> Bool {
+  @pilots.size.all_below(pilot => not @pilots[pilot].is_flying() and not @can_tow(pilot))
+}
+
+// An order to a pilot on the ground also puts them in the queue for a tow.
+pub fn Day.order(edit self, pilot: Int, order: Order) {
+  if not @can_order(pilot) { return }
+  @pilots[pilot].obey(order)
+  if @can_tow(pilot) and not @queue.has(pilot) { @queue.push(pilot) }
+}
+
+pub fn Day.leave_queue(edit self, pilot: Int) { @queue.retain(other => other != pilot) }
+
+pub fn Day.advance(edit self) {
+  @launch_next()
+  @tick += 1
+  for pilot in 0..@pilots.size { @fly(pilot) }
+  @bring_tug_back()
+  if @tick >= last_tow { @queue.clear() }
+}
+
+// Calls everyone home, and runs out the rest of the day.
+pub fn Day.wind_up(edit self) {
+  for pilot in 0..@pilots.size { @order(pilot, :land_at(@world.home())) }
+  @queue.clear()
+  while not @is_over() { @advance() }
+}
+
+fn Day.fly(edit self, pilot: Int) {
+  if not @pilots[pilot].is_flying() { return }
+  for news in @pilots[pilot].advance(@tick) { @radio.push(Call { tick: @tick, pilot, news }) }
+  if @tick % ticks_a_sample == 0 or not @pilots[pilot].is_flying() { @record(pilot) }
+}
+
+fn Day.record(edit self, pilot: Int) {
+  @traces[pilot].push(Sample { tick: @tick, fix: @pilots[pilot].flight.fix })
+}
+
+fn Day.launch_next(edit self) {
+  if @tug != :ready or @queue.is_empty() { return }
+  pilot = @queue.remove(0)
+  if not @pilots[pilot].has_detour(@tick) and @tug_pilots_choice() is some(thermal) {
+    @pilots[pilot].obey(:climb(thermal))
+  }
+
+  @record(pilot)
+  @pilots[pilot].launch()
+  @tug = :towing(pilot)
+}
+
+// Unless it's sent elsewhere, the towplane makes for the nearest thermal that will last.
+fn Day.tug_pilots_choice(self) -> Thermal? {
+  lasting = @clouds().filter(thermal => thermal.is_rising(@tick + minutes(12)))
+  lasting.min_by(thermal => thermal.place(@tick).distance_to(@world.home().at))
+}
+
+fn Day.bring_tug_back(edit self) {
+  match @tug {
+    :towing(pilot) if @pilots[pilot].flight.phase is not :towed => {
+      from = @pilots[pilot].flight.fix.at
+      way_back = ticks_between(@world.wind, tow.airspeed, from, @world.home().at)
+
+      // Even from overhead, it takes a while to come down.
+      @tug = :returning(from, @tick, @tick + max(way_back, minutes(2)))
+    }
+    :returning(_, _, due) if due <= @tick => @tug = :ready
+    else => return
+  }
+}

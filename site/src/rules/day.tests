@@ -1,0 +1,64 @@
+import ./fixtures { above, club, small_day, thermal_at }
+import ./space { km }
+
+const near = km(15.0, 20.0)
+const far = km(1.0, 20.0)
+
+fn run(edit day: Day, ticks: Int) {
+  for _ in 0..ticks { day.advance() }
+}
+
+test "the towplane takes pilots in the order that they asked, and comes back in between" {
+  var day = small_day(far)
+  for pilot in [2, 0, 2, 1] { day.order(pilot, :go_via(club.at)) }
+  day.leave_queue(0)
+  expect day.queue == [2, 1]
+  run(edit day, 58)
+  expect day.tug == :towing(2)
+  run(edit day, 30)
+  expect day.tug is :returning(_, _, _) and not day.pilots[1].is_flying()
+  run(edit day, 2)
+  expect day.tug == :towing(1) and day.queue.is_empty()
+}
+
+test "the towplane makes for the nearest thermal that will last, unless it's sent to another" {
+  dying = thermal_at(km(21.0, 20.0), ends: minutes(5))
+  (lasting, distant) = (thermal_at(km(16.0, 20.0)), thermal_at(km(20.0, 26.0)))
+  var day = small_day(far, thermals: [distant, dying, lasting])
+  day.order(0, :fly_task)
+  day.order(1, :climb(distant))
+  day.advance()
+  expect day.pilots[0].detour == :cloud(lasting)
+  while day.tug != :towing(1) { day.advance() }
+  expect day.pilots[1].detour == :cloud(distant)
+}
+
+test "the day ends early once everyone has finished" {
+  var day = small_day(near)
+  for pilot in 0..3 { day.order(pilot, :fly_task) }
+  while not day.is_over() { day.advance() }
+  expect day.tick < minutes(40) and day.pilots.all(pilot => pilot.has_completed())
+  for trace in day.traces {
+    expect trace.first()?.fix == above(club.at, 0) and trace.last()?.fix == above(club.at, 0)
+  }
+}
+
+test "there are no tows after five o'clock" {
+  var day = small_day(near)
+  run(edit day, last_tow - 1)
+  for pilot in 0..2 { day.order(pilot, :fly_task) }
+  day.advance()
+  day.order(2, :fly_task)
+  expect day.queue.is_empty() and not day.is_over()
+  run(edit day, minutes(20))
+  expect day.is_over() and day.pilots.map(pilot => pilot.has_completed()) == [true, false, false]
+}
+
+test "winding up brings home whoever is flying, and launches nobody else" {
+  var day = small_day(far)
+  for pilot in 0..2 { day.order(pilot, :fly_task) }
+  run(edit day, 30)
+  day.wind_up()
+  expect day.is_over() and day.pilots.all(pilot => pilot.is_home())
+  expect day.radio.map(call => call.news) == [:final_glide(club), :landed(club)]
+}
