@@ -1,0 +1,91 @@
+// These play whole days over the real map.
+import random
+import ../rules/clock { minutes, sunset }
+import ../rules/pilot { Order }
+import ../rules/space { Point }
+
+// A plain strategy: when a pilot is getting low, send them to the thermal that's most on their way.
+fn advice(day: Day, pilot: Pilot) -> Order? {
+  if not pilot.is_flying() { return :fly_task }
+  if pilot.detour is not none { return none }
+  if pilot.flight.phase is :landing(landing) and not landing.is_diversion { return none }
+  here = pilot.flight.fix
+  goal = pilot.task.next()?.at else vale.home.at
+  var near = day.clouds().filter(thermal => {
+    here.height < thermal.top - 200 * meter and here.at.is_within(18_000, thermal.place(day.tick))
+  })
+
+  near.sort_by(thermal => {
+    place = thermal.place(day.tick)
+    space.whole(0.6 * here.at.distance_to(place) + place.distance_to(goal))
+  })
+
+  :climb(try near.first_where(thermal => pays_off(pilot, :climb(thermal), day.tick)))
+}
+
+fn pays_off(take pilot: Pilot, order: Order, now: Int) -> Bool {
+  pilot.obey(order)
+  var tick = now, circled = 0
+  while pilot.detour is not none and circled < minutes(2) {
+    tick += 1
+    _ = pilot.advance(tick)
+    if pilot.flight.phase is :circling { circled += 1 }
+  }
+
+  circled == minutes(2)
+}
+
+fn played(briefing: Briefing, coach: fn(Day, Pilot) -> Order?) -> Day {
+  var day = briefing.begin(vale.survey())
+  for pilot in 0..day.pilots.size { day.order(pilot, :fly_task) }
+  while not day.is_over() {
+    day.advance()
+    pilot = day.tick % 15
+    if pilot < day.pilots.size
+        and day.can_order(pilot)
+        and coach(day, day.pilots[pilot]) is some(order) {
+      day.order(pilot, order)
+    }
+  }
+
+  day
+}
+
+test "every task of every day can be completed" {
+  set_time_limit(120s)
+  day = played(briefings[each(0..briefings.size)], advice)
+  expect day.pilots.all(pilot => pilot.has_completed()) and day.tick <= sunset
+}
+
+test "no task completes itself" {
+  set_time_limit(120s)
+  day = played(briefings[each(0..briefings.size)], (_, _) => none)
+  expect not day.pilots.any(pilot => pilot.has_completed())
+}
+
+fn whim(day: Day, edit rng: random.Rng) -> Order? {
+  match rng.below(12) {
+    0 => :go_via(Point { x: rng.below(vale.corner.x), y: rng.below(vale.corner.y) })
+    1 => :land_at(try rng.choice(vale.fields))
+    2 => :climb(try rng.choice(day.clouds()))
+    3 | 4 => :fly_task
+    else => none
+  }
+}
+
+test "whatever they're told, everyone is down in a field by sunset" {
+  set_time_limit(120s)
+  var rng = random.new(each(1, 2))
+  day = played(
+    briefings[each(0..briefings.size)],
+    (now, pilot) => whim(now, edit rng) else advice(now, pilot),
+  )
+  expect day.tick <= sunset
+  for pilot in day.pilots {
+    expect vale.fields.any(field => field.at == pilot.flight.fix.at)
+  }
+
+  for trace in day.traces {
+    expect trace.all(sample => day.world.clearance(sample.fix) >= 0)
+  }
+}
