@@ -34,7 +34,7 @@ pub const briefings: List<Briefing> = [
       cloudbase: 1600 * meter,
       strength: 360,
       lull: 10,
-      seed: 1,
+      seed: 2,
     },
     entries: [
       flies(:ada, [abbey, windmill]),
@@ -50,7 +50,7 @@ pub const briefings: List<Briefing> = [
       cloudbase: 1600 * meter,
       strength: 360,
       lull: 14,
-      seed: 2,
+      seed: 10,
     },
     entries: [
       flies(:dev, [castle, boathouse, viaduct]),
@@ -67,7 +67,7 @@ pub const briefings: List<Briefing> = [
       cloudbase: 1700 * meter,
       strength: 420,
       lull: 12,
-      seed: 3,
+      seed: 7,
     },
     entries: [
       flies(:elsa, [boathouse, abbey]),

@@ -71,7 +71,7 @@ pub const river: List<Point> = [
 pub const lake = km(83.0, 36.0)
 
 // How far a ridge's slopes spread from its crest, in meters.
-const ridge_spread = 6000.0
+const ridge_spread = 8500.0
 
 pub fn survey() -> Terrain { Terrain.survey(corner, 250, ground_height) }
 
@@ -82,12 +82,20 @@ fn ground_height(at: Point) -> Int {
   rolling =
     150.0 * noise.rough(east / 11.0, south / 11.0) * noise.ease(at.distance_to(lake) / 8000.0 - 0.5)
 
-  // Noise pushes the slopes in and out, which makes spurs and gullies.
-  spread = ridge_spread * (0.55 + 0.9 * noise.rough(east / 3.5 + 40.0, south / 3.5))
-  hills =
-    ridges.sum(ridge => ridge.meters * noise.ease(1.0 - distance_to_line(at, ridge.crest) / spread))
-  summits = 0.75 + 0.4 * noise.smooth(east / 4.0, south / 4.0 + 70.0)
-  whole((60.0 + rolling + hills * summits) * F64(meter))
+  // Noise bends the crests, and folds the slopes into spurs and gullies.
+  bent = km(
+    east + 5.0 * (noise.smooth(east / 5.0 + 40.0, south / 5.0) - 0.5),
+    south + 5.0 * (noise.smooth(east / 5.0, south / 5.0 + 70.0) - 0.5),
+  )
+
+  folds = 1.12 - 0.75 * (noise.rough(east / 2.6, south / 2.6 + 20.0) - 0.5).abs()
+  hills = ridges.sum(ridge => ridge.height_at(bent))
+  whole((60.0 + rolling + hills * folds) * F64(meter))
+}
+
+fn Ridge.height_at(self, at: Point) -> F64 {
+  nearness = max(0.0, 1.0 - distance_to_line(at, @crest).hypot(500.0) / ridge_spread)
+  @meters * nearness * nearness
 }
 
 fn distance_to_line(at: Point, line: [Point]) -> F64 {

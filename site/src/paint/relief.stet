@@ -7,11 +7,11 @@ import ./sheet { Pen, Spot, spot_of, stroke }
 data Tint { meters: F64, color: [F64; 3] }
 
 const tints = [
-  Tint { meters: 50.0, color: [146.0, 182.0, 122.0] },
-  Tint { meters: 220.0, color: [180.0, 198.0, 132.0] },
-  Tint { meters: 420.0, color: [206.0, 192.0, 134.0] },
-  Tint { meters: 720.0, color: [190.0, 152.0, 114.0] },
-  Tint { meters: 1100.0, color: [168.0, 138.0, 136.0] },
+  Tint { meters: 50.0, color: [142.0, 178.0, 128.0] },
+  Tint { meters: 220.0, color: [170.0, 190.0, 134.0] },
+  Tint { meters: 420.0, color: [190.0, 184.0, 132.0] },
+  Tint { meters: 720.0, color: [186.0, 160.0, 122.0] },
+  Tint { meters: 1100.0, color: [200.0, 188.0, 172.0] },
 ]
 
 // Paints a pixel for each sample, and stretches the picture over the sheet.
