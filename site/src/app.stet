@@ -1,21 +1,14 @@
-import browser
-import ./club/vale
-import ./paint/ground
-
-fn paint_ground(canvas: HTMLCanvasElement) {
-  pen = canvas.get_context("2d") else return
-  pen.scale(2, 2)
-  ground.paint(pen, vale.survey())
-}
+// A game about shepherding a gliding club through one afternoon.
+import widgets/tooltips
+import ./views/map { ValeMap }
+import ./views/top_bar { TopBar }
 
 view Page() {
-  <main class="map">
-    <canvas
-      id="ground"
-      width="2400"
-      height="1600"
-      aria-hidden="true"
-      on.mount={paint_ground(element)}
-    ></canvas>
-  </main>
+  <div class="page light">
+    <TopBar/>
+    <main>
+      <ValeMap/>
+    </main>
+    <tooltips.Tooltips/>
+  </div>
 }

@@ -10,7 +10,7 @@ pub const meters_a_unit = 75.0
 
 pub const ink = "#2b3226"
 pub const paper = "#fffcf2"
-pub const sans = "system-ui, 'Liberation Sans', sans-serif"
+pub const sans = "-apple-system, 'Segoe UI', Roboto, 'Liberation Sans', sans-serif"
 pub const serif = "'Iowan Old Style', Palatino, Georgia, 'Liberation Serif', serif"
 
 pub type Pen = CanvasRenderingContext2D
@@ -79,4 +79,23 @@ pub fn faintly(pen: Pen, opacity: F64, draw: fn()) {
   pen.global_alpha = pen.global_alpha * opacity.clamp(0.0, 1.0)
   draw()
   pen.restore()
+}
+
+// On a small screen, symbols and words are drawn larger on the sheet, so that they can be read.
+pub fn symbol_size(screen_width: F64) -> F64 { (width / max(screen_width, 300.0)).pow(0.72) }
+
+// Symbols this large leave no room for minor names.
+pub const crowded_size = 1.6
+
+// Wipes the canvas, gives it a pixel for each of the screen's, and scales it to these units.
+pub fn begin_frame(pen: Pen, units_wide: F64, units_high: F64) {
+  canvas = pen.canvas
+  scale = F64(canvas.client_width) * min(window.device_pixel_ratio, 2.0) / units_wide
+  if canvas.width != whole(units_wide * scale) or canvas.height != whole(units_high * scale) {
+    canvas.width = whole(units_wide * scale)
+    canvas.height = whole(units_high * scale)
+  }
+
+  pen.set_transform(scale, 0, 0, scale, 0, 0)
+  pen.clear_rect(0, 0, units_wide + 1.0, units_high + 1.0)
 }

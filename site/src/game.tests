@@ -1,0 +1,31 @@
+import test_tabs { css, wait }
+import ./playing { open_game, time_shown }
+
+with test_tabs
+
+test "the clock waits at noon, and then runs at the chosen pace" {
+  tab = open_game()
+  expect tab.texts(css("header dd")) == ["8 km/h from the southwest", "1,600 m"]
+  wait(5s)
+  expect time_shown(tab) == "12:00"
+  tab.click("Play")
+  wait(9s)
+  expect time_shown(tab) == "12:04"
+  tab.click("Fast")
+  wait(5s)
+  expect time_shown(tab) == "12:12"
+  tab.click("Pause")
+  wait(5s)
+  expect time_shown(tab) == "12:12"
+}
+
+test "the day doesn't run on in a hidden tab" {
+  tab = open_game()
+  tab.click("Play")
+  wait(1s)
+  tab.hide()
+  wait(10m)
+  tab.show()
+  wait(2s)
+  expect time_shown(tab) == "12:01"
+}

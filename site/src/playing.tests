@@ -1,0 +1,30 @@
+// Steps that the page tests share.
+import test_tabs { BrowserTab, TestColor, css, open_blank_tab }
+import ./club/season { briefings }
+import ./club/vale
+import ./rules/space { Point }
+import ./rules/weather { Thermal }
+
+pub const air = css("#air")
+
+// At this size the map is 1,200 pixels wide, so a pixel is one unit of the sheet, or 75 m.
+pub fn open_game() -> BrowserTab {
+  tab = open_blank_tab()
+  tab.resize(1600, 884)
+  tab.set_frame_rate(2)
+  tab.visit("/")
+  tab
+}
+
+pub fn color_at(tab: BrowserTab, at: Point, canvas: Str = air) -> TestColor {
+  tab.color_at(canvas, F64(at.x) / 75.0, F64(at.y) / 75.0)
+}
+
+pub fn time_shown(tab: BrowserTab) -> Text { tab.texts(css("[role=timer]"))[0] }
+
+// The thermal that's nearest to home at noon on the first day, of those that last 20 minutes more.
+pub fn house_thermal() -> Thermal {
+  thermals = briefings[0].weather.thermals(vale.corner)
+  lasting = thermals.filter(thermal => thermal.is_rising(-10) and thermal.is_rising(300))
+  lasting.min_by(thermal => thermal.place(0).distance_to(vale.home.at)) else panic("no thermals")
+}

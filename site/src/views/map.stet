@@ -1,0 +1,48 @@
+// The map, which is two canvases: the ground, and over it all that moves.
+import browser
+import ../game
+import ../paint/ground
+import ../paint/places
+import ../paint/sheet { Pen }
+import ../paint/sky
+
+fn paint_ground(canvas: HTMLCanvasElement) {
+  pen = canvas.get_context("2d") else return
+  pen.scale(2, 2)
+  ground.paint(pen, game.terrain)
+}
+
+fn keep_painting(canvas: HTMLCanvasElement) {
+  pen = canvas.get_context("2d") else return
+  loop {
+    sheet.begin_frame(pen, sheet.width, sheet.height)
+    paint_air(pen, sheet.symbol_size(F64(canvas.client_width)))
+    _ = await Window.next_frame()
+  }
+}
+
+fn paint_air(pen: Pen, size: F64) {
+  moment = F64(game.day.tick) + game.part_tick
+  sky.evening_light(pen, moment)
+  sky.breeze(pen, game.day.world.wind, moment)
+  for field in game.day.world.fields { places.field(pen, field, size) }
+  for thermal in game.clouds { sky.cloud(pen, thermal, moment, size) }
+}
+
+pub view ValeMap() {
+  <div class="map">
+    <canvas
+      id="ground"
+      width="2400"
+      height="1600"
+      aria-hidden="true"
+      on.mount={paint_ground(element)}
+    ></canvas>
+    <canvas
+      id="air"
+      role="img"
+      aria-label="A map of the vale, with its clouds and gliders"
+      on.mount={await keep_painting(element)}
+    ></canvas>
+  </div>
+}
