@@ -16,8 +16,10 @@ body { background: #f3eedb }
 
 .page { display: grid; gap: 10px; max-width: calc(var(--map-width) + 520px); margin: auto; padding: 10px 14px }
 main { display: grid; grid-template-columns: var(--map-width) minmax(0, 1fr); gap: 14px; align-items: start }
+aside { display: flex; flex-direction: column; gap: 6px; height: calc(var(--map-width) / 1.5) }
 
 @media (max-width: 900px) {
   .page { max-width: none; padding: 8px }
+  aside { height: auto }
   .page, main { grid-template-columns: minmax(0, 1fr) }
 }

@@ -1,6 +1,7 @@
 // A game about shepherding a gliding club through one afternoon.
 import widgets/tooltips
 import ./views/map { ValeMap }
+import ./views/roster { Roster }
 import ./views/top_bar { TopBar }
 
 view Page() {
@@ -8,6 +9,9 @@ view Page() {
     <TopBar/>
     <main>
       <ValeMap/>
+      <aside>
+        <Roster/>
+      </aside>
     </main>
     <tooltips.Tooltips/>
   </div>

@@ -1,6 +1,7 @@
 // The day that's being played, and the clock that drives it.
 import ./club/season { briefings }
 import ./club/vale
+import ./rules/pilot { Order }
 
 pub table Pace | ticks_a_second: F64 {
   paused       | 0.0
@@ -8,18 +9,58 @@ pub table Pace | ticks_a_second: F64 {
   fast         | 24.0
 }
 
+// The orders that need no aiming.
+pub table Shortcut | label: Str {
+  tow              | "Tow"
+  cancel           | "Cancel"
+  home             | "Home"
+  resume           | "Resume"
+}
+
 pub var terrain = vale.survey()
 pub var day_number = 0
 pub var day = briefings[0].begin(@terrain)
 pub var pace = Pace.paused
+pub var selected = 0
 
 // How far time has run into the next tick, from 0 to 1. It only smooths the picture.
 pub var part_tick = 0.0
 
 pub live briefing = briefings[@day_number]
+pub live members = @briefing.entries.map(entry => entry.member)
 pub live clouds = @day.clouds()
 
 pub fn set_pace(chosen: Pace) { @pace = chosen }
+
+pub fn select(pilot: Int) { @selected = pilot }
+
+pub fn give(pilot: Int, order: Order) {
+  @day.order(pilot, order)
+
+  // The clock waits at noon for the first tow.
+  if @day.tick == 0 and @pace == :paused { @pace = :steady }
+}
+
+pub fn shortcut_for(index: Int) -> Shortcut? {
+  pilot = try @day.pilots.get(index)
+  if not @day.can_order(index) { return none }
+  if not pilot.is_flying() {
+    return if @day.queue.has(index) { :cancel } else { :tow }
+  }
+
+  if pilot.bound_for is not none { return :resume }
+  if pilot.task.next() is none and not pilot.is_diverting() { none } else { :home }
+}
+
+pub fn take_shortcut(pilot: Int) {
+  @selected = pilot
+  shortcut = shortcut_for(pilot) else return
+  match shortcut {
+    :tow | :resume => give(pilot, :fly_task)
+    :cancel => @day.leave_queue(pilot)
+    :home => give(pilot, :land_at(vale.home))
+  }
+}
 
 task run_clock {
   run while @pace != :paused and not @day.is_over()

@@ -28,3 +28,8 @@ pub fn house_thermal() -> Thermal {
   lasting = thermals.filter(thermal => thermal.is_rising(-10) and thermal.is_rising(300))
   lasting.min_by(thermal => thermal.place(0).distance_to(vale.home.at)) else panic("no thermals")
 }
+
+// The text of one part of a pilot's card.
+pub fn card(tab: BrowserTab, name: Str, part: Str) -> Text {
+  tab.texts(css("#pilot-{name} {part}")).join(", ")
+}

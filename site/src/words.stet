@@ -1,6 +1,13 @@
 // How the page puts the state of the day into words.
 import math { tau }
-import ./rules/space { Point, meter, whole }
+import ./club/season { Member }
+import ./club/vale
+import ./rules/clock { last_tow, time_text }
+import ./rules/day { Day }
+import ./rules/glide { Wing }
+import ./rules/pilot { Pilot }
+import ./rules/space { Point, meter, ticks_a_minute, whole }
+import ./rules/weather { Thermal }
 import ./rules/world { Wind }
 
 pub fn meters(height: Int) -> Text { "{(height / meter).with_commas()} m" }
@@ -22,3 +29,41 @@ pub fn wind(wind: Wind) -> Text {
 expect meters(160_049) == "1,600 m"
 expect wind(Wind { east: 7 }) == "25 km/h from the west"
 expect wind(Wind { east: -3, south: 4 }) == "18 km/h from the northeast"
+
+// How fast a glider would go up in a thermal.
+pub fn climb_rate(thermal: Thermal, wing: Wing) -> Text {
+  "{(F64(thermal.strength - wing.sink_rate) / F64(meter)).to_fixed(1)} m/s"
+}
+
+pub fn status(day: Day, index: Int) -> Text {
+  pilot = day.pilots[index]
+  match pilot.flight.phase {
+    :parked(field) if field.kind != :home => "Landed at {field.name}"
+    :parked(_) if pilot.has_completed() => "Home, task complete"
+    :parked(_) if day.queue.find(index) is some(place) => "Number {place + 1} for a tow"
+    :parked(_) => if day.can_tow(index) { "Ready to launch" } else { "Home" }
+    :towed => "On tow"
+    :landing(landing) if landing.is_diversion => "Diverting to {landing.approach.field.name}"
+    :landing(landing) => "Final glide to {landing.approach.field.name}"
+    :gliding(_, _) | :circling => soaring_status(pilot)
+  }
+}
+
+fn soaring_status(pilot: Pilot) -> Text {
+  match pilot.detour {
+    some(:cloud(thermal)) if pilot.flight.phase is :circling =>
+      "Climbing at {climb_rate(thermal, pilot.flight.wing)}"
+    some(:cloud(_)) => "Gliding to a cloud"
+    some(:place(_)) => "Gliding to your mark"
+    none => "Gliding to {pilot.bound_for?.name else pilot.task.next()?.name else vale.home.name}"
+  }
+}
+
+pub fn tug_status(day: Day, members: [Member]) -> Text {
+  match day.tug {
+    :towing(pilot) => "Towing {members[pilot].title}"
+    _ if day.tick >= last_tow => "Put away for the night"
+    :returning(_, _, due) => "Back in {(due - day.tick).ceil_div(ticks_a_minute)} min"
+    :ready => "Ready, until {time_text(last_tow)}"
+  }
+}

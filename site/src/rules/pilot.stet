@@ -39,6 +39,11 @@ pub fn Pilot.parked_at(self) -> Field? {
 
 pub fn Pilot.is_flying(self) -> Bool { @flight.phase is not :parked(_) }
 pub fn Pilot.is_home(self) -> Bool { @flight.phase is :parked(field) and field.kind == :home }
+
+pub fn Pilot.is_diverting(self) -> Bool {
+  @flight.phase is :landing(landing) and landing.is_diversion
+}
+
 pub fn Pilot.has_completed(self) -> Bool { @is_home() and @task.next() is none }
 pub fn Pilot.can_launch(self) -> Bool { @is_home() and not @has_completed() }
 
@@ -105,7 +110,8 @@ pub fn Pilot.advance(edit self, tick: Int) -> List<News> {
 }
 
 // The place that the pilot is making for.
-fn Pilot.target(self, tick: Int) -> Point {
+pub fn Pilot.target(self, tick: Int) -> Point {
+  if @flight.phase is :landing(landing) { return landing.approach.field.at }
   match @detour {
     some(:cloud(thermal)) => thermal.place(tick)
     some(:place(place)) => place

@@ -1,6 +1,7 @@
 // The map, which is two canvases: the ground, and over it all that moves.
 import browser
 import ../game
+import ../paint/aircraft
 import ../paint/ground
 import ../paint/places
 import ../paint/sheet { Pen }
@@ -27,6 +28,19 @@ fn paint_air(pen: Pen, size: F64) {
   sky.breeze(pen, game.day.world.wind, moment)
   for field in game.day.world.fields { places.field(pen, field, size) }
   for thermal in game.clouds { sky.cloud(pen, thermal, moment, size) }
+  paint_aircraft(pen, size)
+}
+
+fn paint_aircraft(pen: Pen, size: F64) {
+  markers = aircraft.markers(game.day, game.part_tick, size)
+  aircraft.towplane(pen, game.day, markers, game.part_tick, size)
+  for i, marker in markers {
+    aircraft.glider(pen, marker.pose, game.members[i].color, size)
+  }
+
+  for i, marker in markers {
+    aircraft.tag(pen, marker, game.members[i], game.day.pilots[i], i == game.selected, size)
+  }
 }
 
 pub view ValeMap() {

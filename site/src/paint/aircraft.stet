@@ -1,0 +1,123 @@
+// The gliders, their name tags and the towplane.
+import browser
+import math { pi }
+import ../club/season { Member }
+import ../club/vale
+import ../rules/day { Day }
+import ../rules/pilot { Pilot }
+import ../words
+import ./sheet { Pen, Spot, fill, ink, paper, path, sans, spot_of, stamp, stroke }
+import ./sky { drift }
+
+pub data Pose { spot: Spot, heading: F64 }
+
+// Where a pilot's glider and name tag are drawn. Either one can be picked up.
+pub data Marker { pose: Pose, tag: Spot, tag_width: F64 }
+
+const tag_height = 18.0
+
+pub fn markers(day: Day, part_tick: F64, size: F64) -> List<Marker> {
+  var placed = List<Marker>()
+  for i, pilot in day.pilots {
+    // Those at home are lined up beside the runway.
+    row = F64(i) - F64(day.pilots.size - 1) / 2.0
+    apron = spot_of(vale.home.at) + Spot { x: 52.0, y: 22.0 * row } * size
+    anchor = if pilot.is_home() { apron } else { smooth_spot(pilot, part_tick) }
+    pose = pose_of(pilot, anchor, day.tick, F64(day.tick) + part_tick + 5.0 * F64(i))
+    tag_width = if pilot.is_flying() { 88.0 } else { 44.0 }
+    placed.push(Marker { pose, tag: free_spot(anchor, tag_width, placed, size), tag_width })
+  }
+
+  placed
+}
+
+fn smooth_spot(pilot: Pilot, part_tick: F64) -> Spot {
+  step = match pilot.flight.phase {
+    :gliding(glide, _) => (spot_of(glide.to) - spot_of(glide.from.at)) / F64(glide.ticks)
+    :circling => drift(pilot.flight.world.wind)
+    else => Spot {}
+  }
+
+  spot_of(pilot.flight.fix.at) + step * part_tick
+}
+
+// A real circle would be too small to see, so it's drawn much wider.
+fn pose_of(pilot: Pilot, spot: Spot, tick: Int, moment: F64) -> Pose {
+  (here, target) = (pilot.flight.fix.at, pilot.target(tick))
+  if not pilot.is_flying() { return Pose { spot, heading: -pi / 2.0 } }
+  if pilot.flight.phase is not :circling and here != target {
+    return Pose { spot, heading: here.angle_to(target) }
+  }
+
+  turn = moment * 0.3
+  Pose { spot: spot + Spot { x: turn.cos(), y: turn.sin() } * 8.0, heading: turn + pi / 2.0 }
+}
+
+// A tag goes beside its glider, and moves aside for those that are already there.
+fn free_spot(anchor: Spot, tag_width: F64, placed: [Marker], size: F64) -> Spot {
+  side = if anchor.x > sheet.width - 120.0 * size { -1.0 } else { 1.0 }
+  step = if anchor.y > sheet.height * 0.7 { -1.0 } else { 1.0 }
+  var tag = anchor.shifted(side * (20.0 + tag_width / 2.0) * size, 0.0)
+  while placed.any(
+    other => other.tag_covers(tag, size, Spot { x: tag_width, y: tag_height + 3.0 } / 2.0)
+  ) {
+    tag.y += step
+  }
+
+  tag
+}
+
+pub fn Marker.tag_covers(self, spot: Spot, size: F64, slack: Spot) -> Bool {
+  offset = (spot - @tag) / size
+  offset.x.abs() <= @tag_width / 2.0 + slack.x and offset.y.abs() <= tag_height / 2.0 + slack.y
+}
+
+pub fn glider(pen: Pen, pose: Pose, color: Str, size: F64) {
+  stamp(pen, pose.spot, () => airframe(pen, color, 15.0, 2.0), size: size, angle: pose.heading)
+}
+
+// It points to the right.
+fn airframe(pen: Pen, color: Str, half_span: F64, half_chord: F64) {
+  pen.begin_path()
+  for (x, along, across) in [(2.0, half_chord, half_span), (-0.5, 8.0, 1.6), (-7.0, 1.2, 4.4)] {
+    pen.move_to(x + along, 0)
+    pen.ellipse(x, 0, along, across, 0, 0, 2.0 * pi)
+  }
+
+  stroke(pen, "white", 2.4)
+  fill(pen, color)
+}
+
+pub fn tag(pen: Pen, marker: Marker, member: Member, pilot: Pilot, is_selected: Bool, size: F64) {
+  height = if pilot.is_flying() { " {words.meters(pilot.flight.fix.height)}" } else { "" }
+  stamp(pen, marker.tag, () => {
+    pen.begin_path()
+    pen.round_rect(-marker.tag_width / 2.0, -tag_height / 2.0, marker.tag_width, tag_height, 9)
+    fill(pen, if is_selected { member.color } else { paper })
+    stroke(pen, if is_selected { paper } else { member.color }, 1.2)
+    pen.font = "bold 11px {sans}"
+    pen.text_align = :center
+    pen.text_baseline = :middle
+    pen.fill_style = if is_selected { paper } else { member.color }
+    pen.fill_text("{member.title}{height}", 0, 0.5, marker.tag_width - 8.0)
+  }, size: size)
+}
+
+pub fn towplane(pen: Pen, day: Day, markers: [Marker], part_tick: F64, size: F64) {
+  pose = match day.tug {
+    :ready => Pose { spot: spot_of(vale.home.at).shifted(-28.0 * size, 0.0), heading: -pi / 2.0 }
+    :towing(pilot) => {
+      towed = markers[pilot].pose
+      ahead = towed.spot + Spot { x: towed.heading.cos(), y: towed.heading.sin() } * (28.0 * size)
+      path(pen, [towed.spot, ahead])
+      stroke(pen, ink, 1.0)
+      Pose { ..towed, spot: ahead }
+    }
+    :returning(from, since, due) => {
+      at = from.toward(vale.home.at, (F64(day.tick - since) + part_tick) / F64(due - since))
+      Pose { spot: spot_of(at), heading: from.angle_to(vale.home.at) }
+    }
+  }
+
+  stamp(pen, pose.spot, () => airframe(pen, ink, 10.0, 2.8), size: size, angle: pose.heading)
+}

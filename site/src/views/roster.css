@@ -1,0 +1,41 @@
+.tug { display: flex; align-items: center; gap: 6px; margin: 0 2px; font-size: 0.85rem }
+.tug span { margin-inline-start: auto; color: var(--muted-foreground) }
+
+ul { display: grid; gap: 5px; margin: 0; padding: 1px; list-style: none; overflow-y: auto }
+
+li {
+  position: relative;
+  display: grid;
+  gap: 1px;
+  min-width: 0;
+  padding: 4px 8px 5px 10px;
+  border: 1px solid var(--rule);
+  border-radius: 8px;
+  background: var(--paper);
+  font-size: 0.82rem;
+}
+
+li.selected { border-color: var(--pilot); box-shadow: 0 0 0 1px var(--pilot) }
+
+.line { display: flex; align-items: center; gap: 8px; min-width: 0; height: 20px }
+.line:first-child { height: 26px }
+
+/* The name's button covers the whole card, under the command's. */
+.name { position: static; color: var(--pilot); font: 700 1.1rem var(--font-heading) }
+.name::after { content: ""; position: absolute; inset: 0 }
+.command { position: relative; min-height: 24px; height: 24px }
+
+.doing { flex: 1; overflow: hidden; text-overflow: ellipsis; white-space: nowrap }
+.height { width: 4.2em; font-variant-numeric: tabular-nums }
+.margin { width: 8em; text-align: end; font-variant-numeric: tabular-nums }
+small { color: var(--muted-foreground); font-size: 0.75rem }
+
+.gauge { flex: 1; height: 6px; overflow: hidden; border-radius: 3px; background: #e9e3cc }
+.gauge span { display: block; height: 100%; background: #55934f }
+.gauge.low span { background: #d9541e }
+
+.task { display: flex; flex-wrap: wrap; gap: 0 4px; margin: 0; color: var(--muted-foreground); font-size: 0.75rem }
+.task span + span::before { content: "› "; font-weight: 400 }
+.task .done { color: #2f7034 }
+.task .next { color: var(--foreground); font-weight: 700 }
+.task small { margin-inline-start: auto }

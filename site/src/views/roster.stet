@@ -1,0 +1,86 @@
+// The towplane, and a card for each pilot.
+import icons { Icon }
+import ../club/vale
+import ../game
+import ../rules/landing
+import ../rules/pilot { Pilot }
+import ../rules/space { meter }
+import ../words
+
+pub view Roster() {
+  <p class="tug">
+    <Icon name={icons.plane_takeoff}/>
+    <strong>"Towplane"</strong>
+    <span>{words.tug_status(game.day, game.members)}</span>
+  </p>
+  <ul aria-label="Pilots">
+    for index in 0..game.day.pilots.size { <Card index={index}/> }
+  </ul>
+}
+
+view Card(index: Int) {
+  pilot = game.day.pilots.get(index) else return
+  member = game.members[index]
+
+  <li id="pilot-{member.name}" class.selected={game.selected == index} style.--pilot={member.color}>
+    <div class="line">
+      <button
+        class="plain name"
+        aria-pressed={game.selected == index}
+        on.click={game.select(index)}
+      >
+        {member.title}
+      </button>
+      <span class="doing">{words.status(game.day, index)}</span>
+      <Command index={index}/>
+    </div>
+    <div class="line">
+      if pilot.is_flying() {
+        <Instruments pilot={pilot}/>
+      } else {
+        <small>
+          "{member.glider}, glides {member.wing.airspeed * meter / member.wing.sink_rate} to 1"
+        </small>
+      }
+    </div>
+    <TaskLine pilot={pilot}/>
+  </li>
+}
+
+// The one button that makes sense for a pilot now.
+view Command(index: Int) {
+  shortcut = game.shortcut_for(index) else return
+
+  <button
+    class="small command"
+    class.primary={shortcut == :tow}
+    aria-label="{game.members[index].title}: {shortcut.label}"
+    on.click={game.take_shortcut(index)}
+  >
+    {shortcut.label}
+  </button>
+}
+
+view Instruments(pilot: Pilot) {
+  flight = pilot.flight
+  margin = max(0, landing.margin(flight.world.value, flight.wing, flight.fix) else 0)
+
+  <strong class="height">{words.meters(flight.fix.height)}</strong>
+  <span class="gauge" class.low={margin < 200 * meter} aria-hidden="true">
+    <span style.width="{min(100, margin / (12 * meter))}%"></span>
+  </span>
+  <small class="margin">"{words.meters(margin)} margin"</small>
+}
+
+view TaskLine(pilot: Pilot) {
+  done = pilot.task.rounded.size
+
+  <p class="task">
+    for i, point in pilot.task.points key i {
+      <span class.done={i < done} class.next={i == done}>
+        if i < done { "✓ " } {point.name}
+      </span>
+    }
+    <small>"{pilot.task.kilometers(vale.home.at)} km"</small>
+  </p>
+}
