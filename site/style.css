@@ -5,14 +5,13 @@
 :root {
   --font-heading: "Iowan Old Style", Palatino, Georgia, "Liberation Serif", serif;
   --font-sans: -apple-system, "Segoe UI", Roboto, "Liberation Sans", sans-serif;
+  --background: #f5f0de;
   --paper: #fffcf2;
   --rule: #ddd5b9;
 
   /* The map is as large as fits under the top bar, with room for the pilots beside it. */
   --map-width: min(100vw - 380px, max(100dvh - 84px, 400px) * 1.5);
 }
-
-body { background: #f3eedb }
 
 .page { display: grid; gap: 10px; max-width: calc(var(--map-width) + 520px); margin: auto; padding: 10px 14px }
 main { display: grid; grid-template-columns: var(--map-width) minmax(0, 1fr); gap: 14px; align-items: start }

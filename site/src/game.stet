@@ -1,7 +1,9 @@
 // The day that's being played, and the clock that drives it.
 import ./club/season { briefings }
 import ./club/vale
+import ./rules/landing
 import ./rules/pilot { Order }
+import ./rules/reach
 
 pub table Pace | ticks_a_second: F64 {
   paused       | 0.0
@@ -29,6 +31,19 @@ pub var part_tick = 0.0
 pub live briefing = briefings[@day_number]
 pub live members = @briefing.entries.map(entry => entry.member)
 pub live clouds = @day.clouds()
+
+pub live outlines = @day.pilots.map(pilot => {
+  if pilot.is_flying() {
+    reach.outline(@day.world.value, pilot.flight.wing, pilot.flight.fix)
+  } else {
+    []
+  }
+})
+
+pub live fields_in_reach = vale.fields.filter(field => {
+  flight = @day.pilots[@selected].flight
+  landing.approach_to(@day.world.value, flight.wing, flight.fix, field) is not none
+})
 
 pub fn set_pace(chosen: Pace) { @pace = chosen }
 

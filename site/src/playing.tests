@@ -1,7 +1,8 @@
 // Steps that the page tests share.
-import test_tabs { BrowserTab, TestColor, css, open_blank_tab }
+import test_tabs { BrowserTab, TestColor, css, open_blank_tab, wait }
 import ./club/season { briefings }
 import ./club/vale
+import ./rules/day { Day }
 import ./rules/space { Point }
 import ./rules/weather { Thermal }
 
@@ -32,4 +33,16 @@ pub fn house_thermal() -> Thermal {
 // The text of one part of a pilot's card.
 pub fn card(tab: BrowserTab, name: Str, part: Str) -> Text {
   tab.texts(css("#pilot-{name} {part}")).join(", ")
+}
+
+// Launches Ada, and pauses some seconds later. It returns the same day, played without the page.
+pub fn with_ada_aloft(tab: BrowserTab, seconds: Int) -> Day {
+  tab.click("Ada: Tow")
+  wait(1s * seconds + 100ms)
+  tab.click("Pause")
+  var day = briefings[0].begin(vale.survey())
+  day.order(0, :fly_task)
+  for _ in 0..8 * seconds { day.advance() }
+  expect card(tab, "ada", ".height") == "{(day.pilots[0].flight.fix.height / 100).with_commas()} m"
+  day
 }

@@ -1,14 +1,15 @@
-// The fields and the turning points.
+// The places to land. Those that the selected pilot can reach are lit in green.
 import browser
 import ../rules/world { Field }
 import ./sheet { Pen, Spot, caption, circle, fill, ink, paper, path, serif, spot_of, stamp, stroke }
 
-pub fn field(pen: Pen, field: Field, size: F64) {
+pub fn field(pen: Pen, field: Field, is_in_reach: Bool, size: F64) {
+  color = if is_in_reach { "#8dff70" } else { paper }
   stamp(pen, spot_of(field.at), () => {
     match field.kind {
-      :farm => farm(pen, paper)
-      :airstrip => airfield(pen, paper, 8.0, [0.5])
-      :home => airfield(pen, paper, 13.0, [-0.35, 1.1])
+      :farm => farm(pen, color)
+      :airstrip => airfield(pen, color, 8.0, [0.5])
+      :home => airfield(pen, color, 13.0, [-0.35, 1.1])
     }
 
     if field.kind == :home {

@@ -4,6 +4,7 @@ import ../game
 import ../paint/aircraft
 import ../paint/ground
 import ../paint/places
+import ../paint/plans
 import ../paint/sheet { Pen }
 import ../paint/sky
 
@@ -26,9 +27,23 @@ fn paint_air(pen: Pen, size: F64) {
   moment = F64(game.day.tick) + game.part_tick
   sky.evening_light(pen, moment)
   sky.breeze(pen, game.day.world.wind, moment)
-  for field in game.day.world.fields { places.field(pen, field, size) }
+  paint_plans(pen, size)
+  for field in game.day.world.fields {
+    places.field(pen, field, game.fields_in_reach.has(field), size)
+  }
+
   for thermal in game.clouds { sky.cloud(pen, thermal, moment, size) }
   paint_aircraft(pen, size)
+}
+
+fn paint_plans(pen: Pen, size: F64) {
+  for i, member in game.members {
+    plans.reach(pen, game.outlines[i], member.color, i == game.selected, size)
+  }
+
+  color = game.members[game.selected].color
+  sheet.faintly(pen, 0.5, () => plans.track(pen, game.day.traces[game.selected], color, size))
+  plans.course(pen, game.day.pilots[game.selected].task, color, size)
 }
 
 fn paint_aircraft(pen: Pen, size: F64) {

@@ -1,5 +1,5 @@
 import test_tabs { TestColor, css, wait }
-import ../playing { color_at, house_thermal, open_game }
+import ../playing { card, color_at, house_thermal, open_game, with_ada_aloft }
 import ../rules/space { km }
 
 with test_tabs
@@ -20,4 +20,27 @@ test "a cloud is white over its thermal, and gray once that has died" {
   wait(1s * (thermal.ends / 24 + 3))
   gray = color_at(tab, thermal.place(thermal.ends + 40))
   expect 120 < gray.r < 190 and gray.a > 60
+}
+
+test "the shade begins where the glider would meet the ground" {
+  tab = open_game()
+  day = with_ada_aloft(tab, 8)
+  ada = day.pilots[0].flight.fix
+
+  // The Olympia flies at 25 m/s and sinks at 1.05, and the wind blows east at 2 and north at 1.
+  for (degrees, ground_speed) in [(90.0, 23.9), (180.0, 23.0), (300.0, 26.8)] {
+    roughly = ada.at.moved(degrees.to_radians(), 17_000.0)
+    meters = F64(ada.height - day.world.terrain.height_at(roughly)) / 105.0 * ground_speed
+    expect color_at(tab, ada.at.moved(degrees.to_radians(), meters - 600.0)).a == 0
+    expect color_at(tab, ada.at.moved(degrees.to_radians(), meters + 600.0)).a == 51
+  }
+}
+
+test "a field is green only if the selected pilot can reach it" {
+  tab = open_game()
+  _ = with_ada_aloft(tab, 8)
+  (cuckoo_farm, crows_nest) = (km(26.0, 39.0), km(7.0, 9.0))
+  expect color_at(tab, cuckoo_farm).r < 150 and color_at(tab, crows_nest).r > 240
+  tab.click("Bram")
+  expect color_at(tab, cuckoo_farm).r > 240
 }

@@ -1,0 +1,57 @@
+// The lines that go with each pilot: their task, their reach and their track.
+import browser
+import ../club/vale
+import ../rules/day { Sample }
+import ../rules/space { Point }
+import ../rules/task { Task, zone_radius }
+import ./sheet {
+  Pen, Spot, caption, circle, faintly, fill, paper, path, sans, spot_of, stamp, stroke,
+}
+
+// For the selected pilot, all the ground that's out of reach is in shade.
+pub fn reach(pen: Pen, outline: [Point], color: Str, is_selected: Bool, size: F64) {
+  if outline.is_empty() { return }
+  corners = outline.map(spot_of)
+  if is_selected {
+    path(pen, corners)
+    pen.rect(0, 0, sheet.width, sheet.height)
+    pen.fill_style = "rgb(24 44 56 / 0.2)"
+    pen.fill(fill_rule: :evenodd)
+  }
+
+  path(pen, corners)
+  pen.close_path()
+  if is_selected {
+    stroke(pen, "rgb(255 255 255 / 0.6)", 4.5 * size)
+    stroke(pen, color, 2.2 * size)
+  } else {
+    faintly(pen, 0.7, () => stroke(pen, color, 1.2 * size))
+  }
+}
+
+// The legs of a task, and its turning points with their numbers.
+pub fn course(pen: Pen, task: Task, color: Str, size: F64) {
+  path(pen, task.course(vale.home.at)[task.rounded.size..].map(spot_of))
+  faintly(pen, 0.2, () => stroke(pen, color, 7.0))
+  radius = F64(zone_radius) / sheet.meters_a_unit
+  for i, point in task.points {
+    circle(pen, spot_of(point.at), radius)
+    faintly(pen, if i == task.rounded.size { 0.85 } else { 0.4 }, () => fill(pen, paper))
+    stroke(pen, color, if i == task.rounded.size { 3.0 } else { 1.2 })
+    stamp(pen, spot_of(point.at), () => {
+      caption(
+        pen,
+        if i < task.rounded.size { "✓" } else { "{i + 1}" },
+        Spot { y: 1.0 },
+        "bold 16px {sans}",
+        color: color,
+      )
+      caption(pen, point.name, Spot { y: -radius / size - 11.0 }, "bold 13px {sans}")
+    }, size: size)
+  }
+}
+
+pub fn track(pen: Pen, samples: [Sample], color: Str, thickness: F64) {
+  path(pen, samples.map(sample => spot_of(sample.fix.at)))
+  stroke(pen, color, thickness)
+}
