@@ -1,6 +1,7 @@
 // The day that's being played, and the clock that drives it.
 import ./club/season { briefings }
 import ./club/vale
+import ./rules/forecast { look_ahead, time_to_diversion }
 import ./rules/landing
 import ./rules/pilot { Order }
 import ./rules/reach
@@ -39,6 +40,9 @@ pub live outlines = @day.pilots.map(pilot => {
     []
   }
 })
+
+pub live forecasts = @day.pilots.map(pilot => look_ahead(pilot, @day.tick))
+pub live warnings = @day.pilots.map(pilot => time_to_diversion(pilot, @day.tick))
 
 pub live fields_in_reach = vale.fields.filter(field => {
   flight = @day.pilots[@selected].flight

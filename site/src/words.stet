@@ -12,6 +12,8 @@ import ./rules/world { Wind }
 
 pub fn meters(height: Int) -> Text { "{(height / meter).with_commas()} m" }
 
+pub fn duration(ticks: Int) -> Text { "{ticks.ceil_div(ticks_a_minute)} min" }
+
 const compass_points = [
   "east", "southeast", "south", "southwest", "west", "northwest", "north", "northeast",
 ]
@@ -63,7 +65,7 @@ pub fn tug_status(day: Day, members: [Member]) -> Text {
   match day.tug {
     :towing(pilot) => "Towing {members[pilot].title}"
     _ if day.tick >= last_tow => "Put away for the night"
-    :returning(_, _, due) => "Back in {(due - day.tick).ceil_div(ticks_a_minute)} min"
+    :returning(_, _, due) => "Back in {duration(due - day.tick)}"
     :ready => "Ready, until {time_text(last_tow)}"
   }
 }

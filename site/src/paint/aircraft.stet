@@ -6,7 +6,7 @@ import ../club/vale
 import ../rules/day { Day }
 import ../rules/pilot { Pilot }
 import ../words
-import ./sheet { Pen, Spot, fill, ink, paper, path, sans, spot_of, stamp, stroke }
+import ./sheet { Pen, Spot, circle, faintly, fill, ink, paper, path, sans, spot_of, stamp, stroke }
 import ./sky { drift }
 
 pub data Pose { spot: Spot, heading: F64 }
@@ -74,6 +74,15 @@ pub fn Marker.tag_covers(self, spot: Spot, size: F64, slack: Spot) -> Bool {
 
 pub fn glider(pen: Pen, pose: Pose, color: Str, size: F64) {
   stamp(pen, pose.spot, () => airframe(pen, color, 15.0, 2.0), size: size, angle: pose.heading)
+}
+
+// Rings that spread from a glider which needs attention.
+pub fn alarm(pen: Pen, spot: Spot, moment: F64, size: F64) {
+  for lag in [0.0, 0.5] {
+    spread = (moment / 10.0 + lag).floor_mod(1.0)
+    circle(pen, spot, (12.0 + 24.0 * spread) * size)
+    faintly(pen, 1.0 - spread, () => stroke(pen, "#ff4d00", 3.5 * size))
+  }
 }
 
 // It points to the right.

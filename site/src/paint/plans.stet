@@ -2,6 +2,7 @@
 import browser
 import ../club/vale
 import ../rules/day { Sample }
+import ../rules/forecast { Forecast }
 import ../rules/space { Point }
 import ../rules/task { Task, zone_radius }
 import ./sheet {
@@ -54,4 +55,22 @@ pub fn course(pen: Pen, task: Task, color: Str, size: F64) {
 pub fn track(pen: Pen, samples: [Sample], color: Str, thickness: F64) {
   path(pen, samples.map(sample => spot_of(sample.fix.at)))
   stroke(pen, color, thickness)
+}
+
+// Dots along the way ahead, which end in a cross if that's where the margin runs out.
+pub fn way_ahead(pen: Pen, forecast: Forecast, color: Str, size: F64) {
+  // Drawing from the far end keeps the dots still while the glider moves.
+  path(pen, forecast.track.reversed().map(fix => spot_of(fix.at)))
+  stroke(pen, color, 2.8 * size, dashes: [0.1, 7.0 * size])
+  if forecast.is_diversion() {
+    stamp(pen, spot_of(forecast.end().at), () => cross(pen, color), size: size)
+  }
+}
+
+fn cross(pen: Pen, color: Str) {
+  path(pen, [Spot { x: -5.0, y: -5.0 }, Spot { x: 5.0, y: 5.0 }])
+  pen.move_to(-5, 5)
+  pen.line_to(5, -5)
+  stroke(pen, "white", 6.0)
+  stroke(pen, color, 3.0)
 }

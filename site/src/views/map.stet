@@ -33,7 +33,8 @@ fn paint_air(pen: Pen, size: F64) {
   }
 
   for thermal in game.clouds { sky.cloud(pen, thermal, moment, size) }
-  paint_aircraft(pen, size)
+  for i, member in game.members { plans.way_ahead(pen, game.forecasts[i], member.color, size) }
+  paint_aircraft(pen, moment, size)
 }
 
 fn paint_plans(pen: Pen, size: F64) {
@@ -46,10 +47,11 @@ fn paint_plans(pen: Pen, size: F64) {
   plans.course(pen, game.day.pilots[game.selected].task, color, size)
 }
 
-fn paint_aircraft(pen: Pen, size: F64) {
+fn paint_aircraft(pen: Pen, moment: F64, size: F64) {
   markers = aircraft.markers(game.day, game.part_tick, size)
   aircraft.towplane(pen, game.day, markers, game.part_tick, size)
   for i, marker in markers {
+    if game.warnings[i] is not none { aircraft.alarm(pen, marker.pose.spot, moment, size) }
     aircraft.glider(pen, marker.pose, game.members[i].color, size)
   }
 

@@ -27,8 +27,9 @@ li.selected { border-color: var(--pilot); box-shadow: 0 0 0 1px var(--pilot) }
 
 .doing { flex: 1; overflow: hidden; text-overflow: ellipsis; white-space: nowrap }
 .height { width: 4.2em; font-variant-numeric: tabular-nums }
-.margin { width: 8em; text-align: end; font-variant-numeric: tabular-nums }
+.margin { width: 8.4em; text-align: end; font-variant-numeric: tabular-nums }
 small { color: var(--muted-foreground); font-size: 0.75rem }
+.urgent { color: #b93400; font-weight: 700 }
 
 .gauge { flex: 1; height: 6px; overflow: hidden; border-radius: 3px; background: #e9e3cc }
 .gauge span { display: block; height: 100%; background: #55934f }

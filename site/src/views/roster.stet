@@ -36,7 +36,7 @@ view Card(index: Int) {
     </div>
     <div class="line">
       if pilot.is_flying() {
-        <Instruments pilot={pilot}/>
+        <Instruments pilot={pilot} ticks_left={game.warnings[index]}/>
       } else {
         <small>
           "{member.glider}, glides {member.wing.airspeed * meter / member.wing.sink_rate} to 1"
@@ -61,7 +61,7 @@ view Command(index: Int) {
   </button>
 }
 
-view Instruments(pilot: Pilot) {
+view Instruments(pilot: Pilot, ticks_left: Int?) {
   flight = pilot.flight
   margin = max(0, landing.margin(flight.world.value, flight.wing, flight.fix) else 0)
 
@@ -69,7 +69,11 @@ view Instruments(pilot: Pilot) {
   <span class="gauge" class.low={margin < 200 * meter} aria-hidden="true">
     <span style.width="{min(100, margin / (12 * meter))}%"></span>
   </span>
-  <small class="margin">"{words.meters(margin)} margin"</small>
+  if ticks_left is some(ticks) {
+    <small class="margin urgent">"Diverts in {words.duration(ticks)}"</small>
+  } else {
+    <small class="margin">"{words.meters(margin)} margin"</small>
+  }
 }
 
 view TaskLine(pilot: Pilot) {

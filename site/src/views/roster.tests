@@ -1,5 +1,5 @@
 import test_tabs { css, wait }
-import ../playing { card, open_game }
+import ../playing { card, open_game, with_ada_aloft }
 
 with test_tabs
 
@@ -31,4 +31,19 @@ test "a pilot who's called home can be sent on again, or land and launch again" 
   tab.click("Fast")
   wait(6s)
   expect card(tab, "ada", ".doing") == "Ready to launch" and tab.is_visible("Ada: Tow")
+}
+
+test "a card warns of a diversion, which then comes when it said" {
+  tab = open_game()
+  var day = with_ada_aloft(tab, 50)
+  start = day.tick
+  while not day.pilots[0].is_diverting() { day.advance() }
+  expect card(tab, "ada", ".margin") == "Diverts in {(day.tick - start).ceil_div(15)} min"
+  tab.click("Play")
+  wait(1s * ((day.tick - start) / 8 + 2))
+  expect card(tab, "ada", ".doing") == "Diverting to Norbury Strip"
+  expect card(tab, "ada", ".command") == ""
+  tab.click("Fast")
+  wait(5s)
+  expect card(tab, "ada", ".doing") == "Landed at Norbury Strip"
 }

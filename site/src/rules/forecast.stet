@@ -1,0 +1,47 @@
+// What will happen to a pilot who's left alone. It's found by flying a copy of them ahead, so it's
+// never an estimate.
+import ./clock { minutes }
+import ./pilot { News, Pilot }
+import ./space { Fix }
+
+pub data Forecast {
+  // The glider's fix now, and after each tick from now on.
+  track: List<Fix>,
+  // The height that it gains in a thermal.
+  climbed: Int,
+  // How it ends, which is none if the pilot just gets to where they were sent.
+  outcome: News?,
+}
+
+// Looks as far as the end of the pilot's detour, or else to a turning point or a landing.
+pub fn look_ahead(take pilot: Pilot, now: Int) -> Forecast {
+  var forecast = Forecast { track: [pilot.flight.fix], climbed: 0, outcome: none }
+  is_detour = pilot.detour is not none
+  while pilot.is_flying() {
+    height = pilot.flight.fix.height
+    was_soaring = pilot.flight.is_soaring()
+    news = pilot.advance(now + forecast.track.size)
+    forecast.track.push(pilot.flight.fix)
+    if was_soaring { forecast.climbed += max(0, pilot.flight.fix.height - height) }
+    forecast.outcome = news.last_where(item => item is not :final_glide(_))
+    if pilot.detour is none and (is_detour or forecast.outcome is not none) { break }
+  }
+
+  forecast
+}
+
+pub fn Forecast.ticks(self) -> Int { @track.size - 1 }
+pub fn Forecast.end(self) -> Fix { @track[@ticks()] }
+pub fn Forecast.is_diversion(self) -> Bool { @outcome is some(:diverting(_)) }
+
+// The ticks until a pilot's margin runs out, if that's within six minutes. This looks past turning
+// points and detours, or a diversion just beyond one would come with no warning.
+pub fn time_to_diversion(take pilot: Pilot, now: Int) -> Int? {
+  if pilot.is_diverting() { return none }
+  for ticks in 1..=minutes(6) {
+    _ = pilot.advance(now + ticks)
+    if pilot.is_diverting() { return ticks }
+  }
+
+  none
+}

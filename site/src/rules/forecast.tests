@@ -1,0 +1,41 @@
+import ./fixtures { above, club, off_tow, thermal_at }
+import ./space { km, meter }
+import ./world { Wind }
+
+test "it sees where the margin will run out" {
+  forecast = look_ahead(off_tow([km(1.0, 20.0)]), 0)
+  expect forecast.outcome == :diverting(club) and forecast.ticks() == 58
+  expect forecast.track[57] == above(km(14.3, 20.0), 435)
+}
+
+test "it sees how much of a climb is left in a thermal" {
+  // The thermal's edge is 27 ticks away, and the glider gets there at 585 m.
+  (ends, climbed, outcome) =
+    each((1000, 915, News.topped_out), (38, 80, News.lift_died), (20, 0, News.lift_died))
+  var pilot = off_tow([km(1.0, 20.0)])
+  pilot.obey(:climb(thermal_at(km(17.0, 20.0), ends: ends)))
+  forecast = look_ahead(pilot, 0)
+  expect forecast.climbed == climbed * meter and forecast.outcome == outcome
+}
+
+test "a turning point on the way doesn't cut a detour's forecast short" {
+  var pilot = off_tow([km(18.0, 20.0), km(1.0, 20.0)])
+  pilot.obey(:go_via(km(16.0, 20.0)))
+  forecast = look_ahead(pilot, 0)
+  expect forecast.outcome is none and forecast.track[40] == above(km(16.0, 20.0), 520)
+}
+
+test "the flight goes just as it was forecast" (wind: Wind, east: u8, ends: u8) {
+  var pilot = off_tow([km(1.0, 20.0)], wind: wind)
+  pilot.obey(:climb(thermal_at(km(F64(east) / 6.0, 21.0), ends: ends, wind: wind)))
+  forecast = look_ahead(pilot, 7)
+  for flown, fix in forecast.track {
+    expect pilot.flight.fix == fix
+    _ = pilot.advance(8 + flown)
+  }
+}
+
+test "a diversion is warned of, even if it's just beyond a turning point" {
+  expect time_to_diversion(off_tow([km(13.0, 20.0), km(1.0, 20.0)]), 0) == 58
+  expect time_to_diversion(off_tow([km(13.0, 20.0)]), 0) is none
+}
