@@ -1,4 +1,5 @@
 // The day that's being played, and the clock that drives it.
+import ./aiming
 import ./club/season { briefings }
 import ./club/vale
 import ./rules/forecast { look_ahead, time_to_diversion }
@@ -32,6 +33,7 @@ pub var part_tick = 0.0
 pub live briefing = briefings[@day_number]
 pub live members = @briefing.entries.map(entry => entry.member)
 pub live clouds = @day.clouds()
+pub live rising = @clouds.filter(thermal => thermal.is_rising(@day.tick))
 
 pub live outlines = @day.pilots.map(pilot => {
   if pilot.is_flying() {
@@ -81,8 +83,9 @@ pub fn take_shortcut(pilot: Int) {
   }
 }
 
+// Time stands still while an order is being aimed, so its preview is just what will happen.
 task run_clock {
-  run while @pace != :paused and not @day.is_over()
+  run while @pace != :paused and aiming.aim is none and not @day.is_over()
 
   var last_frame = await Window.next_frame()
   loop {

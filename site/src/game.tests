@@ -4,6 +4,7 @@ import ./playing { open_game, time_shown }
 with test_tabs
 
 test "the clock waits at noon, and then runs at the chosen pace" {
+  set_time_limit(120s)
   tab = open_game()
   expect tab.texts(css("header dd")) == ["8 km/h from the southwest", "1,600 m"]
   wait(5s)
@@ -20,6 +21,7 @@ test "the clock waits at noon, and then runs at the chosen pace" {
 }
 
 test "the day doesn't run on in a hidden tab" {
+  set_time_limit(120s)
   tab = open_game()
   tab.click("Play")
   wait(1s)

@@ -46,3 +46,16 @@ pub fn with_ada_aloft(tab: BrowserTab, seconds: Int) -> Day {
   expect card(tab, "ada", ".height") == "{(day.pilots[0].flight.fix.height / 100).with_commas()} m"
   day
 }
+
+pub fn point_at(tab: BrowserTab, at: Point) {
+  tab.point_at(air, F64(at.x) / 75.0, F64(at.y) / 75.0)
+}
+
+// Presses at one place on the map and moves to another, without letting go.
+pub fn pull(tab: BrowserTab, from: Point, to: Point) {
+  point_at(tab, from)
+  tab.pointer_down()
+  point_at(tab, to)
+}
+
+pub fn verdict_shown(tab: BrowserTab) -> Text { tab.texts(css("#verdict")).join("") }

@@ -4,8 +4,9 @@ import ./club/season { Member }
 import ./club/vale
 import ./rules/clock { last_tow, time_text }
 import ./rules/day { Day }
+import ./rules/forecast { Forecast }
 import ./rules/glide { Wing }
-import ./rules/pilot { Pilot }
+import ./rules/pilot { Order, Pilot }
 import ./rules/space { Point, meter, ticks_a_minute, whole }
 import ./rules/weather { Thermal }
 import ./rules/world { Wind }
@@ -67,5 +68,35 @@ pub fn tug_status(day: Day, members: [Member]) -> Text {
     _ if day.tick >= last_tow => "Put away for the night"
     :returning(_, _, due) => "Back in {duration(due - day.tick)}"
     :ready => "Ready, until {time_text(last_tow)}"
+  }
+}
+
+// What an order would lead to, and whether that's what the player would want.
+pub data Verdict { text: Text, is_good: Bool }
+
+pub fn verdict(order: Order, preview: Forecast?, wing: Wing) -> Verdict {
+  forecast = preview else return Verdict {
+    text: if order is :climb(_) { "Tow toward this cloud" } else { "Tow this way" },
+    is_good: true,
+  }
+
+  if forecast.outcome is some(:diverting(field)) {
+    return Verdict { text: "Too low: would divert to {field.name}", is_good: false }
+  }
+
+  match order {
+    :climb(thermal) if forecast.climbed >= meter => {
+      Verdict {
+        text: "Climb {meters(forecast.climbed)} at {climb_rate(thermal, wing)}",
+        is_good: true,
+      }
+    }
+    :climb(_) => Verdict { text: "No climb left by then", is_good: false }
+    :land_at(field) if field.kind == :home => Verdict { text: "Land at home", is_good: true }
+    :land_at(field) => Verdict { text: "Land out at {field.name}", is_good: false }
+    else => Verdict {
+      text: "Pass here at {meters(forecast.track[forecast.ticks() - 1].height)}",
+      is_good: true,
+    }
   }
 }

@@ -5,6 +5,7 @@ import ../rules/day { Sample }
 import ../rules/forecast { Forecast }
 import ../rules/space { Point }
 import ../rules/task { Task, zone_radius }
+import ../words { Verdict }
 import ./sheet {
   Pen, Spot, caption, circle, faintly, fill, paper, path, sans, spot_of, stamp, stroke,
 }
@@ -73,4 +74,17 @@ fn cross(pen: Pen, color: Str) {
   pen.line_to(5, -5)
   stroke(pen, "white", 6.0)
   stroke(pen, color, 3.0)
+}
+
+pub fn color_of(verdict: Verdict) -> Str {
+  if verdict.is_good { "#1f5c36" } else { "#b93400" }
+}
+
+// A line from a glider to where it's being sent.
+pub fn aim(pen: Pen, from: Spot, to: Spot, verdict: Verdict, size: F64) {
+  path(pen, [from, to])
+  stroke(pen, "rgb(255 255 255 / 0.85)", 6.0 * size)
+  circle(pen, to, 28.0 * size.sqrt())
+  stroke(pen, "white", 5.0 * size)
+  stroke(pen, color_of(verdict), 2.5 * size)
 }

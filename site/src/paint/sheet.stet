@@ -26,6 +26,9 @@ pub fn Spot.point(self) -> Point {
 
 pub fn Spot.shifted(self, right: F64, down: F64) -> Spot { Spot { x: @x + right, y: @y + down } }
 
+pub fn Spot.distance_to(self, other: Spot) -> F64 { (other.x - @x).hypot(other.y - @y) }
+pub fn Spot.is_on_sheet(self) -> Bool { 0.0 <= @x <= width and 0.0 <= @y <= height }
+
 pub fn circle(pen: Pen, middle: Spot, radius: F64) {
   pen.begin_path()
   pen.arc(middle.x, middle.y, radius, 0, tau)
@@ -98,4 +101,21 @@ pub fn begin_frame(pen: Pen, units_wide: F64, units_high: F64) {
 
   pen.set_transform(scale, 0, 0, scale, 0, 0)
   pen.clear_rect(0, 0, units_wide + 1.0, units_high + 1.0)
+}
+
+// A label above a spot, which moves as much as it must to stay on the sheet.
+pub fn bubble(pen: Pen, text: Str, about: Spot, color: Str, size: F64, lift: F64 = 46.0) {
+  pen.font = "bold 13px {sans}"
+  half = pen.measure_text(text).width / 2.0 + 9.0
+  x = min(max(about.x, half * size), width - half * size)
+  y = if about.y < (lift + 14.0) * size { about.y + lift * size } else { about.y - lift * size }
+  stamp(pen, Spot { x, y }, () => {
+    pen.begin_path()
+    pen.round_rect(-half, -12, 2.0 * half, 24, 6)
+    fill(pen, color)
+    pen.text_align = :center
+    pen.text_baseline = :middle
+    pen.fill_style = "white"
+    pen.fill_text(text, 0, 0.5)
+  }, size: size)
 }

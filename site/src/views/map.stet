@@ -1,11 +1,12 @@
 // The map, which is two canvases: the ground, and over it all that moves.
 import browser
+import ../aiming
 import ../game
 import ../paint/aircraft
 import ../paint/ground
 import ../paint/places
 import ../paint/plans
-import ../paint/sheet { Pen }
+import ../paint/sheet { Pen, spot_of }
 import ../paint/sky
 
 fn paint_ground(canvas: HTMLCanvasElement) {
@@ -35,6 +36,7 @@ fn paint_air(pen: Pen, size: F64) {
   for thermal in game.clouds { sky.cloud(pen, thermal, moment, size) }
   for i, member in game.members { plans.way_ahead(pen, game.forecasts[i], member.color, size) }
   paint_aircraft(pen, moment, size)
+  paint_aim(pen, size)
 }
 
 fn paint_plans(pen: Pen, size: F64) {
@@ -60,6 +62,24 @@ fn paint_aircraft(pen: Pen, moment: F64, size: F64) {
   }
 }
 
+fn paint_aim(pen: Pen, size: F64) {
+  aim = aiming.aim else return
+  verdict = aiming.verdict() else return
+  target = match aim.order {
+    some(:climb(thermal)) => thermal.place(game.day.tick)
+    some(:go_via(place)) => place
+    some(:land_at(field)) => field.at
+    else => return
+  }
+
+  plans.aim(pen, spot_of(game.day.pilots[aim.pilot].flight.fix.at), spot_of(target), verdict, size)
+  if aiming.preview is some(preview) {
+    plans.way_ahead(pen, preview, game.members[aim.pilot].color, size)
+  }
+
+  sheet.bubble(pen, verdict.text, spot_of(target), plans.color_of(verdict), size)
+}
+
 pub view ValeMap() {
   <div class="map">
     <canvas
@@ -73,7 +93,14 @@ pub view ValeMap() {
       id="air"
       role="img"
       aria-label="A map of the vale, with its clouds and gliders"
+      class.can-grab={aiming.can_grab}
+      class.dragging={aiming.aim?.grip is not none}
       on.mount={await keep_painting(element)}
+      on.pointerdown={aiming.press(event)}
+      on.pointermove={aiming.move(event)}
+      on.pointerup={aiming.release(event)}
+      on.pointercancel={aiming.cancel()}
     ></canvas>
+    <p id="verdict" class="sr-only" role="status">{aiming.verdict()?.text else ""}</p>
   </div>
 }

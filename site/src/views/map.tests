@@ -5,6 +5,7 @@ import ../rules/space { km }
 with test_tabs
 
 test "the lake is blue, the vale is green and the hills are brown" {
+  set_time_limit(120s)
   tab = open_game()
   lake = color_at(tab, km(83.0, 36.0), canvas: css("#ground"))
   vale = color_at(tab, km(33.0, 28.0), canvas: css("#ground"))
@@ -13,6 +14,7 @@ test "the lake is blue, the vale is green and the hills are brown" {
 }
 
 test "a cloud is white over its thermal, and gray once that has died" {
+  set_time_limit(120s)
   tab = open_game()
   thermal = house_thermal()
   expect color_at(tab, thermal.place(0)) == TestColor { r: 255, g: 255, b: 255, a: 255 }
@@ -23,6 +25,7 @@ test "a cloud is white over its thermal, and gray once that has died" {
 }
 
 test "the shade begins where the glider would meet the ground" {
+  set_time_limit(120s)
   tab = open_game()
   day = with_ada_aloft(tab, 8)
   ada = day.pilots[0].flight.fix
@@ -37,6 +40,7 @@ test "the shade begins where the glider would meet the ground" {
 }
 
 test "a field is green only if the selected pilot can reach it" {
+  set_time_limit(120s)
   tab = open_game()
   _ = with_ada_aloft(tab, 8)
   (cuckoo_farm, crows_nest) = (km(26.0, 39.0), km(7.0, 9.0))

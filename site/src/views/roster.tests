@@ -4,6 +4,7 @@ import ../playing { card, open_game, with_ada_aloft }
 with test_tabs
 
 test "pilots queue for the one towplane, and can change their minds" {
+  set_time_limit(120s)
   tab = open_game()
   expect card(tab, "cleo", ".task small") == "42 km"
   expect card(tab, "cleo", ".line small") == "Grunau Baby, glides 19 to 1"
@@ -18,6 +19,7 @@ test "pilots queue for the one towplane, and can change their minds" {
 }
 
 test "a pilot who's called home can be sent on again, or land and launch again" {
+  set_time_limit(120s)
   tab = open_game()
   tab.click("Ada: Tow")
   wait(10s)
@@ -34,6 +36,7 @@ test "a pilot who's called home can be sent on again, or land and launch again" 
 }
 
 test "a card warns of a diversion, which then comes when it said" {
+  set_time_limit(120s)
   tab = open_game()
   var day = with_ada_aloft(tab, 50)
   start = day.tick

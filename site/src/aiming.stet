@@ -1,0 +1,128 @@
+// An order that the player is pointing at, but hasn't given yet.
+import ./club/vale
+import ./game
+import ./paint/aircraft
+import ./paint/sheet { Spot, spot_of }
+import ./rules/forecast { Forecast, look_ahead }
+import ./rules/pilot { Order }
+import ./words { Verdict }
+
+// The order is none while letting go would do nothing.
+pub data Aim { pilot: Int, order: Order?, grip: Grip? }
+
+// The pointer that's aiming, and where it picked the pilot up, unless it began on a cloud.
+pub data Grip { pointer: Int, pickup: Spot? }
+
+pub var aim: Aim? = none
+
+// Whether a press where the pointer is would take hold of something.
+pub var can_grab = false
+
+// What would come of the order. That isn't known for a pilot who has to wait for a tow.
+pub live preview: Forecast? = {
+  if @aim is some(aim) and aim.order is some(order) and game.day.pilots[aim.pilot].is_flying() {
+    var pilot = copy game.day.pilots[aim.pilot]
+    pilot.obey(order)
+    look_ahead(pilot, game.day.tick)
+  } else {
+    none
+  }
+}
+
+pub fn verdict() -> Verdict? {
+  held = try @aim
+  words.verdict(try held.order, @preview, game.members[held.pilot].wing)
+}
+
+// How near the pointer has to come to each kind of thing, in units of the sheet.
+const glider_radius = 16.0
+const field_radius = 12.0
+const cloud_radius = 30.0
+
+// A press on a pilot picks them up. One on a cloud aims the selected pilot at it.
+pub fn press(event: PointerEvent) {
+  if event.button != 0 or @aim?.grip is not none { return }
+  cancel()
+  (spot, size) = locate(event)
+  if pilot_at(spot, size) is some(pilot) {
+    game.select(pilot)
+    begin(Aim { pilot, order: none, grip: Grip { pointer: event.id, pickup: spot } })
+  } else if climb_at(spot, size) is some(order) {
+    begin(Aim { pilot: game.selected, order, grip: Grip { pointer: event.id, pickup: none } })
+  }
+}
+
+fn begin(new_aim: Aim) {
+  if game.day.can_order(new_aim.pilot) { @aim = new_aim }
+}
+
+pub fn move(event: PointerEvent) {
+  (spot, size) = locate(event)
+  @can_grab = pilot_at(spot, size) is not none or climb_at(spot, size) is not none
+  held = @aim else return
+  grip = held.grip else return
+  if grip.pointer != event.id { return }
+  is_put_back = grip.pickup is some(pickup) and pickup.distance_to(spot) < 12.0 * size
+  order = if is_put_back or not spot.is_on_sheet() {
+    none
+  } else {
+    order_at(spot, size, held.pilot)
+  }
+
+  @aim = Aim { ..held, order }
+}
+
+pub fn release(event: PointerEvent) {
+  if @aim?.grip?.pointer == event.id { confirm() }
+}
+
+pub fn confirm() {
+  if @aim is some(aim) and aim.order is some(order) { game.give(aim.pilot, order) }
+  cancel()
+}
+
+pub fn cancel() { @aim = none }
+
+// A button that's let go in another window is never reported.
+task cancel_on_blur {
+  loop {
+    await Window.wait_for(["blur"])
+    cancel()
+  }
+}
+
+// The pointer's spot on the sheet, and the size that symbols are drawn at.
+fn locate(event: PointerEvent) -> (Spot, F64) {
+  (Spot { x: event.x, y: event.y } * (sheet.width / event.width), sheet.symbol_size(event.width))
+}
+
+fn pilot_at(spot: Spot, size: F64) -> Int? {
+  markers = aircraft.markers(game.day, game.part_tick, size)
+  if markers.find_where(marker => marker.tag_covers(spot, size, Spot { x: 4.0, y: 2.0 }))
+      is some(pilot) {
+    return pilot
+  }
+
+  distances = markers.map(marker => marker.pose.spot.distance_to(spot))
+  nearest = try distances.min()
+  if nearest <= glider_radius * size { distances.find(nearest) } else { none }
+}
+
+// A cloud wins over a field that's under it, since landing by mistake would end a pilot's day.
+fn order_at(spot: Spot, size: F64, pilot: Int) -> Order {
+  if climb_at(spot, size) is some(order) { return order }
+  field =
+    vale.fields.first_where(field => spot_of(field.at).distance_to(spot) <= field_radius * size)
+  if field is some(found) and game.day.pilots[pilot].is_flying() {
+    :land_at(found)
+  } else {
+    :go_via(spot.point())
+  }
+}
+
+fn climb_at(spot: Spot, size: F64) -> Order? {
+  nearest =
+    try game.rising.min_by(thermal => thermal.place(game.day.tick).distance_to(spot.point()))
+  distance = spot_of(nearest.place(game.day.tick)).distance_to(spot)
+  if distance <= cloud_radius * size.sqrt() { :climb(nearest) } else { none }
+}

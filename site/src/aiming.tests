@@ -1,0 +1,83 @@
+import math
+import test_tabs { css, wait }
+import ./playing {
+  air, card, house_thermal, open_game, point_at, pull, time_shown, verdict_shown, with_ada_aloft,
+}
+import ./rules/space { km }
+
+with test_tabs
+
+// Where Bram's glider is parked on the first day.
+const bram = km(41.9, 32.0)
+
+test "dragging a parked pilot to a cloud launches them, and starts the clock" {
+  set_time_limit(120s)
+  tab = open_game()
+  pull(tab, bram, house_thermal().place(0))
+  expect verdict_shown(tab) == "Tow toward this cloud"
+  tab.pointer_up()
+  wait(1s)
+  expect tab.texts(css(".doing")) == ["Ready to launch", "On tow", "Ready to launch"]
+}
+
+test "a click on a pilot only selects them, and a click on a cloud then sends them" {
+  set_time_limit(120s)
+  tab = open_game()
+  pull(tab, bram, bram)
+  tab.pointer_up()
+  expect tab.attribute("Bram", "aria-pressed") == "true"
+  expect card(tab, "bram", ".doing") == "Ready to launch"
+  pull(tab, house_thermal().place(0), house_thermal().place(0))
+  tab.pointer_up()
+  expect card(tab, "bram", ".doing") == "Number 1 for a tow"
+}
+
+test "a drag gives no order if it's put back, leaves the map or is escaped" {
+  set_time_limit(120s)
+  tab = open_game()
+  for end in [bram, km(93.0, 50.0)] {
+    pull(tab, bram, house_thermal().place(0))
+    point_at(tab, end)
+    tab.pointer_up()
+  }
+
+  pull(tab, bram, house_thermal().place(0))
+  tab.press("escape")
+  point_at(tab, km(20.0, 20.0))
+  tab.pointer_up()
+  wait(3s)
+  expect card(tab, "bram", ".doing") == "Ready to launch" and time_shown(tab) == "12:00"
+}
+
+test "a second finger doesn't end a drag, and a canceled touch gives no order" {
+  set_time_limit(120s)
+  tab = open_game()
+  tab.finger_down(air, 558.0, 427.0)
+  tab.finger_move(air, 5.0, 795.0)
+  tab.finger_down(air, 558.0, 449.0, finger: 2)
+  tab.finger_up(finger: 2)
+  expect verdict_shown(tab) == "Tow this way"
+  tab.cancel_touch()
+  expect verdict_shown(tab) == "" and tab.count(css(".doing", text: "Ready to launch")) == 3
+}
+
+test "the clock stops during a drag, which says what each order would lead to" {
+  set_time_limit(120s)
+  tab = open_game()
+  day = with_ada_aloft(tab, 22)
+  ada = day.pilots[0].flight.fix
+  tab.click("Play")
+  pull(tab, ada.at, km(7.0, 9.0))
+  wait(4s)
+  expect time_shown(tab) == "12:11"
+  expect verdict_shown(tab).starts_with("Too low: would divert to ")
+
+  // Going west at 23 m/s, this takes 55 ticks and costs 231 m.
+  point_at(tab, ada.at.moved(math.pi, 5000.0))
+  expect verdict_shown(tab) == "Pass here at {(ada.height / 100 - 231).with_commas()} m"
+  point_at(tab, km(26.0, 39.0))
+  expect verdict_shown(tab) == "Land out at Cuckoo Farm"
+  tab.pointer_up()
+  wait(1s)
+  expect card(tab, "ada", ".doing") == "Final glide to Cuckoo Farm"
+}
