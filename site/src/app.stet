@@ -2,6 +2,8 @@
 import widgets/tooltips
 import ./aiming
 import ./views/map { ValeMap }
+import ./views/outlook { Outlook }
+import ./views/radio { Radio }
 import ./views/roster { Roster }
 import ./views/top_bar { TopBar }
 
@@ -12,6 +14,8 @@ view Page() {
       <ValeMap/>
       <aside>
         <Roster/>
+        <Outlook/>
+        <Radio/>
       </aside>
     </main>
     <tooltips.Tooltips/>

@@ -6,7 +6,7 @@ import ./rules/clock { last_tow, time_text }
 import ./rules/day { Day }
 import ./rules/forecast { Forecast }
 import ./rules/glide { Wing }
-import ./rules/pilot { Order, Pilot }
+import ./rules/pilot { News, Order, Pilot }
 import ./rules/space { Point, meter, ticks_a_minute, whole }
 import ./rules/weather { Thermal }
 import ./rules/world { Wind }
@@ -98,5 +98,17 @@ pub fn verdict(order: Order, preview: Forecast?, wing: Wing) -> Verdict {
       text: "Pass here at {meters(forecast.track[forecast.ticks() - 1].height)}",
       is_good: true,
     }
+  }
+}
+
+pub fn radio_call(news: News) -> Text {
+  match news {
+    :topped_out => "At cloudbase, pressing on."
+    :lift_died => "That thermal has died."
+    :rounded(name) => "Round the {name}!"
+    :final_glide(field) => "On final glide to {field.name}."
+    :diverting(field) => "No margin! Diverting to {field.name}."
+    :landed(field) if field.kind == :home => "Home. Put the kettle on."
+    :landed(field) => "Down safe at {field.name}."
   }
 }

@@ -8,6 +8,8 @@ import ../paint/places
 import ../paint/plans
 import ../paint/sheet { Pen, spot_of }
 import ../paint/sky
+import ../rules/clock { minutes }
+import ../words
 
 fn paint_ground(canvas: HTMLCanvasElement) {
   pen = canvas.get_context("2d") else return
@@ -36,7 +38,7 @@ fn paint_air(pen: Pen, size: F64) {
   for thermal in game.clouds { sky.cloud(pen, thermal, moment, size) }
   for i, member in game.members { plans.way_ahead(pen, game.forecasts[i], member.color, size) }
   paint_aircraft(pen, moment, size)
-  paint_aim(pen, size)
+  if aiming.aim is none { paint_calls(pen, size) } else { paint_aim(pen, size) }
 }
 
 fn paint_plans(pen: Pen, size: F64) {
@@ -59,6 +61,23 @@ fn paint_aircraft(pen: Pen, moment: F64, size: F64) {
 
   for i, marker in markers {
     aircraft.tag(pen, marker, game.members[i], game.day.pilots[i], i == game.selected, size)
+  }
+}
+
+// A pilot's latest call hangs over them for a minute.
+fn paint_calls(pen: Pen, size: F64) {
+  for i, pilot in game.day.pilots {
+    call = game.day.radio.last_where(made => made.pilot == i) else continue
+    if game.day.tick - call.tick > minutes(1) { continue }
+    spot = spot_of(pilot.flight.fix.at)
+    sheet.bubble(
+      pen,
+      words.radio_call(call.news),
+      spot,
+      game.members[i].color,
+      size * 0.9,
+      lift: 34.0,
+    )
   }
 }
 
