@@ -5,7 +5,7 @@
 :root {
   --font-heading: "Iowan Old Style", Palatino, Georgia, "Liberation Serif", serif;
   --font-sans: -apple-system, "Segoe UI", Roboto, "Liberation Sans", sans-serif;
-  --background: #f5f0de;
+  --background: light-dark(#f5f0de, #1c1b17);
   --paper: #fffcf2;
   --rule: #ddd5b9;
 
@@ -15,10 +15,11 @@
 
 .page { display: grid; gap: 10px; max-width: calc(var(--map-width) + 520px); margin: auto; padding: 10px 14px }
 main { display: grid; grid-template-columns: var(--map-width) minmax(0, 1fr); gap: 14px; align-items: start }
+main.evening { grid-template-columns: repeat(2, minmax(0, 1fr)) }
 aside { display: flex; flex-direction: column; gap: 6px; height: calc(var(--map-width) / 1.5) }
 
 @media (max-width: 900px) {
   .page { max-width: none; padding: 8px }
   aside { height: auto }
-  .page, main { grid-template-columns: minmax(0, 1fr) }
+  .page, main, main.evening { grid-template-columns: minmax(0, 1fr) }
 }

@@ -1,23 +1,35 @@
 // A game about shepherding a gliding club through one afternoon.
+import widgets/dialog
 import widgets/tooltips
 import ./aiming
+import ./game
+import ./views/evening { Evening }
 import ./views/map { ValeMap }
 import ./views/outlook { Outlook }
 import ./views/radio { Radio }
 import ./views/roster { Roster }
 import ./views/top_bar { TopBar }
+import ./views/traces { Traces }
 
 view Page() {
   <div class="page light" on.keydown.escape={aiming.cancel()}>
     <TopBar/>
-    <main>
+    <main class.evening={game.is_evening}>
       <ValeMap/>
-      <aside>
-        <Roster/>
-        <Outlook/>
-        <Radio/>
-      </aside>
+      if game.is_evening {
+        <Evening>
+          <button on.click={game.begin_day(game.day_number)}>"Fly it again"</button>
+        </Evening>
+        <Traces/>
+      } else {
+        <aside>
+          <Roster/>
+          <Outlook/>
+          <Radio/>
+        </aside>
+      }
     </main>
+    <dialog.ConfirmDialog/>
     <tooltips.Tooltips/>
   </div>
 }

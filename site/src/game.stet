@@ -1,7 +1,9 @@
 // The day that's being played, and the clock that drives it.
+import widgets/dialog
 import ./aiming
 import ./club/season { briefings }
 import ./club/vale
+import ./rules/clock { sunset }
 import ./rules/forecast { look_ahead, time_to_diversion }
 import ./rules/landing
 import ./rules/pilot { Order }
@@ -32,6 +34,8 @@ pub var part_tick = 0.0
 
 pub live briefing = briefings[@day_number]
 pub live members = @briefing.entries.map(entry => entry.member)
+pub live is_evening = @day.is_over()
+pub live time_of_day = if @is_evening { sunset } else { @day.tick }
 pub live clouds = @day.clouds()
 pub live rising = @clouds.filter(thermal => thermal.is_rising(@day.tick))
 
@@ -83,9 +87,31 @@ pub fn take_shortcut(pilot: Int) {
   }
 }
 
+pub action call_it_a_day() {
+  skip if running
+
+  detail = "Everyone turns for home now, without stopping to climb. Anyone who's too low lands out."
+  if await dialog.confirm(
+    "Call it a day?",
+    detail: detail,
+    accept: "Call them home",
+    decline: "Keep flying",
+  ) {
+    @day.wind_up()
+  }
+}
+
+pub fn begin_day(number: Int) {
+  aiming.cancel()
+  (@day_number, @day) = (number, briefings[number].begin(@terrain))
+  (@pace, @part_tick, @selected) = (:paused, 0.0, 0)
+}
+
 // Time stands still while an order is being aimed, so its preview is just what will happen.
+live is_held = aiming.aim is not none or call_it_a_day.running
+
 task run_clock {
-  run while @pace != :paused and aiming.aim is none and not @day.is_over()
+  run while @pace != :paused and not @is_held and not @is_evening
 
   var last_frame = await Window.next_frame()
   loop {

@@ -59,3 +59,8 @@ pub fn pull(tab: BrowserTab, from: Point, to: Point) {
 }
 
 pub fn verdict_shown(tab: BrowserTab) -> Text { tab.texts(css("#verdict")).join("") }
+
+pub fn call_it_a_day(tab: BrowserTab) {
+  tab.click("Call it a day")
+  tab.click("Call them home")
+}

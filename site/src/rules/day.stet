@@ -83,7 +83,15 @@ pub fn Day.wind_up(edit self) {
 
 fn Day.fly(edit self, pilot: Int) {
   if not @pilots[pilot].is_flying() { return }
+  before = Sample { tick: @tick - 1, fix: @pilots[pilot].flight.fix }
   for news in @pilots[pilot].advance(@tick) { @radio.push(Call { tick: @tick, pilot, news }) }
+
+  // The top of a climb is recorded even if it falls between two samples.
+  has_climbed = @traces[pilot].last() is some(last) and last.fix.height < before.fix.height
+  if has_climbed and @pilots[pilot].flight.fix.height < before.fix.height {
+    @traces[pilot].push(before)
+  }
+
   if @tick % ticks_a_sample == 0 or not @pilots[pilot].is_flying() { @record(pilot) }
 }
 

@@ -8,7 +8,7 @@ import ../paint/places
 import ../paint/plans
 import ../paint/sheet { Pen, spot_of }
 import ../paint/sky
-import ../rules/clock { minutes }
+import ../rules/clock { minutes, sunset }
 import ../words
 
 fn paint_ground(canvas: HTMLCanvasElement) {
@@ -21,7 +21,8 @@ fn keep_painting(canvas: HTMLCanvasElement) {
   pen = canvas.get_context("2d") else return
   loop {
     sheet.begin_frame(pen, sheet.width, sheet.height)
-    paint_air(pen, sheet.symbol_size(F64(canvas.client_width)))
+    size = sheet.symbol_size(F64(canvas.client_width))
+    if game.is_evening { paint_dusk(pen, size) } else { paint_air(pen, size) }
     _ = await Window.next_frame()
   }
 }
@@ -39,6 +40,18 @@ fn paint_air(pen: Pen, size: F64) {
   for i, member in game.members { plans.way_ahead(pen, game.forecasts[i], member.color, size) }
   paint_aircraft(pen, moment, size)
   if aiming.aim is none { paint_calls(pen, size) } else { paint_aim(pen, size) }
+}
+
+// In the evening, the map shows where everyone went.
+fn paint_dusk(pen: Pen, size: F64) {
+  sky.evening_light(pen, F64(sunset))
+  for field in game.day.world.fields { places.field(pen, field, false, size) }
+  for i, member in game.members {
+    plans.track(pen, game.day.traces[i], "rgb(255 250 235 / 0.8)", 4.0 * size)
+    plans.track(pen, game.day.traces[i], member.color, 2.0 * size)
+  }
+
+  paint_aircraft(pen, F64(sunset), size)
 }
 
 fn paint_plans(pen: Pen, size: F64) {

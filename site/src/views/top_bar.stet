@@ -15,18 +15,23 @@ pub view TopBar() {
       <div><dt>"Wind"</dt><dd>{words.wind(game.briefing.weather.wind)}</dd></div>
       <div><dt>"Cloudbase"</dt><dd>{words.meters(game.briefing.weather.cloudbase)}</dd></div>
     </dl>
-    <div class="clock"><Sun/><span role="timer">{time_text(game.day.tick)}</span></div>
+    <div class="clock"><Sun/><span role="timer">{time_text(game.time_of_day)}</span></div>
     <div class="segmented" role="group" aria-label="Speed">
       <PaceButton pace={:paused} label="Pause"><Icon name={icons.pause}/></PaceButton>
       <PaceButton pace={:steady} label="Play"><Icon name={icons.play}/></PaceButton>
       <PaceButton pace={:fast} label="Fast"><Icon name={icons.fast_forward}/></PaceButton>
+    </div>
+    <div class="menu">
+      <button class="ghost" disabled={game.is_evening} on.click={game.call_it_a_day()}>
+        "Call it a day"
+      </button>
     </div>
   </header>
 }
 
 // The sun goes down a quarter circle, from noon to sunset.
 view Sun() {
-  angle = pi / 2.0 * F64(game.day.tick) / F64(sunset)
+  angle = pi / 2.0 * F64(game.time_of_day) / F64(sunset)
 
   <svg viewBox="0 0 44 36" width="44" aria-hidden="true">
     <path d="M8 7 A26 26 0 0 1 34 33" fill="none" stroke="#a8a184" stroke-dasharray="2 3"/>
@@ -39,6 +44,7 @@ view PaceButton(pace: Pace, label: Str, children: view()) {
   <button
     aria-label={label}
     data-tip={label}
+    disabled={game.is_evening}
     aria-pressed={game.pace == pace}
     on.click={game.set_pace(pace)}
   >

@@ -1,0 +1,55 @@
+import test_tabs { css, wait }
+import ../playing { call_it_a_day, open_game, time_shown }
+
+with test_tabs
+
+test "the evening lists each result, each trace and the pilot to fetch" {
+  set_time_limit(120s)
+  tab = open_game()
+  tab.click("Ada: Tow")
+  tab.click("Fast")
+  wait(22s)
+  tab.click("Cleo: Tow")
+  wait(1s)
+  call_it_a_day(tab)
+  expect tab.is_visible("Hitch up 1 trailer") and time_shown(tab) == "18:00"
+  expect tab.texts(css("tbody :is(td, th)")) == [
+    "Ada", "1 of 2 turns", "78 km", "45",
+    "Bram", "Didn't fly", "74 km", "0",
+    "Cleo", "0 of 1 turn", "42 km", "50",
+  ]
+
+  // A perfect day has three landings at home, five turns and 194 km.
+  expect tab.texts(css("#score")) == ["95 of {3 * 50 + 5 * 25 + 194 * 2} points"]
+  expect tab.texts(css("#to-fetch li")) == ["Ada from Norbury Strip, 17 km north"]
+
+  // Ada leaves cloudbase at 12:09, and at 1.05 m/s she takes 22 minutes to come down.
+  expect tab.texts(css("figcaption"))
+    == ["Ada 12:00 to 12:31, up to 1,600 m", "Cleo 12:35 to 12:42, up to 832 m"]
+
+  // The trace is 76 units high for 2,000 m, and she climbed to cloudbase.
+  points = tab.attribute(css("figure:first-child .flown"), "points") else ""
+  expect points.starts_with("0.0,71.7 ") and points.contains(",15.2 ")
+}
+
+test "the day goes on if the player thinks better of ending it, and waits while they think" {
+  set_time_limit(120s)
+  tab = open_game()
+  tab.click("Ada: Tow")
+  tab.click("Call it a day")
+  wait(5s)
+  expect time_shown(tab) == "12:00"
+  tab.click("Keep flying")
+  wait(3s)
+  expect time_shown(tab) == "12:01" and tab.is_visible("Towing Ada")
+}
+
+test "a day with no flying has an evening too, and can be flown again" {
+  set_time_limit(120s)
+  tab = open_game()
+  call_it_a_day(tab)
+  expect tab.is_visible("A day in the clubhouse") and tab.count(css("figure")) == 0
+  expect tab.is_visible("Nobody. The trailers can stay in the shed.")
+  tab.click("Fly it again")
+  expect time_shown(tab) == "12:00" and tab.is_visible("Ada: Tow")
+}

@@ -1,0 +1,12 @@
+section {
+  grid-column: 1 / -1;
+  display: grid;
+  grid-template-columns: repeat(auto-fill, minmax(max(300px, 30%), 1fr));
+  gap: 8px 14px;
+}
+
+figure { margin: 0 }
+figcaption { margin: 0 0 2px; color: var(--muted-foreground); font-size: 0.82rem }
+strong { color: var(--pilot); font: 700 1.1rem var(--font-heading) }
+line { stroke: var(--pilot); stroke-width: 0.5; stroke-dasharray: 2 2 }
+text { fill: var(--pilot); font-size: 8px }
