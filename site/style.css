@@ -13,6 +13,10 @@
   --map-width: min(100vw - 380px, max(100dvh - 84px, 400px) * 1.5);
 }
 
+h2, h3 { font-family: var(--font-heading) }
+dialog { background: var(--paper) }
+dialog h2 { font-size: 1.5rem }
+
 .page { display: grid; gap: 10px; max-width: calc(var(--map-width) + 520px); margin: auto; padding: 10px 14px }
 main { display: grid; grid-template-columns: var(--map-width) minmax(0, 1fr); gap: 14px; align-items: start }
 main.evening { grid-template-columns: repeat(2, minmax(0, 1fr)) }

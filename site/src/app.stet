@@ -3,6 +3,7 @@ import widgets/dialog
 import widgets/tooltips
 import ./aiming
 import ./game
+import ./views/days { DayPicker }
 import ./views/evening { Evening }
 import ./views/map { ValeMap }
 import ./views/outlook { Outlook }
@@ -17,9 +18,7 @@ view Page() {
     <main class.evening={game.is_evening}>
       <ValeMap/>
       if game.is_evening {
-        <Evening>
-          <button on.click={game.begin_day(game.day_number)}>"Fly it again"</button>
-        </Evening>
+        <Evening/>
         <Traces/>
       } else {
         <aside>
@@ -29,6 +28,7 @@ view Page() {
         </aside>
       }
     </main>
+    if game.popup == :days { <DayPicker/> }
     <dialog.ConfirmDialog/>
     <tooltips.Tooltips/>
   </div>

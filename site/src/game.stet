@@ -23,11 +23,14 @@ pub table Shortcut | label: Str {
   resume           | "Resume"
 }
 
+pub type Popup = days | help
+
 pub var terrain = vale.survey()
 pub var day_number = 0
 pub var day = briefings[0].begin(@terrain)
 pub var pace = Pace.paused
 pub var selected = 0
+pub var popup: Popup? = none
 
 // How far time has run into the next tick, from 0 to 1. It only smooths the picture.
 pub var part_tick = 0.0
@@ -57,6 +60,7 @@ pub live fields_in_reach = vale.fields.filter(field => {
 
 pub fn set_pace(chosen: Pace) { @pace = chosen }
 
+pub fn show(chosen: Popup?) { @popup = chosen }
 pub fn select(pilot: Int) { @selected = pilot }
 
 pub fn give(pilot: Int, order: Order) {
@@ -104,11 +108,12 @@ pub action call_it_a_day() {
 pub fn begin_day(number: Int) {
   aiming.cancel()
   (@day_number, @day) = (number, briefings[number].begin(@terrain))
-  (@pace, @part_tick, @selected) = (:paused, 0.0, 0)
+  (@pace, @part_tick, @selected, @popup) = (:paused, 0.0, 0, none)
 }
 
-// Time stands still while an order is being aimed, so its preview is just what will happen.
-live is_held = aiming.aim is not none or call_it_a_day.running
+// Time stands still while an order is being aimed, so its preview is just what will happen. It
+// also waits behind a dialog.
+live is_held = aiming.aim is not none or @popup is not none or call_it_a_day.running
 
 task run_clock {
   run while @pace != :paused and not @is_held and not @is_evening

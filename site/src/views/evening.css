@@ -1,4 +1,5 @@
 section {
+  --background: var(--paper);
   display: flex;
   flex-direction: column;
   gap: 12px;

@@ -7,6 +7,7 @@ import ../game
 import ../rules/report
 import ../rules/space { whole }
 import ../words
+import ./days { WhatNext }
 
 pub data Result { member: Member, pilot: Text, task: Text, distance: Int, points: Int }
 pub Result is fields.Fields
@@ -36,7 +37,7 @@ fn headline() -> Text {
   }
 }
 
-pub view Evening(children: view()) {
+pub view Evening() {
   <section aria-label="Evening">
     <header>
       <h2 tabindex="-1" autofocus>{headline()}</h2>
@@ -47,7 +48,7 @@ pub view Evening(children: view()) {
     </header>
     <Results/>
     <ToFetch/>
-    <footer class="row">children()</footer>
+    <footer class="row"><WhatNext/></footer>
   </section>
 }
 
