@@ -76,6 +76,15 @@ pub fn release(event: PointerEvent) {
   if @aim?.grip?.pointer == event.id { confirm() }
 }
 
+// For the keyboard, which goes through the clouds in order of their distance.
+pub fn step_through_clouds(step: Int) {
+  here = game.day.pilots[game.selected].flight.fix.at
+  clouds = game.rising.sorted_by(thermal => thermal.place(game.day.tick).distance_to(here))
+  current = clouds.find_where(thermal => @aim?.order == :climb(thermal))
+  thermal = clouds.get(current.map(at => at + step) else 0) else return
+  begin(Aim { pilot: game.selected, order: :climb(thermal), grip: none })
+}
+
 pub fn confirm() {
   if @aim is some(aim) and aim.order is some(order) { game.give(aim.pilot, order) }
   cancel()

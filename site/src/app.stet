@@ -1,10 +1,11 @@
 // A game about shepherding a gliding club through one afternoon.
 import widgets/dialog
 import widgets/tooltips
-import ./aiming
 import ./game
+import ./keys
 import ./views/days { DayPicker }
 import ./views/evening { Evening }
+import ./views/help { Help, Tip }
 import ./views/map { ValeMap }
 import ./views/outlook { Outlook }
 import ./views/radio { Radio }
@@ -13,10 +14,10 @@ import ./views/top_bar { TopBar }
 import ./views/traces { Traces }
 
 view Page() {
-  <div class="page light" on.keydown.escape={aiming.cancel()}>
+  <div class="page light" on.keydown={keys.press(event)}>
     <TopBar/>
     <main class.evening={game.is_evening}>
-      <ValeMap/>
+      <div class="stage"><ValeMap/><Tip/></div>
       if game.is_evening {
         <Evening/>
         <Traces/>
@@ -29,6 +30,7 @@ view Page() {
       }
     </main>
     if game.popup == :days { <DayPicker/> }
+    if game.popup == :help { <Help/> }
     <dialog.ConfirmDialog/>
     <tooltips.Tooltips/>
   </div>

@@ -58,10 +58,21 @@ pub live fields_in_reach = vale.fields.filter(field => {
   landing.approach_to(@day.world.value, flight.wing, flight.fix, field) is not none
 })
 
-pub fn set_pace(chosen: Pace) { @pace = chosen }
+// Every control drops an order that was left half aimed, which would otherwise hold the clock.
+pub fn set_pace(chosen: Pace) {
+  aiming.cancel()
+  @pace = chosen
+}
 
-pub fn show(chosen: Popup?) { @popup = chosen }
-pub fn select(pilot: Int) { @selected = pilot }
+pub fn show(chosen: Popup?) {
+  aiming.cancel()
+  @popup = chosen
+}
+
+pub fn select(pilot: Int) {
+  aiming.cancel()
+  @selected = pilot
+}
 
 pub fn give(pilot: Int, order: Order) {
   @day.order(pilot, order)
@@ -82,7 +93,7 @@ pub fn shortcut_for(index: Int) -> Shortcut? {
 }
 
 pub fn take_shortcut(pilot: Int) {
-  @selected = pilot
+  select(pilot)
   shortcut = shortcut_for(pilot) else return
   match shortcut {
     :tow | :resume => give(pilot, :fly_task)
@@ -94,6 +105,7 @@ pub fn take_shortcut(pilot: Int) {
 pub action call_it_a_day() {
   skip if running
 
+  aiming.cancel()
   detail = "Everyone turns for home now, without stopping to climb. Anyone who's too low lands out."
   if await dialog.confirm(
     "Call it a day?",

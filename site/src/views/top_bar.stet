@@ -22,6 +22,7 @@ pub view TopBar() {
       <PaceButton pace={:fast} label="Fast"><Icon name={icons.fast_forward}/></PaceButton>
     </div>
     <div class="menu">
+      <button class="ghost" on.click={game.show(:help)}>"How to play"</button>
       <button class="ghost" on.click={game.show(:days)}>"Days"</button>
       <button class="ghost" disabled={game.is_evening} on.click={game.call_it_a_day()}>
         "Call it a day"

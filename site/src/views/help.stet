@@ -1,0 +1,82 @@
+// The rules, and a few tips for the first day.
+import widgets/dialog
+import widgets/shortcuts
+import ../game
+import ../keys
+import ../rules/clock { last_tow, minutes, time_text }
+import ../rules/landing { reserve }
+import ../rules/report { landing_points, points_a_kilometer, points_a_turn }
+import ../words
+
+pub view Help() {
+  <dialog.Dialog class="help" aria-label="How to play" on.close={game.show(none)}>
+    <h2 tabindex="-1" autofocus>"How to play"</h2>
+    <div class="rules">
+      <Rule title="Launch">
+        "Press Tow, or drag a pilot from the airfield to where the tow should go. There's one "
+        "towplane, and it stops at {time_text(last_tow)}."
+      </Rule>
+      <Rule title="Climb">
+        "Drag a pilot to a white cloud, or select them and click it. The yellow bar is how long "
+        "its lift will last. Gray clouds are dead. Time stands still while you drag."
+      </Rule>
+      <Rule title="Fly the task">
+        "Pilots make for their next turning point by themselves, and only that one counts. Drag "
+        "them to open country to steer round a hill. A new launch starts the task again."
+      </Rule>
+      <Rule title="Keep a field in reach">
+        "The outline is the ground that a glider can reach. Its margin is the height that it "
+        "could lose and still get to a field with {words.meters(reserve)} to spare all the way."
+      </Rule>
+      <Rule title="Mind the cross">
+        "That's where the margin runs out. The pilot then diverts: home if it's in reach, or else "
+        "to an airstrip, or else a farm. They won't listen unless the margin comes back."
+      </Rule>
+      <Rule title="Score">
+        "{points_a_turn} for each turning point, and {points_a_kilometer} a kilometer for a task "
+        "that's completed. Landing at home earns {landing_points(:home)}, and at an airstrip "
+        "{landing_points(:airstrip)}."
+      </Rule>
+    </div>
+    <details>
+      <summary>"Keys"</summary>
+      <p>"The number keys select a pilot."</p>
+      <shortcuts.Sheet commands={keys.commands}/>
+    </details>
+    <footer><button class="primary" on.click={game.show(none)}>"Close"</button></footer>
+  </dialog.Dialog>
+}
+
+view Rule(title: Str, children: view()) {
+  <div><h3>{title}</h3><p>children()</p></div>
+}
+
+// A note at the foot of the map. It has each day's briefing, and then tips as the first day begins.
+pub view Tip() {
+  if game.is_evening { return }
+  if game.day.tick == 0 {
+    <p class="tip">
+      <strong>{game.briefing.outlook}</strong>
+      " Drag a pilot from Lark Down to a white cloud, and the towplane will take them up."
+    </p>
+  } else if game.day_number == 0 and game.day.tick < minutes(40) and advice() is some(text) {
+    <p class="tip">{text}</p>
+  }
+}
+
+fn advice() -> Text? {
+  if game.warnings.find_where(warning => warning is not none) is some(pilot) {
+    return "{game.members[pilot].title} will have to divert at the cross. Find a cloud, quickly!"
+  }
+
+  if game.day.pilots.find_where(pilot => pilot.flight.is_soaring() and pilot.detour is none)
+      is some(pilot) {
+    return "{game.members[pilot].title} is sinking. Drag them to a white cloud that's on their way."
+  }
+
+  if game.day.queue.is_empty() and game.day.pilots.any(pilot => pilot.can_launch()) {
+    return "Queue the next pilot for a tow. The outline shows how far each can glide."
+  }
+
+  none
+}

@@ -1,0 +1,17 @@
+import test_tabs { css, wait }
+import ../playing { open_game, time_shown, with_ada_aloft }
+
+with test_tabs
+
+test "the tips follow the first flight, and the clock waits while the rules are open" {
+  set_time_limit(120s)
+  tab = open_game()
+  expect tab.has_text(css(".tip"), "Drag a pilot from Lark Down")
+  _ = with_ada_aloft(tab, 20)
+  expect tab.has_text(css(".tip"), "Ada is sinking.")
+  tab.click("Play")
+  tab.click("How to play")
+  wait(10s)
+  tab.click("Close")
+  expect time_shown(tab) == "12:10"
+}
