@@ -42,12 +42,11 @@ pub live time_of_day = if @is_evening { sunset } else { @day.tick }
 pub live clouds = @day.clouds()
 pub live rising = @clouds.filter(thermal => thermal.is_rising(@day.tick))
 
-pub live outlines = @day.pilots.map(pilot => {
-  if pilot.is_flying() {
-    reach.outline(@day.world.value, pilot.flight.wing, pilot.flight.fix)
-  } else {
-    []
-  }
+// Outlines are most of a tick's work, so only the selected pilot's is traced in fine detail.
+pub live outlines = List.filled_by(@day.pilots.size, index => {
+  flight = @day.pilots[index].flight
+  directions = if flight.phase is :parked(_) { 0 } else if index == @selected { 120 } else { 48 }
+  reach.outline(@day.world.value, flight.wing, flight.fix, directions)
 })
 
 pub live forecasts = @day.pilots.map(pilot => look_ahead(pilot, @day.tick))

@@ -65,11 +65,16 @@ proof fn stays_clear(world: World, low: Glide, high: Glide) {
 pub fn has_refuge(world: World, wing: Wing, from: Fix, gap: Size) -> Bool {
   claim result == can_land(world, wing, from, gap)
 
-  for field in world.fields {
-    if approach_to(world, wing, from, field) is some(found) and found.spare >= gap { return true }
-  }
+  // The nearest field nearly always settles it, and is the quickest to check.
+  nearest = world.fields.min_by(field => field.at.distance_to(from.at))
+  if nearest is some(field) and is_refuge(world, wing, from, field, gap) { return true }
+  world.fields.any(field => is_refuge(world, wing, from, field, gap))
+}
 
-  false
+fn is_refuge(world: World, wing: Wing, from: Fix, field: Field, gap: Size) -> Bool {
+  claim result == reaches(world, wing, from, field, gap)
+
+  approach_to(world, wing, from, field) is some(found) and found.spare >= gap
 }
 
 // The height that could be lost before the reserve is touched. It's none if no field is in reach.

@@ -5,27 +5,31 @@ import ./glide { Glide, Wing, gap_at, plan }
 import ./space { Fix, Point }
 import ./world { World }
 
-pub const directions = 120
-
 // No glider gets this far, in meters.
 const horizon = 150_000.0
 
-// The corners of the outline, clockwise from due east.
-pub fn outline(world: World, wing: Wing, from: Fix) -> List<Point> {
+// A corner of the outline for each direction, clockwise from due east.
+pub fn outline(world: World, wing: Wing, from: Fix, directions: Size) -> List<Point> {
   claim result.size == directions
   claim every direction in 0..directions {
-    ends_at(world, plan(world.wind, wing, from, far_off(from.at, direction)), result[direction])
+    ends_at(
+      world,
+      plan(world.wind, wing, from, far_off(from.at, direction, directions)),
+      result[direction],
+    )
   }
 
   var corners = List<Point>()
   for direction in 0..directions {
-    corners.push(end_of(world, plan(world.wind, wing, from, far_off(from.at, direction))))
+    corners.push(
+      end_of(world, plan(world.wind, wing, from, far_off(from.at, direction, directions)))
+    )
   }
 
   corners
 }
 
-fn far_off(from: Point, direction: Int) -> Point {
+fn far_off(from: Point, direction: Int, directions: Int) -> Point {
   from.moved(tau * F64(direction) / F64(directions), horizon)
 }
 

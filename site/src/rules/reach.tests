@@ -4,9 +4,8 @@ import ./world { Wind }
 
 // The corners that are due east, south, west and north, in km to one decimal place.
 fn compass_corners(world: World, meters: Int) -> List<Text> {
-  corners = outline(world, trainer, above(km(20.0, 20.0), meters))
-  [0, 1, 2, 3].map(quarter => {
-    corner = corners[quarter * directions / 4]
+  corners = outline(world, trainer, above(km(20.0, 20.0), meters), 4)
+  corners.map(corner => {
     "{(F64(corner.x) / 1000.0).to_fixed(1)} {(F64(corner.y) / 1000.0).to_fixed(1)}"
   })
 }

@@ -17,13 +17,19 @@ fn paint_ground(canvas: HTMLCanvasElement) {
   ground.paint(pen, game.terrain)
 }
 
+// The picture can only change when one of these does, so a game that's paused isn't repainted.
+live scene =
+  (game.day_number, game.day.tick, game.part_tick, game.selected, game.forecasts, aiming.aim)
+
 fn keep_painting(canvas: HTMLCanvasElement) {
   pen = canvas.get_context("2d") else return
   loop {
+    (painted, width) = (@scene, canvas.client_width)
     sheet.begin_frame(pen, sheet.width, sheet.height)
-    size = sheet.symbol_size(F64(canvas.client_width))
+    size = sheet.symbol_size(F64(width))
     if game.is_evening { paint_dusk(pen, size) } else { paint_air(pen, size) }
     _ = await Window.next_frame()
+    while @scene == painted and canvas.client_width == width { _ = await Window.next_frame() }
   }
 }
 
