@@ -3,7 +3,7 @@ import ./club/vale
 import ./game
 import ./paint/aircraft
 import ./paint/sheet { Spot, spot_of }
-import ./rules/forecast { Forecast, look_ahead }
+import ./rules/forecast { Forecast, try_out }
 import ./rules/pilot { Order }
 import ./words { Verdict }
 
@@ -18,20 +18,15 @@ pub var aim: Aim? = none
 // Whether a press where the pointer is would take hold of something.
 pub var can_grab = false
 
-// What would come of the order. That isn't known for a pilot who has to wait for a tow.
-pub live preview: Forecast? = {
-  if @aim is some(aim) and aim.order is some(order) and game.day.pilots[aim.pilot].is_flying() {
-    var pilot = copy game.day.pilots[aim.pilot]
-    pilot.obey(order)
-    look_ahead(pilot, game.day.tick)
-  } else {
-    none
-  }
+pub live preview: Forecast? = if @aim is some(aim) and aim.order is some(order) {
+  try_out(game.day, aim.pilot, order)
+} else {
+  none
 }
 
 pub fn verdict() -> Verdict? {
   held = try @aim
-  words.verdict(try held.order, @preview, game.members[held.pilot].wing)
+  words.verdict(game.day.pilots[held.pilot], try held.order, @preview)
 }
 
 // How near the pointer has to come to each kind of thing, in units of the sheet.
@@ -52,8 +47,11 @@ pub fn press(event: PointerEvent) {
   }
 }
 
+// A pilot who's too low to listen can still be picked up, so that the player is told why.
 fn begin(new_aim: Aim) {
-  if game.day.can_order(new_aim.pilot) { @aim = new_aim }
+  if game.day.pilots[new_aim.pilot].is_flying() or game.day.can_order(new_aim.pilot) {
+    @aim = new_aim
+  }
 }
 
 pub fn move(event: PointerEvent) {

@@ -14,7 +14,9 @@ test "dragging a parked pilot to a cloud launches them, and starts the clock" {
   set_time_limit(120s)
   tab = open_game()
   pull(tab, bram, house_thermal().place(0))
-  expect verdict_shown(tab) == "Tow toward this cloud"
+
+  // The tow ends at 832 m, the last 2.6 km cost about 130 m, and cloudbase is at 1,600.
+  expect verdict_shown(tab) == "Climb 897 m at 2.3 m/s"
   tab.pointer_up()
   wait(1s)
   expect tab.texts(css(".doing")) == ["Ready to launch", "On tow", "Ready to launch"]
@@ -56,7 +58,7 @@ test "a second finger doesn't end a drag, and a canceled touch gives no order" {
   tab.finger_move(air, 5.0, 795.0)
   tab.finger_down(air, 558.0, 449.0, finger: 2)
   tab.finger_up(finger: 2)
-  expect verdict_shown(tab) == "Tow this way"
+  expect verdict_shown(tab) == "Too low: would divert to Cuckoo Farm"
   tab.cancel_touch()
   expect verdict_shown(tab) == "" and tab.count(css(".doing", text: "Ready to launch")) == 3
 }

@@ -74,30 +74,26 @@ pub fn tug_status(day: Day, members: [Member]) -> Text {
 // What an order would lead to, and whether that's what the player would want.
 pub data Verdict { text: Text, is_good: Bool }
 
-pub fn verdict(order: Order, preview: Forecast?, wing: Wing) -> Verdict {
-  forecast = preview else return Verdict {
-    text: if order is :climb(_) { "Tow toward this cloud" } else { "Tow this way" },
-    is_good: true,
-  }
+fn good(text: Str) -> Verdict { Verdict { text, is_good: true } }
+fn bad(text: Str) -> Verdict { Verdict { text, is_good: false } }
 
-  if forecast.outcome is some(:diverting(field)) {
-    return Verdict { text: "Too low: would divert to {field.name}", is_good: false }
+pub fn verdict(pilot: Pilot, order: Order, preview: Forecast?) -> Verdict {
+  if preview is none and pilot.is_flying() { return bad("Too low to do anything but land") }
+  forecast = preview else return bad("The tow would come too late")
+  if forecast.outcome is some(:diverting(field)) and order != :land_at(field) {
+    return bad("Too low: would divert to {field.name}")
   }
 
   match order {
-    :climb(thermal) if forecast.climbed >= meter => {
-      Verdict {
-        text: "Climb {meters(forecast.climbed)} at {climb_rate(thermal, wing)}",
-        is_good: true,
-      }
-    }
-    :climb(_) => Verdict { text: "No climb left by then", is_good: false }
-    :land_at(field) if field.kind == :home => Verdict { text: "Land at home", is_good: true }
-    :land_at(field) => Verdict { text: "Land out at {field.name}", is_good: false }
-    else => Verdict {
-      text: "Pass here at {meters(forecast.track[forecast.ticks() - 1].height)}",
-      is_good: true,
-    }
+    :climb(_) if forecast.climbed < meter => bad("No climb left by then")
+    :climb(thermal) =>
+      good("Climb {meters(forecast.climbed)} at {climb_rate(thermal, pilot.flight.wing)}")
+    :land_at(field) if field.kind == :home => good("Land at home")
+    :land_at(field) => bad("Land out at {field.name}")
+    _ if not pilot.is_flying() => good("Tow this way")
+
+    // The forecast's last tick is already on the way to somewhere else.
+    else => good("Pass here at {meters(forecast.track[forecast.ticks() - 1].height)}")
   }
 }
 

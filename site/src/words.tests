@@ -1,11 +1,11 @@
-import ./rules/fixtures { off_tow, thermal_at, trainer }
-import ./rules/forecast { look_ahead }
+import ./rules/fixtures { off_tow, small_day, thermal_at }
+import ./rules/forecast { look_ahead, try_out }
 import ./rules/space { km }
 
 fn verdict_on(order: Order) -> (Text, Bool) {
   var pilot = off_tow([km(1.0, 20.0)])
   pilot.obey(order)
-  found = verdict(order, look_ahead(pilot, 0), trainer)
+  found = verdict(pilot, order, look_ahead(pilot, 0))
   (found.text, found.is_good)
 }
 
@@ -15,4 +15,21 @@ test "a cloud is judged by how much of a climb the pilot would really get" {
   expect verdict_on(:climb(thermal_at(km(17.0, 20.0), ends: 20)))
     == ("No climb left by then", false)
   expect verdict_on(:climb(thermal_at(km(9.0, 20.0)))) == ("Too low: would divert to Club", false)
+}
+
+test "a tow is judged as it would go after the wait in the queue" {
+  brief = Order.climb(thermal_at(km(20.0, 20.0), ends: 80))
+  var day = small_day(km(1.0, 20.0))
+  expect verdict(day.pilots[1], brief, try_out(day, 1, brief)).text == "Climb 160 m at 2.0 m/s"
+  day.order(0, :fly_task)
+  expect verdict(day.pilots[1], brief, try_out(day, 1, brief)).text == "The tow would come too late"
+}
+
+test "a pilot who has no margin says so" {
+  var day = small_day(km(1.0, 20.0))
+  day.order(0, :fly_task)
+  while not day.pilots[0].is_diverting() { day.advance() }
+  order = Order.go_via(km(10.0, 10.0))
+  expect verdict(day.pilots[0], order, try_out(day, 0, order))
+    == bad("Too low to do anything but land")
 }

@@ -1,7 +1,8 @@
 // What will happen to a pilot who's left alone. It's found by flying a copy of them ahead, so it's
 // never an estimate.
 import ./clock { minutes }
-import ./pilot { News, Pilot }
+import ./day { Day }
+import ./pilot { News, Order, Pilot }
 import ./space { Fix }
 
 pub data Forecast {
@@ -44,4 +45,15 @@ pub fn time_to_diversion(take pilot: Pilot, now: Int) -> Int? {
   }
 
   none
+}
+
+// What would come of an order, after any wait for a tow. It's none if the pilot wouldn't listen, or
+// if the tow would come too late.
+pub fn try_out(take day: Day, pilot: Int, order: Order) -> Forecast? {
+  if not day.can_order(pilot) { return none }
+  day.order(pilot, order)
+  while day.queue.has(pilot) { day.advance() }
+  if not day.pilots[pilot].is_flying() { return none }
+  if order is :climb(thermal) and not thermal.is_rising(day.tick) { return none }
+  look_ahead(day.pilots[pilot], day.tick)
 }
