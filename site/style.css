@@ -21,10 +21,16 @@ dialog h2 { font-size: 1.5rem }
 main { display: grid; grid-template-columns: var(--map-width) minmax(0, 1fr); gap: 14px; align-items: start }
 main.evening { grid-template-columns: repeat(2, minmax(0, 1fr)) }
 .stage { position: relative }
-aside { display: flex; flex-direction: column; gap: 6px; height: calc(var(--map-width) / 1.5) }
+aside { display: flex; flex-direction: column; gap: 6px; height: max(100dvh - 84px, 400px) }
 
 @media (max-width: 900px) {
   .page { max-width: none; padding: 8px }
   aside { height: auto }
   .page, main, main.evening { grid-template-columns: minmax(0, 1fr) }
+}
+
+/* On a phone, the map stays in view while the pilots scroll under it. */
+@media (max-width: 900px) and (orientation: portrait) {
+  main:not(.evening) { display: flex; flex-direction: column; align-items: stretch }
+  main:not(.evening) .stage { position: sticky; top: 0; z-index: 1 }
 }

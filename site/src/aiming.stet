@@ -5,6 +5,7 @@ import ./paint/aircraft
 import ./paint/sheet { Spot, spot_of }
 import ./rules/forecast { Forecast, try_out }
 import ./rules/pilot { Order }
+import ./rules/space { Point }
 import ./words { Verdict }
 
 // The order is none while letting go would do nothing.
@@ -22,6 +23,15 @@ pub live preview: Forecast? = if @aim is some(aim) and aim.order is some(order) 
   try_out(game.day, aim.pilot, order)
 } else {
   none
+}
+
+pub fn target() -> Point? {
+  match try @aim?.order {
+    :climb(thermal) => thermal.place(game.day.tick)
+    :go_via(place) => place
+    :land_at(field) => field.at
+    :fly_task => none
+  }
 }
 
 pub fn verdict() -> Verdict? {
@@ -105,11 +115,8 @@ fn locate(event: PointerEvent) -> (Spot, F64) {
 
 fn pilot_at(spot: Spot, size: F64) -> Int? {
   markers = aircraft.markers(game.day, game.part_tick, size)
-  if markers.find_where(marker => marker.tag_covers(spot, size, Spot { x: 4.0, y: 2.0 }))
-      is some(pilot) {
-    return pilot
-  }
-
+  tagged = markers.find_where(marker => marker.tag.overlaps(aircraft.Patch { middle: spot }))
+  if tagged is not none { return tagged }
   distances = markers.map(marker => marker.pose.spot.distance_to(spot))
   nearest = try distances.min()
   if nearest <= glider_radius * size { distances.find(nearest) } else { none }

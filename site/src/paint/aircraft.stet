@@ -11,24 +11,43 @@ import ./sky { drift }
 
 pub data Pose { spot: Spot, heading: F64 }
 
+// A rectangle, by its middle and half its size.
+pub data Patch { middle: Spot, half: Spot = Spot {} }
+
 // Where a pilot's glider and name tag are drawn. Either one can be picked up.
-pub data Marker { pose: Pose, tag: Spot, tag_width: F64 }
+pub data Marker { pose: Pose, tag: Patch }
 
 const tag_height = 18.0
 
+fn tag_width(pilot: Pilot) -> F64 {
+  if pilot.is_flying() { 88.0 } else { 44.0 }
+}
+
 pub fn markers(day: Day, part_tick: F64, size: F64) -> List<Marker> {
+  anchors = List.filled_by(day.pilots.size, i => {
+    if day.pilots[i].is_home() {
+      apron(i, day.pilots.size, size)
+    } else {
+      smooth_spot(day.pilots[i], part_tick)
+    }
+  })
+
+  var taken = anchors.map(anchor => Patch { middle: anchor, half: Spot { x: 12.0, y: 9.0 } * size })
   var placed = List<Marker>()
   for i, pilot in day.pilots {
-    // Those at home are lined up beside the runway.
-    row = F64(i) - F64(day.pilots.size - 1) / 2.0
-    apron = spot_of(vale.home.at) + Spot { x: 52.0, y: 22.0 * row } * size
-    anchor = if pilot.is_home() { apron } else { smooth_spot(pilot, part_tick) }
-    pose = pose_of(pilot, anchor, day.tick, F64(day.tick) + part_tick + 5.0 * F64(i))
-    tag_width = if pilot.is_flying() { 88.0 } else { 44.0 }
-    placed.push(Marker { pose, tag: free_spot(anchor, tag_width, placed, size), tag_width })
+    pose = pose_of(pilot, anchors[i], day.tick, F64(day.tick) + part_tick + 5.0 * F64(i))
+    tag = free_patch(anchors[i], tag_width(pilot), taken, size)
+    taken.push(tag)
+    placed.push(Marker { pose, tag })
   }
 
   placed
+}
+
+// Gliders that are at home are lined up beside the runway.
+fn apron(index: Int, count: Int, size: F64) -> Spot {
+  row = F64(index) - F64(count - 1) / 2.0
+  spot_of(vale.home.at) + Spot { x: 56.0, y: 22.0 * row } * size
 }
 
 fn smooth_spot(pilot: Pilot, part_tick: F64) -> Spot {
@@ -53,23 +72,24 @@ fn pose_of(pilot: Pilot, spot: Spot, tick: Int, moment: F64) -> Pose {
   Pose { spot: spot + Spot { x: turn.cos(), y: turn.sin() } * 8.0, heading: turn + pi / 2.0 }
 }
 
-// A tag goes beside its glider, and moves aside for those that are already there.
-fn free_spot(anchor: Spot, tag_width: F64, placed: [Marker], size: F64) -> Spot {
-  side = if anchor.x > sheet.width - 120.0 * size { -1.0 } else { 1.0 }
-  step = if anchor.y > sheet.height * 0.7 { -1.0 } else { 1.0 }
-  var tag = anchor.shifted(side * (20.0 + tag_width / 2.0) * size, 0.0)
-  while placed.any(
-    other => other.tag_covers(tag, size, Spot { x: tag_width, y: tag_height + 3.0 } / 2.0)
-  ) {
-    tag.y += step
+// A tag goes on either side of its glider, as nearly level with it as there's room for.
+fn free_patch(anchor: Spot, width: F64, taken: [Patch], size: F64) -> Patch {
+  half = Spot { x: width, y: tag_height + 3.0 } * (size / 2.0)
+  across = 20.0 * size + half.x
+  for rise in 0..100 by 2 {
+    for (side, way) in [(1.0, 1.0), (1.0, -1.0), (-1.0, 1.0), (-1.0, -1.0)] {
+      tag = Patch { middle: anchor.shifted(side * across, way * F64(rise) * size), half }
+      fits = (tag.middle - half).is_on_sheet() and (tag.middle + half).is_on_sheet()
+      if fits and not taken.any(other => other.overlaps(tag)) { return tag }
+    }
   }
 
-  tag
+  Patch { middle: anchor.shifted(across, 0.0), half }
 }
 
-pub fn Marker.tag_covers(self, spot: Spot, size: F64, slack: Spot) -> Bool {
-  offset = (spot - @tag) / size
-  offset.x.abs() <= @tag_width / 2.0 + slack.x and offset.y.abs() <= tag_height / 2.0 + slack.y
+pub fn Patch.overlaps(self, other: Patch) -> Bool {
+  offset = other.middle - @middle
+  offset.x.abs() <= @half.x + other.half.x and offset.y.abs() <= @half.y + other.half.y
 }
 
 pub fn glider(pen: Pen, pose: Pose, color: Str, size: F64) {
@@ -99,16 +119,17 @@ fn airframe(pen: Pen, color: Str, half_span: F64, half_chord: F64) {
 
 pub fn tag(pen: Pen, marker: Marker, member: Member, pilot: Pilot, is_selected: Bool, size: F64) {
   height = if pilot.is_flying() { " {words.meters(pilot.flight.fix.height)}" } else { "" }
-  stamp(pen, marker.tag, () => {
+  width = tag_width(pilot)
+  stamp(pen, marker.tag.middle, () => {
     pen.begin_path()
-    pen.round_rect(-marker.tag_width / 2.0, -tag_height / 2.0, marker.tag_width, tag_height, 9)
+    pen.round_rect(-width / 2.0, -tag_height / 2.0, width, tag_height, 9)
     fill(pen, if is_selected { member.color } else { paper })
     stroke(pen, if is_selected { paper } else { member.color }, 1.2)
     pen.font = "bold 11px {sans}"
     pen.text_align = :center
     pen.text_baseline = :middle
     pen.fill_style = if is_selected { paper } else { member.color }
-    pen.fill_text("{member.title}{height}", 0, 0.5, marker.tag_width - 8.0)
+    pen.fill_text("{member.title}{height}", 0, 0.5, width - 8.0)
   }, size: size)
 }
 

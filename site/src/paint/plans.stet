@@ -31,10 +31,14 @@ pub fn reach(pen: Pen, outline: [Point], color: Str, is_selected: Bool, size: F6
   }
 }
 
-// The legs of a task, and its turning points with their numbers.
-pub fn course(pen: Pen, task: Task, color: Str, size: F64) {
+// The legs of a task that are still to be flown.
+pub fn course(pen: Pen, task: Task, color: Str) {
   path(pen, task.course(vale.home.at)[task.rounded.size..].map(spot_of))
   faintly(pen, 0.2, () => stroke(pen, color, 7.0))
+}
+
+// Each zone is drawn at its real size, and the one that counts next stands out.
+pub fn turning_points(pen: Pen, task: Task, color: Str, size: F64) {
   radius = F64(zone_radius) / sheet.meters_a_unit
   for i, point in task.points {
     circle(pen, spot_of(point.at), radius)
@@ -76,15 +80,17 @@ fn cross(pen: Pen, color: Str) {
   stroke(pen, color, 3.0)
 }
 
-pub fn color_of(verdict: Verdict) -> Str {
-  if verdict.is_good { "#1f5c36" } else { "#b93400" }
+// A line from a glider to where it's being sent.
+pub fn aim_line(pen: Pen, from: Point, to: Point, size: F64) {
+  path(pen, [spot_of(from), spot_of(to)])
+  stroke(pen, "rgb(255 255 255 / 0.85)", 6.0 * size)
 }
 
-// A line from a glider to where it's being sent.
-pub fn aim(pen: Pen, from: Spot, to: Spot, verdict: Verdict, size: F64) {
-  path(pen, [from, to])
-  stroke(pen, "rgb(255 255 255 / 0.85)", 6.0 * size)
-  circle(pen, to, 28.0 * size.sqrt())
+// A ring round that place, with what would come of going there.
+pub fn aim_ring(pen: Pen, at: Spot, verdict: Verdict, size: F64) {
+  color = if verdict.is_good { "#1f5c36" } else { "#b93400" }
+  circle(pen, at, 28.0 * size.sqrt())
   stroke(pen, "white", 5.0 * size)
-  stroke(pen, color_of(verdict), 2.5 * size)
+  stroke(pen, color, 2.5 * size)
+  sheet.bubble(pen, verdict.text, at, color, size)
 }

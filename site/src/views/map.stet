@@ -38,14 +38,26 @@ fn paint_air(pen: Pen, size: F64) {
   sky.evening_light(pen, moment)
   sky.breeze(pen, game.day.world.wind, moment)
   paint_plans(pen, size)
+  for thermal in game.clouds { sky.cloud(pen, thermal, moment, size) }
+
+  // Places go over the clouds, which would otherwise hide them.
+  plans.turning_points(
+    pen,
+    game.day.pilots[game.selected].task,
+    game.members[game.selected].color,
+    size,
+  )
   for field in game.day.world.fields {
     places.field(pen, field, game.fields_in_reach.has(field), size)
   }
 
-  for thermal in game.clouds { sky.cloud(pen, thermal, moment, size) }
-  for i, member in game.members { plans.way_ahead(pen, game.forecasts[i], member.color, size) }
+  paint_ways_ahead(pen, size)
   paint_aircraft(pen, moment, size)
-  if aiming.aim is none { paint_calls(pen, size) } else { paint_aim(pen, size) }
+  if aiming.target() is some(target) and aiming.verdict() is some(verdict) {
+    plans.aim_ring(pen, spot_of(target), verdict, size)
+  } else {
+    paint_calls(pen, size)
+  }
 }
 
 // In the evening, the map shows where everyone went.
@@ -67,7 +79,7 @@ fn paint_plans(pen: Pen, size: F64) {
 
   color = game.members[game.selected].color
   sheet.faintly(pen, 0.5, () => plans.track(pen, game.day.traces[game.selected], color, size))
-  plans.course(pen, game.day.pilots[game.selected].task, color, size)
+  plans.course(pen, game.day.pilots[game.selected].task, color)
 }
 
 fn paint_aircraft(pen: Pen, moment: F64, size: F64) {
@@ -88,34 +100,24 @@ fn paint_calls(pen: Pen, size: F64) {
   for i, pilot in game.day.pilots {
     call = game.day.radio.last_where(made => made.pilot == i) else continue
     if game.day.tick - call.tick > minutes(1) { continue }
-    spot = spot_of(pilot.flight.fix.at)
-    sheet.bubble(
-      pen,
-      words.radio_call(call.news),
-      spot,
-      game.members[i].color,
-      size * 0.9,
-      lift: 34.0,
-    )
+    (spot, color) = (spot_of(pilot.flight.fix.at), game.members[i].color)
+    sheet.bubble(pen, words.radio_call(call.news), spot, color, size * 0.9, lift: 34.0)
   }
 }
 
-fn paint_aim(pen: Pen, size: F64) {
-  aim = aiming.aim else return
-  verdict = aiming.verdict() else return
-  target = match aim.order {
-    some(:climb(thermal)) => thermal.place(game.day.tick)
-    some(:go_via(place)) => place
-    some(:land_at(field)) => field.at
-    else => return
+// A pilot who's being aimed shows the way that they'd go, in place of the way that they're going.
+fn paint_ways_ahead(pen: Pen, size: F64) {
+  if aiming.target() is some(target) {
+    plans.aim_line(pen, game.day.pilots[game.selected].flight.fix.at, target, size)
   }
 
-  plans.aim(pen, spot_of(game.day.pilots[aim.pilot].flight.fix.at), spot_of(target), verdict, size)
-  if aiming.preview is some(preview) {
-    plans.way_ahead(pen, preview, game.members[aim.pilot].color, size)
+  for i, member in game.members {
+    if i == game.selected and aiming.preview is some(preview) {
+      plans.way_ahead(pen, preview, member.color, size)
+    } else {
+      plans.way_ahead(pen, game.forecasts[i], member.color, size)
+    }
   }
-
-  sheet.bubble(pen, verdict.text, spot_of(target), plans.color_of(verdict), size)
 }
 
 pub view ValeMap() {

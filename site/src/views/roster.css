@@ -1,14 +1,13 @@
 .tug { display: flex; align-items: center; gap: 6px; margin: 0 2px; font-size: 0.85rem }
 .tug span { margin-inline-start: auto; color: var(--muted-foreground) }
 
-ul { display: grid; gap: 5px; margin: 0; padding: 1px; list-style: none; overflow-y: auto }
+ul { display: grid; gap: 4px; margin: 0; padding: 1px; list-style: none; overflow-y: auto }
 
 li {
   position: relative;
   display: grid;
-  gap: 1px;
   min-width: 0;
-  padding: 4px 8px 5px 10px;
+  padding: 3px 6px 4px 10px;
   border: 1px solid var(--rule);
   border-radius: 8px;
   background: var(--paper);
@@ -17,7 +16,7 @@ li {
 
 li.selected { border-color: var(--pilot); box-shadow: 0 0 0 1px var(--pilot) }
 
-.line { display: flex; align-items: center; gap: 8px; min-width: 0; height: 20px }
+.line { display: flex; align-items: center; gap: 8px; min-width: 0; height: 18px }
 .line:first-child { height: 26px }
 
 /* The name's button covers the whole card, under the command's. */

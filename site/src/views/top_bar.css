@@ -10,3 +10,14 @@ dd { margin: 0; font-size: 0.85rem; font-weight: 600 }
 
 .clock { display: flex; align-items: center; gap: 8px }
 .clock span { font: 600 1.6rem var(--font-heading); font-variant-numeric: lining-nums tabular-nums }
+
+@media (max-width: 600px) {
+  header { justify-content: space-between; gap: 2px 8px }
+  h1 { font-size: 1.1rem }
+  dl { order: 1; flex-basis: 100%; gap: 12px }
+  dl div { display: flex; align-items: baseline; gap: 4px }
+  dd { font-size: 0.75rem }
+  .clock svg { width: 30px }
+  .clock span { font-size: 1.3rem }
+  .menu button { padding-inline: 7px }
+}
