@@ -1,4 +1,5 @@
 import test_tabs { css, wait }
+import ../club/vale
 import ../playing { card, open_game, with_ada_aloft }
 
 with test_tabs
@@ -49,4 +50,14 @@ test "a card warns of a diversion, which then comes when it said" {
   tab.click("Fast")
   wait(5s)
   expect card(tab, "ada", ".doing") == "Landed at Norbury Strip"
+}
+
+test "the margin is what's left after the glide home and the reserve" {
+  set_time_limit(120s)
+  tab = open_game()
+  day = with_ada_aloft(tab, 8)
+
+  // Ada is at 876 m, and the airfield at 112. She's 19 ticks downwind of it, at 4.2 m a tick.
+  expect (day.pilots[0].flight.fix.at.distance_to(vale.home.at) / (4.0 * 23.0)).ceil() == 19.0
+  expect card(tab, "ada", ".margin") == "{876 - 112 - 80 - 150} m margin"
 }
