@@ -3,7 +3,6 @@ import ../game
 import ../rules/clock { time_text }
 import ../rules/day { Sample }
 import ../rules/space { meter }
-import ../words
 
 const width = 360.0
 const floor = 76.0
@@ -39,7 +38,6 @@ pub view Barogram(
         ..span.to - span.step / 3 by span.step {
       <text x={span.x(tick)} y={floor + 11.0} text-anchor="middle">{time_text(tick)}</text>
     }
-    <text x={width - 4.0} y={y(cloudbase) + 11.0} text-anchor="end">{words.meters(cloudbase)}</text>
     <polyline class="flown" points={span.points(flown, sample => sample.fix.height)}/>
     <polyline class="ahead" points={span.points(ahead, sample => sample.fix.height)}/>
     children()

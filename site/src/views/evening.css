@@ -1,5 +1,4 @@
 section {
-  --background: var(--paper);
   display: flex;
   flex-direction: column;
   gap: 12px;
@@ -15,6 +14,7 @@ h2 { margin: 0; font-size: 1.9rem; outline: none }
 h3 { margin: 0 0 2px; font-size: 1.15rem }
 p, ul { margin: 0; padding: 0; list-style: none }
 footer { margin-top: auto }
+section :global(tr), section :global(td), section :global(th) { background: var(--paper) }
 
 #score strong { font: 700 1.9rem var(--font-heading) }
 

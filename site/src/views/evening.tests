@@ -27,6 +27,8 @@ test "the evening lists each result, each trace and the pilot to fetch" {
   expect tab.texts(css("figcaption"))
     == ["Ada 12:00 to 12:31, up to 1,600 m", "Cleo 12:35 to 12:42, up to 832 m"]
 
+  expect tab.count(css("figure:first-child .turn")) == 1 and tab.count(css(".turn")) == 1
+
   // The trace is 76 units high for 2,000 m, and she climbed to cloudbase.
   points = tab.attribute(css("figure:first-child .flown"), "points") else ""
   expect points.starts_with("0.0,71.7 ") and points.contains(",15.2 ")

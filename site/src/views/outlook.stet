@@ -22,6 +22,15 @@ pub view Outlook() {
       flown={flown}
       ahead={ahead}
     >
+      <text
+        x="356"
+        y={barogram.y(game.briefing.weather.cloudbase) + 11.0}
+        text-anchor="end"
+        font-size="9"
+        fill="#5b6b70"
+      >
+        "Cloudbase"
+      </text>
       <circle
         cx={span.x(now)}
         cy={barogram.y(track[0].height)}

@@ -9,4 +9,5 @@ figure { margin: 0 }
 figcaption { margin: 0 0 2px; color: var(--muted-foreground); font-size: 0.82rem }
 strong { color: var(--pilot); font: 700 1.1rem var(--font-heading) }
 line { stroke: var(--pilot); stroke-width: 0.5; stroke-dasharray: 2 2 }
-text { fill: var(--pilot); font-size: 8px }
+circle { fill: var(--pilot) }
+text { fill: white; font-size: 8px; font-weight: 700 }

@@ -28,8 +28,12 @@ view Trace(index: Int, span: Span) {
     <Barogram label="{member.title}'s height trace" span={span} flown={trace} ahead={[]}>
       for i, rounding in task.rounded key i {
         x = span.x(rounding.tick)
-        <line x1={x} x2={x} y1="10" y2={barogram.y(0)}/>
-        <text x={x} y="8" text-anchor="middle">{task.points[i].name}</text>
+        <g class="turn">
+          <title>"{task.points[i].name}, at {time_text(rounding.tick)}"</title>
+          <line x1={x} x2={x} y1="0" y2="64"/>
+          <circle cx={x} cy="69" r="5.5"/>
+          <text x={x} y="72" text-anchor="middle">"{i + 1}"</text>
+        </g>
       }
     </Barogram>
   </figure>
