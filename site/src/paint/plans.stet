@@ -27,7 +27,7 @@ pub fn reach(pen: Pen, outline: [Point], color: Str, is_selected: Bool, size: F6
     stroke(pen, "rgb(255 255 255 / 0.6)", 4.5 * size)
     stroke(pen, color, 2.2 * size)
   } else {
-    faintly(pen, 0.7, () => stroke(pen, color, 1.2 * size))
+    faintly(pen, 0.85, () => stroke(pen, color, 1.4 * size))
   }
 }
 

@@ -9,11 +9,17 @@ import ../paint/plans
 import ../paint/sheet { Pen, spot_of }
 import ../paint/sky
 import ../rules/clock { minutes, sunset }
+import ../rules/space { whole }
 import ../words
 
 fn paint_ground(canvas: HTMLCanvasElement) {
   pen = canvas.get_context("2d") else return
-  pen.scale(2, 2)
+
+  // A picture that's far larger than the screen looks ragged when it's shrunk to fit.
+  scale = (F64(canvas.client_width) * window.device_pixel_ratio / 900.0).clamp(1.0, 2.5)
+  canvas.width = whole(sheet.width * scale)
+  canvas.height = whole(sheet.height * scale)
+  pen.scale(scale, scale)
   ground.paint(pen, game.terrain)
 }
 
@@ -122,13 +128,7 @@ fn paint_ways_ahead(pen: Pen, size: F64) {
 
 pub view ValeMap() {
   <div class="map">
-    <canvas
-      id="ground"
-      width="2400"
-      height="1600"
-      aria-hidden="true"
-      on.mount={paint_ground(element)}
-    ></canvas>
+    <canvas id="ground" aria-hidden="true" on.mount={paint_ground(element)}></canvas>
     <canvas
       id="air"
       role="img"

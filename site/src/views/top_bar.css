@@ -11,6 +11,12 @@ dd { margin: 0; font-size: 0.85rem; font-weight: 600 }
 .clock { display: flex; align-items: center; gap: 8px }
 .clock span { font: 600 1.6rem var(--font-heading); font-variant-numeric: lining-nums tabular-nums }
 
+@media (max-width: 1150px) {
+  header, dl { column-gap: 10px }
+  h1 { font-size: 1.2rem }
+  .menu button { padding-inline: 7px }
+}
+
 @media (max-width: 600px) {
   header { justify-content: space-between; gap: 2px 8px }
   h1 { font-size: 1.1rem }
@@ -19,5 +25,4 @@ dd { margin: 0; font-size: 0.85rem; font-weight: 600 }
   dd { font-size: 0.75rem }
   .clock svg { width: 30px }
   .clock span { font-size: 1.3rem }
-  .menu button { padding-inline: 7px }
 }
