@@ -93,7 +93,7 @@ pub fn Flight.follow_tug(edit self, toward: Point) {
 pub fn Flight.glide_toward(edit self, target: Point) {
   require @is_soaring()
   claim @fix.height == old @fix.height - @wing.sink()
-  claim if @phase is :gliding(glide, _) { glide.to == target }
+  claim @phase is :landing(_) or (@phase is :gliding(glide, _) and glide.to == target)
 
   (glide, flown) = match @phase {
     :gliding(begun, ticks) if begun.to == target and ticks < begun.ticks => (begun, ticks + 1)
@@ -152,6 +152,14 @@ pub fn Flight.try_to_land(edit self, field: Field) -> Bool {
 }
 
 pub fn Flight.continue_landing(edit self) {
+  // The glider keeps coming down, and it's the chosen field that it stops in.
+  claim if old @phase is :landing(before) {
+    @phase == :parked(before.approach.field)
+      or (@phase is :landing(now)
+        and now.approach == before.approach
+        and @fix.height < old @fix.height)
+  }
+
   :landing(landing) = @phase else return
   if landing.flown < landing.approach.glide.ticks {
     @fix = landing.approach.glide.after(landing.flown + 1)

@@ -27,40 +27,6 @@ pub spec fn can_land(world: World, wing: Wing, from: Fix, gap: Int) -> Bool {
   any field in world.fields { reaches(world, wing, from, field, gap) }
 }
 
-pub proof fn is_above_ground(world: World, wing: Wing, fix: Fix, gap: Size) {
-  require can_land(world, wing, fix, gap)
-  claim fix.height >= world.terrain.height_at(fix.at)
-
-  prove every field in world.fields {
-    if reaches(world, wing, fix, field, gap) {
-      gap_at(world, plan(world.wind, wing, fix, field.at), 0) >= 0
-    }
-  }
-}
-
-pub proof fn height_only_helps(world: World, wing: Wing, low: Fix, high: Fix) {
-  require can_land(world, wing, low, 0) and high.at == low.at and high.height >= low.height
-  claim can_land(world, wing, high, 0)
-
-  prove every field in world.fields {
-    if reaches(world, wing, low, field, 0) { reaches(world, wing, high, field, 0) }
-  } by {
-    stays_clear(
-      world,
-      plan(world.wind, wing, low, field.at),
-      plan(world.wind, wing, high, field.at),
-    )
-  }
-}
-
-proof fn stays_clear(world: World, low: Glide, high: Glide) {
-  require high.from.at == low.from.at and high.from.height >= low.from.height
-  require high.to == low.to and high.ticks == low.ticks and high.sink == low.sink
-  claim if clears(world, low, 0) { clears(world, high, 0) }
-
-  prove every tick in 0..=low.ticks { gap_at(world, high, tick) >= gap_at(world, low, tick) }
-}
-
 // Whether any field can be reached with at least `gap` to spare.
 pub fn has_refuge(world: World, wing: Wing, from: Fix, gap: Size) -> Bool {
   claim result == can_land(world, wing, from, gap)
@@ -130,4 +96,40 @@ pub spec fn is_sound(world: World, wing: Wing, from: Fix, approach: Approach) ->
 spec fn is_better(world: World, wing: Wing, from: Fix, other: Field, than: Approach) -> Bool {
   (other.kind.rank > than.field.kind.rank and reaches(world, wing, from, other, 0))
     or (other.kind == than.field.kind and reaches(world, wing, from, other, than.spare + 1))
+}
+
+// A clear glide is clear at its start too.
+pub proof fn is_above_ground(world: World, wing: Wing, fix: Fix, gap: Size) {
+  require can_land(world, wing, fix, gap)
+  claim fix.height >= world.terrain.height_at(fix.at)
+
+  prove every field in world.fields {
+    if reaches(world, wing, fix, field, gap) {
+      gap_at(world, plan(world.wind, wing, fix, field.at), 0) >= 0
+    }
+  }
+}
+
+// Climbing on the spot never puts a field out of reach.
+pub proof fn height_only_helps(world: World, wing: Wing, low: Fix, high: Fix) {
+  require can_land(world, wing, low, 0) and high.at == low.at and high.height >= low.height
+  claim can_land(world, wing, high, 0)
+
+  prove every field in world.fields {
+    if reaches(world, wing, low, field, 0) { reaches(world, wing, high, field, 0) }
+  } by {
+    stays_clear(
+      world,
+      plan(world.wind, wing, low, field.at),
+      plan(world.wind, wing, high, field.at),
+    )
+  }
+}
+
+proof fn stays_clear(world: World, low: Glide, high: Glide) {
+  require high.from.at == low.from.at and high.from.height >= low.from.height
+  require high.to == low.to and high.ticks == low.ticks and high.sink == low.sink
+  claim if clears(world, low, 0) { clears(world, high, 0) }
+
+  prove every tick in 0..=low.ticks { gap_at(world, high, tick) >= gap_at(world, low, tick) }
 }
