@@ -117,19 +117,5 @@ pub proof fn height_only_helps(world: World, wing: Wing, low: Fix, high: Fix) {
 
   prove every field in world.fields {
     if reaches(world, wing, low, field, 0) { reaches(world, wing, high, field, 0) }
-  } by {
-    stays_clear(
-      world,
-      plan(world.wind, wing, low, field.at),
-      plan(world.wind, wing, high, field.at),
-    )
   }
-}
-
-proof fn stays_clear(world: World, low: Glide, high: Glide) {
-  require high.from.at == low.from.at and high.from.height >= low.from.height
-  require high.to == low.to and high.ticks == low.ticks and high.sink == low.sink
-  claim if clears(world, low, 0) { clears(world, high, 0) }
-
-  prove every tick in 0..=low.ticks { gap_at(world, high, tick) >= gap_at(world, low, tick) }
 }
