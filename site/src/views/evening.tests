@@ -32,6 +32,12 @@ test "the evening lists each result, each trace and the pilot to fetch" {
   // The trace is 76 units high for 2,000 m, and she climbed to cloudbase.
   points = tab.attribute(css("figure:first-child .flown"), "points") else ""
   expect points.starts_with("0.0,71.7 ") and points.contains(",15.2 ")
+  ground = tab.attribute(css("figure:first-child .ground"), "points") else ""
+  expect ground.words().list()[1] == "0.0,71.7"
+
+  // The Abbey's zone is 21 km from her climb, so she's there at 12:23, and a minute is 6 units.
+  turn = tab.attribute(css(".turn circle"), "cx")?.to_float() else 0.0
+  expect 23.0 * 6.0 <= turn < 24.0 * 6.0
 }
 
 test "the day goes on if the player thinks better of ending it, and waits while they think" {

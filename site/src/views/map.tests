@@ -1,5 +1,6 @@
 import test_tabs { TestColor, css, wait }
 import ../playing { card, color_at, house_thermal, open_game, with_ada_aloft }
+import ../rules/reach
 import ../rules/space { km }
 
 with test_tabs
@@ -47,4 +48,26 @@ test "a field is green only if the selected pilot can reach it" {
   expect color_at(tab, cuckoo_farm).r < 150 and color_at(tab, crows_nest).r > 240
   tab.click("Bram")
   expect color_at(tab, cuckoo_farm).r > 240
+}
+
+fn is_red(color: TestColor) -> Bool { color.r > 190 and color.g < 90 }
+
+test "a pilot who isn't selected still has their own outline" {
+  set_time_limit(120s)
+  tab = open_game()
+  day = with_ada_aloft(tab, 8)
+  tab.click("Bram")
+  ada = day.pilots[0].flight
+  due_west = reach.outline(day.world.value, ada.wing, ada.fix, 4)[2]
+  expect is_red(color_at(tab, due_west))
+}
+
+test "a cross marks the place where the pilot will divert" {
+  set_time_limit(120s)
+  tab = open_game()
+  var day = with_ada_aloft(tab, 46)
+  while not day.pilots[0].is_diverting() { day.advance() }
+  for degrees in [45.0, 135.0, 225.0, 315.0] {
+    expect is_red(color_at(tab, day.pilots[0].flight.fix.at.moved(degrees.to_radians(), 400.0)))
+  }
 }
