@@ -2,7 +2,8 @@
 // this one can move it, so no order can put it into a hill or out of reach of a field.
 import ./glide { Glide, Wing, clears, plan }
 import ./landing {
-  Approach, approach_to, best_approach, can_land, has_refuge, is_above_ground, is_best, reserve,
+  Approach, approach_to, best_approach, can_land, has_refuge, is_above_ground, is_best, reaches,
+  reserve,
 }
 import ./space { Fix, Point, meter, tick_seconds }
 import ./tow
@@ -29,6 +30,12 @@ pub type Flight {
   // Whatever else happens, the glider is never below the ground.
   claim @fix.height >= @world.terrain.height_at(@fix.at)
   claim is_safe(@world.value, @wing, @fix, @phase)
+  // It's the same glider all day, in the same wind and over the same ground.
+  claim every method { @wing == old @wing and identical(@world, old @world) }
+  // Nothing but a move that would leave no margin begins a diversion.
+  claim every pub method except [glide_toward, circle] {
+    if @is_diverting() { old @is_diverting() }
+  }
 
 spec fn is_safe(world: World, wing: Wing, fix: Fix, phase: Phase) -> Bool {
   match phase {
@@ -76,6 +83,8 @@ pub fn Flight.new(world: Frozen<World>, wing: Wing) -> Flight {
 // Whether the pilot is off the tow and hasn't begun to land.
 pub fn Flight.is_soaring(self) -> Bool { @phase is :gliding(_, _) | :circling }
 
+pub fn Flight.is_diverting(self) -> Bool { @phase is :landing(landing) and landing.is_diversion }
+
 pub fn Flight.launch(edit self) {
   :parked(field) = @phase else return
   @fix = tow.lift_off(@world.value, @wing, field)
@@ -94,6 +103,7 @@ pub fn Flight.glide_toward(edit self, target: Point) {
   require @is_soaring()
   claim @fix.height == old @fix.height - @wing.sink()
   claim @phase is :landing(_) or (@phase is :gliding(glide, _) and glide.to == target)
+  claim has_glided(old self, self, target)
 
   (glide, flown) = match @phase {
     :gliding(begun, ticks) if begun.to == target and ticks < begun.ticks => (begun, ticks + 1)
@@ -103,30 +113,58 @@ pub fn Flight.glide_toward(edit self, target: Point) {
   @press_on(glide.after(flown), :gliding(glide, flown))
 }
 
+// The next move is one more tick of the glide to the target, or else the first of a new one.
+pub spec fn has_glided(before: Flight, now: Flight, target: Point) -> Bool {
+  if before.phase is :gliding(begun, flown) and begun.to == target and flown < begun.ticks {
+    return has_moved_or_diverted(before, now, begun.after(flown + 1), :gliding(begun, flown + 1))
+  }
+
+  glide = plan(before.world.wind, before.wing, before.fix, target)
+  has_moved_or_diverted(before, now, glide.after(1), :gliding(glide, 1))
+}
+
 // Circles for a tick in air that rises by `lift`, and drifts with it.
 pub fn Flight.circle(edit self, lift: Int) {
   require @is_soaring()
+  claim has_circled(old self, self, lift)
 
   next = Fix { at: @world.wind.carry(@fix.at, 1), height: @fix.height + lift - @wing.sink() }
   @press_on(next, :circling)
 }
 
-// The pilot makes the move if it leaves a safety margin, and otherwise diverts.
+pub spec fn has_circled(before: Flight, now: Flight, lift: Int) -> Bool {
+  has_moved_or_diverted(before, now, drifted(before, lift), :circling)
+}
+
+// Only the claim above uses this, since a spec function can't put its own sums in a Fix.
+fn drifted(flight: Flight, lift: Int) -> Fix {
+  (from, wind) = (flight.fix, flight.world.wind)
+  Fix {
+    at: Point { x: from.at.x + wind.east * tick_seconds, y: from.at.y + wind.south * tick_seconds },
+    height: from.height + lift - flight.wing.sink_rate * tick_seconds,
+  }
+}
+
+// The pilot makes the move if it leaves a safety margin. Otherwise they fly the first tick of a
+// diversion to the best field that's in reach.
+spec fn has_moved_or_diverted(before: Flight, now: Flight, next: Fix, phase: Phase) -> Bool {
+  if can_land(before.world.value, before.wing, next, reserve) {
+    now.fix == next and now.phase == phase
+  } else {
+    now.phase is :landing(landing)
+      and landing.is_diversion
+      and is_best(before.world.value, before.wing, before.fix, landing.approach)
+      and is_on(now.fix, landing.approach.glide, 1)
+  }
+}
+
 fn Flight.press_on(edit self, next: Fix, phase: Phase) {
   proved require @is_soaring() and phase is :gliding(_, _) | :circling
   proved require if phase is :gliding(glide, flown) {
     is_real(@world.value, @wing, glide) and is_on(next, glide, flown)
   }
 
-  claim @wing == old @wing
-  claim if can_land(@world.value, @wing, next, reserve) {
-    @fix == next and @phase == phase
-  } else {
-    @phase is :landing(landing)
-      and landing.is_diversion
-      and is_best(@world.value, @wing, old @fix, landing.approach)
-      and is_on(@fix, landing.approach.glide, 1)
-  }
+  claim has_moved_or_diverted(old self, self, next, phase)
 
   if has_refuge(@world.value, @wing, next, reserve) {
     proof is_above_ground(@world.value, @wing, next, reserve)
@@ -143,6 +181,9 @@ fn Flight.press_on(edit self, next: Fix, phase: Phase) {
 // Begins the final glide to a field, if that can be flown without touching the reserve.
 pub fn Flight.try_to_land(edit self, field: Field) -> Bool {
   require @is_soaring()
+  claim result == can_begin_final_glide(old self, field)
+  claim @fix == old @fix
+  claim if result { is_on_final_glide(self, field) } else { identical(self, old self) }
 
   if not @world.fields.has(field) { return false }
   approach = approach_to(@world.value, @wing, @fix, field) else return false
@@ -151,12 +192,22 @@ pub fn Flight.try_to_land(edit self, field: Field) -> Bool {
   true
 }
 
+pub spec fn can_begin_final_glide(flight: Flight, field: Field) -> Bool {
+  flight.world.fields.has(field)
+    and reaches(flight.world.value, flight.wing, flight.fix, field, reserve)
+}
+
+pub spec fn is_on_final_glide(flight: Flight, field: Field) -> Bool {
+  flight.phase is :landing(landing) and landing.approach.field == field and not landing.is_diversion
+}
+
 pub fn Flight.continue_landing(edit self) {
   // The glider keeps coming down, and it's the chosen field that it stops in.
   claim if old @phase is :landing(before) {
     @phase == :parked(before.approach.field)
       or (@phase is :landing(now)
         and now.approach == before.approach
+        and now.is_diversion == before.is_diversion
         and @fix.height < old @fix.height)
   }
 

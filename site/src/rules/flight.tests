@@ -32,6 +32,19 @@ test "a pilot who flies away from every field turns back when the margin runs ou
   expect flight.phase == :parked(club) and flight.fix == above(club.at, 0)
 }
 
+test "a pilot who drifts away while circling turns back when the margin runs out" {
+  var flight = released(country(wind: Wind { east: -5 }))
+
+  // The lift just holds 720 m, and each tick drifts 20 m. The way back covers 80 m for each 5 m of
+  // height, so the 570 m of margin lasts for 9,120 m.
+  for _ in 0..456 { flight.circle(5 * meter) }
+  expect flight.phase == :circling and flight.fix == above(km(10.88, 20.0), 720)
+  flight.circle(5 * meter)
+  expect flight.is_diverting() and flight.fix == above(km(10.96, 20.0), 715)
+  land(edit flight)
+  expect flight.phase == :parked(club)
+}
+
 test "a pilot who has gone too far to get home lands at a farm" {
   var flight = released(country())
   flight.circle(335 * meter)

@@ -1,6 +1,6 @@
 // What a pilot does from one tick to the next. Left alone, they fly straight round their task and
 // never stop to climb, so it's up to the player to send them to thermals.
-import ./flight { Flight }
+import ./flight { Flight, can_begin_final_glide, has_circled, has_glided, is_on_final_glide }
 import ./space { Point }
 import ./task { Task }
 import ./weather { Thermal }
@@ -40,9 +40,7 @@ pub fn Pilot.parked_at(self) -> Field? {
 pub fn Pilot.is_flying(self) -> Bool { @flight.phase is not :parked(_) }
 pub fn Pilot.is_home(self) -> Bool { @flight.phase is :parked(field) and field.kind == :home }
 
-pub fn Pilot.is_diverting(self) -> Bool {
-  @flight.phase is :landing(landing) and landing.is_diversion
-}
+pub fn Pilot.is_diverting(self) -> Bool { @flight.is_diverting() }
 
 pub fn Pilot.has_completed(self) -> Bool { @is_home() and @task.next() is none }
 pub fn Pilot.can_launch(self) -> Bool { @is_home() and not @has_completed() }
@@ -83,6 +81,7 @@ pub fn Pilot.launch(edit self) {
 
 pub fn Pilot.advance(edit self, tick: Int) -> List<News> {
   claim if @flight.phase is :towed { old @flight.phase is :towed }
+  claim if old @flight.is_soaring() { has_soared(with_detour_ended(old self, tick), @flight, tick) }
 
   var news = List<News>()
   was_soaring = @flight.is_soaring()
@@ -109,6 +108,24 @@ pub fn Pilot.advance(edit self, tick: Int) -> List<News> {
   news
 }
 
+// A pilot's next move is to circle in their thermal, or else to glide toward their target, and they
+// divert exactly when it would leave no margin. The only other landing is the one that they meant.
+spec fn has_soared(pilot: Pilot, now: Flight, tick: Int) -> Bool {
+  if pilot.detour is some(:cloud(thermal)) and pilot.is_in(thermal, tick) {
+    has_circled(pilot.flight, now, pilot.lift_in(thermal))
+  } else if pilot.last_stop() is some(field) and can_begin_final_glide(pilot.flight, field) {
+    is_on_final_glide(now, field)
+  } else {
+    has_glided(pilot.flight, now, pilot.target(tick))
+  }
+}
+
+// This lets a claim use `end_detour`.
+fn with_detour_ended(take pilot: Pilot, tick: Int) -> Pilot {
+  _ = pilot.end_detour(tick)
+  pilot
+}
+
 // The place that the pilot is making for.
 pub fn Pilot.target(self, tick: Int) -> Point {
   if @flight.phase is :landing(landing) { return landing.approach.field.at }
@@ -129,6 +146,11 @@ fn Pilot.is_in(self, thermal: Thermal, tick: Int) -> Bool {
   @flight.fix.at.is_within(core_radius, thermal.place(tick))
 }
 
+// The lift stops at cloudbase.
+fn Pilot.lift_in(self, thermal: Thermal) -> Int {
+  min(thermal.lift(), thermal.top - @flight.fix.height + @flight.wing.sink())
+}
+
 // Drops a detour that's over, and says why if that's worth a call.
 fn Pilot.end_detour(edit self, tick: Int) -> News? {
   reason: News? = match @detour {
@@ -145,9 +167,7 @@ fn Pilot.end_detour(edit self, tick: Int) -> News? {
 
 fn Pilot.soar(edit self, tick: Int) {
   if @detour is some(:cloud(thermal)) and @is_in(thermal, tick) {
-    // The lift stops at cloudbase.
-    to_top = thermal.top - @flight.fix.height + @flight.wing.sink()
-    @flight.circle(min(thermal.lift(), to_top))
+    @flight.circle(@lift_in(thermal))
   } else if @last_stop() is some(field) and @flight.try_to_land(field) {
     @flight.continue_landing()
   } else {
