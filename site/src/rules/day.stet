@@ -1,7 +1,7 @@
 // A day at the club: the pilots, the sky, and the one towplane that they share.
 import ./clock { last_tow, minutes }
 import ./glide { ticks_between }
-import ./pilot { News, Order, Pilot }
+import ./pilot { News, Order, Pilot, has_answered }
 import ./space { Fix, Point }
 import ./tow
 import ./weather { Thermal }
@@ -59,6 +59,14 @@ pub fn Day.is_over(self) -> Bool {
 
 // An order to a pilot on the ground also puts them in the queue for a tow.
 pub fn Day.order(edit self, pilot: Int, order: Order) {
+  claim if old @pilots[pilot].is_flying() {
+    has_answered(old @pilots[pilot], @pilots[pilot], order)
+  }
+
+  claim every other in 0..@pilots.size {
+    other == pilot or identical(@pilots[other], (old @pilots)[other])
+  }
+
   if not @can_order(pilot) { return }
   @pilots[pilot].obey(order)
   if @can_tow(pilot) and not @queue.has(pilot) { @queue.push(pilot) }

@@ -2,8 +2,8 @@
 // this one can move it, so no order can put it into a hill or out of reach of a field.
 import ./glide { Glide, Wing, clears, plan }
 import ./landing {
-  Approach, approach_to, best_approach, can_land, has_refuge, is_above_ground, is_best, reaches,
-  reserve,
+  Approach, approach_to, best_approach, can_land, has_margin, has_refuge, is_above_ground, is_best,
+  reaches, reserve,
 }
 import ./space { Fix, Point, meter, tick_seconds }
 import ./tow
@@ -226,7 +226,13 @@ pub fn Flight.continue_landing(edit self) {
 // A pilot who turned away from a ridge gets the margin back over the valley. They want a little
 // more than none before they give up a landing, or they'd divert again at once.
 pub fn Flight.can_break_off(self) -> Bool {
+  claim result == (@phase is :landing(_) and has_margin_for_orders(self))
+
   @phase is :landing(_) and has_refuge(@world.value, @wing, @fix, reserve + 50 * meter)
+}
+
+pub spec fn has_margin_for_orders(flight: Flight) -> Bool {
+  has_margin(flight.world.value, flight.wing, flight.fix, 50 * meter)
 }
 
 pub fn Flight.break_off(edit self) {

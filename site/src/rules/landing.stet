@@ -43,8 +43,19 @@ fn is_refuge(world: World, wing: Wing, from: Fix, field: Field, gap: Size) -> Bo
   approach_to(world, wing, from, field) is some(found) and found.spare >= gap
 }
 
+// The glider could be this much lower, and still glide to a field 150 m above the ground all the
+// way.
+pub spec fn has_margin(world: World, wing: Wing, from: Fix, height: Int) -> Bool {
+  can_land(world, wing, from, 150 * meter + height)
+}
+
 // The height that could be lost before the reserve is touched. It's none if no field is in reach.
 pub fn margin(world: World, wing: Wing, from: Fix) -> Int? {
+  claim (result is not none) == can_land(world, wing, from, 0)
+  claim if result is some(height) {
+    has_margin(world, wing, from, height) and not has_margin(world, wing, from, height + 1)
+  }
+
   spares = world.fields.filter_map(field => approach_to(world, wing, from, field)?.spare)
   (try spares.max()) - reserve
 }

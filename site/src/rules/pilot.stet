@@ -1,6 +1,8 @@
 // What a pilot does from one tick to the next. Left alone, they fly straight round their task and
 // never stop to climb, so it's up to the player to send them to thermals.
-import ./flight { Flight, can_begin_final_glide, has_circled, has_glided, is_on_final_glide }
+import ./flight {
+  Flight, can_begin_final_glide, has_circled, has_glided, has_margin_for_orders, is_on_final_glide,
+}
 import ./space { Point }
 import ./task { Task }
 import ./weather { Thermal }
@@ -61,6 +63,7 @@ pub fn Pilot.is_listening(self) -> Bool {
 
 pub fn Pilot.obey(edit self, order: Order) {
   claim identical(@task, old @task) and @flight.fix == old @flight.fix
+  claim if old @is_flying() { has_answered(old self, self, order) }
 
   if not @is_listening() { return }
   @flight.break_off()
@@ -69,6 +72,21 @@ pub fn Pilot.obey(edit self, order: Order) {
     :go_via(place) => @detour = :place(place)
     :land_at(field) => (@detour, @bound_for) = (none, field)
     :fly_task => (@detour, @bound_for) = (none, none)
+  }
+}
+
+// In the air, the only pilot who ignores an order is one who's landing with under 50 m of margin.
+// With that much, they give up the landing.
+pub spec fn has_answered(before: Pilot, now: Pilot, order: Order) -> Bool {
+  if before.flight.phase is :landing(_) and not has_margin_for_orders(before.flight) {
+    return identical(now, before)
+  }
+
+  (now.flight.is_soaring() or now.flight.phase is :towed) and match order {
+    :climb(thermal) => now.detour == :cloud(thermal) and now.bound_for == before.bound_for
+    :go_via(place) => now.detour == :place(place) and now.bound_for == before.bound_for
+    :land_at(field) => now.detour is none and now.bound_for == field
+    :fly_task => now.detour is none and now.bound_for is none
   }
 }
 

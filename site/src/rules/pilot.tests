@@ -49,6 +49,21 @@ test "a pilot with no margin won't be talked out of landing" {
   expect fly(edit pilot, 60, 200) == [:landed(club)]
 }
 
+test "a pilot who's landing takes orders with 50 m of margin, but not with a centimeter less" {
+  // Even from overhead, a glide to the club takes a tick, which costs 5 m.
+  (height, takes_orders) = each((205 * meter, true), (205 * meter - 1, false))
+
+  // Sinking air brings the glider down to that height, right over the club.
+  var flight = off_tow([]).flight
+  flight.circle(height - 715 * meter)
+  expect flight.try_to_land(club) and flight.fix.height == height
+
+  var pilot = Pilot(flight, Task([]))
+  pilot.obey(:go_via(strip.at))
+  expect pilot.flight.is_soaring() == takes_orders
+  expect (pilot.detour is not none) == takes_orders
+}
+
 test "a pilot who's told to land still means to after a climb" {
   var pilot = off_tow([km(8.0, 20.0)])
   pilot.obey(:land_at(strip))
