@@ -1,7 +1,7 @@
 // A day at the club: the pilots, the sky, and the one towplane that they share.
 import ./clock { last_tow, minutes }
 import ./glide { ticks_between }
-import ./pilot { News, Order, Pilot, has_answered }
+import ./pilot { News, Order, Pilot, has_answered, has_reported }
 import ./space { Fix, Point }
 import ./tow
 import ./weather { Thermal }
@@ -31,6 +31,14 @@ pub type Day {
   claim every i in 0..@pilots.size {
     if @pilots[i].flight.phase is :towed { @tug == :towing(i) }
   }
+  // The queue only has pilots who are waiting at home, once each, and it's empty from five o'clock.
+  claim every waiting in @queue {
+    0 <= waiting < @pilots.size and @pilots[waiting].can_launch()
+  }
+  claim every later in 0..@queue.size {
+    every earlier in 0..later { @queue[earlier] != @queue[later] }
+  }
+  claim @tick < last_tow or @queue.is_empty()
 
 pub fn Day.new(
   world: Frozen<World>,
@@ -63,23 +71,41 @@ pub fn Day.order(edit self, pilot: Int, order: Order) {
     has_answered(old @pilots[pilot], @pilots[pilot], order)
   }
 
-  claim every other in 0..@pilots.size {
-    other == pilot or identical(@pilots[other], (old @pilots)[other])
-  }
+  claim changes_only(pilot, old @pilots, @pilots)
 
   if not @can_order(pilot) { return }
   @pilots[pilot].obey(order)
   if @can_tow(pilot) and not @queue.has(pilot) { @queue.push(pilot) }
 }
 
+spec fn changes_only(pilot: Int, before: [Pilot], now: [Pilot]) -> Bool {
+  now.size == before.size and every i in 0..now.size { i == pilot or identical(now[i], before[i]) }
+}
+
 pub fn Day.leave_queue(edit self, pilot: Int) { @queue.retain(other => other != pilot) }
 
 pub fn Day.advance(edit self) {
+  // No pilot who's in the air is left out of a tick, or has their task begun again.
+  claim @tick == old @tick + 1 and @pilots.size == old @pilots.size
+  claim every i in 0..@pilots.size {
+    if (old @pilots)[i].is_flying() { has_reported((old @pilots)[i], @pilots[i], @tick) }
+  }
+
   @launch_next()
   @tick += 1
-  for pilot in 0..@pilots.size { @fly(pilot) }
-  @bring_tug_back()
   if @tick >= last_tow { @queue.clear() }
+  spec before = @pilots
+  for pilot in 0..@pilots.size {
+    invariant @pilots.size == before.size
+    invariant every i in pilot..before.size { identical(@pilots[i], before[i]) }
+    invariant every i in 0..pilot {
+      if before[i].is_flying() { has_reported(before[i], @pilots[i], @tick) }
+    }
+
+    @fly(pilot)
+  }
+
+  @bring_tug_back()
 }
 
 // Calls everyone home, and runs out the rest of the day.
@@ -90,6 +116,12 @@ pub fn Day.wind_up(edit self) {
 }
 
 fn Day.fly(edit self, pilot: Int) {
+  claim if old @pilots[pilot].is_flying() {
+    has_reported(old @pilots[pilot], @pilots[pilot], @tick)
+  }
+
+  claim @tick == old @tick and changes_only(pilot, old @pilots, @pilots)
+
   if not @pilots[pilot].is_flying() { return }
   before = Sample { tick: @tick - 1, fix: @pilots[pilot].flight.fix }
   for news in @pilots[pilot].advance(@tick) { @radio.push(Call { tick: @tick, pilot, news }) }
@@ -108,6 +140,11 @@ fn Day.record(edit self, pilot: Int) {
 }
 
 fn Day.launch_next(edit self) {
+  claim @tick == old @tick and @pilots.size == old @pilots.size
+  claim every i in 0..@pilots.size {
+    if (old @pilots)[i].is_flying() { identical(@pilots[i], (old @pilots)[i]) }
+  }
+
   if @tug != :ready or @queue.is_empty() { return }
   pilot = @queue.remove(0)
   if not @pilots[pilot].has_detour(@tick) and @tug_pilots_choice() is some(thermal) {

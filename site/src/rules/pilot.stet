@@ -4,7 +4,7 @@ import ./flight {
   Flight, can_begin_final_glide, has_circled, has_glided, has_margin_for_orders, is_on_final_glide,
 }
 import ./space { Point }
-import ./task { Task }
+import ./task { Rounding, Task, has_passed_over }
 import ./weather { Thermal }
 import ./world { Field }
 
@@ -32,6 +32,7 @@ pub type Pilot {
   // The field that the pilot has been told to land at, instead of flying the task.
   pub readonly bound_for: Field? = none,
 }
+  claim every method except [launch, advance] { identical(@task, old @task) }
 
 pub fn Pilot.new(take flight: Flight, take task: Task) -> Pilot { Pilot { flight, task } }
 
@@ -62,7 +63,7 @@ pub fn Pilot.is_listening(self) -> Bool {
 }
 
 pub fn Pilot.obey(edit self, order: Order) {
-  claim identical(@task, old @task) and @flight.fix == old @flight.fix
+  claim @flight.fix == old @flight.fix
   claim if old @is_flying() { has_answered(old self, self, order) }
 
   if not @is_listening() { return }
@@ -92,6 +93,9 @@ pub spec fn has_answered(before: Pilot, now: Pilot, order: Order) -> Bool {
 
 // A task has to be done in one flight, so each launch starts it afresh.
 pub fn Pilot.launch(edit self) {
+  proved require @can_launch()
+  claim @flight.phase is :towed and @task.points == old @task.points and @task.rounded.is_empty()
+
   @flight.launch()
   @task = Task(@task.points)
   @bound_for = none
@@ -100,6 +104,11 @@ pub fn Pilot.launch(edit self) {
 pub fn Pilot.advance(edit self, tick: Int) -> List<News> {
   claim if @flight.phase is :towed { old @flight.phase is :towed }
   claim if old @flight.is_soaring() { has_soared(with_detour_ended(old self, tick), @flight, tick) }
+  claim if old @is_flying() {
+    has_reported(old self, self, tick)
+  } else {
+    identical(self, old self)
+  }
 
   var news = List<News>()
   was_soaring = @flight.is_soaring()
@@ -124,6 +133,12 @@ pub fn Pilot.advance(edit self, tick: Int) -> List<News> {
   if @flight.phase is :landing(_) { @detour = none }
   if @flight.phase is :parked(field) { news.push(:landed(field)) }
   news
+}
+
+// Wherever a tick takes the glider counts toward the task, whether it's on tow, gliding, circling
+// or landing.
+pub spec fn has_reported(before: Pilot, now: Pilot, tick: Int) -> Bool {
+  has_passed_over(before.task, now.task, Rounding { at: now.flight.fix.at, tick })
 }
 
 // A pilot's next move is to circle in their thermal, or else to glide toward their target, and they

@@ -1,5 +1,6 @@
 import ./fixtures { above, club, off_tow, strip, thermal_at }
 import ./space { km, meter }
+import ./task { TurningPoint }
 import ./world { Wind }
 
 fn fly(edit pilot: Pilot, from: Int, to: Int) -> List<News> {
@@ -33,6 +34,23 @@ test "a pilot climbs at the thermal's rate less their own sink, and drifts with 
   expect pilot.flight.fix == above(km(21.0, 20.0), 720 + 50 * 8)
   _ = fly(edit pilot, 51, 99)
   expect pilot.flight.fix.height == 1500 * meter
+}
+
+test "drifting into the next zone while circling rounds it, and drifting into a later one doesn't" {
+  wind = Wind { east: 5 }
+  var pilot = off_tow([km(22.0, 20.0), km(19.0, 20.0)], wind: wind)
+  pilot.obey(:climb(thermal_at(club.at, wind: wind)))
+
+  // At 20 m a tick, the 25th is the first in the next zone and the last in the later one.
+  expect fly(edit pilot, 1, 50) == [:rounded("Mill")] and pilot.flight.phase == :circling
+  expect pilot.task.rounded == [Rounding { at: km(20.5, 20.0), tick: 25 }]
+}
+
+test "a turning point that's on the way counts during a landing" {
+  var pilot = off_tow([km(1.0, 20.0)])
+  expect fly(edit pilot, 0, 60) == [:diverting(club)]
+  pilot = Pilot(pilot.flight, Task([TurningPoint { name: "Barn", at: km(18.0, 20.0) }]))
+  expect fly(edit pilot, 60, 200) == [:rounded("Barn"), :landed(club)]
 }
 
 test "a pilot leaves a thermal that has died" {

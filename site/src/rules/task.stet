@@ -28,13 +28,18 @@ pub fn Task.next(self) -> read TurningPoint? { @points.get(@rounded.size) }
 // Notes where the glider is, which rounds the next turning point if it's in that one's zone.
 pub fn Task.pass_over(edit self, at: Point, tick: Int) {
   require @rounded.is_empty() or @rounded[@rounded.size - 1].tick < tick
-  spec done = old @rounded.size
-  spec counts = done < (old @points).size and is_in_zone(at, (old @points)[done])
-  claim @points == old @points
-  claim @rounded == if counts { old @rounded + [Rounding { at, tick }] } else { old @rounded }
+  claim has_passed_over(old self, self, Rounding { at, tick })
 
   point = @next() else return
   if at.is_within(zone_radius, point.at) { @rounded.push(Rounding { at, tick }) }
+}
+
+// The sighting counts if it's in the zone of the next point, and otherwise nothing changes.
+pub spec fn has_passed_over(before: Task, now: Task, seen: Rounding) -> Bool {
+  done = before.rounded.size
+  counts = done < before.points.size and is_in_zone(seen.at, before.points[done])
+  now.points == before.points
+    and now.rounded == if counts { before.rounded + [seen] } else { before.rounded }
 }
 
 // The corners of the course, which starts and ends at `home`.
