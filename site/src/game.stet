@@ -5,9 +5,7 @@ import ./club/season { briefings }
 import ./club/vale
 import ./rules/clock { sunset }
 import ./rules/forecast { look_ahead, time_to_diversion }
-import ./rules/landing
 import ./rules/pilot { Order }
-import ./rules/reach
 
 pub table Pace | ticks_a_second: F64 {
   paused       | 0.0
@@ -46,16 +44,14 @@ pub live rising = @clouds.filter(thermal => thermal.is_rising(@day.tick))
 pub live outlines = List.filled_by(@day.pilots.size, index => {
   flight = @day.pilots[index].flight
   directions = if flight.phase is :parked(_) { 0 } else if index == @selected { 120 } else { 48 }
-  reach.outline(@day.world.value, flight.wing, flight.fix, directions)
+  flight.outline(directions)
 })
 
 pub live forecasts = @day.pilots.map(pilot => look_ahead(pilot, @day.tick))
 pub live warnings = @day.pilots.map(pilot => time_to_diversion(pilot, @day.tick))
 
-pub live fields_in_reach = vale.fields.filter(field => {
-  flight = @day.pilots[@selected].flight
-  landing.approach_to(@day.world.value, flight.wing, flight.fix, field) is not none
-})
+pub live fields_in_reach =
+  vale.fields.filter(field => @day.pilots[@selected].flight.can_reach(field))
 
 // Every control drops an order that was left half aimed, which would otherwise hold the clock.
 pub fn set_pace(chosen: Pace) {

@@ -36,14 +36,26 @@ pub fn card(tab: BrowserTab, name: Str, part: Str) -> Text {
 }
 
 // Launches Ada, and pauses some seconds later. It returns the same day, played without the page.
-pub fn with_ada_aloft(tab: BrowserTab, seconds: Int) -> Day {
-  tab.click("Ada: Tow")
+pub fn with_ada_aloft(tab: BrowserTab, seconds: Int) -> Day { launch(tab, 0, 0, seconds) }
+
+// The same for Cleo, who's the last of the four pilots on the second day. Her glider is the
+// slowest, and sinks faster than the first pilot's, so nobody else's figures would pass for hers.
+pub fn with_cleo_aloft(tab: BrowserTab, seconds: Int) -> Day {
+  tab.click("Days")
+  tab.click("Over the Edge")
+  launch(tab, 1, 3, seconds)
+}
+
+fn launch(tab: BrowserTab, day_number: Int, pilot: Int, seconds: Int) -> Day {
+  member = briefings[day_number].entries[pilot].member
+  tab.click("{member.title}: Tow")
   wait(1s * seconds + 100ms)
   tab.click("Pause")
-  var day = briefings[0].begin(vale.survey())
-  day.order(0, :fly_task)
+  var day = briefings[day_number].begin(vale.survey())
+  day.order(pilot, :fly_task)
   for _ in 0..8 * seconds { day.advance() }
-  expect card(tab, "ada", ".height") == "{(day.pilots[0].flight.fix.height / 100).with_commas()} m"
+  expect card(tab, member.name, ".height")
+    == "{(day.pilots[pilot].flight.fix.height / 100).with_commas()} m"
   day
 }
 

@@ -5,6 +5,7 @@ import ./landing {
   Approach, approach_to, best_approach, can_land, has_margin, has_refuge, is_above_ground, is_best,
   reaches, reserve,
 }
+import ./reach { is_outline }
 import ./space { Fix, Point, meter, tick_seconds }
 import ./tow
 import ./world { Field, World }
@@ -84,6 +85,27 @@ pub fn Flight.new(world: Frozen<World>, wing: Wing) -> Flight {
 pub fn Flight.is_soaring(self) -> Bool { @phase is :gliding(_, _) | :circling }
 
 pub fn Flight.is_diverting(self) -> Bool { @phase is :landing(landing) and landing.is_diversion }
+
+// The page asks a flight about its own reach, so it has no wing or wind to get wrong.
+pub fn Flight.outline(self, directions: Size) -> List<Point> {
+  claim is_outline(@world.value, @wing, @fix, directions, result)
+
+  reach.outline(@world.value, @wing, @fix, directions)
+}
+
+pub fn Flight.can_reach(self, field: Field) -> Bool {
+  claim result == reaches(@world.value, @wing, @fix, field, 0)
+
+  approach_to(@world.value, @wing, @fix, field) is not none
+}
+
+// It's zero for a pilot who has begun to use up the reserve.
+pub fn Flight.margin(self) -> Int {
+  claim result == 0 or (result > 0 and has_margin(@world.value, @wing, @fix, result))
+  claim not has_margin(@world.value, @wing, @fix, result + 1)
+
+  max(0, landing.margin(@world.value, @wing, @fix) else 0)
+}
 
 pub fn Flight.launch(edit self) {
   :parked(field) = @phase else return

@@ -10,14 +10,7 @@ const horizon = 150_000.0
 
 // A corner of the outline for each direction, clockwise from due east.
 pub fn outline(world: World, wing: Wing, from: Fix, directions: Size) -> List<Point> {
-  claim result.size == directions
-  claim every direction in 0..directions {
-    ends_at(
-      world,
-      plan(world.wind, wing, from, far_off(from.at, direction, directions)),
-      result[direction],
-    )
-  }
+  claim is_outline(world, wing, from, directions, result)
 
   var corners = List<Point>()
   for direction in 0..directions {
@@ -27,6 +20,22 @@ pub fn outline(world: World, wing: Wing, from: Fix, directions: Size) -> List<Po
   }
 
   corners
+}
+
+pub spec fn is_outline(
+  world: World,
+  wing: Wing,
+  from: Fix,
+  directions: Size,
+  corners: [Point],
+) -> Bool {
+  corners.size == directions and every direction in 0..directions {
+    ends_at(
+      world,
+      plan(world.wind, wing, from, far_off(from.at, direction, directions)),
+      corners[direction],
+    )
+  }
 }
 
 fn far_off(from: Point, direction: Int, directions: Int) -> Point {

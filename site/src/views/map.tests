@@ -1,5 +1,6 @@
 import test_tabs { TestColor, css, wait }
-import ../playing { card, color_at, house_thermal, open_game, with_ada_aloft }
+import ../playing { card, color_at, house_thermal, open_game, with_ada_aloft, with_cleo_aloft }
+import ../rules/glide { Wing, plan }
 import ../rules/reach
 import ../rules/space { km }
 
@@ -60,6 +61,39 @@ test "a pilot who isn't selected still has their own outline" {
   ada = day.pilots[0].flight
   due_west = reach.outline(day.world.value, ada.wing, ada.fix, 4)[2]
   expect is_red(color_at(tab, due_west))
+}
+
+fn is_purple(color: TestColor) -> Bool { color.b > 150 and color.r > 100 and color.g < 90 }
+
+test "an outline comes from its own glider's speed and sink rate, selected or not" {
+  set_time_limit(120s)
+  tab = open_game()
+  day = with_cleo_aloft(tab, 8)
+  cleo = day.pilots[3].flight.fix
+
+  // The Grunau Baby flies at 20 m/s and sinks at 1.05, and the wind blows west at 2 and south at 3.
+  // Sinking at 1.00, as the first pilot does, would take her more than 500 m further.
+  for (degrees, ground_speed) in [(180.0, 21.8), (315.0, 16.5)] {
+    roughly = cleo.at.moved(degrees.to_radians(), 650.0 * ground_speed)
+    meters = F64(cleo.height - day.world.terrain.height_at(roughly)) / 105.0 * ground_speed
+    expect color_at(tab, cleo.at.moved(degrees.to_radians(), meters - 350.0)).a == 0
+    expect color_at(tab, cleo.at.moved(degrees.to_radians(), meters + 350.0)).a == 51
+  }
+
+  tab.click("Dev")
+  corners = reach.outline(day.world.value, Wing { airspeed: 20, sink_rate: 105 }, cleo, 2)
+  expect corners.all(corner => is_purple(color_at(tab, corner)))
+}
+
+test "a field isn't green just because a better glider could reach it" {
+  set_time_limit(120s)
+  tab = open_game()
+  day = with_cleo_aloft(tab, 8)
+  (cuckoo_farm, otter_farm) = (km(26.0, 39.0), km(41.0, 46.0))
+  in_devs_glider =
+    plan(day.world.wind, day.pilots[0].flight.wing, day.pilots[3].flight.fix, otter_farm)
+  expect in_devs_glider.spare_height(day.world.value) is not none
+  expect color_at(tab, cuckoo_farm).r < 150 and color_at(tab, otter_farm).r > 240
 }
 
 test "a cross marks the place where the pilot will divert" {

@@ -2,7 +2,6 @@
 import icons { Icon }
 import ../club/vale
 import ../game
-import ../rules/landing
 import ../rules/pilot { Pilot }
 import ../rules/space { meter }
 import ../words
@@ -63,7 +62,7 @@ view Command(index: Int) {
 
 view Instruments(pilot: Pilot, ticks_left: Int?) {
   flight = pilot.flight
-  margin = max(0, landing.margin(flight.world.value, flight.wing, flight.fix) else 0)
+  margin = flight.margin()
 
   <strong class="height">{words.meters(flight.fix.height)}</strong>
   <span class="gauge" class.low={margin < 200 * meter} aria-hidden="true">

@@ -1,6 +1,6 @@
 import test_tabs { css, wait }
 import ../club/vale
-import ../playing { card, open_game, with_ada_aloft }
+import ../playing { card, open_game, with_ada_aloft, with_cleo_aloft }
 
 with test_tabs
 
@@ -60,4 +60,18 @@ test "the margin is what's left after the glide home and the reserve" {
   // Ada is at 876 m, and the airfield at 112. She's 19 ticks downwind of it, at 4.2 m a tick.
   expect (day.pilots[0].flight.fix.at.distance_to(vale.home.at) / (4.0 * 23.0)).ceil() == 19.0
   expect card(tab, "ada", ".margin") == "{876 - 112 - 80 - 150} m margin"
+}
+
+test "the margin on a card is for that pilot's own glider, whoever is selected" {
+  set_time_limit(120s)
+  tab = open_game()
+  day = with_cleo_aloft(tab, 8)
+
+  // Left to fly on, she'd soon divert, and her card would show that warning instead.
+  tab.click("Cleo: Home")
+  tab.click("Dev")
+
+  // Cleo is 699 m above the airfield. At 18.4 m/s it's 92 ticks away, which cost 386.4 m.
+  expect (day.pilots[3].flight.fix.at.distance_to(vale.home.at) / (4.0 * 18.4)).ceil() == 92.0
+  expect card(tab, "cleo", ".margin") == "{699 - 387 - 150} m margin"
 }
