@@ -2,11 +2,15 @@
 // direction until the ground gets in the way.
 import math { tau }
 import ./glide { Glide, Wing, gap_at, plan }
+import ./headroom { is_well_clear }
 import ./space { Fix, Point }
 import ./world { World }
 
 // No glider gets this far, in meters.
 const horizon = 150_000.0
+
+// Most of a glide is far above the ground, where this many ticks can be checked at once.
+const stride = 16
 
 // A corner of the outline for each direction, clockwise from due east.
 pub fn outline(world: World, wing: Wing, from: Fix, directions: Size) -> List<Point> {
@@ -54,11 +58,19 @@ spec fn ends_at(world: World, glide: Glide, end: Point) -> Bool {
 fn end_of(world: World, glide: Glide) -> Point {
   claim ends_at(world, glide, result)
 
-  for flown in 0..glide.ticks {
+  var flown = 0
+  while flown < glide.ticks {
+    invariant 0 <= flown <= glide.ticks
     invariant every tick in 1..=flown { gap_at(world, glide, tick) >= 0 }
 
-    if world.clearance(glide.after(flown + 1)) < 0 { return glide.place_after(flown) }
+    if flown % stride == 0 and is_well_clear(world, glide, flown + 1, flown + stride) {
+      flown += stride
+    } else if world.clearance(glide.after(flown + 1)) >= 0 {
+      flown += 1
+    } else {
+      break
+    }
   }
 
-  glide.place_after(glide.ticks)
+  glide.place_after(flown)
 }

@@ -21,6 +21,13 @@ test "the wind pushes it downwind, and narrows it" {
   expect compass_corners(windy, 500) == ["32.8 20.0", "20.0 29.6", "12.8 20.0", "20.0 10.4"]
 }
 
+test "no ridge is missed, wherever it falls among the stretches that are checked at once" {
+  world = country(ridge: 1000)
+  for start in 25_000..29_000 by 100 {
+    expect 29_000 < outline(world, trainer, above(Point { x: start, y: 0 }, 1000), 1)[0].x < 30_000
+  }
+}
+
 test "a ridge cuts it off, unless the glider is high enough to cross" {
   expect compass_corners(country(ridge: 650), 800)[0] == "29.5 20.0"
   expect compass_corners(country(ridge: 300), 800)[0] == "36.0 20.0"

@@ -48,3 +48,10 @@ pub fn Point.toward(self, other: Point, share: F64) -> Point {
 pub fn Point.moved(self, angle: F64, meters: F64) -> Point {
   Point { x: @x + whole(angle.cos() * meters), y: @y + whole(angle.sin() * meters) }
 }
+
+// A rectangle of the map, which includes its edges.
+pub data Area { left: i32, top: i32, right: i32, bottom: i32 }
+
+pub spec fn is_in(area: Area, at: Point) -> Bool {
+  area.left <= at.x <= area.right and area.top <= at.y <= area.bottom
+}
