@@ -6,6 +6,7 @@ import ./club/vale
 import ./rules/clock { sunset }
 import ./rules/forecast { look_ahead, time_to_diversion }
 import ./rules/pilot { Order }
+import ./rules/space { Point }
 
 pub table Pace | ticks_a_second: F64 {
   paused       | 0.0
@@ -40,11 +41,8 @@ pub live time_of_day = if @is_evening { sunset } else { @day.tick }
 pub live clouds = @day.clouds()
 pub live rising = @clouds.filter(thermal => thermal.is_rising(@day.tick))
 
-// Outlines are most of a tick's work, so only the selected pilot's is traced in fine detail.
-pub live outlines = List.filled_by(@day.pilots.size, index => {
-  flight = @day.pilots[index].flight
-  directions = if flight.phase is :parked(_) { 0 } else if index == @selected { 120 } else { 48 }
-  flight.outline(directions)
+pub live outlines: List<List<Point>> = @day.pilots.map(pilot => {
+  if pilot.is_flying() { pilot.flight.outline().map(corner => corner.at) } else { [] }
 })
 
 pub live forecasts = @day.pilots.map(pilot => look_ahead(pilot, @day.tick))

@@ -5,7 +5,7 @@ import ./landing {
   Approach, approach_to, best_approach, can_land, has_margin, has_refuge, is_above_ground, is_best,
   reaches, reserve,
 }
-import ./reach { is_outline }
+import ./reach { Corner, is_outline }
 import ./space { Fix, Point, meter, tick_seconds }
 import ./tow
 import ./world { Field, World }
@@ -87,10 +87,10 @@ pub fn Flight.is_soaring(self) -> Bool { @phase is :gliding(_, _) | :circling }
 pub fn Flight.is_diverting(self) -> Bool { @phase is :landing(landing) and landing.is_diversion }
 
 // The page asks a flight about its own reach, so it has no wing or wind to get wrong.
-pub fn Flight.outline(self, directions: Size) -> List<Point> {
-  claim is_outline(@world.value, @wing, @fix, directions, result)
+pub fn Flight.outline(self) -> List<Corner> {
+  claim is_outline(@world.value, @wing, @fix, result)
 
-  reach.outline(@world.value, @wing, @fix, directions)
+  reach.outline(@world.value, @wing, @fix)
 }
 
 pub fn Flight.can_reach(self, field: Field) -> Bool {

@@ -82,11 +82,11 @@ test "a tow that's sent far downwind stops short, with a margin" {
 test "the outline's edge stays put while the glider flies at it" (wind: Wind, direction: u8) {
   world = country(wind: wind, ridge: 400)
   var flight = released(world)
-  corner = Int(direction) % 48
-  edge = reach.outline(world, trainer, flight.fix, 48)[corner]
+  bearing = Int(direction) % 48 * 360 * reach.degree / 48
+  edge = reach.corner_on(world, trainer, flight.fix, bearing).at
   for _ in 0..20 { flight.glide_toward(edge) }
   expect flight.is_soaring()
 
   // A glide takes a whole number of ticks, so the edge may move by the length of one.
-  expect reach.outline(world, trainer, flight.fix, 48)[corner].is_within(160, edge)
+  expect reach.corner_on(world, trainer, flight.fix, bearing).at.is_within(160, edge)
 }

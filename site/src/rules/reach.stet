@@ -3,8 +3,8 @@
 import math { tau }
 import ./glide { Glide, Wing, gap_at, plan }
 import ./headroom { is_well_clear }
-import ./space { Fix, Point }
-import ./world { World }
+import ./space { Fix, Point, whole }
+import ./world { Field, World }
 
 // No glider gets this far, in meters.
 const horizon = 150_000.0
@@ -12,45 +12,121 @@ const horizon = 150_000.0
 // Most of a glide is far above the ground, where this many ticks can be checked at once.
 const stride = 16
 
-// A corner of the outline for each direction, clockwise from due east.
-pub fn outline(world: World, wing: Wing, from: Fix, directions: Size) -> List<Point> {
-  claim is_outline(world, wing, from, directions, result)
+// Bearings are in seconds of arc, clockwise from due east.
+pub const degree = 3600
+const full_turn = 360 * degree
 
-  var corners = List<Point>()
-  for direction in 0..directions {
-    corners.push(
-      end_of(world, plan(world.wind, wing, from, far_off(from.at, direction, directions)))
-    )
+// The furthest that the glider gets on one bearing.
+pub data Corner { bearing: Int, at: Point }
+
+pub fn outline(world: World, wing: Wing, from: Fix) -> List<Corner> {
+  claim is_outline(world, wing, from, result)
+
+  var corners = List.filled_by(49, i => corner_on(world, wing, from, i * full_turn / 48))
+
+  // A gap in the hills may be too narrow for those to find, and one that leads to a field matters.
+  for done, field in world.fields {
+    invariant goes_round(corners) and are_real(world, wing, from, corners)
+    invariant every i in 0..done { has_corner(world, wing, from, world.fields[i], corners) }
+
+    corner = corner_by(world, wing, from, field)
+    prove is_real(world, wing, from, corner)
+    corners.insert(place_for(corner.bearing, corners), corner)
   }
 
   corners
 }
 
-pub spec fn is_outline(
-  world: World,
-  wing: Wing,
-  from: Fix,
-  directions: Size,
-  corners: [Point],
-) -> Bool {
-  corners.size == directions and every direction in 0..directions {
-    ends_at(
-      world,
-      plan(world.wind, wing, from, far_off(from.at, direction, directions)),
-      corners[direction],
-    )
-  }
+fn place_for(bearing: Int, corners: [Corner]) -> Int {
+  proved require goes_round(corners) and 0 <= bearing < full_turn
+  claim 0 < result < corners.size
+    and corners[result - 1].bearing <= bearing < corners[result].bearing
+
+  corners.find_where(corner => corner.bearing > bearing) else panic("the last is a full turn round")
 }
 
-fn far_off(from: Point, direction: Int, directions: Int) -> Point {
-  from.moved(tau * F64(direction) / F64(directions), horizon)
+// The corners go once round in order, each is where a real glide ends, and every field has one.
+pub spec fn is_outline(world: World, wing: Wing, from: Fix, corners: [Corner]) -> Bool {
+  goes_round(corners)
+    and are_real(world, wing, from, corners)
+    and every field in world.fields { has_corner(world, wing, from, field, corners) }
+}
+
+spec fn has_corner(world: World, wing: Wing, from: Fix, field: Field, corners: [Corner]) -> Bool {
+  any corner in corners { is_by(world, wing, from, field, corner) }
+}
+
+spec fn are_real(world: World, wing: Wing, from: Fix, corners: [Corner]) -> Bool {
+  every corner in corners { is_real(world, wing, from, corner) }
+}
+
+spec fn goes_round(corners: [Corner]) -> Bool {
+  corners.size >= 2
+    and corners[0].bearing == 0
+    and corners[corners.size - 1].bearing == full_turn
+    and every i in 1..corners.size { corners[i - 1].bearing <= corners[i].bearing }
+}
+
+spec fn is_real(world: World, wing: Wing, from: Fix, corner: Corner) -> Bool {
+  opaque
+
+  is_on_bearing(world, wing, from, corner)
+    or any field in world.fields { is_by(world, wing, from, field, corner) }
+}
+
+pub fn corner_on(world: World, wing: Wing, from: Fix, bearing: Int) -> Corner {
+  claim result.bearing == bearing and is_on_bearing(world, wing, from, result)
+
+  Corner { bearing, at: end_of(world, plan(world.wind, wing, from, far_off(from.at, bearing))) }
+}
+
+spec fn is_on_bearing(world: World, wing: Wing, from: Fix, corner: Corner) -> Bool {
+  opaque
+
+  ends_at(world, plan(world.wind, wing, from, far_off(from.at, corner.bearing)), corner.at)
+}
+
+fn corner_by(world: World, wing: Wing, from: Fix, field: Field) -> Corner {
+  claim 0 <= result.bearing < full_turn and is_by(world, wing, from, field, result)
+
+  bearing = bearing_between(from.at, field.at)
+  approach = plan(world.wind, wing, from, field.at)
+  flown = ticks_aloft(world, approach)
+  if flown < approach.ticks { return Corner { bearing, at: approach.place_after(flown) } }
+  corner_on(world, wing, approach.after(flown), bearing)
+}
+
+// The corner comes from the very glide that a landing at the field would fly. It's where that meets
+// the ground, or if it gets there, as far beyond the field as the glider could carry on.
+spec fn is_by(world: World, wing: Wing, from: Fix, field: Field, corner: Corner) -> Bool {
+  opaque
+
+  approach = plan(world.wind, wing, from, field.at)
+  corner.bearing == bearing_between(from.at, field.at)
+    and if stays_aloft(world, approach, approach.ticks) {
+      is_on_bearing(world, wing, approach.after(approach.ticks), corner)
+    } else {
+      ends_at(world, approach, corner.at)
+    }
+}
+
+fn bearing_between(from: Point, to: Point) -> Int {
+  whole(from.angle_to(to) / tau * F64(full_turn)).floor_mod(full_turn)
+}
+
+fn far_off(from: Point, bearing: Int) -> Point {
+  from.moved(tau * F64(bearing) / F64(full_turn), horizon)
+}
+
+spec fn stays_aloft(world: World, glide: Glide, ticks: Int) -> Bool {
+  every tick in 1..=ticks { gap_at(world, glide, tick) >= 0 }
 }
 
 // The glide stays off the ground all the way to `end`, and can't go a tick further.
 spec fn ends_at(world: World, glide: Glide, end: Point) -> Bool {
   any last in 0..=glide.ticks {
     glide.place_after(last) == end
-      and (every tick in 1..=last { gap_at(world, glide, tick) >= 0 })
+      and stays_aloft(world, glide, last)
       and (last == glide.ticks or gap_at(world, glide, last + 1) < 0)
   }
 }
@@ -58,10 +134,16 @@ spec fn ends_at(world: World, glide: Glide, end: Point) -> Bool {
 fn end_of(world: World, glide: Glide) -> Point {
   claim ends_at(world, glide, result)
 
+  glide.place_after(ticks_aloft(world, glide))
+}
+
+fn ticks_aloft(world: World, glide: Glide) -> Int {
+  claim 0 <= result <= glide.ticks and stays_aloft(world, glide, result)
+  claim result == glide.ticks or gap_at(world, glide, result + 1) < 0
+
   var flown = 0
   while flown < glide.ticks {
-    invariant 0 <= flown <= glide.ticks
-    invariant every tick in 1..=flown { gap_at(world, glide, tick) >= 0 }
+    invariant 0 <= flown <= glide.ticks and stays_aloft(world, glide, flown)
 
     if flown % stride == 0 and is_well_clear(world, glide, flown + 1, flown + stride) {
       flown += stride
@@ -72,5 +154,5 @@ fn end_of(world: World, glide: Glide) -> Point {
     }
   }
 
-  glide.place_after(flown)
+  flown
 }

@@ -4,9 +4,10 @@ import ./world { Wind }
 
 // The corners that are due east, south, west and north, in km to one decimal place.
 fn compass_corners(world: World, meters: Int) -> List<Text> {
-  corners = outline(world, trainer, above(km(20.0, 20.0), meters), 4)
-  corners.map(corner => {
-    "{(F64(corner.x) / 1000.0).to_fixed(1)} {(F64(corner.y) / 1000.0).to_fixed(1)}"
+  corners = outline(world, trainer, above(km(20.0, 20.0), meters))
+  [0, 90, 180, 270].map(degrees => {
+    at = corners.first_where(corner => corner.bearing == degrees * degree)?.at else return "none"
+    "{(F64(at.x) / 1000.0).to_fixed(1)} {(F64(at.y) / 1000.0).to_fixed(1)}"
   })
 }
 
@@ -24,7 +25,8 @@ test "the wind pushes it downwind, and narrows it" {
 test "no ridge is missed, wherever it falls among the stretches that are checked at once" {
   world = country(ridge: 1000)
   for start in 25_000..29_000 by 100 {
-    expect 29_000 < outline(world, trainer, above(Point { x: start, y: 0 }, 1000), 1)[0].x < 30_000
+    due_east = corner_on(world, trainer, above(Point { x: start, y: 0 }, 1000), 0)
+    expect 29_000 < due_east.at.x < 30_000
   }
 }
 

@@ -59,7 +59,7 @@ test "a pilot who isn't selected still has their own outline" {
   day = with_ada_aloft(tab, 8)
   tab.click("Bram")
   ada = day.pilots[0].flight
-  due_west = reach.outline(day.world.value, ada.wing, ada.fix, 4)[2]
+  due_west = reach.corner_on(day.world.value, ada.wing, ada.fix, 180 * reach.degree).at
   expect is_red(color_at(tab, due_west))
 }
 
@@ -81,8 +81,11 @@ test "an outline comes from its own glider's speed and sink rate, selected or no
   }
 
   tab.click("Dev")
-  corners = reach.outline(day.world.value, Wing { airspeed: 20, sink_rate: 105 }, cleo, 2)
-  expect corners.all(corner => is_purple(color_at(tab, corner)))
+  wing = Wing { airspeed: 20, sink_rate: 105 }
+  for degrees in [0, 180] {
+    corner = reach.corner_on(day.world.value, wing, cleo, degrees * reach.degree)
+    expect is_purple(color_at(tab, corner.at))
+  }
 }
 
 test "a field isn't green just because a better glider could reach it" {

@@ -1,0 +1,75 @@
+// These compare outlines over the real hills with glides that are flown to places on either side.
+import random
+import ../rules/glide { Wing, plan }
+import ../rules/reach
+import ../rules/space { Fix }
+import ../rules/world { World }
+import ./season { Member, briefings }
+
+data Glider { world: Frozen<World>, wing: Wing, fix: Fix }
+
+fn worlds() -> List<Frozen<World>> {
+  terrain = survey()
+  briefings.map(briefing => briefing.begin(terrain).world)
+}
+
+// Any of the club's gliders on any day, anywhere between the ground and cloudbase.
+fn scattered_gliders(count: Size) -> List<Glider> {
+  var rng = random.new(1), gliders = List<Glider>()
+  for day, world in worlds() {
+    for _ in 0..count / briefings.size {
+      at = Point { x: rng.below(corner.x), y: rng.below(corner.y) }
+      height = rng.between(world.terrain.height_at(at), briefings[day].weather.cloudbase)
+      wing = Member.all[rng.below(Member.all.size)].wing
+      gliders.push(Glider { world, wing, fix: Fix { at, height } })
+    }
+  }
+
+  gliders
+}
+
+fn Glider.outline(self) -> List<Point> {
+  reach.outline(@world.value, @wing, @fix).map(found => found.at)
+}
+
+// The closest that a glide to a place comes to the ground, which is negative if it goes under.
+fn Glider.spare_at(self, place: Point) -> Int {
+  glide = plan(@world.wind, @wing, @fix, place)
+  var least = Int.max_value()
+  for tick in 0..=glide.ticks { least = min(least, @world.clearance(glide.after(tick))) }
+  least
+}
+
+// Going east from a place that's inside crosses the line an odd number of times. A field that's
+// only just reached is itself a corner, which counts too.
+fn encloses(line: [Point], place: Point) -> Bool {
+  if line.has(place) { return true }
+  var is_inside = false
+  for i, from in line {
+    to = line[(i + 1) % line.size]
+    if (from.y > place.y) == (to.y > place.y) { continue }
+    crossing = F64(from.x) + F64(to.x - from.x) * F64(place.y - from.y) / F64(to.y - from.y)
+    if crossing > F64(place.x) { is_inside = not is_inside }
+  }
+
+  is_inside
+}
+
+test "a field that's reached through a dip in the hills is inside the outline" {
+  // From 1,448 m there's 65 m to spare over Black Knap.
+  (meters, spare) = each((1448, 65), (1383, 0), (1382, -1))
+  fix = Fix { at: km(50.63, 32.89), height: meters * meter }
+  dev = Glider { world: worlds()[1], wing: Member.dev.wing, fix }
+  mere_pasture = km(77.0, 45.0)
+  expect dev.spare_at(mere_pasture).floor_div(meter) == spare
+  expect encloses(dev.outline(), mere_pasture) == (spare >= 0)
+}
+
+test "a field is inside an outline exactly when it's in reach" {
+  set_time_limit(120s)
+  for glider in scattered_gliders(1000) {
+    line = glider.outline()
+    inside = fields.filter(field => encloses(line, field.at))
+    expect inside == fields.filter(field => glider.spare_at(field.at) >= 0)
+  }
+}
