@@ -73,3 +73,36 @@ test "a field is inside an outline exactly when it's in reach" {
     expect inside == fields.filter(field => glider.spare_at(field.at) >= 0)
   }
 }
+
+// The most height that a glide to a place on the line would have left over, or be short by. On each
+// bearing, no place that's on the wrong side of the line is out by more than the line itself.
+fn Glider.worst_error(self) -> Int {
+  line = @outline()
+  var worst = 0
+  for i in 1..line.size {
+    for share in [0.0, 0.25, 0.5, 0.75] {
+      worst = max(worst, @spare_at(line[i - 1].toward(line[i], share)).abs())
+    }
+  }
+
+  worst
+}
+
+test "the line is never out by 150 m of height, seldom by 75, and mostly not by 25" {
+  set_time_limit(120s)
+  errors = scattered_gliders(500).map(glider => glider.worst_error())
+  expect errors.all(error => error < 150 * meter)
+  expect errors.count(error => error >= 75 * meter) <= errors.size / 100
+  expect errors.count(error => error >= 25 * meter) < errors.size / 2
+}
+
+test "the line is out by under 150 m in the three worst places that a search of 40,000 found" {
+  (day, member, at, height) = each(
+    (3, Member.elsa, km(31.41, 10.454), 115_204),
+    (3, Member.ada, km(6.89, 25.488), 118_654),
+    (1, Member.ada, km(14.666, 17.389), 125_454),
+  )
+
+  glider = Glider { world: worlds()[day], wing: member.wing, fix: Fix { at, height } }
+  expect glider.worst_error() < 150 * meter
+}

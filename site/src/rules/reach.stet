@@ -16,13 +16,52 @@ const stride = 16
 pub const degree = 3600
 const full_turn = 360 * degree
 
+const longest_side = 1500
+
+// Where a ridge ends, the reach jumps by kilometers, and no splitting would shorten that side.
+const finest_angle = degree / 2
+
 // The furthest that the glider gets on one bearing.
 pub data Corner { bearing: Int, at: Point }
 
 pub fn outline(world: World, wing: Wing, from: Fix) -> List<Corner> {
   claim is_outline(world, wing, from, result)
 
-  var corners = List.filled_by(49, i => corner_on(world, wing, from, i * full_turn / 48))
+  // A long side may hide a hill or a gap, so it's split until it's short.
+  var corners = sketch(world, wing, from), done = 1
+  while done < corners.size {
+    invariant 1 <= done <= corners.size and is_sketch(world, wing, from, corners)
+    invariant every i in 1..done { are_close(corners[i - 1], corners[i]) }
+
+    (start, end) = (corners[done - 1], corners[done])
+    if start.at.is_within(longest_side, end.at) or end.bearing - start.bearing <= finest_angle {
+      done += 1
+    } else {
+      corner = corner_on(world, wing, from, (start.bearing + end.bearing) / 2)
+      prove is_real(world, wing, from, corner)
+      corners.insert(done, corner)
+    }
+  }
+
+  corners
+}
+
+pub spec fn is_outline(world: World, wing: Wing, from: Fix, corners: [Corner]) -> Bool {
+  is_sketch(world, wing, from, corners)
+    and every i in 1..corners.size { are_close(corners[i - 1], corners[i]) }
+}
+
+// No side is over 1.5 km long, unless its ends are within half a degree as the pilot sees them.
+spec fn are_close(start: Corner, end: Corner) -> Bool {
+  (east, south) = (end.at.x - start.at.x, end.at.y - start.at.y)
+  east * east + south * south <= 1500 * 1500 or 2 * (end.bearing - start.bearing) <= degree
+}
+
+// A corner every 15 degrees, and one toward each field.
+fn sketch(world: World, wing: Wing, from: Fix) -> List<Corner> {
+  claim is_sketch(world, wing, from, result)
+
+  var corners = List.filled_by(25, i => corner_on(world, wing, from, 15 * degree * i))
 
   // A gap in the hills may be too narrow for those to find, and one that leads to a field matters.
   for done, field in world.fields {
@@ -46,7 +85,7 @@ fn place_for(bearing: Int, corners: [Corner]) -> Int {
 }
 
 // The corners go once round in order, each is where a real glide ends, and every field has one.
-pub spec fn is_outline(world: World, wing: Wing, from: Fix, corners: [Corner]) -> Bool {
+spec fn is_sketch(world: World, wing: Wing, from: Fix, corners: [Corner]) -> Bool {
   goes_round(corners)
     and are_real(world, wing, from, corners)
     and every field in world.fields { has_corner(world, wing, from, field, corners) }
