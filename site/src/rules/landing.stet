@@ -1,5 +1,6 @@
 // Which fields a glider can reach, how safely, and which of them is best.
 import ./glide { Glide, Wing, clears, gap_at, plan }
+import ./headroom { ticks_clear }
 import ./space { Fix, meter }
 import ./world { Field, World }
 
@@ -40,7 +41,10 @@ pub fn has_refuge(world: World, wing: Wing, from: Fix, gap: Size) -> Bool {
 fn is_refuge(world: World, wing: Wing, from: Fix, field: Field, gap: Size) -> Bool {
   claim result == reaches(world, wing, from, field, gap)
 
-  approach_to(world, wing, from, field) is some(found) and found.spare >= gap
+  glide = plan(world.wind, wing, from, field.at)
+  world.clearance(glide.after(glide.ticks)) >= gap
+    and world.clearance(glide.after(0)) >= gap
+    and ticks_clear(world, glide, gap) == glide.ticks
 }
 
 // The glider could be this much lower, and still glide to a field 150 m above the ground all the

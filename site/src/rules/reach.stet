@@ -2,15 +2,12 @@
 // direction until the ground gets in the way.
 import math { tau }
 import ./glide { Glide, Wing, gap_at, plan }
-import ./headroom { is_well_clear }
+import ./headroom { stays_clear, ticks_clear }
 import ./space { Fix, Point, whole }
 import ./world { Field, World }
 
 // No glider gets this far, in meters.
 const horizon = 150_000.0
-
-// Most of a glide is far above the ground, where this many ticks can be checked at once.
-const stride = 16
 
 // Bearings are in seconds of arc, clockwise from due east.
 pub const degree = 3600
@@ -130,7 +127,7 @@ fn corner_by(world: World, wing: Wing, from: Fix, field: Field) -> Corner {
 
   bearing = bearing_between(from.at, field.at)
   approach = plan(world.wind, wing, from, field.at)
-  flown = ticks_aloft(world, approach)
+  flown = ticks_clear(world, approach, 0)
   if flown < approach.ticks { return Corner { bearing, at: approach.place_after(flown) } }
   corner_on(world, wing, approach.after(flown), bearing)
 }
@@ -142,7 +139,7 @@ spec fn is_by(world: World, wing: Wing, from: Fix, field: Field, corner: Corner)
 
   approach = plan(world.wind, wing, from, field.at)
   corner.bearing == bearing_between(from.at, field.at)
-    and if stays_aloft(world, approach, approach.ticks) {
+    and if stays_clear(world, approach, 0, approach.ticks) {
       is_on_bearing(world, wing, approach.after(approach.ticks), corner)
     } else {
       ends_at(world, approach, corner.at)
@@ -157,15 +154,11 @@ fn far_off(from: Point, bearing: Int) -> Point {
   from.moved(tau * F64(bearing) / F64(full_turn), horizon)
 }
 
-spec fn stays_aloft(world: World, glide: Glide, ticks: Int) -> Bool {
-  every tick in 1..=ticks { gap_at(world, glide, tick) >= 0 }
-}
-
 // The glide stays off the ground all the way to `end`, and can't go a tick further.
 spec fn ends_at(world: World, glide: Glide, end: Point) -> Bool {
   any last in 0..=glide.ticks {
     glide.place_after(last) == end
-      and stays_aloft(world, glide, last)
+      and stays_clear(world, glide, 0, last)
       and (last == glide.ticks or gap_at(world, glide, last + 1) < 0)
   }
 }
@@ -173,25 +166,5 @@ spec fn ends_at(world: World, glide: Glide, end: Point) -> Bool {
 fn end_of(world: World, glide: Glide) -> Point {
   claim ends_at(world, glide, result)
 
-  glide.place_after(ticks_aloft(world, glide))
-}
-
-fn ticks_aloft(world: World, glide: Glide) -> Int {
-  claim 0 <= result <= glide.ticks and stays_aloft(world, glide, result)
-  claim result == glide.ticks or gap_at(world, glide, result + 1) < 0
-
-  var flown = 0
-  while flown < glide.ticks {
-    invariant 0 <= flown <= glide.ticks and stays_aloft(world, glide, flown)
-
-    if flown % stride == 0 and is_well_clear(world, glide, flown + 1, flown + stride) {
-      flown += stride
-    } else if world.clearance(glide.after(flown + 1)) >= 0 {
-      flown += 1
-    } else {
-      break
-    }
-  }
-
-  flown
+  glide.place_after(ticks_clear(world, glide, 0))
 }
