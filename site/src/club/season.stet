@@ -117,6 +117,16 @@ pub const briefings: List<Briefing> = [
 
 // The day as it stands at noon, with everyone on the ground.
 pub fn Briefing.begin(self, terrain: Terrain) -> Day {
+  // Each pilot has their own glider and task, and flies in the wind and over the ground that's
+  // shown.
+  claim result.world.wind == @weather.wind and identical(result.world.terrain, terrain)
+  claim result.pilots.size == @entries.size
+  claim every i in 0..@entries.size {
+    result.pilots[i].flight.wing == @entries[i].member.wing
+      and identical(result.pilots[i].flight.world, result.world)
+      and result.pilots[i].task.points == @entries[i].points
+  }
+
   world = Frozen.of(World { terrain, wind: @weather.wind, fields: vale.fields })
   pilots = @entries.map(entry => Pilot(Flight(world, entry.member.wing), Task(entry.points)))
   Day(world, @weather.thermals(vale.corner), pilots)

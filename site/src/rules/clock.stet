@@ -16,4 +16,5 @@ pub fn time_text(tick: Int) -> Text {
 }
 
 expect time_text(0) == "12:00" and time_text(minutes(125)) == "14:05"
+expect time_text(last_tow) == "17:00" and time_text(last_lift) == "17:25"
 expect time_text(sunset) == "18:00"

@@ -224,14 +224,7 @@ pub spec fn is_on_final_glide(flight: Flight, field: Field) -> Bool {
 }
 
 pub fn Flight.continue_landing(edit self) {
-  // The glider keeps coming down, and it's the chosen field that it stops in.
-  claim if old @phase is :landing(before) {
-    @phase == :parked(before.approach.field)
-      or (@phase is :landing(now)
-        and now.approach == before.approach
-        and now.is_diversion == before.is_diversion
-        and @fix.height < old @fix.height)
-  }
+  claim keeps_landing(old self, self)
 
   :landing(landing) = @phase else return
   if landing.flown < landing.approach.glide.ticks {
@@ -242,6 +235,17 @@ pub fn Flight.continue_landing(edit self) {
   } else {
     @fix.height = @world.terrain.height_at(@fix.at)
     @phase = :parked(landing.approach.field)
+  }
+}
+
+// A glider that's landing keeps coming down, and it's the chosen field that it stops in.
+pub spec fn keeps_landing(before: Flight, now: Flight) -> Bool {
+  if before.phase is :landing(begun) {
+    now.phase == :parked(begun.approach.field)
+      or (now.phase is :landing(landing)
+        and landing.approach == begun.approach
+        and landing.is_diversion == begun.is_diversion
+        and now.fix.height < before.fix.height)
   }
 }
 

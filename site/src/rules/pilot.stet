@@ -2,6 +2,7 @@
 // never stop to climb, so it's up to the player to send them to thermals.
 import ./flight {
   Flight, can_begin_final_glide, has_circled, has_glided, has_margin_for_orders, is_on_final_glide,
+  keeps_landing,
 }
 import ./space { Point }
 import ./task { Rounding, Task, has_passed_over }
@@ -104,6 +105,9 @@ pub fn Pilot.launch(edit self) {
 pub fn Pilot.advance(edit self, tick: Int) -> List<News> {
   claim if @flight.phase is :towed { old @flight.phase is :towed }
   claim if old @flight.is_soaring() { has_soared(with_detour_ended(old self, tick), @flight, tick) }
+  claim keeps_landing(old @flight, @flight)
+  claim if old @flight.is_soaring() { lands_with_reason(old self, @flight) }
+  claim if old @flight.is_soaring() { climbs_only_in_lift(old self, @flight, tick) }
   claim if old @is_flying() {
     has_reported(old self, self, tick)
   } else {
@@ -150,6 +154,26 @@ spec fn has_soared(pilot: Pilot, now: Flight, tick: Int) -> Bool {
     is_on_final_glide(now, field)
   } else {
     has_glided(pilot.flight, now, pilot.target(tick))
+  }
+}
+
+// A pilot who isn't diverting only lands where they were told to, or at home after the last turn.
+spec fn lands_with_reason(pilot: Pilot, now: Flight) -> Bool {
+  if now.phase is :landing(landing) and not landing.is_diversion {
+    field = landing.approach.field
+    pilot.bound_for == field
+      or (field == now.world.home() and pilot.task.rounded.size == pilot.task.points.size)
+  }
+}
+
+// Off the tow, a glider only gains height in a thermal that's still rising, and never above its
+// top.
+spec fn climbs_only_in_lift(pilot: Pilot, now: Flight, tick: Int) -> Bool {
+  if now.fix.height > pilot.flight.fix.height {
+    pilot.detour is some(:cloud(thermal))
+      and thermal.born <= tick < thermal.ends
+      and pilot.is_in(thermal, tick)
+      and now.fix.height <= thermal.top
   }
 }
 

@@ -32,6 +32,10 @@ pub fn Thermal.lift(self) -> Int { @strength * tick_seconds }
 
 // Every thermal of the day, over a map that stretches to `corner`.
 pub fn Weather.thermals(self, corner: Point) -> List<Thermal> {
+  claim every thermal in result {
+    thermal.ends <= last_lift and thermal.wind == @wind and thermal.top == @cloudbase
+  }
+
   var rng = random.new(@seed)
   var thermals = List<Thermal>()
   for top in 0..corner.y - patch / 2 by patch {
