@@ -22,3 +22,25 @@ test "a ridge on the way counts, however high the glide would end" {
   expect spare_from(1000, country(ridge: 680)) == 20 * meter
   expect spare_from(1000, country(ridge: 701)) is none
 }
+
+// How much further than it needs to a glider can fly through the air in this many ticks, while the
+// air itself moves on. This uses no angles, so it shares none of the code's sums.
+fn air_to_spare(wind: Wind, airspeed: Int, to: Point, ticks: Int) -> F64 {
+  seconds = 4 * ticks
+  needed = F64(to.x - wind.east * seconds).hypot(F64(to.y - wind.south * seconds))
+  F64(airspeed * seconds) - needed
+}
+
+test "a glide takes the fewest ticks that it can, in any wind" (
+  wind: Wind,
+  airspeed: Airspeed,
+  east: i8,
+  south: i8,
+) {
+  to = Point { x: 1 + 200 * Int(east), y: 200 * Int(south) }
+  ticks = ticks_between(wind, airspeed, km(0.0, 0.0), to)
+
+  // A millimeter either way allows for a tie that floats round.
+  expect air_to_spare(wind, airspeed, to, ticks) > -0.001
+  expect air_to_spare(wind, airspeed, to, ticks - 1) < 0.001
+}

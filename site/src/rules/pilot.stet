@@ -46,7 +46,12 @@ pub fn Pilot.is_home(self) -> Bool { @flight.phase is :parked(field) and field.k
 
 pub fn Pilot.is_diverting(self) -> Bool { @flight.is_diverting() }
 
-pub fn Pilot.has_completed(self) -> Bool { @is_home() and @task.next() is none }
+pub fn Pilot.has_completed(self) -> Bool {
+  claim result == (@task.rounded.size == @task.points.size and @parked_at()?.kind == :home)
+
+  @is_home() and @task.next() is none
+}
+
 pub fn Pilot.can_launch(self) -> Bool { @is_home() and not @has_completed() }
 
 // Whether the pilot has been sent somewhere that's still worth going to.
@@ -96,6 +101,7 @@ pub spec fn has_answered(before: Pilot, now: Pilot, order: Order) -> Bool {
 pub fn Pilot.launch(edit self) {
   proved require @can_launch()
   claim @flight.phase is :towed and @task.points == old @task.points and @task.rounded.is_empty()
+  claim @bound_for is none
 
   @flight.launch()
   @task = Task(@task.points)

@@ -90,6 +90,20 @@ test "a pilot who's told to land still means to after a climb" {
   expect not pilot.is_listening()
 }
 
+test "a pilot who's told to land at a field that's too far makes for it, and not for the task" {
+  var pilot = off_tow([km(8.0, 20.0)])
+  pilot.obey(:land_at(strip))
+  expect fly(edit pilot, 0, 10).is_empty() and pilot.flight.fix == above(km(21.0, 20.0), 670)
+}
+
+test "a thermal lifts a glider that's within 300 m of its middle" {
+  (east, meters) = each((20.3, 728), (20.301, 715))
+  var pilot = off_tow([km(8.0, 20.0)])
+  pilot.obey(:climb(thermal_at(km(east, 20.0))))
+  _ = pilot.advance(0)
+  expect pilot.flight.fix.height == meters * meter
+}
+
 test "a second launch starts the task again" {
   var pilot = off_tow([km(17.0, 20.0), km(2.0, 20.0)])
   _ = fly(edit pilot, 0, 200)
