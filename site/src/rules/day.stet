@@ -96,7 +96,6 @@ pub fn Day.advance(edit self) {
   if @tick >= last_tow { @queue.clear() }
   spec before = @pilots
   for pilot in 0..@pilots.size {
-    invariant @pilots.size == before.size
     invariant every i in pilot..before.size { identical(@pilots[i], before[i]) }
     invariant every i in 0..pilot {
       if before[i].is_flying() { has_reported(before[i], @pilots[i], @tick) }

@@ -189,7 +189,6 @@ fn Flight.press_on(edit self, next: Fix, phase: Phase) {
   claim has_moved_or_diverted(old self, self, next, phase)
 
   if has_refuge(@world.value, @wing, next, reserve) {
-    proof is_above_ground(@world.value, @wing, next, reserve)
     @fix = next
     @phase = phase
     return

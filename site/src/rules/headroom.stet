@@ -14,6 +14,7 @@ pub fn ticks_clear(world: World, glide: Glide, gap: Size) -> Int {
 
   var flown = 0
   while flown < glide.ticks {
+    // A stride leaves as much known as checking each of its ticks would.
     invariant 0 <= flown <= glide.ticks and stays_clear(world, glide, gap, flown)
 
     if flown % stride == 0 and is_well_clear(world, glide, gap, flown + 1, flown + stride) {

@@ -117,12 +117,6 @@ spec fn is_better(world: World, wing: Wing, from: Fix, other: Field, than: Appro
 pub proof fn is_above_ground(world: World, wing: Wing, fix: Fix, gap: Size) {
   require can_land(world, wing, fix, gap)
   claim fix.height >= world.terrain.height_at(fix.at)
-
-  prove every field in world.fields {
-    if reaches(world, wing, fix, field, gap) {
-      gap_at(world, plan(world.wind, wing, fix, field.at), 0) >= 0
-    }
-  }
 }
 
 // Climbing on the spot never puts a field out of reach.

@@ -28,6 +28,8 @@ pub fn outline(world: World, wing: Wing, from: Fix) -> List<Corner> {
   var corners = sketch(world, wing, from), done = 1
   while done < corners.size {
     invariant 1 <= done <= corners.size and is_sketch(world, wing, from, corners)
+
+    // Every side that has been passed is finished.
     invariant every i in 1..done { are_close(corners[i - 1], corners[i]) }
 
     (start, end) = (corners[done - 1], corners[done])
@@ -66,7 +68,6 @@ fn sketch(world: World, wing: Wing, from: Fix) -> List<Corner> {
     invariant every i in 0..done { has_corner(world, wing, from, world.fields[i], corners) }
 
     corner = corner_by(world, wing, from, field)
-    prove is_real(world, wing, from, corner)
     corners.insert(place_for(corner.bearing, corners), corner)
   }
 

@@ -10,15 +10,8 @@ pub proof fn stays_under_corners(a: i32, b: i32, c: i32, d: i32, across: F64, do
   spec top = max(max(a, b), max(c, d))
   claim whole(blend(upper, lower, down)) <= top
 
-  first_blend_stays_under(a, b, across, top)
-  first_blend_stays_under(c, d, across, top)
   second_blend_stays_under(upper, lower, down, top)
   rounds_under(blend(upper, lower, down), top)
-}
-
-proof fn first_blend_stays_under(from: i32, to: i32, share: F64, top: i32) {
-  require from <= top, to <= top, not share.is_nan()
-  claim -3e9 <= blend(F64(from), F64(to), share) <= F64(top) + 0.01
 }
 
 proof fn second_blend_stays_under(from: F64, to: F64, share: F64, top: i32) {
@@ -51,10 +44,11 @@ pub proof fn goes_one_way(from: Int, to: Int, early: Int, late: Int, ticks: Int)
   }
 
   (a, b) = (F64(early) / F64(ticks), F64(late) / F64(ticks))
-  prove 0.0 <= a <= b <= 1.0
   (p, q) = (blend(F64(from), F64(to), a), blend(F64(from), F64(to), b))
   blend_goes_one_way(i32(from), i32(to), a, b)
   if from <= to { rounds_in_order(p, q) }
+
+  // Going west or north, the order is the other way round.
   if from >= to { rounds_in_order(q, p) }
 }
 
