@@ -38,33 +38,65 @@ These are the choices that were made where SPEC.md is silent.
 
 ## What's proved
 
-The claims are in site/src/rules. They cover calls that return, and don't rule out a panic.
+The claims are in site/src/rules, apart from one in club/season.stet. They cover calls that return,
+and don't rule out a panic.
 
-- Each corner of an outline is the last place that a glide in its direction gets to before it meets
-  the ground. A glider that's gliding or landing flies a glide that's planned by the same function,
-  from its own sink rate and its world's wind (reach.stet, flight.stet).
-- No glider is ever below the ground, and one that has stopped is in a listed field. On tow it
-  always has a field in reach. From then until it begins to land, it always has a safety margin.
-- A pilot diverts exactly when their next move would leave no margin, and then to the best field
-  that's in reach. Unless it's broken off, a landing keeps coming down and stops in that field
+- **Gliders.** Each pilot begins the day with their own glider and task, in that day's wind, and
+  nothing that a flight does changes its glider or its world (season.stet, flight.stet).
+- **Reach.** A flight's outline, its fields in reach and its margin come from its own speed and sink
+  rate, by the function that plans the glides that it flies. The fields and the margin are exact
   (flight.stet, landing.stet).
-- A turning point counts exactly when it's the next on the list and the place that's reported is
-  in its zone (task.stet). Reporting the glider's place at each tick is only tested.
-- No two gliders are on tow at once (day.stet).
-- The list to fetch has everyone who landed away from home, with their field, and nobody else
+- **Outlines.** The corners go once round in order, and each is the last place that a glide gets to
+  before it meets the ground. For every field, one comes from the glide to that field, carried on
+  beyond it if it gets there. No side is over 1.5 km long, unless its ends are within half a degree
+  as the pilot sees them (reach.stet). What lies between two corners is only tested.
+- **Safety.** No glider is ever below the ground, and one that has stopped is in a listed field. On
+  tow it always has a field in reach. From then until it begins to land, it always has a safety
+  margin, and only gains height in a thermal that's still rising, up to cloudbase (flight.stet,
+  pilot.stet).
+- **Diversions.** Gliding or circling, a pilot diverts exactly when their next move would leave no
+  margin, and then to the best field that's in reach. The only other landing that they begin is at
+  the field that they were sent to, or at home after the last turn. Unless it's broken off, a landing
+  keeps coming down and stops in its field (flight.stet, and `Pilot.advance`). Choosing where to
+  glide and when to circle is only tested.
+- **Orders.** A pilot who's landing takes an order exactly when they have 50 m of margin or more.
+  Anyone else in the air always does, and no order changes another pilot (pilot.stet, day.stet).
+- **Turning points.** At each tick, for everyone who was already in the air, a turning point counts
+  exactly when it's the next on the list and the glider is in its zone. That's so on tow, gliding,
+  circling and landing. A task is complete exactly when all its points are rounded and the glider has
+  stopped at home, and a launch starts it again (task.stet, pilot.stet, day.stet).
+- **Tows and lift.** No two gliders are on tow at once. The queue only has pilots who can launch,
+  once each, and is empty once tows have ended. No thermal outlasts the end of lift (day.stet,
+  weather.stet).
+- **The list to fetch** has everyone who landed away from home, with their field, and nobody else
   (report.stet).
 
 ## What's only tested
 
-- The sums for the wind and the slope of the ground, the 150 m, and the ranking of the kinds of
-  field. The claims share these with the code, so tests compare them with answers worked by hand.
-- That the page draws each outline from its own glider. The corners are joined by straight lines,
-  120 for the selected pilot and 48 for the others, so beside a ridge the line can be a little out.
-  A field's green light comes from a glide to that field itself.
-- Climbing, the queue for tows, the previews and warnings, the margin on a card, and the scores.
+- **How far an outline can be out.** Its corners are joined by straight lines. A glide to a place on
+  such a line clears the ground, or falls short, by less than 150 m of height, which is the reserve.
+  A field is inside the outline or on it exactly when it's in reach. club/vale.tests checks the first
+  from 500 random positions over the real map, and the second from 1,000. In a search of 40,000, no
+  field was on the wrong side. An outline's worst place was typically out by 21 m, in one of a
+  hundred by over 62 m, and at most by 134 m. Steeper hills would need shorter sides.
+- The sums for the wind, for bearings and for the slope of the ground, the ranking of the kinds of
+  field, the sizes of a zone and a thermal, and the times at which tows and lift end. The claims
+  share these with the code, so tests compare them with answers worked by hand, and the wind with a
+  second model too.
+- That the page shows the right pilot's outline, green lights and margin. Tests read them back for
+  the first pilot of one day and the last of another, whose gliders differ.
+- That a tick of the day moves each glider just once.
+- The rate of a climb, the order of the queue, the previews and warnings, and the scores.
 - That every task of every day can be completed, that none completes itself, and that pilots who
   are given random orders are all down by sunset.
 - The controls and what the page shows, including drags that are interrupted.
+
+## What's checked as it runs
+
+Wherever the compiler can't prove them, it checks indexes, overflow and each plain `require`: that
+only a soaring glider is told to glide, circle or land, that only one on tow follows the towplane,
+that a task's ticks go forward, that a day begins with everyone on the ground, and that the ground's
+grid fits the map. Breaking one is a panic.
 
 ## The code
 
