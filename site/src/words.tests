@@ -1,4 +1,4 @@
-import ./rules/fixtures { off_tow, small_day, thermal_at }
+import ./rules/fixtures { above, club, off_tow, small_day, thermal_at }
 import ./rules/forecast { look_ahead, try_out }
 import ./rules/space { km }
 
@@ -32,4 +32,19 @@ test "a pilot who has no margin says so" {
   order = Order.go_via(km(10.0, 10.0))
   expect verdict(day.pilots[0], order, try_out(day, 0, order))
     == bad("Too low to do anything but land")
+}
+
+test "a turning point on the way doesn't make home look within reach" {
+  var pilot = off_tow([km(39.0, 20.0), km(35.0, 20.0)]), tick = 0
+  pilot.obey(:climb(thermal_at(club.at)))
+  while pilot.task.rounded.is_empty() {
+    tick += 1
+    _ = pilot.advance(tick)
+  }
+
+  // The glide to the club would cost 875 m.
+  expect pilot.flight.fix == above(km(37.5, 20.0), 625)
+  pilot.obey(:land_at(club))
+  expect verdict(pilot, :land_at(club), look_ahead(pilot, tick))
+    == bad("Too low: would divert to Strip")
 }
