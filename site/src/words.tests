@@ -1,3 +1,4 @@
+import random
 import ./rules/fixtures { above, club, off_tow, small_day, thermal_at }
 import ./rules/forecast { look_ahead, try_out }
 import ./rules/space { km }
@@ -47,4 +48,63 @@ test "a turning point on the way doesn't make home look within reach" {
   pilot.obey(:land_at(club))
   expect verdict(pilot, :land_at(club), look_ahead(pilot, tick))
     == bad("Too low: would divert to Strip")
+}
+
+fn somewhere_near_the_club(edit rng: random.Rng) -> Point {
+  Point { x: rng.between(14_000, 34_000), y: rng.between(18_000, 24_000) }
+}
+
+// Flies the order, and gives the label that would have been true. It uses no forecast.
+fn with_hindsight(take day: Day, order: Order) -> Text {
+  day.order(0, order)
+  var climbed = 0
+  loop {
+    before = day.pilots[0].flight
+    day.advance()
+    pilot = day.pilots[0]
+    if before.is_soaring() {
+      climbed += max(0, pilot.flight.fix.height - before.fix.height)
+    }
+
+    if pilot.flight.phase is :landing(landing) and landing.is_diversion {
+      field = landing.approach.field
+      if order != :land_at(field) { return "Too low: would divert to {field.name}" }
+    }
+
+    match order {
+      :land_at(_) if pilot.parked_at() is some(field) => return if field == club {
+        "Land at home"
+      } else {
+        "Land out at {field.name}"
+      }
+      :go_via(place) if before.is_soaring() and before.fix.at == place =>
+        return "Pass here at {meters(before.fix.height)}"
+      :climb(_) if pilot.detour is none and climbed < meter => return "No climb left by then"
+      :climb(_) if pilot.detour is none => return "Climb {meters(climbed)} at 2.0 m/s"
+      else => continue
+    }
+  }
+}
+
+test "every label says what then comes of the order" {
+  var rng = random.new(each(0..30))
+  thermals = List.filled_by(3, _ => {
+    thermal_at(somewhere_near_the_club(edit rng), ends: rng.between(100, 500))
+  })
+
+  var day = small_day(somewhere_near_the_club(edit rng), thermals: thermals)
+  day.order(0, :fly_task)
+  day.advance()
+  while day.pilots[0].is_flying() and day.can_order(0) {
+    rising = thermals.filter(thermal => thermal.is_rising(day.tick))
+    orders = day.world.fields.map(field => Order.land_at(field))
+      + rising.map(thermal => Order.climb(thermal))
+      + [Order.go_via(somewhere_near_the_club(edit rng))]
+    for order in orders {
+      expect verdict(day.pilots[0], order, try_out(day, 0, order)).text
+        == with_hindsight(day, order)
+    }
+
+    for _ in 0..25 { day.advance() }
+  }
 }
