@@ -14,7 +14,8 @@ pub data Forecast {
   outcome: News?,
 }
 
-// Looks as far as the end of the pilot's detour, or else to a turning point or a landing.
+// Looks as far as the end of the pilot's detour, or else to a landing. For a pilot who's flying the
+// task, it stops at the next turning point.
 pub fn look_ahead(take pilot: Pilot, now: Int) -> Forecast {
   var forecast = Forecast { track: [pilot.flight.fix], climbed: 0, outcome: none }
   is_detour = pilot.detour is not none
@@ -24,7 +25,12 @@ pub fn look_ahead(take pilot: Pilot, now: Int) -> Forecast {
     news = pilot.advance(now + forecast.track.size)
     forecast.track.push(pilot.flight.fix)
     if was_soaring { forecast.climbed += max(0, pilot.flight.fix.height - height) }
-    forecast.outcome = news.last_where(item => item is not :final_glide(_))
+    forecast.outcome = news.last_where(item => match item {
+      :final_glide(_) => false
+      :rounded(_) => pilot.bound_for is none
+      else => true
+    })
+
     if pilot.detour is none and (is_detour or forecast.outcome is not none) { break }
   }
 
