@@ -1,8 +1,10 @@
-import test_tabs { TestColor, css, wait }
-import ../playing { card, color_at, house_thermal, open_game, with_ada_aloft, with_cleo_aloft }
+import test_tabs { BrowserTab, TestColor, css, wait }
+import ../playing {
+  card, color_at, house_thermal, open_game, pull, with_ada_aloft, with_cleo_aloft,
+}
 import ../rules/glide { Wing, plan }
 import ../rules/reach
-import ../rules/space { km }
+import ../rules/space { Point, km }
 
 with test_tabs
 
@@ -99,12 +101,30 @@ test "a field isn't green just because a better glider could reach it" {
   expect color_at(tab, cuckoo_farm).r < 150 and color_at(tab, otter_farm).r > 240
 }
 
+fn has_red_cross(tab: BrowserTab, at: Point) -> Bool {
+  [45.0, 135.0, 225.0, 315.0].all(degrees => {
+    is_red(color_at(tab, at.moved(degrees.to_radians(), 400.0)))
+  })
+}
+
 test "a cross marks the place where the pilot will divert" {
   set_time_limit(120s)
   tab = open_game()
   var day = with_ada_aloft(tab, 46)
   while not day.pilots[0].is_diverting() { day.advance() }
-  for degrees in [45.0, 135.0, 225.0, 315.0] {
-    expect is_red(color_at(tab, day.pilots[0].flight.fix.at.moved(degrees.to_radians(), 400.0)))
-  }
+  expect has_red_cross(tab, day.pilots[0].flight.fix.at)
+}
+
+test "the cross that a warning speaks of is drawn, even if it's beyond the pilot's mark" {
+  set_time_limit(120s)
+  tab = open_game()
+  var day = with_ada_aloft(tab, 50)
+  mark = day.pilots[0].flight.fix.at.moved(90.0.to_radians(), 1200.0)
+  pull(tab, day.pilots[0].flight.fix.at, mark)
+  tab.pointer_up()
+  expect card(tab, "ada", ".doing") == "Gliding to your mark"
+  expect tab.has_text(css(".tip"), "Ada will have to divert at the cross.")
+  day.order(0, :go_via(mark))
+  while not day.pilots[0].is_diverting() { day.advance() }
+  expect has_red_cross(tab, day.pilots[0].flight.fix.at)
 }
