@@ -4,7 +4,7 @@ import ./aiming
 import ./club/season { briefings }
 import ./club/vale
 import ./rules/clock { sunset }
-import ./rules/forecast { look_ahead, time_to_diversion }
+import ./rules/forecast { time_to_diversion, way_ahead }
 import ./rules/pilot { Order }
 import ./rules/space { Point }
 
@@ -45,7 +45,7 @@ pub live outlines: List<List<Point>> = @day.pilots.map(pilot => {
   if pilot.is_flying() { pilot.flight.outline().map(corner => corner.at) } else { [] }
 })
 
-pub live forecasts = @day.pilots.map(pilot => look_ahead(pilot, @day.tick))
+pub live forecasts = @day.pilots.map(pilot => way_ahead(pilot, @day.tick))
 pub live warnings = @day.pilots.map(pilot => time_to_diversion(pilot, @day.tick))
 
 pub live fields_in_reach =

@@ -37,6 +37,9 @@ pub fn look_ahead(take pilot: Pilot, now: Int) -> Forecast {
   forecast
 }
 
+// The way that the page draws for a pilot.
+pub fn way_ahead(pilot: Pilot, now: Int) -> Forecast { look_ahead(pilot, now) }
+
 pub fn Forecast.ticks(self) -> Int { @track.size - 1 }
 pub fn Forecast.end(self) -> Fix { @track[@ticks()] }
 pub fn Forecast.is_diversion(self) -> Bool { @outcome is some(:diverting(_)) }

@@ -1,4 +1,4 @@
-import ./fixtures { above, club, off_tow, thermal_at }
+import ./fixtures { above, club, off_tow, strip, thermal_at }
 import ./space { km, meter }
 import ./world { Wind }
 
@@ -38,4 +38,31 @@ test "the flight goes just as it was forecast" (wind: Wind, east: u8, ends: u8) 
 test "a diversion is warned of, even if it's just beyond a turning point" {
   expect time_to_diversion(off_tow([km(13.0, 20.0), km(1.0, 20.0)]), 0) == 58
   expect time_to_diversion(off_tow([km(13.0, 20.0)]), 0) is none
+}
+
+test "a diversion that's within six minutes is warned of and drawn, whatever comes before it" {
+  first_stop = km(F64(each(10..20)), 21.0)
+  var pilot = off_tow([first_stop, km(1.0, 20.0)], wind: Wind { east: 3, south: -2 })
+  pilot.obey(
+    each(
+      Order.fly_task,
+      Order.go_via(first_stop),
+      Order.climb(thermal_at(first_stop, ends: 40)),
+      Order.land_at(strip),
+    )
+  )
+
+  var earlier = List<Pilot>()
+  while not pilot.is_diverting() {
+    earlier.push(pilot)
+    _ = pilot.advance(earlier.size)
+  }
+
+  for now, before in earlier {
+    (ahead, ticks_left) = (way_ahead(before, now), earlier.size - now)
+    expect time_to_diversion(before, now) == if ticks_left <= 90 { ticks_left } else { none }
+    if ticks_left <= 90 {
+      expect ahead.is_diversion() and ahead.end() == pilot.flight.fix
+    }
+  }
 }
