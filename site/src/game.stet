@@ -4,7 +4,7 @@ import ./aiming
 import ./club/season { briefings }
 import ./club/vale
 import ./rules/clock { sunset }
-import ./rules/forecast { time_to_diversion, way_ahead }
+import ./rules/forecast { way_ahead }
 import ./rules/pilot { Order }
 import ./rules/space { Point }
 
@@ -46,7 +46,7 @@ pub live outlines: List<List<Point>> = @day.pilots.map(pilot => {
 })
 
 pub live forecasts = @day.pilots.map(pilot => way_ahead(pilot, @day.tick))
-pub live warnings = @day.pilots.map(pilot => time_to_diversion(pilot, @day.tick))
+pub live warnings = @forecasts.map(ahead => ahead.time_to_diversion())
 
 pub live fields_in_reach =
   vale.fields.filter(field => @day.pilots[@selected].flight.can_reach(field))

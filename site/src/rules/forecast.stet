@@ -5,55 +5,62 @@ import ./day { Day }
 import ./pilot { News, Order, Pilot }
 import ./space { Fix }
 
+const warning_time = minutes(6)
+
 pub data Forecast {
   // The glider's fix now, and after each tick from now on.
   track: List<Fix>,
   // The height that it gains in a thermal.
-  climbed: Int,
+  climbed: Int = 0,
   // How it ends, which is none if the pilot just gets to where they were sent.
-  outcome: News?,
+  outcome: News? = none,
 }
 
 // Looks as far as the end of the pilot's detour, or else to a landing. For a pilot who's flying the
 // task, it stops at the next turning point.
 pub fn look_ahead(take pilot: Pilot, now: Int) -> Forecast {
-  var forecast = Forecast { track: [pilot.flight.fix], climbed: 0, outcome: none }
+  var forecast = Forecast { track: [pilot.flight.fix] }
   is_detour = pilot.detour is not none
   while pilot.is_flying() {
-    height = pilot.flight.fix.height
-    was_soaring = pilot.flight.is_soaring()
-    news = pilot.advance(now + forecast.track.size)
-    forecast.track.push(pilot.flight.fix)
-    if was_soaring { forecast.climbed += max(0, pilot.flight.fix.height - height) }
-    forecast.outcome = news.last_where(item => match item {
-      :final_glide(_) => false
-      :rounded(_) => pilot.bound_for is none
-      else => true
-    })
-
+    forecast.fly_a_tick(edit pilot, now)
     if pilot.detour is none and (is_detour or forecast.outcome is not none) { break }
   }
 
   forecast
 }
 
-// The way that the page draws for a pilot.
-pub fn way_ahead(pilot: Pilot, now: Int) -> Forecast { look_ahead(pilot, now) }
+// The way that the page draws for a pilot. It goes on past turning points and detours to a
+// diversion that's near, which would otherwise come with no warning.
+pub fn way_ahead(pilot: Pilot, now: Int) -> Forecast {
+  var forecast = Forecast { track: [pilot.flight.fix] }, later = copy pilot
+  for _ in 0..warning_time {
+    forecast.fly_a_tick(edit later, now)
+    if forecast.is_diversion() { return forecast }
+  }
+
+  look_ahead(pilot, now)
+}
+
+fn Forecast.fly_a_tick(edit self, edit pilot: Pilot, now: Int) {
+  height = pilot.flight.fix.height
+  was_soaring = pilot.flight.is_soaring()
+  news = pilot.advance(now + @track.size)
+  @track.push(pilot.flight.fix)
+  if was_soaring { @climbed += max(0, pilot.flight.fix.height - height) }
+  @outcome = news.last_where(item => match item {
+    :final_glide(_) => false
+    :rounded(_) => pilot.bound_for is none
+    else => true
+  })
+}
 
 pub fn Forecast.ticks(self) -> Int { @track.size - 1 }
 pub fn Forecast.end(self) -> Fix { @track[@ticks()] }
 pub fn Forecast.is_diversion(self) -> Bool { @outcome is some(:diverting(_)) }
 
-// The ticks until a pilot's margin runs out, if that's within six minutes. This looks past turning
-// points and detours, or a diversion just beyond one would come with no warning.
-pub fn time_to_diversion(take pilot: Pilot, now: Int) -> Int? {
-  if pilot.is_diverting() { return none }
-  for ticks in 1..=minutes(6) {
-    _ = pilot.advance(now + ticks)
-    if pilot.is_diverting() { return ticks }
-  }
-
-  none
+// The ticks until the pilot's margin runs out, if that's soon enough for a warning.
+pub fn Forecast.time_to_diversion(self) -> Int? {
+  if @is_diversion() and @ticks() <= warning_time { @ticks() } else { none }
 }
 
 // What would come of an order, after any wait for a tow. It's none if the pilot wouldn't listen, or

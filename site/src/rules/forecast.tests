@@ -36,8 +36,8 @@ test "the flight goes just as it was forecast" (wind: Wind, east: u8, ends: u8) 
 }
 
 test "a diversion is warned of, even if it's just beyond a turning point" {
-  expect time_to_diversion(off_tow([km(13.0, 20.0), km(1.0, 20.0)]), 0) == 58
-  expect time_to_diversion(off_tow([km(13.0, 20.0)]), 0) is none
+  expect way_ahead(off_tow([km(13.0, 20.0), km(1.0, 20.0)]), 0).time_to_diversion() == 58
+  expect way_ahead(off_tow([km(13.0, 20.0)]), 0).time_to_diversion() is none
 }
 
 test "a diversion that's within six minutes is warned of and drawn, whatever comes before it" {
@@ -60,7 +60,7 @@ test "a diversion that's within six minutes is warned of and drawn, whatever com
 
   for now, before in earlier {
     (ahead, ticks_left) = (way_ahead(before, now), earlier.size - now)
-    expect time_to_diversion(before, now) == if ticks_left <= 90 { ticks_left } else { none }
+    expect ahead.time_to_diversion() == if ticks_left <= 90 { ticks_left } else { none }
     if ticks_left <= 90 {
       expect ahead.is_diversion() and ahead.end() == pilot.flight.fix
     }
