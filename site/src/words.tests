@@ -108,3 +108,12 @@ test "every label says what then comes of the order" {
     for _ in 0..25 { day.advance() }
   }
 }
+
+test "a pilot who gives up a landing for a distant cloud isn't climbing yet" {
+  thermal = thermal_at(km(16.0, 20.0))
+  var day = small_day(km(21.0, 20.0))
+  day.order(0, :fly_task)
+  while day.pilots[0].flight.phase is not :landing(_) { day.advance() }
+  day.order(0, :climb(thermal))
+  expect status(day, 0) == "Gliding to a cloud"
+}
