@@ -117,3 +117,21 @@ test "a pilot who gives up a landing for a distant cloud isn't climbing yet" {
   day.order(0, :climb(thermal))
   expect status(day, 0) == "Gliding to a cloud"
 }
+
+test "a card says that a pilot is climbing all through a climb, and only under a live cloud" {
+  breeze = Wind { east: each(0, -5, 5) }
+  thermal = thermal_at(km(each(20.0, 16.0, 13.0), 20.0), ends: each(30, 100, 1000), wind: breeze)
+  var day = small_day(km(1.0, 20.0), wind: breeze)
+  day.order(0, :climb(thermal))
+  for _ in 0..300 {
+    before = day.pilots[0].flight
+    day.advance()
+    fix = day.pilots[0].flight.fix
+    if status(day, 0).starts_with("Climbing") {
+      // That's the thermal's 300 m, and a tick's drift.
+      expect day.tick < thermal.ends and fix.at.is_within(320, thermal.place(day.tick))
+    } else if before.is_soaring() {
+      expect fix.height < before.fix.height
+    }
+  }
+}

@@ -41,8 +41,8 @@ pub fn thermal_at(source: Point, ends: Int = 1000, wind: Wind = Wind {}) -> Ther
 }
 
 // Three pilots on the ground at the club, each with a task to `turn` and back.
-pub fn small_day(turn: Point, thermals: List<Thermal> = []) -> Day {
-  world = Frozen.of(country())
+pub fn small_day(turn: Point, thermals: List<Thermal> = [], wind: Wind = Wind {}) -> Day {
+  world = Frozen.of(country(wind: wind))
   pilot = Pilot(Flight(world, trainer), Task([TurningPoint { name: "Mill", at: turn }]))
   Day(world, thermals, [pilot, pilot, pilot])
 }
