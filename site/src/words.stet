@@ -48,13 +48,13 @@ pub fn status(day: Day, index: Int) -> Text {
     :towed => "On tow"
     :landing(landing) if landing.is_diversion => "Diverting to {landing.approach.field.name}"
     :landing(landing) => "Final glide to {landing.approach.field.name}"
-    :gliding(_, _) | :circling => soaring_status(pilot)
+    :gliding(_, _) | :circling => soaring_status(pilot, day.tick)
   }
 }
 
-fn soaring_status(pilot: Pilot) -> Text {
+fn soaring_status(pilot: Pilot, now: Int) -> Text {
   match pilot.detour {
-    some(:cloud(thermal)) if pilot.flight.phase is :circling =>
+    some(:cloud(thermal)) if pilot.is_climbing(now) =>
       "Climbing at {climb_rate(thermal, pilot.flight.wing)}"
     some(:cloud(_)) => "Gliding to a cloud"
     some(:place(_)) => "Gliding to your mark"

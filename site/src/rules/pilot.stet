@@ -59,6 +59,12 @@ pub fn Pilot.has_detour(self, tick: Int) -> Bool {
   if @detour is some(:cloud(thermal)) { thermal.is_rising(tick) } else { @detour is not none }
 }
 
+// A flight is also circling as it leaves the tow or gives up a landing, wherever that may be.
+pub fn Pilot.is_climbing(self, now: Int) -> Bool {
+  some(:cloud(thermal)) = @detour else return false
+  @flight.phase is :circling and thermal.is_rising(now) and @is_in(thermal, now + 1)
+}
+
 // A pilot who has no margin left is busy landing, and takes no orders.
 pub fn Pilot.is_listening(self) -> Bool {
   match @flight.phase {
