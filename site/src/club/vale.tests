@@ -96,6 +96,12 @@ test "the line is never out by 150 m of height, seldom by 75, and mostly not by 
   expect errors.count(error => error >= 25 * meter) < errors.size / 2
 }
 
+test "the line doesn't cut through a spur that lies between two of its corners" {
+  (at, height) = each((km(6.262, 26.296), 125_958), (km(66.273, 16.25), 135_000))
+  ada = Glider { world: worlds()[1], wing: Member.ada.wing, fix: Fix { at, height } }
+  expect ada.worst_error() < 150 * meter
+}
+
 test "the line is out by under 150 m in the three worst places that a search of 40,000 found" {
   (day, member, at, height) = each(
     (3, Member.elsa, km(31.41, 10.454), 115_204),
