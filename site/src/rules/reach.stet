@@ -3,7 +3,7 @@
 import math { tau }
 import ./glide { Glide, Wing, gap_at, plan }
 import ./headroom { stays_clear, ticks_clear }
-import ./space { Fix, Point, whole }
+import ./space { Fix, Point, meter, whole }
 import ./world { Field, World }
 
 // No glider gets this far, in meters.
@@ -30,7 +30,7 @@ pub fn outline(world: World, wing: Wing, from: Fix) -> List<Corner> {
     invariant 1 <= done <= corners.size and is_sketch(world, wing, from, corners)
 
     // Every side that has been passed is finished.
-    invariant every i in 1..done { are_close(corners[i - 1], corners[i]) }
+    invariant every i in 1..done { is_finished(world, wing, from, corners[i - 1], corners[i]) }
 
     (start, end) = (corners[done - 1], corners[done])
     if start.at.is_within(longest_side, end.at) or end.bearing - start.bearing <= finest_angle {
@@ -47,13 +47,23 @@ pub fn outline(world: World, wing: Wing, from: Fix) -> List<Corner> {
 
 pub spec fn is_outline(world: World, wing: Wing, from: Fix, corners: [Corner]) -> Bool {
   is_sketch(world, wing, from, corners)
-    and every i in 1..corners.size { are_close(corners[i - 1], corners[i]) }
+    and every i in 1..corners.size { is_finished(world, wing, from, corners[i - 1], corners[i]) }
 }
 
-// No side is over 1.5 km long, unless its ends are within half a degree as the pilot sees them.
-spec fn are_close(start: Corner, end: Corner) -> Bool {
+// No side is over 1.5 km long, and a glide to its middle ends near the ground, unless the side's
+// ends are within half a degree as the pilot sees them.
+spec fn is_finished(world: World, wing: Wing, from: Fix, start: Corner, end: Corner) -> Bool {
   (east, south) = (end.at.x - start.at.x, end.at.y - start.at.y)
-  east * east + south * south <= 1500 * 1500 or 2 * (end.bearing - start.bearing) <= degree
+  is_short = east * east + south * south <= 1500 * 1500
+  2 * (end.bearing - start.bearing) <= degree
+    or (is_short and ends_near_ground(world, wing, from, start.at.toward(end.at, 0.5)))
+}
+
+spec fn ends_near_ground(world: World, wing: Wing, from: Fix, to: Point) -> Bool {
+  opaque
+
+  glide = plan(world.wind, wing, from, to)
+  gap_at(world, glide, glide.ticks).abs() <= 50 * meter
 }
 
 // A corner every 15 degrees, and one toward each field.
