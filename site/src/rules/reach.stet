@@ -15,6 +15,9 @@ const full_turn = 360 * degree
 
 const longest_side = 1500
 
+// How far above or below the ground a glide to the middle of a side may end.
+const leeway = 50 * meter
+
 // Where a ridge ends, the reach jumps by kilometers, and no splitting would shorten that side.
 const finest_angle = degree / 2
 
@@ -24,7 +27,7 @@ pub data Corner { bearing: Int, at: Point }
 pub fn outline(world: World, wing: Wing, from: Fix) -> List<Corner> {
   claim is_outline(world, wing, from, result)
 
-  // A long side may hide a hill or a gap, so it's split until it's short.
+  // A side may hide a hill or a gap, so it's split until it fits the ground.
   var corners = sketch(world, wing, from), done = 1
   while done < corners.size {
     invariant 1 <= done <= corners.size and is_sketch(world, wing, from, corners)
@@ -33,7 +36,7 @@ pub fn outline(world: World, wing: Wing, from: Fix) -> List<Corner> {
     invariant every i in 1..done { is_finished(world, wing, from, corners[i - 1], corners[i]) }
 
     (start, end) = (corners[done - 1], corners[done])
-    if start.at.is_within(longest_side, end.at) or end.bearing - start.bearing <= finest_angle {
+    if end.bearing - start.bearing <= finest_angle or fits(world, wing, from, start.at, end.at) {
       done += 1
     } else {
       corner = corner_on(world, wing, from, (start.bearing + end.bearing) / 2)
@@ -43,6 +46,13 @@ pub fn outline(world: World, wing: Wing, from: Fix) -> List<Corner> {
   }
 
   corners
+}
+
+// Even a short side can cut through a spur, or across a gully.
+fn fits(world: World, wing: Wing, from: Fix, start: Point, end: Point) -> Bool {
+  if not start.is_within(longest_side, end) { return false }
+  glide = plan(world.wind, wing, from, start.toward(end, 0.5))
+  world.clearance(glide.after(glide.ticks)).abs() <= leeway
 }
 
 pub spec fn is_outline(world: World, wing: Wing, from: Fix, corners: [Corner]) -> Bool {
