@@ -1,4 +1,6 @@
 import ../club/season { briefings }
+import ../rules/fixtures { thermal_at }
+import ../rules/weather { Thermal }
 import ../rules/forecast { try_out }
 import ../rules/space { meter }
 
@@ -39,4 +41,27 @@ test "a pilot who drifts off the map in a thermal still has a tag on it" {
   }
 
   expect is_wholly_on_sheet(markers(day, 0.0, 1.0)[0].tag)
+}
+
+test "every pilot has a tag of their own on the map, whichever way they all leave it" {
+  set_time_limit(120s)
+  var day = briefings[4].begin(vale.survey())
+  elevator = Thermal { ..thermal_at(vale.home.at), strength: 3000, top: 9000 * meter }
+  for pilot in 0..6 { day.order(pilot, :climb(elevator)) }
+  beyond = vale.home.at.moved(F64(45 * each(0..8)).to_radians(), 70_000.0)
+  for tick in 0..1700 {
+    day.advance()
+    for pilot in 0..6 {
+      if day.pilots[pilot].detour is none { day.order(pilot, :go_via(beyond)) }
+    }
+
+    if tick % 20 != 0 { continue }
+    for size in [1.0, 2.4] {
+      tags = markers(day, 0.0, size).map(marker => marker.tag)
+      expect tags.all(is_wholly_on_sheet)
+      expect tags.all(tag => tags.count(other => other.overlaps(tag)) == 1)
+    }
+  }
+
+  expect not day.pilots.any(pilot => spot_of(pilot.flight.fix.at).is_on_sheet())
 }
