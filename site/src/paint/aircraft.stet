@@ -36,7 +36,9 @@ pub fn markers(day: Day, part_tick: F64, size: F64) -> List<Marker> {
   var placed = List<Marker>()
   for i, pilot in day.pilots {
     pose = pose_of(pilot, anchors[i], day.tick, F64(day.tick) + part_tick + 5.0 * F64(i))
-    tag = free_patch(anchors[i], tag_width(pilot), taken, size)
+
+    // A glider that has drifted off the map can still be picked up by its tag.
+    tag = free_patch(anchors[i].nearest_on_sheet(), tag_width(pilot), taken, size)
     taken.push(tag)
     placed.push(Marker { pose, tag })
   }
@@ -76,7 +78,7 @@ fn pose_of(pilot: Pilot, spot: Spot, tick: Int, moment: F64) -> Pose {
 fn free_patch(anchor: Spot, width: F64, taken: [Patch], size: F64) -> Patch {
   half = Spot { x: width, y: tag_height + 3.0 } * (size / 2.0)
   across = 20.0 * size + half.x
-  for rise in 0..100 by 2 {
+  for rise in 0..250 by 2 {
     for (side, way) in [(1.0, 1.0), (1.0, -1.0), (-1.0, 1.0), (-1.0, -1.0)] {
       tag = Patch { middle: anchor.shifted(side * across, way * F64(rise) * size), half }
       fits = (tag.middle - half).is_on_sheet() and (tag.middle + half).is_on_sheet()
