@@ -31,3 +31,20 @@ test "the day doesn't run on in a hidden tab" {
   wait(2s)
   expect time_shown(tab) == "12:01"
 }
+
+test "the browser asks before a day that's under way is lost, but not at noon or in the evening" {
+  set_time_limit(120s)
+  tab = open_game()
+  tab.click("Bram")
+  tab.reload()
+  expect tab.browser_messages().is_empty()
+  tab.click("Ada: Tow")
+  wait(1s)
+  tab.reload()
+  expect tab.browser_messages() == ["Leave site?"]
+  tab.click("Ada: Tow")
+  wait(1s)
+  playing.call_it_a_day(tab)
+  tab.reload()
+  expect tab.browser_messages() == ["Leave site?"]
+}
