@@ -1,4 +1,5 @@
 // The day that's being played, and the clock that drives it.
+import router
 import widgets/dialog
 import ./aiming
 import ./club/season { briefings }
@@ -37,6 +38,7 @@ pub var part_tick = 0.0
 pub live briefing = briefings[@day_number]
 pub live members = @briefing.entries.map(entry => entry.member)
 pub live is_evening = @day.is_over()
+pub live is_under_way = @day.tick > 0 and not @is_evening
 pub live time_of_day = if @is_evening { sunset } else { @day.tick }
 pub live clouds = @day.clouds()
 pub live rising = @clouds.filter(thermal => thermal.is_rising(@day.tick))
@@ -114,6 +116,13 @@ pub fn begin_day(number: Int) {
   aiming.cancel()
   (@day_number, @day) = (number, briefings[number].begin(@terrain))
   (@pace, @part_tick, @selected, @popup) = (:paused, 0.0, 0, none)
+}
+
+// Only the score of a finished day is saved.
+task guard_the_day {
+  run while @is_under_way
+
+  await router.ask_before_leaving("Abandon the day that's under way?")
 }
 
 // Time stands still while an order is being aimed, so its preview is just what will happen. It

@@ -7,7 +7,7 @@ import ../logbook
 pub view DayPicker() {
   <dialog.Dialog aria-label="The season" on.close={game.show(none)}>
     <h2>"The season"</h2>
-    if game.day.tick > 0 and not game.is_evening {
+    if game.is_under_way {
       <p class="warning">"Choosing a day abandons the one that's under way."</p>
     }
     <ol>
