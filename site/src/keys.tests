@@ -39,3 +39,15 @@ test "an order that's left half given is dropped by any other control" {
   wait(3s)
   expect time_shown(tab) == "12:01"
 }
+
+test "a pilot can be steered to open country from the keyboard" {
+  set_time_limit(120s)
+  tab = open_game()
+  ada = with_ada_aloft(tab, 22).pilots[0].flight.fix
+  for key in ["m", "left", "left", "left", "left", "left"] { tab.press(key) }
+
+  // Going west at 23 m/s, 5 km takes 55 ticks and costs 231 m.
+  expect verdict_shown(tab) == "Pass here at {(ada.height / 100 - 231).with_commas()} m"
+  tab.press("enter")
+  expect card(tab, "ada", ".doing") == "Gliding to your mark"
+}
