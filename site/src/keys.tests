@@ -1,5 +1,11 @@
 import test_tabs { wait }
 import ./playing { card, open_game, time_shown, verdict_shown, with_ada_aloft }
+import ./club/vale
+import ./rules/day { Day }
+import ./rules/forecast { try_out }
+import ./rules/pilot { Order }
+import ./rules/space { Point }
+import ./words
 
 with test_tabs
 
@@ -50,4 +56,53 @@ test "a pilot can be steered to open country from the keyboard" {
   expect verdict_shown(tab) == "Pass here at {(ada.height / 100 - 231).with_commas()} m"
   tab.press("enter")
   expect card(tab, "ada", ".doing") == "Gliding to your mark"
+}
+
+// This match has no `else`, so a new kind of order has to be given keys.
+fn keys_for(order: Order, day: Day) -> List<Text> {
+  here = day.pilots[0].flight.fix.at
+  match order {
+    :fly_task => ["t", "t"]
+    :climb(thermal) => {
+      rising = day.clouds().filter(other => other.is_rising(day.tick))
+      presses_to("c", here, thermal.place(day.tick), rising.map(other => other.place(day.tick)))
+    }
+    :land_at(field) => presses_to("l", here, field.at, vale.fields.map(other => other.at))
+    :go_via(place) => {
+      (east, south) = ((place.x - here.x) / 1000, (place.y - here.y) / 1000)
+      var keys: List<Text> = ["m"]
+      keys.grow_by(east.abs(), if east > 0 { "right" } else { "left" })
+      keys.grow_by(south.abs(), if south > 0 { "down" } else { "up" })
+      keys
+    }
+  }
+}
+
+fn presses_to(key: Text, here: Point, wanted: Point, places: [Point]) -> List<Text> {
+  List.filled(places.count(place => here.distance_to(place) <= here.distance_to(wanted)), key)
+}
+
+test "the keys can give every kind of order" {
+  set_time_limit(120s)
+  tab = open_game()
+  var day = with_ada_aloft(tab, 22)
+  here = day.pilots[0].flight.fix.at
+  cloud = day.clouds().first_where(thermal => thermal.is_rising(day.tick)) else panic("no clouds")
+  for order in [
+    Order.climb(cloud),
+    Order.go_via(Point { x: here.x + 4000, y: here.y - 7000 }),
+    Order.go_via(Point { x: here.x - 6000, y: here.y + 5000 }),
+    Order.fly_task,
+    Order.land_at(vale.fields[2]),
+    Order.land_at(vale.home),
+  ] {
+    for key in keys_for(order, day) { tab.press(key) }
+    if order != :fly_task {
+      expect verdict_shown(tab) == words.verdict(day.pilots[0], order, try_out(day, 0, order)).text
+      tab.press("enter")
+    }
+
+    day.order(0, order)
+    expect card(tab, "ada", ".doing") == words.status(day, 0)
+  }
 }
