@@ -25,8 +25,10 @@ pub live preview: Forecast? = if @aim is some(aim) and aim.order is some(order) 
   none
 }
 
-pub fn target() -> Point? {
-  match try @aim?.order {
+pub fn target() -> Point? { place_of(try @aim?.order) }
+
+fn place_of(order: Order) -> Point? {
+  match order {
     :climb(thermal) => thermal.place(game.day.tick)
     :go_via(place) => place
     :land_at(field) => field.at
@@ -84,13 +86,33 @@ pub fn release(event: PointerEvent) {
   if @aim?.grip?.pointer == event.id { confirm() }
 }
 
-// For the keyboard, which goes through the clouds in order of their distance.
 pub fn step_through_clouds(step: Int) {
+  step_through(game.rising.map(thermal => Order.climb(thermal)), step)
+}
+
+pub fn step_through_fields(step: Int) {
+  if not game.day.pilots[game.selected].is_flying() { return }
+  step_through(vale.fields.map(field => Order.land_at(field)), step)
+}
+
+// The keyboard goes through its choices in order of their distance.
+fn step_through(take orders: List<Order>, step: Int) {
   here = game.day.pilots[game.selected].flight.fix.at
-  clouds = game.rising.sorted_by(thermal => thermal.place(game.day.tick).distance_to(here))
-  current = clouds.find_where(thermal => @aim?.order == :climb(thermal))
-  thermal = clouds.get(current.map(at => at + step) else 0) else return
-  begin(Aim { pilot: game.selected, order: :climb(thermal), grip: none })
+  orders.sort_by(order => here.distance_to(place_of(order) else here))
+  current = orders.find_where(order => @aim?.order == order)
+  chosen = orders.get(current.map(at => at + step) else 0) else return
+  begin(Aim { pilot: game.selected, order: chosen, grip: none })
+}
+
+// Aims some kilometers from the place that's aimed at now, or else from the pilot.
+pub fn move_mark(east: Int, south: Int) {
+  from = target() else game.day.pilots[game.selected].flight.fix.at
+  mark = Point {
+    x: (from.x + 1000 * east).clamp(0, vale.corner.x),
+    y: (from.y + 1000 * south).clamp(0, vale.corner.y),
+  }
+
+  begin(Aim { pilot: game.selected, order: :go_via(mark), grip: none })
 }
 
 pub fn confirm() {

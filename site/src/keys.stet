@@ -3,12 +3,30 @@ import widgets/shortcuts { Command }
 import ./aiming
 import ./game
 
-pub type Action = select(Int) | shortcut | aim(step: Int) | confirm | cancel | pause | hurry | help
+pub type Action =
+  | select(Int)
+  | shortcut
+  | cloud(step: Int)
+  | field(step: Int)
+  | mark
+  | move_mark(east: Int, south: Int)
+  | confirm
+  | cancel
+  | pause
+  | hurry
+  | help
 
 pub live commands: List<Command<Action>> = [
   Command { id: :shortcut, label: "Tow, cancel, call home or resume", keys: "t" },
-  Command { id: :aim(1), label: "Aim at the next nearest cloud", keys: "c" },
-  Command { id: :aim(-1), label: "Aim at the cloud before", keys: "x" },
+  Command { id: :cloud(1), label: "Aim at the next nearest cloud", keys: "c" },
+  Command { id: :cloud(-1), label: "Aim at the cloud before", keys: "x" },
+  Command { id: :field(1), label: "Aim at the next nearest field, to land", keys: "l" },
+  Command { id: :field(-1), label: "Aim at the field before", keys: "k" },
+  Command { id: :mark, label: "Aim at a mark in open country", keys: "m" },
+  Command { id: :move_mark(0, -1), label: "Move the mark north", keys: "up" },
+  Command { id: :move_mark(0, 1), label: "Move the mark south", keys: "down" },
+  Command { id: :move_mark(-1, 0), label: "Move the mark west", keys: "left" },
+  Command { id: :move_mark(1, 0), label: "Move the mark east", keys: "right" },
   Command { id: :confirm, label: "Give the order", keys: "enter" },
   Command { id: :cancel, label: "Drop the order", keys: "escape" },
   Command { id: :pause, label: "Pause or play", keys: "p" },
@@ -23,13 +41,20 @@ live pilot_commands = List.filled_by(game.members.size, pilot => {
 var listener = shortcuts.Listener()
 
 pub fn press(event: KeyEvent) {
-  // Unless there's an order to give, Enter belongs to the button that has the focus.
-  usable = @commands.filter(command => command.id != :confirm or aiming.aim is not none)
+  // Unless there's an order to give, Enter belongs to the button that has the focus, and the arrows
+  // scroll the page.
+  usable = @commands.filter(command => {
+    aiming.aim is not none or command.id is not :confirm | :move_mark(_, _)
+  })
+
   chosen = @listener.press(event, usable + @pilot_commands) else return
   match chosen {
     :select(pilot) => game.select(pilot)
     :shortcut => game.take_shortcut(game.selected)
-    :aim(step) => aiming.step_through_clouds(step)
+    :cloud(step) => aiming.step_through_clouds(step)
+    :field(step) => aiming.step_through_fields(step)
+    :mark => aiming.move_mark(0, 0)
+    :move_mark(east, south) => aiming.move_mark(east, south)
     :confirm => aiming.confirm()
     :cancel => aiming.cancel()
     :pause => game.set_pace(if game.pace == :paused { :steady } else { :paused })

@@ -58,6 +58,15 @@ test "a pilot can be steered to open country from the keyboard" {
   expect card(tab, "ada", ".doing") == "Gliding to your mark"
 }
 
+test "the keys can send a tow to a mark, but can't land a pilot who's on the ground" {
+  set_time_limit(120s)
+  tab = open_game()
+  for key in ["l", "up"] { tab.press(key) }
+  expect verdict_shown(tab) == ""
+  for key in ["m", "up"] { tab.press(key) }
+  expect verdict_shown(tab) == "Tow this way"
+}
+
 // This match has no `else`, so a new kind of order has to be given keys.
 fn keys_for(order: Order, day: Day) -> List<Text> {
   here = day.pilots[0].flight.fix.at
