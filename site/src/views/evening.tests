@@ -38,6 +38,7 @@ test "the evening lists each result, each trace and the pilot to fetch" {
   // The Abbey's zone is 21 km from her climb, so she's there at 12:23, and a minute is 6 units.
   turn = tab.attribute(css(".turn circle"), "cx")?.to_float() else 0.0
   expect 23.0 * 6.0 <= turn < 24.0 * 6.0
+  expect tab.texts(css("figure li")) == ["1. Abbey at 12:23"]
 }
 
 test "the day goes on if the player thinks better of ending it, and waits while they think" {
