@@ -41,6 +41,18 @@ test "the evening lists each result, each trace and the pilot to fetch" {
   expect tab.texts(css("figure li")) == ["1. Abbey at 12:23"]
 }
 
+test "nothing is said only to a pointer that hovers, by day or in the evening" {
+  set_time_limit(120s)
+  tab = open_game()
+  hover_text = css("body title, body [title]")
+  tab.click("Ada: Tow")
+  tab.click("Fast")
+  wait(17s)
+  expect tab.count(hover_text) == 0
+  call_it_a_day(tab)
+  expect tab.count(css(".turn")) == 1 and tab.count(hover_text) == 0
+}
+
 test "the day goes on if the player thinks better of ending it, and waits while they think" {
   set_time_limit(120s)
   tab = open_game()
