@@ -29,12 +29,16 @@ view Trace(index: Int, span: Span) {
       for i, rounding in task.rounded key i {
         x = span.x(rounding.tick)
         <g class="turn">
-          <title>"{task.points[i].name}, at {time_text(rounding.tick)}"</title>
           <line x1={x} x2={x} y1="0" y2="64"/>
           <circle cx={x} cy="69" r="5.5"/>
           <text x={x} y="72" text-anchor="middle">"{i + 1}"</text>
         </g>
       }
     </Barogram>
+    <ol>
+      for i, rounding in task.rounded key i {
+        <li>"{i + 1}. {task.points[i].name} at {time_text(rounding.tick)}"</li>
+      }
+    </ol>
   </figure>
 }
