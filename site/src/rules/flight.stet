@@ -222,6 +222,11 @@ pub spec fn is_on_final_glide(flight: Flight, field: Field) -> Bool {
   flight.phase is :landing(landing) and landing.approach.field == field and not landing.is_diversion
 }
 
+// The glider has flown the first tick of a glide to the field.
+pub spec fn has_set_off(before: Flight, now: Flight, field: Field) -> Bool {
+  is_on(now.fix, plan(before.world.wind, before.wing, before.fix, field.at), 1)
+}
+
 pub fn Flight.continue_landing(edit self) {
   claim keeps_landing(old self, self)
 
@@ -240,11 +245,21 @@ pub fn Flight.continue_landing(edit self) {
 // A glider that's landing keeps coming down, and it's the chosen field that it stops in.
 pub spec fn keeps_landing(before: Flight, now: Flight) -> Bool {
   if before.phase is :landing(begun) {
+    if not is_one_tick_on(before.fix, now.fix, begun) { return false }
     now.phase == :parked(begun.approach.field)
       or (now.phase is :landing(landing)
         and landing.approach == begun.approach
         and landing.is_diversion == begun.is_diversion
         and now.fix.height < before.fix.height)
+  }
+}
+
+// It flies every tick of its glide, and then comes straight down at no more than 4 m/s.
+spec fn is_one_tick_on(before: Fix, now: Fix, begun: Landing) -> Bool {
+  if begun.flown < begun.approach.glide.ticks {
+    is_on(now, begun.approach.glide, begun.flown + 1)
+  } else {
+    now.at == before.at and before.height - now.height <= 4 * meter * tick_seconds
   }
 }
 

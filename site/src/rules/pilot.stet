@@ -1,8 +1,8 @@
 // What a pilot does from one tick to the next. Left alone, they fly straight round their task and
 // never stop to climb, so it's up to the player to send them to thermals.
 import ./flight {
-  Flight, can_begin_final_glide, has_circled, has_glided, has_margin_for_orders, is_on_final_glide,
-  keeps_landing,
+  Flight, can_begin_final_glide, has_circled, has_glided, has_margin_for_orders, has_set_off,
+  is_on_final_glide, keeps_landing,
 }
 import ./space { Point }
 import ./task { Rounding, Task, has_passed_over }
@@ -163,7 +163,7 @@ spec fn has_soared(pilot: Pilot, now: Flight, tick: Int) -> Bool {
   if pilot.detour is some(:cloud(thermal)) and pilot.is_in(thermal, tick) {
     has_circled(pilot.flight, now, pilot.lift_in(thermal))
   } else if pilot.last_stop() is some(field) and can_begin_final_glide(pilot.flight, field) {
-    is_on_final_glide(now, field)
+    is_on_final_glide(now, field) and has_set_off(pilot.flight, now, field)
   } else {
     has_glided(pilot.flight, now, pilot.target(tick))
   }
