@@ -71,6 +71,7 @@ pub fn Day.order(edit self, pilot: Int, order: Order) {
     has_answered(old @pilots[pilot], @pilots[pilot], order)
   }
 
+  claim if has_finished(old @pilots[pilot]) { identical(self, old self) }
   claim changes_only(pilot, old @pilots, @pilots)
 
   if not @can_order(pilot) { return }
@@ -91,6 +92,16 @@ pub fn Day.advance(edit self) {
     if (old @pilots)[i].is_flying() { has_reported((old @pilots)[i], @pilots[i], @tick) }
   }
 
+  // Each flies exactly one tick, so all that `Pilot.advance` claims holds for the day too.
+  claim every i in 0..@pilots.size {
+    if (old @pilots)[i].is_flying() { identical(@pilots[i], advanced((old @pilots)[i], @tick)) }
+  }
+
+  // Nobody who has landed out or completed their task is moved again.
+  claim every i in 0..@pilots.size {
+    if has_finished((old @pilots)[i]) { identical(@pilots[i], (old @pilots)[i]) }
+  }
+
   @launch_next()
   @tick += 1
   if @tick >= last_tow { @queue.clear() }
@@ -98,13 +109,29 @@ pub fn Day.advance(edit self) {
   for pilot in 0..@pilots.size {
     invariant every i in pilot..before.size { identical(@pilots[i], before[i]) }
     invariant every i in 0..pilot {
-      if before[i].is_flying() { has_reported(before[i], @pilots[i], @tick) }
+      if before[i].is_flying() {
+        has_reported(before[i], @pilots[i], @tick)
+          and identical(@pilots[i], advanced(before[i], @tick))
+      } else {
+        identical(@pilots[i], before[i])
+      }
     }
 
     @fly(pilot)
   }
 
   @bring_tug_back()
+}
+
+// This lets a claim use `Pilot.advance`.
+fn advanced(take pilot: Pilot, tick: Int) -> Pilot {
+  _ = pilot.advance(tick)
+  pilot
+}
+
+spec fn has_finished(pilot: Pilot) -> Bool {
+  pilot.flight.phase is :parked(field)
+    and (field.kind != :home or pilot.task.rounded.size == pilot.task.points.size)
 }
 
 // Calls everyone home, and runs out the rest of the day.
@@ -117,6 +144,9 @@ pub fn Day.wind_up(edit self) {
 fn Day.fly(edit self, pilot: Int) {
   claim if old @pilots[pilot].is_flying() {
     has_reported(old @pilots[pilot], @pilots[pilot], @tick)
+      and identical(@pilots[pilot], advanced(old @pilots[pilot], @tick))
+  } else {
+    identical(@pilots[pilot], old @pilots[pilot])
   }
 
   claim @tick == old @tick and changes_only(pilot, old @pilots, @pilots)
@@ -141,7 +171,7 @@ fn Day.record(edit self, pilot: Int) {
 fn Day.launch_next(edit self) {
   claim @tick == old @tick and @pilots.size == old @pilots.size
   claim every i in 0..@pilots.size {
-    if (old @pilots)[i].is_flying() { identical(@pilots[i], (old @pilots)[i]) }
+    if not (old @pilots)[i].can_launch() { identical(@pilots[i], (old @pilots)[i]) }
   }
 
   if @tug != :ready or @queue.is_empty() { return }
