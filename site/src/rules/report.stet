@@ -44,8 +44,13 @@ pub fn to_fetch(day: Day) -> List<Retrieve> {
 
   // Nobody is left in a field overnight.
   claim every i in 0..day.pilots.size {
-    day.pilots[i].is_flying() or day.pilots[i].is_home() or any found in result { found.pilot == i }
+    if day.pilots[i].flight.phase is :parked(field) and field.kind != :home {
+      any found in result { found.pilot == i }
+    }
   }
+
+  // Nobody is sent two trailers.
+  claim every i in 1..result.size { result[i - 1].pilot < result[i].pilot }
 
   var retrieves = List<Retrieve>()
   for index, pilot in day.pilots {
