@@ -9,12 +9,29 @@ each. It's written in Stet, whose pages are experimental, and it has only been t
     stet prove
     stet release        # writes the site to site/dist
 
+## Questions for the owner
+
+SPEC.md doesn't settle these, and each can hurt a player.
+
+1. **Should a diversion keep some height in hand?** Today a pilot takes a better kind of field with
+   nothing to spare, even over a farm that they could reach with the whole reserve. In 40 simulated
+   days, 11 of 505 diversions had under 30 m. Between two ticks, such a glide can be 9 m inside a
+   crest. The alternative is to ask for 30 m or so, which would leave a few more pilots to fetch.
+2. **Should Tow look ahead?** It sends the pilot to the nearest cloud that will last 12 minutes,
+   whether or not they can get there. Over the five days, 125 of 1,320 such tows diverted before
+   any climb if left alone, 53 of them away from home. The cross shows it coming. The alternative is
+   to choose only among clouds that would give a climb.
+3. **Should a day outlast a reload?** Only best scores are saved. The browser asks before a day is
+   left, but a crash, or a phone that drops the tab, still loses it.
+
 ## Playing
 
 - **Launch** a pilot with Tow, or drag them from the airfield to where the tow should go.
+  Tow chooses their first cloud for you.
 - Pilots fly their tasks by themselves, but never stop to climb. **Drag them to white clouds,** or
   select one and click a cloud. Time stands still while you drag, and a label says what would come
   of letting go. You can also drag to open country, or to a field to land there.
+- A pilot who drifts off the map leaves their **name tag** at its edge, which can be dragged too.
 - The **outline** round a glider is the ground that it can reach. The dots are where it's going,
   and a **cross** is where its margin would run out.
 - The **evening** comes when everyone is down and nobody can launch, or when you call it a day.
@@ -48,48 +65,56 @@ and don't rule out a panic.
   (flight.stet, landing.stet).
 - **Outlines.** The corners go once round in order, and each is the last place that a glide gets to
   before it meets the ground. For every field, one comes from the glide to that field, carried on
-  beyond it if it gets there. No side is over 1.5 km long, unless its ends are within half a degree
-  as the pilot sees them (reach.stet). What lies between two corners is only tested.
-- **Safety.** No glider is ever below the ground, and one that has stopped is in a listed field. On
-  tow it always has a field in reach. From then until it begins to land, it always has a safety
-  margin, and only gains height in a thermal that's still rising, up to cloudbase (flight.stet,
-  pilot.stet).
+  beyond it if it gets there. No side is over 1.5 km long, and a glide to its middle ends within 50
+  m of the ground, unless the side's ends are within half a degree as the pilot sees them
+  (reach.stet). The rest of each side is only tested.
+- **Safety.** At no tick is a glider below the ground, and one that has stopped is in a listed
+  field. On tow it always has a field in reach. From then until it begins to land, it always has a
+  safety margin, and only gains height in a thermal that's still rising, up to cloudbase
+  (flight.stet, pilot.stet).
 - **Diversions.** Gliding or circling, a pilot diverts exactly when their next move would leave no
   margin, and then to the best field that's in reach. The only other landing that they begin is at
-  the field that they were sent to, or at home after the last turn. Unless it's broken off, a landing
-  keeps coming down and stops in its field (flight.stet, and `Pilot.advance`). Choosing where to
-  glide and when to circle is only tested.
+  the field that they were sent to, or at home after the last turn. Unless it's broken off, a
+  landing flies every tick of its glide, comes straight down at no more than 4 m/s, and stops in its
+  field (flight.stet, and `Pilot.advance`). Choosing where to glide and when to circle is only
+  tested.
+- **Ticks.** A tick of the day is exactly one tick for each pilot who was already in the air. No
+  tick or order changes a pilot who has landed out or completed their task (day.stet).
 - **Orders.** A pilot who's landing takes an order exactly when they have 50 m of margin or more.
   Anyone else in the air always does, and no order changes another pilot (pilot.stet, day.stet).
 - **Turning points.** At each tick, for everyone who was already in the air, a turning point counts
   exactly when it's the next on the list and the glider is in its zone. That's so on tow, gliding,
-  circling and landing. A task is complete exactly when all its points are rounded and the glider has
-  stopped at home, and a launch starts it again (task.stet, pilot.stet, day.stet).
+  circling and landing. A task is complete exactly when all its points are rounded and the glider
+  has stopped at home, and a launch starts it again (task.stet, pilot.stet, day.stet).
 - **Tows and lift.** No two gliders are on tow at once. The queue only has pilots who can launch,
   once each, and is empty once tows have ended. No thermal outlasts the end of lift (day.stet,
   weather.stet).
-- **The list to fetch** has everyone who landed away from home, with their field, and nobody else
-  (report.stet).
+- **The list to fetch** has everyone who landed away from home, once each and with their field, and
+  nobody else (report.stet).
 
 ## What's only tested
 
 - **How far an outline can be out.** Its corners are joined by straight lines. A glide to a place on
   such a line clears the ground, or falls short, by less than 150 m of height, which is the reserve.
-  A field is inside the outline or on it exactly when it's in reach. club/vale.tests checks the first
-  from 500 random positions over the real map, and the second from 1,000. In a search of 40,000, no
-  field was on the wrong side. An outline's worst place was typically out by 21 m, in one of a
-  hundred by over 62 m, and at most by 134 m. Steeper hills would need shorter sides.
+  A field is inside the outline or on it exactly when it's in reach. club/vale.tests checks the
+  first from 500 random positions over the real map, and the second from 1,000. In a search of
+  40,000, an outline's worst place was typically out by 21 m, and at most by 74 m. Moving the worst
+  80 about to make them worse got to 89 m. A field that's at the very limit of reach can be on the
+  wrong side of the line, by too little to see.
 - The sums for the wind, for bearings and for the slope of the ground, the ranking of the kinds of
   field, the sizes of a zone and a thermal, and the times at which tows and lift end. The claims
   share these with the code, so tests compare them with answers worked by hand, and the wind with a
   second model too.
 - That the page shows the right pilot's outline, green lights and margin. Tests read them back for
   the first pilot of one day and the last of another, whose gliders differ.
-- That a tick of the day moves each glider just once.
-- The rate of a climb, the order of the queue, the previews and warnings, and the scores.
+- That a pilot who asks for a tow gets one, where it goes, and the height at which it ends.
+- The rate of a climb, the order of the queue, calling it a day, and the scores.
+- That a label says what then comes of its order, and that a diversion is warned of and has its
+  cross for the six minutes before it. Tests compare both with flights that are flown to the end.
 - That every task of every day can be completed, that none completes itself, and that pilots who
   are given random orders are all down by sunset.
-- The controls and what the page shows, including drags that are interrupted.
+- The controls and what the page shows, including drags that are interrupted, and that the keys can
+  give every kind of order.
 
 ## What's checked as it runs
 
