@@ -235,6 +235,8 @@ fn Pilot.end_detour(edit self, tick: Int) -> News? {
 }
 
 fn Pilot.soar(edit self, tick: Int) {
+  claim lands_with_reason(old self, @flight)
+
   if @detour is some(:cloud(thermal)) and @is_in(thermal, tick) {
     @flight.circle(@lift_in(thermal))
   } else if @last_stop() is some(field) and @flight.try_to_land(field) {
