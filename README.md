@@ -9,25 +9,10 @@ each. It's written in Stet, whose pages are experimental, and it has only been t
     stet prove
     stet release        # writes the site to site/dist
 
-## Questions for the owner
-
-SPEC.md doesn't settle these, and each can hurt a player.
-
-1. **Should a diversion keep some height in hand?** Today a pilot takes a better kind of field with
-   nothing to spare, even over a farm that they could reach with the whole reserve. In 40 simulated
-   days, 11 of 505 diversions had under 30 m. Between two ticks, such a glide can be 9 m inside a
-   crest. The alternative is to ask for 30 m or so, which would leave a few more pilots to fetch.
-2. **Should Tow look ahead?** It sends the pilot to the nearest cloud that will last 12 minutes,
-   whether or not they can get there. Over the five days, 125 of 1,320 such tows diverted before
-   any climb if left alone, 53 of them away from home. The cross shows it coming. The alternative is
-   to choose only among clouds that would give a climb.
-3. **Should a day outlast a reload?** Only best scores are saved. The browser asks before a day is
-   left, but a crash, or a phone that drops the tab, still loses it.
-
 ## Playing
 
 - **Launch** a pilot with Tow, or drag them from the airfield to where the tow should go.
-  Tow chooses their first cloud for you.
+  Tow chooses a first cloud that they can use, if there is one.
 - Pilots fly their tasks by themselves, but never stop to climb. **Drag them to white clouds,** or
   select one and click a cloud. Time stands still while you drag, and a label says what would come
   of letting go. You can also drag to open country, or to a field to land there.
@@ -38,6 +23,9 @@ SPEC.md doesn't settle these, and each can hurt a player.
 
 It can be played by touch, or with keys. "How to play" lists those, and the scoring.
 
+**A limit:** a day in progress isn't saved, only the best scores. The browser asks before a day is
+left, but a crash, or a phone that drops the tab, loses it.
+
 ## Its rules
 
 These are the choices that were made where SPEC.md is silent.
@@ -46,9 +34,18 @@ These are the choices that were made where SPEC.md is silent.
 - A field is **in reach** if a straight glide to it stays off the ground.
 - The **safety margin** is the height that a pilot could lose and still have a glide to some field
   that stays 150 m above the ground all the way. Flying at a ridge uses it up too.
-- The **best field** is home, then any airstrip, then any farm. Among those of one kind, it's the
-  one with the most height to spare. A pilot will use up those 150 m to get to a better kind.
+- A pilot diverts to the **best field** of those whose glide stays at least 30 m above the ground at
+  every tick. That's home, then any airstrip, then any farm. Among those of one kind, it's the one
+  with the most height to spare. So a field can be in reach, and green, and still be passed over.
 - A pilot who's landing only takes orders while they have 50 m of margin.
+- A cloud **serves** a pilot if, towed toward it now and left alone, they'd gain at least 100 m in
+  it and wouldn't divert before leaving it.
+- **Tow chooses** as the tow begins. It takes the nearest cloud to home that serves and will last 12
+  minutes, or else the nearest that serves. If none does, the pilot says "No cloud in reach yet."
+  and is towed toward the first turning point. A tow that you aimed goes where you aimed it, with no
+  such call, unless that was at a cloud that has since died. Then Tow chooses.
+- The **towplane flies home** from the release at 30 m/s through the air, in the day's wind, and
+  takes two minutes at least. The queue waits for it.
 - A **turning point** is rounded by coming within 1.5 km of it. A task is completed by landing at
   home after the last one, and a new launch starts it again.
 - The wind is steady all day, and thermals are the only lift. Tows end at 17:00, and lift by 17:25.
