@@ -31,6 +31,10 @@ pub type Flight {
   // Whatever else happens, the glider is never below the ground.
   claim @fix.height >= @world.terrain.height_at(@fix.at)
   claim is_safe(@world.value, @wing, @fix, @phase)
+  // One that's landing has 30 m in hand at every tick, until it's over its field.
+  claim if @phase is :landing(landing) and @fix.at != landing.approach.field.at {
+    @fix.height >= @world.terrain.height_at(@fix.at) + 30 * meter
+  }
   // It's the same glider all day, in the same wind and over the same ground.
   claim every method { @wing == old @wing and identical(@world, old @world) }
   // Nothing but a move that would leave no margin begins a diversion.
@@ -66,7 +70,7 @@ spec fn will_arrive(world: World, wing: Wing, fix: Fix, landing: Landing) -> Boo
   world.fields.has(field)
     and glide.to == field.at
     and is_real(world, wing, glide)
-    and clears(world, glide, 0)
+    and clears(world, glide, 30 * meter)
     and 0 <= landing.flown <= glide.ticks
     and if landing.flown < glide.ticks {
       is_on(fix, glide, landing.flown)
@@ -168,7 +172,7 @@ fn drifted(flight: Flight, lift: Int) -> Fix {
 }
 
 // The pilot makes the move if it leaves a safety margin. Otherwise they fly the first tick of a
-// diversion to the best field that's in reach.
+// diversion to the best field that leaves 30 m.
 spec fn has_moved_or_diverted(before: Flight, now: Flight, next: Fix, phase: Phase) -> Bool {
   if can_land(before.world.value, before.wing, next, reserve) {
     now.fix == next and now.phase == phase
@@ -194,6 +198,8 @@ fn Flight.press_on(edit self, next: Fix, phase: Phase) {
     return
   }
 
+  // The last move left the whole reserve, which is more than a diversion needs.
+  prove can_land(@world.value, @wing, @fix, 30 * meter)
   approach = best_approach(@world.value, @wing, @fix) else panic("a field is always in reach")
   @fix = approach.glide.after(1)
   @phase = :landing(Landing { approach, flown: 1, is_diversion: true })

@@ -8,6 +8,9 @@ import ./world { Field, World }
 // beyond that is the safety margin.
 pub const reserve = 150 * meter
 
+// A diversion may use up the reserve to get to a better kind of field, all but this much.
+pub const height_in_hand = 30 * meter
+
 // A glide to a field, and the closest that it comes to the ground.
 pub data Approach { field: Field, glide: Glide, spare: Int }
 
@@ -64,25 +67,29 @@ pub fn margin(world: World, wing: Wing, from: Fix) -> Int? {
   (try spares.max()) - reserve
 }
 
-// The best field is home, or else an airstrip, or else a farm. Among those of one kind, it's the
-// one that leaves the most height to spare.
+// Of the fields that leave some height in hand, the best is home, or else an airstrip, or else a
+// farm. Among those of one kind, it's the one that leaves the most height to spare.
 pub fn best_approach(world: World, wing: Wing, from: Fix) -> Approach? {
-  claim (result is not none) == can_land(world, wing, from, 0)
+  claim (result is not none) == can_land(world, wing, from, 30 * meter)
   claim if result is some(best) { is_best(world, wing, from, best) }
 
   var best: Approach? = none
   for at, field in world.fields {
     invariant if best is none {
-      every i in 0..at { not reaches(world, wing, from, world.fields[i], 0) }
+      every i in 0..at {
+        not reaches(world, wing, from, world.fields[i], height_in_hand)
+      }
     }
 
     invariant if best is some(known) {
       world.fields.has(known.field)
         and is_sound(world, wing, from, known)
+        and known.spare >= height_in_hand
         and every i in 0..at { not is_better(world, wing, from, world.fields[i], known) }
     }
 
     found = approach_to(world, wing, from, field) else continue
+    if found.spare < height_in_hand { continue }
     if best is some(known) and not found.beats(known) { continue }
     best = found
   }
@@ -97,6 +104,7 @@ fn Approach.beats(self, other: Approach) -> Bool {
 pub spec fn is_best(world: World, wing: Wing, from: Fix, best: Approach) -> Bool {
   world.fields.has(best.field)
     and is_sound(world, wing, from, best)
+    and best.spare >= 30 * meter
     and every other in world.fields { not is_better(world, wing, from, other, best) }
 }
 
@@ -109,7 +117,7 @@ pub spec fn is_sound(world: World, wing: Wing, from: Fix, approach: Approach) ->
 }
 
 spec fn is_better(world: World, wing: Wing, from: Fix, other: Field, than: Approach) -> Bool {
-  (other.kind.rank > than.field.kind.rank and reaches(world, wing, from, other, 0))
+  (other.kind.rank > than.field.kind.rank and reaches(world, wing, from, other, 30 * meter))
     or (other.kind == than.field.kind and reaches(world, wing, from, other, than.spare + 1))
 }
 

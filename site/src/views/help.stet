@@ -4,7 +4,7 @@ import widgets/shortcuts
 import ../game
 import ../keys
 import ../rules/clock { last_tow, minutes, time_text }
-import ../rules/landing { reserve }
+import ../rules/landing { height_in_hand, reserve }
 import ../rules/report { landing_points, points_a_kilometer, points_a_turn }
 import ../words
 
@@ -29,8 +29,10 @@ pub view Help() {
         "could lose and still get to a field with {words.meters(reserve)} to spare all the way."
       </Rule>
       <Rule title="Mind the cross">
-        "That's where the margin runs out. The pilot then diverts: home if it's in reach, or else "
-        "to an airstrip, or else a farm. They won't listen unless the margin comes back."
+        "That's where the margin runs out. The pilot then diverts: home, or else to an airstrip, "
+        "or else a farm. The glide has to leave {words.meters(height_in_hand)} to spare all the "
+        "way, so a field can be green and still be passed over. They won't listen unless the "
+        "margin comes back."
       </Rule>
       <Rule title="Score">
         "{points_a_turn} for each turning point, and {points_a_kilometer} a kilometer for a task "

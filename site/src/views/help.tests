@@ -15,3 +15,13 @@ test "the tips follow the first flight, and the clock waits while the rules are 
   tab.click("Close")
   expect time_shown(tab) == "12:10"
 }
+
+test "the rules say that a green field can be passed over" {
+  set_time_limit(120s)
+  tab = open_game()
+  tab.click("How to play")
+  expect tab.has_text(
+    css(".rules"),
+    "has to leave 30 m to spare all the way, so a field can be green and still be passed over.",
+  )
+}
