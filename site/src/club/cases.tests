@@ -80,3 +80,18 @@ test "Ada goes home when it leaves 38 m, though an airstrip would leave more" {
 
   expect diverts_to(edit day, ada) == "Lark Down"
 }
+
+test "the towplane comes home slowly into the wind, quickly with it, and never in under 2 minutes" {
+  // That's 6,468 m at 23 m/s, 5,428 m at 37 m/s, and 1,000 m, which would only take 11 ticks.
+  (mark, release, ticks) = each((58.0, 44.468, 71), (18.0, 32.572, 37), (39.0, 39.0, 30))
+  (start, elsa) = day_at("Stiff Westerly", 12, 0, :elsa)
+  var day = start
+  day.order(elsa, :go_via(km(mark, 32.0)))
+  while day.tug is not :returning(_, _, _) { day.advance() }
+  expect day.pilots[elsa].flight.fix.at == km(release, 32.0)
+  expect day.tug == :returning(km(release, 32.0), day.tick, day.tick + ticks)
+  for _ in 1..ticks { day.advance() }
+  expect day.tug != :ready
+  day.advance()
+  expect day.tug == :ready
+}

@@ -192,6 +192,18 @@ fn Day.tug_pilots_choice(self) -> Thermal? {
 }
 
 fn Day.bring_tug_back(edit self) {
+  // It flies from the release to home at 30 m/s through the air, and takes two minutes at least.
+  claim if old @tug is :towing(pilot) and @pilots[pilot].flight.phase is not :towed {
+    release = @pilots[pilot].flight.fix.at
+    @tug is :returning(_, _, due)
+      and due - @tick == max(ticks_between(@world.wind, 30, release, @world.home().at), minutes(2))
+  }
+
+  // The queue waits for it until it's due, and no longer.
+  claim if old @tug is :returning(_, _, due) {
+    @tug == if @tick < due { old @tug } else { :ready }
+  }
+
   match @tug {
     :towing(pilot) if @pilots[pilot].flight.phase is not :towed => {
       from = @pilots[pilot].flight.fix.at
