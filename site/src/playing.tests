@@ -3,7 +3,8 @@ import test_tabs { BrowserTab, TestColor, css, open_blank_tab, wait }
 import ./club/season { briefings }
 import ./club/vale
 import ./rules/day { Day }
-import ./rules/space { Point }
+import ./rules/pilot { Order }
+import ./rules/space { Point, km }
 import ./rules/weather { Thermal }
 
 pub const air = css("#air")
@@ -36,23 +37,35 @@ pub fn card(tab: BrowserTab, name: Str, part: Str) -> Text {
 }
 
 // Launches Ada, and pauses some seconds later. It returns the same day, played without the page.
-pub fn with_ada_aloft(tab: BrowserTab, seconds: Int) -> Day { launch(tab, 0, 0, seconds) }
+pub fn with_ada_aloft(tab: BrowserTab, seconds: Int) -> Day {
+  tab.click("Ada: Tow")
+  fly_for(tab, 0, 0, :fly_task, seconds)
+}
 
 // The same for Cleo, who's the last of the four pilots on the second day. Her glider is the
 // slowest, and sinks faster than the first pilot's, so nobody else's figures would pass for hers.
+// She's aimed at a cloud that's too far for her, which takes her well away from home.
 pub fn with_cleo_aloft(tab: BrowserTab, seconds: Int) -> Day {
   tab.click("Days")
   tab.click("Over the Edge")
-  launch(tab, 1, 3, seconds)
+  tab.click("Cleo")
+  thermals = briefings[1].weather.thermals(vale.corner)
+  far = thermals.first_where(found => found.is_rising(0) and found.place(0).is_within(71, far_cloud))
+    else panic("no cloud there")
+  pull(tab, far_cloud, far_cloud)
+  tab.pointer_up()
+  fly_for(tab, 1, 3, :climb(far), seconds)
 }
 
-fn launch(tab: BrowserTab, day_number: Int, pilot: Int, seconds: Int) -> Day {
+const far_cloud = km(25.6, 28.9)
+
+// The order is the one that has just been given on the page.
+fn fly_for(tab: BrowserTab, day_number: Int, pilot: Int, order: Order, seconds: Int) -> Day {
   member = briefings[day_number].entries[pilot].member
-  tab.click("{member.title}: Tow")
   wait(1s * seconds + 100ms)
   tab.click("Pause")
   var day = briefings[day_number].begin(vale.survey())
-  day.order(pilot, :fly_task)
+  day.order(pilot, order)
   for _ in 0..8 * seconds { day.advance() }
   expect card(tab, member.name, ".height")
     == "{(day.pilots[pilot].flight.fix.height / 100).with_commas()} m"

@@ -99,6 +99,7 @@ pub fn verdict(pilot: Pilot, order: Order, preview: Forecast?) -> Verdict {
 
 pub fn radio_call(news: News) -> Text {
   match news {
+    :no_cloud => "No cloud in reach yet."
     :topped_out => "At cloudbase, pressing on."
     :lift_died => "That thermal has died."
     :rounded(name) => "Round the {name}!"

@@ -1,9 +1,11 @@
 // Single flights over the real map, each on a fresh day with no orders but the one that's given.
 import ../rules/clock { minutes, time_text }
-import ../rules/day { Day }
+import ../rules/day { Call, Day }
+import ../rules/first_cloud { serves }
 import ../rules/landing { approach_to }
 import ../rules/report { to_fetch }
-import ../rules/space { Fix, km, meter }
+import ../rules/space { Fix, Point, km, meter }
+import ../rules/weather { Thermal }
 import ./season { Member, briefings }
 import ./vale
 
@@ -79,6 +81,75 @@ test "Ada goes home when it leaves 38 m, though an airstrip would leave more" {
   }
 
   expect diverts_to(edit day, ada) == "Lark Down"
+}
+
+// The one cloud that's at a place, to the nearest 100 m each way.
+fn cloud_at(day: Day, place: Point) -> Thermal {
+  [cloud] = day.clouds().filter(found => found.place(day.tick).is_within(71, place))
+    else panic("no cloud there")
+  cloud
+}
+
+// Flies until the pilot gives up their cloud, and gives the meters that they gained off the tow.
+fn climb(edit day: Day, pilot: Int) -> Int {
+  var climbed = 0
+  while day.pilots[pilot].detour is not none {
+    before = day.pilots[pilot].flight
+    day.advance()
+    if before.is_soaring() {
+      climbed += max(0, day.pilots[pilot].flight.fix.height - before.fix.height)
+    }
+  }
+
+  climbed / meter
+}
+
+test "Tow chooses for each pilot a cloud that they can climb in" {
+  (title, minute, member, place, meters) = each(
+    ("Over the Edge", 0, Member.bram, km(38.3, 29.9), 526),
+    ("Over the Edge", 0, Member.dev, km(25.6, 28.9), 959),
+    ("First Saturday", 3, Member.cleo, km(40.2, 41.5), 905),
+  )
+
+  (start, pilot) = day_at(title, 12, minute, member)
+  var day = copy start
+  day.order(pilot, :fly_task)
+  day.advance()
+  expect day.pilots[pilot].detour == :cloud(cloud_at(start, place)) and day.radio.is_empty()
+  expect climb(edit day, pilot) == meters
+}
+
+test "Bram gets a cloud that won't last, since none that will last serves him" {
+  (day, bram) = day_at("Over the Edge", 12, 0, :bram)
+  lasting = day.clouds().filter(cloud => cloud.is_rising(minutes(12)))
+  expect lasting.has(cloud_at(day, km(25.6, 28.9)))
+  expect not lasting.any(cloud => serves(day.pilots[bram], cloud, 0))
+}
+
+test "Cleo's nearest cloud serves but won't last, and the next will last but doesn't serve" {
+  (day, cleo) = day_at("First Saturday", 12, 3, :cleo)
+  (brief, far) = (cloud_at(day, km(39.5, 32.5)), cloud_at(day, km(39.6, 22.4)))
+  expect serves(day.pilots[cleo], brief, day.tick) and (brief.ends - day.tick) / minutes(1) == 11
+  expect far.is_rising(day.tick + minutes(12)) and not serves(day.pilots[cleo], far, day.tick)
+}
+
+test "when no cloud serves, Ada says so and is towed toward the Abbey, unless she was aimed" {
+  (start, ada) = day_at("First Saturday", 14, 39, :ada)
+  var towed = copy start, aimed = copy start
+  cloud = cloud_at(start, km(24.5, 43.5))
+  towed.order(ada, :fly_task)
+  aimed.order(ada, :climb(cloud))
+  for _ in 0..30 {
+    towed.advance()
+    aimed.advance()
+  }
+
+  // The Abbey is to the north-northeast, and that cloud to the southwest.
+  expect towed.radio == [Call { tick: start.tick, pilot: ada, news: :no_cloud }]
+  expect towed.pilots[ada].target(towed.tick) == vale.abbey.at
+  expect towed.pilots[ada].flight.fix.at.y < 30_000
+  expect aimed.radio.is_empty() and aimed.pilots[ada].detour == :cloud(cloud)
+  expect aimed.pilots[ada].flight.fix.at.x < 36_000
 }
 
 test "the towplane comes home slowly into the wind, quickly with it, and never in under 2 minutes" {

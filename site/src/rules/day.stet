@@ -1,5 +1,6 @@
 // A day at the club: the pilots, the sky, and the one towplane that they share.
 import ./clock { last_tow, minutes }
+import ./first_cloud
 import ./glide { ticks_between }
 import ./pilot { News, Order, Pilot, has_answered, has_reported }
 import ./space { Fix, Point }
@@ -176,19 +177,19 @@ fn Day.launch_next(edit self) {
 
   if @tug != :ready or @queue.is_empty() { return }
   pilot = @queue.remove(0)
-  if not @pilots[pilot].has_detour(@tick) and @tug_pilots_choice() is some(thermal) {
-    @pilots[pilot].obey(:climb(thermal))
+  if not @pilots[pilot].has_detour(@tick) {
+    if first_cloud.choose(@pilots[pilot], @clouds(), @tick) is some(thermal) {
+      @pilots[pilot].obey(:climb(thermal))
+    } else {
+      // They may still be aimed at a cloud that died while they waited.
+      @pilots[pilot].obey(:fly_task)
+      @radio.push(Call { tick: @tick, pilot, news: :no_cloud })
+    }
   }
 
   @record(pilot)
   @pilots[pilot].launch()
   @tug = :towing(pilot)
-}
-
-// Unless it's sent elsewhere, the towplane makes for the nearest thermal that will last.
-fn Day.tug_pilots_choice(self) -> Thermal? {
-  lasting = @clouds().filter(thermal => thermal.is_rising(@tick + minutes(12)))
-  lasting.min_by(thermal => thermal.place(@tick).distance_to(@world.home().at))
 }
 
 fn Day.bring_tug_back(edit self) {

@@ -33,6 +33,40 @@ test "the towplane makes for the nearest thermal that will last, unless it's sen
   expect day.pilots[1].detour == :cloud(distant)
 }
 
+test "Tow chooses as the tow begins, and not when the pilot joins the queue" {
+  // The second tow begins at tick 89, when the nearer cloud no longer has 12 minutes left.
+  (nearer, lasting) = (thermal_at(km(21.0, 20.0), ends: 250), thermal_at(km(16.0, 20.0)))
+  var day = small_day(far, thermals: [nearer, lasting])
+  for pilot in 0..2 { day.order(pilot, :fly_task) }
+  day.advance()
+  expect day.pilots[0].detour == :cloud(nearer) and day.pilots[1].detour is none
+  while day.tug != :towing(1) { day.advance() }
+  expect day.pilots[1].detour == :cloud(lasting)
+}
+
+test "a tow that was aimed at a cloud that has since died goes where Tow would have sent it" {
+  (dying, other) = (thermal_at(km(25.0, 20.0), ends: 50), thermal_at(km(20.0, 24.0)))
+  has_other = each(true, false)
+  var day = small_day(far, thermals: if has_other { [dying, other] } else { [dying] })
+  day.order(0, :go_via(club.at))
+  day.order(1, :climb(dying))
+  while day.tug != :towing(1) { day.advance() }
+  calls = day.radio.filter(call => call.pilot == 1)
+  if has_other {
+    expect day.pilots[1].flight.fix.at == km(20.0, 20.118) and calls.is_empty()
+  } else {
+    expect day.pilots[1].flight.fix.at == km(19.881, 20.0)
+    expect calls == [Call { tick: day.tick - 1, pilot: 1, news: :no_cloud }]
+  }
+}
+
+test "a tow that's aimed at open country has no call, even under an empty sky" {
+  var day = small_day(far)
+  day.order(0, :go_via(near))
+  day.advance()
+  expect day.pilots[0].detour == :place(near) and day.radio.is_empty()
+}
+
 test "the day ends early once everyone has finished" {
   var day = small_day(near)
   for pilot in 0..3 { day.order(pilot, :fly_task) }
@@ -60,5 +94,5 @@ test "winding up brings home whoever is flying, and launches nobody else" {
   run(edit day, 30)
   day.wind_up()
   expect day.is_over() and day.pilots.all(pilot => pilot.is_home())
-  expect day.radio.map(call => call.news) == [:final_glide(club), :landed(club)]
+  expect day.radio.map(call => call.news) == [:no_cloud, :final_glide(club), :landed(club)]
 }

@@ -16,6 +16,7 @@ pub type Order = climb(Thermal) | go_via(Point) | land_at(Field) | fly_task
 
 // What a pilot has to say on the radio.
 pub type News =
+  | no_cloud
   | topped_out
   | lift_died
   | rounded(name: Text)
