@@ -3,7 +3,7 @@ import ./club/vale
 import ./game
 import ./paint/aircraft
 import ./paint/sheet { Spot, spot_of }
-import ./rules/forecast { Forecast, try_out }
+import ./rules/forecast { Forecast, after_queueing, try_out }
 import ./rules/pilot { Order }
 import ./rules/space { Point }
 import ./words { Verdict }
@@ -19,8 +19,13 @@ pub var aim: Aim? = none
 // Whether a press where the pointer is would take hold of something.
 pub var can_grab = false
 
+// Choosing clouds for everyone who's ahead in the queue can take longer than a frame. So the wait
+// is flown once for the pilot who's held, and not at each move of the pointer.
+live held_pilot = @aim?.pilot
+live day_at_turn = @held_pilot.map(pilot => after_queueing(game.day, pilot))
+
 pub live preview: Forecast? = if @aim is some(aim) and aim.order is some(order) {
-  try_out(game.day, aim.pilot, order)
+  try_out(@day_at_turn else panic("a pilot is held"), aim.pilot, order)
 } else {
   none
 }

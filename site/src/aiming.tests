@@ -1,5 +1,6 @@
 import math
 import test_tabs { css, wait }
+import ./club/season { briefings }
 import ./playing {
   air, card, house_thermal, open_game, point_at, pull, time_shown, verdict_shown, with_ada_aloft,
 }
@@ -82,4 +83,34 @@ test "the clock stops during a drag, which says what each order would lead to" {
   tab.pointer_up()
   wait(1s)
   expect card(tab, "ada", ".doing") == "Final glide to Cuckoo Farm"
+}
+
+test "the label for a pilot who's last in the queue says what comes of it, after the others' tows" {
+  set_time_limit(120s)
+  tab = open_game()
+  var day = briefings[0].begin(vale.survey())
+  tab.click("Ada: Tow")
+  tab.click("Pause")
+  tab.click("Cleo: Tow")
+  for pilot in [0, 2] { day.order(pilot, :fly_task) }
+  day.order(1, :climb(house_thermal()))
+  var climbed = 0
+  while day.pilots[1].detour is not none {
+    before = day.pilots[1].flight
+    day.advance()
+    if before.is_soaring() {
+      climbed += max(0, day.pilots[1].flight.fix.height - before.fix.height)
+    }
+  }
+
+  // At the head of the queue, it's 897 m.
+  expect 0 < climbed / 100 < 897
+  pull(tab, bram, km(20.0, 20.0))
+  point_at(tab, house_thermal().place(0))
+  expect verdict_shown(tab) == "Climb {climbed / 100} m at 2.3 m/s"
+  tab.press("escape")
+  tab.pointer_up()
+  for name in ["Ada", "Cleo"] { tab.click("{name}: Cancel") }
+  pull(tab, bram, house_thermal().place(0))
+  expect verdict_shown(tab) == "Climb 897 m at 2.3 m/s"
 }

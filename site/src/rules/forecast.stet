@@ -63,10 +63,21 @@ pub fn Forecast.time_to_diversion(self) -> Int? {
   if @is_diversion() and @ticks() <= warning_time { @ticks() } else { none }
 }
 
+// The day as it will be when it's the pilot's turn for a tow, or when tows have ended. That doesn't
+// depend on where they're sent, so an order that's tried out on it comes out the same.
+pub fn after_queueing(take day: Day, pilot: Int) -> Day {
+  if day.can_tow(pilot) { day.order(pilot, :fly_task) }
+  while day.queue.find(pilot) is some(place) and (place > 0 or day.tug != :ready) { day.advance() }
+  day
+}
+
 // What would come of an order, after any wait for a tow. It's none if the pilot wouldn't listen, or
 // if the tow would come too late.
 pub fn try_out(take day: Day, pilot: Int, order: Order) -> Forecast? {
   if not day.can_order(pilot) { return none }
+
+  // This saves Tow from choosing another cloud, for a flight that won't be shown.
+  if order is :climb(thermal) and thermal.ends <= day.tick { return none }
   day.order(pilot, order)
   while day.queue.has(pilot) { day.advance() }
   if not day.pilots[pilot].is_flying() { return none }

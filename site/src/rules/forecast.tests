@@ -1,4 +1,5 @@
-import ./fixtures { above, club, off_tow, strip, thermal_at }
+import ./clock { last_tow }
+import ./fixtures { above, club, off_tow, small_day, strip, thermal_at }
 import ./space { km, meter }
 import ./world { Wind }
 
@@ -63,6 +64,24 @@ test "a diversion that's within six minutes is warned of and drawn, whatever com
     expect ahead.time_to_diversion() == if ticks_left <= 90 { ticks_left } else { none }
     if ticks_left <= 90 {
       expect ahead.is_diversion() and ahead.end() == pilot.flight.fix
+    }
+  }
+}
+
+test "an order comes out the same whether or not the wait in the queue is flown first" {
+  // The second tow begins 89 ticks after the first, so some turns come too late.
+  start = each(0, last_tow - 90, last_tow - 89)
+  clouds = [50, 89, 90, 91, 1000].map(life => thermal_at(km(17.0, 20.0), ends: start + life))
+  var day = small_day(km(1.0, 20.0), thermals: clouds)
+  for _ in 0..start { day.advance() }
+  for pilot in 0..each(0..=3) { day.order(pilot, :go_via(club.at)) }
+  for _ in 0..each(0, 1, 70) { day.advance() }
+  orders = clouds.map(cloud => Order.climb(cloud)) + [Order.go_via(strip.at), Order.fly_task]
+  for pilot in 0..3 {
+    at_turn = after_queueing(day, pilot)
+    expect at_turn.can_tow(pilot) == (at_turn.tug == :ready and at_turn.queue.first() == pilot)
+    for order in orders {
+      expect try_out(at_turn, pilot, order) == try_out(day, pilot, order)
     }
   }
 }
