@@ -50,8 +50,9 @@ pub fn with_cleo_aloft(tab: BrowserTab, seconds: Int) -> Day {
   tab.click("Over the Edge")
   tab.click("Cleo")
   thermals = briefings[1].weather.thermals(vale.corner)
-  far = thermals.first_where(found => found.is_rising(0) and found.place(0).is_within(71, far_cloud))
-    else panic("no cloud there")
+  far = thermals.first_where(
+    found => found.is_rising(0) and found.place(0).is_within(71, far_cloud)
+  ) else panic("no cloud there")
   pull(tab, far_cloud, far_cloud)
   tab.pointer_up()
   fly_for(tab, 1, 3, :climb(far), seconds)

@@ -1,6 +1,6 @@
 // A day at the club: the pilots, the sky, and the one towplane that they share.
 import ./clock { last_tow, minutes }
-import ./first_cloud
+import ./first_cloud { is_choice }
 import ./glide { ticks_between }
 import ./pilot { News, Order, Pilot, has_answered, has_reported }
 import ./space { Fix, Point }
@@ -98,6 +98,11 @@ pub fn Day.advance(edit self) {
     if (old @pilots)[i].is_flying() { identical(@pilots[i], advanced((old @pilots)[i], @tick)) }
   }
 
+  // So does a pilot whose tow begins now, which makes Tow's trial of a cloud just what's flown.
+  claim if old @tug == :ready and (old @queue).first() is some(pilot) {
+    identical(@pilots[pilot], advanced(with_next_launched(old self).pilots[pilot], @tick))
+  }
+
   // Nobody who has landed out or completed their task is moved again.
   claim every i in 0..@pilots.size {
     if has_finished((old @pilots)[i]) { identical(@pilots[i], (old @pilots)[i]) }
@@ -125,9 +130,15 @@ pub fn Day.advance(edit self) {
 }
 
 // This lets a claim use `Pilot.advance`.
-fn advanced(take pilot: Pilot, tick: Int) -> Pilot {
+pub fn advanced(take pilot: Pilot, tick: Int) -> Pilot {
   _ = pilot.advance(tick)
   pilot
+}
+
+// This lets a claim use `launch_next`.
+fn with_next_launched(take day: Day) -> Day {
+  day.launch_next()
+  day
 }
 
 spec fn has_finished(pilot: Pilot) -> Bool {
@@ -175,6 +186,12 @@ fn Day.launch_next(edit self) {
     if not (old @pilots)[i].can_launch() { identical(@pilots[i], (old @pilots)[i]) }
   }
 
+  claim if old @tug == :ready and (old @queue).first() is some(pilot) {
+    has_launched(old self, self, pilot)
+  } else {
+    identical(self, old self)
+  }
+
   if @tug != :ready or @queue.is_empty() { return }
   pilot = @queue.remove(0)
   if not @pilots[pilot].has_detour(@tick) {
@@ -190,6 +207,25 @@ fn Day.launch_next(edit self) {
   @record(pilot)
   @pilots[pilot].launch()
   @tug = :towing(pilot)
+}
+
+// A tow goes where it was aimed, unless that's a cloud that has died. Otherwise it goes to Tow's
+// choice, and only a pilot whom no cloud serves says so, and sets off on their task.
+spec fn has_launched(before: Day, now: Day, index: Int) -> Bool {
+  (waiting, towed) = (before.pilots[index], now.pilots[index])
+  if towed.flight.phase is not :towed { return false }
+  if waiting.has_detour(before.tick) {
+    return towed.detour == waiting.detour and now.radio == before.radio
+  }
+
+  match towed.detour {
+    some(:cloud(cloud)) => is_choice(waiting, before.clouds(), before.tick, cloud)
+      and identical(towed, first_cloud.towed_toward(waiting, cloud))
+      and now.radio == before.radio
+    some(:place(_)) => false
+    none => is_choice(waiting, before.clouds(), before.tick, none)
+      and now.radio == before.radio + [Call { tick: before.tick, pilot: index, news: :no_cloud }]
+  }
 }
 
 fn Day.bring_tug_back(edit self) {

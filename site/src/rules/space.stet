@@ -28,6 +28,12 @@ pub fn Point.distance_to(self, other: Point) -> F64 {
   (east * east + south * south).sqrt()
 }
 
+// It puts places in order of their distance, with no rounding.
+pub fn Point.squared_distance_to(self, other: Point) -> Int {
+  (east, south) = (other.x - @x, other.y - @y)
+  east * east + south * south
+}
+
 pub fn Point.is_within(self, meters: Int, other: Point) -> Bool {
   (east, south) = (other.x - @x, other.y - @y)
   east * east + south * south <= meters * meters
