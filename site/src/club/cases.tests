@@ -2,10 +2,12 @@
 import ../rules/clock { minutes, time_text }
 import ../rules/day { Call, Day }
 import ../rules/first_cloud { serves }
+import ../rules/forecast { try_out, way_ahead }
 import ../rules/landing { approach_to }
 import ../rules/report { to_fetch }
 import ../rules/space { Fix, Point, km, meter }
 import ../rules/weather { Thermal }
+import ../words { radio_call, verdict }
 import ./season { Member, briefings }
 import ./vale
 
@@ -69,6 +71,17 @@ test "Ada passes over home when it leaves 20 m, and takes an airstrip before a f
   }
 
   expect diverts_to(edit day, ada) == "Norbury Strip"
+}
+
+test "home is green when Ada passes it over, but her warning and her label say where she'll go" {
+  (start, ada) = day_at("Stiff Westerly", 12, 15, :ada)
+  day = until_margin_runs_out(start, ada)
+  pilot = day.pilots[ada]
+  expect pilot.flight.can_reach(vale.home)
+  expect way_ahead(pilot, day.tick).outcome.map(radio_call)
+    == "No margin! Diverting to Norbury Strip."
+  expect verdict(pilot, :land_at(vale.home), try_out(day, ada, :land_at(vale.home))).text
+    == "Too low: would divert to Norbury Strip"
 }
 
 test "Ada goes home when it leaves 38 m, though an airstrip would leave more" {

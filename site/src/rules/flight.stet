@@ -198,11 +198,15 @@ fn Flight.press_on(edit self, next: Fix, phase: Phase) {
     return
   }
 
-  // The last move left the whole reserve, which is more than a diversion needs.
-  prove can_land(@world.value, @wing, @fix, 30 * meter)
   approach = best_approach(@world.value, @wing, @fix) else panic("a field is always in reach")
   @fix = approach.glide.after(1)
   @phase = :landing(Landing { approach, flown: 1, is_diversion: true })
+}
+
+// Their last move left the whole reserve, which is more than a diversion needs.
+pub proof fn always_has_a_field_to_divert_to(flight: Flight) {
+  require flight.is_soaring()
+  claim best_approach(flight.world.value, flight.wing, flight.fix) is not none
 }
 
 // Begins the final glide to a field, if that can be flown without touching the reserve.
