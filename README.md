@@ -70,11 +70,11 @@ and don't rule out a panic.
   safety margin, and only gains height in a thermal that's still rising, up to cloudbase
   (flight.stet, pilot.stet).
 - **Diversions.** Gliding or circling, a pilot diverts exactly when their next move would leave no
-  margin, and then to the best field that's in reach. The only other landing that they begin is at
-  the field that they were sent to, or at home after the last turn. Unless it's broken off, a
-  landing flies every tick of its glide, comes straight down at no more than 4 m/s, and stops in its
-  field (flight.stet, and `Pilot.advance`). Choosing where to glide and when to circle is only
-  tested.
+  margin. There's always a field that leaves 30 m, and they go to the best of those. The only other
+  landing that they begin is at the field that they were sent to, or at home after the last turn.
+  Unless it's broken off, a landing flies every tick of its glide, at least 30 m above the ground
+  until it's over its field. It then comes straight down at no more than 4 m/s, and stops there
+  (flight.stet, and `Pilot.advance`). Choosing where to glide and when to circle is only tested.
 - **Ticks.** A tick of the day is exactly one tick for each pilot who was already in the air. No
   tick or order changes a pilot who has landed out or completed their task (day.stet).
 - **Orders.** A pilot who's landing takes an order exactly when they have 50 m of margin or more.
@@ -86,6 +86,15 @@ and don't rule out a panic.
 - **Tows and lift.** No two gliders are on tow at once. The queue only has pilots who can launch,
   once each, and is empty once tows have ended. No thermal outlasts the end of lift (day.stet,
   weather.stet).
+- **Tow's choice.** A tow that's aimed keeps its aim and has no call, unless its cloud has died. Any
+  other is aimed at the best cloud that serves, or has the call and no aim exactly when none does. A
+  cloud serves exactly when the pilot, flown a tick at a time as the day would fly them, gains 100 m
+  off the tow and hasn't diverted by the time that they report its top, or it dies. So whenever one
+  serves, a pilot who's left alone after Tow climbs 100 m before any diversion (first_cloud.stet,
+  day.stet). Listing the clouds that are in the sky, and telling whether an aim still stands, are
+  only tested.
+- **The towplane** is due home after its flight from the release, at 30 m/s in the day's wind, or
+  after two minutes if that's longer. It's ready again then, and no sooner (`Day.bring_tug_back`).
 - **The list to fetch** has everyone who landed away from home, once each and with their field, and
   nobody else (report.stet).
 
@@ -98,13 +107,15 @@ and don't rule out a panic.
   40,000, an outline's worst place was typically out by 21 m, and at most by 74 m. Moving the worst
   80 about to make them worse got to 89 m. A field that's at the very limit of reach can be on the
   wrong side of the line, by too little to see.
-- The sums for the wind, for bearings and for the slope of the ground, the ranking of the kinds of
-  field, the sizes of a zone and a thermal, and the times at which tows and lift end. The claims
-  share these with the code, so tests compare them with answers worked by hand, and the wind with a
-  second model too.
+- The sums for the wind, for bearings, for distances and for the slope of the ground, the ranking of
+  the kinds of field, the sizes of a zone and a thermal, and the times at which tows and lift end.
+  The claims share these with the code, so tests compare them with answers worked by hand, and the
+  wind with a second model too.
 - That the page shows the right pilot's outline, green lights and margin. Tests read them back for
   the first pilot of one day and the last of another, whose gliders differ.
-- That a pilot who asks for a tow gets one, where it goes, and the height at which it ends.
+- That a pilot who asks for a tow gets one, the course that it flies toward its aim, and the height
+  at which it ends. club/tows.tests also presses Tow for each pilot every five minutes of the five
+  days, and compares its choice with a slow model's.
 - The rate of a climb, the order of the queue, calling it a day, and the scores.
 - That a label says what then comes of its order, and that a diversion is warned of and has its
   cross for the six minutes before it. Tests compare both with flights that are flown to the end.
@@ -117,8 +128,9 @@ and don't rule out a panic.
 
 Wherever the compiler can't prove them, it checks indexes, overflow and each plain `require`: that
 only a soaring glider is told to glide, circle or land, that only one on tow follows the towplane,
-that a task's ticks go forward, that a day begins with everyone on the ground, and that the ground's
-grid fits the map. Breaking one is a panic.
+that a cloud is only tried for a pilot who can launch, that a task's ticks go forward, that a day
+begins with everyone on the ground, and that the ground's grid fits the map. Breaking one is a
+panic.
 
 ## The code
 
