@@ -95,6 +95,7 @@ and don't rule out a panic.
   only tested.
 - **The towplane** is due home after its flight from the release, at 30 m/s in the day's wind, or
   after two minutes if that's longer. It's ready again then, and no sooner (`Day.bring_tug_back`).
+  That the day sees to this at every tick is only tested.
 - **The list to fetch** has everyone who landed away from home, once each and with their field, and
   nobody else (report.stet).
 
