@@ -15,7 +15,9 @@ each. It's written in Stet, whose pages are experimental, and it has only been t
   Tow chooses a first cloud that they can use, if there is one.
 - Pilots fly their tasks by themselves, but never stop to climb. **Drag them to white clouds,** or
   select one and click a cloud. Time stands still while you drag, and a label says what would come
-  of letting go. You can also drag to open country, or to a field to land there.
+  of letting go. You can also drag to open country, to a turning point, or to a field to land there.
+- **Plan a route** of up to five stops. Drag the "+" at the end of the selected pilot's route, or
+  hold Shift with an ordinary order. Stops are lettered from A, and Undo takes off the last.
 - A pilot who drifts off the map leaves their **name tag** at its edge, which can be dragged too.
 - The **outline** round a glider is the ground that it can reach. The dots are where it's going,
   and a **cross** is where its margin would run out.
@@ -43,12 +45,33 @@ These are the choices that were made where SPEC.md is silent.
 - **Tow chooses** as the tow begins. It takes the nearest cloud to home that serves and will last 12
   minutes, or else the nearest that serves. If none does, the pilot says "No cloud in reach yet."
   and is towed toward the first turning point. A tow that you aimed goes where you aimed it, with no
-  such call, unless that was at a cloud that has since died. Then Tow chooses.
+  such call, unless that was at a cloud that has since died. Then Tow's choice takes its place and
+  the rest of the route follows. If none serves, the pilot makes the call and the tow makes for the
+  next stop, if there is one.
 - The **towplane flies home** from the release at 30 m/s through the air, in the day's wind, and
   takes two minutes at least. The queue waits for it.
 - A **turning point** is rounded by coming within 1.5 km of it. A task is completed by landing at
   home after the last one, and a new launch starts it again.
 - The wind is steady all day, and thermals are the only lift. Tows end at 17:00, and lift by 17:25.
+
+### Routes
+
+- A **route** is up to five stops, flown in order. The pilot sets off for the next on the tick at
+  which they'd otherwise press on, and after the last they resume their task. Adding a stop changes
+  nothing in the flight until those before it are done.
+- A **cloud** is done at cloudbase or when it dies, with a call. A later cloud that dies is struck
+  off at once, with no call, even on the ground. A **mark** is done on arrival.
+- A **turning point** that's still to be rounded on this flight can be a stop, and for a pilot on
+  the ground that's all of theirs. It's done at its zone, whether or not it counts, and struck off
+  if it's rounded sooner. Where a cloud is over the zone, the nearer middle wins.
+- A **field** isn't a stop. Adding one says where to land after all the stops, even those added
+  later, so a full route still takes one. An ordinary order to a stop leaves it, and so does Undo.
+- An ordinary order replaces all the stops, and with no stops, adding is an ordinary order. Home,
+  Resume, Cancel, calling it a day and a diversion clear them, and so does the end of tows for a
+  pilot who's still waiting. A pilot who won't take orders won't take additions.
+- A route can be laid **on the ground,** and the tow makes for its first stop until the release.
+- A **label** says just what then happens, if no other order is given. A diversion before the last
+  stop is done gives "Too low", even if it's to the field that's being added.
 
 ## What's proved
 
