@@ -32,14 +32,7 @@ pub live preview: Forecast? = if @aim is some(aim) and aim.order is some(order) 
 
 pub fn target() -> Point? { place_of(try @aim?.order) }
 
-fn place_of(order: Order) -> Point? {
-  match order {
-    :climb(thermal) => thermal.place(game.day.tick)
-    :go_via(place) => place
-    :land_at(field) => field.at
-    :fly_task => none
-  }
-}
+fn place_of(order: Order) -> Point? { order.stop()?.at(game.day.tick) else order.field()?.at }
 
 pub fn verdict() -> Verdict? {
   held = try @aim

@@ -53,7 +53,7 @@ pub fn status(day: Day, index: Int) -> Text {
 }
 
 fn soaring_status(pilot: Pilot, now: Int) -> Text {
-  match pilot.detour {
+  match pilot.stops.first() {
     some(:cloud(thermal)) if pilot.is_climbing(now) =>
       "Climbing at {climb_rate(thermal, pilot.flight.wing)}"
     some(:cloud(_)) => "Gliding to a cloud"

@@ -79,8 +79,8 @@ fn with_hindsight(take day: Day, order: Order) -> Text {
       }
       :go_via(place) if before.is_soaring() and before.fix.at == place =>
         return "Pass here at {meters(before.fix.height)}"
-      :climb(_) if pilot.detour is none and climbed < meter => return "No climb left by then"
-      :climb(_) if pilot.detour is none => return "Climb {meters(climbed)} at 2.0 m/s"
+      :climb(_) if pilot.stops.is_empty() and climbed < meter => return "No climb left by then"
+      :climb(_) if pilot.stops.is_empty() => return "Climb {meters(climbed)} at 2.0 m/s"
       else => continue
     }
   }

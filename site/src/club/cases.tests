@@ -106,7 +106,7 @@ fn cloud_at(day: Day, place: Point) -> Thermal {
 // Flies until the pilot gives up their cloud, and gives the meters that they gained off the tow.
 fn climb(edit day: Day, pilot: Int) -> Int {
   var climbed = 0
-  while day.pilots[pilot].detour is not none {
+  while not day.pilots[pilot].stops.is_empty() {
     before = day.pilots[pilot].flight
     day.advance()
     if before.is_soaring() {
@@ -128,7 +128,7 @@ test "Tow chooses for each pilot a cloud that they can climb in" {
   var day = copy start
   day.order(pilot, :fly_task)
   day.advance()
-  expect day.pilots[pilot].detour == :cloud(cloud_at(start, place)) and day.radio.is_empty()
+  expect day.pilots[pilot].stops == [:cloud(cloud_at(start, place))] and day.radio.is_empty()
   expect climb(edit day, pilot) == meters
 }
 
@@ -161,7 +161,7 @@ test "when no cloud serves, Ada says so and is towed toward the Abbey, unless sh
   expect towed.radio == [Call { tick: start.tick, pilot: ada, news: :no_cloud }]
   expect towed.pilots[ada].target(towed.tick) == vale.abbey.at
   expect towed.pilots[ada].flight.fix.at.y < 30_000
-  expect aimed.radio.is_empty() and aimed.pilots[ada].detour == :cloud(cloud)
+  expect aimed.radio.is_empty() and aimed.pilots[ada].stops == [:cloud(cloud)]
   expect aimed.pilots[ada].flight.fix.at.x < 36_000
 }
 

@@ -7,7 +7,7 @@ import ../rules/space { Point }
 // A plain strategy: when a pilot is getting low, send them to the thermal that's most on their way.
 fn advice(day: Day, pilot: Pilot) -> Order? {
   if not pilot.is_flying() { return :fly_task }
-  if pilot.detour is not none { return none }
+  if not pilot.stops.is_empty() { return none }
   if pilot.flight.phase is :landing(landing) and not landing.is_diversion { return none }
   here = pilot.flight.fix
   goal = pilot.task.next()?.at else vale.home.at
@@ -26,7 +26,7 @@ fn advice(day: Day, pilot: Pilot) -> Order? {
 fn pays_off(take pilot: Pilot, order: Order, now: Int) -> Bool {
   pilot.obey(order)
   var tick = now, circled = 0
-  while pilot.detour is not none and circled < minutes(2) {
+  while not pilot.stops.is_empty() and circled < minutes(2) {
     tick += 1
     _ = pilot.advance(tick)
     if pilot.flight.phase is :circling { circled += 1 }

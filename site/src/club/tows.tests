@@ -46,10 +46,10 @@ fn check_tow(day: Day, pilot: Int) {
   towed.advance()
   calls = towed.radio.map(call => call.news)
   if model_choice(day, pilot) is some(cloud) {
-    expect towed.pilots[pilot].detour == :cloud(cloud) and calls.is_empty()
+    expect towed.pilots[pilot].stops == [:cloud(cloud)] and calls.is_empty()
     expect is_enough(first_climb(day, pilot, :fly_task))
   } else {
-    expect towed.pilots[pilot].detour is none and calls == [:no_cloud]
+    expect towed.pilots[pilot].stops.is_empty() and calls == [:no_cloud]
   }
 
   // Wherever they then run out of margin, they keep 30 m until they're over a field.

@@ -84,6 +84,8 @@ spec fn changes_only(pilot: Int, before: [Pilot], now: [Pilot]) -> Bool {
   now.size == before.size and every i in 0..now.size { i == pilot or identical(now[i], before[i]) }
 }
 
+pub fn Day.undo(edit self, pilot: Int) { @pilots[pilot].undo() }
+
 pub fn Day.leave_queue(edit self, pilot: Int) { @queue.retain(other => other != pilot) }
 
 pub fn Day.advance(edit self) {
@@ -194,7 +196,7 @@ fn Day.launch_next(edit self) {
 
   if @tug != :ready or @queue.is_empty() { return }
   pilot = @queue.remove(0)
-  if not @pilots[pilot].has_detour(@tick) {
+  if not @pilots[pilot].is_aimed(@tick) {
     if first_cloud.choose(@pilots[pilot], @clouds(), @tick) is some(thermal) {
       @pilots[pilot].obey(:climb(thermal))
     } else {
@@ -214,11 +216,11 @@ fn Day.launch_next(edit self) {
 spec fn has_launched(before: Day, now: Day, index: Int) -> Bool {
   (waiting, towed) = (before.pilots[index], now.pilots[index])
   if towed.flight.phase is not :towed { return false }
-  if waiting.has_detour(before.tick) {
-    return towed.detour == waiting.detour and now.radio == before.radio
+  if waiting.is_aimed(before.tick) {
+    return towed.stops == waiting.stops and now.radio == before.radio
   }
 
-  match towed.detour {
+  match towed.stops.first() {
     some(:cloud(cloud)) => is_choice(waiting, before.clouds(), before.tick, cloud)
       and identical(towed, first_cloud.towed_toward(waiting, cloud))
       and now.radio == before.radio

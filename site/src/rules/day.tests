@@ -28,9 +28,9 @@ test "the towplane makes for the nearest thermal that will last, unless it's sen
   day.order(0, :fly_task)
   day.order(1, :climb(distant))
   day.advance()
-  expect day.pilots[0].detour == :cloud(lasting)
+  expect day.pilots[0].stops == [:cloud(lasting)]
   while day.tug != :towing(1) { day.advance() }
-  expect day.pilots[1].detour == :cloud(distant)
+  expect day.pilots[1].stops == [:cloud(distant)]
 }
 
 test "Tow chooses as the tow begins, and not when the pilot joins the queue" {
@@ -39,9 +39,9 @@ test "Tow chooses as the tow begins, and not when the pilot joins the queue" {
   var day = small_day(far, thermals: [nearer, lasting])
   for pilot in 0..2 { day.order(pilot, :fly_task) }
   day.advance()
-  expect day.pilots[0].detour == :cloud(nearer) and day.pilots[1].detour is none
+  expect day.pilots[0].stops == [:cloud(nearer)] and day.pilots[1].stops.is_empty()
   while day.tug != :towing(1) { day.advance() }
-  expect day.pilots[1].detour == :cloud(lasting)
+  expect day.pilots[1].stops == [:cloud(lasting)]
 }
 
 test "a tow that was aimed at a cloud that has since died goes where Tow would have sent it" {
@@ -64,7 +64,7 @@ test "a tow that's aimed at open country has no call, even under an empty sky" {
   var day = small_day(far)
   day.order(0, :go_via(near))
   day.advance()
-  expect day.pilots[0].detour == :place(near) and day.radio.is_empty()
+  expect day.pilots[0].stops == [:place(near)] and day.radio.is_empty()
 }
 
 test "the day ends early once everyone has finished" {

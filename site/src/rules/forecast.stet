@@ -16,20 +16,20 @@ pub data Forecast {
   outcome: News? = none,
 }
 
-// Looks as far as the end of the pilot's detour, or else to a landing. For a pilot who's flying the
+// Looks as far as the end of the pilot's stops, or else to a landing. For a pilot who's flying the
 // task, it stops at the next turning point.
 pub fn look_ahead(take pilot: Pilot, now: Int) -> Forecast {
   var forecast = Forecast { track: [pilot.flight.fix] }
-  is_detour = pilot.detour is not none
+  has_stops = not pilot.stops.is_empty()
   while pilot.is_flying() {
     forecast.fly_a_tick(edit pilot, now)
-    if pilot.detour is none and (is_detour or forecast.outcome is not none) { break }
+    if pilot.stops.is_empty() and (has_stops or forecast.outcome is not none) { break }
   }
 
   forecast
 }
 
-// The way that the page draws for a pilot. It goes on past turning points and detours to a
+// The way that the page draws for a pilot. It goes on past turning points and stops to a
 // diversion that's near, which would otherwise come with no warning.
 pub fn way_ahead(pilot: Pilot, now: Int) -> Forecast {
   var forecast = Forecast { track: [pilot.flight.fix] }, later = copy pilot

@@ -19,7 +19,7 @@ test "it sees how much of a climb is left in a thermal" {
   expect forecast.climbed == climbed * meter and forecast.outcome == outcome
 }
 
-test "a turning point on the way doesn't cut a detour's forecast short" {
+test "a turning point on the way doesn't cut a stop's forecast short" {
   var pilot = off_tow([km(18.0, 20.0), km(1.0, 20.0)])
   pilot.obey(:go_via(km(16.0, 20.0)))
   forecast = look_ahead(pilot, 0)

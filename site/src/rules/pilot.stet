@@ -4,6 +4,7 @@ import ./flight {
   Flight, can_begin_final_glide, has_circled, has_glided, has_margin_for_orders, has_set_off,
   is_on_final_glide, keeps_landing,
 }
+import ./route { Stop, max_stops }
 import ./space { Point }
 import ./task { Rounding, Task, has_passed_over }
 import ./weather { Thermal }
@@ -12,7 +13,28 @@ import ./world { Field }
 // A glider is in a thermal if it's within this many meters of the middle.
 const core_radius = 300
 
-pub type Order = climb(Thermal) | go_via(Point) | land_at(Field) | fly_task
+pub type Order =
+  // An ordinary order replaces all of the pilot's stops.
+  | climb(Thermal)
+  | go_via(Point)
+  | land_at(Field)
+  | fly_task
+  // An addition keeps them.
+  | add(Stop)
+  | land_after(Field)
+
+pub fn Order.stop(self) -> Stop? {
+  match self {
+    :climb(thermal) => :cloud(thermal)
+    :go_via(place) => :place(place)
+    :add(stop) => stop
+    :land_at(_) | :land_after(_) | :fly_task => none
+  }
+}
+
+pub fn Order.field(self) -> Field? {
+  if self is :land_at(field) | :land_after(field) { field } else { none }
+}
 
 // What a pilot has to say on the radio.
 pub type News =
@@ -24,16 +46,14 @@ pub type News =
   | diverting(Field)
   | landed(Field)
 
-// Somewhere to go first, before pressing on.
-pub type Detour = cloud(Thermal) | place(Point)
-
 pub type Pilot {
   pub readonly flight: Flight,
   pub readonly task: Task,
-  pub readonly detour: Detour? = none,
-  // The field that the pilot has been told to land at, instead of flying the task.
+  pub readonly stops: List<Stop> = [],
+  // The field that the pilot has been told to land at after them, instead of flying the task.
   pub readonly bound_for: Field? = none,
 }
+  claim @stops.size <= 5
   claim every method except [launch, advance] { identical(@task, old @task) }
 
 pub fn Pilot.new(take flight: Flight, take task: Task) -> Pilot { Pilot { flight, task } }
@@ -56,13 +76,17 @@ pub fn Pilot.has_completed(self) -> Bool {
 pub fn Pilot.can_launch(self) -> Bool { @is_home() and not @has_completed() }
 
 // Whether the pilot has been sent somewhere that's still worth going to.
-pub fn Pilot.has_detour(self, tick: Int) -> Bool {
-  if @detour is some(:cloud(thermal)) { thermal.is_rising(tick) } else { @detour is not none }
+pub fn Pilot.is_aimed(self, tick: Int) -> Bool {
+  @stops.first() is some(stop) and not stop.has_died(tick)
+}
+
+pub fn Pilot.is_too_full_for(self, order: Order) -> Bool {
+  order is :add(_) and @stops.size == max_stops
 }
 
 // A flight is also circling as it leaves the tow or gives up a landing, wherever that may be.
 pub fn Pilot.is_climbing(self, now: Int) -> Bool {
-  some(:cloud(thermal)) = @detour else return false
+  some(:cloud(thermal)) = @stops.first() else return false
   @flight.phase is :circling and thermal.is_rising(now) and @is_in(thermal, now + 1)
 }
 
@@ -79,28 +103,35 @@ pub fn Pilot.obey(edit self, order: Order) {
   claim @flight.fix == old @flight.fix
   claim if old @is_flying() { has_answered(old self, self, order) }
 
-  if not @is_listening() { return }
+  if not @is_listening() or @is_too_full_for(order) { return }
   @flight.break_off()
   match order {
-    :climb(thermal) => @detour = :cloud(thermal)
-    :go_via(place) => @detour = :place(place)
-    :land_at(field) => (@detour, @bound_for) = (none, field)
-    :fly_task => (@detour, @bound_for) = (none, none)
+    :climb(thermal) => @stops = [:cloud(thermal)]
+    :go_via(place) => @stops = [:place(place)]
+    :land_at(field) => (@stops, @bound_for) = ([], field)
+    :fly_task => (@stops, @bound_for) = ([], none)
+    :add(stop) => @stops.push(stop)
+    :land_after(field) => @bound_for = field
   }
 }
 
+pub fn Pilot.undo(edit self) { _ = @stops.pop() }
+
 // In the air, the only pilot who ignores an order is one who's landing with under 50 m of margin.
-// With that much, they give up the landing.
+// With that much, they give up the landing. Nobody takes a sixth stop.
 pub spec fn has_answered(before: Pilot, now: Pilot, order: Order) -> Bool {
   if before.flight.phase is :landing(_) and not has_margin_for_orders(before.flight) {
     return identical(now, before)
   }
 
+  if order is :add(_) and before.stops.size == 5 { return identical(now, before) }
   (now.flight.is_soaring() or now.flight.phase is :towed) and match order {
-    :climb(thermal) => now.detour == :cloud(thermal) and now.bound_for == before.bound_for
-    :go_via(place) => now.detour == :place(place) and now.bound_for == before.bound_for
-    :land_at(field) => now.detour is none and now.bound_for == field
-    :fly_task => now.detour is none and now.bound_for is none
+    :climb(thermal) => now.stops == [:cloud(thermal)] and now.bound_for == before.bound_for
+    :go_via(place) => now.stops == [:place(place)] and now.bound_for == before.bound_for
+    :land_at(field) => now.stops.is_empty() and now.bound_for == field
+    :fly_task => now.stops.is_empty() and now.bound_for is none
+    :add(stop) => now.stops == before.stops + [stop] and now.bound_for == before.bound_for
+    :land_after(field) => now.stops == before.stops and now.bound_for == field
   }
 }
 
@@ -117,7 +148,7 @@ pub fn Pilot.launch(edit self) {
 
 pub fn Pilot.advance(edit self, tick: Int) -> List<News> {
   claim if @flight.phase is :towed { old @flight.phase is :towed }
-  claim if old @flight.is_soaring() { has_soared(with_detour_ended(old self, tick), @flight, tick) }
+  claim if old @flight.is_soaring() { has_soared(with_stops_ended(old self, tick), @flight, tick) }
   claim keeps_landing(old @flight, @flight)
   claim if old @flight.is_soaring() { lands_with_reason(old self, @flight) }
   claim if old @flight.is_soaring() { climbs_only_in_lift(old self, @flight, tick) }
@@ -129,12 +160,13 @@ pub fn Pilot.advance(edit self, tick: Int) -> List<News> {
 
   var news = List<News>()
   was_soaring = @flight.is_soaring()
+  if @is_flying() { @strike_off(tick) }
   match @flight.phase {
     :parked(_) => return news
     :towed => @flight.follow_tug(@target(tick))
     :landing(_) => @flight.continue_landing()
     :gliding(_, _) | :circling => {
-      if @end_detour(tick) is some(reason) { news.push(reason) }
+      news = @end_stops(tick)
       @soar(tick)
     }
   }
@@ -147,7 +179,7 @@ pub fn Pilot.advance(edit self, tick: Int) -> List<News> {
     news.push(if landing.is_diversion { :diverting(field) } else { :final_glide(field) })
   }
 
-  if @flight.phase is :landing(_) { @detour = none }
+  if @flight.phase is :landing(_) { @stops.clear() }
   if @flight.phase is :parked(field) { news.push(:landed(field)) }
   news
 }
@@ -161,9 +193,9 @@ pub spec fn has_reported(before: Pilot, now: Pilot, tick: Int) -> Bool {
 // A pilot's next move is to circle in their thermal, or else to glide toward their target, and they
 // divert exactly when it would leave no margin. The only other landing is the one that they meant.
 spec fn has_soared(pilot: Pilot, now: Flight, tick: Int) -> Bool {
-  if pilot.detour is some(:cloud(thermal)) and pilot.is_in(thermal, tick) {
+  if pilot.stops.first() is some(:cloud(thermal)) and pilot.is_in(thermal, tick) {
     has_circled(pilot.flight, now, pilot.lift_in(thermal))
-  } else if pilot.last_stop() is some(field) and can_begin_final_glide(pilot.flight, field) {
+  } else if pilot.destination() is some(field) and can_begin_final_glide(pilot.flight, field) {
     is_on_final_glide(now, field) and has_set_off(pilot.flight, now, field)
   } else {
     has_glided(pilot.flight, now, pilot.target(tick))
@@ -183,32 +215,31 @@ spec fn lands_with_reason(pilot: Pilot, now: Flight) -> Bool {
 // top.
 spec fn climbs_only_in_lift(pilot: Pilot, now: Flight, tick: Int) -> Bool {
   if now.fix.height > pilot.flight.fix.height {
-    pilot.detour is some(:cloud(thermal))
-      and thermal.born <= tick < thermal.ends
-      and pilot.is_in(thermal, tick)
-      and now.fix.height <= thermal.top
+    any stop in pilot.stops {
+      stop is :cloud(thermal)
+        and thermal.born <= tick < thermal.ends
+        and pilot.is_in(thermal, tick)
+        and now.fix.height <= thermal.top
+    }
   }
 }
 
-// This lets a claim use `end_detour`.
-fn with_detour_ended(take pilot: Pilot, tick: Int) -> Pilot {
-  _ = pilot.end_detour(tick)
+// This lets a claim use `strike_off` and `end_stops`.
+fn with_stops_ended(take pilot: Pilot, tick: Int) -> Pilot {
+  pilot.strike_off(tick)
+  _ = pilot.end_stops(tick)
   pilot
 }
 
 // The place that the pilot is making for.
 pub fn Pilot.target(self, tick: Int) -> Point {
   if @flight.phase is :landing(landing) { return landing.approach.field.at }
-  match @detour {
-    some(:cloud(thermal)) => thermal.place(tick)
-    some(:place(place)) => place
-    none => @bound_for?.at else @task.next()?.at else @flight.world.home().at
-  }
+  @stops.first()?.at(tick) else @bound_for?.at else @task.next()?.at else @flight.world.home().at
 }
 
 // The field to land at, once there's nowhere else to go first.
-fn Pilot.last_stop(self) -> Field? {
-  if @detour is not none { return none }
+fn Pilot.destination(self) -> Field? {
+  if not @stops.is_empty() { return none }
   if @bound_for is none and @task.next() is none { @flight.world.home() } else { @bound_for }
 }
 
@@ -221,26 +252,44 @@ fn Pilot.lift_in(self, thermal: Thermal) -> Int {
   min(thermal.lift(), thermal.top - @flight.fix.height + @flight.wing.sink())
 }
 
-// Drops a detour that's over, and says why if that's worth a call.
-fn Pilot.end_detour(edit self, tick: Int) -> News? {
-  reason: News? = match @detour {
-    some(:cloud(thermal)) if not thermal.is_rising(tick) => :lift_died
-    some(:cloud(thermal)) if @is_in(thermal, tick) and @flight.fix.height >= thermal.top =>
-      :topped_out
-    some(:place(place)) if @flight.fix.at == place => none
-    else => return none
+// A later cloud that has died goes without a call.
+fn Pilot.strike_off(edit self, tick: Int) {
+  for i in reverse 1..@stops.size {
+    if @stops[i].has_died(tick) { _ = @stops.remove(i) }
+  }
+}
+
+// Drops stops from the front for as long as they're done, and says why if that's worth a call.
+fn Pilot.end_stops(edit self, tick: Int) -> List<News> {
+  var news = List<News>()
+  while @stops.first() is some(stop) and @is_done_with(stop, tick) {
+    if stop is :cloud(thermal) {
+      call: News = if thermal.is_rising(tick) { :topped_out } else { :lift_died }
+
+      // The same cloud can be on the route twice running.
+      if not news.has(call) { news.push(call) }
+    }
+
+    _ = @stops.remove(0)
   }
 
-  @detour = none
-  reason
+  news
+}
+
+fn Pilot.is_done_with(self, stop: Stop, tick: Int) -> Bool {
+  match stop {
+    :cloud(thermal) =>
+      not thermal.is_rising(tick) or (@is_in(thermal, tick) and @flight.fix.height >= thermal.top)
+    :place(place) => @flight.fix.at == place
+  }
 }
 
 fn Pilot.soar(edit self, tick: Int) {
   claim lands_with_reason(old self, @flight)
 
-  if @detour is some(:cloud(thermal)) and @is_in(thermal, tick) {
+  if @stops.first() is some(:cloud(thermal)) and @is_in(thermal, tick) {
     @flight.circle(@lift_in(thermal))
-  } else if @last_stop() is some(field) and @flight.try_to_land(field) {
+  } else if @destination() is some(field) and @flight.try_to_land(field) {
     @flight.continue_landing()
   } else {
     @flight.glide_toward(@target(tick))

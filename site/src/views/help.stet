@@ -71,7 +71,7 @@ fn advice() -> Text? {
     return "{game.members[pilot].title} will have to divert at the cross. Find a cloud, quickly!"
   }
 
-  if game.day.pilots.find_where(pilot => pilot.flight.is_soaring() and pilot.detour is none)
+  if game.day.pilots.find_where(pilot => pilot.flight.is_soaring() and pilot.stops.is_empty())
       is some(pilot) {
     return "{game.members[pilot].title} is sinking. Drag them to a white cloud that's on their way."
   }

@@ -1,0 +1,80 @@
+import ./fixtures { above, club, off_tow, strip, thermal_at }
+import ./pilot { News, Pilot }
+import ./space { km }
+
+// A pilot who's 720 m above the club, with those stops and a task to the far west.
+fn with_route(stops: [Stop]) -> Pilot {
+  var pilot = off_tow([km(1.0, 20.0)])
+  for stop in stops { pilot.obey(:add(stop)) }
+  pilot
+}
+
+// What the pilot says, and at which ticks.
+fn fly(edit pilot: Pilot, from: Int, to: Int) -> List<(Int, News)> {
+  var heard = List<(Int, News)>()
+  for tick in from..=to {
+    for news in pilot.advance(tick) { heard.push((tick, news)) }
+  }
+
+  heard
+}
+
+const north = Stop.place(km(20.0, 19.0))
+const northeast = Stop.place(km(21.0, 19.0))
+
+test "marks are flown in order, with no tick lost at any, and then the task is resumed" {
+  var pilot = with_route(each([north, northeast, northeast], [north, north, northeast]))
+  expect fly(edit pilot, 1, 10).is_empty() and pilot.flight.fix == above(km(20.0, 19.0), 670)
+  expect fly(edit pilot, 11, 20).is_empty() and pilot.flight.fix == above(km(21.0, 19.0), 620)
+  expect fly(edit pilot, 21, 21).is_empty() and pilot.flight.fix.at == km(20.9, 19.005)
+  expect pilot.stops.is_empty()
+}
+
+test "a pilot sets off for the next stop on the tick that they top out, or that the lift dies" {
+  (ends, leaves, call, meters) =
+    each((1000, 99, News.topped_out, 1500), (11, 11, News.lift_died, 800))
+  cloud = Stop.cloud(thermal_at(club.at, ends: ends))
+  var pilot = with_route(List.filled(each(1, 2), cloud) + [north])
+  expect fly(edit pilot, 1, leaves) == [(leaves, call)]
+  expect pilot.flight.fix == above(km(20.0, 19.9), meters - 5) and pilot.stops == [north]
+}
+
+test "a later cloud that dies is struck off at once with no call, even as its turn comes" {
+  ends = each(5, 11)
+  var pilot = with_route([north, :cloud(thermal_at(strip.at, ends: ends)), northeast])
+  expect fly(edit pilot, 1, ends - 1).is_empty() and pilot.stops.size == 3
+  expect fly(edit pilot, ends, ends).is_empty() and not pilot.stops.any(stop => stop is :cloud(_))
+  expect fly(edit pilot, ends + 1, 20).is_empty() and pilot.flight.fix.at == km(21.0, 19.0)
+}
+
+test "a sixth stop is refused, but a field isn't a stop" {
+  var pilot = with_route([north, north, north, north, northeast])
+  pilot.obey(:add(north))
+  pilot.obey(:land_after(strip))
+  expect pilot.stops == [north, north, north, north, northeast] and pilot.bound_for == strip
+}
+
+test "Undo takes off the last stop, and leaves the field" {
+  var pilot = with_route([north, northeast])
+  pilot.obey(:land_after(strip))
+  pilot.undo()
+  expect pilot.stops == [north]
+  for _ in 0..2 { pilot.undo() }
+  expect pilot.stops.is_empty() and pilot.bound_for == strip
+}
+
+test "an ordinary order replaces all the stops" {
+  var pilot = with_route([north, northeast])
+  pilot.obey(:go_via(strip.at))
+  expect pilot.stops == [:place(strip.at)]
+  pilot.obey(each(:land_at(club), :fly_task))
+  expect pilot.stops.is_empty()
+}
+
+test "a diversion clears the stops, and a pilot who won't take orders won't take additions" {
+  var pilot = with_route([:place(km(2.0, 20.0)), north])
+  expect fly(edit pilot, 1, 58) == [(58, :diverting(club))] and pilot.stops.is_empty()
+  pilot.obey(:add(north))
+  pilot.obey(:land_after(strip))
+  expect pilot.is_diverting() and pilot.stops.is_empty() and pilot.bound_for is none
+}
