@@ -76,7 +76,7 @@ fn keys_for(order: Order, day: Day) -> List<Text> {
       rising = day.clouds().filter(other => other.is_rising(day.tick))
       presses_to("c", here, thermal.place(day.tick), rising.map(other => other.place(day.tick)))
     }
-    :add(_) | :land_after(_) => panic("the page can't add to a route yet")
+    :round(_) | :add(_) | :land_after(_) => panic("the page can't give this yet")
     :land_at(field) => presses_to("l", here, field.at, vale.fields.map(other => other.at))
     :go_via(place) => {
       (east, south) = ((place.x - here.x) / 1000, (place.y - here.y) / 1000)

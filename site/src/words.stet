@@ -58,6 +58,7 @@ fn soaring_status(pilot: Pilot, now: Int) -> Text {
       "Climbing at {climb_rate(thermal, pilot.flight.wing)}"
     some(:cloud(_)) => "Gliding to a cloud"
     some(:place(_)) => "Gliding to your mark"
+    some(:turn(point)) => "Gliding to {point.name}"
     none => "Gliding to {pilot.bound_for?.name else pilot.task.next()?.name else vale.home.name}"
   }
 }

@@ -224,7 +224,7 @@ spec fn has_launched(before: Day, now: Day, index: Int) -> Bool {
     some(:cloud(cloud)) => is_choice(waiting, before.clouds(), before.tick, cloud)
       and identical(towed, first_cloud.towed_toward(waiting, cloud))
       and now.radio == before.radio
-    some(:place(_)) => false
+    some(_) => false
     none => is_choice(waiting, before.clouds(), before.tick, none)
       and now.radio == before.radio + [Call { tick: before.tick, pilot: index, news: :no_cloud }]
   }

@@ -6,7 +6,7 @@ import ./flight {
 }
 import ./route { Stop, max_stops }
 import ./space { Point }
-import ./task { Rounding, Task, has_passed_over }
+import ./task { Rounding, Task, TurningPoint, has_passed_over, zone_radius }
 import ./weather { Thermal }
 import ./world { Field }
 
@@ -17,6 +17,7 @@ pub type Order =
   // An ordinary order replaces all of the pilot's stops.
   | climb(Thermal)
   | go_via(Point)
+  | round(TurningPoint)
   | land_at(Field)
   | fly_task
   // An addition keeps them.
@@ -27,6 +28,7 @@ pub fn Order.stop(self) -> Stop? {
   match self {
     :climb(thermal) => :cloud(thermal)
     :go_via(place) => :place(place)
+    :round(point) => :turn(point)
     :add(stop) => stop
     :land_at(_) | :land_after(_) | :fly_task => none
   }
@@ -75,6 +77,12 @@ pub fn Pilot.has_completed(self) -> Bool {
 
 pub fn Pilot.can_launch(self) -> Bool { @is_home() and not @has_completed() }
 
+// The turning points that can be stops. On the ground that's all of them, since a launch starts the
+// task again.
+pub fn Pilot.turns_left(self) -> [TurningPoint] {
+  @task.points[if @is_flying() { @task.rounded.size } else { 0 }..]
+}
+
 // Whether the pilot has been sent somewhere that's still worth going to.
 pub fn Pilot.is_aimed(self, tick: Int) -> Bool {
   @stops.first() is some(stop) and not stop.has_died(tick)
@@ -108,6 +116,7 @@ pub fn Pilot.obey(edit self, order: Order) {
   match order {
     :climb(thermal) => @stops = [:cloud(thermal)]
     :go_via(place) => @stops = [:place(place)]
+    :round(point) => @stops = [:turn(point)]
     :land_at(field) => (@stops, @bound_for) = ([], field)
     :fly_task => (@stops, @bound_for) = ([], none)
     :add(stop) => @stops.push(stop)
@@ -128,6 +137,7 @@ pub spec fn has_answered(before: Pilot, now: Pilot, order: Order) -> Bool {
   (now.flight.is_soaring() or now.flight.phase is :towed) and match order {
     :climb(thermal) => now.stops == [:cloud(thermal)] and now.bound_for == before.bound_for
     :go_via(place) => now.stops == [:place(place)] and now.bound_for == before.bound_for
+    :round(point) => now.stops == [:turn(point)] and now.bound_for == before.bound_for
     :land_at(field) => now.stops.is_empty() and now.bound_for == field
     :fly_task => now.stops.is_empty() and now.bound_for is none
     :add(stop) => now.stops == before.stops + [stop] and now.bound_for == before.bound_for
@@ -173,7 +183,11 @@ pub fn Pilot.advance(edit self, tick: Int) -> List<News> {
 
   done = @task.rounded.size
   @task.pass_over(@flight.fix.at, tick)
-  if @task.rounded.size > done { news.push(:rounded(@task.points[done].name)) }
+  if @task.rounded.size > done {
+    news.push(:rounded(@task.points[done].name))
+    @stops.retain(stop => stop != :turn(@task.points[done]))
+  }
+
   if was_soaring and @flight.phase is :landing(landing) {
     field = landing.approach.field
     news.push(if landing.is_diversion { :diverting(field) } else { :final_glide(field) })
@@ -281,6 +295,9 @@ fn Pilot.is_done_with(self, stop: Stop, tick: Int) -> Bool {
     :cloud(thermal) =>
       not thermal.is_rising(tick) or (@is_in(thermal, tick) and @flight.fix.height >= thermal.top)
     :place(place) => @flight.fix.at == place
+
+    // One that would count goes as it's rounded.
+    :turn(point) => @task.next() != point and @flight.fix.at.is_within(zone_radius, point.at)
   }
 }
 
