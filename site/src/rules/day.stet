@@ -84,9 +84,20 @@ spec fn changes_only(pilot: Int, before: [Pilot], now: [Pilot]) -> Bool {
   now.size == before.size and every i in 0..now.size { i == pilot or identical(now[i], before[i]) }
 }
 
-pub fn Day.undo(edit self, pilot: Int) { @pilots[pilot].undo() }
+pub fn Day.undo(edit self, pilot: Int) {
+  if @can_order(pilot) { @pilots[pilot].undo() }
+}
 
-pub fn Day.leave_queue(edit self, pilot: Int) { @queue.retain(other => other != pilot) }
+// The route that was laid on the ground goes with the place in the queue.
+pub fn Day.leave_queue(edit self, pilot: Int) {
+  if @queue.has(pilot) { @pilots[pilot].obey(:fly_task) }
+  @queue.retain(other => other != pilot)
+}
+
+fn Day.empty_queue(edit self) {
+  for pilot in @queue { @pilots[pilot].obey(:fly_task) }
+  @queue.clear()
+}
 
 pub fn Day.advance(edit self) {
   // No pilot who's in the air is left out of a tick, or has their task begun again.
@@ -111,8 +122,9 @@ pub fn Day.advance(edit self) {
   }
 
   @launch_next()
+  if @tick + 1 >= last_tow { @empty_queue() }
   @tick += 1
-  if @tick >= last_tow { @queue.clear() }
+  for waiting in @queue { @pilots[waiting].strike_off(@tick) }
   spec before = @pilots
   for pilot in 0..@pilots.size {
     invariant every i in pilot..before.size { identical(@pilots[i], before[i]) }
@@ -151,7 +163,7 @@ spec fn has_finished(pilot: Pilot) -> Bool {
 // Calls everyone home, and runs out the rest of the day.
 pub fn Day.wind_up(edit self) {
   for pilot in 0..@pilots.size { @order(pilot, :land_at(@world.home())) }
-  @queue.clear()
+  @empty_queue()
   while not @is_over() { @advance() }
 }
 
@@ -197,13 +209,9 @@ fn Day.launch_next(edit self) {
   if @tug != :ready or @queue.is_empty() { return }
   pilot = @queue.remove(0)
   if not @pilots[pilot].is_aimed(@tick) {
-    if first_cloud.choose(@pilots[pilot], @clouds(), @tick) is some(thermal) {
-      @pilots[pilot].obey(:climb(thermal))
-    } else {
-      // They may still be aimed at a cloud that died while they waited.
-      @pilots[pilot].obey(:fly_task)
-      @radio.push(Call { tick: @tick, pilot, news: :no_cloud })
-    }
+    choice = first_cloud.choose(@pilots[pilot], @clouds(), @tick)
+    @pilots[pilot].take_first_cloud(choice)
+    if choice is none { @radio.push(Call { tick: @tick, pilot, news: :no_cloud }) }
   }
 
   @record(pilot)
@@ -212,22 +220,27 @@ fn Day.launch_next(edit self) {
 }
 
 // A tow goes where it was aimed, unless that's a cloud that has died. Otherwise it goes to Tow's
-// choice, and only a pilot whom no cloud serves says so, and sets off on their task.
+// choice, and only a pilot whom no cloud serves says so. Either way, the rest of the route follows.
 spec fn has_launched(before: Day, now: Day, index: Int) -> Bool {
   (waiting, towed) = (before.pilots[index], now.pilots[index])
-  if towed.flight.phase is not :towed { return false }
+  if towed.flight.phase is not :towed or towed.bound_for != waiting.bound_for { return false }
   if waiting.is_aimed(before.tick) {
     return towed.stops == waiting.stops and now.radio == before.radio
   }
 
-  match towed.stops.first() {
-    some(:cloud(cloud)) => is_choice(waiting, before.clouds(), before.tick, cloud)
-      and identical(towed, first_cloud.towed_toward(waiting, cloud))
-      and now.radio == before.radio
-    some(_) => false
-    none => is_choice(waiting, before.clouds(), before.tick, none)
+  rest = waiting.stops[min(1, waiting.stops.size)..]
+  if is_choice(waiting, before.clouds(), before.tick, none) {
+    return towed.stops == rest
       and now.radio == before.radio + [Call { tick: before.tick, pilot: index, news: :no_cloud }]
   }
+
+  some(:cloud(cloud)) = towed.stops.first() else return false
+  trial = first_cloud.towed_toward(waiting, cloud)
+  is_choice(waiting, before.clouds(), before.tick, cloud)
+    and towed.stops == trial.stops + rest
+    and identical(towed.flight, trial.flight)
+    and identical(towed.task, trial.task)
+    and now.radio == before.radio
 }
 
 fn Day.bring_tug_back(edit self) {

@@ -1,4 +1,5 @@
-import ./fixtures { above, club, small_day, thermal_at }
+import ./fixtures { above, club, small_day, strip, thermal_at }
+import ./route { Stop }
 import ./space { km }
 
 const near = km(15.0, 20.0)
@@ -95,4 +96,76 @@ test "winding up brings home whoever is flying, and launches nobody else" {
   day.wind_up()
   expect day.is_over() and day.pilots.all(pilot => pilot.is_home())
   expect day.radio.map(call => call.news) == [:no_cloud, :final_glide(club), :landed(club)]
+}
+
+// The first pilot's tow keeps the second waiting until tick 89, with that route.
+fn waiting_with(stops: [Stop], thermals: List<Thermal> = []) -> Day {
+  var day = small_day(far, thermals: thermals)
+  day.order(0, :go_via(club.at))
+  for stop in stops { day.order(1, :add(stop)) }
+  day
+}
+
+test "a tow makes for the first stop until the release, even if it gets there or the cloud dies" {
+  place = km(20.0, 19.0)
+  first = each(Stop.place(place), Stop.cloud(thermal_at(place, ends: 100)))
+  var day = waiting_with([first, :place(near)])
+  run(edit day, 89 + 59)
+  expect day.pilots[1].flight.fix == above(place, 720) and day.pilots[1].stops.size == 2
+  day.advance()
+  expect day.pilots[1].stops == [:place(near)] and day.pilots[1].flight.fix.at.x < place.x
+}
+
+test "on the ground a later cloud is struck off as it dies, but the first waits for Tow's choice" {
+  (dying, other) = (thermal_at(km(25.0, 20.0), ends: 50), thermal_at(km(20.0, 24.0)))
+  has_other = each(true, false)
+  var day = waiting_with(
+    [:cloud(dying), :cloud(thermal_at(strip.at, ends: 60)), :place(km(20.0, 10.0))],
+    thermals: if has_other { [dying, other] } else { [dying] },
+  )
+
+  run(edit day, 59)
+  expect day.pilots[1].stops.size == 3
+  day.advance()
+  expect day.pilots[1].stops == [:cloud(dying), :place(km(20.0, 10.0))]
+  run(edit day, 30)
+  (pilot, calls) = (day.pilots[1], day.radio.filter(call => call.pilot == 1))
+  if has_other {
+    expect pilot.stops == [:cloud(other), :place(km(20.0, 10.0))] and calls.is_empty()
+    expect pilot.flight.fix.at == km(20.0, 20.118)
+  } else {
+    expect pilot.stops == [:place(km(20.0, 10.0))] and pilot.flight.fix.at == km(20.0, 19.881)
+    expect calls == [Call { tick: 89, pilot: 1, news: :no_cloud }]
+  }
+}
+
+test "a field that's added on the ground is for that flight, and not the next" {
+  var day = waiting_with([:place(km(20.0, 19.0))])
+  day.order(1, :land_after(club))
+  run(edit day, 400)
+  expect day.radio.filter(call => call.pilot == 1).map(call => call.news)
+    == [:final_glide(club), :landed(club)]
+  day.order(1, :go_via(km(20.0, 19.0)))
+  run(edit day, 70)
+  expect day.pilots[1].target(day.tick) == far
+}
+
+test "a waiting pilot's route is cleared by Cancel, by calling it a day and by the end of tows" {
+  var day = small_day(far)
+  run(edit day, last_tow - 10)
+  for pilot in 0..2 {
+    for order in [Order.go_via(near), :add(:place(far)), :land_after(strip)] {
+      day.order(pilot, order)
+    }
+  }
+
+  run(edit day, 9)
+  expect day.pilots[1].stops.size == 2
+  match each(0..3) {
+    0 => day.leave_queue(1)
+    1 => day.wind_up()
+    else => day.advance()
+  }
+
+  expect day.pilots[1].stops.is_empty() and day.pilots[1].bound_for is none
 }

@@ -149,11 +149,16 @@ pub spec fn has_answered(before: Pilot, now: Pilot, order: Order) -> Bool {
 pub fn Pilot.launch(edit self) {
   proved require @can_launch()
   claim @flight.phase is :towed and @task.points == old @task.points and @task.rounded.is_empty()
-  claim @bound_for is none
+  claim @stops == old @stops and @bound_for == old @bound_for
 
   @flight.launch()
   @task = Task(@task.points)
-  @bound_for = none
+}
+
+// Tow's choice takes the place of a first cloud that has died, and the rest of the route follows.
+pub fn Pilot.take_first_cloud(edit self, choice: Thermal?) {
+  if not @stops.is_empty() { _ = @stops.remove(0) }
+  if choice is some(thermal) { @stops.insert(0, :cloud(thermal)) }
 }
 
 pub fn Pilot.advance(edit self, tick: Int) -> List<News> {
@@ -162,6 +167,9 @@ pub fn Pilot.advance(edit self, tick: Int) -> List<News> {
   claim keeps_landing(old @flight, @flight)
   claim if old @flight.is_soaring() { lands_with_reason(old self, @flight) }
   claim if old @flight.is_soaring() { climbs_only_in_lift(old self, @flight, tick) }
+
+  // A field that they were sent to doesn't carry over to their next flight.
+  claim if old @is_flying() and not @is_flying() { @bound_for is none }
   claim if old @is_flying() {
     has_reported(old self, self, tick)
   } else {
@@ -194,7 +202,11 @@ pub fn Pilot.advance(edit self, tick: Int) -> List<News> {
   }
 
   if @flight.phase is :landing(_) { @stops.clear() }
-  if @flight.phase is :parked(field) { news.push(:landed(field)) }
+  if @flight.phase is :parked(field) {
+    news.push(:landed(field))
+    @bound_for = none
+  }
+
   news
 }
 
@@ -267,7 +279,7 @@ fn Pilot.lift_in(self, thermal: Thermal) -> Int {
 }
 
 // A later cloud that has died goes without a call.
-fn Pilot.strike_off(edit self, tick: Int) {
+pub fn Pilot.strike_off(edit self, tick: Int) {
   for i in reverse 1..@stops.size {
     if @stops[i].has_died(tick) { _ = @stops.remove(i) }
   }

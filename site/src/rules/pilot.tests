@@ -108,6 +108,7 @@ test "a second launch starts the task again" {
   var pilot = off_tow([km(17.0, 20.0), km(2.0, 20.0)])
   _ = fly(edit pilot, 0, 200)
   expect pilot.is_home() and pilot.task.rounded.size == 1
+  expect pilot.turns_left() == pilot.task.points
   pilot.launch()
   expect pilot.task.rounded.is_empty()
 }
