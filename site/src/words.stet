@@ -8,6 +8,7 @@ import ./rules/forecast { Forecast }
 import ./rules/glide { Wing }
 import ./rules/pilot { News, Order, Pilot }
 import ./rules/space { Point, meter, ticks_a_minute, whole }
+import ./rules/task { Task, TurningPoint }
 import ./rules/weather { Thermal }
 import ./rules/world { Wind }
 
@@ -78,24 +79,49 @@ pub data Verdict { text: Text, is_good: Bool }
 fn good(text: Str) -> Verdict { Verdict { text, is_good: true } }
 fn bad(text: Str) -> Verdict { Verdict { text, is_good: false } }
 
+// Stops are lettered from A.
+pub fn letter(index: Int) -> Text { "{Char(u8(65 + index))}" }
+
 pub fn verdict(pilot: Pilot, order: Order, preview: Forecast?) -> Verdict {
+  if pilot.is_too_full_for(order) { return bad("The route is full") }
   if preview is none and pilot.is_flying() { return bad("Too low to do anything but land") }
-  forecast = preview else return bad("The tow would come too late")
-  if forecast.outcome is some(:diverting(field)) and order != :land_at(field) {
+  found = if preview is some(forecast) {
+    outlook(pilot, order, forecast)
+  } else {
+    bad("The tow would come too late")
+  }
+
+  if order is not :add(_) { return found }
+  Verdict { ..found, text: "{letter(pilot.stops.size)}: {found.text}" }
+}
+
+fn outlook(pilot: Pilot, order: Order, forecast: Forecast) -> Verdict {
+  // A diversion after the last stop is only on the way to a field.
+  if forecast.outcome is some(:diverting(field))
+      and (forecast.finish is none or (order.stop() is none and order.field() != field)) {
     return bad("Too low: would divert to {field.name}")
   }
 
-  match order {
-    :climb(_) if forecast.climbed < meter => bad("No climb left by then")
-    :climb(thermal) =>
-      good("Climb {meters(forecast.climbed)} at {climb_rate(thermal, pilot.flight.wing)}")
-    :land_at(field) if field.kind == :home => good("Land at home")
-    :land_at(field) => bad("Land out at {field.name}")
-    _ if not pilot.is_flying() => good("Tow this way")
-
-    // The forecast's last tick is already on the way to somewhere else.
-    else => good("Pass here at {meters(forecast.track[forecast.ticks() - 1].height)}")
+  if order.field() is some(field) {
+    return if field.kind == :home { good("Land at home") } else { bad("Land out at {field.name}") }
   }
+
+  finish = forecast.finish else panic("only a diversion cuts a route short")
+  match order.stop() {
+    some(:cloud(_)) if forecast.climbed < meter => bad("No climb left by then")
+    some(:cloud(thermal)) =>
+      good("Climb {meters(forecast.climbed)} at {climb_rate(thermal, pilot.flight.wing)}")
+    some(:turn(point)) => turn_outlook(point, finish.task, forecast)
+    _ if not pilot.is_flying() and pilot.place_in_route(order) == 0 => good("Tow this way")
+    else => good("Pass here at {meters(finish.height)}")
+  }
+}
+
+fn turn_outlook(point: TurningPoint, task: Task, forecast: Forecast) -> Verdict {
+  index = task.points.find(point) else panic("it's one of the pilot's own")
+  rounding = task.rounded.get(index)
+    else return bad("Won't count before the {task.points[task.rounded.size].name}")
+  good("Round the {point.name} at {meters(forecast.track[rounding.tick - forecast.start].height)}")
 }
 
 pub fn radio_call(news: News) -> Text {

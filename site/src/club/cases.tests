@@ -97,7 +97,7 @@ test "Ada goes home when it leaves 38 m, though an airstrip would leave more" {
 }
 
 // The one cloud that's at a place, to the nearest 100 m each way.
-fn cloud_at(day: Day, place: Point) -> Thermal {
+pub fn cloud_at(day: Day, place: Point) -> Thermal {
   [cloud] = day.clouds().filter(found => found.place(day.tick).is_within(71, place))
     else panic("no cloud there")
   cloud

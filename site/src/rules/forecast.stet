@@ -4,49 +4,73 @@ import ./clock { minutes }
 import ./day { Day }
 import ./pilot { News, Order, Pilot }
 import ./space { Fix }
+import ./task { Task }
 
 const warning_time = minutes(6)
 
 pub data Forecast {
-  // The glider's fix now, and after each tick from now on.
+  start: Int,
+  // The glider's fix at the start, and after each tick from then on.
   track: List<Fix>,
-  // The height that it gains in a thermal.
+  // The height that it gains at the last stop.
   climbed: Int = 0,
+  // It's none if the pilot diverts with any of their stops still to do.
+  finish: Finish? = none,
   // How it ends, which is none if the pilot just gets to where they were sent.
   outcome: News? = none,
 }
 
-// Looks as far as the end of the pilot's stops, or else to a landing. For a pilot who's flying the
-// task, it stops at the next turning point.
+// The pilot's height and task, as they press on from their last stop.
+pub data Finish { height: Int, task: Task }
+
+// Looks to the end of the pilot's stops, and on to any field that they're to land at. For a pilot
+// who's flying the task, it looks to the next turning point.
 pub fn look_ahead(take pilot: Pilot, now: Int) -> Forecast {
-  var forecast = Forecast { track: [pilot.flight.fix] }
-  has_stops = not pilot.stops.is_empty()
-  while pilot.is_flying() {
-    forecast.fly_a_tick(edit pilot, now)
-    if pilot.stops.is_empty() and (has_stops or forecast.outcome is not none) { break }
+  var forecast = Forecast { start: now, track: [pilot.flight.fix] }
+  var height = pilot.flight.fix.height
+  last_stop = pilot.stops.last()
+  while pilot.is_flying() and not pilot.stops.is_empty() {
+    height = pilot.flight.fix.height
+    was_soaring = pilot.flight.is_soaring()
+    forecast.fly_a_tick(edit pilot)
+    if was_soaring and pilot.stops is [stop] and stop == last_stop {
+      forecast.climbed += max(0, pilot.flight.fix.height - height)
+    }
   }
 
+  if forecast.is_diversion() { return forecast }
+  forecast.finish = Finish { height, task: pilot.task }
+  if last_stop is none or pilot.bound_for is not none { forecast.fly_a_leg(edit pilot) }
   forecast
 }
 
-// The way that the page draws for a pilot. It goes on past turning points and stops to a
-// diversion that's near, which would otherwise come with no warning.
+// The way that the page draws for a pilot, which is their next leg. It goes on past turning points
+// and stops to a diversion that's near, which would otherwise come with no warning.
 pub fn way_ahead(pilot: Pilot, now: Int) -> Forecast {
-  var forecast = Forecast { track: [pilot.flight.fix] }, later = copy pilot
+  var forecast = Forecast { start: now, track: [pilot.flight.fix] }, later = copy pilot
   for _ in 0..warning_time {
-    forecast.fly_a_tick(edit later, now)
+    forecast.fly_a_tick(edit later)
     if forecast.is_diversion() { return forecast }
   }
 
-  look_ahead(pilot, now)
+  forecast = Forecast { start: now, track: [pilot.flight.fix] }
+  later = pilot
+  forecast.fly_a_leg(edit later)
+  forecast
 }
 
-fn Forecast.fly_a_tick(edit self, edit pilot: Pilot, now: Int) {
-  height = pilot.flight.fix.height
-  was_soaring = pilot.flight.is_soaring()
-  news = pilot.advance(now + @track.size)
+// Flies until the first stop is done, or else to a turning point or a landing.
+fn Forecast.fly_a_leg(edit self, edit pilot: Pilot) {
+  first_stop = pilot.stops.first()
+  while pilot.is_flying() {
+    @fly_a_tick(edit pilot)
+    if pilot.stops.first() != first_stop or (first_stop is none and @outcome is not none) { break }
+  }
+}
+
+fn Forecast.fly_a_tick(edit self, edit pilot: Pilot) {
+  news = pilot.advance(@start + @track.size)
   @track.push(pilot.flight.fix)
-  if was_soaring { @climbed += max(0, pilot.flight.fix.height - height) }
   @outcome = news.last_where(item => match item {
     :final_glide(_) => false
     :rounded(_) => pilot.bound_for is none
@@ -66,21 +90,25 @@ pub fn Forecast.time_to_diversion(self) -> Int? {
 // The day as it will be when it's the pilot's turn for a tow, or when tows have ended. That doesn't
 // depend on where they're sent, so an order that's tried out on it comes out the same.
 pub fn after_queueing(take day: Day, pilot: Int) -> Day {
-  if day.can_tow(pilot) { day.order(pilot, :fly_task) }
+  if day.can_tow(pilot) and not day.queue.has(pilot) { day.order(pilot, :fly_task) }
   while day.queue.find(pilot) is some(place) and (place > 0 or day.tug != :ready) { day.advance() }
   day
 }
 
-// What would come of an order, after any wait for a tow. It's none if the pilot wouldn't listen, or
-// if the tow would come too late.
+// What would come of an order, after any wait for a tow. It's none if the pilot wouldn't take it,
+// or if the tow would come too late.
 pub fn try_out(take day: Day, pilot: Int, order: Order) -> Forecast? {
-  if not day.can_order(pilot) { return none }
+  if not day.can_order(pilot) or day.pilots[pilot].is_too_full_for(order) { return none }
+  is_first = day.pilots[pilot].place_in_route(order) == 0
 
-  // This saves Tow from choosing another cloud, for a flight that won't be shown.
-  if order is :climb(thermal) and thermal.ends <= day.tick { return none }
-  day.order(pilot, order)
+  // A later cloud that has died would be struck off. For a first one, this saves Tow from choosing
+  // another, for a flight that won't be shown.
+  if not has_died(order, day.tick) { day.order(pilot, order) } else if is_first { return none }
   while day.queue.has(pilot) { day.advance() }
-  if not day.pilots[pilot].is_flying() { return none }
-  if order is :climb(thermal) and not thermal.is_rising(day.tick) { return none }
-  look_ahead(day.pilots[pilot], day.tick)
+  if not day.pilots[pilot].is_flying() or (is_first and has_died(order, day.tick)) { return none }
+  var forecast = look_ahead(day.pilots[pilot], day.tick)
+  if has_died(order, day.tick) { forecast.climbed = 0 }
+  forecast
 }
+
+fn has_died(order: Order, tick: Int) -> Bool { order.stop() is some(stop) and stop.has_died(tick) }

@@ -88,6 +88,11 @@ pub fn Pilot.is_aimed(self, tick: Int) -> Bool {
   @stops.first() is some(stop) and not stop.has_died(tick)
 }
 
+// How many stops would come before the one that the order gives.
+pub fn Pilot.place_in_route(self, order: Order) -> Int {
+  if order is :add(_) { @stops.size } else { 0 }
+}
+
 pub fn Pilot.is_too_full_for(self, order: Order) -> Bool {
   order is :add(_) and @stops.size == max_stops
 }
