@@ -135,11 +135,18 @@ fn locate(event: PointerEvent) -> (Spot, F64) {
 
 fn pilot_at(spot: Spot, size: F64) -> Int? {
   markers = aircraft.markers(game.day, game.part_tick, size)
-  tagged = markers.find_where(marker => marker.tag.overlaps(aircraft.Patch { middle: spot }))
-  if tagged is not none { return tagged }
+  pointer = aircraft.Patch { middle: spot }
   distances = markers.map(marker => marker.pose.spot.distance_to(spot))
-  nearest = try distances.min()
-  if nearest <= glider_radius * size { distances.find(nearest) } else { none }
+  nearest = try distances.find(try distances.min())
+  tagged = markers.find_where(marker => marker.tag.overlaps(pointer))
+  if tagged is some(pilot) {
+    // A glider can fly over the tag of one that's at home.
+    is_under = game.day.pilots[pilot].is_home()
+      and aircraft.body(markers[nearest].pose.spot, size).overlaps(pointer)
+    return if is_under { nearest } else { pilot }
+  }
+
+  if distances[nearest] <= glider_radius * size { nearest } else { none }
 }
 
 // A cloud wins over a field that's under it, since landing by mistake would end a pilot's day.

@@ -8,7 +8,7 @@ import ./rules/space { km }
 
 with test_tabs
 
-// Where Bram's glider is parked on the first day.
+// Where Bram's tag is while he's parked on the first day.
 const bram = km(41.9, 32.0)
 
 test "dragging a parked pilot to a cloud launches them, and starts the clock" {
@@ -113,4 +113,20 @@ test "the label for a pilot who's last in the queue says what comes of it, after
   for name in ["Ada", "Cleo"] { tab.click("{name}: Cancel") }
   pull(tab, bram, house_thermal().place(0))
   expect verdict_shown(tab) == "Climb 897 m at 2.3 m/s"
+}
+
+test "a glider that's flying over a parked pilot's tag is picked up before them" {
+  set_time_limit(120s)
+  tab = open_game()
+  pull(tab, km(41.9, 30.35), km(60.0, 32.0))
+  tab.pointer_up()
+
+  // In 32 ticks, the tow has taken Ada 4.1 km east.
+  wait(4100ms)
+  tab.click("Pause")
+  for (place, name) in [(km(43.5, 32.0), "Bram"), (km(42.1, 32.0), "Ada")] {
+    pull(tab, place, place)
+    tab.pointer_up()
+    expect tab.attribute(name, "aria-pressed") == "true"
+  }
 }

@@ -20,25 +20,30 @@ pub data Marker { pose: Pose, tag: Patch }
 const tag_height = 18.0
 
 fn tag_width(pilot: Pilot) -> F64 {
-  if pilot.is_flying() { 88.0 } else { 44.0 }
+  if pilot.is_flying() { 88.0 } else { 40.0 }
 }
 
 pub fn markers(day: Day, part_tick: F64, size: F64) -> List<Marker> {
-  anchors = List.filled_by(day.pilots.size, i => {
-    if day.pilots[i].is_home() {
-      apron(i, day.pilots.size, size)
-    } else {
-      smooth_spot(day.pilots[i], part_tick)
-    }
+  count = day.pilots.size
+  anchors = List.filled_by(count, i => {
+    if day.pilots[i].is_home() { apron(i, count) } else { smooth_spot(day.pilots[i], part_tick) }
   })
 
-  var taken = anchors.map(anchor => Patch { middle: anchor, half: Spot { x: 12.0, y: 9.0 } * size })
+  var taken = anchors.map(anchor => body(anchor, size))
+  for i, pilot in day.pilots {
+    if pilot.is_home() { taken.push(home_tag(pilot, i, count, size)) }
+  }
+
   var placed = List<Marker>()
   for i, pilot in day.pilots {
     pose = pose_of(pilot, anchors[i], day.tick, F64(day.tick) + part_tick + 5.0 * F64(i))
+    if pilot.is_home() {
+      placed.push(Marker { pose, tag: home_tag(pilot, i, count, size) })
+      continue
+    }
 
     // A glider that has drifted off the map can still be picked up by its tag.
-    tag = free_patch(anchors[i].nearest_on_sheet(), tag_width(pilot), taken, size)
+    tag = free_patch(anchors[i].nearest_on_sheet(), tag_half(pilot, size), taken, size)
     taken.push(tag)
     placed.push(Marker { pose, tag })
   }
@@ -46,10 +51,25 @@ pub fn markers(day: Day, part_tick: F64, size: F64) -> List<Marker> {
   placed
 }
 
-// Gliders that are at home are lined up beside the runway.
-fn apron(index: Int, count: Int, size: F64) -> Spot {
+pub fn body(glider: Spot, size: F64) -> Patch {
+  Patch { middle: glider, half: Spot { x: 12.0, y: 9.0 } * size }
+}
+
+// Gliders that are at home stand round the airfield, within a kilometer of its middle.
+fn apron(index: Int, count: Int) -> Spot {
+  angle = pi * (2.0 * F64(index) / F64(count) - 0.5)
+  spot_of(vale.home.at) + Spot { x: angle.cos(), y: angle.sin() } * 13.0
+}
+
+// They're too close together to pick up there, so their tags are listed beside it, and stay put.
+fn home_tag(pilot: Pilot, index: Int, count: Int, size: F64) -> Patch {
   row = F64(index) - F64(count - 1) / 2.0
-  spot_of(vale.home.at) + Spot { x: 56.0, y: 22.0 * row } * size
+  middle = spot_of(vale.home.at) + Spot { x: 55.0, y: 22.0 * row } * size
+  Patch { middle, half: tag_half(pilot, size) }
+}
+
+fn tag_half(pilot: Pilot, size: F64) -> Spot {
+  Spot { x: tag_width(pilot), y: tag_height + 3.0 } * (size / 2.0)
 }
 
 fn smooth_spot(pilot: Pilot, part_tick: F64) -> Spot {
@@ -75,8 +95,7 @@ fn pose_of(pilot: Pilot, spot: Spot, tick: Int, moment: F64) -> Pose {
 }
 
 // A tag goes on either side of its glider, as nearly level with it as there's room for.
-fn free_patch(anchor: Spot, width: F64, taken: [Patch], size: F64) -> Patch {
-  half = Spot { x: width, y: tag_height + 3.0 } * (size / 2.0)
+fn free_patch(anchor: Spot, half: Spot, taken: [Patch], size: F64) -> Patch {
   across = 20.0 * size + half.x
   for rise in 0..250 by 2 {
     for (side, way) in [(1.0, 1.0), (1.0, -1.0), (-1.0, 1.0), (-1.0, -1.0)] {
@@ -96,6 +115,14 @@ pub fn Patch.overlaps(self, other: Patch) -> Bool {
 
 pub fn glider(pen: Pen, pose: Pose, color: Str, size: F64) {
   stamp(pen, pose.spot, () => airframe(pen, color, 15.0, 2.0), size: size, angle: pose.heading)
+}
+
+// One that's at home is drawn small, with a line from the airfield to its tag.
+pub fn parked_glider(pen: Pen, marker: Marker, color: Str, size: F64) {
+  tag = marker.tag.middle.shifted(-marker.tag.half.x, 0.0)
+  path(pen, [spot_of(vale.home.at).shifted(14.0 * size, 0.0), tag])
+  stroke(pen, color, 1.2 * size)
+  glider(pen, marker.pose, color, 0.4 * size)
 }
 
 // Rings that spread from a glider which needs attention.

@@ -65,3 +65,10 @@ test "every pilot has a tag of their own on the map, whichever way they all leav
 
   expect not day.pilots.any(pilot => spot_of(pilot.flight.fix.at).is_on_sheet())
 }
+
+test "gliders that are parked at home are drawn within a kilometer of it, on any screen" {
+  day = briefings[each(0..briefings.size)].begin(vale.survey())
+  for marker in markers(day, 0.0, each(0.8, 1.0, 2.7)) {
+    expect marker.pose.spot.point().is_within(1000, vale.home.at)
+  }
+}

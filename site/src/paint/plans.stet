@@ -4,7 +4,7 @@ import ../club/vale
 import ../rules/day { Sample }
 import ../rules/forecast { Forecast }
 import ../rules/space { Point }
-import ../rules/task { Task, zone_radius }
+import ../rules/task { Task, TurningPoint, zone_radius }
 import ../words { Verdict }
 import ./sheet {
   Pen, Spot, caption, circle, faintly, fill, paper, path, sans, spot_of, stamp, stroke,
@@ -37,24 +37,26 @@ pub fn course(pen: Pen, task: Task, color: Str) {
   faintly(pen, 0.2, () => stroke(pen, color, 7.0))
 }
 
-// Each zone is drawn at its real size, and the one that counts next stands out.
+// The zone that counts next stands out.
 pub fn turning_points(pen: Pen, task: Task, color: Str, size: F64) {
-  radius = F64(zone_radius) / sheet.meters_a_unit
   for i, point in task.points {
-    circle(pen, spot_of(point.at), radius)
-    faintly(pen, if i == task.rounded.size { 0.85 } else { 0.4 }, () => fill(pen, paper))
-    stroke(pen, color, if i == task.rounded.size { 3.0 } else { 1.2 })
+    zone(pen, point, color, size, is_next: i == task.rounded.size)
+    number = if i < task.rounded.size { "✓" } else { "{i + 1}" }
     stamp(pen, spot_of(point.at), () => {
-      caption(
-        pen,
-        if i < task.rounded.size { "✓" } else { "{i + 1}" },
-        Spot { y: 1.0 },
-        "bold 16px {sans}",
-        color: color,
-      )
-      caption(pen, point.name, Spot { y: -radius / size - 11.0 }, "bold 13px {sans}")
+      caption(pen, number, Spot { y: 1.0 }, "bold 16px {sans}", color: color)
     }, size: size)
   }
+}
+
+// It's drawn at its real size.
+pub fn zone(pen: Pen, point: TurningPoint, color: Str, size: F64, is_next: Bool = false) {
+  radius = F64(zone_radius) / sheet.meters_a_unit
+  circle(pen, spot_of(point.at), radius)
+  faintly(pen, if is_next { 0.85 } else { 0.4 }, () => fill(pen, paper))
+  stroke(pen, color, if is_next { 3.0 } else { 1.2 })
+  stamp(pen, spot_of(point.at), () => {
+    caption(pen, point.name, Spot { y: -radius / size - 11.0 }, "bold 13px {sans}")
+  }, size: size)
 }
 
 pub fn track(pen: Pen, samples: [Sample], color: Str, thickness: F64) {

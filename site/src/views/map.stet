@@ -69,6 +69,10 @@ fn paint_air(pen: Pen, size: F64) {
 // In the evening, the map shows where everyone went.
 fn paint_dusk(pen: Pen, size: F64) {
   sky.evening_light(pen, F64(sunset))
+  for point in Set.of(game.day.pilots.flat_map(pilot => pilot.task.points)) {
+    plans.zone(pen, point, sheet.ink, size)
+  }
+
   for field in game.day.world.fields { places.field(pen, field, false, size) }
   for i, member in game.members {
     plans.track(pen, game.day.traces[i], "rgb(255 250 235 / 0.8)", 4.0 * size)
@@ -90,15 +94,35 @@ fn paint_plans(pen: Pen, size: F64) {
 
 fn paint_aircraft(pen: Pen, moment: F64, size: F64) {
   markers = aircraft.markers(game.day, game.part_tick, size)
+
+  // Those at home go first, since the others fly over their tags.
+  for i, marker in markers {
+    if not game.day.pilots[i].is_home() { continue }
+    aircraft.parked_glider(pen, marker, game.members[i].color, size)
+    paint_tag(pen, marker, i, size)
+  }
+
   aircraft.towplane(pen, game.day, markers, game.part_tick, size)
   for i, marker in markers {
+    if game.day.pilots[i].is_home() { continue }
     if game.warnings[i] is not none { aircraft.alarm(pen, marker.pose.spot, moment, size) }
     aircraft.glider(pen, marker.pose, game.members[i].color, size)
   }
 
   for i, marker in markers {
-    aircraft.tag(pen, marker, game.members[i], game.day.pilots[i], i == game.selected, size)
+    if not game.day.pilots[i].is_home() { paint_tag(pen, marker, i, size) }
   }
+}
+
+fn paint_tag(pen: Pen, marker: aircraft.Marker, pilot: Int, size: F64) {
+  aircraft.tag(
+    pen,
+    marker,
+    game.members[pilot],
+    game.day.pilots[pilot],
+    pilot == game.selected,
+    size,
+  )
 }
 
 // A pilot's latest call hangs over them for a minute.

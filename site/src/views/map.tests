@@ -1,6 +1,7 @@
 import test_tabs { BrowserTab, TestColor, css, wait }
+import ../club/vale { abbey, castle, viaduct, windmill }
 import ../playing {
-  card, color_at, house_thermal, open_game, pull, with_ada_aloft, with_cleo_aloft,
+  air, card, color_at, house_thermal, open_game, pull, with_ada_aloft, with_cleo_aloft,
 }
 import ../rules/glide { Wing, plan }
 import ../rules/reach
@@ -127,4 +128,18 @@ test "the cross that a warning speaks of is drawn, even if it's beyond the pilot
   day.order(0, :go_via(mark))
   while not day.pilots[0].is_diverting() { day.advance() }
   expect has_red_cross(tab, day.pilots[0].flight.fix.at)
+}
+
+test "the evening map has the day's turning points, and no others" {
+  set_time_limit(120s)
+  tab = open_game()
+  playing.call_it_a_day(tab)
+  wait(1s)
+  meters_a_pixel = 90_000.0 / tab.bounding_box(air).width
+  for (point, is_drawn) in [(abbey, true), (windmill, true), (viaduct, true), (castle, false)] {
+    color = tab.color_at(air, F64(point.at.x) / meters_a_pixel, F64(point.at.y) / meters_a_pixel)
+
+    // The evening light covers less than half of the ground's color, and a zone covers more.
+    expect (color.a > 128) == is_drawn
+  }
 }
