@@ -2,19 +2,42 @@
 import ./club/vale
 import ./game
 import ./paint/aircraft
+import ./paint/routes
 import ./paint/sheet { Spot, spot_of }
 import ./rules/forecast { Forecast, after_queueing, try_out }
 import ./rules/pilot { Order }
 import ./rules/space { Point }
+import ./rules/task { zone_radius }
 import ./words { Verdict }
 
-// The order is none while letting go would do nothing.
-pub data Aim { pilot: Int, order: Order?, grip: Grip? }
+// The order is none while letting go would do nothing. It's kept as an ordinary one, since Shift
+// can make it an addition at any moment.
+pub data Aim { pilot: Int, order: Order?, grip: Grip?, is_adding: Bool = false }
 
 // The pointer that's aiming, and where it picked the pilot up, unless it began on a cloud.
 pub data Grip { pointer: Int, pickup: Spot? }
 
 pub var aim: Aim? = none
+
+var is_shift_held = false
+
+live is_adding = @aim is some(aim) and (aim.is_adding or @is_shift_held)
+
+// What letting go would give.
+pub live pending: Order? = @aim?.order.map(plain => as_given(plain))
+
+fn as_given(plain: Order) -> Order {
+  if @is_adding { return plain.added() }
+
+  // A pilot on the ground can only land at a field after their stops.
+  if plain is :land_at(field) and not game.day.pilots[game.selected].is_flying() {
+    :go_via(field.at)
+  } else {
+    plain
+  }
+}
+
+pub fn hold_shift(is_held: Bool) { @is_shift_held = is_held }
 
 // Whether a press where the pointer is would take hold of something.
 pub var can_grab = false
@@ -24,19 +47,29 @@ pub var can_grab = false
 live held_pilot = @aim?.pilot
 live day_at_turn = @held_pilot.map(pilot => after_queueing(game.day, pilot))
 
-pub live preview: Forecast? = if @aim is some(aim) and aim.order is some(order) {
-  try_out(@day_at_turn else panic("a pilot is held"), aim.pilot, order)
+pub live preview: Forecast? = if @held_pilot is some(pilot) and @pending is some(order) {
+  try_out(@day_at_turn else panic("a pilot is held"), pilot, order)
 } else {
   none
 }
 
-pub fn target() -> Point? { place_of(try @aim?.order) }
+pub fn target() -> Point? { place_of(try @pending) }
+
+// Where the selected pilot would set off from.
+pub fn origin() -> Point {
+  pilot = game.day.pilots[game.selected]
+  if @is_adding and pilot.stops.last() is some(stop) {
+    stop.at(game.day.tick)
+  } else {
+    pilot.flight.fix.at
+  }
+}
 
 fn place_of(order: Order) -> Point? { order.stop()?.at(game.day.tick) else order.field()?.at }
 
 pub fn verdict() -> Verdict? {
   held = try @aim
-  words.verdict(game.day.pilots[held.pilot], try held.order, @preview)
+  words.verdict(game.day.pilots[held.pilot], try @pending, @preview)
 }
 
 // How near the pointer has to come to each kind of thing, in units of the sheet.
@@ -44,15 +77,21 @@ const glider_radius = 16.0
 const field_radius = 12.0
 const cloud_radius = 30.0
 
-// A press on a pilot picks them up. One on a cloud aims the selected pilot at it.
+// A press on a pilot picks them up. One on the "+" begins an addition to the selected pilot's
+// route, and one on a cloud aims them at it.
 pub fn press(event: PointerEvent) {
   if event.button != 0 or @aim?.grip is not none { return }
   cancel()
   (spot, size) = locate(event)
-  if pilot_at(spot, size) is some(pilot) {
+  hold_shift(event.shift)
+  grip = Grip { pointer: event.id, pickup: spot }
+  if is_on_handle(spot, size) {
+    begin(Aim { pilot: game.selected, order: none, grip, is_adding: true })
+  } else if pilot_at(spot, size) is some(pilot) {
     game.select(pilot)
-    begin(Aim { pilot, order: none, grip: Grip { pointer: event.id, pickup: spot } })
-  } else if climb_at(spot, size) is some(order) {
+    begin(Aim { pilot, order: none, grip })
+  } else if climb_at(spot, size) is not none {
+    order = order_at(spot, size, game.selected)
     begin(Aim { pilot: game.selected, order, grip: Grip { pointer: event.id, pickup: none } })
   }
 }
@@ -66,7 +105,9 @@ fn begin(new_aim: Aim) {
 
 pub fn move(event: PointerEvent) {
   (spot, size) = locate(event)
-  @can_grab = pilot_at(spot, size) is not none or climb_at(spot, size) is not none
+  hold_shift(event.shift)
+  @can_grab =
+    is_on_handle(spot, size) or pilot_at(spot, size) is not none or climb_at(spot, size) is not none
   held = @aim else return
   grip = held.grip else return
   if grip.pointer != event.id { return }
@@ -96,7 +137,7 @@ pub fn step_through_fields(step: Int) {
 // The keyboard goes through its choices in order of their distance.
 fn step_through(take orders: List<Order>, step: Int) {
   here = game.day.pilots[game.selected].flight.fix.at
-  orders.sort_by(order => here.distance_to(place_of(order) else here))
+  orders.sort_by(order => distance(here, order))
   current = orders.find_where(order => @aim?.order == order)
   chosen = orders.get(current.map(at => at + step) else 0) else return
   begin(Aim { pilot: game.selected, order: chosen, grip: none })
@@ -114,7 +155,7 @@ pub fn move_mark(east: Int, south: Int) {
 }
 
 pub fn confirm() {
-  if @aim is some(aim) and aim.order is some(order) { game.give(aim.pilot, order) }
+  if @aim is some(aim) and @pending is some(order) { game.give(aim.pilot, order) }
   cancel()
 }
 
@@ -125,12 +166,18 @@ task cancel_on_blur {
   loop {
     await Window.wait_for(["blur"])
     cancel()
+    hold_shift(false)
   }
 }
 
 // The pointer's spot on the sheet, and the size that symbols are drawn at.
 fn locate(event: PointerEvent) -> (Spot, F64) {
   (Spot { x: event.x, y: event.y } * (sheet.width / event.width), sheet.symbol_size(event.width))
+}
+
+fn is_on_handle(spot: Spot, size: F64) -> Bool {
+  markers = aircraft.markers(game.day, game.part_tick, size)
+  routes.handle(game.day, game.selected, markers, size)?.is_under(spot, size) else false
 }
 
 fn pilot_at(spot: Spot, size: F64) -> Int? {
@@ -151,19 +198,31 @@ fn pilot_at(spot: Spot, size: F64) -> Int? {
 
 // A cloud wins over a field that's under it, since landing by mistake would end a pilot's day.
 fn order_at(spot: Spot, size: F64, pilot: Int) -> Order {
-  if climb_at(spot, size) is some(order) { return order }
+  choices = [climb_at(spot, size), turn_at(spot, pilot)].filter_map(choice => choice)
+  if choices.min_by(order => distance(spot.point(), order)) is some(order) { return order }
   field =
     vale.fields.first_where(field => spot_of(field.at).distance_to(spot) <= field_radius * size)
-  if field is some(found) and game.day.pilots[pilot].is_flying() {
+  if field is some(found) and can_pick_field(pilot) {
     :land_at(found)
   } else {
     :go_via(spot.point())
   }
 }
 
+fn can_pick_field(index: Int) -> Bool {
+  game.day.pilots[index].is_flying() or not game.day.pilots[index].stops.is_empty()
+}
+
+fn distance(from: Point, order: Order) -> F64 { from.distance_to(place_of(order) else from) }
+
+fn turn_at(spot: Spot, pilot: Int) -> Order? {
+  left = game.day.pilots[pilot].turns_left()
+  :round(try left.first_where(point => spot.point().is_within(zone_radius, point.at)))
+}
+
 fn climb_at(spot: Spot, size: F64) -> Order? {
   nearest =
     try game.rising.min_by(thermal => thermal.place(game.day.tick).distance_to(spot.point()))
-  distance = spot_of(nearest.place(game.day.tick)).distance_to(spot)
-  if distance <= cloud_radius * size.sqrt() { :climb(nearest) } else { none }
+  offset = spot_of(nearest.place(game.day.tick)).distance_to(spot)
+  if offset <= cloud_radius * size.sqrt() { :climb(nearest) } else { none }
 }

@@ -1,8 +1,11 @@
 import math
 import test_tabs { css, wait }
 import ./club/season { briefings }
+import ./club/cases { cloud_at }
+import ./club/vale
 import ./playing {
-  air, card, house_thermal, open_game, point_at, pull, time_shown, verdict_shown, with_ada_aloft,
+  air, card, handle, house_thermal, open_game, point_at, pull, time_shown, verdict_shown,
+  with_ada_aloft, with_ada_climbing,
 }
 import ./rules/space { km }
 
@@ -129,4 +132,79 @@ test "a glider that's flying over a parked pilot's tag is picked up before them"
     tab.pointer_up()
     expect tab.attribute(name, "aria-pressed") == "true"
   }
+}
+
+test "dragging the + adds a stop, by mouse or by touch" {
+  set_time_limit(120s)
+  tab = open_game()
+  var day = with_ada_climbing(tab)
+  pull(tab, handle(day, 0), km(46.5, 9.5))
+  expect verdict_shown(tab) == "B: Round the Abbey at 709 m"
+  tab.pointer_up()
+  expect card(tab, "ada", ".doing").starts_with("Climbing")
+  day.order(0, :add(:turn(vale.abbey)))
+  tab.finger_down(air, F64(handle(day, 0).x) / 75.0, F64(handle(day, 0).y) / 75.0)
+  tab.finger_move(air, 316.0, 403.0)
+  expect verdict_shown(tab) == "C: Too low: would divert to Norbury Strip"
+  tab.finger_up()
+  day.order(0, :add(:cloud(cloud_at(day, km(23.7, 30.2)))))
+  pull(tab, handle(day, 0), km(50.0, 40.0))
+  expect verdict_shown(tab).starts_with("D: ")
+}
+
+test "Shift makes an order an addition for as long as it's held" {
+  set_time_limit(120s)
+  tab = open_game()
+  day = with_ada_climbing(tab)
+  pull(tab, day.pilots[0].flight.fix.at, km(39.9, 22.2))
+  for _ in 0..2 {
+    tab.key_down("shift")
+    expect verdict_shown(tab) == "B: Climb 403 m at 2.0 m/s"
+    tab.key_up("shift")
+    expect verdict_shown(tab) == "Climb 847 m at 2.0 m/s"
+  }
+
+  tab.key_down("shift")
+  tab.pointer_up()
+  expect card(tab, "ada", ".doing").starts_with("Climbing")
+  pull(tab, km(27.5, 19.5), km(27.5, 19.5))
+  expect verdict_shown(tab) == "C: No climb left by then"
+}
+
+test "a route can be laid on the ground, with a field to land at once it has a stop" {
+  set_time_limit(120s)
+  tab = open_game()
+  var day = briefings[0].begin(vale.survey())
+  tab.click("Cleo")
+  pull(tab, handle(day, 2), km(41.0, 46.0))
+  expect verdict_shown(tab) == "A: Tow this way"
+  point_at(tab, km(39.8, 41.7))
+  tab.pointer_up()
+  day.order(2, :climb(cloud_at(day, km(39.8, 41.7))))
+  pull(tab, handle(day, 2), vale.viaduct.at)
+  expect verdict_shown(tab) == "B: Round the Viaduct at 1,054 m"
+  point_at(tab, km(41.0, 46.0))
+  expect verdict_shown(tab) == "Land out at Otter Farm"
+}
+
+test "a pilot's own turning point is a stop, unless a cloud's middle is nearer" {
+  set_time_limit(120s)
+
+  // The White Horse is at 11, 52, with a cloud at 11.9, 51.8. It's on Ada's task, and not Elsa's.
+  (ada, elsa) = (km(41.9, 31.2), km(41.9, 29.5))
+  (tag, name, to, doing) = each(
+    (ada, "ada", km(11.3, 52.0), "Gliding to White Horse"),
+    (ada, "ada", km(11.6, 51.9), "Gliding to a cloud"),
+    (ada, "ada", km(9.4, 52.0), "Gliding to your mark"),
+    (elsa, "elsa", km(9.6, 52.0), "Gliding to your mark"),
+  )
+
+  tab = open_game()
+  tab.click("Days")
+  tab.click("Stiff Westerly")
+  pull(tab, tag, to)
+  tab.pointer_up()
+  tab.click("Fast")
+  wait(3500ms)
+  expect card(tab, name, ".doing") == doing
 }

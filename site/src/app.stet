@@ -1,6 +1,7 @@
 // A game about shepherding a gliding club through one afternoon.
 import widgets/dialog
 import widgets/tooltips
+import ./aiming
 import ./game
 import ./keys
 import ./views/days { DayPicker }
@@ -14,7 +15,7 @@ import ./views/top_bar { TopBar }
 import ./views/traces { Traces }
 
 view Page() {
-  <div class="page light" on.keydown={keys.press(event)}>
+  <div class="page light" on.keydown={keys.press(event)} on.keyup={aiming.hold_shift(event.shift)}>
     <TopBar/>
     <main class.evening={game.is_evening}>
       <div class="stage"><ValeMap/><Tip/></div>

@@ -41,6 +41,8 @@ live pilot_commands = List.filled_by(game.members.size, pilot => {
 var listener = shortcuts.Listener()
 
 pub fn press(event: KeyEvent) {
+  aiming.hold_shift(event.shift)
+
   // Unless there's an order to give, Enter belongs to the button that has the focus, and the arrows
   // scroll the page.
   usable = @commands.filter(command => {

@@ -2,6 +2,8 @@
 import test_tabs { BrowserTab, TestColor, css, open_blank_tab, wait }
 import ./club/season { briefings }
 import ./club/vale
+import ./paint/aircraft
+import ./paint/routes
 import ./rules/day { Day }
 import ./rules/pilot { Order }
 import ./rules/space { Point, km }
@@ -82,6 +84,27 @@ pub fn pull(tab: BrowserTab, from: Point, to: Point) {
   point_at(tab, from)
   tab.pointer_down()
   point_at(tab, to)
+}
+
+// Where the "+" is, when that pilot is selected.
+pub fn handle(day: Day, pilot: Int) -> Point {
+  found = routes.handle(day, pilot, aircraft.markers(day, 0.0, 1.0), 1.0) else panic("no handle")
+  found.spot.point()
+}
+
+// Ada at 12:06 on the first day, climbing through 1,106 m with the clock paused.
+pub fn with_ada_climbing(tab: BrowserTab) -> Day {
+  tab.set_frame_rate(4)
+  tab.click("Ada: Tow")
+  tab.click("Fast")
+  while time_shown(tab) != "12:06" { wait(250ms) }
+  tab.click("Pause")
+  expect card(tab, "ada", ".height") == "1,106 m"
+  tab.set_frame_rate(2)
+  var day = briefings[0].begin(vale.survey())
+  day.order(0, :fly_task)
+  for _ in 0..90 { day.advance() }
+  day
 }
 
 pub fn verdict_shown(tab: BrowserTab) -> Text { tab.texts(css("#verdict")).join("") }

@@ -14,8 +14,9 @@ pub data Pose { spot: Spot, heading: F64 }
 // A rectangle, by its middle and half its size.
 pub data Patch { middle: Spot, half: Spot = Spot {} }
 
-// Where a pilot's glider and name tag are drawn. Either one can be picked up.
-pub data Marker { pose: Pose, tag: Patch }
+// Where a pilot's glider and name tag are drawn. Either one can be picked up. The pose of one
+// that's circling goes round `glider`.
+pub data Marker { glider: Spot, pose: Pose, tag: Patch }
 
 const tag_height = 18.0
 
@@ -38,14 +39,14 @@ pub fn markers(day: Day, part_tick: F64, size: F64) -> List<Marker> {
   for i, pilot in day.pilots {
     pose = pose_of(pilot, anchors[i], day.tick, F64(day.tick) + part_tick + 5.0 * F64(i))
     if pilot.is_home() {
-      placed.push(Marker { pose, tag: home_tag(pilot, i, count, size) })
+      placed.push(Marker { glider: anchors[i], pose, tag: home_tag(pilot, i, count, size) })
       continue
     }
 
     // A glider that has drifted off the map can still be picked up by its tag.
     tag = free_patch(anchors[i].nearest_on_sheet(), tag_half(pilot, size), taken, size)
     taken.push(tag)
-    placed.push(Marker { pose, tag })
+    placed.push(Marker { glider: anchors[i], pose, tag })
   }
 
   placed
@@ -95,7 +96,7 @@ fn pose_of(pilot: Pilot, spot: Spot, tick: Int, moment: F64) -> Pose {
 }
 
 // A tag goes on either side of its glider, as nearly level with it as there's room for.
-fn free_patch(anchor: Spot, half: Spot, taken: [Patch], size: F64) -> Patch {
+pub fn free_patch(anchor: Spot, half: Spot, taken: [Patch], size: F64) -> Patch {
   across = 20.0 * size + half.x
   for rise in 0..250 by 2 {
     for (side, way) in [(1.0, 1.0), (1.0, -1.0), (-1.0, 1.0), (-1.0, -1.0)] {

@@ -29,8 +29,8 @@ pub fn Spot.shifted(self, right: F64, down: F64) -> Spot { Spot { x: @x + right,
 pub fn Spot.distance_to(self, other: Spot) -> F64 { (other.x - @x).hypot(other.y - @y) }
 pub fn Spot.is_on_sheet(self) -> Bool { 0.0 <= @x <= width and 0.0 <= @y <= height }
 
-pub fn Spot.nearest_on_sheet(self) -> Spot {
-  Spot { x: @x.clamp(0.0, width), y: @y.clamp(0.0, height) }
+pub fn Spot.nearest_on_sheet(self, inset: F64 = 0.0) -> Spot {
+  Spot { x: @x.clamp(inset, width - inset), y: @y.clamp(inset, height - inset) }
 }
 
 pub fn circle(pen: Pen, middle: Spot, radius: F64) {

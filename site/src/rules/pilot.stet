@@ -34,6 +34,12 @@ pub fn Order.stop(self) -> Stop? {
   }
 }
 
+// The same order, as an addition.
+pub fn Order.added(self) -> Order {
+  if @stop() is some(stop) { return :add(stop) }
+  if @field() is some(field) { :land_after(field) } else { self }
+}
+
 pub fn Order.field(self) -> Field? {
   if self is :land_at(field) | :land_after(field) { field } else { none }
 }

@@ -6,6 +6,7 @@ import ../paint/aircraft
 import ../paint/ground
 import ../paint/places
 import ../paint/plans
+import ../paint/routes
 import ../paint/sheet { Pen, spot_of }
 import ../paint/sky
 import ../rules/clock { minutes, sunset }
@@ -24,8 +25,18 @@ fn paint_ground(canvas: HTMLCanvasElement) {
 }
 
 // The picture can only change when one of these does, so a game that's paused isn't repainted.
-live scene =
-  (game.day_number, game.day.tick, game.part_tick, game.selected, game.forecasts, aiming.aim)
+live scene = (
+  game.day_number,
+  game.day.tick,
+  game.part_tick,
+  game.selected,
+  game.forecasts,
+  @stops,
+  aiming.aim,
+  aiming.pending,
+)
+
+live stops = game.day.pilots.map(pilot => pilot.stops)
 
 fn keep_painting(canvas: HTMLCanvasElement) {
   pen = canvas.get_context("2d") else return
@@ -59,6 +70,7 @@ fn paint_air(pen: Pen, size: F64) {
 
   paint_ways_ahead(pen, size)
   paint_aircraft(pen, moment, size)
+  paint_routes(pen, size)
   if aiming.target() is some(target) and aiming.verdict() is some(verdict) {
     plans.aim_ring(pen, spot_of(target), verdict, size)
   } else {
@@ -125,6 +137,26 @@ fn paint_tag(pen: Pen, marker: aircraft.Marker, pilot: Int, size: F64) {
   )
 }
 
+// The selected pilot's letters go over the others.
+fn paint_routes(pen: Pen, size: F64) {
+  for pilot in 0..game.members.size {
+    if pilot != game.selected { paint_letters(pen, pilot, size) }
+  }
+
+  paint_letters(pen, game.selected, size)
+  markers = aircraft.markers(game.day, game.part_tick, size)
+  if aiming.pending is none
+      and routes.handle(game.day, game.selected, markers, size) is some(handle) {
+    routes.plus(pen, handle, game.members[game.selected].color, size)
+  }
+}
+
+fn paint_letters(pen: Pen, pilot: Int, size: F64) {
+  for i, badge in routes.letters(game.day, pilot, size) {
+    routes.letter(pen, badge, i, game.members[pilot].color, pilot == game.selected, size)
+  }
+}
+
 // A pilot's latest call hangs over them for a minute.
 fn paint_calls(pen: Pen, size: F64) {
   for i, pilot in game.day.pilots {
@@ -137,9 +169,7 @@ fn paint_calls(pen: Pen, size: F64) {
 
 // A pilot who's being aimed shows the way that they'd go, in place of the way that they're going.
 fn paint_ways_ahead(pen: Pen, size: F64) {
-  if aiming.target() is some(target) {
-    plans.aim_line(pen, game.day.pilots[game.selected].flight.fix.at, target, size)
-  }
+  if aiming.target() is some(target) { plans.aim_line(pen, aiming.origin(), target, size) }
 
   for i, member in game.members {
     if i == game.selected and aiming.preview is some(preview) {

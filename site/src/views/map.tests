@@ -1,7 +1,8 @@
 import test_tabs { BrowserTab, TestColor, css, wait }
 import ../club/vale { abbey, castle, viaduct, windmill }
 import ../playing {
-  air, card, color_at, house_thermal, open_game, pull, with_ada_aloft, with_cleo_aloft,
+  air, card, color_at, handle, house_thermal, open_game, pull, with_ada_aloft, with_ada_climbing,
+  with_cleo_aloft,
 }
 import ../rules/glide { Wing, plan }
 import ../rules/reach
@@ -141,5 +142,23 @@ test "the evening map has the day's turning points, and no others" {
 
     // The evening light covers less than half of the ground's color, and a zone covers more.
     expect (color.a > 128) == is_drawn
+  }
+}
+
+test "each stop has its letter, and the + is beside the last" {
+  set_time_limit(120s)
+  tab = open_game()
+  var day = with_ada_climbing(tab)
+  for mark in [km(45.0, 24.0), km(54.0, 36.0)] {
+    old_handle = handle(day, 0)
+    expect is_red(color_at(tab, old_handle))
+    pull(tab, old_handle, mark)
+    tab.pointer_up()
+    day.order(0, :add(:place(mark)))
+    expect not is_red(color_at(tab, old_handle)) and handle(day, 0).is_within(3000, mark)
+  }
+
+  for badge in routes.letters(day, 0, 1.0) {
+    expect is_red(color_at(tab, badge.spot.shifted(-6.5, 0.0).point()))
   }
 }
