@@ -21,13 +21,13 @@ pub var aim: Aim? = none
 
 var is_shift_held = false
 
-live is_adding = @aim is some(aim) and (aim.is_adding or @is_shift_held)
+fn is_adding() -> Bool { @is_shift_held or @aim?.is_adding == true }
 
 // What letting go would give.
 pub live pending: Order? = @aim?.order.map(plain => as_given(plain))
 
 fn as_given(plain: Order) -> Order {
-  if @is_adding { return plain.added() }
+  if is_adding() { return plain.added() }
 
   // A pilot on the ground can only land at a field after their stops.
   if plain is :land_at(field) and not game.day.pilots[game.selected].is_flying() {
@@ -58,7 +58,7 @@ pub fn target() -> Point? { place_of(try @pending) }
 // Where the selected pilot would set off from.
 pub fn origin() -> Point {
   pilot = game.day.pilots[game.selected]
-  if @is_adding and pilot.stops.last() is some(stop) {
+  if is_adding() and pilot.stops.last() is some(stop) {
     stop.at(game.day.tick)
   } else {
     pilot.flight.fix.at
@@ -129,29 +129,39 @@ pub fn step_through_clouds(step: Int) {
   step_through(game.rising.map(thermal => Order.climb(thermal)), step)
 }
 
+pub fn step_through_turns(step: Int) {
+  step_through(game.day.pilots[game.selected].turns_left().map(point => Order.round(point)), step)
+}
+
 pub fn step_through_fields(step: Int) {
-  if not game.day.pilots[game.selected].is_flying() { return }
+  pilot = game.day.pilots[game.selected]
+  if not pilot.is_flying() and (pilot.stops.is_empty() or not is_adding()) { return }
   step_through(vale.fields.map(field => Order.land_at(field)), step)
 }
 
 // The keyboard goes through its choices in order of their distance.
 fn step_through(take orders: List<Order>, step: Int) {
-  here = game.day.pilots[game.selected].flight.fix.at
+  here = origin()
   orders.sort_by(order => distance(here, order))
   current = orders.find_where(order => @aim?.order == order)
   chosen = orders.get(current.map(at => at + step) else 0) else return
-  begin(Aim { pilot: game.selected, order: chosen, grip: none })
+  aim_by_key(chosen)
 }
 
-// Aims some kilometers from the place that's aimed at now, or else from the pilot.
+// Once a key has aimed with Shift, it's an addition until it's given or dropped.
+fn aim_by_key(order: Order) {
+  begin(Aim { pilot: game.selected, order, grip: none, is_adding: is_adding() })
+}
+
+// Aims some kilometers from the place that's aimed at now, or else from the origin.
 pub fn move_mark(east: Int, south: Int) {
-  from = target() else game.day.pilots[game.selected].flight.fix.at
+  from = target() else origin()
   mark = Point {
     x: (from.x + 1000 * east).clamp(0, vale.corner.x),
     y: (from.y + 1000 * south).clamp(0, vale.corner.y),
   }
 
-  begin(Aim { pilot: game.selected, order: :go_via(mark), grip: none })
+  aim_by_key(:go_via(mark))
 }
 
 pub fn confirm() {

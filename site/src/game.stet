@@ -76,6 +76,11 @@ pub fn give(pilot: Int, order: Order) {
   if @day.tick == 0 and @pace == :paused { @pace = :steady }
 }
 
+pub fn undo(pilot: Int) {
+  select(pilot)
+  @day.undo(pilot)
+}
+
 pub fn shortcut_for(index: Int) -> Shortcut? {
   pilot = try @day.pilots.get(index)
   if not @day.can_order(index) { return none }

@@ -1,5 +1,5 @@
 import test_tabs { wait }
-import ./playing { card, open_game, time_shown, verdict_shown, with_ada_aloft }
+import ./playing { card, open_game, time_shown, verdict_shown, with_ada_aloft, with_ada_climbing }
 import ./club/vale
 import ./rules/day { Day }
 import ./rules/forecast { try_out }
@@ -68,15 +68,29 @@ test "the keys can send a tow to a mark, but can't land a pilot who's on the gro
 }
 
 // This match has no `else`, so a new kind of order has to be given keys.
-fn keys_for(order: Order, day: Day) -> List<Text> {
-  here = day.pilots[0].flight.fix.at
+fn keys_for(order: Order, day: Day, here: Point) -> List<Text> {
   match order {
-    :fly_task => ["t", "t"]
+    :fly_task => if day.pilots[0].bound_for is none { ["t", "t"] } else { ["t"] }
     :climb(thermal) => {
       rising = day.clouds().filter(other => other.is_rising(day.tick))
       presses_to("c", here, thermal.place(day.tick), rising.map(other => other.place(day.tick)))
     }
-    :round(_) | :add(_) | :land_after(_) => panic("the page can't give this yet")
+    :round(point) =>
+      presses_to("r", here, point.at, day.pilots[0].turns_left().map(other => other.at))
+
+    // Shift is only held for the first key.
+    :add(_) | :land_after(_) => {
+      plain: Order = match order.stop() {
+        some(:cloud(thermal)) => :climb(thermal)
+        some(:place(place)) => :go_via(place)
+        some(:turn(point)) => :round(point)
+        none => :land_at(order.field() else panic("it has a field"))
+      }
+
+      var keys = keys_for(plain, day, day.pilots[0].stops.last()?.at(day.tick) else here)
+      keys[0] = "shift+{keys[0]}"
+      keys
+    }
     :land_at(field) => presses_to("l", here, field.at, vale.fields.map(other => other.at))
     :go_via(place) => {
       (east, south) = ((place.x - here.x) / 1000, (place.y - here.y) / 1000)
@@ -102,11 +116,19 @@ test "the keys can give every kind of order" {
     Order.climb(cloud),
     Order.go_via(Point { x: here.x + 4000, y: here.y - 7000 }),
     Order.go_via(Point { x: here.x - 6000, y: here.y + 5000 }),
+    Order.round(vale.windmill),
+    Order.add(:place(Point { x: vale.windmill.at.x + 2000, y: vale.windmill.at.y - 1000 })),
+    Order.add(:turn(vale.abbey)),
+    Order.land_after(vale.fields[2]),
+    Order.add(:cloud(cloud)),
+    Order.round(vale.abbey),
+    Order.land_at(vale.home),
+    Order.go_via(Point { x: here.x + 1000, y: here.y }),
     Order.fly_task,
     Order.land_at(vale.fields[2]),
     Order.land_at(vale.home),
   ] {
-    for key in keys_for(order, day) { tab.press(key) }
+    for key in keys_for(order, day, here) { tab.press(key) }
     if order != :fly_task {
       expect verdict_shown(tab) == words.verdict(day.pilots[0], order, try_out(day, 0, order)).text
       tab.press("enter")
@@ -114,5 +136,30 @@ test "the keys can give every kind of order" {
 
     day.order(0, order)
     expect card(tab, "ada", ".doing") == words.status(day, 0)
+    expect card(tab, "ada", ".stops").starts_with("{day.pilots[0].stops.size}".replace("0", "No"))
   }
+}
+
+test "Shift and Enter add the order that's aimed, and U takes it off again" {
+  set_time_limit(120s)
+  tab = open_game()
+  _ = with_ada_climbing(tab)
+  for key in ["r", "r", "e", "r"] { tab.press(key) }
+  expect verdict_shown(tab).starts_with("Too low")
+  tab.key_down("shift")
+  expect verdict_shown(tab) == "B: Round the Abbey at 709 m"
+  tab.press("enter")
+  tab.key_up("shift")
+  expect card(tab, "ada", ".stops") == "2 stops"
+  tab.press("u")
+  expect card(tab, "ada", ".stops") == "1 stop" and card(tab, "ada", ".doing").starts_with("Climb")
+}
+
+test "the keys can lay a route on the ground, with a field after it" {
+  set_time_limit(120s)
+  tab = open_game()
+  for key in ["m", "up", "enter", "l"] { tab.press(key) }
+  expect verdict_shown(tab) == ""
+  tab.press("shift+l")
+  expect verdict_shown(tab) == "Land at home"
 }

@@ -22,12 +22,14 @@ li.selected { border-color: var(--pilot); box-shadow: 0 0 0 1px var(--pilot) }
 /* The name's button covers the whole card, under the command's. */
 .name { position: static; color: var(--pilot); font: 700 1.1rem var(--font-heading) }
 .name::after { content: ""; position: absolute; inset: 0 }
-.command { position: relative; min-height: 24px; height: 24px }
+.command, .undo { position: relative; min-height: 24px; height: 24px }
 
 .doing { flex: 1; overflow: hidden; text-overflow: ellipsis; white-space: nowrap }
 .height { width: 4.2em; font-variant-numeric: tabular-nums }
 .margin { width: 8.4em; text-align: end; font-variant-numeric: tabular-nums }
 small { color: var(--muted-foreground); font-size: 0.75rem }
+.stops { flex: none; width: 5em; margin-inline-start: auto; border-radius: 9px; background: #efead6; font-size: 0.72rem; text-align: center }
+.stops.idle { background: #ffd54a; font-weight: 700 }
 .urgent { color: #b93400; font-weight: 700 }
 
 .gauge { flex: 1; height: 6px; overflow: hidden; border-radius: 3px; background: #e9e3cc }

@@ -31,6 +31,11 @@ view Card(index: Int) {
         {member.title}
       </button>
       <span class="doing">{words.status(game.day, index)}</span>
+      if not pilot.stops.is_empty() {
+        <button class="small undo" aria-label="{member.title}: Undo" on.click={game.undo(index)}>
+          "Undo"
+        </button>
+      }
       <Command index={index}/>
     </div>
     <div class="line">
@@ -41,6 +46,7 @@ view Card(index: Int) {
           "{member.glider}, glides {member.wing.airspeed * meter / member.wing.sink_rate} to 1"
         </small>
       }
+      <Stops pilot={pilot}/>
     </div>
     <TaskLine pilot={pilot}/>
   </li>
@@ -58,6 +64,18 @@ view Command(index: Int) {
   >
     {shortcut.label}
   </button>
+}
+
+// A pilot who's sinking with nowhere to stop is the one to see to next.
+view Stops(pilot: Pilot) {
+  count = pilot.stops.size
+
+  <span
+    class="stops"
+    class.idle={count == 0 and pilot.is_flying() and pilot.flight.phase is not :landing(_)}
+  >
+    if count == 0 { "No stops" } else { {count.with_noun("stop")} }
+  </span>
 }
 
 view Instruments(pilot: Pilot, ticks_left: Int?) {

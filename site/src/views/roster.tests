@@ -1,6 +1,9 @@
 import test_tabs { css, wait }
 import ../club/vale
-import ../playing { card, open_game, with_ada_aloft, with_cleo_aloft }
+import ../playing {
+  card, handle, open_game, pull, verdict_shown, with_ada_aloft, with_ada_climbing, with_cleo_aloft,
+}
+import ../rules/space { km }
 
 with test_tabs
 
@@ -74,4 +77,35 @@ test "the margin on a card is for that pilot's own glider, whoever is selected" 
   // Cleo is 699 m above the airfield. At 18.4 m/s it's 92 ticks away, which cost 386.4 m.
   expect (day.pilots[3].flight.fix.at.distance_to(vale.home.at) / (4.0 * 18.4)).ceil() == 92.0
   expect card(tab, "cleo", ".margin") == "{699 - 387 - 150} m margin"
+}
+
+test "a card counts the stops up to five, Undo takes one off, and Home clears them" {
+  set_time_limit(120s)
+  tab = open_game()
+  var day = with_ada_climbing(tab)
+  expect tab.texts(css(".stops")) == ["1 stop", "No stops", "No stops"]
+  for mark in [km(42.0, 27.0), km(48.0, 24.0), km(48.0, 36.0), km(36.0, 36.0)] {
+    pull(tab, handle(day, 0), mark)
+    tab.pointer_up()
+    day.order(0, :add(:place(mark)))
+  }
+
+  expect card(tab, "ada", ".stops") == "5 stops"
+  pull(tab, handle(day, 0), km(30.0, 30.0))
+  expect verdict_shown(tab) == "The route is full"
+  tab.pointer_up()
+  expect card(tab, "ada", ".stops") == "5 stops"
+  tab.click("Ada: Undo")
+  expect card(tab, "ada", ".stops") == "4 stops" and tab.count(css(".idle")) == 0
+  tab.click("Ada: Home")
+  expect tab.texts(css(".idle")) == ["No stops"] and not tab.is_visible("Ada: Undo")
+}
+
+test "Cancel clears a route that was laid on the ground" {
+  set_time_limit(120s)
+  tab = open_game()
+  for key in ["m", "up", "enter", "shift+r", "enter"] { tab.press(key) }
+  expect card(tab, "ada", ".stops") == "2 stops"
+  tab.click("Ada: Cancel")
+  expect card(tab, "ada", ".stops") == "No stops"
 }
