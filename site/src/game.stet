@@ -5,7 +5,8 @@ import ./aiming
 import ./club/season { briefings }
 import ./club/vale
 import ./rules/clock { sunset }
-import ./rules/forecast { way_ahead }
+import ./rules/day { Day }
+import ./rules/forecast { route_ahead, way_ahead, way_along }
 import ./rules/pilot { Order }
 import ./rules/space { Point }
 
@@ -35,6 +36,9 @@ pub var popup: Popup? = none
 // How far time has run into the next tick, from 0 to 1. It only smooths the picture.
 pub var part_tick = 0.0
 
+// The day as the last order left it. All that has happened since follows from that.
+var day_as_ordered: Day? = none
+
 pub live briefing = briefings[@day_number]
 pub live members = @briefing.entries.map(entry => entry.member)
 pub live is_evening = @day.is_over()
@@ -49,6 +53,15 @@ pub live outlines: List<List<Point>> = @day.pilots.map(pilot => {
 
 pub live forecasts = @day.pilots.map(pilot => way_ahead(pilot, @day.tick))
 pub live warnings = @forecasts.map(ahead => ahead.time_to_diversion())
+
+// A whole route is too long to fly at every tick, so it's flown once for each order or selection.
+live selected_route = if @day_as_ordered is some(ordered) {
+  route_ahead(ordered, @selected)
+} else {
+  none
+}
+
+pub live selected_way = way_along(@selected_route, @forecasts[@selected])
 
 pub live fields_in_reach =
   vale.fields.filter(field => @day.pilots[@selected].flight.can_reach(field))
@@ -69,8 +82,13 @@ pub fn select(pilot: Int) {
   @selected = pilot
 }
 
+fn change_plans(change: fn(edit Day)) {
+  change(edit @day)
+  @day_as_ordered = @day
+}
+
 pub fn give(pilot: Int, order: Order) {
-  @day.order(pilot, order)
+  change_plans(day => day.order(pilot, order))
 
   // The clock waits at noon for the first tow.
   if @day.tick == 0 and @pace == :paused { @pace = :steady }
@@ -78,7 +96,7 @@ pub fn give(pilot: Int, order: Order) {
 
 pub fn undo(pilot: Int) {
   select(pilot)
-  @day.undo(pilot)
+  change_plans(day => day.undo(pilot))
 }
 
 pub fn shortcut_for(index: Int) -> Shortcut? {
@@ -97,7 +115,7 @@ pub fn take_shortcut(pilot: Int) {
   shortcut = shortcut_for(pilot) else return
   match shortcut {
     :tow | :resume => give(pilot, :fly_task)
-    :cancel => @day.leave_queue(pilot)
+    :cancel => change_plans(day => day.leave_queue(pilot))
     :home => give(pilot, :land_at(vale.home))
   }
 }
@@ -113,13 +131,13 @@ pub action call_it_a_day() {
     accept: "Call them home",
     decline: "Keep flying",
   ) {
-    @day.wind_up()
+    change_plans(day => day.wind_up())
   }
 }
 
 pub fn begin_day(number: Int) {
   aiming.cancel()
-  (@day_number, @day) = (number, briefings[number].begin(@terrain))
+  (@day_number, @day, @day_as_ordered) = (number, briefings[number].begin(@terrain), none)
   (@pace, @part_tick, @selected, @popup) = (:paused, 0.0, 0, none)
 }
 

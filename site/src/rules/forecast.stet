@@ -59,6 +59,22 @@ pub fn way_ahead(pilot: Pilot, now: Int) -> Forecast {
   forecast
 }
 
+// The pilot's whole route, after any wait for a tow. It holds good until the next order.
+pub fn route_ahead(take day: Day, pilot: Int) -> Forecast? {
+  if day.pilots[pilot].stops.is_empty() and day.pilots[pilot].bound_for is none { return none }
+  while day.queue.has(pilot) { day.advance() }
+  if day.pilots[pilot].is_flying() { look_ahead(day.pilots[pilot], day.tick) } else { none }
+}
+
+// What's left of a route, or else the pilot's way ahead, if that ends in a diversion or the route
+// is over.
+pub fn way_along(route: Forecast?, way: Forecast) -> Forecast {
+  whole = route else return way
+  flown = max(0, way.start - whole.start)
+  if way.is_diversion() or flown >= whole.ticks() { return way }
+  Forecast { ..whole, start: whole.start + flown, track: whole.track[flown..] }
+}
+
 // Flies until the first stop is done, or else to a turning point or a landing.
 fn Forecast.fly_a_leg(edit self, edit pilot: Pilot) {
   first_stop = pilot.stops.first()

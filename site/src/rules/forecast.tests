@@ -1,5 +1,6 @@
 import ./clock { last_tow }
 import ./fixtures { above, club, off_tow, small_day, strip, thermal_at }
+import ./route { Stop }
 import ./space { km, meter }
 import ./world { Wind }
 
@@ -83,5 +84,25 @@ test "an order comes out the same whether or not the wait in the queue is flown 
     for order in orders {
       expect try_out(at_turn, pilot, order) == try_out(day, pilot, order)
     }
+  }
+}
+
+test "a route that's flown once is still right at every later tick, on the ground and in the air" {
+  cloud = thermal_at(km(17.0, 20.0), ends: each(50, 200, 1000))
+  var day = small_day(km(1.0, 20.0), thermals: [cloud, thermal_at(km(20.0, 24.0))])
+  day.order(0, :go_via(club.at))
+  for stop in [Stop.cloud(cloud), :place(km(each(14.0, 1.0), 22.0)), :place(km(15.0, 18.0))] {
+    day.order(1, :add(stop))
+  }
+
+  if each(true, false) { day.order(1, :land_after(club)) }
+  route = route_ahead(day, 1)
+  while day.queue.has(1) or day.pilots[1].is_flying() {
+    way = way_ahead(day.pilots[1], day.tick)
+    (kept, fresh) = (way_along(route, way), way_along(route_ahead(day, 1), way))
+    expect (kept.start, kept.track, kept.outcome) == (fresh.start, fresh.track, fresh.outcome)
+    expect kept.start == if day.queue.has(1) { 90 } else { day.tick }
+    if way.time_to_diversion() is not none { expect kept == way }
+    day.advance()
   }
 }

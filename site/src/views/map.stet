@@ -31,6 +31,7 @@ live scene = (
   game.part_tick,
   game.selected,
   game.forecasts,
+  game.selected_way,
   @stops,
   aiming.aim,
   aiming.pending,
@@ -172,8 +173,8 @@ fn paint_ways_ahead(pen: Pen, size: F64) {
   if aiming.target() is some(target) { plans.aim_line(pen, aiming.origin(), target, size) }
 
   for i, member in game.members {
-    if i == game.selected and aiming.preview is some(preview) {
-      plans.way_ahead(pen, preview, member.color, size)
+    if i == game.selected {
+      plans.way_ahead(pen, aiming.preview else game.selected_way, member.color, size)
     } else {
       plans.way_ahead(pen, game.forecasts[i], member.color, size)
     }

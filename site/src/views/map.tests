@@ -162,3 +162,22 @@ test "each stop has its letter, and the + is beside the last" {
     expect is_red(color_at(tab, badge.spot.shifted(-6.5, 0.0).point()))
   }
 }
+
+test "the cross is drawn at once, wherever on the selected pilot's route the diversion comes" {
+  set_time_limit(120s)
+  tab = open_game()
+  _ = with_ada_climbing(tab)
+  for key in ["shift+r", "r", "enter"] { tab.press(key) }
+  cross = km(39.9, 15.9)
+  expect not has_red_cross(tab, cross)
+  tab.key_down("shift")
+  pull(tab, km(23.7, 30.2), km(23.7, 30.2))
+  tab.pointer_up()
+  tab.key_up("shift")
+  expect card(tab, "ada", ".stops") == "3 stops" and has_red_cross(tab, cross)
+  tab.click("Play")
+  wait(2s)
+  expect has_red_cross(tab, cross)
+  tab.click("Ada: Undo")
+  expect not has_red_cross(tab, cross)
+}

@@ -6,14 +6,23 @@ import ../rules/day { Sample }
 import ./barogram { Barogram, Span }
 
 pub view Outlook() {
-  if not game.day.pilots[game.selected].is_flying() { return }
+  pilot = game.day.pilots[game.selected]
+
+  if not pilot.is_flying() and pilot.stops.is_empty() { return }
 
   (now, member) = (game.day.tick, game.members[game.selected])
-  span = Span { from: now - minutes(8), to: now + minutes(22), step: minutes(10) }
-  track = (aiming.preview else game.forecasts[game.selected]).track
-  ahead = List.filled_by(track.size, i => Sample { tick: now + i, fix: track[i] })
-  flown = game.day.traces[game.selected].filter(sample => sample.tick >= span.from - minutes(1))
-    + [ahead[0]]
+  way = aiming.preview else game.selected_way
+  has_route = not pilot.stops.is_empty() or aiming.preview is not none
+  length = max(minutes(22), if has_route { way.start + way.ticks() + minutes(1) - now } else { 0 })
+  step = minutes(if length > minutes(50) { 20 } else { 10 })
+  span = Span { from: now - minutes(8), to: now + length, step }
+  ahead = List.filled_by(way.track.size, i => Sample { tick: way.start + i, fix: way.track[i] })
+  flown = if pilot.is_flying() {
+    game.day.traces[game.selected].filter(sample => sample.tick >= span.from - minutes(1))
+      + [ahead[0]]
+  } else {
+    []
+  }
 
   <div id="outlook" style.--pilot={member.color}>
     <Barogram
@@ -32,8 +41,8 @@ pub view Outlook() {
         "Cloudbase"
       </text>
       <circle
-        cx={span.x(now)}
-        cy={barogram.y(track[0].height)}
+        cx={span.x(way.start)}
+        cy={barogram.y(way.track[0].height)}
         r="3.5"
         fill={member.color}
         stroke="white"

@@ -1,5 +1,5 @@
 import test_tabs { css }
-import ../playing { open_game, pull, with_ada_aloft }
+import ../playing { handle, open_game, pull, with_ada_aloft, with_ada_climbing }
 import ../rules/space { km }
 
 with test_tabs
@@ -21,4 +21,31 @@ test "the side view shows a climb to cloudbase, or else the order that's being a
   expect heights_ahead(tab).max()?.round() == 1600.0
   pull(tab, day.pilots[0].flight.fix.at, km(7.0, 9.0))
   expect heights_ahead(tab).max() == heights_ahead(tab)[0]
+}
+
+test "the side view follows the whole route, and has room for all of it" {
+  set_time_limit(120s)
+  tab = open_game()
+  var day = with_ada_climbing(tab)
+  pull(tab, handle(day, 0), km(23.7, 30.2))
+  tab.pointer_up()
+  for key in ["shift+r", "enter"] { tab.press(key) }
+
+  // She's at the Windmill at 12:30 with 1,314 m, and the last point is a tick after that.
+  expect heights_ahead(tab).last() is some(last) and last.is_near(1310.0, 3.0)
+  points = tab.attribute(css("#outlook .ahead"), "points") else ""
+  expect points.words().list().last()?.cut(',').0.to_float() is some(x) and 340.0 < x < 360.0
+  tab.click("Ada: Undo")
+  expect heights_ahead(tab).last() is some(last) and last.is_near(1596.0, 3.0)
+}
+
+test "the side view shows a route that's laid on the ground, until it's canceled" {
+  set_time_limit(120s)
+  tab = open_game()
+  tab.click("Cleo")
+  pull(tab, km(39.8, 41.7), km(39.8, 41.7))
+  tab.pointer_up()
+  expect heights_ahead(tab).max()?.round() == 1600.0
+  tab.click("Cleo: Cancel")
+  expect tab.count(css("#outlook")) == 0
 }
