@@ -55,6 +55,14 @@ pub fn Day.new(
 // The thermals whose clouds are in the sky now, including those that have stopped rising.
 pub fn Day.clouds(self) -> List<Thermal> { @thermals.filter(thermal => thermal.has_cloud(@tick)) }
 
+// Clears the sky of all but the cloud that Tow would choose for the pilot now, which makes it quick
+// to choose again. It's only for a copy of the day that orders are tried out on.
+pub fn Day.keep_only_choice(edit self, pilot: Int) {
+  if not @can_tow(pilot) { return }
+  choice = first_cloud.choose(@pilots[pilot], @clouds(), @tick)
+  @thermals = Frozen.of(@thermals.filter(thermal => thermal == choice))
+}
+
 pub fn Day.can_tow(self, pilot: Int) -> Bool { @tick < last_tow and @pilots[pilot].can_launch() }
 
 pub fn Day.can_order(self, pilot: Int) -> Bool {

@@ -108,6 +108,10 @@ pub fn Forecast.time_to_diversion(self) -> Int? {
 pub fn after_queueing(take day: Day, pilot: Int) -> Day {
   if day.can_tow(pilot) and not day.queue.has(pilot) { day.order(pilot, :fly_task) }
   while day.queue.find(pilot) is some(place) and (place > 0 or day.tug != :ready) { day.advance() }
+  if day.queue.has(pilot) and day.pilots[pilot].stops.first()?.has_died(day.tick) == true {
+    day.keep_only_choice(pilot)
+  }
+
   day
 }
 

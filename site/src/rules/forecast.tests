@@ -106,3 +106,17 @@ test "a route that's flown once is still right at every later tick, on the groun
     day.advance()
   }
 }
+
+test "an addition comes out the same too, whether the first cloud lasts, is replaced or is dropped" {
+  (first, later) = (thermal_at(km(17.0, 20.0), ends: each(50, 1000)), thermal_at(club.at, ends: 60))
+  others = [thermal_at(km(2.0, 20.0)), thermal_at(km(20.0, 26.0)), thermal_at(km(20.0, 24.0))]
+  var day = small_day(km(1.0, 20.0), thermals: [first, later] + others[..each(1, 3)])
+  day.order(0, :go_via(club.at))
+  day.order(1, :climb(first))
+  at_turn = after_queueing(day, 1)
+  for order in day.clouds().map(cloud => Order.climb(cloud))
+      + [Order.go_via(strip.at), :land_at(club)] {
+    expect try_out(at_turn, 1, order.added()) == try_out(day, 1, order.added())
+    expect try_out(at_turn, 1, order) == try_out(day, 1, order)
+  }
+}
