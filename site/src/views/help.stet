@@ -6,6 +6,7 @@ import ../keys
 import ../rules/clock { last_tow, minutes, time_text }
 import ../rules/landing { height_in_hand, reserve }
 import ../rules/report { landing_points, points_a_kilometer, points_a_turn }
+import ../rules/route { max_stops }
 import ../words
 
 pub view Help() {
@@ -19,6 +20,15 @@ pub view Help() {
       <Rule title="Climb">
         "Drag a pilot to a white cloud, or select them and click it. The yellow bar is how long "
         "its lift will last. Gray clouds are dead. Time stands still while you drag."
+      </Rule>
+      <Rule title="Plan a route">
+        "Drag the + at the end of the selected pilot's route to a cloud, a turning point or open "
+        "country, or hold Shift as you give an order. They fly up to {max_stops} stops in order, "
+        "and then resume their task."
+      </Rule>
+      <Rule title="Change a route">
+        "Undo takes off the last stop, and an ordinary order replaces them all. A cloud that dies "
+        "is struck off. Add a field to say where to land after the stops."
       </Rule>
       <Rule title="Fly the task">
         "Pilots make for their next turning point by themselves, and only that one counts. Drag "
@@ -42,7 +52,7 @@ pub view Help() {
     </div>
     <details>
       <summary>"Keys"</summary>
-      <p>"The number keys select a pilot."</p>
+      <p>"The number keys select a pilot. Aim with Shift held to add to their route."</p>
       <shortcuts.Sheet commands={keys.commands}/>
     </details>
     <footer><button class="primary" on.click={game.show(none)}>"Close"</button></footer>
@@ -53,7 +63,7 @@ view Rule(title: Str, children: view()) {
   <div><h3>{title}</h3><p>children()</p></div>
 }
 
-// A note at the foot of the map. It has each day's briefing, and then tips as the first day begins.
+// A note in a corner of the map. It has each day's briefing, and then tips as the first day begins.
 pub view Tip() {
   if game.is_evening { return }
   if game.day.tick == 0 {
@@ -74,6 +84,12 @@ fn advice() -> Text? {
   if game.day.pilots.find_where(pilot => pilot.flight.is_soaring() and pilot.stops.is_empty())
       is some(pilot) {
     return "{game.members[pilot].title} is sinking. Drag them to a white cloud that's on their way."
+  }
+
+  if game.day.pilots.find_where(pilot => pilot.flight.is_soaring() and pilot.stops.size == 1)
+      is some(pilot) {
+    name = game.members[pilot].title
+    return "Plan ahead. Select {name}, and drag the + to add the next stop to their route."
   }
 
   if game.day.queue.is_empty() and game.day.pilots.any(pilot => pilot.can_launch()) {

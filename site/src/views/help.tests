@@ -1,5 +1,5 @@
 import test_tabs { css, wait }
-import ../playing { open_game, time_shown, with_ada_aloft }
+import ../playing { open_game, time_shown, with_ada_aloft, with_ada_climbing }
 
 with test_tabs
 
@@ -24,4 +24,16 @@ test "the rules say that a green field can be passed over" {
     css(".rules"),
     "has to leave 30 m to spare all the way, so a field can be green and still be passed over.",
   )
+}
+
+test "a tip teaches routes until a stop has been added, and so do the rules" {
+  set_time_limit(120s)
+  tab = open_game()
+  _ = with_ada_climbing(tab)
+  expect tab.has_text(css(".tip"), "Select Ada, and drag the + to add the next stop")
+  for key in ["shift+c", "enter"] { tab.press(key) }
+  expect tab.has_text(css(".tip"), "Queue the next pilot")
+  tab.click("How to play")
+  expect tab.has_text(css(".rules"), "They fly up to 5 stops in order")
+  expect tab.has_text(css(".rules"), "Undo takes off the last stop")
 }
