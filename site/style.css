@@ -20,7 +20,7 @@ dialog h2 { font-size: 1.5rem }
 .page { display: grid; gap: 10px; max-width: calc(var(--map-width) + 520px); margin: auto; padding: 10px 14px }
 main { display: grid; grid-template-columns: var(--map-width) minmax(0, 1fr); gap: 14px; align-items: start }
 main.evening { grid-template-columns: repeat(2, minmax(0, 1fr)) }
-.stage { position: relative }
+.stage { position: relative; container-type: inline-size }
 aside { display: flex; flex-direction: column; gap: 6px; height: max(100dvh - 84px, 400px) }
 
 @media (max-width: 900px) {

@@ -5,21 +5,27 @@ h2 { outline: none }
 .rules p { margin: 0 }
 
 .tip {
-  position: absolute;
-  inset: auto 0 14px;
-  width: fit-content;
-  max-width: 76%;
-  margin: 0 auto;
+  margin: 6px 0 0;
   padding: 8px 18px;
   border-radius: 10px;
   background: rgb(34 46 38 / 0.88);
   color: var(--paper);
+  font-size: 0.85rem;
   text-align: center;
   pointer-events: none;
 }
 
-.tip strong { display: block; font: italic 600 1.15rem var(--font-heading) }
+.tip strong { display: block; font: italic 600 1.15em var(--font-heading) }
 
-@media (max-width: 900px) {
-  .tip { position: static; width: auto; max-width: none; margin-top: 6px; font-size: 0.85rem }
+/* On a map that's large enough, it fits in the northeast corner, which has no fields or turning points. */
+@container (min-width: 720px) {
+  .tip {
+    position: absolute;
+    inset: 0.6cqw 0.6cqw auto auto;
+    max-width: 43cqw;
+    margin: 0;
+    padding: 0.5cqw 1cqw;
+    font-size: min(1.5cqw, 1rem);
+    line-height: 1.25;
+  }
 }
