@@ -1,13 +1,13 @@
 .tug { display: flex; align-items: center; gap: 6px; margin: 0 2px; font-size: 0.85rem }
 .tug span { margin-inline-start: auto; color: var(--muted-foreground) }
 
-ul { display: grid; gap: 4px; margin: 0; padding: 1px; list-style: none; overflow-y: auto }
+ul { display: grid; gap: 3px; margin: 0; padding: 1px; list-style: none; overflow-y: auto }
 
 li {
   position: relative;
   display: grid;
   min-width: 0;
-  padding: 3px 6px 4px 10px;
+  padding: 1px 6px 2px 10px;
   border: 1px solid var(--rule);
   border-radius: 8px;
   background: var(--paper);
@@ -28,7 +28,7 @@ li.selected { border-color: var(--pilot); box-shadow: 0 0 0 1px var(--pilot) }
 .height { width: 4.2em; font-variant-numeric: tabular-nums }
 .margin { width: 8.4em; text-align: end; font-variant-numeric: tabular-nums }
 small { color: var(--muted-foreground); font-size: 0.75rem }
-.stops { flex: none; width: 5em; margin-inline-start: auto; border-radius: 9px; background: #efead6; font-size: 0.72rem; text-align: center }
+.stops { flex: none; width: 5.4em; margin-inline-start: auto; border-radius: 9px; background: #efead6; font-size: 0.72rem; text-align: center; white-space: nowrap }
 .stops.idle { background: #ffd54a; font-weight: 700 }
 .urgent { color: #b93400; font-weight: 700 }
 

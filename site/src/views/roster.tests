@@ -109,3 +109,17 @@ test "Cancel clears a route that was laid on the ground" {
   tab.click("Ada: Cancel")
   expect card(tab, "ada", ".stops") == "No stops"
 }
+
+test "all six cards show whole at 1366 by 700, with the side view under them" {
+  set_time_limit(120s)
+  tab = open_game()
+  tab.resize(1366, 700)
+  tab.click("Days")
+  tab.click("The Club Cup")
+  tab.click("Ada: Tow")
+  wait(2s)
+  (list, last) = (tab.bounding_box(css("aside ul")), tab.bounding_box(css("#pilot-finn")))
+  expect last.y + last.height <= list.y + list.height
+  chart = tab.bounding_box(css("#outlook"))
+  expect list.y + list.height <= chart.y and chart.y + chart.height <= 700.0
+}
