@@ -88,10 +88,11 @@ fn change_plans(change: fn(edit Day)) {
 }
 
 pub fn give(pilot: Int, order: Order) {
+  is_addition = order is :add(_) | :land_after(_) and not @day.pilots[pilot].stops.is_empty()
   change_plans(day => day.order(pilot, order))
 
-  // The clock waits at noon for the first tow.
-  if @day.tick == 0 and @pace == :paused { @pace = :steady }
+  // The clock waits at noon for the first tow, but stays paused for the rest of a route.
+  if @day.tick == 0 and @pace == :paused and not is_addition { @pace = :steady }
 }
 
 pub fn undo(pilot: Int) {

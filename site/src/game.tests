@@ -48,3 +48,12 @@ test "the browser asks before a day that's under way is lost, but not at noon or
   tab.reload()
   expect tab.browser_messages() == ["Leave site?"]
 }
+
+test "a route can be laid at noon with the clock paused" {
+  set_time_limit(120s)
+  tab = open_game()
+  for key in ["shift+c", "enter"] { tab.press(key) }
+  expect tab.attribute("Play", "aria-pressed") == "true"
+  for key in ["p", "shift+r", "enter"] { tab.press(key) }
+  expect tab.attribute("Pause", "aria-pressed") == "true" and tab.is_visible("2 stops")
+}
