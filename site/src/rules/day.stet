@@ -102,9 +102,37 @@ pub fn Day.leave_queue(edit self, pilot: Int) {
   @queue.retain(other => other != pilot)
 }
 
+fn Day.strike_off_for_queue(edit self) {
+  claim @tick == old @tick and keeps_flights(old self, self)
+
+  spec start = self
+  for pilot in @queue {
+    invariant keeps_flights(start, self)
+
+    @pilots[pilot].strike_off(@tick)
+  }
+}
+
 fn Day.empty_queue(edit self) {
-  for pilot in @queue { @pilots[pilot].obey(:fly_task) }
+  claim @queue.is_empty() and @tick == old @tick and keeps_flights(old self, self)
+
+  spec start = self
+  for pilot in @queue {
+    invariant keeps_flights(start, self)
+
+    @pilots[pilot].obey(:fly_task)
+  }
+
   @queue.clear()
+}
+
+// Only the routes of those who are waiting have changed.
+spec fn keeps_flights(before: Day, now: Day) -> Bool {
+  now.pilots.size == before.pilots.size and every i in 0..now.pilots.size {
+    identical(now.pilots[i].flight, before.pilots[i].flight)
+      and identical(now.pilots[i].task, before.pilots[i].task)
+      and (before.queue.has(i) or identical(now.pilots[i], before.pilots[i]))
+  }
 }
 
 pub fn Day.advance(edit self) {
@@ -132,7 +160,7 @@ pub fn Day.advance(edit self) {
   @launch_next()
   if @tick + 1 >= last_tow { @empty_queue() }
   @tick += 1
-  for waiting in @queue { @pilots[waiting].strike_off(@tick) }
+  @strike_off_for_queue()
   spec before = @pilots
   for pilot in 0..@pilots.size {
     invariant every i in pilot..before.size { identical(@pilots[i], before[i]) }

@@ -62,7 +62,7 @@ pub type Pilot {
   pub readonly bound_for: Field? = none,
 }
   claim @stops.size <= 5
-  claim every method except [launch, advance] { identical(@task, old @task) }
+  claim every method except [launch, advance, report] { identical(@task, old @task) }
 
 pub fn Pilot.new(take flight: Flight, take task: Task) -> Pilot { Pilot { flight, task } }
 
@@ -174,7 +174,7 @@ pub fn Pilot.take_first_cloud(edit self, choice: Thermal?) {
 
 pub fn Pilot.advance(edit self, tick: Int) -> List<News> {
   claim if @flight.phase is :towed { old @flight.phase is :towed }
-  claim if old @flight.is_soaring() { has_soared(with_stops_ended(old self, tick), @flight, tick) }
+  claim if old @flight.is_soaring() { has_soared(old self, old @stop_due(tick), @flight, tick) }
   claim keeps_landing(old @flight, @flight)
   claim if old @flight.is_soaring() { lands_with_reason(old self, @flight) }
   claim if old @flight.is_soaring() { climbs_only_in_lift(old self, @flight, tick) }
@@ -189,17 +189,51 @@ pub fn Pilot.advance(edit self, tick: Int) -> List<News> {
 
   var news = List<News>()
   was_soaring = @flight.is_soaring()
-  if @is_flying() { @strike_off(tick) }
   match @flight.phase {
     :parked(_) => return news
-    :towed => @flight.follow_tug(@target(tick))
-    :landing(_) => @flight.continue_landing()
-    :gliding(_, _) | :circling => {
-      news = @end_stops(tick)
-      @soar(tick)
+    :towed => {
+      @strike_off(tick)
+      @flight.follow_tug(@target(tick))
     }
+    :landing(_) => @flight.continue_landing()
+    :gliding(_, _) | :circling => news = @fly_route(tick)
   }
 
+  news + @report(was_soaring, tick)
+}
+
+fn Pilot.fly_route(edit self, tick: Int) -> List<News> {
+  proved require @flight.is_soaring()
+  claim @flight.phase is not :towed and @bound_for == old @bound_for
+  claim has_soared(old self, old @stop_due(tick), @flight, tick)
+  claim lands_with_reason(old self, @flight)
+  claim climbs_only_in_lift(old self, @flight, tick)
+
+  ended = @stops_done(tick)
+  news = calls_on_leaving(@stops[..ended], tick)
+  @stops.remove_range(0, ended)
+  @strike_off(tick)
+  @soar(tick)
+  news
+}
+
+// A later cloud that has died was never set off for, so it has no call.
+fn calls_on_leaving(stops: [Stop], tick: Int) -> List<News> {
+  var news = List<News>()
+  if stops.first()?.has_died(tick) == true { news.push(:lift_died) }
+  if stops.any(stop => stop is :cloud(thermal) and thermal.is_rising(tick)) {
+    news.push(:topped_out)
+  }
+
+  news
+}
+
+// Notes where the tick has taken the glider, and says what's new.
+fn Pilot.report(edit self, was_soaring: Bool, tick: Int) -> List<News> {
+  claim identical(@flight, old @flight) and has_reported(old self, self, tick)
+  claim @bound_for == if @is_flying() { old @bound_for } else { none }
+
+  var news = List<News>()
   done = @task.rounded.size
   @task.pass_over(@flight.fix.at, tick)
   if @task.rounded.size > done {
@@ -227,15 +261,21 @@ pub spec fn has_reported(before: Pilot, now: Pilot, tick: Int) -> Bool {
   has_passed_over(before.task, now.task, Rounding { at: now.flight.fix.at, tick })
 }
 
-// A pilot's next move is to circle in their thermal, or else to glide toward their target, and they
-// divert exactly when it would leave no margin. The only other landing is the one that they meant.
-spec fn has_soared(pilot: Pilot, now: Flight, tick: Int) -> Bool {
-  if pilot.stops.first() is some(:cloud(thermal)) and pilot.is_in(thermal, tick) {
+// Stops are flown in the order given, so the one that's due is the first that isn't done.
+spec fn Pilot.stop_due(self, tick: Int) -> Stop? { @stops.get(@stops_done(tick)) }
+
+// A pilot's next move is to circle in their thermal, or else to glide toward their stop or their
+// goal, and they divert exactly when it would leave no margin. The only other landing is the one
+// that they meant, once no stop is due.
+spec fn has_soared(pilot: Pilot, due: Stop?, now: Flight, tick: Int) -> Bool {
+  if due is some(:cloud(thermal)) and pilot.is_in(thermal, tick) {
     has_circled(pilot.flight, now, pilot.lift_in(thermal))
-  } else if pilot.destination() is some(field) and can_begin_final_glide(pilot.flight, field) {
+  } else if due is none
+      and pilot.destination() is some(field)
+      and can_begin_final_glide(pilot.flight, field) {
     is_on_final_glide(now, field) and has_set_off(pilot.flight, now, field)
   } else {
-    has_glided(pilot.flight, now, pilot.target(tick))
+    has_glided(pilot.flight, now, due?.at(tick) else pilot.goal())
   }
 }
 
@@ -252,31 +292,26 @@ spec fn lands_with_reason(pilot: Pilot, now: Flight) -> Bool {
 // top.
 spec fn climbs_only_in_lift(pilot: Pilot, now: Flight, tick: Int) -> Bool {
   if now.fix.height > pilot.flight.fix.height {
-    any stop in pilot.stops {
-      stop is :cloud(thermal)
-        and thermal.born <= tick < thermal.ends
-        and pilot.is_in(thermal, tick)
-        and now.fix.height <= thermal.top
-    }
+    pilot.stop_due(tick) is some(:cloud(thermal))
+      and thermal.born <= tick < thermal.ends
+      and pilot.is_in(thermal, tick)
+      and now.fix.height <= thermal.top
   }
-}
-
-// This lets a claim use `strike_off` and `end_stops`.
-fn with_stops_ended(take pilot: Pilot, tick: Int) -> Pilot {
-  pilot.strike_off(tick)
-  _ = pilot.end_stops(tick)
-  pilot
 }
 
 // The place that the pilot is making for.
 pub fn Pilot.target(self, tick: Int) -> Point {
   if @flight.phase is :landing(landing) { return landing.approach.field.at }
-  @stops.first()?.at(tick) else @bound_for?.at else @task.next()?.at else @flight.world.home().at
+  @stops.first()?.at(tick) else @goal()
+}
+
+// Where the pilot presses on to, after their stops.
+fn Pilot.goal(self) -> Point {
+  @bound_for?.at else @task.next()?.at else @flight.world.home().at
 }
 
 // The field to land at, once there's nowhere else to go first.
 fn Pilot.destination(self) -> Field? {
-  if not @stops.is_empty() { return none }
   if @bound_for is none and @task.next() is none { @flight.world.home() } else { @bound_for }
 }
 
@@ -291,26 +326,31 @@ fn Pilot.lift_in(self, thermal: Thermal) -> Int {
 
 // A later cloud that has died goes without a call.
 pub fn Pilot.strike_off(edit self, tick: Int) {
-  for i in reverse 1..@stops.size {
-    if @stops[i].has_died(tick) { _ = @stops.remove(i) }
+  claim is_same_but_for_stops(old self, self) and @stops == survivors(old @stops, tick)
+
+  if @stops.size > 1 {
+    @stops = @stops[..1] + @stops[1..].filter(stop => not stop.has_died(tick))
   }
 }
 
-// Drops stops from the front for as long as they're done, and says why if that's worth a call.
-fn Pilot.end_stops(edit self, tick: Int) -> List<News> {
-  var news = List<News>()
-  while @stops.first() is some(stop) and @is_done_with(stop, tick) {
-    if stop is :cloud(thermal) {
-      call: News = if thermal.is_rising(tick) { :topped_out } else { :lift_died }
+spec fn survivors(stops: [Stop], tick: Int) -> [Stop] {
+  if stops.size <= 1 { return stops }
+  stops[..1] + stops[1..].filter(stop => not stop.has_died(tick))
+}
 
-      // The same cloud can be on the route twice running.
-      if not news.has(call) { news.push(call) }
-    }
+spec fn is_same_but_for_stops(before: Pilot, now: Pilot) -> Bool {
+  identical(now.flight, before.flight)
+    and identical(now.task, before.task)
+    and now.bound_for == before.bound_for
+}
 
-    _ = @stops.remove(0)
-  }
+// How many stops are done, counting from the front.
+fn Pilot.stops_done(self, tick: Int) -> Int {
+  claim 0 <= result <= @stops.size
+  claim every i in 0..result { @is_done_with(@stops[i], tick) }
+  claim result == @stops.size or not @is_done_with(@stops[result], tick)
 
-  news
+  @stops.find_where(stop => not @is_done_with(stop, tick)) else @stops.size
 }
 
 fn Pilot.is_done_with(self, stop: Stop, tick: Int) -> Bool {
@@ -325,11 +365,14 @@ fn Pilot.is_done_with(self, stop: Stop, tick: Int) -> Bool {
 }
 
 fn Pilot.soar(edit self, tick: Int) {
+  proved require @flight.is_soaring()
+  claim @flight.phase is not :towed and @bound_for == old @bound_for and @stops == old @stops
   claim lands_with_reason(old self, @flight)
+  claim has_soared(old self, @stops.first(), @flight, tick)
 
   if @stops.first() is some(:cloud(thermal)) and @is_in(thermal, tick) {
     @flight.circle(@lift_in(thermal))
-  } else if @destination() is some(field) and @flight.try_to_land(field) {
+  } else if @stops.is_empty() and @destination() is some(field) and @flight.try_to_land(field) {
     @flight.continue_landing()
   } else {
     @flight.glide_toward(@target(tick))
