@@ -2,7 +2,7 @@
 import ./clock { last_tow, minutes }
 import ./first_cloud { is_choice }
 import ./glide { ticks_between }
-import ./pilot { News, Order, Pilot, has_answered, has_reported }
+import ./pilot { News, Order, Pilot, has_answered, has_reported, has_taken }
 import ./space { Fix, Point }
 import ./tow
 import ./weather { Thermal }
@@ -80,6 +80,7 @@ pub fn Day.order(edit self, pilot: Int, order: Order) {
     has_answered(old @pilots[pilot], @pilots[pilot], order)
   }
 
+  claim if old @can_tow(pilot) { has_taken(old @pilots[pilot], @pilots[pilot], order) }
   claim if has_finished(old @pilots[pilot]) { identical(self, old self) }
   claim changes_only(pilot, old @pilots, @pilots)
 
@@ -93,6 +94,9 @@ spec fn changes_only(pilot: Int, before: [Pilot], now: [Pilot]) -> Bool {
 }
 
 pub fn Day.undo(edit self, pilot: Int) {
+  claim if has_finished(old @pilots[pilot]) { identical(self, old self) }
+  claim changes_only(pilot, old @pilots, @pilots)
+
   if @can_order(pilot) { @pilots[pilot].undo() }
 }
 

@@ -119,6 +119,7 @@ pub fn Flight.launch(edit self) {
 
 pub fn Flight.follow_tug(edit self, toward: Point) {
   require @phase is :towed
+  claim @phase is :towed | :circling
 
   @fix = tow.next_fix(@world.value, @wing, @fix, toward)
   proof is_above_ground(@world.value, @wing, @fix, 0)

@@ -1,11 +1,12 @@
 // What a pilot does from one tick to the next. Left alone, they fly straight round their task and
 // never stop to climb, so it's up to the player to send them to thermals.
+import ./day { advanced }
 import ./flight {
   Flight, can_begin_final_glide, has_circled, has_glided, has_margin_for_orders, has_set_off,
   is_on_final_glide, keeps_landing,
 }
 import ./route { Stop, max_stops }
-import ./space { Point }
+import ./space { Fix, Point }
 import ./task { Rounding, Task, TurningPoint, has_passed_over, zone_radius }
 import ./weather { Thermal }
 import ./world { Field }
@@ -121,6 +122,10 @@ pub fn Pilot.is_listening(self) -> Bool {
 pub fn Pilot.obey(edit self, order: Order) {
   claim @flight.fix == old @flight.fix
   claim if old @is_flying() { has_answered(old self, self, order) }
+  claim if old @can_launch() { has_taken(old self, self, order) }
+
+  // An addition doesn't disturb a tow, a glide or a climb.
+  claim if old @flight.phase is not :landing(_) { identical(@flight, old @flight) }
 
   if not @is_listening() or @is_too_full_for(order) { return }
   @flight.break_off()
@@ -135,17 +140,28 @@ pub fn Pilot.obey(edit self, order: Order) {
   }
 }
 
-pub fn Pilot.undo(edit self) { _ = @stops.pop() }
+pub fn Pilot.undo(edit self) {
+  claim is_same_but_for_stops(old self, self)
+  claim @stops == (old @stops)[..max(0, old @stops.size - 1)]
+
+  _ = @stops.pop()
+}
 
 // In the air, the only pilot who ignores an order is one who's landing with under 50 m of margin.
-// With that much, they give up the landing. Nobody takes a sixth stop.
+// With that much, they give up the landing.
 pub spec fn has_answered(before: Pilot, now: Pilot, order: Order) -> Bool {
   if before.flight.phase is :landing(_) and not has_margin_for_orders(before.flight) {
     return identical(now, before)
   }
 
+  (now.flight.is_soaring() or now.flight.phase is :towed or before.is_too_full_for(order))
+    and has_taken(before, now, order)
+}
+
+// Nobody takes a sixth stop.
+pub spec fn has_taken(before: Pilot, now: Pilot, order: Order) -> Bool {
   if order is :add(_) and before.stops.size == 5 { return identical(now, before) }
-  (now.flight.is_soaring() or now.flight.phase is :towed) and match order {
+  match order {
     :climb(thermal) => now.stops == [:cloud(thermal)] and now.bound_for == before.bound_for
     :go_via(place) => now.stops == [:place(place)] and now.bound_for == before.bound_for
     :round(point) => now.stops == [:turn(point)] and now.bound_for == before.bound_for
@@ -178,9 +194,18 @@ pub fn Pilot.advance(edit self, tick: Int) -> List<News> {
   claim keeps_landing(old @flight, @flight)
   claim if old @flight.is_soaring() { lands_with_reason(old self, @flight) }
   claim if old @flight.is_soaring() { climbs_only_in_lift(old self, @flight, tick) }
+  claim if old @stop_due(tick) is some(stop) {
+    identical(@flight, making_for(old @flight, stop, tick))
+  }
 
-  // A field that they were sent to doesn't carry over to their next flight.
-  claim if old @is_flying() and not @is_flying() { @bound_for is none }
+  claim if old @stop_due(tick) is not none and @flight.phase is :landing(_) { @is_diverting() }
+  claim if old @is_flying() { @stops == still_to_do(old self, self, tick) }
+
+  // A field that they were sent to holds for the whole flight, and not for the next.
+  claim if old @is_flying() {
+    @bound_for == if @is_flying() { old @bound_for } else { none }
+  }
+
   claim if old @is_flying() {
     has_reported(old self, self, tick)
   } else {
@@ -208,6 +233,12 @@ fn Pilot.fly_route(edit self, tick: Int) -> List<News> {
   claim has_soared(old self, old @stop_due(tick), @flight, tick)
   claim lands_with_reason(old self, @flight)
   claim climbs_only_in_lift(old self, @flight, tick)
+  claim if old @stop_due(tick) is some(stop) {
+    identical(@flight, making_for(old @flight, stop, tick))
+  }
+
+  claim if old @stop_due(tick) is not none and @flight.phase is :landing(_) { @is_diverting() }
+  claim @stops == survivors((old @stops)[stops_ended(old self, tick)..], tick)
 
   ended = @stops_done(tick)
   news = calls_on_leaving(@stops[..ended], tick)
@@ -232,6 +263,8 @@ fn calls_on_leaving(stops: [Stop], tick: Int) -> List<News> {
 fn Pilot.report(edit self, was_soaring: Bool, tick: Int) -> List<News> {
   claim identical(@flight, old @flight) and has_reported(old self, self, tick)
   claim @bound_for == if @is_flying() { old @bound_for } else { none }
+  claim @stops
+    == if @flight.phase is :landing(_) { [] } else { unrounded(old @stops, old @task, @task) }
 
   var news = List<News>()
   done = @task.rounded.size
@@ -261,8 +294,112 @@ pub spec fn has_reported(before: Pilot, now: Pilot, tick: Int) -> Bool {
   has_passed_over(before.task, now.task, Rounding { at: now.flight.fix.at, tick })
 }
 
+// A tick never adds or reorders stops. It takes off those at the front that are done, unless the
+// pilot is on tow, and then any later cloud that has died and any turning point that it rounds. A
+// landing has none.
+spec fn still_to_do(before: Pilot, now: Pilot, tick: Int) -> [Stop] {
+  if now.flight.phase is :landing(_) { return [] }
+  if before.flight.phase is :landing(_) { return unrounded(before.stops, before.task, now.task) }
+  unrounded(survivors(before.stops[stops_ended(before, tick)..], tick), before.task, now.task)
+}
+
+spec fn unrounded(stops: [Stop], before: Task, now: Task) -> [Stop] {
+  if now.rounded.size == before.rounded.size { return stops }
+  stops.filter(stop => stop != :turn(before.points[before.rounded.size]))
+}
+
+// Short of a diversion, the player never loses a stop that the pilot hasn't been to and still
+// could.
+pub proof fn skips_no_stop(pilot: Pilot, index: Int, tick: Int) {
+  require pilot.flight.is_soaring() or pilot.flight.phase is :towed
+  require 0 <= index < pilot.stops.size
+
+  spec stop = pilot.stops[index]
+  claim if advanced(pilot, tick) returns now
+      and not now.is_diverting()
+      and not now.stops.has(stop) {
+    is_done(stop, pilot.flight.fix, none, tick) or is_done(stop, now.flight.fix, none, tick)
+  }
+
+  ended = stops_ended(pilot, tick)
+  if index >= ended and not stop.has_died(tick) {
+    prove pilot.stops[ended..][index - ended] == stop
+    prove survivors(pilot.stops[ended..], tick).has(stop)
+    prove pilot.stop_due(tick) is not none
+  }
+}
+
+// Adding stops or a field changes nothing until the stops before them are done. The pilot with the
+// longer route flies the same tick, and still has the other's stops first, so it holds at the next.
+pub proof fn adding_changes_nothing(pilot: Pilot, longer: Pilot, added: [Stop], tick: Int) {
+  require identical(longer.flight, pilot.flight) and identical(longer.task, pilot.task)
+  require longer.stops == pilot.stops + added and pilot.stop_due(tick) is not none
+  claim if advanced(pilot, tick) returns now and advanced(longer, tick) returns also {
+    identical(also.flight, now.flight)
+      and identical(also.task, now.task)
+      and also.stops.starts_with(now.stops)
+  }
+
+  ended = stops_ended(pilot, tick)
+  prove every i in 0..=ended { longer.stops[i] == pilot.stops[i] }
+  prove stops_ended(longer, tick) == ended
+  prove longer.stop_due(tick) == pilot.stop_due(tick)
+  prove longer.stops[ended..] == pilot.stops[ended..] + added
+  prove longer.stops[ended..][1..] == pilot.stops[ended..][1..] + added
+  prove longer.stops[ended..][..1] == pilot.stops[ended..][..1]
+  prove survivors(longer.stops[ended..], tick)
+    == survivors(pilot.stops[ended..], tick) + added.filter(stop => not stop.has_died(tick))
+}
+
 // Stops are flown in the order given, so the one that's due is the first that isn't done.
-spec fn Pilot.stop_due(self, tick: Int) -> Stop? { @stops.get(@stops_done(tick)) }
+spec fn Pilot.stop_due(self, tick: Int) -> Stop? {
+  if @flight.is_soaring() or @flight.phase is :towed {
+    @stops.get(stops_ended(self, tick))
+  } else {
+    none
+  }
+}
+
+// A tow keeps to its first stop until the release.
+spec fn stops_ended(pilot: Pilot, tick: Int) -> Int {
+  if pilot.flight.phase is :towed { return 0 }
+  pilot.stops.find_where(stop => not is_done(stop, pilot.flight.fix, pilot.task.next(), tick))
+    else pilot.stops.size
+}
+
+// The turning point that's `next` goes as it's rounded, and not here.
+spec fn is_done(stop: Stop, fix: Fix, next: TurningPoint?, tick: Int) -> Bool {
+  match stop {
+    :cloud(thermal) => {
+      seconds = 4 * (tick - thermal.born)
+      (x, y) = (
+        thermal.source.x + thermal.wind.east * seconds,
+        thermal.source.y + thermal.wind.south * seconds,
+      )
+      not (thermal.born <= tick < thermal.ends)
+        or (fix.height >= thermal.top and is_near(fix, x, y, 300))
+    }
+    :place(place) => fix.at == place
+    :turn(point) => next != point and is_near(fix, point.at.x, point.at.y, 1500)
+  }
+}
+
+spec fn is_near(fix: Fix, x: Int, y: Int, meters: Int) -> Bool {
+  (x - fix.at.x) * (x - fix.at.x) + (y - fix.at.y) * (y - fix.at.y) <= meters * meters
+}
+
+// A tick toward a stop, which knows nothing of the rest of the route. Only claims use it.
+fn making_for(take flight: Flight, stop: Stop, tick: Int) -> Flight {
+  if flight.phase is :towed {
+    flight.follow_tug(stop.at(tick))
+  } else if stop is :cloud(thermal) and flight.fix.at.is_within(300, thermal.place(tick)) {
+    flight.circle(min(thermal.lift(), thermal.top - flight.fix.height + flight.wing.sink()))
+  } else {
+    flight.glide_toward(stop.at(tick))
+  }
+
+  flight
+}
 
 // A pilot's next move is to circle in their thermal, or else to glide toward their stop or their
 // goal, and they divert exactly when it would leave no margin. The only other landing is the one
@@ -346,14 +483,14 @@ spec fn is_same_but_for_stops(before: Pilot, now: Pilot) -> Bool {
 
 // How many stops are done, counting from the front.
 fn Pilot.stops_done(self, tick: Int) -> Int {
-  claim 0 <= result <= @stops.size
-  claim every i in 0..result { @is_done_with(@stops[i], tick) }
-  claim result == @stops.size or not @is_done_with(@stops[result], tick)
+  claim if @flight.is_soaring() { result == stops_ended(self, tick) }
 
   @stops.find_where(stop => not @is_done_with(stop, tick)) else @stops.size
 }
 
 fn Pilot.is_done_with(self, stop: Stop, tick: Int) -> Bool {
+  claim result == is_done(stop, @flight.fix, @task.next(), tick)
+
   match stop {
     :cloud(thermal) =>
       not thermal.is_rising(tick) or (@is_in(thermal, tick) and @flight.fix.height >= thermal.top)
@@ -369,6 +506,7 @@ fn Pilot.soar(edit self, tick: Int) {
   claim @flight.phase is not :towed and @bound_for == old @bound_for and @stops == old @stops
   claim lands_with_reason(old self, @flight)
   claim has_soared(old self, @stops.first(), @flight, tick)
+  claim if @stops.first() is some(stop) { identical(@flight, making_for(old @flight, stop, tick)) }
 
   if @stops.first() is some(:cloud(thermal)) and @is_in(thermal, tick) {
     @flight.circle(@lift_in(thermal))
