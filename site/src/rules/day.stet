@@ -109,23 +109,13 @@ pub fn Day.leave_queue(edit self, pilot: Int) {
 fn Day.strike_off_for_queue(edit self) {
   claim @tick == old @tick and keeps_flights(old self, self)
 
-  spec start = self
-  for pilot in @queue {
-    invariant keeps_flights(start, self)
-
-    @pilots[pilot].strike_off(@tick)
-  }
+  for pilot in @queue { @pilots[pilot].strike_off(@tick) }
 }
 
 fn Day.empty_queue(edit self) {
   claim @queue.is_empty() and @tick == old @tick and keeps_flights(old self, self)
 
-  spec start = self
-  for pilot in @queue {
-    invariant keeps_flights(start, self)
-
-    @pilots[pilot].obey(:fly_task)
-  }
+  for pilot in @queue { @pilots[pilot].obey(:fly_task) }
 
   @queue.clear()
 }

@@ -343,10 +343,10 @@ pub proof fn adding_changes_nothing(pilot: Pilot, longer: Pilot, added: [Stop], 
   ended = stops_ended(pilot, tick)
   prove every i in 0..=ended { longer.stops[i] == pilot.stops[i] }
   prove stops_ended(longer, tick) == ended
+
+  // The same stop is due for both, and a tick toward it depends on nothing else.
   prove longer.stop_due(tick) == pilot.stop_due(tick)
-  prove longer.stops[ended..] == pilot.stops[ended..] + added
   prove longer.stops[ended..][1..] == pilot.stops[ended..][1..] + added
-  prove longer.stops[ended..][..1] == pilot.stops[ended..][..1]
   prove survivors(longer.stops[ended..], tick)
     == survivors(pilot.stops[ended..], tick) + added.filter(stop => not stop.has_died(tick))
 }
