@@ -89,3 +89,17 @@ test "whatever they're told, everyone is down in a field by sunset" {
     expect trace.all(sample => day.world.clearance(sample.fix) >= 0)
   }
 }
+
+test "whatever is added to their routes, everyone is down by sunset with no stops left" {
+  set_time_limit(120s)
+  var rng = random.new(3)
+  day = played(briefings[each(0..briefings.size)], (now, pilot) => {
+    if rng.below(10) == 0 and rng.choice(pilot.turns_left()) is some(point) {
+      return :add(:turn(point))
+    }
+
+    (whim(now, edit rng) else advice(now, pilot))?.added()
+  })
+
+  expect day.tick <= sunset and day.pilots.all(pilot => pilot.stops.is_empty())
+}

@@ -7,6 +7,6 @@
   box-shadow: 0 0 0 1px rgb(43 50 38 / 0.35), 0 4px 16px rgb(43 50 38 / 0.18);
 }
 
-canvas { position: absolute; inset: 0; width: 100%; height: 100%; touch-action: none }
+canvas { position: absolute; inset: 0; width: 100%; height: 100%; touch-action: none; user-select: none }
 .can-grab { cursor: pointer }
 .dragging { cursor: grabbing }
