@@ -23,7 +23,8 @@ each. It's written in Stet, whose pages are experimental, and it has only been t
   and a **cross** is where its margin would run out.
 - The **evening** comes when everyone is down and nobody can launch, or when you call it a day.
 
-It can be played by touch, or with keys. "How to play" lists those, and the scoring.
+It can be played by touch, or with keys. "How to play" lists those, and the scoring. An order that a
+key aims with Shift held stays an addition until it's given or dropped.
 
 **A limit:** a day in progress isn't saved, only the best scores. The browser asks before a day is
 left, but a crash, or a phone that drops the tab, loses it.
@@ -71,7 +72,10 @@ These are the choices that were made where SPEC.md is silent.
   pilot who's still waiting. A pilot who won't take orders won't take additions.
 - A route can be laid **on the ground,** and the tow makes for its first stop until the release.
 - A **label** says just what then happens, if no other order is given. A diversion before the last
-  stop is done gives "Too low", even if it's to the field that's being added.
+  stop is done gives "Too low", even if it's to the field that's being added. An addition's label
+  has its letter, even if that's A, and a field's has none.
+- Everyone's stops are lettered on the map. The selected pilot's dots, cross and chart follow their
+  whole route, after any wait for a tow and on to any field. The others' dots show their next leg.
 
 ## What's proved
 
@@ -97,11 +101,20 @@ and don't rule out a panic.
   landing that they begin is at the field that they were sent to, or at home after the last turn.
   Unless it's broken off, a landing flies every tick of its glide, at least 30 m above the ground
   until it's over its field. It then comes straight down at no more than 4 m/s, and stops there
-  (flight.stet, and `Pilot.advance`). Choosing where to glide and when to circle is only tested.
+  (flight.stet, and `Pilot.advance`). All of that holds on a route as off it. Where a pilot with no
+  stops makes for is only tested.
+- **Routes.** A route has at most five stops. At each tick off the tow, a pilot makes for the first
+  that isn't done, and on tow for the first. A tick never adds or reorders stops, and short of a
+  diversion it only takes off one that the pilot has got to, or a cloud that has died. While a stop
+  is due, the only landing that begins is a diversion, which clears them all. Until then, a pilot
+  with more stops after it, or a field, flies exactly the same tick (pilot.stet). The calls, what
+  becomes of a route in the queue, and that Cancel and calling it a day clear it are only tested.
 - **Ticks.** A tick of the day is exactly one tick for each pilot who was already in the air. No
   tick or order changes a pilot who has landed out or completed their task (day.stet).
 - **Orders.** A pilot who's landing takes an order exactly when they have 50 m of margin or more.
-  Anyone else in the air always does, and no order changes another pilot (pilot.stet, day.stet).
+  Anyone else in the air always does, as does anyone who can be towed, except that nobody takes a
+  sixth stop. An ordinary order replaces the stops, an addition goes after them, and Undo takes off
+  the last. No order changes another pilot (pilot.stet, day.stet).
 - **Turning points.** At each tick, for everyone who was already in the air, a turning point counts
   exactly when it's the next on the list and the glider is in its zone. That's so on tow, gliding,
   circling and landing. A task is complete exactly when all its points are rounded and the glider
@@ -110,12 +123,12 @@ and don't rule out a panic.
   once each, and is empty once tows have ended. No thermal outlasts the end of lift (day.stet,
   weather.stet).
 - **Tow's choice.** A tow that's aimed keeps its aim and has no call, unless its cloud has died. Any
-  other is aimed at the best cloud that serves, or has the call and no aim exactly when none does. A
-  cloud serves exactly when the pilot, flown a tick at a time as the day would fly them, gains 100 m
-  off the tow and hasn't diverted by the time that they report its top, or it dies. So whenever one
-  serves, a pilot who's left alone after Tow climbs 100 m before any diversion (first_cloud.stet,
-  day.stet). Listing the clouds that are in the sky, and telling whether an aim still stands, are
-  only tested.
+  other is aimed at the best cloud that serves, or has the call exactly when none does, and the rest
+  of its route follows. A cloud serves exactly when the pilot, flown a tick at a time as the day
+  would fly them, gains 100 m off the tow and hasn't diverted by the time that they report its top,
+  or it dies. So whenever one serves, a pilot who's left alone after Tow climbs 100 m before any
+  diversion (first_cloud.stet, day.stet). Listing the clouds that are in the sky, and telling
+  whether an aim still stands, are only tested.
 - **The towplane** is due home after its flight from the release, at 30 m/s in the day's wind, or
   after two minutes if that's longer. It's ready again then, and no sooner (`Day.bring_tug_back`).
   That the day sees to this at every tick is only tested.
@@ -143,10 +156,14 @@ and don't rule out a panic.
 - The rate of a climb, the order of the queue, calling it a day, and the scores.
 - That a label says what then comes of its order, and that a diversion is warned of and has its
   cross for the six minutes before it. Tests compare both with flights that are flown to the end.
+  club/planning.tests lays 150 random routes, and compares each addition's label and flight with
+  those of a model player who only gives single orders.
+- That the selected pilot's route, which is flown once for each order, is still right at later
+  ticks.
 - That every task of every day can be completed, that none completes itself, and that pilots who
   are given random orders are all down by sunset.
 - The controls and what the page shows, including drags that are interrupted, and that the keys can
-  give every kind of order.
+  give every kind of order and addition. No test guards the speed of a drag or of the fast pace.
 
 ## What's checked as it runs
 
