@@ -103,12 +103,13 @@ and don't rule out a panic.
   until it's over its field. It then comes straight down at no more than 4 m/s, and stops there
   (flight.stet, and `Pilot.advance`). All of that holds on a route as off it. Where a pilot with no
   stops makes for is only tested.
-- **Routes.** A route has at most five stops. At each tick off the tow, a pilot makes for the first
-  that isn't done, and on tow for the first. A tick never adds or reorders stops, and short of a
+- **Routes.** A route has at most five stops. Gliding or circling, a pilot makes for the first that
+  isn't done, and on tow for the first. A tick never adds or reorders stops, and short of a
   diversion it only takes off one that the pilot has got to, or a cloud that has died. While a stop
-  is due, the only landing that begins is a diversion, which clears them all. Until then, a pilot
-  with more stops after it, or a field, flies exactly the same tick (pilot.stet). The calls, what
-  becomes of a route in the queue, and that Cancel and calling it a day clear it are only tested.
+  is due, the only landing that begins is a diversion, which clears them all, and adding stops or a
+  field after it changes nothing in the tick that's flown (pilot.stet). The place that a pilot aims
+  at for each kind of stop, the calls, what becomes of a route in the queue, and that Cancel and
+  calling it a day clear it are only tested.
 - **Ticks.** A tick of the day is exactly one tick for each pilot who was already in the air. No
   tick or order changes a pilot who has landed out or completed their task (day.stet).
 - **Orders.** A pilot who's landing takes an order exactly when they have 50 m of margin or more.

@@ -102,6 +102,8 @@ pub fn Day.undo(edit self, pilot: Int) {
 
 // The route that was laid on the ground goes with the place in the queue.
 pub fn Day.leave_queue(edit self, pilot: Int) {
+  claim changes_only(pilot, old @pilots, @pilots) and keeps_flights(old self, self)
+
   if @queue.has(pilot) { @pilots[pilot].obey(:fly_task) }
   @queue.retain(other => other != pilot)
 }
