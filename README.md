@@ -18,6 +18,7 @@ each. It's written in Stet, whose pages are experimental, and it has only been t
   of letting go. You can also drag to open country, to a turning point, or to a field to land there.
 - **Plan a route** of up to five stops. Drag the "+" at the end of the selected pilot's route, or
   hold Shift with an ordinary order. Stops are lettered from A, and Undo takes off the last.
+- **Hurry** trades height for time. It's on the card of a pilot who's gliding or circling.
 - A pilot who drifts off the map leaves their **name tag** at its edge, which can be dragged too.
 - The **outline** round a glider is the ground that it can reach. The dots are where it's going,
   and a **cross** is where its margin would run out.
@@ -34,7 +35,8 @@ left, but a crash, or a phone that drops the tab, loses it.
 These are the choices that were made where SPEC.md is silent.
 
 - Time passes in ticks of four seconds, and a glider is compared with the ground at each one.
-- A field is **in reach** if a straight glide to it stays off the ground.
+- A field is **in reach** if a straight glide to it, at the pilot's present speed, stays off the
+  ground.
 - The **safety margin** is the height that a pilot could lose and still have a glide to some field
   that stays 150 m above the ground all the way. Flying at a ridge uses it up too.
 - A pilot diverts to the **best field** of those whose glide stays at least 30 m above the ground at
@@ -76,6 +78,21 @@ These are the choices that were made where SPEC.md is silent.
   has its letter, even if that's A, and a field's has none.
 - Everyone's stops are lettered on the map. The selected pilot's dots, cross and chart follow their
   whole route, after any wait for a tow and on to any field. The others' dots show their next leg.
+
+### Hurrying
+
+- A pilot who's **hurrying** glides 6 m/s faster through the air, and sinks 0.5 m/s faster. Hurry
+  turns that on or off from the next tick, and changes nothing else. Climbs are the same either way.
+- Orders, stops and turning points leave it on. Calling it a day turns it off, and each flight
+  begins with it off. There's no button on the ground, on tow or in a landing, and H does nothing.
+- The **outline and the green fields** are for the speed that the pilot would glide at, so they
+  shrink with Hurry, even in a climb. Labels, dots, crosses and the chart allow for it too.
+- A **diversion turns it off,** and is flown at the usual speed, since a hurried glide might get to
+  no field. So the **margin** is always for the usual speed. Pressing Hurry doesn't change it, and
+  is never refused for want of height, but a hurried glide uses it up sooner.
+- A **final glide** is hurried too, and only begins once it keeps 150 m at that speed. It's flown
+  as it was begun unless an order breaks it off. So a pilot who's landing with too little margin to
+  take orders finishes it at that speed, even if you call it a day.
 
 ## What's proved
 
