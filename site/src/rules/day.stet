@@ -100,6 +100,8 @@ pub fn Day.undo(edit self, pilot: Int) {
   if @can_order(pilot) { @pilots[pilot].undo() }
 }
 
+pub fn Day.set_hurry(edit self, pilot: Int, is_on: Bool) { @pilots[pilot].set_hurry(is_on) }
+
 // The route that was laid on the ground goes with the place in the queue.
 pub fn Day.leave_queue(edit self, pilot: Int) {
   claim changes_only(pilot, old @pilots, @pilots) and keeps_flights(old self, self)
@@ -194,7 +196,12 @@ spec fn has_finished(pilot: Pilot) -> Bool {
 
 // Calls everyone home, and runs out the rest of the day.
 pub fn Day.wind_up(edit self) {
-  for pilot in 0..@pilots.size { @order(pilot, :land_at(@world.home())) }
+  for pilot in 0..@pilots.size {
+    // The order comes first, since it may break off a hurried final glide.
+    @order(pilot, :land_at(@world.home()))
+    @set_hurry(pilot, false)
+  }
+
   @empty_queue()
   while not @is_over() { @advance() }
 }

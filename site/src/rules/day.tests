@@ -1,6 +1,6 @@
 import ./fixtures { above, club, small_day, strip, thermal_at }
 import ./route { Stop }
-import ./space { km }
+import ./space { km, meter }
 
 const near = km(15.0, 20.0)
 const far = km(1.0, 20.0)
@@ -168,4 +168,23 @@ test "a waiting pilot's route is cleared by Cancel, by calling it a day and by t
   }
 
   expect day.pilots[1].stops.is_empty() and day.pilots[1].bound_for is none
+}
+
+test "calling it a day stops everyone's hurry, even on a final glide" {
+  var day = small_day(far)
+  day.order(0, :go_via(club.at))
+  run(edit day, 80)
+  day.set_hurry(0, true)
+  if each(false, true) {
+    day.order(0, :land_at(club))
+    day.advance()
+    expect day.pilots[0].flight.phase is :landing(_) and day.pilots[0].flight.is_hurrying
+  }
+
+  start = day.tick
+  day.wind_up()
+
+  // Two samples are five ticks apart.
+  later = day.traces[0].filter(sample => sample.tick > start)
+  expect later[0].fix.height - later[1].fix.height == 5 * 5 * meter
 }

@@ -24,13 +24,15 @@ pub type Phase =
 
 pub type Flight {
   pub readonly world: Frozen<World>,
+  // The glider at its usual speed, which is the one for climbs, diversions and the safety margin.
   pub readonly wing: Wing,
   pub readonly fix: Fix,
   pub readonly phase: Phase,
+  pub readonly is_hurrying: Bool = false,
 }
   // Whatever else happens, the glider is never below the ground.
   claim @fix.height >= @world.terrain.height_at(@fix.at)
-  claim is_safe(@world.value, @wing, @fix, @phase)
+  claim is_safe(@world.value, @wing, @is_hurrying, @fix, @phase)
   // One that's landing has 30 m in hand at every tick, until it's over its field.
   claim if @phase is :landing(landing) and @fix.at != landing.approach.field.at {
     @fix.height >= @world.terrain.height_at(@fix.at) + 30 * meter
@@ -42,22 +44,27 @@ pub type Flight {
     if @is_diverting() { old @is_diverting() }
   }
 
-spec fn is_safe(world: World, wing: Wing, fix: Fix, phase: Phase) -> Bool {
+spec fn is_safe(world: World, wing: Wing, is_hurrying: Bool, fix: Fix, phase: Phase) -> Bool {
   match phase {
     :parked(field) => world.fields.has(field) and fix.at == field.at and world.clearance(fix) == 0
     :towed => can_land(world, wing, fix, 0)
     :circling => can_land(world, wing, fix, reserve)
     :gliding(glide, flown) => {
       can_land(world, wing, fix, reserve)
-        and is_real(world, wing, glide)
+        and is_real_at_either_speed(world, wing, glide)
         and is_on(fix, glide, flown)
     }
-    :landing(landing) => will_arrive(world, wing, fix, landing)
+    :landing(landing) => will_arrive(world, wing.trimmed(is_hurrying), fix, landing)
   }
 }
 
 spec fn is_real(world: World, wing: Wing, glide: Glide) -> Bool {
   glide == plan(world.wind, wing, glide.from, glide.to)
+}
+
+// Hurry may have been pressed since the last tick.
+spec fn is_real_at_either_speed(world: World, wing: Wing, glide: Glide) -> Bool {
+  is_real(world, wing.trimmed(glide.sink != wing.sink()), glide)
 }
 
 spec fn is_on(fix: Fix, glide: Glide, flown: Int) -> Bool {
@@ -90,17 +97,25 @@ pub fn Flight.is_soaring(self) -> Bool { @phase is :gliding(_, _) | :circling }
 
 pub fn Flight.is_diverting(self) -> Bool { @phase is :landing(landing) and landing.is_diversion }
 
+// The speed and the sink rate that the pilot glides at now.
+pub fn Flight.gliding_wing(self) -> Wing { @wing.trimmed(@is_hurrying) }
+
+// A landing was checked against the ground at one speed, so it's flown at that one.
+pub fn Flight.set_hurry(edit self, is_on: Bool) {
+  if @is_soaring() { @is_hurrying = is_on }
+}
+
 // The page asks a flight about its own reach, so it has no wing or wind to get wrong.
 pub fn Flight.outline(self) -> List<Corner> {
-  claim is_outline(@world.value, @wing, @fix, result)
+  claim is_outline(@world.value, @gliding_wing(), @fix, result)
 
-  reach.outline(@world.value, @wing, @fix)
+  reach.outline(@world.value, @gliding_wing(), @fix)
 }
 
 pub fn Flight.can_reach(self, field: Field) -> Bool {
-  claim result == reaches(@world.value, @wing, @fix, field, 0)
+  claim result == reaches(@world.value, @gliding_wing(), @fix, field, 0)
 
-  approach_to(@world.value, @wing, @fix, field) is not none
+  approach_to(@world.value, @gliding_wing(), @fix, field) is not none
 }
 
 // It's zero for a pilot who has begun to use up the reserve.
@@ -128,25 +143,33 @@ pub fn Flight.follow_tug(edit self, toward: Point) {
 
 pub fn Flight.glide_toward(edit self, target: Point) {
   require @is_soaring()
-  claim @fix.height == old @fix.height - @wing.sink()
+  claim @fix.height == old @fix.height - @gliding_wing().sink()
   claim @phase is :landing(_) or (@phase is :gliding(glide, _) and glide.to == target)
   claim has_glided(old self, self, target)
 
+  wing = @gliding_wing()
   (glide, flown) = match @phase {
-    :gliding(begun, ticks) if begun.to == target and ticks < begun.ticks => (begun, ticks + 1)
-    else => (plan(@world.wind, @wing, @fix, target), 1)
+    :gliding(begun, ticks)
+      if begun.to == target and begun.sink == wing.sink() and ticks < begun.ticks =>
+        (begun, ticks + 1)
+    else => (plan(@world.wind, wing, @fix, target), 1)
   }
 
   @press_on(glide.after(flown), :gliding(glide, flown))
 }
 
-// The next move is one more tick of the glide to the target, or else the first of a new one.
+// The next move is one more tick of the glide to the target at this speed, or else the first of a
+// new one.
 pub spec fn has_glided(before: Flight, now: Flight, target: Point) -> Bool {
-  if before.phase is :gliding(begun, flown) and begun.to == target and flown < begun.ticks {
+  wing = before.gliding_wing()
+  if before.phase is :gliding(begun, flown)
+      and begun.to == target
+      and is_real(before.world.value, wing, begun)
+      and flown < begun.ticks {
     return has_moved_or_diverted(before, now, begun.after(flown + 1), :gliding(begun, flown + 1))
   }
 
-  glide = plan(before.world.wind, before.wing, before.fix, target)
+  glide = plan(before.world.wind, wing, before.fix, target)
   has_moved_or_diverted(before, now, glide.after(1), :gliding(glide, 1))
 }
 
@@ -188,7 +211,7 @@ spec fn has_moved_or_diverted(before: Flight, now: Flight, next: Fix, phase: Pha
 fn Flight.press_on(edit self, next: Fix, phase: Phase) {
   proved require @is_soaring() and phase is :gliding(_, _) | :circling
   proved require if phase is :gliding(glide, flown) {
-    is_real(@world.value, @wing, glide) and is_on(next, glide, flown)
+    is_real(@world.value, @gliding_wing(), glide) and is_on(next, glide, flown)
   }
 
   claim has_moved_or_diverted(old self, self, next, phase)
@@ -199,6 +222,8 @@ fn Flight.press_on(edit self, next: Fix, phase: Phase) {
     return
   }
 
+  // A hurried glide might get to no field.
+  @is_hurrying = false
   approach = best_approach(@world.value, @wing, @fix) else panic("a field is always in reach")
   @fix = approach.glide.after(1)
   @phase = :landing(Landing { approach, flown: 1, is_diversion: true })
@@ -218,7 +243,7 @@ pub fn Flight.try_to_land(edit self, field: Field) -> Bool {
   claim if result { is_on_final_glide(self, field) } else { identical(self, old self) }
 
   if not @world.fields.has(field) { return false }
-  approach = approach_to(@world.value, @wing, @fix, field) else return false
+  approach = approach_to(@world.value, @gliding_wing(), @fix, field) else return false
   if approach.spare < reserve { return false }
   @phase = :landing(Landing { approach, flown: 0, is_diversion: false })
   true
@@ -226,7 +251,7 @@ pub fn Flight.try_to_land(edit self, field: Field) -> Bool {
 
 pub spec fn can_begin_final_glide(flight: Flight, field: Field) -> Bool {
   flight.world.fields.has(field)
-    and reaches(flight.world.value, flight.wing, flight.fix, field, reserve)
+    and reaches(flight.world.value, flight.gliding_wing(), flight.fix, field, reserve)
 }
 
 pub spec fn is_on_final_glide(flight: Flight, field: Field) -> Bool {
@@ -235,7 +260,7 @@ pub spec fn is_on_final_glide(flight: Flight, field: Field) -> Bool {
 
 // The glider has flown the first tick of a glide to the field.
 pub spec fn has_set_off(before: Flight, now: Flight, field: Field) -> Bool {
-  is_on(now.fix, plan(before.world.wind, before.wing, before.fix, field.at), 1)
+  is_on(now.fix, plan(before.world.wind, before.gliding_wing(), before.fix, field.at), 1)
 }
 
 pub fn Flight.continue_landing(edit self) {
@@ -250,6 +275,7 @@ pub fn Flight.continue_landing(edit self) {
   } else {
     @fix.height = @world.terrain.height_at(@fix.at)
     @phase = :parked(landing.approach.field)
+    @is_hurrying = false
   }
 }
 

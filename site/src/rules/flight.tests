@@ -90,3 +90,77 @@ test "the outline's edge stays put while the glider flies at it" (wind: Wind, di
   // A glide takes a whole number of ticks, so the edge may move by the length of one.
   expect reach.corner_on(world, trainer, flight.fix, bearing).at.is_within(160, edge)
 }
+
+// Hurrying, the trainer covers 124 m in a tick and loses 7 m.
+test "a change of speed takes effect at the next tick, in the middle of a glide" {
+  var flight = released(country())
+  target = km(13.7, 20.0)
+  flight.glide_toward(target)
+  flight.set_hurry(true)
+  expect flight.fix == above(km(19.9, 20.0), 715)
+  for _ in 0..25 { flight.glide_toward(target) }
+  expect flight.fix == above(km(16.8, 20.0), 715 - 25 * 7)
+  flight.set_hurry(false)
+  flight.glide_toward(target)
+  expect flight.fix == above(km(16.7, 20.0), 715 - 25 * 7 - 5)
+}
+
+test "Hurry does nothing on the ground, on tow or in a landing, and is off for the next flight" {
+  var flight = Flight(Frozen.of(country()), trainer)
+  for _ in 0..2 {
+    while not flight.is_soaring() {
+      flight.set_hurry(true)
+      expect not flight.is_hurrying
+      if flight.phase is :towed { flight.follow_tug(club.at) } else { flight.launch() }
+    }
+
+    expect not flight.is_hurrying
+    flight.set_hurry(true)
+    expect flight.try_to_land(club)
+    flight.set_hurry(false)
+    expect flight.is_hurrying
+    land(edit flight)
+  }
+}
+
+test "Hurry shrinks the outline and the fields in reach, and leaves the margin" {
+  // Meadow costs 825 m as usual, and 134 ticks or 938 m in a hurry.
+  var flight = released(country())
+  flight.circle(153 * meter)
+  for (is_on, meters) in [(true, 124 * 124), (false, 173 * 100)] {
+    flight.set_hurry(is_on)
+    expect flight.can_reach(meadow) == not is_on
+    expect flight.margin() == (868 - 5 - 150) * meter
+    expect flight.outline()[0].at.is_within(124, Point { x: 20_000 + meters, y: 20_000 })
+  }
+}
+
+test "a hurried final glide has to keep the reserve at that speed, and is flown at it" {
+  var flight = released(country())
+  flight.set_hurry(true)
+  flight.circle(372 * meter)
+  expect not flight.try_to_land(meadow)
+  flight.circle(6 * meter)
+  expect flight.try_to_land(meadow)
+  for _ in 0..134 { flight.continue_landing() }
+  expect flight.fix == above(meadow.at, 150)
+}
+
+test "a pilot who hurries on their last margin slows down, and gets home as they would have" {
+  // They go so far north that a hurried glide back would end in the ground.
+  var calm = released(country(wind: Wind { east: each(-5, 0, 5) }))
+  calm.circle(3000 * meter)
+  target = km(20.0, -90.0)
+  var hurried = copy calm
+  while calm.is_soaring() {
+    hurried = copy calm
+    calm.glide_toward(target)
+  }
+
+  hurried.set_hurry(true)
+  expect hurried.is_hurrying and not hurried.can_reach(club)
+  hurried.glide_toward(target)
+  expect hurried == calm and hurried.is_diverting() and not hurried.is_hurrying
+  land(edit hurried)
+  expect hurried.phase == :parked(club)
+}

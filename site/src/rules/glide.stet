@@ -11,6 +11,16 @@ pub data Wing { airspeed: Airspeed, sink_rate: SinkRate }
 // The height that's lost in one tick.
 pub fn Wing.sink(self) -> Int { @sink_rate * tick_seconds }
 
+// What hurrying adds to any glider's figures.
+pub const hurry_airspeed = 6
+pub const hurry_sink_rate = 50
+
+// How the glider flies with its nose pushed down, or else as usual.
+pub fn Wing.trimmed(self, is_hurrying: Bool) -> Wing {
+  if not is_hurrying { return self }
+  Wing { airspeed: @airspeed + hurry_airspeed, sink_rate: @sink_rate + hurry_sink_rate }
+}
+
 pub type Ticks = Int where it >= 1
 
 // A straight glide, which takes `ticks` and loses `sink` in each.

@@ -147,6 +147,8 @@ pub fn Pilot.undo(edit self) {
   _ = @stops.pop()
 }
 
+pub fn Pilot.set_hurry(edit self, is_on: Bool) { @flight.set_hurry(is_on) }
+
 // In the air, the only pilot who ignores an order is one who's landing with under 50 m of margin.
 // With that much, they give up the landing.
 pub spec fn has_answered(before: Pilot, now: Pilot, order: Order) -> Bool {

@@ -112,3 +112,22 @@ test "a second launch starts the task again" {
   pilot.launch()
   expect pilot.task.rounded.is_empty()
 }
+
+test "Hurry leaves a climb as it is, and outlasts orders, stops and turning points" {
+  var calm = off_tow([km(17.0, 20.0), km(1.0, 20.0)])
+  var hurried = copy calm
+  hurried.set_hurry(true)
+  for order in [Order.climb(thermal_at(club.at)), :add(:place(km(13.8, 20.0))), :land_after(club)] {
+    calm.obey(order)
+    hurried.obey(order)
+  }
+
+  for tick in 0..98 {
+    expect hurried.advance(tick) == calm.advance(tick) and hurried.flight.fix == calm.flight.fix
+  }
+
+  expect fly(edit hurried, 98, 148) == [:topped_out, :rounded("Mill")]
+  expect hurried.flight.fix == above(km(13.8, 20.0), 1500 - 50 * 7)
+  expect fly(edit hurried, 148, 198) == [:final_glide(club)]
+  expect hurried.flight.fix == above(club.at, 1500 - 100 * 7)
+}
