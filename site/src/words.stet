@@ -54,13 +54,14 @@ pub fn status(day: Day, index: Int) -> Text {
 }
 
 fn soaring_status(pilot: Pilot, now: Int) -> Text {
+  going = if pilot.flight.is_hurrying { "Hurrying" } else { "Gliding" }
   match pilot.stops.first() {
     some(:cloud(thermal)) if pilot.is_climbing(now) =>
       "Climbing at {climb_rate(thermal, pilot.flight.wing)}"
-    some(:cloud(_)) => "Gliding to a cloud"
-    some(:place(_)) => "Gliding to your mark"
-    some(:turn(point)) => "Gliding to {point.name}"
-    none => "Gliding to {pilot.bound_for?.name else pilot.task.next()?.name else vale.home.name}"
+    some(:cloud(_)) => "{going} to a cloud"
+    some(:place(_)) => "{going} to your mark"
+    some(:turn(point)) => "{going} to {point.name}"
+    none => "{going} to {pilot.bound_for?.name else pilot.task.next()?.name else vale.home.name}"
   }
 }
 

@@ -136,16 +136,20 @@ fn random_stop(day: Day, pilot: Pilot, edit rng: random.Rng) -> Stop {
 
 test "a route is flown as the model flies it, and each label says what then happens" {
   set_time_limit(120s)
-  var rng = random.new(each(0..150))
+  seed = each(0..200)
+  is_hurrying = seed >= 150
+  var rng = random.new(seed)
   var day = briefings[rng.below(5)].begin(vale.survey())
   for _ in 0..rng.below(minutes(240)) { day.advance() }
 
   // The last of them waits, or else is on tow, climbing or on their way.
   index = rng.below(3)
   for ahead in 0..index { day.order(ahead, :fly_task) }
-  if rng.below(2) == 0 {
+  if rng.below(2) == 0 or is_hurrying {
     day.order(index, :fly_task)
     while day.queue.has(index) { day.advance() }
+    while is_hurrying and not day.pilots[index].flight.is_soaring() { day.advance() }
+    day.set_hurry(index, is_hurrying)
     for _ in 0..rng.below(minutes(12)) { day.advance() }
     if day.pilots[index].flight.phase is :landing(_) { return }
   }

@@ -103,3 +103,44 @@ test "whatever is added to their routes, everyone is down by sunset with no stop
 
   expect day.tick <= sunset and day.pilots.all(pilot => pilot.stops.is_empty())
 }
+
+// Everyone has one tow and then takes advice, and the hurriers keep pressing Hurry at random.
+fn played_with(hurriers: [Int], briefing: Briefing) -> Day {
+  var day = briefing.begin(vale.survey()), rng = random.new(4)
+  for pilot in 0..day.pilots.size { day.order(pilot, :fly_task) }
+  while not day.is_over() {
+    day.advance()
+    for pilot in hurriers {
+      if rng.below(20) == 0 {
+        day.set_hurry(pilot, not day.pilots[pilot].flight.is_hurrying)
+      }
+    }
+
+    pilot = day.tick % 15
+    if day.pilots.get(pilot)?.is_flying() == true
+        and day.can_order(pilot)
+        and advice(day, day.pilots[pilot]) is some(order) {
+      day.order(pilot, order)
+    }
+  }
+
+  day
+}
+
+test "a pilot who never hurries flies as they did before there was Hurry, whoever else does" {
+  set_time_limit(120s)
+
+  // These sums of every place and height in the traces are from the game without Hurry.
+  (number, sum) =
+    each((0, 192_255_639), (1, 326_990_460), (2, 534_411_354), (3, 429_823_600), (4, 1_046_914_315))
+
+  (calm, mixed) = (played_with([], briefings[number]), played_with([0, 2], briefings[number]))
+  fixes = calm.traces.flat_map(trace => trace.map(sample => sample.fix))
+  expect fixes.sum(fix => fix.at.x + fix.at.y + fix.height) == sum
+  for pilot, trace in mixed.traces {
+    expect (trace == calm.traces[pilot]) == (pilot is not 0 | 2)
+    expect trace.all(sample => mixed.world.clearance(sample.fix) >= 0)
+  }
+
+  expect mixed.tick <= sunset
+}

@@ -14,13 +14,13 @@ fn worlds() -> List<Frozen<World>> {
 }
 
 // Any of the club's gliders on any day, anywhere between the ground and cloudbase.
-fn scattered_gliders(count: Size) -> List<Glider> {
+fn scattered_gliders(count: Size, is_hurrying: Bool) -> List<Glider> {
   var rng = random.new(1), gliders = List<Glider>()
   for day, world in worlds() {
     for _ in 0..count / briefings.size {
       at = Point { x: rng.below(corner.x), y: rng.below(corner.y) }
       height = rng.between(world.terrain.height_at(at), briefings[day].weather.cloudbase)
-      wing = Member.all[rng.below(Member.all.size)].wing
+      wing = Member.all[rng.below(Member.all.size)].wing.trimmed(is_hurrying)
       gliders.push(Glider { world, wing, fix: Fix { at, height } })
     }
   }
@@ -67,7 +67,8 @@ test "a field that's reached through a dip in the hills is inside the outline" {
 
 test "a field is inside an outline exactly when it's in reach" {
   set_time_limit(120s)
-  for glider in scattered_gliders(1000) {
+  is_hurrying = each(false, true)
+  for glider in scattered_gliders(1000, is_hurrying) {
     line = glider.outline()
     inside = fields.filter(field => encloses(line, field.at))
     expect inside == fields.filter(field => glider.spare_at(field.at) >= 0)
@@ -90,7 +91,8 @@ fn Glider.worst_error(self) -> Int {
 
 test "the line is never out by 150 m of height, seldom by 75, and mostly not by 25" {
   set_time_limit(120s)
-  errors = scattered_gliders(500).map(glider => glider.worst_error())
+  is_hurrying = each(false, true)
+  errors = scattered_gliders(500, is_hurrying).map(glider => glider.worst_error())
   expect errors.all(error => error < 150 * meter)
   expect errors.count(error => error >= 75 * meter) <= errors.size / 100
   expect errors.count(error => error >= 25 * meter) < errors.size / 2
