@@ -100,6 +100,12 @@ pub fn undo(pilot: Int) {
   change_plans(day => day.undo(pilot))
 }
 
+pub fn toggle_hurry(pilot: Int) {
+  if not @day.pilots[pilot].flight.is_soaring() { return }
+  select(pilot)
+  change_plans(day => day.set_hurry(pilot, not day.pilots[pilot].flight.is_hurrying))
+}
+
 pub fn shortcut_for(index: Int) -> Shortcut? {
   pilot = try @day.pilots.get(index)
   if not @day.can_order(index) { return none }

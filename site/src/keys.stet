@@ -14,8 +14,9 @@ pub type Action =
   | confirm
   | cancel
   | undo
-  | pause
   | hurry
+  | pause
+  | pace
   | help
 
 pub live commands: List<Command<Action>> = [
@@ -35,8 +36,9 @@ pub live commands: List<Command<Action>> = [
   Command { id: :confirm, label: "Add it to the route", keys: "shift+enter" },
   Command { id: :cancel, label: "Drop the order", keys: "escape" },
   Command { id: :undo, label: "Undo the last stop", keys: "u" },
+  Command { id: :hurry, label: "Hurry, or stop hurrying", keys: "h" },
   Command { id: :pause, label: "Pause or play", keys: "p" },
-  Command { id: :hurry, label: "Faster or slower", keys: "f" },
+  Command { id: :pace, label: "Faster or slower", keys: "f" },
   Command { id: :help, label: "How to play", keys: "?" },
 ]
 
@@ -74,8 +76,9 @@ pub fn press(event: KeyEvent) {
     :confirm => aiming.confirm()
     :cancel => aiming.cancel()
     :undo => game.undo(game.selected)
+    :hurry => game.toggle_hurry(game.selected)
     :pause => game.set_pace(if game.pace == :paused { :steady } else { :paused })
-    :hurry => game.set_pace(if game.pace == :fast { :steady } else { :fast })
+    :pace => game.set_pace(if game.pace == :fast { :steady } else { :fast })
     :help => game.show(:help)
   }
 }

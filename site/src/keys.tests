@@ -1,10 +1,12 @@
 import test_tabs { wait }
-import ./playing { card, open_game, time_shown, verdict_shown, with_ada_aloft, with_ada_climbing }
+import ./playing {
+  card, handle, open_game, pull, time_shown, verdict_shown, with_ada_aloft, with_ada_climbing,
+}
 import ./club/vale
 import ./rules/day { Day }
 import ./rules/forecast { try_out }
 import ./rules/pilot { Order }
-import ./rules/space { Point }
+import ./rules/space { Point, km }
 import ./words
 
 with test_tabs
@@ -162,4 +164,21 @@ test "the keys can lay a route on the ground, with a field after it" {
   expect verdict_shown(tab) == ""
   tab.press("shift+l")
   expect verdict_shown(tab) == "Land at home"
+}
+
+test "H hurries the selected pilot, and does nothing at all for one who's on the ground" {
+  set_time_limit(120s)
+  tab = open_game()
+  for key in ["m", "h"] { tab.press(key) }
+  expect verdict_shown(tab) == "Tow this way"
+  tab.press("escape")
+  expect tab.attribute("Pause", "aria-pressed") == "true"
+  day = with_ada_climbing(tab)
+  for (keys, meters) in [("2 h 1", "1,264"), ("h", "1,197"), ("h", "1,264")] {
+    for key in keys.words() { tab.press(key) }
+    pull(tab, handle(day, 0), km(45.0, 25.0))
+    expect verdict_shown(tab) == "B: Pass here at {meters} m"
+    tab.press("escape")
+    tab.pointer_up()
+  }
 }

@@ -4,9 +4,11 @@ import widgets/shortcuts
 import ../game
 import ../keys
 import ../rules/clock { last_tow, minutes, time_text }
+import ../rules/glide { hurry_airspeed, hurry_sink_rate }
 import ../rules/landing { height_in_hand, reserve }
 import ../rules/report { landing_points, points_a_kilometer, points_a_turn }
 import ../rules/route { max_stops }
+import ../rules/space { meter }
 import ../words
 
 pub view Help() {
@@ -33,6 +35,12 @@ pub view Help() {
       <Rule title="Fly the task">
         "Pilots make for their next turning point by themselves, and only that one counts. Drag "
         "them to open country to steer round a hill. A new launch starts the task again."
+      </Rule>
+      <Rule title="Hurry">
+        "Press Hurry, or H, to trade height for time, and again to stop. The pilot glides "
+        "{hurry_airspeed} m/s faster and sinks {(F64(hurry_sink_rate) / F64(meter)).to_fixed(1)} "
+        "m/s faster, so their outline shrinks. Climbs are the same, so you can press it in one for "
+        "the glide that follows. A diversion turns it off, and the margin allows for that."
       </Rule>
       <Rule title="Keep a field in reach">
         "The outline is the ground that a glider can reach. Its margin is the height that it "

@@ -58,3 +58,12 @@ test "no day's tip hides a field or a turning point, or their names" {
     }
   }
 }
+
+test "the rules explain Hurry, and list its key" {
+  set_time_limit(120s)
+  tab = open_game()
+  tab.click("How to play")
+  expect tab.has_text(css(".rules"), "glides 6 m/s faster and sinks 0.5 m/s faster")
+  tab.click("Keys")
+  expect tab.has_text(css("dialog details"), "Hurry, or stop hurrying")
+}

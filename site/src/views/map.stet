@@ -33,11 +33,13 @@ live scene = (
   game.forecasts,
   game.selected_way,
   @stops,
+  @hurrying,
   aiming.aim,
   aiming.pending,
 )
 
 live stops = game.day.pilots.map(pilot => pilot.stops)
+live hurrying = game.day.pilots.map(pilot => pilot.flight.is_hurrying)
 
 fn keep_painting(canvas: HTMLCanvasElement) {
   pen = canvas.get_context("2d") else return

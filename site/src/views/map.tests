@@ -181,3 +181,20 @@ test "the cross is drawn at once, wherever on the selected pilot's route the div
   tab.click("Ada: Undo")
   expect not has_red_cross(tab, cross)
 }
+
+test "the outline shrinks as soon as Hurry is pressed, even in a climb with the clock paused" {
+  set_time_limit(120s)
+  tab = open_game()
+  day = with_ada_climbing(tab)
+  ada = day.pilots[0].flight.fix
+
+  // Going up the vale, she makes 26.8 m/s for a sink of 1.05, or 32.8 for 1.55.
+  for (ground_speed, sink_rate) in [(32.8, 155.0), (26.8, 105.0)] {
+    tab.press("h")
+    wait(1s)
+    roughly = ada.at.moved(300.0.to_radians(), 97_000.0 / sink_rate * ground_speed)
+    meters = F64(ada.height - day.world.terrain.height_at(roughly)) / sink_rate * ground_speed
+    expect color_at(tab, ada.at.moved(300.0.to_radians(), meters - 600.0)).a == 0
+    expect color_at(tab, ada.at.moved(300.0.to_radians(), meters + 600.0)).a == 51
+  }
+}

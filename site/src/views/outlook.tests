@@ -49,3 +49,17 @@ test "the side view shows a route that's laid on the ground, until it's canceled
   tab.click("Cleo: Cancel")
   expect tab.count(css("#outlook")) == 0
 }
+
+test "the side view allows for Hurry, on a route that was laid before it was pressed" {
+  set_time_limit(120s)
+  tab = open_game()
+  day = with_ada_climbing(tab)
+  pull(tab, handle(day, 0), km(45.0, 25.0))
+  tab.pointer_up()
+
+  // The last point is a tick after she passes the mark.
+  for meters in [1197.0 - 6.2, 1264.0 - 4.2] {
+    tab.press("h")
+    expect heights_ahead(tab).last() is some(last) and last.is_near(meters, 3.0)
+  }
+}

@@ -17,14 +17,16 @@ li {
 li.selected { border-color: var(--pilot); box-shadow: 0 0 0 1px var(--pilot) }
 
 .line { display: flex; align-items: center; gap: 8px; min-width: 0; height: 18px }
-.line:first-child { height: 26px }
+.line:first-child { height: 26px; gap: 4px }
 
 /* The name's button covers the whole card, under the command's. */
 .name { position: static; color: var(--pilot); font: 700 1.1rem var(--font-heading) }
 .name::after { content: ""; position: absolute; inset: 0 }
-.command, .undo { position: relative; min-height: 24px; height: 24px }
+.command, .undo, .hurry { position: relative; flex: none; min-height: 24px; height: 24px; padding-inline: 6px }
+.command.primary { padding-inline: 10px }
+.hurry[aria-pressed="true"] { border-color: var(--pilot); background: var(--pilot); color: var(--paper) }
 
-.doing { flex: 1; overflow: hidden; text-overflow: ellipsis; white-space: nowrap }
+.doing { flex: 1; margin-inline-start: 4px; overflow: hidden; text-overflow: ellipsis; white-space: nowrap }
 .height { width: 4.2em; font-variant-numeric: tabular-nums }
 .margin { width: 8.4em; text-align: end; font-variant-numeric: tabular-nums }
 small { color: var(--muted-foreground); font-size: 0.75rem }

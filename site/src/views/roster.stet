@@ -36,6 +36,16 @@ view Card(index: Int) {
           "Undo"
         </button>
       }
+      if pilot.flight.is_soaring() {
+        <button
+          class="small hurry"
+          aria-label="{member.title}: Hurry"
+          aria-pressed={pilot.flight.is_hurrying}
+          on.click={game.toggle_hurry(index)}
+        >
+          "Hurry"
+        </button>
+      }
       <Command index={index}/>
     </div>
     <div class="line">

@@ -1,7 +1,8 @@
-import test_tabs { css, wait }
+import test_tabs { BrowserTab, css, wait }
 import ../club/vale
 import ../playing {
-  card, handle, open_game, pull, verdict_shown, with_ada_aloft, with_ada_climbing, with_cleo_aloft,
+  card, handle, open_game, pull, time_shown, verdict_shown, with_ada_aloft, with_ada_climbing,
+  with_cleo_aloft,
 }
 import ../rules/space { km }
 
@@ -122,4 +123,83 @@ test "all six cards show whole at 1366 by 700, with the side view under them" {
   expect last.y + last.height <= list.y + list.height
   chart = tab.bounding_box(css("#outlook"))
   expect list.y + list.height <= chart.y and chart.y + chart.height <= 700.0
+}
+
+fn is_hurrying(tab: BrowserTab, name: Str) -> Bool {
+  tab.attribute("{name}: Hurry", "aria-pressed") == "true"
+}
+
+// The time has to be a multiple of two minutes ahead, for the clock to stop right on it.
+fn play_until(tab: BrowserTab, time: Str) {
+  tab.set_frame_rate(4)
+  tab.click("Fast")
+  while time_shown(tab) != time { wait(250ms) }
+  tab.click("Pause")
+}
+
+test "Hurry shows whether it's on, and the card follows it" {
+  set_time_limit(120s)
+  tab = open_game()
+  day = with_ada_climbing(tab)
+  expect tab.count(css(".hurry")) == 1 and not is_hurrying(tab, "Ada")
+  tab.click("Bram")
+  tab.click("Ada: Hurry")
+  expect is_hurrying(tab, "Ada") and card(tab, "ada", ".stops") == "1 stop"
+  expect card(tab, "ada", ".doing") == "Climbing at 2.2 m/s"
+  pull(tab, handle(day, 0), km(45.0, 25.0))
+  expect verdict_shown(tab) == "B: Pass here at 1,197 m"
+  tab.pointer_up()
+  play_until(tab, "12:12")
+  expect card(tab, "ada", ":is(.doing, .height)") == "Hurrying to your mark, 1,389 m"
+  tab.click("Ada: Hurry")
+  expect card(tab, "ada", ".doing") == "Gliding to your mark" and not is_hurrying(tab, "Ada")
+}
+
+test "there's no Hurry button from a landing to the next release, and then it's off" {
+  set_time_limit(120s)
+  tab = open_game()
+  _ = with_ada_climbing(tab)
+  for button in ["Ada: Hurry", "Ada: Home"] { tab.click(button) }
+  expect is_hurrying(tab, "Ada")
+  tab.click("Fast")
+  wait(1s)
+  expect card(tab, "ada", ".doing") == "Final glide to Lark Down" and tab.count(css(".hurry")) == 0
+  wait(4s)
+  expect card(tab, "ada", ".doing") == "Ready to launch"
+  tab.click("Ada: Tow")
+  while card(tab, "ada", ".doing") is "Number 1 for a tow" | "On tow" {
+    expect tab.count(css(".hurry")) == 0
+    tab.press("h")
+    wait(500ms)
+  }
+
+  expect tab.is_visible("Ada: Hurry") and not is_hurrying(tab, "Ada")
+}
+
+test "a card has room for Undo, Hurry and Home, at 1366 by 700 and on a phone" {
+  set_time_limit(120s)
+  tab = open_game()
+  tab.click("Days")
+  tab.click("The Club Cup")
+  tab.click("Bram: Tow")
+  play_until(tab, "12:06")
+  for key in ["h", "r", "r", "r", "enter"] { tab.press(key) }
+  expect card(tab, "bram", ":is(.doing, button.small)")
+    == "Hurrying to White Horse, Undo, Hurry, Home"
+  tab.resize(1366, 700)
+  (list, last) = (tab.bounding_box(css("aside ul")), tab.bounding_box(css("#pilot-finn")))
+  expect last.y + last.height <= list.y + list.height <= 700.0
+  for (width, height) in [(1366, 700), (390, 800)] {
+    tab.resize(width, height)
+    whole = tab.bounding_box(css("#pilot-bram"))
+    var edge = whole.x
+    for part in [".name", ".doing", ".undo", ".hurry", ".command"] {
+      box = tab.bounding_box(css("#pilot-bram {part}"))
+      expect edge <= box.x
+      edge = box.x + box.width
+    }
+
+    expect edge <= whole.x + whole.width and not tab.overflows_horizontally(css("html"))
+    expect not tab.overflows_horizontally(css("#pilot-bram .doing"))
+  }
 }
