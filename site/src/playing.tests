@@ -10,6 +10,7 @@ import ./rules/space { Point, km }
 import ./rules/weather { Thermal }
 
 pub const air = css("#air")
+pub const labels = css("#labels")
 
 // At this size the map is 1,200 pixels wide, so a pixel is one unit of the sheet, or 75 m.
 pub fn open_game() -> BrowserTab {

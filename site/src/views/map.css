@@ -8,5 +8,9 @@
 }
 
 canvas { position: absolute; inset: 0; width: 100%; height: 100%; touch-action: none; user-select: none }
+
+/* This one is over the tip, and leaves the pointer to the one below. */
+#labels { z-index: 1; pointer-events: none }
+
 .can-grab { cursor: pointer }
 .dragging { cursor: grabbing }

@@ -1,4 +1,5 @@
-// The map, which is two canvases: the ground, and over it all that moves.
+// The map, which is three canvases: the ground, all that moves over it, and then the letters and
+// labels, which go over the tip too.
 import browser
 import ../aiming
 import ../game
@@ -41,13 +42,19 @@ live scene = (
 live stops = game.day.pilots.map(pilot => pilot.stops)
 live hurrying = game.day.pilots.map(pilot => pilot.flight.is_hurrying)
 
-fn keep_painting(canvas: HTMLCanvasElement) {
+type Layer = air | labels
+
+fn keep_painting(canvas: HTMLCanvasElement, layer: Layer) {
   pen = canvas.get_context("2d") else return
   loop {
     (painted, width) = (@scene, canvas.client_width)
     sheet.begin_frame(pen, sheet.width, sheet.height)
     size = sheet.symbol_size(F64(width))
-    if game.is_evening { paint_dusk(pen, size) } else { paint_air(pen, size) }
+    match layer {
+      :air => if game.is_evening { paint_dusk(pen, size) } else { paint_air(pen, size) }
+      :labels => if not game.is_evening { paint_labels(pen, size) }
+    }
+
     _ = await Window.next_frame()
     while @scene == painted and canvas.client_width == width { _ = await Window.next_frame() }
   }
@@ -73,6 +80,9 @@ fn paint_air(pen: Pen, size: F64) {
 
   paint_ways_ahead(pen, size)
   paint_aircraft(pen, moment, size)
+}
+
+fn paint_labels(pen: Pen, size: F64) {
   paint_routes(pen, size)
   if aiming.target() is some(target) and aiming.verdict() is some(verdict) {
     plans.aim_ring(pen, spot_of(target), verdict, size)
@@ -192,11 +202,16 @@ pub view ValeMap() {
       aria-label="A map of the vale, with its clouds and gliders"
       class.can-grab={aiming.can_grab}
       class.dragging={aiming.aim?.grip is not none}
-      on.mount={await keep_painting(element)}
+      on.mount={await keep_painting(element, :air)}
       on.pointerdown={aiming.press(event)}
       on.pointermove={aiming.move(event)}
       on.pointerup={aiming.release(event)}
       on.pointercancel={aiming.cancel()}
+    ></canvas>
+    <canvas
+      id="labels"
+      aria-hidden="true"
+      on.mount={await keep_painting(element, :labels)}
     ></canvas>
     <p id="verdict" class="sr-only" role="status">{aiming.verdict()?.text else ""}</p>
   </div>

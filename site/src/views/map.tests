@@ -1,8 +1,8 @@
 import test_tabs { BrowserTab, TestColor, css, wait }
 import ../club/vale { abbey, castle, viaduct, windmill }
 import ../playing {
-  air, card, color_at, handle, house_thermal, open_game, pull, with_ada_aloft, with_ada_climbing,
-  with_cleo_aloft,
+  air, card, color_at, handle, house_thermal, labels, open_game, pull, with_ada_aloft,
+  with_ada_climbing, with_cleo_aloft,
 }
 import ../rules/glide { Wing, plan }
 import ../rules/reach
@@ -151,15 +151,16 @@ test "each stop has its letter, and the + is beside the last" {
   var day = with_ada_climbing(tab)
   for mark in [km(45.0, 24.0), km(54.0, 36.0)] {
     old_handle = handle(day, 0)
-    expect is_red(color_at(tab, old_handle))
+    expect is_red(color_at(tab, old_handle, canvas: labels))
     pull(tab, old_handle, mark)
     tab.pointer_up()
     day.order(0, :add(:place(mark)))
-    expect not is_red(color_at(tab, old_handle)) and handle(day, 0).is_within(3000, mark)
+    expect not is_red(color_at(tab, old_handle, canvas: labels))
+      and handle(day, 0).is_within(3000, mark)
   }
 
   for badge in routes.letters(day, 0, 1.0) {
-    expect is_red(color_at(tab, badge.spot.shifted(-6.5, 0.0).point()))
+    expect is_red(color_at(tab, badge.spot.shifted(-6.5, 0.0).point(), canvas: labels))
   }
 }
 
@@ -197,4 +198,25 @@ test "the outline shrinks as soon as Hurry is pressed, even in a climb with the 
     expect color_at(tab, ada.at.moved(300.0.to_radians(), meters - 600.0)).a == 0
     expect color_at(tab, ada.at.moved(300.0.to_radians(), meters + 600.0)).a == 51
   }
+}
+
+test "a letter and a + that are where the tip is are drawn over it, and the + can be dragged" {
+  set_time_limit(120s)
+  tab = open_game()
+  var day = with_ada_climbing(tab)
+  mark = km(63.0, 3.0)
+  pull(tab, handle(day, 0), mark)
+  tab.pointer_up()
+  day.order(0, :add(:place(mark)))
+  wait(1s)
+  (map, tip) = (tab.bounding_box(air), tab.bounding_box(css(".tip")))
+  for at in [routes.letters(day, 0, 1.0)[1].spot.shifted(-6.5, 0.0).point(), handle(day, 0)] {
+    (x, y) = (map.x + F64(at.x) / 75.0, map.y + F64(at.y) / 75.0)
+    expect tip.x < x < tip.x + tip.width and tip.y < y < tip.y + tip.height
+    expect is_red(color_at(tab, at, canvas: labels))
+  }
+
+  pull(tab, handle(day, 0), km(60.0, 20.0))
+  tab.pointer_up()
+  expect card(tab, "ada", ".stops") == "3 stops"
 }
