@@ -1,6 +1,6 @@
 // These compare outlines over the real hills with glides that are flown to places on either side.
 import random
-import ../rules/glide { Wing, plan }
+import ../rules/glide { Wing, plan, trimmed }
 import ../rules/reach
 import ../rules/space { Fix }
 import ../rules/world { World }
@@ -20,7 +20,7 @@ fn scattered_gliders(count: Size, is_hurrying: Bool) -> List<Glider> {
     for _ in 0..count / briefings.size {
       at = Point { x: rng.below(corner.x), y: rng.below(corner.y) }
       height = rng.between(world.terrain.height_at(at), briefings[day].weather.cloudbase)
-      wing = Member.all[rng.below(Member.all.size)].wing.trimmed(is_hurrying)
+      wing = trimmed(Member.all[rng.below(Member.all.size)].wing, is_hurrying)
       gliders.push(Glider { world, wing, fix: Fix { at, height } })
     }
   }

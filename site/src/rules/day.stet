@@ -2,7 +2,7 @@
 import ./clock { last_tow, minutes }
 import ./first_cloud { is_choice }
 import ./glide { ticks_between }
-import ./pilot { News, Order, Pilot, has_answered, has_reported, has_taken }
+import ./pilot { News, Order, Pilot, has_answered, has_only_set_hurry, has_reported, has_taken }
 import ./space { Fix, Point }
 import ./tow
 import ./weather { Thermal }
@@ -100,7 +100,13 @@ pub fn Day.undo(edit self, pilot: Int) {
   if @can_order(pilot) { @pilots[pilot].undo() }
 }
 
-pub fn Day.set_hurry(edit self, pilot: Int, is_on: Bool) { @pilots[pilot].set_hurry(is_on) }
+pub fn Day.set_hurry(edit self, pilot: Int, is_on: Bool) {
+  claim has_only_set_hurry(old @pilots[pilot], @pilots[pilot], is_on)
+  claim changes_only(pilot, old @pilots, @pilots)
+  claim @tick == old @tick and @tug == old @tug and @queue == old @queue and @radio == old @radio
+
+  @pilots[pilot].set_hurry(is_on)
+}
 
 // The route that was laid on the ground goes with the place in the queue.
 pub fn Day.leave_queue(edit self, pilot: Int) {

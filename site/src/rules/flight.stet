@@ -1,6 +1,6 @@
 // One glider, from its launch to its landing. Other files say where they'd like it to go, but only
 // this one can move it, so no order can put it into a hill or out of reach of a field.
-import ./glide { Glide, Wing, clears, plan }
+import ./glide { Glide, UsualWing, Wing, clears, plan, trimmed }
 import ./landing {
   Approach, approach_to, best_approach, can_land, has_margin, has_refuge, is_above_ground, is_best,
   reaches, reserve,
@@ -25,7 +25,7 @@ pub type Phase =
 pub type Flight {
   pub readonly world: Frozen<World>,
   // The glider at its usual speed, which is the one for climbs, diversions and the safety margin.
-  pub readonly wing: Wing,
+  pub readonly wing: UsualWing,
   pub readonly fix: Fix,
   pub readonly phase: Phase,
   pub readonly is_hurrying: Bool = false,
@@ -43,8 +43,16 @@ pub type Flight {
   claim every pub method except [glide_toward, circle] {
     if @is_diverting() { old @is_diverting() }
   }
+  // Nobody hurries on the ground, on tow or in a diversion, or without being told to.
+  claim if @is_hurrying {
+    @phase is :gliding(_, _) | :circling
+      or (@phase is :landing(landing) and not landing.is_diversion)
+  }
+  claim every method except [set_hurry] {
+    if @is_hurrying { old @is_hurrying }
+  }
 
-spec fn is_safe(world: World, wing: Wing, is_hurrying: Bool, fix: Fix, phase: Phase) -> Bool {
+spec fn is_safe(world: World, wing: UsualWing, is_hurrying: Bool, fix: Fix, phase: Phase) -> Bool {
   match phase {
     :parked(field) => world.fields.has(field) and fix.at == field.at and world.clearance(fix) == 0
     :towed => can_land(world, wing, fix, 0)
@@ -54,7 +62,7 @@ spec fn is_safe(world: World, wing: Wing, is_hurrying: Bool, fix: Fix, phase: Ph
         and is_real_at_either_speed(world, wing, glide)
         and is_on(fix, glide, flown)
     }
-    :landing(landing) => will_arrive(world, wing.trimmed(is_hurrying), fix, landing)
+    :landing(landing) => will_arrive(world, trimmed(wing, is_hurrying), fix, landing)
   }
 }
 
@@ -63,8 +71,8 @@ spec fn is_real(world: World, wing: Wing, glide: Glide) -> Bool {
 }
 
 // Hurry may have been pressed since the last tick.
-spec fn is_real_at_either_speed(world: World, wing: Wing, glide: Glide) -> Bool {
-  is_real(world, wing.trimmed(glide.sink != wing.sink()), glide)
+spec fn is_real_at_either_speed(world: World, wing: UsualWing, glide: Glide) -> Bool {
+  is_real(world, trimmed(wing, glide.sink != wing.sink()), glide)
 }
 
 spec fn is_on(fix: Fix, glide: Glide, flown: Int) -> Bool {
@@ -86,7 +94,7 @@ spec fn will_arrive(world: World, wing: Wing, fix: Fix, landing: Landing) -> Boo
     }
 }
 
-pub fn Flight.new(world: Frozen<World>, wing: Wing) -> Flight {
+pub fn Flight.new(world: Frozen<World>, wing: UsualWing) -> Flight {
   home = world.home()
   fix = Fix { at: home.at, height: world.terrain.height_at(home.at) }
   Flight { world, wing, fix, phase: :parked(home) }
@@ -98,11 +106,24 @@ pub fn Flight.is_soaring(self) -> Bool { @phase is :gliding(_, _) | :circling }
 pub fn Flight.is_diverting(self) -> Bool { @phase is :landing(landing) and landing.is_diversion }
 
 // The speed and the sink rate that the pilot glides at now.
-pub fn Flight.gliding_wing(self) -> Wing { @wing.trimmed(@is_hurrying) }
+pub fn Flight.gliding_wing(self) -> Wing { trimmed(@wing, @is_hurrying) }
 
 // A landing was checked against the ground at one speed, so it's flown at that one.
 pub fn Flight.set_hurry(edit self, is_on: Bool) {
+  claim has_set_hurry(old self, self, is_on)
+
   if @is_soaring() { @is_hurrying = is_on }
+}
+
+// A pilot who's gliding or circling never refuses, and the glider stays just where it is.
+pub spec fn has_set_hurry(before: Flight, now: Flight, is_on: Bool) -> Bool {
+  if before.phase is not :gliding(_, _) | :circling { return identical(now, before) }
+  now.is_hurrying == is_on and now.fix == before.fix and now.phase == before.phase
+}
+
+// Hurry stays as it was until a diversion begins or the glider stops.
+pub spec fn keeps_hurry(before: Flight, now: Flight) -> Bool {
+  now.is_hurrying == (before.is_hurrying and not now.is_diverting() and now.phase is not :parked(_))
 }
 
 // The page asks a flight about its own reach, so it has no wing or wind to get wrong.
@@ -233,6 +254,23 @@ fn Flight.press_on(edit self, next: Fix, phase: Phase) {
 pub proof fn always_has_a_field_to_divert_to(flight: Flight) {
   require flight.is_soaring()
   claim best_approach(flight.world.value, flight.wing, flight.fix) is not none
+}
+
+// A tick of circling goes the same way with Hurry as without, even if it ends in a diversion.
+pub proof fn hurry_leaves_climbs_alone(hurried: Flight, calm: Flight, lift: Int) {
+  require hurried.is_soaring() and calm.is_soaring() and hurried.fix == calm.fix
+  require hurried.wing == calm.wing and identical(hurried.world, calm.world)
+  claim if circled(hurried, lift) returns now and circled(calm, lift) returns also {
+    now.fix == also.fix and now.phase == also.phase
+  }
+}
+
+// This lets a claim use `Flight.circle`.
+fn circled(take flight: Flight, lift: Int) -> Flight {
+  require flight.is_soaring()
+
+  flight.circle(lift)
+  flight
 }
 
 // Begins the final glide to a field, if that can be flown without touching the reserve.

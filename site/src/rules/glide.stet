@@ -3,8 +3,8 @@
 import ./space { Fix, Point, tick_seconds }
 import ./world { Wind, World }
 
-pub type Airspeed = Int where 15 <= it <= 60   // Meters a second
-pub type SinkRate = Int where 50 <= it <= 300  // Centimeters a second
+pub type Airspeed = Int where 15 <= it <= 66   // Meters a second
+pub type SinkRate = Int where 50 <= it <= 350  // Centimeters a second
 
 pub data Wing { airspeed: Airspeed, sink_rate: SinkRate }
 
@@ -15,10 +15,16 @@ pub fn Wing.sink(self) -> Int { @sink_rate * tick_seconds }
 pub const hurry_airspeed = 6
 pub const hurry_sink_rate = 50
 
+// A glider at its usual speed, which leaves room for those.
+pub type UsualWing = Wing where it.airspeed <= 60 and it.sink_rate <= 300
+
 // How the glider flies with its nose pushed down, or else as usual.
-pub fn Wing.trimmed(self, is_hurrying: Bool) -> Wing {
-  if not is_hurrying { return self }
-  Wing { airspeed: @airspeed + hurry_airspeed, sink_rate: @sink_rate + hurry_sink_rate }
+pub fn trimmed(wing: UsualWing, is_hurrying: Bool) -> Wing {
+  claim result.airspeed - wing.airspeed == if is_hurrying { 6 } else { 0 }
+  claim result.sink_rate - wing.sink_rate == if is_hurrying { 50 } else { 0 }
+
+  if not is_hurrying { return wing }
+  Wing { airspeed: wing.airspeed + hurry_airspeed, sink_rate: wing.sink_rate + hurry_sink_rate }
 }
 
 pub type Ticks = Int where it >= 1

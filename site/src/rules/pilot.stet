@@ -3,7 +3,7 @@
 import ./day { advanced }
 import ./flight {
   Flight, can_begin_final_glide, has_circled, has_glided, has_margin_for_orders, has_set_off,
-  is_on_final_glide, keeps_landing,
+  has_set_hurry, is_on_final_glide, keeps_hurry, keeps_landing,
 }
 import ./route { Stop, max_stops }
 import ./space { Fix, Point }
@@ -64,6 +64,9 @@ pub type Pilot {
 }
   claim @stops.size <= 5
   claim every method except [launch, advance, report] { identical(@task, old @task) }
+  claim every method except [set_hurry] {
+    if @flight.is_hurrying { old @flight.is_hurrying }
+  }
 
 pub fn Pilot.new(take flight: Flight, take task: Task) -> Pilot { Pilot { flight, task } }
 
@@ -120,7 +123,7 @@ pub fn Pilot.is_listening(self) -> Bool {
 }
 
 pub fn Pilot.obey(edit self, order: Order) {
-  claim @flight.fix == old @flight.fix
+  claim @flight.fix == old @flight.fix and @flight.is_hurrying == old @flight.is_hurrying
   claim if old @is_flying() { has_answered(old self, self, order) }
   claim if old @can_launch() { has_taken(old self, self, order) }
 
@@ -147,7 +150,18 @@ pub fn Pilot.undo(edit self) {
   _ = @stops.pop()
 }
 
-pub fn Pilot.set_hurry(edit self, is_on: Bool) { @flight.set_hurry(is_on) }
+pub fn Pilot.set_hurry(edit self, is_on: Bool) {
+  claim has_only_set_hurry(old self, self, is_on)
+
+  @flight.set_hurry(is_on)
+}
+
+pub spec fn has_only_set_hurry(before: Pilot, now: Pilot, is_on: Bool) -> Bool {
+  has_set_hurry(before.flight, now.flight, is_on)
+    and identical(now.task, before.task)
+    and now.stops == before.stops
+    and now.bound_for == before.bound_for
+}
 
 // In the air, the only pilot who ignores an order is one who's landing with under 50 m of margin.
 // With that much, they give up the landing.
@@ -194,6 +208,7 @@ pub fn Pilot.advance(edit self, tick: Int) -> List<News> {
   claim if @flight.phase is :towed { old @flight.phase is :towed }
   claim if old @flight.is_soaring() { has_soared(old self, old @stop_due(tick), @flight, tick) }
   claim keeps_landing(old @flight, @flight)
+  claim keeps_hurry(old @flight, @flight)
   claim if old @flight.is_soaring() { lands_with_reason(old self, @flight) }
   claim if old @flight.is_soaring() { climbs_only_in_lift(old self, @flight, tick) }
   claim if old @stop_due(tick) is some(stop) {
@@ -232,6 +247,7 @@ pub fn Pilot.advance(edit self, tick: Int) -> List<News> {
 fn Pilot.fly_route(edit self, tick: Int) -> List<News> {
   proved require @flight.is_soaring()
   claim @flight.phase is not :towed and @bound_for == old @bound_for
+  claim keeps_hurry(old @flight, @flight)
   claim has_soared(old self, old @stop_due(tick), @flight, tick)
   claim lands_with_reason(old self, @flight)
   claim climbs_only_in_lift(old self, @flight, tick)
@@ -507,6 +523,7 @@ fn Pilot.soar(edit self, tick: Int) {
   proved require @flight.is_soaring()
   claim @flight.phase is not :towed and @bound_for == old @bound_for and @stops == old @stops
   claim lands_with_reason(old self, @flight)
+  claim keeps_hurry(old @flight, @flight)
   claim has_soared(old self, @stops.first(), @flight, tick)
   claim if @stops.first() is some(stop) { identical(@flight, making_for(old @flight, stop, tick)) }
 

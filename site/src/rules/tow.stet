@@ -1,5 +1,5 @@
 // The path of a tow, which never leaves the glider without a field should the rope break.
-import ./glide { Glide, Wing, ticks_between }
+import ./glide { Glide, UsualWing, Wing, ticks_between }
 import ./landing { can_land, has_refuge, reserve }
 import ./space { Fix, Point, meter, tick_seconds }
 import ./world { Field, World }
@@ -8,7 +8,7 @@ pub const airspeed = 30
 pub const release_height = 720 * meter  // Above the home airfield
 const climb = 3 * meter * tick_seconds
 
-pub fn lift_off(world: World, wing: Wing, field: Field) -> Fix {
+pub fn lift_off(world: World, wing: UsualWing, field: Field) -> Fix {
   proved require world.fields.has(field)
   claim can_land(world, wing, result, 0)
 
