@@ -78,6 +78,7 @@ These are the choices that were made where SPEC.md is silent.
   has its letter, even if that's A, and a field's has none.
 - Everyone's stops are lettered on the map. The selected pilot's dots, cross and chart follow their
   whole route, after any wait for a tow and on to any field. The others' dots show their next leg.
+- Letters, the "+", labels and calls are drawn over the tip.
 
 ### Hurrying
 
@@ -101,9 +102,10 @@ and don't rule out a panic.
 
 - **Gliders.** Each pilot begins the day with their own glider and task, in that day's wind, and
   nothing that a flight does changes its glider or its world (season.stet, flight.stet).
-- **Reach.** A flight's outline, its fields in reach and its margin come from its own speed and sink
-  rate, by the function that plans the glides that it flies. The fields and the margin are exact
-  (flight.stet, landing.stet).
+- **Reach.** A flight's outline and its fields in reach come from the speed and sink rate that it
+  glides at now, hurried or not, and its margin from those that it would divert at. All come by the
+  function that plans the glides that it flies. The fields and the margin are exact (flight.stet,
+  landing.stet).
 - **Outlines.** The corners go once round in order, and each is the last place that a glide gets to
   before it meets the ground. For every field, one comes from the glide to that field, carried on
   beyond it if it gets there. No side is over 1.5 km long, and a glide to its middle ends within 50
@@ -118,8 +120,14 @@ and don't rule out a panic.
   landing that they begin is at the field that they were sent to, or at home after the last turn.
   Unless it's broken off, a landing flies every tick of its glide, at least 30 m above the ground
   until it's over its field. It then comes straight down at no more than 4 m/s, and stops there
-  (flight.stet, and `Pilot.advance`). All of that holds on a route as off it. Where a pilot with no
-  stops makes for is only tested.
+  (flight.stet, and `Pilot.advance`). All of that holds on a route as off it, and in a hurry too.
+  Where a pilot with no stops makes for is only tested.
+- **Hurrying.** It adds exactly 6 m/s and 0.5 m/s of sink, from the next tick of a glide, and a tick
+  of circling is the same either way. Anyone who's gliding or circling can turn it on or off, which
+  changes nothing else about them, and no other pilot, tow or call. Nothing else that a pilot does
+  turns it on. Orders leave it as it is, and so does a tick, until a diversion begins or the glider
+  stops. It's never on in a diversion, on the ground or on tow (flight.stet, pilot.stet,
+  day.stet). That calling it a day turns it off is only tested.
 - **Routes.** A route has at most five stops. Gliding or circling, a pilot makes for the first that
   isn't done, and on tow for the first. A tick never adds or reorders stops, and short of a
   diversion it only takes off one that the pilot has got to, or a cloud that has died. While a stop
@@ -158,10 +166,10 @@ and don't rule out a panic.
 - **How far an outline can be out.** Its corners are joined by straight lines. A glide to a place on
   such a line clears the ground, or falls short, by less than 150 m of height, which is the reserve.
   A field is inside the outline or on it exactly when it's in reach. club/vale.tests checks the
-  first from 500 random positions over the real map, and the second from 1,000. In a search of
-  40,000, an outline's worst place was typically out by 21 m, and at most by 74 m. Moving the worst
-  80 about to make them worse got to 89 m. A field that's at the very limit of reach can be on the
-  wrong side of the line, by too little to see.
+  first from 500 random positions over the real map, and the second from 1,000, at both speeds. In a
+  search of 40,000 at the usual speed, an outline's worst place was typically out by 21 m, and at
+  most by 74 m. Moving the worst 80 about to make them worse got to 89 m. A field that's at the very
+  limit of reach can be on the wrong side of the line, by too little to see.
 - The sums for the wind, for bearings, for distances and for the slope of the ground, the ranking of
   the kinds of field, the sizes of a zone and a thermal, and the times at which tows and lift end.
   The claims share these with the code, so tests compare them with answers worked by hand, and the
@@ -174,14 +182,18 @@ and don't rule out a panic.
 - The rate of a climb, the order of the queue, calling it a day, and the scores.
 - That a label says what then comes of its order, and that a diversion is warned of and has its
   cross for the six minutes before it. Tests compare both with flights that are flown to the end.
-  club/planning.tests lays 150 random routes, and compares each addition's label and flight with
-  those of a model player who only gives single orders.
+  club/planning.tests lays 200 random routes, 50 of them for a pilot who's hurrying, and compares
+  each addition's label and flight with those of a model player who only gives single orders.
+- That a pilot who never hurries flies as they did before there was Hurry. club/season.tests plays
+  each day against figures from that version, and again while two of the others hurry at random.
 - That the selected pilot's route, which is flown once for each order, is still right at later
   ticks.
 - That every task of every day can be completed, that none completes itself, and that pilots who
   are given random orders are all down by sunset.
 - The controls and what the page shows, including drags that are interrupted, and that the keys can
   give every kind of order and addition. No test guards the speed of a drag or of the fast pace.
+  Tests read the letters and the "+" from their own canvas, and that it's over the tip was only
+  checked by eye.
 
 ## What's checked as it runs
 

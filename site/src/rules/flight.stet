@@ -106,7 +106,13 @@ pub fn Flight.is_soaring(self) -> Bool { @phase is :gliding(_, _) | :circling }
 pub fn Flight.is_diverting(self) -> Bool { @phase is :landing(landing) and landing.is_diversion }
 
 // The speed and the sink rate that the pilot glides at now.
-pub fn Flight.gliding_wing(self) -> Wing { trimmed(@wing, @is_hurrying) }
+pub fn Flight.gliding_wing(self) -> Wing {
+  // The claims about glides and reach share this with the code, so it has its own.
+  claim result.airspeed - @wing.airspeed == if @is_hurrying { 6 } else { 0 }
+  claim result.sink_rate - @wing.sink_rate == if @is_hurrying { 50 } else { 0 }
+
+  trimmed(@wing, @is_hurrying)
+}
 
 // A landing was checked against the ground at one speed, so it's flown at that one.
 pub fn Flight.set_hurry(edit self, is_on: Bool) {

@@ -20,9 +20,6 @@ pub type UsualWing = Wing where it.airspeed <= 60 and it.sink_rate <= 300
 
 // How the glider flies with its nose pushed down, or else as usual.
 pub fn trimmed(wing: UsualWing, is_hurrying: Bool) -> Wing {
-  claim result.airspeed - wing.airspeed == if is_hurrying { 6 } else { 0 }
-  claim result.sink_rate - wing.sink_rate == if is_hurrying { 50 } else { 0 }
-
   if not is_hurrying { return wing }
   Wing { airspeed: wing.airspeed + hurry_airspeed, sink_rate: wing.sink_rate + hurry_sink_rate }
 }
