@@ -97,67 +97,66 @@ These are the choices that were made where SPEC.md is silent.
 
 ## What's proved
 
-The claims are in site/src/rules, apart from one in club/season.stet. They cover calls that return,
-and don't rule out a panic.
+The claims are in site/src/rules, apart from one in club/season.stet. They're about the simulation,
+a tick at a time, and not about the page's controls or what it draws. They don't rule out a panic,
+and they take the sums for wind, distance and slope on trust. The next section says how those are
+tested.
 
-- **Gliders.** Each pilot begins the day with their own glider and task, in that day's wind, and
-  nothing that a flight does changes its glider or its world (season.stet, flight.stet).
-- **Reach.** A flight's outline and its fields in reach come from the speed and sink rate that it
-  glides at now, hurried or not, and its margin from those that it would divert at. All come by the
-  function that plans the glides that it flies. The fields and the margin are exact (flight.stet,
-  landing.stet).
-- **Outlines.** The corners go once round in order, and each is the last place that a glide gets to
-  before it meets the ground. For every field, one comes from the glide to that field, carried on
-  beyond it if it gets there. No side is over 1.5 km long, and a glide to its middle ends within 50
-  m of the ground, unless the side's ends are within half a degree as the pilot sees them
-  (reach.stet). The rest of each side is only tested.
-- **Safety.** At no tick is a glider below the ground, and one that has stopped is in a listed
-  field. On tow it always has a field in reach. From then until it begins to land, it always has a
-  safety margin, and only gains height in a thermal that's still rising, up to cloudbase
-  (flight.stet, pilot.stet).
-- **Diversions.** Gliding or circling, a pilot diverts exactly when their next move would leave no
-  margin. There's always a field that leaves 30 m, and they go to the best of those. The only other
-  landing that they begin is at the field that they were sent to, or at home after the last turn.
-  Unless it's broken off, a landing flies every tick of its glide, at least 30 m above the ground
-  until it's over its field. It then comes straight down at no more than 4 m/s, and stops there
-  (flight.stet, and `Pilot.advance`). All of that holds on a route as off it, and in a hurry too.
-  Where a pilot with no stops makes for is only tested.
-- **Hurrying.** It adds exactly 6 m/s and 0.5 m/s of sink, from the next tick of a glide, and a tick
-  of circling is the same either way. Anyone who's gliding or circling can turn it on or off, which
-  changes nothing else about them, and no other pilot, tow or call. Nothing else that a pilot does
-  turns it on. Orders leave it as it is, and so does a tick, until a diversion begins or the glider
-  stops. It's never on in a diversion, on the ground or on tow (flight.stet, pilot.stet,
-  day.stet). That calling it a day turns it off is only tested.
-- **Routes.** A route has at most five stops. Gliding or circling, a pilot makes for the first that
-  isn't done, and on tow for the first. A tick never adds or reorders stops, and short of a
-  diversion it only takes off one that the pilot has got to, or a cloud that has died. While a stop
-  is due, the only landing that begins is a diversion, which clears them all, and adding stops or a
-  field after it changes nothing in the tick that's flown (pilot.stet). The place that a pilot aims
-  at for each kind of stop, the calls, what becomes of a route in the queue, and that Cancel and
-  calling it a day clear it are only tested.
-- **Ticks.** A tick of the day is exactly one tick for each pilot who was already in the air. No
-  tick or order changes a pilot who has landed out or completed their task (day.stet).
+- **Gliders.** Each pilot begins the day with their own glider and task, in that day's wind. No
+  flight changes its glider, the wind or the ground (season.stet, flight.stet).
+- **Reach.** The outline, the fields in reach and the margin are worked out by the same glides that
+  the pilot flies. The first two are for the pilot's present speed, hurried or not, and the margin
+  is for the usual speed. The fields and the margin are exact (flight.stet, landing.stet).
+- **Outlines.** Each corner is as far as a straight glide gets before it meets the ground. The
+  corners go once round in order, and there's one in the direction of every field. No side is over
+  1.5 km long, and a glide to its middle ends within 50 m of the ground. Those two limits don't
+  cover a side that spans half a degree or less as the pilot sees it, as at the end of a ridge. The
+  rest of each side is only tested (reach.stet).
+- **Safety.** A glider is never below the ground, and only stops in one of the map's fields. On tow
+  it always has a field in reach. From the release until it begins to land, it could always glide
+  to one at its usual speed with 150 m to spare. Off the tow, it only gains height in a thermal
+  that's still rising, and never above cloudbase (flight.stet, pilot.stet).
+- **Diversions.** A pilot who's off the tow and not yet landing diverts exactly when their next move
+  would take the margin below zero. There's always a field that leaves 30 m, and they go to the best
+  of those. That holds on a route, and in a hurry too (flight.stet, pilot.stet).
+- **Landings.** A pilot who isn't diverting only lands where they were sent, or at home after the
+  last turn. Unless an order breaks it off, a landing glides to its field at least 30 m above the
+  ground, comes straight down at no more than 4 m/s, and stops there (flight.stet, pilot.stet).
+- **Hurrying.** It adds exactly 6 m/s of airspeed and 0.5 m/s of sink, from the next tick, and
+  leaves climbs as they are. Anyone who's off the tow and not yet landing can turn it on or off,
+  which changes nothing else about them or any other pilot. As time passes it stays as it was set,
+  until a diversion begins or the glider stops. It's never on in a diversion, on the ground or on
+  tow (flight.stet, pilot.stet, day.stet).
+- **Routes.** A route has at most five stops. A pilot makes for the first that isn't done, or on tow
+  for the first. In flight the stops keep their order, and none is skipped, apart from a cloud that
+  has died. A pilot who has a stop to do only lands by diverting, which clears them all. Adding a
+  stop or a field changes nothing in the flight until the stops before it are done (pilot.stet). The
+  exact place that a pilot steers for, with or without stops, is only tested. So are the radio
+  calls, and what becomes of a route in the queue.
 - **Orders.** A pilot who's landing takes an order exactly when they have 50 m of margin or more.
   Anyone else in the air always does, as does anyone who can be towed, except that nobody takes a
-  sixth stop. An ordinary order replaces the stops, an addition goes after them, and Undo takes off
-  the last. No order changes another pilot (pilot.stet, day.stet).
-- **Turning points.** At each tick, for everyone who was already in the air, a turning point counts
-  exactly when it's the next on the list and the glider is in its zone. That's so on tow, gliding,
-  circling and landing. A task is complete exactly when all its points are rounded and the glider
-  has stopped at home, and a launch starts it again (task.stet, pilot.stet, day.stet).
+  sixth stop. An ordinary order replaces the stops, and an addition goes after them. No order
+  changes another pilot (pilot.stet, day.stet).
+- **Undo** takes off the last stop, and neither Undo nor an order changes Hurry. That's proved of
+  the pilot's own code (pilot.stet), but only tested of the code in day.stet that hands them to the
+  pilot. What Cancel and calling it a day do to stops and to Hurry is only tested too.
+- **Ticks.** Everyone who's in the air flies exactly one tick for each tick of the day. No tick or
+  order changes a pilot who has landed out or completed their task (day.stet).
+- **Turning points.** A turning point counts exactly when it's the next on the list and the glider
+  is in its zone, whether on tow, gliding, circling or landing. A task is complete exactly when all
+  its points are rounded and the glider has stopped at home, and a launch starts it again
+  (task.stet, pilot.stet, day.stet).
 - **Tows and lift.** No two gliders are on tow at once. The queue only has pilots who can launch,
   once each, and is empty once tows have ended. No thermal outlasts the end of lift (day.stet,
   weather.stet).
-- **Tow's choice.** A tow that's aimed keeps its aim and has no call, unless its cloud has died. Any
-  other is aimed at the best cloud that serves, or has the call exactly when none does, and the rest
-  of its route follows. A cloud serves exactly when the pilot, flown a tick at a time as the day
-  would fly them, gains 100 m off the tow and hasn't diverted by the time that they report its top,
-  or it dies. So whenever one serves, a pilot who's left alone after Tow climbs 100 m before any
-  diversion (first_cloud.stet, day.stet). Listing the clouds that are in the sky, and telling
-  whether an aim still stands, are only tested.
+- **Tow's choice.** A tow that you aimed keeps its aim, unless its cloud has died. Any other makes
+  for the best cloud that serves, and the pilot calls "No cloud in reach yet." exactly when none
+  does. The rest of the route follows. So if any cloud serves, a pilot who's left alone after Tow
+  climbs 100 m before any diversion (first_cloud.stet, day.stet). Finding the clouds that are in the
+  sky, and telling whether the one that you aimed at has died, are only tested.
 - **The towplane** is due home after its flight from the release, at 30 m/s in the day's wind, or
-  after two minutes if that's longer. It's ready again then, and no sooner (`Day.bring_tug_back`).
-  That the day sees to this at every tick is only tested.
+  after two minutes if that's longer. It's ready again then, and no sooner (day.stet). That the day
+  checks on it at every tick is only tested.
 - **The list to fetch** has everyone who landed away from home, once each and with their field, and
   nobody else (report.stet).
 
