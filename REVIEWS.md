@@ -50,3 +50,53 @@ README.md gives each of these as a rule or a limit.
   and a diversion is flown at the usual one. Tow Ada at 12:20 in First Saturday, and press Hurry at
   the release. At 12:26 she diverts to Lark Down, which was shown as out of reach. That happened in
   57 of 1,298 flights that were hurried from the release. It errs on the safe side.
+
+## 2027-01-08, a second review, at 28c633e
+
+The code is as it was, so the bugs and questions above still stand. This review looked at the
+evening, the warnings, the dialogs and the layout. It found one minor bug, and none in the
+simulation.
+
+### What was tried
+
+- 300 days of random orders and Hurry, with relaunches. Each of 2,687 diversions was warned of, and
+  came on the tick that was foretold. All 1,320 height traces had the true top, launch time and
+  landing time. At 89,050 positions that were really flown, a field was green exactly when it was
+  inside the outline. Name tags and the "+" stayed on the map and apart, at four sizes of map.
+- The built page in Chromium, by day and in the evening, at 19 sizes from 320 by 568 to 3440 by
+  1300, and with dark mode, forced colors and large text. The worst was a card's status being cut
+  short, at 320 wide or with large text.
+- Keys and clicks while a dialog is open, a held Enter, double clicks, a drag that's let go off the
+  map, the right button in a drag, leaving the page and coming back, sorting the results, and
+  storage that's blocked.
+- The Club Cup with no GPU ran at 27 to 42 frames a second. With the processor four times slower it
+  ran at 6, and the clock still kept its pace.
+
+### Bugs
+
+1. **On an upright phone the cards jump by themselves, so a tap can go to the wrong pilot** (minor).
+   - *Input:* open First Saturday at 390 by 844 with a touch screen (here, Chromium's emulation).
+     Tap Tow for Ada, Bram and Cleo. Tap where Bram's Cancel is, just as Ada releases at 12:03.
+   - *Right:* Bram leaves the queue. The clock runs while the cards are used, so their buttons have
+     to stay where they are.
+   - *Seen:* a tip appears, and every card drops 61 pixels, which is nearly a whole card. The tap
+     pressed Ada's Home, so she turned for Lark Down, and Bram stayed in the queue. The cards jump
+     back when the tips end at 12:40.
+
+### For the owner to decide
+
+- **Should it be so easy to abandon a day from the keyboard?** Click Days and The Club Cup, which
+  leaves the focus on Days, and press T. Then press Space twice, as if to pause and go on. The first
+  opens the list with First Saturday in focus, and the second begins that day. One Enter too many
+  does the same, as in C, Enter, Enter, C, Enter. The list does show a warning, but nothing asks,
+  and the day can't be got back. README.md's limit that a day isn't saved has the same cost after a
+  reload: up to ten minutes of the clock, and all the planning.
+- **Should a double click on Tow call the pilot home?** In First Saturday, click Ada's Tow twice,
+  0.15 to 0.3 seconds apart. The button has become Home by then, so she's towed up with no stops and
+  lands again at 12:07. Her card says "On tow" and "No stops", with Resume in place of Home. At 0.08
+  seconds the second click is Cancel.
+- **Should a second launch forfeit the first flight's points?** In First Saturday, select Bram and
+  click the cloud at 39.8, 41.7. Press Home when he rounds the Viaduct at 12:20. He lands at 12:35,
+  which is worth 75 points. Tow him at 12:50 and call it a day: he gets 50, with "0 of 2 turns",
+  and his trace shows both flights but no Viaduct. "How to play" says that a launch starts the task
+  again, but neither it nor README.md says that only the last flight is scored.
