@@ -1,0 +1,89 @@
+// Where things are on the screen, and whether a finger can get to them.
+import test_tabs { BoundingBox, BrowserTab, css, open_blank_tab, wait }
+import ./club/season { briefings }
+import ./playing { air, card, time_shown }
+import ./rules/space { Point, km }
+
+with test_tabs
+
+data Screen { tab: BrowserTab, width: F64, height: F64 }
+
+fn open_touch_screen(width: Int, height: Int) -> Screen {
+  tab = open_blank_tab()
+  tab.add_touch_screen()
+  tab.resize(width, height)
+  tab.set_frame_rate(2)
+  tab.visit("/")
+  Screen { tab, width: F64(width), height: F64(height) }
+}
+
+fn Screen.shows(self, target: Str) -> Bool {
+  box = @tab.bounding_box(target)
+  0.0 <= box.x and box.x + box.width <= @width and 0.0 <= box.y and box.y + box.height <= @height
+}
+
+fn Screen.shows_map_and_clock(self) -> Bool {
+  @shows(air) and @shows(css("[role=timer]")) and @shows("Pause")
+}
+
+// A finger lands on whatever is at that point of the screen, where `tap` would scroll to its
+// target.
+fn Screen.touch(self, x: F64, y: F64) {
+  page = @tab.bounding_box(css(".page"))
+  @tab.finger_down(css(".page"), x - page.x, y - page.y)
+}
+
+fn Screen.tap_middle(self, box: BoundingBox) {
+  @touch(box.x + box.width / 2.0, box.y + box.height / 2.0)
+  @tab.finger_up()
+}
+
+// It begins low on the right, where the cards' buttons are.
+fn Screen.swipe_up(self) {
+  (x, y, page) = (@width - 40.0, @height - 30.0, @tab.bounding_box(css(".page")))
+  @touch(x, y)
+  @tab.finger_move(css(".page"), x - page.x, y - page.y - 120.0)
+  @tab.finger_up()
+}
+
+// Swipes until the target is in view, and says whether it came.
+fn Screen.swipe_to(self, target: Str) -> Bool {
+  for _ in 0..12 {
+    if @shows(target) { return true }
+    @swipe_up()
+  }
+
+  false
+}
+
+fn Screen.drag_on_map(self, from: Point, to: Point) {
+  scale = @tab.bounding_box(air).width / 90_000.0
+  @tab.finger_down(air, F64(from.x) * scale, F64(from.y) * scale)
+  @tab.finger_move(air, F64(to.x) * scale, F64(to.y) * scale)
+  @tab.finger_up()
+}
+
+test "a phone on its side can launch a pilot by a drag, and get to all six cards by swiping" {
+  set_time_limit(120s)
+  (width, height) = each((844, 390), (667, 375), (932, 430))
+  screen = open_touch_screen(width, height)
+  tab = screen.tab
+  expect screen.shows_map_and_clock()
+  screen.drag_on_map(km(47.0, 28.5), km(39.9, 41.6))
+  wait(1s)
+  expect card(tab, "ada", ":is(.doing, .stops)") == "On tow, 1 stop"
+  playing.call_it_a_day(tab)
+  for button in ["Days", "The Club Cup"] { tab.tap(button) }
+  for towed, entry in briefings[4].entries {
+    tow = "{entry.member.title}: Tow"
+    expect screen.swipe_to(tow) and screen.shows_map_and_clock()
+    expect tab.count(css(".doing", text: "Ready to launch")) == 6 - towed
+    screen.tap_middle(tab.bounding_box(tow))
+  }
+
+  screen.tap_middle(tab.bounding_box("Pause"))
+  expect tab.attribute("Pause", "aria-pressed") == "true" and time_shown(tab) == "12:00"
+  expect card(tab, "finn", ":is(.command, .stops)") == "Cancel, No stops"
+  screen.tap_middle(tab.bounding_box("Call it a day"))
+  expect screen.shows("Call them home") and screen.shows("Keep flying")
+}
