@@ -87,3 +87,37 @@ test "a phone on its side can launch a pilot by a drag, and get to all six cards
   screen.tap_middle(tab.bounding_box("Call it a day"))
   expect screen.shows("Call them home") and screen.shows("Keep flying")
 }
+
+// These are on both sides of each size at which the layout changes.
+const widths = [320, 390, 568, 600, 601, 667, 740, 844, 900, 901, 932, 1024, 1150, 1151, 1366]
+const heights = [320, 340, 375, 430, 500, 501, 568, 700, 844, 1180]
+
+test "at any size the map, the clock, Pause and the menu are in view together" {
+  set_time_limit(120s)
+  tab = open_touch_screen(390, 844).tab
+  for button in ["Days", "The Club Cup"] { tab.tap(button) }
+  var misfits = List<(Int, Int)>()
+  for width in widths {
+    // No screen is under 568 both ways.
+    for height in heights.filter(height => max(width, height) >= 568) {
+      tab.resize(width, height)
+      screen = Screen { tab, width: F64(width), height: F64(height) }
+      fits = screen.shows_map_and_clock() and screen.shows(css(".menu"))
+      if not fits or tab.overflows_horizontally(css("html")) { misfits.push((width, height)) }
+    }
+  }
+
+  expect misfits == []
+}
+
+test "swipes get to the last card and to the end of the evening, and give no order" {
+  set_time_limit(120s)
+  (width, height) = each((568, 320), (740, 340), (900, 500), (800, 600), (1024, 600), (390, 664))
+  screen = open_touch_screen(width, height)
+  tab = screen.tab
+  for button in ["Days", "The Club Cup"] { tab.tap(button) }
+  expect screen.swipe_to("Finn: Tow") and screen.shows(air)
+  expect tab.count(css(".doing", text: "Ready to launch")) == 6
+  playing.call_it_a_day(tab)
+  expect screen.swipe_to("Fly it again")
+}
