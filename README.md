@@ -95,6 +95,12 @@ These are the choices that were made where SPEC.md is silent.
   as it was begun unless an order breaks it off. So a pilot who's landing with too little margin to
   take orders finishes it at that speed, even if you call it a day.
 
+### The page
+
+- **On its side,** a phone keeps the top bar and the whole map in view, and the tip and the cards
+  scroll beside the map. So does any window that's wider than it's high, and at most 900 pixels wide
+  or 500 high. At 500 high or less, the game's title is left out. A swipe on the map never scrolls.
+
 ## What's proved
 
 The claims are in site/src/rules, apart from one in club/season.stet. They're about the simulation,

@@ -20,7 +20,7 @@ dialog h2 { font-size: 1.5rem }
 .page { display: grid; gap: 10px; max-width: calc(var(--map-width) + 520px); margin: auto; padding: 10px 14px }
 main { display: grid; grid-template-columns: var(--map-width) minmax(0, 1fr); gap: 14px; align-items: start }
 main.evening { grid-template-columns: repeat(2, minmax(0, 1fr)) }
-.stage { position: relative; container-type: inline-size }
+.stage { position: relative; container: stage / inline-size }
 aside { display: flex; flex-direction: column; gap: 6px; height: max(100dvh - 84px, 400px) }
 
 @media (max-width: 900px) {
@@ -33,4 +33,16 @@ aside { display: flex; flex-direction: column; gap: 6px; height: max(100dvh - 84
 @media (max-width: 900px) and (orientation: portrait) {
   main:not(.evening) { display: flex; flex-direction: column; align-items: stretch }
   main:not(.evening) .stage { position: sticky; top: 0; z-index: 1 }
+}
+
+/* On a phone that's on its side, the top bar stays too, and the pilots scroll beside the map. */
+@media (orientation: landscape) and ((max-width: 900px) or (max-height: 500px)) {
+  .page { grid-template-rows: auto minmax(0, 1fr); gap: 2px; height: 100dvh; padding: 2px 0 0 }
+  .page > header { margin-inline: 8px }
+  main { container-type: size; gap: 6px 8px; align-content: start; padding: 2px 8px 6px; overflow-y: auto }
+  main, main.evening { grid-template-columns: auto minmax(0, 1fr) }
+  aside { height: auto }
+  .stage { display: contents }
+  main.evening .map { width: min(100cqw - min(390px, 64cqw), 150cqh) }
+  main:not(.evening) .map { position: sticky; top: 0; grid-row: span 2; width: min(100cqw - min(350px, 50cqw), 150cqh) }
 }

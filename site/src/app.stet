@@ -17,7 +17,7 @@ import ./views/traces { Traces }
 view Page() {
   <div class="page light" on.keydown={keys.press(event)} on.keyup={aiming.hold_shift(event.shift)}>
     <TopBar/>
-    <main class.evening={game.is_evening}>
+    <main id="day" class.evening={game.is_evening}>
       <div class="stage"><ValeMap/><Tip/></div>
       if game.is_evening {
         <Evening/>

@@ -146,6 +146,7 @@ pub fn begin_day(number: Int) {
   aiming.cancel()
   (@day_number, @day, @day_as_ordered) = (number, briefings[number].begin(@terrain), none)
   (@pace, @part_tick, @selected, @popup) = (:paused, 0.0, 0, none)
+  Window.scroll("day", 0, 0)
 }
 
 // Only the score of a finished day is saved.

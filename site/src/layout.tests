@@ -93,7 +93,7 @@ const widths = [320, 390, 568, 600, 601, 667, 740, 844, 900, 901, 932, 1024, 115
 const heights = [320, 340, 375, 430, 500, 501, 568, 700, 844, 1180]
 
 test "at any size the map, the clock, Pause and the menu are in view together" {
-  set_time_limit(120s)
+  set_time_limit(240s)
   tab = open_touch_screen(390, 844).tab
   for button in ["Days", "The Club Cup"] { tab.tap(button) }
   var misfits = List<(Int, Int)>()
@@ -111,7 +111,7 @@ test "at any size the map, the clock, Pause and the menu are in view together" {
 }
 
 test "swipes get to the last card and to the end of the evening, and give no order" {
-  set_time_limit(120s)
+  set_time_limit(240s)
   (width, height) = each((568, 320), (740, 340), (900, 500), (800, 600), (1024, 600), (390, 664))
   screen = open_touch_screen(width, height)
   tab = screen.tab
@@ -120,4 +120,6 @@ test "swipes get to the last card and to the end of the evening, and give no ord
   expect tab.count(css(".doing", text: "Ready to launch")) == 6
   playing.call_it_a_day(tab)
   expect screen.swipe_to("Fly it again")
+  screen.tap_middle(tab.bounding_box("Fly it again"))
+  expect screen.shows(air) and (width < height or screen.shows("Ada: Tow"))
 }

@@ -18,7 +18,7 @@ h2 { outline: none }
 .tip strong { display: block; font: italic 600 1.15em var(--font-heading) }
 
 /* On a map that's large enough, it fits in the northeast corner, which has no fields or turning points. */
-@container (min-width: 720px) {
+@container stage (min-width: 720px) {
   .tip {
     position: absolute;
     inset: 0.6cqw 0.6cqw auto auto;

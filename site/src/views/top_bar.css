@@ -26,3 +26,20 @@ dd { margin: 0; font-size: 0.85rem; font-weight: 600 }
   .clock svg { width: 30px }
   .clock span { font-size: 1.3rem }
 }
+
+/* A low screen has no room for the title, so the weather takes its place. */
+@media (orientation: landscape) and (max-height: 500px) {
+  header { display: grid; grid-template-columns: minmax(0, 1fr) auto auto auto; gap: 0 8px; min-height: 0 }
+  h1 { position: absolute; clip-path: inset(50%); pointer-events: none }
+  hgroup p, dt, dd { font-size: 0.7rem; line-height: 1.25 }
+  dl { grid-row: 2; grid-column: 1 / -1; gap: 10px }
+  dl div { display: flex; align-items: baseline; gap: 4px }
+  .clock svg { width: 30px }
+  .clock span { font-size: 1.3rem }
+  .menu button { font-size: 0.85rem }
+}
+
+@media (orientation: landscape) and (max-height: 500px) and (min-width: 780px) {
+  header > div { grid-row: span 2 }
+  dl { grid-column: 1 }
+}
