@@ -1,5 +1,8 @@
-import test_tabs { css, wait }
-import ../playing { call_it_a_day, open_game, time_shown }
+import test_tabs { BrowserTab, css, wait }
+import ../club/season { briefings }
+import ../club/vale
+import ../playing { call_it_a_day, card, open_game, time_shown }
+import ../words
 
 with test_tabs
 
@@ -33,4 +36,45 @@ test "a busy day can be abandoned for one with fewer pilots" {
   tab.click("First Saturday")
   wait(3s)
   expect tab.count(css(".doing", text: "Ready to launch")) == 3 and time_shown(tab) == "12:00"
+}
+
+fn day_shown(tab: BrowserTab) -> Text { tab.texts(css("hgroup p"))[0] }
+
+// The Club Cup at 12:04, with Ada launched, the clock running and the focus on Days.
+fn with_cup_under_way() -> BrowserTab {
+  tab = open_game()
+  for button in ["Days", "The Club Cup"] { tab.click(button) }
+  tab.press("t")
+  wait(8100ms)
+  expect time_shown(tab) == "12:04" and tab.is_focused("Days")
+  tab
+}
+
+test "Space and Enter keep the day that's under way, however often they're pressed" {
+  set_time_limit(120s)
+  tab = with_cup_under_way()
+  for key in ["space", "enter"] {
+    for _ in 0..6 { tab.press(key) }
+  }
+
+  expect day_shown(tab) == "Day 5: The Club Cup" and tab.count(css("dialog")) == 0
+  wait(4s)
+  var day = briefings[4].begin(vale.survey())
+  day.order(0, :fly_task)
+  for _ in 0..96 { day.advance() }
+  expect card(tab, "ada", ".height") == words.meters(day.pilots[0].flight.fix.height)
+}
+
+test "choosing a day while one is under way asks first, and the clock waits for the answer" {
+  set_time_limit(120s)
+  tab = with_cup_under_way()
+  for button in ["Days", "First Saturday"] { tab.click(button) }
+  wait(10s)
+  expect tab.is_focused("Keep flying") and time_shown(tab) == "12:04"
+  tab.click("Keep flying")
+  wait(2s)
+  expect day_shown(tab) == "Day 5: The Club Cup" and time_shown(tab) == "12:05"
+  for button in ["Days", "First Saturday", "Abandon it"] { tab.click(button) }
+  wait(3s)
+  expect day_shown(tab) == "Day 1: First Saturday" and time_shown(tab) == "12:00"
 }
