@@ -4,6 +4,7 @@ import widgets/tooltips
 import ./aiming
 import ./game
 import ./keys
+import ./rules/day { Day }
 import ./views/days { DayPicker }
 import ./views/evening { Evening }
 import ./views/help { Help, Tip }
@@ -13,6 +14,13 @@ import ./views/radio { Radio }
 import ./views/roster { Roster }
 import ./views/top_bar { TopBar }
 import ./views/traces { Traces }
+
+// Nothing on the page ends a day that's under way until the player has said yes.
+claim before game.begin_day(_) {
+  dialog.confirm returned true or game.has_day_to_lose returned false
+}
+
+claim before Day.wind_up(_) { dialog.confirm returned true }
 
 view Page() {
   <div class="page light" on.keydown={keys.press(event)} on.keyup={aiming.hold_shift(event.shift)}>

@@ -142,6 +142,9 @@ pub action call_it_a_day() {
   }
 }
 
+// This lets a claim use `is_under_way`.
+fn has_day_to_lose() -> Bool { @is_under_way }
+
 pub fn begin_day(number: Int) {
   aiming.cancel()
   (@day_number, @day, @day_as_ordered) = (number, briefings[number].begin(@terrain), none)
