@@ -145,10 +145,23 @@ pub action call_it_a_day() {
 // This lets a claim use `is_under_way`.
 fn has_day_to_lose() -> Bool { @is_under_way }
 
-pub fn begin_day(number: Int) {
-  aiming.cancel()
+pub action choose_day(number: Int) {
+  skip if running
+
+  show(none)
+  if not has_day_to_lose() or await dialog.confirm(
+    "Abandon this day?",
+    detail: "It won't be scored, and you'll begin {briefings[number].title} at noon.",
+    accept: "Abandon it",
+    decline: "Keep flying",
+  ) {
+    begin_day(number)
+  }
+}
+
+fn begin_day(number: Int) {
   (@day_number, @day, @day_as_ordered) = (number, briefings[number].begin(@terrain), none)
-  (@pace, @part_tick, @selected, @popup) = (:paused, 0.0, 0, none)
+  (@pace, @part_tick, @selected) = (:paused, 0.0, 0)
   Window.scroll("day", 0, 0)
 }
 
@@ -161,7 +174,8 @@ task guard_the_day {
 
 // Time stands still while an order is being aimed, so its preview is just what will happen. It
 // also waits behind a dialog.
-live is_held = aiming.aim is not none or @popup is not none or call_it_a_day.running
+live is_held =
+  aiming.aim is not none or @popup is not none or call_it_a_day.running or choose_day.running
 
 task run_clock {
   run while @pace != :paused and not @is_held and not @is_evening

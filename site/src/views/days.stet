@@ -13,7 +13,7 @@ pub view DayPicker() {
     <ol>
       for number, briefing in briefings key number {
         <li>
-          <button class="plain day" aria-label={briefing.title} on.click={game.begin_day(number)}>
+          <button class="plain day" aria-label={briefing.title} on.click={game.choose_day(number)}>
             <strong>"{number + 1}. {briefing.title}"</strong>
             <small>
               {briefing.entries.size.with_noun("pilot")}
@@ -30,11 +30,11 @@ pub view DayPicker() {
 
 pub view WhatNext() {
   if briefings.get(game.day_number + 1) is some(next) {
-    <button class="primary" on.click={game.begin_day(game.day_number + 1)}>
+    <button class="primary" on.click={game.choose_day(game.day_number + 1)}>
       "Next: {next.title}"
     </button>
   }
-  <button on.click={game.begin_day(game.day_number)}>"Fly it again"</button>
+  <button on.click={game.choose_day(game.day_number)}>"Fly it again"</button>
   if logbook.best_score(game.briefing.title) is some(best) {
     <span class="muted end">"Your best is {best.with_commas()}."</span>
   }

@@ -33,7 +33,7 @@ test "a busy day can be abandoned for one with fewer pilots" {
   wait(5s)
   expect time_shown(tab) == "12:01"
   expect tab.is_visible("Choosing a day abandons the one that's under way.")
-  tab.click("First Saturday")
+  for button in ["First Saturday", "Abandon it"] { tab.click(button) }
   wait(3s)
   expect tab.count(css(".doing", text: "Ready to launch")) == 3 and time_shown(tab) == "12:00"
 }
@@ -57,7 +57,7 @@ test "Space and Enter keep the day that's under way, however often they're press
     for _ in 0..6 { tab.press(key) }
   }
 
-  expect day_shown(tab) == "Day 5: The Club Cup" and tab.count(css("dialog")) == 0
+  expect day_shown(tab) == "Day 5: The Club Cup" and tab.is_focused("Days")
   wait(4s)
   var day = briefings[4].begin(vale.survey())
   day.order(0, :fly_task)
