@@ -55,13 +55,15 @@ test "a sixth stop is refused, but a field isn't a stop" {
   expect pilot.stops == [north, north, north, north, northeast] and pilot.bound_for == strip
 }
 
-test "Undo takes off the last stop, and leaves the field" {
+test "Undo takes back a field that was added last, and then the stops" {
   var pilot = with_route([north, northeast])
   pilot.obey(:land_after(strip))
   pilot.undo()
+  expect pilot.stops == [north, northeast] and pilot.bound_for is none
+  pilot.undo()
   expect pilot.stops == [north]
   for _ in 0..2 { pilot.undo() }
-  expect pilot.stops.is_empty() and pilot.bound_for == strip
+  expect pilot.stops.is_empty() and pilot.bound_for is none
 }
 
 test "an ordinary order replaces all the stops" {

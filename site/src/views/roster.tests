@@ -1,10 +1,13 @@
 import test_tabs { BrowserTab, css, wait }
+import ../club/cases
+import ../club/season { briefings }
 import ../club/vale
 import ../playing {
   card, handle, open_game, pull, time_shown, verdict_shown, with_ada_aloft, with_ada_climbing,
   with_cleo_aloft,
 }
-import ../rules/space { km }
+import ../rules/day { Day }
+import ../rules/space { Point, km }
 
 with test_tabs
 
@@ -202,4 +205,75 @@ test "a card has room for Undo, Hurry and Home, at 1366 by 700 and on a phone" {
     expect edge <= whole.x + whole.width and not tab.overflows_horizontally(css("html"))
     expect not tab.overflows_horizontally(css("#pilot-bram .doing"))
   }
+}
+
+const long_acre = km(52.0, 29.0)
+const otter_farm = km(41.0, 46.0)
+
+// Drags the + of the selected pilot, whose stops are as they are in `day`.
+fn add(tab: BrowserTab, day: Day, pilot: Int, place: Point) {
+  pull(tab, handle(day, pilot), place)
+  tab.pointer_up()
+}
+
+fn plan(tab: BrowserTab, name: Str) -> Text { card(tab, name, ":is(.stops, .bound-for)") }
+
+test "a card names a field that's added, and Undo takes that back and leaves the climb" {
+  set_time_limit(120s)
+  tab = open_game()
+  add(tab, with_ada_climbing(tab), 0, long_acre)
+  expect plan(tab, "ada") == "1 stop, Land at Long Acre"
+  tab.click("Ada: Undo")
+  expect plan(tab, "ada") == "1 stop"
+  play_until(tab, "12:10")
+  expect card(tab, "ada", ":is(.doing, .height)") == "Gliding to Abbey, 1,583 m"
+  expect tab.texts(css("[role=log] p")) == ["12:09 Ada At cloudbase, pressing on."]
+}
+
+test "Undo takes back stops and fields, newest first" {
+  set_time_limit(120s)
+  tab = open_game()
+  day = with_ada_climbing(tab)
+  for place in [long_acre, otter_farm, km(39.9, 22.2)] { add(tab, day, 0, place) }
+  expect plan(tab, "ada") == "2 stops, Land at Otter Farm"
+  for left in ["1 stop, Land at Otter Farm", "1 stop, Land at Long Acre", "1 stop", "No stops"] {
+    tab.click("Ada: Undo")
+    expect plan(tab, "ada") == left
+  }
+
+  expect card(tab, "ada", ".doing") == "Gliding to Abbey"
+}
+
+test "Undo goes back to Home from a field that's added, but never takes Home back" {
+  set_time_limit(120s)
+  tab = open_game()
+  day = with_ada_climbing(tab)
+  tab.click("Ada: Home")
+  for key in ["c", "enter"] { tab.press(key) }
+  expect plan(tab, "ada") == "1 stop, Land at Lark Down"
+  add(tab, day, 0, long_acre)
+  expect plan(tab, "ada") == "1 stop, Land at Long Acre"
+  for left in ["1 stop", "No stops", "No stops"] {
+    tab.press("u")
+    expect plan(tab, "ada") == "{left}, Land at Lark Down"
+  }
+
+  expect card(tab, "ada", ".doing") == "Gliding to Lark Down"
+  play_until(tab, "12:12")
+  expect tab.texts(css("[role=log] p"))[0] == "12:11 Ada Home. Put the kettle on."
+  expect plan(tab, "ada") == "No stops"
+}
+
+test "a waiting pilot's card names their field, and Undo takes just that" {
+  set_time_limit(120s)
+  tab = open_game()
+  var day = with_ada_aloft(tab, 2)
+  pull(tab, km(41.9, 32.0), km(39.9, 41.6))
+  tab.pointer_up()
+  day.order(1, :climb(cases.cloud_at(briefings[0].begin(vale.survey()), km(39.8, 41.7))))
+  add(tab, day, 1, long_acre)
+  expect card(tab, "bram", ".doing") == "Number 1 for a tow"
+  expect plan(tab, "bram") == "1 stop, Land at Long Acre"
+  tab.click("Bram: Undo")
+  expect card(tab, "bram", ".doing") == "Number 1 for a tow" and plan(tab, "bram") == "1 stop"
 }
