@@ -144,3 +144,24 @@ test "a pilot who never hurries flies as they did before there was Hurry, whoeve
 
   expect mixed.tick <= sunset
 }
+
+test "pilots fly as they did before Undo took back fields, unless it follows one that's added" {
+  set_time_limit(120s)
+
+  // These sums of every place and height in the traces are from that version of the game.
+  (number, sum) =
+    each((0, 118_961_902), (1, 113_581_542), (2, 159_897_273), (3, 243_925_390), (4, 185_881_560))
+  var day = briefings[number].begin(vale.survey()), rng = random.new(5)
+  while not day.is_over() {
+    day.advance()
+    pilot = day.tick % 15
+    if pilot >= day.pilots.size or not day.can_order(pilot) { continue }
+    if day.pilots[pilot].bound_for is none and rng.below(8) == 0 { day.undo(pilot) }
+    if (whim(day, edit rng) else advice(day, day.pilots[pilot])) is some(order) {
+      day.order(pilot, if rng.below(4) == 0 { order } else { order.added() })
+    }
+  }
+
+  fixes = day.traces.flat_map(trace => trace.map(sample => sample.fix))
+  expect fixes.sum(fix => fix.at.x + fix.at.y + fix.height) == sum
+}

@@ -100,6 +100,25 @@ pub fn Day.undo(edit self, pilot: Int) {
   if @can_order(pilot) { @pilots[pilot].undo() }
 }
 
+// Undo straight after an addition, of a stop or a field, leaves a pilot who had a stop just as they
+// were. A sixth stop is never added, and a pilot who's landing has none.
+pub proof fn undo_takes_back(day: Day, pilot: Int, addition: Order) {
+  require 0 <= pilot < day.pilots.size and addition is :add(_) | :land_after(_)
+  spec before = day.pilots[pilot]
+  require not before.stops.is_empty() and before.flight.phase is not :landing(_)
+  require addition is :land_after(_) or before.stops.size < 5
+  claim if ordered_and_undone(day, pilot, addition) returns now {
+    identical(now.pilots[pilot], before)
+  }
+}
+
+// This lets a claim use `Day.order` and `Day.undo`.
+fn ordered_and_undone(take day: Day, pilot: Int, order: Order) -> Day {
+  day.order(pilot, order)
+  day.undo(pilot)
+  day
+}
+
 pub fn Day.set_hurry(edit self, pilot: Int, is_on: Bool) {
   claim has_only_set_hurry(old @pilots[pilot], @pilots[pilot], is_on)
   claim changes_only(pilot, old @pilots, @pilots)
