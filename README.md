@@ -17,7 +17,8 @@ each. It's written in Stet, whose pages are experimental, and it has only been t
   select one and click a cloud. Time stands still while you drag, and a label says what would come
   of letting go. You can also drag to open country, to a turning point, or to a field to land there.
 - **Plan a route** of up to five stops. Drag the "+" at the end of the selected pilot's route, or
-  hold Shift with an ordinary order. Stops are lettered from A, and Undo takes off the last.
+  hold Shift with an ordinary order. Stops are lettered from A. Undo takes back the last stop or
+  field that you added.
 - **Hurry** trades height for time. It's on the card of a pilot who's gliding or circling.
 - A pilot who drifts off the map leaves their **name tag** at its edge, which can be dragged too.
 - The **outline** round a glider is the ground that it can reach. The dots are where it's going,
@@ -68,7 +69,13 @@ These are the choices that were made where SPEC.md is silent.
   the ground that's all of theirs. It's done at its zone, whether or not it counts, and struck off
   if it's rounded sooner. Where a cloud is over the zone, the nearer middle wins.
 - A **field** isn't a stop. Adding one says where to land after all the stops, even those added
-  later, so a full route still takes one. An ordinary order to a stop leaves it, and so does Undo.
+  later, so a full route still takes one. An ordinary order to a stop leaves it.
+- A **card names the field** whenever its pilot has been told one, even on the ground or in a
+  diversion. That takes the place of the task's length, and may cut turning points' names short.
+- **Undo** takes back additions newest first. Taking back a field keeps the stops, and restores what
+  was to follow them. Once the stops that came before a field are all done, struck off or replaced
+  by an ordinary order, Undo leaves it. Tow's choice stands in for a dead first cloud, so a field
+  after that can still be taken back. Undo never takes back Home, or an ordinary order to land.
 - An ordinary order replaces all the stops, and with no stops, adding is an ordinary order. Home,
   Resume, Cancel, calling it a day and a diversion clear them, and so does the end of tows for a
   pilot who's still waiting. A pilot who won't take orders won't take additions.
@@ -145,9 +152,11 @@ tested.
   Anyone else in the air always does, as does anyone who can be towed, except that nobody takes a
   sixth stop. An ordinary order replaces the stops, and an addition goes after them. No order
   changes another pilot (pilot.stet, day.stet).
-- **Undo** takes off the last stop, and neither Undo nor an order changes Hurry. That's proved of
-  the pilot's own code (pilot.stet), but only tested of the code in day.stet that hands them to the
-  pilot. What Cancel and calling it a day do to stops and to Hurry is only tested too.
+- **Undo** straight after an addition, of a stop or a field, leaves a pilot who had a stop just as
+  they were. Any Undo takes off the last stop or a field and never both, and does nothing to a pilot
+  with no stops, as after Home. Neither Undo nor an order changes Hurry (pilot.stet, day.stet).
+  Which addition Undo takes after time has passed or other orders have come is only tested. So is
+  what Cancel and calling it a day do to stops and to Hurry.
 - **Ticks.** Everyone who's in the air flies exactly one tick for each tick of the day. No tick or
   order changes a pilot who has landed out or completed their task (day.stet).
 - **Turning points.** A turning point counts exactly when it's the next on the list and the glider
@@ -193,6 +202,9 @@ tested.
   each addition's label and flight with those of a model player who only gives single orders.
 - That a pilot who never hurries flies as they did before there was Hurry. club/season.tests plays
   each day against figures from that version, and again while two of the others hurry at random.
+- That Undo takes the newest addition that's left. rules/undo.tests compares it with a model over
+  300 random runs of orders and time. club/season.tests plays each day with random additions,
+  against figures from the version in which Undo left fields alone.
 - That the selected pilot's route, which is flown once for each order, is still right at later
   ticks.
 - That every task of every day can be completed, that none completes itself, and that pilots who

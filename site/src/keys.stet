@@ -35,7 +35,7 @@ pub live commands: List<Command<Action>> = [
   Command { id: :confirm, label: "Give the order", keys: "enter" },
   Command { id: :confirm, label: "Add it to the route", keys: "shift+enter" },
   Command { id: :cancel, label: "Drop the order", keys: "escape" },
-  Command { id: :undo, label: "Undo the last stop", keys: "u" },
+  Command { id: :undo, label: "Undo the last stop or field", keys: "u" },
   Command { id: :hurry, label: "Hurry, or stop hurrying", keys: "h" },
   Command { id: :pause, label: "Pause or play", keys: "p" },
   Command { id: :pace, label: "Faster or slower", keys: "f" },

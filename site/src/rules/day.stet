@@ -81,6 +81,7 @@ pub fn Day.order(edit self, pilot: Int, order: Order) {
   }
 
   claim if old @can_tow(pilot) { has_taken(old @pilots[pilot], @pilots[pilot], order) }
+  claim if old @can_order(pilot) { identical(@pilots[pilot], obeyed(old @pilots[pilot], order)) }
   claim if has_finished(old @pilots[pilot]) { identical(self, old self) }
   claim changes_only(pilot, old @pilots, @pilots)
 
@@ -94,6 +95,7 @@ spec fn changes_only(pilot: Int, before: [Pilot], now: [Pilot]) -> Bool {
 }
 
 pub fn Day.undo(edit self, pilot: Int) {
+  claim if old @can_order(pilot) { identical(@pilots[pilot], undone(old @pilots[pilot])) }
   claim if has_finished(old @pilots[pilot]) { identical(self, old self) }
   claim changes_only(pilot, old @pilots, @pilots)
 
@@ -104,9 +106,12 @@ pub fn Day.undo(edit self, pilot: Int) {
 // were. A sixth stop is never added, and a pilot who's landing has none.
 pub proof fn undo_takes_back(day: Day, pilot: Int, addition: Order) {
   require 0 <= pilot < day.pilots.size and addition is :add(_) | :land_after(_)
+
   spec before = day.pilots[pilot]
+
   require not before.stops.is_empty() and before.flight.phase is not :landing(_)
   require addition is :land_after(_) or before.stops.size < 5
+
   claim if ordered_and_undone(day, pilot, addition) returns now {
     identical(now.pilots[pilot], before)
   }
@@ -205,6 +210,18 @@ pub fn Day.advance(edit self) {
 // This lets a claim use `Pilot.advance`.
 pub fn advanced(take pilot: Pilot, tick: Int) -> Pilot {
   _ = pilot.advance(tick)
+  pilot
+}
+
+// This lets a claim use `Pilot.obey`.
+fn obeyed(take pilot: Pilot, order: Order) -> Pilot {
+  pilot.obey(order)
+  pilot
+}
+
+// This lets a claim use `Pilot.undo`.
+fn undone(take pilot: Pilot) -> Pilot {
+  pilot.undo()
   pilot
 }
 

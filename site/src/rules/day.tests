@@ -139,6 +139,21 @@ test "on the ground a later cloud is struck off as it dies, but the first waits 
   }
 }
 
+test "Undo still takes back a field after Tow's choice stands in for the cloud before it" {
+  (dying, other) = (thermal_at(km(25.0, 20.0), ends: 50), thermal_at(km(20.0, 24.0)))
+  has_other = each(true, false)
+  var day = waiting_with([:cloud(dying)], thermals: if has_other { [other] } else { [] })
+  day.order(1, :land_after(strip))
+  run(edit day, 90)
+  day.undo(1)
+  pilot = day.pilots[1]
+  if has_other {
+    expect pilot.stops == [:cloud(other)] and pilot.bound_for is none
+  } else {
+    expect pilot.stops.is_empty() and pilot.bound_for == strip
+  }
+}
+
 test "a field that's added on the ground is for that flight, and not the next" {
   var day = waiting_with([:place(km(20.0, 19.0))])
   day.order(1, :land_after(club))

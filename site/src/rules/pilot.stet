@@ -55,14 +55,22 @@ pub type News =
   | diverting(Field)
   | landed(Field)
 
+// What Undo needs to take back a field: how many of the pilot's stops were there before it was
+// added, and the field that was to follow them then.
+data AddedField { stops_before: Int, replaced: Field? }
+
 pub type Pilot {
   pub readonly flight: Flight,
   pub readonly task: Task,
   pub readonly stops: List<Stop> = [],
   // The field that the pilot has been told to land at after them, instead of flying the task.
   pub readonly bound_for: Field? = none,
+  // The newest is last.
+  added_fields: List<AddedField> = [],
 }
   claim @stops.size <= 5
+  // Undo only takes back a field while there's still a stop that came before it.
+  claim every added in @added_fields { 1 <= added.stops_before <= @stops.size }
   claim every method except [launch, advance, report] { identical(@task, old @task) }
   claim every method except [set_hurry] {
     if @flight.is_hurrying { old @flight.is_hurrying }
@@ -132,6 +140,7 @@ pub fn Pilot.obey(edit self, order: Order) {
 
   if not @is_listening() or @is_too_full_for(order) { return }
   @flight.break_off()
+  if order is not :add(_) | :land_after(_) { @added_fields.clear() }
   match order {
     :climb(thermal) => @stops = [:cloud(thermal)]
     :go_via(place) => @stops = [:place(place)]
@@ -139,15 +148,51 @@ pub fn Pilot.obey(edit self, order: Order) {
     :land_at(field) => (@stops, @bound_for) = ([], field)
     :fly_task => (@stops, @bound_for) = ([], none)
     :add(stop) => @stops.push(stop)
-    :land_after(field) => @bound_for = field
+    :land_after(field) => {
+      if not @stops.is_empty() {
+        @added_fields.push(AddedField { stops_before: @stops.size, replaced: @bound_for })
+      }
+
+      @bound_for = field
+    }
   }
 }
 
+// Takes back the newest field that no stop was added after, or else the last stop.
 pub fn Pilot.undo(edit self) {
-  claim is_same_but_for_stops(old self, self)
-  claim @stops == (old @stops)[..max(0, old @stops.size - 1)]
+  claim identical(@flight, old @flight) and identical(@task, old @task)
+  claim if old @stops.is_empty() { identical(self, old self) }
+  claim if (old @added_fields).any(added => added.stops_before == old @stops.size) {
+    @stops == old @stops
+  } else {
+    @stops == (old @stops)[..max(0, old @stops.size - 1)] and @bound_for == old @bound_for
+  }
 
-  _ = @stops.pop()
+  if @added_fields.find_last_where(added => added.stops_before == @stops.size) is some(newest) {
+    @bound_for = @added_fields.remove(newest).replaced
+  } else {
+    _ = @stops.pop()
+  }
+}
+
+// It's for when stops go. `left_of` says how many are left of that many at the front of the route.
+inline fn recounted(fields: [AddedField], left_of: fn(Int) -> Int) -> List<AddedField> {
+  fields.map(added => AddedField { ..added, stops_before: left_of(added.stops_before) })
+    .filter(added => added.stops_before > 0)
+}
+
+// This is why a recount never comes to more stops than are left.
+proof fn front_keeps_no_more(stops: [Stop], is_kept: fn(Stop) -> Bool) {
+  claim every first in 0..=stops.size { stops[..first].count(is_kept) <= stops.filter(is_kept).size }
+
+  prove every first in 0..=stops.size {
+    stops[..first].count(is_kept) <= stops.count(is_kept)
+  } by { count_join(stops[..first], stops[first..], is_kept) }
+}
+
+fn Pilot.drop_first(edit self, count: Int) {
+  @added_fields = recounted(@added_fields, first => first - count)
+  @stops.remove_range(0, count)
 }
 
 pub fn Pilot.set_hurry(edit self, is_on: Bool) {
@@ -200,8 +245,11 @@ pub fn Pilot.launch(edit self) {
 
 // Tow's choice takes the place of a first cloud that has died, and the rest of the route follows.
 pub fn Pilot.take_first_cloud(edit self, choice: Thermal?) {
-  if not @stops.is_empty() { _ = @stops.remove(0) }
-  if choice is some(thermal) { @stops.insert(0, :cloud(thermal)) }
+  if choice is some(thermal) {
+    @stops = [:cloud(thermal)] + @stops[min(1, @stops.size)..]
+  } else if not @stops.is_empty() {
+    @drop_first(1)
+  }
 }
 
 pub fn Pilot.advance(edit self, tick: Int) -> List<News> {
@@ -260,7 +308,7 @@ fn Pilot.fly_route(edit self, tick: Int) -> List<News> {
 
   ended = @stops_done(tick)
   news = calls_on_leaving(@stops[..ended], tick)
-  @stops.remove_range(0, ended)
+  @drop_first(ended)
   @strike_off(tick)
   @soar(tick)
   news
@@ -289,7 +337,10 @@ fn Pilot.report(edit self, was_soaring: Bool, tick: Int) -> List<News> {
   @task.pass_over(@flight.fix.at, tick)
   if @task.rounded.size > done {
     news.push(:rounded(@task.points[done].name))
-    @stops.retain(stop => stop != :turn(@task.points[done]))
+    turn = Stop.turn(@task.points[done])
+    proof front_keeps_no_more(@stops, stop => stop != turn)
+    @added_fields = recounted(@added_fields, first => @stops[..first].count(stop => stop != turn))
+    @stops.retain(stop => stop != turn)
   }
 
   if was_soaring and @flight.phase is :landing(landing) {
@@ -297,7 +348,7 @@ fn Pilot.report(edit self, was_soaring: Bool, tick: Int) -> List<News> {
     news.push(if landing.is_diversion { :diverting(field) } else { :final_glide(field) })
   }
 
-  if @flight.phase is :landing(_) { @stops.clear() }
+  if @flight.phase is :landing(_) { (@stops, @added_fields) = ([], []) }
   if @flight.phase is :parked(field) {
     news.push(:landed(field))
     @bound_for = none
@@ -484,6 +535,9 @@ pub fn Pilot.strike_off(edit self, tick: Int) {
   claim is_same_but_for_stops(old self, self) and @stops == survivors(old @stops, tick)
 
   if @stops.size > 1 {
+    proof front_keeps_no_more(@stops[1..], stop => not stop.has_died(tick))
+    @added_fields =
+      recounted(@added_fields, first => 1 + @stops[1..][..first - 1].count(stop => not stop.has_died(tick)))
     @stops = @stops[..1] + @stops[1..].filter(stop => not stop.has_died(tick))
   }
 }

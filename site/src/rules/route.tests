@@ -66,6 +66,21 @@ test "Undo takes back a field that was added last, and then the stops" {
   expect pilot.stops.is_empty() and pilot.bound_for is none
 }
 
+test "Undo leaves a field once the stops before it are done, even if a later one is the same" {
+  var pilot = with_route([north])
+  pilot.obey(:land_after(strip))
+  for stop in [northeast, north] { pilot.obey(:add(stop)) }
+  var later = copy pilot
+  expect fly(edit pilot, 1, 10).is_empty() and fly(edit later, 1, 11).is_empty()
+  for _ in 0..3 {
+    pilot.undo()
+    later.undo()
+  }
+
+  expect pilot.stops == [north] and pilot.bound_for is none
+  expect later.stops.is_empty() and later.bound_for == strip
+}
+
 test "an ordinary order replaces all the stops" {
   var pilot = with_route([north, northeast])
   pilot.obey(:go_via(strip.at))

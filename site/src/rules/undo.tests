@@ -45,11 +45,13 @@ fn Paper.write(edit self, order: Order) {
 }
 
 fn Paper.cross_out(edit self, pilot: Pilot) {
+  // Tow's choice goes on the first line, over any cloud that was there.
+  if pilot.stops.first() == :cloud(tows_choice) {
+    @lines = [:stop(:cloud(tows_choice))] + @lines[min(1, @lines.size)..]
+  }
+
   @lines.retain(line => if line is :stop(stop) { pilot.stops.has(stop) } else { true })
   @settle()
-  if pilot.stops.first() == :cloud(tows_choice) and not @stops().has(:cloud(tows_choice)) {
-    @lines.insert(0, :stop(:cloud(tows_choice)))
-  }
 }
 
 const tows_choice = thermal_at(km(21.0, 20.0))

@@ -29,8 +29,9 @@ pub view Help() {
         "and then resume their task."
       </Rule>
       <Rule title="Change a route">
-        "Undo takes off the last stop, and an ordinary order replaces them all. A cloud that dies "
-        "is struck off. Add a field to say where to land after the stops."
+        "Add a field to say where to land after the stops. Undo takes back the last stop or field "
+        "that you added, and an ordinary order replaces all the stops. A cloud that dies is struck "
+        "off."
       </Rule>
       <Rule title="Fly the task">
         "Pilots make for their next turning point by themselves, and only that one counts. Drag "

@@ -37,7 +37,7 @@ test "a tip teaches routes until a stop has been added, and so do the rules" {
   expect tab.has_text(css(".tip"), "Queue the next pilot")
   tab.click("How to play")
   expect tab.has_text(css(".rules"), "They fly up to 5 stops in order")
-  expect tab.has_text(css(".rules"), "Undo takes off the last stop")
+  expect tab.has_text(css(".rules"), "Undo takes back the last stop or field")
 }
 
 test "no day's tip hides a field or a turning point, or their names" {

@@ -27,7 +27,7 @@ li.selected { border-color: var(--pilot); box-shadow: 0 0 0 1px var(--pilot) }
 .hurry[aria-pressed="true"] { border-color: var(--pilot); background: var(--pilot); color: var(--paper) }
 
 .doing { flex: 1; margin-inline-start: 4px; overflow: hidden; text-overflow: ellipsis; white-space: nowrap }
-.height { width: 4.2em; font-variant-numeric: tabular-nums }
+.height { width: 4.2em; line-height: 18px; font-variant-numeric: tabular-nums }
 .margin { width: 8.4em; text-align: end; font-variant-numeric: tabular-nums }
 small { color: var(--muted-foreground); font-size: 0.75rem }
 .stops { flex: none; width: 5.4em; margin-inline-start: auto; border-radius: 9px; background: #efead6; font-size: 0.72rem; text-align: center; white-space: nowrap }
@@ -38,8 +38,11 @@ small { color: var(--muted-foreground); font-size: 0.75rem }
 .gauge span { display: block; height: 100%; background: #55934f }
 .gauge.low span { background: #d9541e }
 
-.task { display: flex; flex-wrap: wrap; gap: 0 4px; margin: 0; color: var(--muted-foreground); font-size: 0.75rem }
+/* Where there's no room, the other turning points are cut short before the next one or the field. */
+.task { display: flex; gap: 4px; min-width: 0; margin: 0; color: var(--muted-foreground); font-size: 0.75rem; white-space: nowrap }
+.task span { overflow: hidden; text-overflow: ellipsis }
 .task span + span::before { content: "› "; font-weight: 400 }
 .task .done { color: #2f7034 }
-.task .next { color: var(--foreground); font-weight: 700 }
-.task small { margin-inline-start: auto }
+.task .next { flex: none; color: var(--foreground); font-weight: 700 }
+.task small, .bound-for { margin-inline-start: auto }
+.bound-for { color: var(--pilot) }

@@ -103,6 +103,7 @@ view Instruments(pilot: Pilot, ticks_left: Int?) {
   }
 }
 
+// A field to land at takes the place of the task's length.
 view TaskLine(pilot: Pilot) {
   done = pilot.task.rounded.size
 
@@ -112,6 +113,10 @@ view TaskLine(pilot: Pilot) {
         if i < done { "✓ " } {point.name}
       </span>
     }
-    <small>"{pilot.task.kilometers(vale.home.at)} km"</small>
+    if pilot.bound_for is some(field) {
+      <strong class="bound-for">"Land at {field.name}"</strong>
+    } else {
+      <small>"{pilot.task.kilometers(vale.home.at)} km"</small>
+    }
   </p>
 }

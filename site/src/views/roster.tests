@@ -277,3 +277,28 @@ test "a waiting pilot's card names their field, and Undo takes just that" {
   tab.click("Bram: Undo")
   expect card(tab, "bram", ".doing") == "Number 1 for a tow" and plan(tab, "bram") == "1 stop"
 }
+
+test "six cards that each have a stop and the longest field fit at 1366 by 700, and on a phone" {
+  set_time_limit(120s)
+  tab = open_game()
+  for button in ["Days", "The Club Cup"] { tab.click(button) }
+  for pilot in 1..=6 {
+    for key in "{pilot} m enter shift+l l l l l enter".words() { tab.press(key) }
+  }
+
+  wait(2s)
+  expect tab.texts(css(".stops")) == List.filled(6, "1 stop")
+  expect tab.texts(css(".bound-for")) == List.filled(6, "Land at Miller's Meadow")
+  tab.resize(1366, 700)
+  (list, last) = (tab.bounding_box(css("aside ul")), tab.bounding_box(css("#pilot-finn")))
+  expect last.y + last.height <= list.y + list.height <= 700.0
+  for (width, height) in [(1366, 700), (390, 844), (667, 375)] {
+    tab.resize(width, height)
+    for entry in briefings[4].entries {
+      id = "#pilot-{entry.member.name}"
+      parts = tab.bounding_boxes(css("{id} :is(.line, .task) > *"))
+      for i, part in parts { expect not parts[..i].any(other => other.overlaps(part)) }
+      for part in [id, "{id} .bound-for"] { expect not tab.overflows_horizontally(css(part)) }
+    }
+  }
+}
