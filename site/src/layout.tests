@@ -123,3 +123,27 @@ test "swipes get to the last card and to the end of the evening, and give no ord
   screen.tap_middle(tab.bounding_box("Fly it again"))
   expect screen.shows(air) and (width < height or screen.shows("Ada: Tow"))
 }
+
+fn places(tab: BrowserTab) -> List<BoundingBox> { tab.bounding_boxes(css("#air, aside li")) }
+
+test "on an upright phone, a tip that comes or goes doesn't move Bram's Cancel" {
+  set_time_limit(120s)
+  screen = open_touch_screen(390, 844)
+  tab = screen.tab
+  at_noon = places(tab)
+  for name in ["Ada", "Bram", "Cleo"] {
+    tab.tap("{name}: Tow")
+    wait(500ms)
+    expect places(tab) == at_noon
+  }
+
+  cancel = tab.bounding_box("Bram: Cancel")
+  while card(tab, "ada", ".doing") == "On tow" { wait(500ms) }
+  expect time_shown(tab) is "12:03" | "12:04" and places(tab) == at_noon
+  expect screen.shows(css(".tip")) and not tab.bounding_box(css(".tip")).overlaps(at_noon[0])
+  screen.tap_middle(cancel)
+  expect card(tab, "bram", ".doing") == "Ready to launch" and card(tab, "ada", ".stops") == "1 stop"
+  tab.tap("Fast")
+  while time_shown(tab) < "12:41" { wait(500ms) }
+  expect not tab.is_visible(css(".tip")) and places(tab) == at_noon
+}
