@@ -147,3 +147,34 @@ test "on an upright phone, a tip that comes or goes doesn't move Bram's Cancel" 
   while time_shown(tab) < "12:41" { wait(500ms) }
   expect not tab.is_visible(css(".tip")) and places(tab) == at_noon
 }
+
+// If the page or the list gets shorter while it's scrolled to its end, the browser scrolls it back.
+test "nothing but scrolling moves the map or a card, wherever they're scrolled to" {
+  set_time_limit(240s)
+  (width, height, day) = each(
+    (390, 664, 0),
+    (320, 568, 4),
+    (844, 390, 0),
+    (667, 375, 4),
+    (820, 1180, 0),
+    (1000, 520, 0),
+    (1280, 570, 4),
+  )
+
+  tab = open_touch_screen(width, height).tab
+  for button in ["Days", briefings[day].title] { tab.tap(button) }
+  last = css("aside li:last-child")
+  for keys in ["1 t f", "2", "1 shift+l enter", "3 c", "escape", "1 u h", "2 t", "3", "1 t", "3"] {
+    if time_shown(tab) != "12:00" { tab.scroll_by(last, 0.0, 2000.0) }
+    before = places(tab)
+    for key in keys.words() { tab.press(key) }
+    expect places(tab) == before
+    for _ in 0..3 {
+      wait(1s)
+      expect places(tab) == before
+    }
+  }
+
+  // The tips have ended by now.
+  expect time_shown(tab) > "12:40"
+}
