@@ -107,6 +107,9 @@ These are the choices that were made where SPEC.md is silent.
 - **On its side,** a phone keeps the top bar and the whole map in view, and the tip and the cards
   scroll beside the map. So does any window that's wider than it's high, and at most 900 pixels wide
   or 500 high. At 500 high or less, the game's title is left out. A swipe on the map never scrolls.
+- **The map and the cards stay put** while a day is flown. On a map that's under 720 pixels wide, or
+  upright, the tip isn't on the map. It has a place of its own, which shows the day's outlook when
+  there's no tip. The chart and the radio keep their room too, and a card is always three lines.
 - **Choosing a day** asks first if the clock has left noon and it isn't yet evening. The clock waits
   for the answer. Enter and Space give "Keep flying", which closes the list of days too.
 

@@ -33,8 +33,7 @@ view Page() {
       } else {
         <aside>
           <Roster/>
-          <Outlook/>
-          <Radio/>
+          <div class="readouts"><Outlook/><Radio/></div>
         </aside>
       }
     </main>

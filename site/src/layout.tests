@@ -178,3 +178,23 @@ test "nothing but scrolling moves the map or a card, wherever they're scrolled t
   // The tips have ended by now.
   expect time_shown(tab) > "12:40"
 }
+
+test "cards that are scrolled stay put when the button that's tapped goes, or a dialog comes" {
+  set_time_limit(120s)
+  (width, height) = each((390, 664), (844, 390))
+  screen = open_touch_screen(width, height)
+  tab = screen.tab
+  for button in ["Days", "The Club Cup"] { tab.tap(button) }
+  expect screen.swipe_to("Finn: Tow")
+  before = places(tab)
+  for button in ["Finn: Tow", "Finn: Undo", "Finn: Home"] {
+    screen.tap_middle(tab.bounding_box(button))
+    wait(1s)
+    expect not tab.is_visible(button) and places(tab) == before
+  }
+
+  for key in ["?", "escape"] {
+    tab.press(key)
+    expect places(tab) == before
+  }
+}

@@ -72,17 +72,20 @@ view Rule(title: Str, children: view()) {
   <div><h3>{title}</h3><p>children()</p></div>
 }
 
-// A note in a corner of the map. It has each day's briefing, and then tips as the first day begins.
+// A note on the map or beside it. It has each day's briefing, and then tips as the first day
+// begins. The briefing is the longest, and keeps its room all day so that the cards never move.
 pub view Tip() {
   if game.is_evening { return }
-  if game.day.tick == 0 {
-    <p class="tip">
+
+  <div class="notes">
+    <p class={if game.day.tick == 0 { "tip" } else { "briefed" }}>
       <strong>{game.briefing.outlook}</strong>
       " Drag a pilot from Lark Down to a white cloud, and the towplane will take them up."
     </p>
-  } else if game.day_number == 0 and game.day.tick < minutes(40) and advice() is some(text) {
-    <p class="tip">{text}</p>
-  }
+    if game.day_number == 0 and 0 < game.day.tick < minutes(40) and advice() is some(text) {
+      <p class="tip">{text}</p>
+    }
+  </div>
 }
 
 fn advice() -> Text? {
