@@ -1,4 +1,4 @@
-import test_tabs { wait }
+import test_tabs { BrowserTab, wait }
 import ./playing {
   card, handle, open_game, pull, time_shown, verdict_shown, with_ada_aloft, with_ada_climbing,
 }
@@ -181,4 +181,38 @@ test "H hurries the selected pilot, and does nothing at all for one who's on the
     tab.press("escape")
     tab.pointer_up()
   }
+}
+
+fn hold(tab: BrowserTab, key: Str, repeats: Int) {
+  tab.key_down(key)
+  for _ in 0..repeats { tab.key_repeat(key) }
+  tab.key_up(key)
+}
+
+test "a held H, U, T or P counts once, and a held C goes on stepping" {
+  set_time_limit(120s)
+  tab = open_game()
+  _ = with_ada_climbing(tab)
+  for (repeats, is_on) in [(1, "true"), (3, "false")] {
+    hold(tab, "h", repeats)
+    expect tab.attribute("Ada: Hurry", "aria-pressed") == is_on
+  }
+
+  for _ in 0..4 {
+    for key in ["shift+m", "up", "enter"] { tab.press(key) }
+  }
+
+  hold(tab, "u", 6)
+  expect card(tab, "ada", ".stops") == "4 stops"
+  tab.key_down("c")
+  nearest = verdict_shown(tab)
+  tab.key_repeat("c")
+  tab.key_up("c")
+  expect nearest != "" and verdict_shown(tab) != "" and verdict_shown(tab) != nearest
+  for key in ["escape", "2"] { tab.press(key) }
+  hold(tab, "t", 1)
+  expect card(tab, "bram", ".doing") == "Number 1 for a tow"
+  hold(tab, "p", 1)
+  wait(2100ms)
+  expect time_shown(tab) == "12:07"
 }
