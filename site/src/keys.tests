@@ -216,3 +216,37 @@ test "a held H, U, T or P counts once, and a held C goes on stepping" {
   wait(2100ms)
   expect time_shown(tab) == "12:07"
 }
+
+// Two tabs are played alike, except that one holds each key through a repeat.
+test "any key that's held counts once, apart from the arrows and those that step through places" {
+  set_time_limit(240s)
+  stepping = "c x r e l k up down left right".words().list()
+  (held, pressed) = (open_game(), open_game())
+  for tab in [held, pressed] {
+    _ = with_ada_climbing(tab)
+    for key in "shift+c enter shift+m enter".words() { tab.press(key) }
+    tab.focus("Ada: Hurry")
+  }
+
+  // In this order, each key has something to do twice. The last few do nothing today.
+  for key in "u h c c x r e l l k m up left down right enter space t 2 f p ? escape".words().list()
+      + "a b d g i j n o q s v w y z".words().list() {
+    hold(held, key, 1)
+    for _ in 0..if stepping.has(key) { 2 } else { 1 } { pressed.press(key) }
+    expect (key, held.screen()) == (key, pressed.screen())
+  }
+}
+
+test "a held Enter presses one button, even if that opens a dialog or an order was aimed" {
+  set_time_limit(120s)
+  tab = open_game()
+  _ = with_ada_climbing(tab)
+  tab.focus("Days")
+  tab.press("c")
+  hold(tab, "enter", 1)
+  expect not tab.is_visible("The season")
+  for shown in ["The season", "Abandon this day?"] {
+    hold(tab, "enter", 1)
+    expect tab.is_visible(shown)
+  }
+}
