@@ -112,6 +112,8 @@ These are the choices that were made where SPEC.md is silent.
   there's no tip. The chart and the radio keep their room too, and a card is always three lines.
 - **Choosing a day** asks first if the clock has left noon and it isn't yet evening. The clock waits
   for the answer. Enter and Space give "Keep flying", which closes the list of days too.
+- **A held key** counts once, apart from the arrows and the keys that step through clouds, turning
+  points and fields. A double click is two presses.
 
 ## What's proved
 

@@ -19,6 +19,9 @@ pub type Action =
   | pace
   | help
 
+// Whether it goes on for as long as its key is held.
+fn Action.repeats(self) -> Bool { self is :cloud(_) | :turn(_) | :field(_) | :move_mark(_, _) }
+
 pub live commands: List<Command<Action>> = [
   Command { id: :shortcut, label: "Tow, cancel, call home or resume", keys: "t" },
   Command { id: :cloud(1), label: "Aim at the next nearest cloud", keys: "c" },
@@ -65,6 +68,7 @@ pub fn press(event: KeyEvent) {
   })
 
   chosen = @listener.press(event, usable + @pilot_commands) else return
+  if event.repeat and not chosen.repeats() { return }
   match chosen {
     :select(pilot) => game.select(pilot)
     :shortcut => game.take_shortcut(game.selected)
