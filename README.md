@@ -56,6 +56,7 @@ These are the choices that were made where SPEC.md is silent.
   takes two minutes at least. The queue waits for it.
 - A **turning point** is rounded by coming within 1.5 km of it. A task is completed by landing at
   home after the last one, and a new launch starts it again.
+- **Only a pilot's last flight is scored,** so a new launch gives up the points of the one before.
 - The wind is steady all day, and thermals are the only lift. Tows end at 17:00, and lift by 17:25.
 
 ### Routes

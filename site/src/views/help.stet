@@ -56,7 +56,7 @@ pub view Help() {
       <Rule title="Score">
         "{points_a_turn} for each turning point, and {points_a_kilometer} a kilometer for a task "
         "that's completed. Landing at home earns {landing_points(:home)}, and at an airstrip "
-        "{landing_points(:airstrip)}."
+        "{landing_points(:airstrip)}. Only a pilot's last flight is scored."
       </Rule>
     </div>
     <details>

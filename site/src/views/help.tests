@@ -67,3 +67,10 @@ test "the rules explain Hurry, and list its key" {
   tab.click("Keys")
   expect tab.has_text(css("dialog details"), "Hurry, or stop hurrying")
 }
+
+test "the rules say that only the last flight is scored" {
+  set_time_limit(120s)
+  tab = open_game()
+  tab.click("How to play")
+  expect tab.has_text(css(".rules"), "Only a pilot's last flight is scored.")
+}
