@@ -149,12 +149,13 @@ pub action choose_day(number: Int) {
   skip if running
 
   show(none)
-  if not has_day_to_lose() or await dialog.confirm(
-    "Abandon this day?",
-    detail: "It won't be scored, and you'll begin {briefings[number].title} at noon.",
-    accept: "Abandon it",
-    decline: "Keep flying",
-  ) {
+  if not has_day_to_lose()
+      or await dialog.confirm(
+        "Abandon this day?",
+        detail: "It won't be scored, and you'll begin {briefings[number].title} at noon.",
+        accept: "Abandon it",
+        decline: "Keep flying",
+      ) {
     begin_day(number)
   }
 }

@@ -176,18 +176,21 @@ pub fn Pilot.undo(edit self) {
 }
 
 // It's for when stops go. `left_of` says how many are left of that many at the front of the route.
-inline fn recounted(fields: [AddedField], left_of: fn(Int) -> Int) -> List<AddedField> {
-  fields.map(added => AddedField { ..added, stops_before: left_of(added.stops_before) })
+fn recounted(fields: [AddedField], left_of: fn(Int) -> Int) -> List<AddedField> {
+  fields
+    .map(added => AddedField { ..added, stops_before: left_of(added.stops_before) })
     .filter(added => added.stops_before > 0)
 }
 
 // This is why a recount never comes to more stops than are left.
 proof fn front_keeps_no_more(stops: [Stop], is_kept: fn(Stop) -> Bool) {
-  claim every first in 0..=stops.size { stops[..first].count(is_kept) <= stops.filter(is_kept).size }
+  claim every first in 0..=stops.size {
+    stops[..first].count(is_kept) <= stops.filter(is_kept).size
+  }
 
-  prove every first in 0..=stops.size {
-    stops[..first].count(is_kept) <= stops.count(is_kept)
-  } by { count_join(stops[..first], stops[first..], is_kept) }
+  prove every first in 0..=stops.size { stops[..first].count(is_kept) <= stops.count(is_kept) } by {
+    count_join(stops[..first], stops[first..], is_kept)
+  }
 }
 
 fn Pilot.drop_first(edit self, count: Int) {
@@ -536,8 +539,10 @@ pub fn Pilot.strike_off(edit self, tick: Int) {
 
   if @stops.size > 1 {
     proof front_keeps_no_more(@stops[1..], stop => not stop.has_died(tick))
-    @added_fields =
-      recounted(@added_fields, first => 1 + @stops[1..][..first - 1].count(stop => not stop.has_died(tick)))
+    @added_fields = recounted(@added_fields, first => {
+      1 + @stops[1..first].count(stop => not stop.has_died(tick))
+    })
+
     @stops = @stops[..1] + @stops[1..].filter(stop => not stop.has_died(tick))
   }
 }
