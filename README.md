@@ -98,7 +98,8 @@ These are the choices that were made where SPEC.md is silent.
   shrink with Hurry, even in a climb. Labels, dots, crosses and the chart allow for it too.
 - A **diversion turns it off,** and is flown at the usual speed, since a hurried glide might get to
   no field. So the **margin** is always for the usual speed. Pressing Hurry doesn't change it, and
-  is never refused for want of height, but a hurried glide uses it up sooner.
+  is never refused for want of height, but a hurried glide uses it up sooner. A hurrying pilot may
+  divert to a field that wasn't green.
 - A **final glide** is hurried too, and only begins once it keeps 150 m at that speed. It's flown
   as it was begun unless an order breaks it off. So a pilot who's landing with too little margin to
   take orders finishes it at that speed, even if you call it a day.
@@ -108,8 +109,8 @@ These are the choices that were made where SPEC.md is silent.
 - **On its side,** a phone keeps the top bar and the whole map in view, and the tip and the cards
   scroll beside the map. So does any window that's wider than it's high, and at most 900 pixels wide
   or 500 high. At 500 high or less, the game's title is left out. A swipe on the map never scrolls.
-- **The map and the cards stay put** while a day is flown. On a map that's under 720 pixels wide, or
-  upright, the tip isn't on the map. It has a place of its own, which shows the day's outlook when
+- **The map and the cards stay put** while a day is flown. In a small window, or beside a map
+  that's under 720 pixels wide, the tip has a place off the map, which shows the day's outlook when
   there's no tip. The chart and the radio keep their room too, and a card is always three lines.
 - **Choosing a day** asks first if the clock has left noon and it isn't yet evening. The clock waits
   for the answer. Enter and Space give "Keep flying", which closes the list of days too.
@@ -118,10 +119,10 @@ These are the choices that were made where SPEC.md is silent.
 
 ## What's proved
 
-The claims are in site/src/rules, apart from one in club/season.stet. They're about the simulation,
-a tick at a time, and not about the page's controls or what it draws. They don't rule out a panic,
-and they take the sums for wind, distance and slope on trust. The next section says how those are
-tested.
+The claims are in site/src/rules, apart from those in club/season.stet and app.stet. All but the
+last below are about the simulation, a tick at a time, and not about the page's controls or what it
+draws. They don't rule out a panic, and they take the sums for wind, distance and slope on trust.
+The next section says how those are tested.
 
 - **Gliders.** Each pilot begins the day with their own glider and task, in that day's wind. No
   flight changes its glider, the wind or the ground (season.stet, flight.stet).
@@ -182,6 +183,9 @@ tested.
   checks on it at every tick is only tested.
 - **The list to fetch** has everyone who landed away from home, once each and with their field, and
   nobody else (report.stet).
+- **Asking first.** No handler or task begins a day until the player has said yes to a question, or
+  it has found that no day is under way. None calls it a day without a yes (app.stet). The
+  question's words, its default answer, and telling whether a day is under way are only tested.
 
 ## What's only tested
 
@@ -219,6 +223,9 @@ tested.
   give every kind of order and addition. No test guards the speed of a drag or of the fast pace.
   Tests read the letters and the "+" from their own canvas, and that it's over the tip was only
   checked by eye.
+- That a held key counts once, that the map and its controls fit at sizes from 320 by 568 to 1366 by
+  1180, that swipes get to the last card, and that the map and the cards stay put. Touch is
+  Chromium's emulation, and no real phone has been tried.
 
 ## What's checked as it runs
 
