@@ -1,7 +1,7 @@
 import math
 import test_tabs { css, wait }
+import ./club/flying { cloud_at }
 import ./club/season { briefings }
-import ./club/cases { cloud_at }
 import ./club/vale
 import ./playing {
   air, card, handle, house_thermal, open_game, point_at, pull, time_shown, verdict_shown,

@@ -1,57 +1,14 @@
 // Routes over the real map, each on a fresh First Saturday with no orders but those given.
-import ../rules/clock { minutes, time_text }
-import ../rules/day { Day }
-import ../rules/forecast { after_queueing, try_out }
+import ../rules/clock { time_text }
+import ../rules/forecast { try_out }
 import ../rules/pilot { Order }
 import ../rules/report
 import ../rules/route { Stop }
-import ../rules/space { km, meter }
-import ../words { radio_call, status, verdict }
-import ./cases { cloud_at }
-import ./season { briefings }
+import ../rules/space { km }
+import ./flying {
+  ada, bram, calls, cleo, cloud, cloud_at, give, height, next_stop, noon, with_ada_climbing,
+}
 import ./vale { abbey, viaduct, windmill }
-
-const ada = 0
-const bram = 1
-const cleo = 2
-
-fn noon() -> Day { briefings[0].begin(vale.survey()) }
-
-fn cloud(day: Day, east: F64, south: F64) -> Stop { :cloud(cloud_at(day, km(east, south))) }
-
-// Gives the order, and returns the label that the page had for it.
-fn give(edit day: Day, pilot: Int, order: Order) -> Text {
-  label = verdict(day.pilots[pilot], order, try_out(after_queueing(day, pilot), pilot, order))
-  day.order(pilot, order)
-  label.text
-}
-
-fn height(day: Day, pilot: Int) -> Int { day.pilots[pilot].flight.fix.height / meter }
-
-// Flies until the pilot has one stop fewer, and gives the time and their height as that tick began.
-fn next_stop(edit day: Day, pilot: Int) -> (Text, Int) {
-  count = day.pilots[pilot].stops.size
-  loop {
-    before = (time_text(day.tick), height(day, pilot))
-    day.advance()
-    if day.pilots[pilot].stops.size < count { return before }
-  }
-}
-
-// All that the pilot has said by the time that they're down.
-fn calls(edit day: Day, pilot: Int) -> List<Text> {
-  while day.pilots[pilot].is_flying() or day.queue.has(pilot) { day.advance() }
-  made = day.radio.filter(call => call.pilot == pilot)
-  made.map(call => "{time_text(call.tick)} {radio_call(call.news)}")
-}
-
-fn with_ada_climbing() -> Day {
-  var day = noon()
-  day.order(ada, :fly_task)
-  for _ in 0..minutes(6) { day.advance() }
-  expect height(day, ada) == 1106 and day.pilots[ada].stops == [cloud(day, 39.8, 32.4)]
-  day
-}
 
 test "Cleo flies her whole task on a route that's laid at noon, and lands out without its end" {
   var day = noon()
@@ -166,75 +123,4 @@ test "Cleo's first cloud dies while she waits, and her mark follows Tow's choice
   expect day.pilots[cleo].stops == [cloud(day, 41.4, 40.9), mark]
   expect next_stop(edit day, cleo) == ("12:26", 1600)
   expect next_stop(edit day, cleo) == ("12:30", 1322)
-}
-
-fn wait_until(edit day: Day, minute: Int) {
-  while day.tick < minutes(minute) { day.advance() }
-}
-
-fn with_ada_hurrying() -> Day {
-  var day = with_ada_climbing()
-  day.set_hurry(ada, true)
-  day
-}
-
-test "Ada finishes her climb as usual, and then hurries to the Abbey" {
-  var day = with_ada_hurrying()
-  expect status(day, ada) == "Climbing at 2.2 m/s" and day.pilots[ada].stops.size == 1
-  expect next_stop(edit day, ada) == ("12:09", 1600)
-  wait_until(edit day, 10)
-  expect status(day, ada) == "Hurrying to Abbey" and height(day, ada) == 1575
-  wait_until(edit day, 11)
-  expect height(day, ada) == 1482
-}
-
-test "hurrying gets Ada to the top of a cloud that would have died first" {
-  var day = with_ada_hurrying()
-  expect give(edit day, ada, :add(cloud(day, 39.9, 22.2))) == "B: Climb 502 m at 2.0 m/s"
-  wait_until(edit day, 10)
-  expect status(day, ada) == "Hurrying to a cloud"
-  expect next_stop(edit day, ada) == ("12:19", 1600)
-  expect calls(edit day, ada)[..2]
-    == ["12:09 At cloudbase, pressing on.", "12:19 At cloudbase, pressing on."]
-}
-
-test "Ada passes her mark sooner and lower, unless Hurry is turned off again" {
-  (is_on, label, passing) = each(
-    (true, "B: Pass here at 1,197 m", ("12:14", 1197)),
-    (false, "B: Pass here at 1,264 m", ("12:15", 1264)),
-  )
-
-  var day = with_ada_hurrying()
-  day.set_hurry(ada, is_on)
-  expect give(edit day, ada, :add(:place(km(45.0, 25.0)))) == label
-  expect next_stop(edit day, ada) == ("12:09", 1600) and next_stop(edit day, ada) == passing
-}
-
-test "Ada stops hurrying halfway to her mark" {
-  var day = with_ada_hurrying()
-  day.order(ada, :add(:place(km(45.0, 25.0))))
-  wait_until(edit day, 12)
-  expect status(day, ada) == "Hurrying to your mark" and height(day, ada) == 1389
-  day.set_hurry(ada, false)
-  expect status(day, ada) == "Gliding to your mark"
-  wait_until(edit day, 13)
-  expect height(day, ada) == 1326 and next_stop(edit day, ada).1 == 1229
-}
-
-test "Cleo hurries to the Viaduct, and rounds it two minutes sooner" {
-  (is_on, label, call) = each(
-    (true, "B: Round the Viaduct at 986 m", "12:19 Round the Viaduct!"),
-    (false, "B: Round the Viaduct at 1,054 m", "12:21 Round the Viaduct!"),
-  )
-
-  var day = noon()
-  day.order(cleo, :climb(cloud_at(day, km(39.8, 41.7))))
-  day.set_hurry(cleo, true)
-  wait_until(edit day, 10)
-  expect height(day, cleo) == 1196 and not day.pilots[cleo].flight.is_hurrying
-  day.set_hurry(cleo, is_on)
-  expect give(edit day, cleo, :add(:turn(viaduct))) == label
-  wait_until(edit day, 15)
-  expect status(day, cleo) == if is_on { "Hurrying to Viaduct" } else { "Gliding to Viaduct" }
-  expect calls(edit day, cleo)[1] == call
 }

@@ -1,12 +1,92 @@
-// These press Tow all through the five days, and compare what follows with a slow model. The model
-// aims a tow at every cloud, and plays out the day.
+// Tows over the real map: single ones on a fresh day, and then all through the five days.
 import ../rules/clock { last_tow, minutes }
-import ../rules/day { Day }
+import ../rules/day { Call, Day }
+import ../rules/first_cloud { serves }
 import ../rules/pilot { Order }
-import ../rules/space { meter }
+import ../rules/space { km, meter }
 import ../rules/weather { Thermal }
-import ./season { briefings }
+import ./flying { cloud_at, day_at }
+import ./season { Member, briefings }
 import ./vale
+
+// Flies until the pilot gives up their cloud, and gives the meters that they gained off the tow.
+fn climb(edit day: Day, pilot: Int) -> Int {
+  var climbed = 0
+  while not day.pilots[pilot].stops.is_empty() {
+    before = day.pilots[pilot].flight
+    day.advance()
+    if before.is_soaring() {
+      climbed += max(0, day.pilots[pilot].flight.fix.height - before.fix.height)
+    }
+  }
+
+  climbed / meter
+}
+
+test "Tow chooses for each pilot a cloud that they can climb in" {
+  (title, minute, member, place, meters) = each(
+    ("Over the Edge", 0, Member.bram, km(38.3, 29.9), 526),
+    ("Over the Edge", 0, Member.dev, km(25.6, 28.9), 959),
+    ("First Saturday", 3, Member.cleo, km(40.2, 41.5), 905),
+  )
+
+  (start, pilot) = day_at(title, 12, minute, member)
+  var day = copy start
+  day.order(pilot, :fly_task)
+  day.advance()
+  expect day.pilots[pilot].stops == [:cloud(cloud_at(start, place))] and day.radio.is_empty()
+  expect climb(edit day, pilot) == meters
+}
+
+test "Bram gets a cloud that won't last, since none that will last serves him" {
+  (day, bram) = day_at("Over the Edge", 12, 0, :bram)
+  lasting = day.clouds().filter(cloud => cloud.is_rising(minutes(12)))
+  expect lasting.has(cloud_at(day, km(25.6, 28.9)))
+  expect not lasting.any(cloud => serves(day.pilots[bram], cloud, 0))
+}
+
+test "Cleo's nearest cloud serves but won't last, and the next will last but doesn't serve" {
+  (day, cleo) = day_at("First Saturday", 12, 3, :cleo)
+  (brief, far) = (cloud_at(day, km(39.5, 32.5)), cloud_at(day, km(39.6, 22.4)))
+  expect serves(day.pilots[cleo], brief, day.tick) and (brief.ends - day.tick) / minutes(1) == 11
+  expect far.is_rising(day.tick + minutes(12)) and not serves(day.pilots[cleo], far, day.tick)
+}
+
+test "when no cloud serves, Ada says so and is towed toward the Abbey, unless she was aimed" {
+  (start, ada) = day_at("First Saturday", 14, 39, :ada)
+  var towed = copy start, aimed = copy start
+  cloud = cloud_at(start, km(24.5, 43.5))
+  towed.order(ada, :fly_task)
+  aimed.order(ada, :climb(cloud))
+  for _ in 0..30 {
+    towed.advance()
+    aimed.advance()
+  }
+
+  // The Abbey is to the north-northeast, and that cloud to the southwest.
+  expect towed.radio == [Call { tick: start.tick, pilot: ada, news: :no_cloud }]
+  expect towed.pilots[ada].target(towed.tick) == vale.abbey.at
+  expect towed.pilots[ada].flight.fix.at.y < 30_000
+  expect aimed.radio.is_empty() and aimed.pilots[ada].stops == [:cloud(cloud)]
+  expect aimed.pilots[ada].flight.fix.at.x < 36_000
+}
+
+test "the towplane comes home slowly into the wind, quickly with it, and never in under 2 minutes" {
+  // That's 6,468 m at 23 m/s, 5,428 m at 37 m/s, and 1,000 m, which would only take 11 ticks.
+  (mark, release, ticks) = each((58.0, 44.468, 71), (18.0, 32.572, 37), (39.0, 39.0, 30))
+  (start, elsa) = day_at("Stiff Westerly", 12, 0, :elsa)
+  var day = start
+  day.order(elsa, :go_via(km(mark, 32.0)))
+  while day.tug is not :returning(_, _, _) { day.advance() }
+  expect day.pilots[elsa].flight.fix.at == km(release, 32.0)
+  expect day.tug == :returning(km(release, 32.0), day.tick, day.tick + ticks)
+  for _ in 1..ticks { day.advance() }
+  expect day.tug != :ready
+  day.advance()
+  expect day.tug == :ready
+}
+
+// The rest compares Tow with a slow model, which aims a tow at every cloud and plays out the day.
 
 // The height that's gained off the tow before the pilot says that they've left a cloud. It's none
 // if they divert first.
