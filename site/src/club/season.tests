@@ -35,31 +35,46 @@ fn pays_off(take pilot: Pilot, order: Order, now: Int) -> Bool {
   circled == minutes(2)
 }
 
-fn played(briefing: Briefing, coach: fn(Day, Pilot) -> Order?) -> Day {
-  var day = briefing.begin(vale.survey())
-  for pilot in 0..day.pilots.size { day.order(pilot, :fly_task) }
+fn at_noon(number: Int) -> Day { briefings[number].begin(vale.survey()) }
+
+// Plays out the day, and lets the player act after each tick.
+fn played(take day: Day, player: fn(edit Day)) -> Day {
   while not day.is_over() {
     day.advance()
-    pilot = day.tick % 15
-    if pilot < day.pilots.size
-        and day.can_order(pilot)
-        and coach(day, day.pilots[pilot]) is some(order) {
-      day.order(pilot, order)
-    }
+    player(edit day)
   }
 
   day
 }
 
+// The player looks at each pilot once a minute, if they'd take an order.
+fn pilot_to_see_to(day: Day) -> Int? {
+  pilot = day.tick % minutes(1)
+  if pilot < day.pilots.size and day.can_order(pilot) { pilot } else { none }
+}
+
+fn with_all_queued(take day: Day) -> Day {
+  for pilot in 0..day.pilots.size { day.order(pilot, :fly_task) }
+  day
+}
+
+// Everyone asks for a tow at noon, and then does as the coach says.
+fn coached(number: Int, coach: fn(Day, Pilot) -> Order?) -> Day {
+  played(with_all_queued(at_noon(number)), day => {
+    pilot = pilot_to_see_to(day) else return
+    if coach(day, day.pilots[pilot]) is some(order) { day.order(pilot, order) }
+  })
+}
+
 test "every task of every day can be completed" {
   set_time_limit(120s)
-  day = played(briefings[each(0..briefings.size)], advice)
+  day = coached(each(0..briefings.size), advice)
   expect day.pilots.all(pilot => pilot.has_completed()) and day.tick <= sunset
 }
 
 test "no task completes itself" {
   set_time_limit(120s)
-  day = played(briefings[each(0..briefings.size)], (_, _) => none)
+  day = coached(each(0..briefings.size), (_, _) => none)
   expect not day.pilots.any(pilot => pilot.has_completed())
 }
 
@@ -76,8 +91,8 @@ fn whim(day: Day, edit rng: random.Rng) -> Order? {
 test "whatever they're told, everyone is down in a field by sunset" {
   set_time_limit(120s)
   var rng = random.new(each(1, 2))
-  day = played(
-    briefings[each(0..briefings.size)],
+  day = coached(
+    each(0..briefings.size),
     (now, pilot) => whim(now, edit rng) else advice(now, pilot),
   )
   expect day.tick <= sunset
@@ -93,7 +108,7 @@ test "whatever they're told, everyone is down in a field by sunset" {
 test "whatever is added to their routes, everyone is down by sunset with no stops left" {
   set_time_limit(120s)
   var rng = random.new(3)
-  day = played(briefings[each(0..briefings.size)], (now, pilot) => {
+  day = coached(each(0..briefings.size), (now, pilot) => {
     if rng.below(10) == 0 and rng.choice(pilot.turns_left()) is some(point) {
       return :add(:turn(point))
     }
@@ -104,39 +119,37 @@ test "whatever is added to their routes, everyone is down by sunset with no stop
   expect day.tick <= sunset and day.pilots.all(pilot => pilot.stops.is_empty())
 }
 
+// The sum of every place and height in the traces. A test that pins it notices any change to how
+// pilots fly, so it needs new figures whenever such a change is meant.
+fn fingerprint(day: Day) -> Int {
+  fixes = day.traces.flat_map(trace => trace.map(sample => sample.fix))
+  fixes.sum(fix => fix.at.x + fix.at.y + fix.height)
+}
+
 // Everyone has one tow and then takes advice, and the hurriers keep pressing Hurry at random.
-fn played_with(hurriers: [Int], briefing: Briefing) -> Day {
-  var day = briefing.begin(vale.survey()), rng = random.new(4)
-  for pilot in 0..day.pilots.size { day.order(pilot, :fly_task) }
-  while not day.is_over() {
-    day.advance()
+fn hurried(number: Int, hurriers: [Int]) -> Day {
+  var rng = random.new(4)
+  played(with_all_queued(at_noon(number)), day => {
     for pilot in hurriers {
       if rng.below(20) == 0 {
         day.set_hurry(pilot, not day.pilots[pilot].flight.is_hurrying)
       }
     }
 
-    pilot = day.tick % 15
-    if day.pilots.get(pilot)?.is_flying() == true
-        and day.can_order(pilot)
-        and advice(day, day.pilots[pilot]) is some(order) {
+    pilot = pilot_to_see_to(day) else return
+    if day.pilots[pilot].is_flying() and advice(day, day.pilots[pilot]) is some(order) {
       day.order(pilot, order)
     }
-  }
-
-  day
+  })
 }
 
-test "a pilot who never hurries flies as they did before there was Hurry, whoever else does" {
+test "a pilot who never hurries flies their recorded flight, whoever else hurries" {
   set_time_limit(120s)
-
-  // These sums of every place and height in the traces are from the game without Hurry.
-  (number, sum) =
+  (number, recorded) =
     each((0, 192_255_639), (1, 326_990_460), (2, 534_411_354), (3, 429_823_600), (4, 1_046_914_315))
 
-  (calm, mixed) = (played_with([], briefings[number]), played_with([0, 2], briefings[number]))
-  fixes = calm.traces.flat_map(trace => trace.map(sample => sample.fix))
-  expect fixes.sum(fix => fix.at.x + fix.at.y + fix.height) == sum
+  (calm, mixed) = (hurried(number, []), hurried(number, [0, 2]))
+  expect fingerprint(calm) == recorded
   for pilot, trace in mixed.traces {
     expect (trace == calm.traces[pilot]) == (pilot is not 0 | 2)
     expect trace.all(sample => mixed.world.clearance(sample.fix) >= 0)
@@ -145,23 +158,19 @@ test "a pilot who never hurries flies as they did before there was Hurry, whoeve
   expect mixed.tick <= sunset
 }
 
-test "pilots fly as they did before Undo took back fields, unless it follows one that's added" {
+test "random orders, additions and Undos of stops give the recorded flights" {
   set_time_limit(120s)
-
-  // These sums of every place and height in the traces are from that version of the game.
-  (number, sum) =
+  (number, recorded) =
     each((0, 118_961_902), (1, 113_581_542), (2, 159_897_273), (3, 243_925_390), (4, 185_881_560))
-  var day = briefings[number].begin(vale.survey()), rng = random.new(5)
-  while not day.is_over() {
-    day.advance()
-    pilot = day.tick % 15
-    if pilot >= day.pilots.size or not day.can_order(pilot) { continue }
+
+  var rng = random.new(5)
+  evening = played(at_noon(number), day => {
+    pilot = pilot_to_see_to(day) else return
     if day.pilots[pilot].bound_for is none and rng.below(8) == 0 { day.undo(pilot) }
     if (whim(day, edit rng) else advice(day, day.pilots[pilot])) is some(order) {
       day.order(pilot, if rng.below(4) == 0 { order } else { order.added() })
     }
-  }
+  })
 
-  fixes = day.traces.flat_map(trace => trace.map(sample => sample.fix))
-  expect fixes.sum(fix => fix.at.x + fix.at.y + fix.height) == sum
+  expect fingerprint(evening) == recorded
 }

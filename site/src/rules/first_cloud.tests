@@ -1,21 +1,14 @@
-import ./fixtures { club, small_day, thermal_at }
+import ./fixtures { club, fly, small_day, thermal_at }
 import ./pilot { News }
 import ./space { km }
 import ./world { Wind }
 
 fn waiting(wind: Wind = Wind {}) -> Pilot { small_day(km(1.0, 20.0), wind: wind).pilots[0] }
 
-// What the pilot says on a flight that begins with a tow toward the cloud, and at which ticks.
-fn calls(take pilot: Pilot, cloud: Thermal) -> List<(Int, News)> {
-  pilot.obey(:climb(cloud))
-  pilot.launch()
-  var heard = List<(Int, News)>(), tick = 0
-  while pilot.is_flying() {
-    tick += 1
-    for news in pilot.advance(tick) { heard.push((tick, news)) }
-  }
-
-  heard
+// What a pilot says in the first 1,000 ticks after a tow toward the cloud begins.
+fn calls(pilot: Pilot, cloud: Thermal) -> List<(Int, News)> {
+  var towed = towed_toward(pilot, cloud)
+  fly(edit towed, 1, 1000)
 }
 
 test "a cloud serves if it gives exactly 100 m above the tow, but not a centimeter less" {

@@ -2,7 +2,7 @@
 import ./day { Day }
 import ./flight { Flight }
 import ./glide { Wing }
-import ./pilot { Pilot }
+import ./pilot { News, Pilot }
 import ./space { Fix, Point, km, meter }
 import ./task { Task, TurningPoint }
 import ./terrain { Terrain }
@@ -27,12 +27,27 @@ pub fn country(wind: Wind = Wind {}, ridge: Int = 0) -> World {
 
 pub fn above(at: Point, meters: Int) -> Fix { Fix { at, height: meters * meter } }
 
-// A pilot who has just come off the tow, 720 m above the club, with a task to each of `places`.
-pub fn off_tow(places: [Point], wind: Wind = Wind {}) -> Pilot {
-  var flight = Flight(Frozen.of(country(wind: wind)), trainer)
+// A glider that has just come off the tow, 720 m above the club.
+pub fn released(world: World) -> Flight {
+  var flight = Flight(Frozen.of(world), trainer)
   flight.launch()
   while flight.phase is :towed { flight.follow_tug(club.at) }
-  Pilot(flight, Task(places.map(at => TurningPoint { name: "Mill", at })))
+  flight
+}
+
+// Its pilot, with a task to each of `places`.
+pub fn off_tow(places: [Point], wind: Wind = Wind {}) -> Pilot {
+  Pilot(released(country(wind: wind)), Task(places.map(at => TurningPoint { name: "Mill", at })))
+}
+
+// Flies the ticks from `first` to `last`, and gives what the pilot says, and at which of them.
+pub fn fly(edit pilot: Pilot, first: Int, last: Int) -> List<(Int, News)> {
+  var heard = List<(Int, News)>()
+  for tick in first..=last {
+    for news in pilot.advance(tick) { heard.push((tick, news)) }
+  }
+
+  heard
 }
 
 // The trainer climbs in it by 8 m a tick, up to 1,500 m.

@@ -1,15 +1,7 @@
-import ./fixtures { above, club, country, meadow, trainer }
+import ./fixtures { above, club, country, meadow, released, trainer }
 import ./reach
 import ./space { km }
 import ./world { Wind }
-
-// A glider that has just come off the tow, 720 m above the club.
-fn released(world: World) -> Flight {
-  var flight = Flight(Frozen.of(world), trainer)
-  flight.launch()
-  while flight.phase is :towed { flight.follow_tug(club.at) }
-  flight
-}
 
 fn glide_until_diverted(edit flight: Flight, target: Point) {
   while flight.is_soaring() { flight.glide_toward(target) }

@@ -1,28 +1,24 @@
-import ./fixtures { above, club, off_tow, strip, thermal_at }
+import ./fixtures { above, club, fly, off_tow, strip, thermal_at }
 import ./space { km, meter }
 import ./task { TurningPoint }
 import ./world { Wind }
 
-fn fly(edit pilot: Pilot, from: Int, to: Int) -> List<News> {
-  var news = List<News>()
-  for tick in from..to { news.append(pilot.advance(tick)) }
-  news
-}
+fn news_of(heard: [(Int, News)]) -> List<News> { heard.map(((_, news)) => news) }
 
 test "a pilot flies a short task unaided" {
   var pilot = off_tow([km(15.0, 20.0)])
-  expect fly(edit pilot, 0, 200) == [:rounded("Mill"), :final_glide(club), :landed(club)]
+  expect news_of(fly(edit pilot, 0, 199)) == [:rounded("Mill"), :final_glide(club), :landed(club)]
   expect pilot.has_completed() and not pilot.can_launch()
 }
 
 test "a longer task fails without a climb, and succeeds with one" {
   var unaided = off_tow([km(8.0, 20.0)])
-  expect fly(edit unaided, 0, 500) == [:diverting(club), :landed(club)]
+  expect news_of(fly(edit unaided, 0, 499)) == [:diverting(club), :landed(club)]
   expect not unaided.has_completed() and unaided.can_launch()
 
   var helped = off_tow([km(8.0, 20.0)])
   helped.obey(:climb(thermal_at(km(17.0, 20.0))))
-  expect fly(edit helped, 0, 500)
+  expect news_of(fly(edit helped, 0, 499))
     == [:topped_out, :rounded("Mill"), :final_glide(club), :landed(club)]
 }
 
@@ -30,9 +26,9 @@ test "a pilot climbs at the thermal's rate less their own sink, and drifts with 
   wind = Wind { east: 5 }
   var pilot = off_tow([km(8.0, 20.0)], wind: wind)
   pilot.obey(:climb(thermal_at(club.at, wind: wind)))
-  _ = fly(edit pilot, 1, 51)
+  _ = fly(edit pilot, 1, 50)
   expect pilot.flight.fix == above(km(21.0, 20.0), 720 + 50 * 8)
-  _ = fly(edit pilot, 51, 99)
+  _ = fly(edit pilot, 51, 98)
   expect pilot.flight.fix.height == 1500 * meter
 }
 
@@ -42,29 +38,29 @@ test "drifting into the next zone while circling rounds it, and drifting into a 
   pilot.obey(:climb(thermal_at(club.at, wind: wind)))
 
   // At 20 m a tick, the 25th is the first in the next zone and the last in the later one.
-  expect fly(edit pilot, 1, 50) == [:rounded("Mill")] and pilot.flight.phase == :circling
+  expect news_of(fly(edit pilot, 1, 49)) == [:rounded("Mill")] and pilot.flight.phase == :circling
   expect pilot.task.rounded == [Rounding { at: km(20.5, 20.0), tick: 25 }]
 }
 
 test "a turning point that's on the way counts during a landing" {
   var pilot = off_tow([km(1.0, 20.0)])
-  expect fly(edit pilot, 0, 60) == [:diverting(club)]
+  expect news_of(fly(edit pilot, 0, 59)) == [:diverting(club)]
   pilot = Pilot(pilot.flight, Task([TurningPoint { name: "Barn", at: km(18.0, 20.0) }]))
-  expect fly(edit pilot, 60, 200) == [:rounded("Barn"), :landed(club)]
+  expect news_of(fly(edit pilot, 60, 199)) == [:rounded("Barn"), :landed(club)]
 }
 
 test "a pilot leaves a thermal that has died" {
   var pilot = off_tow([km(8.0, 20.0)])
   pilot.obey(:climb(thermal_at(club.at, ends: 10)))
-  expect fly(edit pilot, 0, 11) == [:lift_died]
+  expect news_of(fly(edit pilot, 0, 10)) == [:lift_died]
   expect pilot.flight.fix == above(km(19.9, 20.0), 795)
 }
 
 test "a pilot with no margin won't be talked out of landing" {
   var pilot = off_tow([km(8.0, 20.0)])
-  expect fly(edit pilot, 0, 60) == [:diverting(club)]
+  expect news_of(fly(edit pilot, 0, 59)) == [:diverting(club)]
   pilot.obey(:climb(thermal_at(km(14.0, 20.0))))
-  expect fly(edit pilot, 60, 200) == [:landed(club)]
+  expect news_of(fly(edit pilot, 60, 199)) == [:landed(club)]
 }
 
 test "a pilot who's landing takes orders with 50 m of margin, but not with a centimeter less" {
@@ -86,14 +82,14 @@ test "a pilot who's told to land still means to after a climb" {
   var pilot = off_tow([km(8.0, 20.0)])
   pilot.obey(:land_at(strip))
   pilot.obey(:climb(thermal_at(club.at)))
-  expect fly(edit pilot, 0, 500) == [:topped_out, :final_glide(strip), :landed(strip)]
+  expect news_of(fly(edit pilot, 0, 499)) == [:topped_out, :final_glide(strip), :landed(strip)]
   expect not pilot.is_listening()
 }
 
 test "a pilot who's told to land at a field that's too far makes for it, and not for the task" {
   var pilot = off_tow([km(8.0, 20.0)])
   pilot.obey(:land_at(strip))
-  expect fly(edit pilot, 0, 10).is_empty() and pilot.flight.fix == above(km(21.0, 20.0), 670)
+  expect fly(edit pilot, 0, 9).is_empty() and pilot.flight.fix == above(km(21.0, 20.0), 670)
 }
 
 test "a thermal lifts a glider that's within 300 m of its middle" {
@@ -106,7 +102,7 @@ test "a thermal lifts a glider that's within 300 m of its middle" {
 
 test "a second launch starts the task again" {
   var pilot = off_tow([km(17.0, 20.0), km(2.0, 20.0)])
-  _ = fly(edit pilot, 0, 200)
+  _ = fly(edit pilot, 0, 199)
   expect pilot.is_home() and pilot.task.rounded.size == 1
   expect pilot.turns_left() == pilot.task.points
   pilot.launch()
@@ -126,8 +122,8 @@ test "Hurry leaves a climb as it is, and outlasts orders, stops and turning poin
     expect hurried.advance(tick) == calm.advance(tick) and hurried.flight.fix == calm.flight.fix
   }
 
-  expect fly(edit hurried, 98, 148) == [:topped_out, :rounded("Mill")]
+  expect news_of(fly(edit hurried, 98, 147)) == [:topped_out, :rounded("Mill")]
   expect hurried.flight.fix == above(km(13.8, 20.0), 1500 - 50 * 7)
-  expect fly(edit hurried, 148, 198) == [:final_glide(club)]
+  expect news_of(fly(edit hurried, 148, 197)) == [:final_glide(club)]
   expect hurried.flight.fix == above(club.at, 1500 - 100 * 7)
 }

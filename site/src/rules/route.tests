@@ -1,23 +1,15 @@
-import ./fixtures { above, club, off_tow, strip, thermal_at }
+import ./fixtures { above, club, country, fly, released, strip, thermal_at }
 import ./pilot { News, Pilot }
 import ./space { km }
 import ./task { Task }
 
-// A pilot who's 720 m above the club, with those stops and a task to the far west.
-fn with_route(stops: [Stop]) -> Pilot {
-  var pilot = off_tow([km(1.0, 20.0)])
+const far_west = TurningPoint { name: "Mill", at: km(1.0, 20.0) }
+
+// A pilot who's 720 m above the club, with those stops and that task.
+fn with_route(stops: [Stop], turns: List<TurningPoint> = [far_west]) -> Pilot {
+  var pilot = Pilot(released(country()), Task(turns))
   for stop in stops { pilot.obey(:add(stop)) }
   pilot
-}
-
-// What the pilot says, and at which ticks.
-fn fly(edit pilot: Pilot, from: Int, to: Int) -> List<(Int, News)> {
-  var heard = List<(Int, News)>()
-  for tick in from..=to {
-    for news in pilot.advance(tick) { heard.push((tick, news)) }
-  }
-
-  heard
 }
 
 const north = Stop.place(km(20.0, 19.0))
@@ -100,15 +92,8 @@ test "a diversion clears the stops, and a pilot who won't take orders won't take
 const mill = TurningPoint { name: "Mill", at: km(17.0, 20.0) }
 const barn = TurningPoint { name: "Barn", at: km(23.0, 20.0) }
 
-// The same, but with a task to the Mill and then the Barn.
-fn with_turns(stops: [Stop]) -> Pilot {
-  var pilot = Pilot(off_tow([]).flight, Task([mill, barn]))
-  for stop in stops { pilot.obey(:add(stop)) }
-  pilot
-}
-
 test "a turning point is done as it's rounded, and can't then be a stop" {
-  var pilot = with_turns([:turn(mill), :place(km(18.5, 10.0))])
+  var pilot = with_route([:turn(mill), :place(km(18.5, 10.0))], turns: [mill, barn])
   expect pilot.turns_left() == [mill, barn]
   expect fly(edit pilot, 1, 15) == [(15, :rounded("Mill"))] and pilot.stops.size == 1
   expect fly(edit pilot, 16, 16).is_empty() and pilot.flight.fix.at == km(18.5, 19.9)
@@ -116,7 +101,7 @@ test "a turning point is done as it's rounded, and can't then be a stop" {
 }
 
 test "a turning point that's out of order is done at its zone, but doesn't count" {
-  var pilot = with_turns([:turn(barn), :turn(mill), :turn(barn)])
+  var pilot = with_route([:turn(barn), :turn(mill), :turn(barn)], turns: [mill, barn])
   expect fly(edit pilot, 1, 15).is_empty() and pilot.flight.fix.at == km(21.5, 20.0)
   expect fly(edit pilot, 16, 16).is_empty() and pilot.flight.fix.at == km(21.4, 20.0)
   expect pilot.stops == [:turn(mill), :turn(barn)] and pilot.task.rounded.is_empty()
@@ -125,7 +110,8 @@ test "a turning point that's out of order is done at its zone, but doesn't count
 
 test "a turning point that's rounded sooner is struck off, and one that's only passed isn't" {
   (west, east) = (Stop.place(km(18.0, 20.0)), Stop.place(km(22.0, 20.0)))
-  var rounds = with_turns([west, :turn(mill), north]), passes = with_turns([east, :turn(barn)])
+  var rounds = with_route([west, :turn(mill), north], turns: [mill, barn])
+  var passes = with_route([east, :turn(barn)], turns: [mill, barn])
   expect fly(edit rounds, 1, 15) == [(15, :rounded("Mill"))] and rounds.stops == [west, north]
   expect fly(edit passes, 1, 20).is_empty() and passes.stops == [east, :turn(barn)]
 }
