@@ -1,7 +1,7 @@
 // Where things are on the screen, and whether a finger can get to them.
 import test_tabs { BoundingBox, BrowserTab, css, open_blank_tab, wait }
 import ./club/season { briefings }
-import ./playing { air, card, time_shown }
+import ./playing { air, card, open_game, play_until, time_shown }
 import ./rules/space { Point, km }
 
 with test_tabs
@@ -196,5 +196,79 @@ test "cards that are scrolled stay put when the button that's tapped goes, or a 
   for key in ["?", "escape"] {
     tab.press(key)
     expect places(tab) == before
+  }
+}
+
+// What The Club Cup's six cards have to find room for.
+type Crowding = one_tow | every_button | longest_field
+
+fn with_six_cards(crowding: Crowding) -> BrowserTab {
+  tab = open_game()
+  for button in ["Days", "The Club Cup"] { tab.click(button) }
+  match crowding {
+    :one_tow => {
+      tab.click("Ada: Tow")
+      wait(2s)
+    }
+    :every_button => {
+      tab.click("Bram: Tow")
+      play_until(tab, "12:06")
+      for key in ["h", "r", "r", "r", "enter"] { tab.press(key) }
+      expect card(tab, "bram", ":is(.doing, button.small)")
+        == "Hurrying to White Horse, Undo, Hurry, Home"
+    }
+    :longest_field => {
+      for pilot in 1..=6 {
+        for key in "{pilot} m enter shift+l l l l l enter".words() { tab.press(key) }
+      }
+
+      wait(2s)
+      expect tab.texts(css(".stops")) == List.filled(6, "1 stop")
+      expect tab.texts(css(".bound-for")) == List.filled(6, "Land at Miller's Meadow")
+    }
+  }
+
+  tab
+}
+
+test "all six cards show whole at 1366 by 700, with the chart under them" {
+  set_time_limit(120s)
+  tab = with_six_cards(each(Crowding.all))
+  tab.resize(1366, 700)
+  (list, last) = (tab.bounding_box(css("aside ul")), tab.bounding_box(css("#pilot-finn")))
+  expect last.y + last.height <= list.y + list.height
+  chart = tab.bounding_box(css("#outlook"))
+  expect list.y + list.height <= chart.y and chart.y + chart.height <= 700.0
+}
+
+test "a card has room for Undo, Hurry and Home, at 1366 by 700 and on a phone" {
+  set_time_limit(120s)
+  tab = with_six_cards(:every_button)
+  for (width, height) in [(1366, 700), (390, 800)] {
+    tab.resize(width, height)
+    whole = tab.bounding_box(css("#pilot-bram"))
+    var edge = whole.x
+    for part in [".name", ".doing", ".undo", ".hurry", ".command"] {
+      box = tab.bounding_box(css("#pilot-bram {part}"))
+      expect edge <= box.x
+      edge = box.x + box.width
+    }
+
+    expect edge <= whole.x + whole.width and not tab.overflows_horizontally(css("html"))
+    expect not tab.overflows_horizontally(css("#pilot-bram .doing"))
+  }
+}
+
+test "every card has room for a stop and the longest field, at 1366 by 700 and on a phone" {
+  set_time_limit(120s)
+  tab = with_six_cards(:longest_field)
+  for (width, height) in [(1366, 700), (390, 844), (667, 375)] {
+    tab.resize(width, height)
+    for entry in briefings[4].entries {
+      id = "#pilot-{entry.member.name}"
+      parts = tab.bounding_boxes(css("{id} :is(.line, .task) > *"))
+      for i, part in parts { expect not parts[..i].any(other => other.overlaps(part)) }
+      for part in [id, "{id} .bound-for"] { expect not tab.overflows_horizontally(css(part)) }
+    }
   }
 }

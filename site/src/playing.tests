@@ -93,15 +93,21 @@ pub fn handle(day: Day, pilot: Int) -> Point {
   found.spot.point()
 }
 
+// Runs the clock to a time, and pauses. It stops on that minute's first tick if the time is a
+// multiple of two minutes ahead.
+pub fn play_until(tab: BrowserTab, time: Str) {
+  tab.set_frame_rate(4)
+  tab.click("Fast")
+  while time_shown(tab) != time { wait(250ms) }
+  tab.click("Pause")
+  tab.set_frame_rate(2)
+}
+
 // Ada at 12:06 on the first day, climbing through 1,106 m with the clock paused.
 pub fn with_ada_climbing(tab: BrowserTab) -> Day {
-  tab.set_frame_rate(4)
   tab.click("Ada: Tow")
-  tab.click("Fast")
-  while time_shown(tab) != "12:06" { wait(250ms) }
-  tab.click("Pause")
+  play_until(tab, "12:06")
   expect card(tab, "ada", ".height") == "1,106 m"
-  tab.set_frame_rate(2)
   var day = briefings[0].begin(vale.survey())
   day.order(0, :fly_task)
   for _ in 0..90 { day.advance() }

@@ -1,9 +1,8 @@
 import test_tabs { BrowserTab, css, wait }
 import ../club/flying { cloud_at, noon }
-import ../club/season { briefings }
 import ../club/vale
 import ../playing {
-  card, handle, open_game, pull, time_shown, verdict_shown, with_ada_aloft, with_ada_climbing,
+  card, handle, open_game, play_until, pull, verdict_shown, with_ada_aloft, with_ada_climbing,
   with_cleo_aloft,
 }
 import ../rules/day { Day }
@@ -114,30 +113,8 @@ test "Cancel clears a route that was laid on the ground" {
   expect card(tab, "ada", ".stops") == "No stops"
 }
 
-test "all six cards show whole at 1366 by 700, with the side view under them" {
-  set_time_limit(120s)
-  tab = open_game()
-  tab.resize(1366, 700)
-  tab.click("Days")
-  tab.click("The Club Cup")
-  tab.click("Ada: Tow")
-  wait(2s)
-  (list, last) = (tab.bounding_box(css("aside ul")), tab.bounding_box(css("#pilot-finn")))
-  expect last.y + last.height <= list.y + list.height
-  chart = tab.bounding_box(css("#outlook"))
-  expect list.y + list.height <= chart.y and chart.y + chart.height <= 700.0
-}
-
 fn is_hurrying(tab: BrowserTab, name: Str) -> Bool {
   tab.attribute("{name}: Hurry", "aria-pressed") == "true"
-}
-
-// The time has to be a multiple of two minutes ahead, for the clock to stop right on it.
-fn play_until(tab: BrowserTab, time: Str) {
-  tab.set_frame_rate(4)
-  tab.click("Fast")
-  while time_shown(tab) != time { wait(250ms) }
-  tab.click("Pause")
 }
 
 test "Hurry shows whether it's on, and the card follows it" {
@@ -177,34 +154,6 @@ test "there's no Hurry button from a landing to the next release, and then it's 
   }
 
   expect tab.is_visible("Ada: Hurry") and not is_hurrying(tab, "Ada")
-}
-
-test "a card has room for Undo, Hurry and Home, at 1366 by 700 and on a phone" {
-  set_time_limit(120s)
-  tab = open_game()
-  tab.click("Days")
-  tab.click("The Club Cup")
-  tab.click("Bram: Tow")
-  play_until(tab, "12:06")
-  for key in ["h", "r", "r", "r", "enter"] { tab.press(key) }
-  expect card(tab, "bram", ":is(.doing, button.small)")
-    == "Hurrying to White Horse, Undo, Hurry, Home"
-  tab.resize(1366, 700)
-  (list, last) = (tab.bounding_box(css("aside ul")), tab.bounding_box(css("#pilot-finn")))
-  expect last.y + last.height <= list.y + list.height <= 700.0
-  for (width, height) in [(1366, 700), (390, 800)] {
-    tab.resize(width, height)
-    whole = tab.bounding_box(css("#pilot-bram"))
-    var edge = whole.x
-    for part in [".name", ".doing", ".undo", ".hurry", ".command"] {
-      box = tab.bounding_box(css("#pilot-bram {part}"))
-      expect edge <= box.x
-      edge = box.x + box.width
-    }
-
-    expect edge <= whole.x + whole.width and not tab.overflows_horizontally(css("html"))
-    expect not tab.overflows_horizontally(css("#pilot-bram .doing"))
-  }
 }
 
 const long_acre = km(52.0, 29.0)
@@ -276,29 +225,4 @@ test "a waiting pilot's card names their field, and Undo takes just that" {
   expect plan(tab, "bram") == "1 stop, Land at Long Acre"
   tab.click("Bram: Undo")
   expect card(tab, "bram", ".doing") == "Number 1 for a tow" and plan(tab, "bram") == "1 stop"
-}
-
-test "six cards that each have a stop and the longest field fit at 1366 by 700, and on a phone" {
-  set_time_limit(120s)
-  tab = open_game()
-  for button in ["Days", "The Club Cup"] { tab.click(button) }
-  for pilot in 1..=6 {
-    for key in "{pilot} m enter shift+l l l l l enter".words() { tab.press(key) }
-  }
-
-  wait(2s)
-  expect tab.texts(css(".stops")) == List.filled(6, "1 stop")
-  expect tab.texts(css(".bound-for")) == List.filled(6, "Land at Miller's Meadow")
-  tab.resize(1366, 700)
-  (list, last) = (tab.bounding_box(css("aside ul")), tab.bounding_box(css("#pilot-finn")))
-  expect last.y + last.height <= list.y + list.height <= 700.0
-  for (width, height) in [(1366, 700), (390, 844), (667, 375)] {
-    tab.resize(width, height)
-    for entry in briefings[4].entries {
-      id = "#pilot-{entry.member.name}"
-      parts = tab.bounding_boxes(css("{id} :is(.line, .task) > *"))
-      for i, part in parts { expect not parts[..i].any(other => other.overlaps(part)) }
-      for part in [id, "{id} .bound-for"] { expect not tab.overflows_horizontally(css(part)) }
-    }
-  }
 }
