@@ -4,8 +4,8 @@ import ./club/flying { cloud_at }
 import ./club/season { briefings }
 import ./club/vale
 import ./playing {
-  air, card, handle, house_thermal, open_game, point_at, pull, time_shown, verdict_shown,
-  with_ada_aloft, with_ada_climbing,
+  air, card, handle, house_thermal, open_game, play_until, point_at, pull, time_shown,
+  verdict_shown, with_ada_aloft, with_ada_climbing,
 }
 import ./rules/space { km }
 
@@ -185,6 +185,21 @@ test "a route can be laid on the ground, with a field to land at once it has a s
   expect verdict_shown(tab) == "B: Round the Viaduct at 1,054 m"
   point_at(tab, km(41.0, 46.0))
   expect verdict_shown(tab) == "Land out at Otter Farm"
+}
+
+test "a waiting pilot who's dragged to a field without Shift is towed that way, and doesn't land" {
+  set_time_limit(120s)
+  tab = open_game()
+  _ = with_ada_aloft(tab, 2)
+  expect time_shown(tab) == "12:01"
+  pull(tab, bram, km(39.9, 41.6))
+  tab.pointer_up()
+  pull(tab, bram, km(52.0, 29.0))
+  expect verdict_shown(tab) == "Tow this way"
+  tab.pointer_up()
+  expect card(tab, "bram", ":is(.stops, .bound-for)") == "1 stop"
+  play_until(tab, "12:11")
+  expect card(tab, "bram", ".doing") == "Gliding to your mark"
 }
 
 test "a pilot's own turning point is a stop, unless a cloud's middle is nearer" {

@@ -1,9 +1,11 @@
 // Hurried flights over the real map, each on a fresh First Saturday with no orders but those given.
+import ../rules/clock { time_text }
 import ../rules/day { Day }
 import ../rules/space { km }
 import ../words { status }
 import ./flying {
-  ada, calls, cleo, cloud, cloud_at, give, height, next_stop, noon, wait_until, with_ada_climbing,
+  ada, bram, calls, cleo, cloud, cloud_at, give, height, next_stop, noon, wait_until,
+  with_ada_climbing,
 }
 import ./vale { viaduct }
 
@@ -72,4 +74,19 @@ test "Cleo hurries to the Viaduct, and rounds it two minutes sooner" {
   wait_until(edit day, 15)
   expect status(day, cleo) == if is_on { "Hurrying to Viaduct" } else { "Gliding to Viaduct" }
   expect calls(edit day, cleo)[1] == call
+}
+
+test "calling it a day brings Ada and Bram home just as if neither had hurried" {
+  var day = noon()
+  for pilot in [ada, bram] { day.order(pilot, :fly_task) }
+  wait_until(edit day, 18)
+  expect status(day, ada).starts_with("Gliding") and height(day, ada) == 1079
+  expect status(day, bram).starts_with("Climbing") and height(day, bram) == 1559
+  var calm = copy day
+  for pilot in [ada, bram] { day.set_hurry(pilot, true) }
+  day.wind_up()
+  calm.wind_up()
+  landings = day.radio.filter(call => call.news == :landed(vale.home))
+  expect landings.map(call => (call.pilot, call.tick)) == [(bram, 439), (ada, 440)]
+  expect landings.all(call => time_text(call.tick) == "12:29") and day.traces == calm.traces
 }

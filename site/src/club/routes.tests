@@ -124,3 +124,16 @@ test "Cleo's first cloud dies while she waits, and her mark follows Tow's choice
   expect next_stop(edit day, cleo) == ("12:26", 1600)
   expect next_stop(edit day, cleo) == ("12:30", 1322)
 }
+
+test "a later cloud of Cleo's is struck off on the tick that it dies, while she's still waiting" {
+  var day = noon()
+  for pilot in [ada, bram] { day.order(pilot, :fly_task) }
+  first = cloud_at(day, km(39.8, 41.7))
+  day.order(cleo, :climb(first))
+  day.order(cleo, :add(cloud(day, 26.8, 19.8)))
+  while day.tick < 106 { day.advance() }
+  expect day.queue.has(cleo) and day.pilots[cleo].stops.size == 2
+  day.advance()
+  expect day.queue.has(cleo) and day.pilots[cleo].stops == [:cloud(first)]
+  expect not day.radio.any(call => call.pilot == cleo)
+}

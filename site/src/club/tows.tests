@@ -5,7 +5,8 @@ import ../rules/first_cloud { serves }
 import ../rules/pilot { Order }
 import ../rules/space { km, meter }
 import ../rules/weather { Thermal }
-import ./flying { cloud_at, day_at }
+import ../words { status, tug_status }
+import ./flying { cloud_at, day_at, noon, wait_until }
 import ./season { Member, briefings }
 import ./vale
 
@@ -84,6 +85,18 @@ test "the towplane comes home slowly into the wind, quickly with it, and never i
   expect day.tug != :ready
   day.advance()
   expect day.tug == :ready
+}
+
+test "the last tow is finished after five o'clock, and then the towplane is put away" {
+  var day = noon()
+  wait_until(edit day, 4 * 60 + 58)
+  for pilot in 0..2 { day.order(pilot, :fly_task) }
+  wait_until(edit day, 5 * 60)
+  expect [0, 1, 2].map(pilot => status(day, pilot)) == ["On tow", "Home", "Home"]
+  members = briefings[0].entries.map(entry => entry.member)
+  expect tug_status(day, members) == "Towing Ada"
+  wait_until(edit day, 5 * 60 + 3)
+  expect tug_status(day, members) == "Put away for the night"
 }
 
 // The rest compares Tow with a slow model, which aims a tow at every cloud and plays out the day.

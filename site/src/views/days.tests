@@ -78,3 +78,16 @@ test "choosing a day while one is under way asks first, and the clock waits for 
   wait(3s)
   expect day_shown(tab) == "Day 1: First Saturday" and time_shown(tab) == "12:00"
 }
+
+test "Escape at the question keeps the day, closes both dialogs and lets the clock run on" {
+  set_time_limit(120s)
+  tab = open_game()
+  tab.click("Ada: Tow")
+  wait(8100ms)
+  for button in ["Days", "The Club Cup"] { tab.click(button) }
+  expect tab.is_visible("Abandon this day?") and time_shown(tab) == "12:04"
+  tab.press("escape")
+  wait(2s)
+  expect tab.count(css("dialog[open]")) == 0
+  expect day_shown(tab) == "Day 1: First Saturday" and time_shown(tab) == "12:05"
+}

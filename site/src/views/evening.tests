@@ -1,5 +1,6 @@
 import test_tabs { css, wait }
-import ../playing { call_it_a_day, open_game, time_shown }
+import ../playing { call_it_a_day, open_game, play_until, pull, time_shown }
+import ../rules/space { km }
 
 with test_tabs
 
@@ -39,6 +40,26 @@ test "the evening lists each result, each trace and the pilot to fetch" {
   turn = tab.attribute(css(".turn circle"), "cx")?.to_float() else 0.0
   expect 23.0 * 6.0 <= turn < 24.0 * 6.0
   expect tab.texts(css("figure li")) == ["1. Abbey at 12:23"]
+}
+
+test "a second launch gives up the points of the first flight" {
+  set_time_limit(120s)
+  (is_launched_again, turns, points) =
+    each((false, "1 of 2 turns", "75"), (true, "0 of 2 turns", "50"))
+
+  tab = open_game()
+  tab.click("Bram")
+  pull(tab, km(39.8, 41.7), km(39.8, 41.7))
+  tab.pointer_up()
+  play_until(tab, "12:21")
+  expect tab.texts(css("[role=log] p"))[0] == "12:20 Bram Round the Viaduct!"
+  tab.click("Bram: Home")
+  play_until(tab, "12:50")
+  expect tab.texts(css("[role=log] p"))[0] == "12:35 Bram Home. Put the kettle on."
+  if is_launched_again { tab.click("Bram: Tow") }
+  play_until(tab, "12:51")
+  call_it_a_day(tab)
+  expect tab.texts(css("tbody :is(td, th)"))[4..8] == ["Bram", turns, "74 km", points]
 }
 
 test "nothing is said only to a pointer that hovers, by day or in the evening" {

@@ -25,6 +25,21 @@ test "pilots queue for the one towplane, and can change their minds" {
   expect tab.is_visible("Towing Ada")
 }
 
+test "the towplane's line follows it out and back" {
+  set_time_limit(120s)
+  tab = open_game()
+  expect tab.texts(css(".tug span")) == ["Ready, until 17:00"]
+  tab.click("Ada: Tow")
+  for (time, line) in [
+    ("12:02", "Towing Ada"),
+    ("12:04", "Back in 2 min"),
+    ("12:06", "Ready, until 17:00"),
+  ] {
+    play_until(tab, time)
+    expect tab.texts(css(".tug span")) == [line]
+  }
+}
+
 test "a pilot who's called home can be sent on again, or land and launch again" {
   set_time_limit(120s)
   tab = open_game()
@@ -158,6 +173,7 @@ test "there's no Hurry button from a landing to the next release, and then it's 
 
 const long_acre = km(52.0, 29.0)
 const otter_farm = km(41.0, 46.0)
+const crows_nest = km(7.0, 9.0)
 
 // Drags the + of the selected pilot, whose stops are as they are in `day`.
 fn add(tab: BrowserTab, day: Day, pilot: Int, place: Point) {
@@ -225,4 +241,28 @@ test "a waiting pilot's card names their field, and Undo takes just that" {
   expect plan(tab, "bram") == "1 stop, Land at Long Acre"
   tab.click("Bram: Undo")
   expect card(tab, "bram", ".doing") == "Number 1 for a tow" and plan(tab, "bram") == "1 stop"
+}
+
+test "Undo takes back a field that was added before Hurry was pressed, and leaves Hurry on" {
+  set_time_limit(120s)
+  tab = open_game()
+  add(tab, with_ada_climbing(tab), 0, long_acre)
+  tab.click("Ada: Hurry")
+  expect plan(tab, "ada") == "1 stop, Land at Long Acre"
+  tab.click("Ada: Undo")
+  expect plan(tab, "ada") == "1 stop" and is_hurrying(tab, "Ada")
+}
+
+test "a card names the field that a pilot was told through a diversion, until they're down" {
+  set_time_limit(120s)
+  tab = open_game()
+  pull(tab, handle(with_ada_climbing(tab), 0), crows_nest)
+  expect verdict_shown(tab) == "Too low: would divert to Miller's Meadow"
+  tab.pointer_up()
+  play_until(tab, "12:26")
+  expect card(tab, "ada", ".doing") == "Diverting to Miller's Meadow"
+  expect plan(tab, "ada") == "No stops, Land at Crow's Nest"
+  play_until(tab, "12:31")
+  expect card(tab, "ada", ".doing") == "Landed at Miller's Meadow"
+  expect plan(tab, "ada") == "No stops" and card(tab, "ada", ".task small") == "78 km"
 }
