@@ -5,7 +5,8 @@ import ./paint/aircraft
 import ./paint/routes
 import ./paint/sheet { Spot, spot_of }
 import ./rules/forecast { Forecast, after_queueing, try_out }
-import ./rules/pilot { Order }
+import ./rules/order { Order }
+import ./rules/route { Stop }
 import ./rules/space { Point }
 import ./rules/task { zone_radius }
 import ./words { Verdict }
@@ -31,7 +32,7 @@ fn as_given(plain: Order) -> Order {
 
   // A pilot on the ground can only land at a field after their stops.
   if plain is :land_at(field) and not game.day.pilots[game.selected].is_flying() {
-    :go_via(field.at)
+    :go_to(:place(field.at))
   } else {
     plain
   }
@@ -90,7 +91,7 @@ pub fn press(event: PointerEvent) {
   } else if pilot_at(spot, size) is some(pilot) {
     game.select(pilot)
     begin(Aim { pilot, order: none, grip })
-  } else if climb_at(spot, size) is not none {
+  } else if cloud_near(spot, size) is not none {
     order = order_at(spot, size, game.selected)
     begin(Aim { pilot: game.selected, order, grip: Grip { pointer: event.id, pickup: none } })
   }
@@ -106,8 +107,9 @@ fn begin(new_aim: Aim) {
 pub fn move(event: PointerEvent) {
   (spot, size) = locate(event)
   hold_shift(event.shift)
-  @can_grab =
-    is_on_handle(spot, size) or pilot_at(spot, size) is not none or climb_at(spot, size) is not none
+  @can_grab = is_on_handle(spot, size)
+    or pilot_at(spot, size) is not none
+    or cloud_near(spot, size) is not none
   held = @aim else return
   grip = held.grip else return
   if grip.pointer != event.id { return }
@@ -126,11 +128,12 @@ pub fn release(event: PointerEvent) {
 }
 
 pub fn step_through_clouds(step: Int) {
-  step_through(game.rising.map(thermal => Order.climb(thermal)), step)
+  step_through(game.rising.map(thermal => Order.go_to(:cloud(thermal))), step)
 }
 
 pub fn step_through_turns(step: Int) {
-  step_through(game.day.pilots[game.selected].turns_left().map(point => Order.round(point)), step)
+  left = game.day.pilots[game.selected].turns_left()
+  step_through(left.map(point => Order.go_to(:turn(point))), step)
 }
 
 pub fn step_through_fields(step: Int) {
@@ -161,7 +164,7 @@ pub fn move_mark(east: Int, south: Int) {
     y: (from.y + 1000 * south).clamp(0, vale.corner.y),
   }
 
-  aim_by_key(:go_via(mark))
+  aim_by_key(:go_to(:place(mark)))
 }
 
 pub fn confirm() {
@@ -208,14 +211,15 @@ fn pilot_at(spot: Spot, size: F64) -> Int? {
 
 // A cloud wins over a field that's under it, since landing by mistake would end a pilot's day.
 fn order_at(spot: Spot, size: F64, pilot: Int) -> Order {
-  choices = [climb_at(spot, size), turn_at(spot, pilot)].filter_map(choice => choice)
+  stops = [cloud_near(spot, size), turn_at(spot, pilot)]
+  choices = stops.filter_map(stop => Order.go_to(try stop))
   if choices.min_by(order => distance(spot.point(), order)) is some(order) { return order }
   field =
     vale.fields.first_where(field => spot_of(field.at).distance_to(spot) <= field_radius * size)
   if field is some(found) and can_pick_field(pilot) {
     :land_at(found)
   } else {
-    :go_via(spot.point())
+    :go_to(:place(spot.point()))
   }
 }
 
@@ -225,14 +229,14 @@ fn can_pick_field(index: Int) -> Bool {
 
 fn distance(from: Point, order: Order) -> F64 { from.distance_to(place_of(order) else from) }
 
-fn turn_at(spot: Spot, pilot: Int) -> Order? {
+fn turn_at(spot: Spot, pilot: Int) -> Stop? {
   left = game.day.pilots[pilot].turns_left()
-  :round(try left.first_where(point => spot.point().is_within(zone_radius, point.at)))
+  :turn(try left.first_where(point => spot.point().is_within(zone_radius, point.at)))
 }
 
-fn climb_at(spot: Spot, size: F64) -> Order? {
+fn cloud_near(spot: Spot, size: F64) -> Stop? {
   nearest =
     try game.rising.min_by(thermal => thermal.place(game.day.tick).distance_to(spot.point()))
   offset = spot_of(nearest.place(game.day.tick)).distance_to(spot)
-  if offset <= cloud_radius * size.sqrt() { :climb(nearest) } else { none }
+  if offset <= cloud_radius * size.sqrt() { :cloud(nearest) } else { none }
 }

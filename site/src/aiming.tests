@@ -96,7 +96,7 @@ test "the label for a pilot who's last in the queue says what comes of it, after
   tab.click("Pause")
   tab.click("Cleo: Tow")
   for pilot in [0, 2] { day.order(pilot, :fly_task) }
-  day.order(1, :climb(house_thermal()))
+  day.order(1, :go_to(:cloud(house_thermal())))
   var climbed = 0
   while not day.pilots[1].stops.is_empty() {
     before = day.pilots[1].flight
@@ -180,7 +180,7 @@ test "a route can be laid on the ground, with a field to land at once it has a s
   expect verdict_shown(tab) == "A: Tow this way"
   point_at(tab, km(39.8, 41.7))
   tab.pointer_up()
-  day.order(2, :climb(cloud_at(day, km(39.8, 41.7))))
+  day.order(2, :go_to(:cloud(cloud_at(day, km(39.8, 41.7)))))
   pull(tab, handle(day, 2), vale.viaduct.at)
   expect verdict_shown(tab) == "B: Round the Viaduct at 1,054 m"
   point_at(tab, km(41.0, 46.0))

@@ -7,7 +7,7 @@ import ./club/vale
 import ./rules/clock { sunset }
 import ./rules/day { Day }
 import ./rules/forecast { route_ahead, way_ahead, way_along }
-import ./rules/pilot { Order }
+import ./rules/order { Order }
 import ./rules/space { Point }
 
 pub table Pace | ticks_a_second: F64 {
@@ -88,11 +88,11 @@ fn change_plans(change: fn(edit Day)) {
 }
 
 pub fn give(pilot: Int, order: Order) {
-  is_addition = order is :add(_) | :land_after(_) and not @day.pilots[pilot].stops.is_empty()
+  extends_route = @day.pilots[pilot].stops_kept_by(order) > 0
   change_plans(day => day.order(pilot, order))
 
   // The clock waits at noon for the first tow, but stays paused for the rest of a route.
-  if @day.tick == 0 and @pace == :paused and not is_addition { @pace = :steady }
+  if @day.tick == 0 and @pace == :paused and not extends_route { @pace = :steady }
 }
 
 pub fn undo(pilot: Int) {

@@ -5,7 +5,8 @@ import ./playing {
 import ./club/vale
 import ./rules/day { Day }
 import ./rules/forecast { try_out }
-import ./rules/pilot { Order }
+import ./rules/order { Order }
+import ./rules/route { Stop }
 import ./rules/space { Point, km }
 import ./words
 
@@ -71,30 +72,25 @@ test "the keys can send a tow to a mark, but can't land a pilot who's on the gro
 
 // This match has no `else`, so a new kind of order has to be given keys.
 fn keys_for(order: Order, day: Day, here: Point) -> List<Text> {
+  route_end = day.pilots[0].stops.last()?.at(day.tick) else here
   match order {
     :fly_task => if day.pilots[0].bound_for is none { ["t", "t"] } else { ["t"] }
-    :climb(thermal) => {
+    :go_to(stop) => keys_to(stop, day, here)
+    :land_at(field) => presses_to("l", here, field.at, vale.fields.map(other => other.at))
+    :add(stop) => with_shift(keys_for(:go_to(stop), day, route_end))
+    :land_after(field) => with_shift(keys_for(:land_at(field), day, route_end))
+  }
+}
+
+fn keys_to(stop: Stop, day: Day, here: Point) -> List<Text> {
+  match stop {
+    :cloud(thermal) => {
       rising = day.clouds().filter(other => other.is_rising(day.tick))
       presses_to("c", here, thermal.place(day.tick), rising.map(other => other.place(day.tick)))
     }
-    :round(point) =>
+    :turn(point) =>
       presses_to("r", here, point.at, day.pilots[0].turns_left().map(other => other.at))
-
-    // Shift is only held for the first key.
-    :add(_) | :land_after(_) => {
-      plain: Order = match order.stop() {
-        some(:cloud(thermal)) => :climb(thermal)
-        some(:place(place)) => :go_via(place)
-        some(:turn(point)) => :round(point)
-        none => :land_at(order.field() else panic("it has a field"))
-      }
-
-      var keys = keys_for(plain, day, day.pilots[0].stops.last()?.at(day.tick) else here)
-      keys[0] = "shift+{keys[0]}"
-      keys
-    }
-    :land_at(field) => presses_to("l", here, field.at, vale.fields.map(other => other.at))
-    :go_via(place) => {
+    :place(place) => {
       (east, south) = ((place.x - here.x) / 1000, (place.y - here.y) / 1000)
       var keys: List<Text> = ["m"]
       keys.grow_by(east.abs(), if east > 0 { "right" } else { "left" })
@@ -102,6 +98,12 @@ fn keys_for(order: Order, day: Day, here: Point) -> List<Text> {
       keys
     }
   }
+}
+
+// Shift is only held for the first key.
+fn with_shift(take keys: List<Text>) -> List<Text> {
+  keys[0] = "shift+{keys[0]}"
+  keys
 }
 
 fn presses_to(key: Text, here: Point, wanted: Point, places: [Point]) -> List<Text> {
@@ -115,17 +117,17 @@ test "the keys can give every kind of order" {
   here = day.pilots[0].flight.fix.at
   cloud = day.clouds().first_where(thermal => thermal.is_rising(day.tick)) else panic("no clouds")
   for order in [
-    Order.climb(cloud),
-    Order.go_via(Point { x: here.x + 4000, y: here.y - 7000 }),
-    Order.go_via(Point { x: here.x - 6000, y: here.y + 5000 }),
-    Order.round(vale.windmill),
+    Order.go_to(:cloud(cloud)),
+    Order.go_to(:place(Point { x: here.x + 4000, y: here.y - 7000 })),
+    Order.go_to(:place(Point { x: here.x - 6000, y: here.y + 5000 })),
+    Order.go_to(:turn(vale.windmill)),
     Order.add(:place(Point { x: vale.windmill.at.x + 2000, y: vale.windmill.at.y - 1000 })),
     Order.add(:turn(vale.abbey)),
     Order.land_after(vale.fields[2]),
     Order.add(:cloud(cloud)),
-    Order.round(vale.abbey),
+    Order.go_to(:turn(vale.abbey)),
     Order.land_at(vale.home),
-    Order.go_via(Point { x: here.x + 1000, y: here.y }),
+    Order.go_to(:place(Point { x: here.x + 1000, y: here.y })),
     Order.fly_task,
     Order.land_at(vale.fields[2]),
     Order.land_at(vale.home),

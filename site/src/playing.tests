@@ -5,7 +5,7 @@ import ./club/vale
 import ./paint/aircraft
 import ./paint/routes
 import ./rules/day { Day }
-import ./rules/pilot { Order }
+import ./rules/order { Order }
 import ./rules/space { Point, km }
 import ./rules/weather { Thermal }
 
@@ -58,7 +58,7 @@ pub fn with_cleo_aloft(tab: BrowserTab, seconds: Int) -> Day {
   ) else panic("no cloud there")
   pull(tab, far_cloud, far_cloud)
   tab.pointer_up()
-  fly_for(tab, 1, 3, :climb(far), seconds)
+  fly_for(tab, 1, 3, :go_to(:cloud(far)), seconds)
 }
 
 const far_cloud = km(25.6, 28.9)

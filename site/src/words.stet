@@ -6,7 +6,8 @@ import ./rules/clock { last_tow, time_text }
 import ./rules/day { Day }
 import ./rules/forecast { Forecast }
 import ./rules/glide { Wing }
-import ./rules/pilot { News, Order, Pilot }
+import ./rules/order { Order }
+import ./rules/pilot { News, Pilot }
 import ./rules/space { Point, meter, ticks_a_minute, whole }
 import ./rules/task { Task, TurningPoint }
 import ./rules/weather { Thermal }
@@ -92,7 +93,8 @@ pub fn verdict(pilot: Pilot, order: Order, preview: Forecast?) -> Verdict {
     bad("The tow would come too late")
   }
 
-  if order is not :add(_) { return found }
+  // A field isn't a stop, so it has no letter.
+  if not order.is_addition() or order.stop() is none { return found }
   Verdict { ..found, text: "{letter(pilot.stops.size)}: {found.text}" }
 }
 
@@ -113,7 +115,7 @@ fn outlook(pilot: Pilot, order: Order, forecast: Forecast) -> Verdict {
     some(:cloud(thermal)) =>
       good("Climb {meters(forecast.climbed)} at {climb_rate(thermal, pilot.flight.wing)}")
     some(:turn(point)) => turn_outlook(point, finish.task, forecast)
-    _ if not pilot.is_flying() and pilot.place_in_route(order) == 0 => good("Tow this way")
+    _ if not pilot.is_flying() and pilot.stops_kept_by(order) == 0 => good("Tow this way")
     else => good("Pass here at {meters(finish.height)}")
   }
 }

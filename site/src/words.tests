@@ -11,15 +11,17 @@ fn verdict_on(order: Order) -> (Text, Bool) {
 }
 
 test "a cloud is judged by how much of a climb the pilot would really get" {
-  expect verdict_on(:climb(thermal_at(km(17.0, 20.0)))) == ("Climb 915 m at 2.0 m/s", true)
-  expect verdict_on(:climb(thermal_at(km(17.0, 20.0), ends: 38))) == ("Climb 80 m at 2.0 m/s", true)
-  expect verdict_on(:climb(thermal_at(km(17.0, 20.0), ends: 20)))
+  expect verdict_on(:go_to(:cloud(thermal_at(km(17.0, 20.0))))) == ("Climb 915 m at 2.0 m/s", true)
+  expect verdict_on(:go_to(:cloud(thermal_at(km(17.0, 20.0), ends: 38))))
+    == ("Climb 80 m at 2.0 m/s", true)
+  expect verdict_on(:go_to(:cloud(thermal_at(km(17.0, 20.0), ends: 20))))
     == ("No climb left by then", false)
-  expect verdict_on(:climb(thermal_at(km(9.0, 20.0)))) == ("Too low: would divert to Club", false)
+  expect verdict_on(:go_to(:cloud(thermal_at(km(9.0, 20.0)))))
+    == ("Too low: would divert to Club", false)
 }
 
 test "a tow is judged as it would go after the wait in the queue" {
-  brief = Order.climb(thermal_at(km(20.0, 20.0), ends: 80))
+  brief = Order.go_to(:cloud(thermal_at(km(20.0, 20.0), ends: 80)))
   var day = small_day(km(1.0, 20.0))
   expect verdict(day.pilots[1], brief, try_out(day, 1, brief)).text == "Climb 160 m at 2.0 m/s"
   day.order(0, :fly_task)
@@ -30,14 +32,14 @@ test "a pilot who has no margin says so" {
   var day = small_day(km(1.0, 20.0))
   day.order(0, :fly_task)
   while not day.pilots[0].is_diverting() { day.advance() }
-  order = Order.go_via(km(10.0, 10.0))
+  order = Order.go_to(:place(km(10.0, 10.0)))
   expect verdict(day.pilots[0], order, try_out(day, 0, order))
     == bad("Too low to do anything but land")
 }
 
 test "a turning point on the way doesn't make home look within reach" {
   var pilot = off_tow([km(39.0, 20.0), km(35.0, 20.0)]), tick = 0
-  pilot.obey(:climb(thermal_at(club.at)))
+  pilot.obey(:go_to(:cloud(thermal_at(club.at))))
   while pilot.task.rounded.is_empty() {
     tick += 1
     _ = pilot.advance(tick)
@@ -77,10 +79,11 @@ fn with_hindsight(take day: Day, order: Order) -> Text {
       } else {
         "Land out at {field.name}"
       }
-      :go_via(place) if before.is_soaring() and before.fix.at == place =>
+      :go_to(:place(place)) if before.is_soaring() and before.fix.at == place =>
         return "Pass here at {meters(before.fix.height)}"
-      :climb(_) if pilot.stops.is_empty() and climbed < meter => return "No climb left by then"
-      :climb(_) if pilot.stops.is_empty() => return "Climb {meters(climbed)} at 2.0 m/s"
+      :go_to(:cloud(_)) if pilot.stops.is_empty() and climbed < meter =>
+        return "No climb left by then"
+      :go_to(:cloud(_)) if pilot.stops.is_empty() => return "Climb {meters(climbed)} at 2.0 m/s"
       else => continue
     }
   }
@@ -98,8 +101,8 @@ test "every label says what then comes of the order" {
   while day.pilots[0].is_flying() and day.can_order(0) {
     rising = thermals.filter(thermal => thermal.is_rising(day.tick))
     orders = day.world.fields.map(field => Order.land_at(field))
-      + rising.map(thermal => Order.climb(thermal))
-      + [Order.go_via(somewhere_near_the_club(edit rng))]
+      + rising.map(thermal => Order.go_to(:cloud(thermal)))
+      + [Order.go_to(:place(somewhere_near_the_club(edit rng)))]
     for order in orders {
       expect verdict(day.pilots[0], order, try_out(day, 0, order)).text
         == with_hindsight(day, order)
@@ -114,7 +117,7 @@ test "a pilot who gives up a landing for a distant cloud isn't climbing yet" {
   var day = small_day(km(21.0, 20.0))
   day.order(0, :fly_task)
   while day.pilots[0].flight.phase is not :landing(_) { day.advance() }
-  day.order(0, :climb(thermal))
+  day.order(0, :go_to(:cloud(thermal)))
   expect status(day, 0) == "Gliding to a cloud"
 }
 
@@ -122,7 +125,7 @@ test "a card says that a pilot is climbing all through a climb, and only under a
   breeze = Wind { east: each(0, -5, 5) }
   thermal = thermal_at(km(each(20.0, 16.0, 13.0), 20.0), ends: each(30, 100, 1000), wind: breeze)
   var day = small_day(km(1.0, 20.0), wind: breeze)
-  day.order(0, :climb(thermal))
+  day.order(0, :go_to(:cloud(thermal)))
   for _ in 0..300 {
     before = day.pilots[0].flight
     day.advance()

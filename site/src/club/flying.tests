@@ -2,7 +2,7 @@
 import ../rules/clock { minutes, time_text }
 import ../rules/day { Day }
 import ../rules/forecast { after_queueing, try_out }
-import ../rules/pilot { Order }
+import ../rules/order { Order }
 import ../rules/route { Stop }
 import ../rules/space { Point, km, meter }
 import ../rules/weather { Thermal }

@@ -65,7 +65,7 @@ test "Cleo hurries to the Viaduct, and rounds it two minutes sooner" {
   )
 
   var day = noon()
-  day.order(cleo, :climb(cloud_at(day, km(39.8, 41.7))))
+  day.order(cleo, :go_to(:cloud(cloud_at(day, km(39.8, 41.7)))))
   day.set_hurry(cleo, true)
   wait_until(edit day, 10)
   expect height(day, cleo) == 1196 and not day.pilots[cleo].flight.is_hurrying

@@ -6,7 +6,8 @@ import ../rules/clock { minutes }
 import ../rules/day { Day }
 import ../rules/first_cloud
 import ../rules/forecast { after_queueing, try_out }
-import ../rules/pilot { Order, Pilot }
+import ../rules/order { Order }
+import ../rules/pilot { Pilot }
 import ../rules/route { Stop }
 import ../rules/space { Fix, meter }
 import ../rules/world { Field }
@@ -33,9 +34,9 @@ fn is_done(line: Line, pilot: Pilot, tick: Int) -> Bool {
 
 fn single_order(lines: [Line], field: Field?) -> Order {
   match lines.first()?.stop {
-    some(:cloud(thermal)) => :climb(thermal)
-    some(:place(place)) => :go_via(place)
-    some(:turn(point)) => :go_via(point.at)
+    some(:cloud(thermal)) => :go_to(:cloud(thermal))
+    some(:place(place)) => :go_to(:place(place))
+    some(:turn(point)) => :go_to(:place(point.at))
     none => if field is some(named) { :land_at(named) } else { :fly_task }
   }
 }

@@ -1,7 +1,7 @@
 // Routes over the real map, each on a fresh First Saturday with no orders but those given.
 import ../rules/clock { time_text }
 import ../rules/forecast { try_out }
-import ../rules/pilot { Order }
+import ../rules/order { Order }
 import ../rules/report
 import ../rules/route { Stop }
 import ../rules/space { km }
@@ -12,7 +12,7 @@ import ./vale { abbey, viaduct, windmill }
 
 test "Cleo flies her whole task on a route that's laid at noon, and lands out without its end" {
   var day = noon()
-  day.order(cleo, :climb(cloud_at(day, km(39.8, 41.7))))
+  day.order(cleo, :go_to(:cloud(cloud_at(day, km(39.8, 41.7)))))
   expect give(edit day, cleo, :add(:turn(viaduct))) == "B: Round the Viaduct at 1,054 m"
   expect give(edit day, cleo, :add(cloud(day, 35.1, 52.7))).starts_with("C: Climb 999 m at ")
   var undone = copy day
@@ -41,7 +41,7 @@ test "Ada finishes her climb before a cloud that's added, but leaves at once if 
   expect next_stop(edit added, ada) == ("12:19", 1579)
   expect calls(edit added, ada)[..2]
     == ["12:09 At cloudbase, pressing on.", "12:19 That thermal has died."]
-  expect give(edit dragged, ada, :climb(next)) == "Climb 847 m at 2.0 m/s"
+  expect give(edit dragged, ada, :go_to(:cloud(next))) == "Climb 847 m at 2.0 m/s"
   dragged.advance()
   expect height(dragged, ada) < 1106 and next_stop(edit dragged, ada) == ("12:19", 1529)
 }
@@ -116,7 +116,7 @@ test "Cleo's first cloud dies while she waits, and her mark follows Tow's choice
   var day = noon()
   for pilot in [ada, bram] { day.order(pilot, :fly_task) }
   (first, mark) = (cloud_at(day, km(26.8, 19.8)), Stop.place(km(48.0, 42.0)))
-  day.order(cleo, :climb(first))
+  day.order(cleo, :go_to(:cloud(first)))
   expect give(edit day, cleo, :add(mark)) == "B: Pass here at 1,322 m"
   while day.tug != :towing(cleo) { day.advance() }
   expect time_text(first.ends) == "12:07" and time_text(day.tick) == "12:13"
@@ -129,7 +129,7 @@ test "a later cloud of Cleo's is struck off on the tick that it dies, while she'
   var day = noon()
   for pilot in [ada, bram] { day.order(pilot, :fly_task) }
   first = cloud_at(day, km(39.8, 41.7))
-  day.order(cleo, :climb(first))
+  day.order(cleo, :go_to(:cloud(first)))
   day.order(cleo, :add(cloud(day, 26.8, 19.8)))
   while day.tick < 106 { day.advance() }
   expect day.queue.has(cleo) and day.pilots[cleo].stops.size == 2

@@ -1,7 +1,7 @@
 // These play whole days over the real map.
 import random
 import ../rules/clock { minutes, sunset }
-import ../rules/pilot { Order }
+import ../rules/order { Order }
 import ../rules/space { Point }
 
 // A plain strategy: when a pilot is getting low, send them to the thermal that's most on their way.
@@ -20,7 +20,9 @@ fn advice(day: Day, pilot: Pilot) -> Order? {
     space.whole(0.6 * here.at.distance_to(place) + place.distance_to(goal))
   })
 
-  :climb(try near.first_where(thermal => pays_off(pilot, :climb(thermal), day.tick)))
+  :go_to(
+    :cloud(try near.first_where(thermal => pays_off(pilot, :go_to(:cloud(thermal)), day.tick)))
+  )
 }
 
 fn pays_off(take pilot: Pilot, order: Order, now: Int) -> Bool {
@@ -80,9 +82,9 @@ test "no task completes itself" {
 
 fn whim(day: Day, edit rng: random.Rng) -> Order? {
   match rng.below(12) {
-    0 => :go_via(Point { x: rng.below(vale.corner.x), y: rng.below(vale.corner.y) })
+    0 => :go_to(:place(Point { x: rng.below(vale.corner.x), y: rng.below(vale.corner.y) }))
     1 => :land_at(try rng.choice(vale.fields))
-    2 => :climb(try rng.choice(day.clouds()))
+    2 => :go_to(:cloud(try rng.choice(day.clouds())))
     3 | 4 => :fly_task
     else => none
   }

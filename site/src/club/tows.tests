@@ -2,7 +2,7 @@
 import ../rules/clock { last_tow, minutes }
 import ../rules/day { Call, Day }
 import ../rules/first_cloud { serves }
-import ../rules/pilot { Order }
+import ../rules/order { Order }
 import ../rules/space { km, meter }
 import ../rules/weather { Thermal }
 import ../words { status, tug_status }
@@ -58,7 +58,7 @@ test "when no cloud serves, Ada says so and is towed toward the Abbey, unless sh
   var towed = copy start, aimed = copy start
   cloud = cloud_at(start, km(24.5, 43.5))
   towed.order(ada, :fly_task)
-  aimed.order(ada, :climb(cloud))
+  aimed.order(ada, :go_to(:cloud(cloud)))
   for _ in 0..30 {
     towed.advance()
     aimed.advance()
@@ -77,7 +77,7 @@ test "the towplane comes home slowly into the wind, quickly with it, and never i
   (mark, release, ticks) = each((58.0, 44.468, 71), (18.0, 32.572, 37), (39.0, 39.0, 30))
   (start, elsa) = day_at("Stiff Westerly", 12, 0, :elsa)
   var day = start
-  day.order(elsa, :go_via(km(mark, 32.0)))
+  day.order(elsa, :go_to(:place(km(mark, 32.0))))
   while day.tug is not :returning(_, _, _) { day.advance() }
   expect day.pilots[elsa].flight.fix.at == km(release, 32.0)
   expect day.tug == :returning(km(release, 32.0), day.tick, day.tick + ticks)
@@ -124,7 +124,7 @@ fn is_enough(climbed: Int?) -> Bool { climbed is some(height) and height >= 100 
 
 fn model_choice(day: Day, pilot: Int) -> Thermal? {
   serving = day.clouds().filter(cloud => {
-    day.tick < cloud.ends and is_enough(first_climb(copy day, pilot, :climb(cloud)))
+    day.tick < cloud.ends and is_enough(first_climb(copy day, pilot, :go_to(:cloud(cloud))))
   })
 
   lasting = serving.filter(cloud => cloud.ends - day.tick > minutes(12))

@@ -33,8 +33,10 @@ test "a pilot who drifts off the map in a thermal still has a tag on it" {
       cloud = day.clouds()
         .filter(thermal => thermal.place(day.tick).x <= vale.corner.x)
         .sorted_by(thermal => -thermal.place(day.tick).x)
-        .first_where(thermal => (try_out(day, 0, :climb(thermal))?.climbed else 0) > 200 * meter)
-      if cloud is some(thermal) { day.order(0, :climb(thermal)) }
+        .first_where(
+          thermal => (try_out(day, 0, :go_to(:cloud(thermal)))?.climbed else 0) > 200 * meter
+        )
+      if cloud is some(thermal) { day.order(0, :go_to(:cloud(thermal))) }
     }
 
     day.advance()
@@ -47,12 +49,12 @@ test "every pilot has a tag of their own on the map, whichever way they all leav
   set_time_limit(120s)
   var day = briefings[4].begin(vale.survey())
   elevator = Thermal { ..thermal_at(vale.home.at), strength: 3000, top: 9000 * meter }
-  for pilot in 0..6 { day.order(pilot, :climb(elevator)) }
+  for pilot in 0..6 { day.order(pilot, :go_to(:cloud(elevator))) }
   beyond = vale.home.at.moved(F64(45 * each(0..8)).to_radians(), 70_000.0)
   for tick in 0..1700 {
     day.advance()
     for pilot in 0..6 {
-      if day.pilots[pilot].stops.is_empty() { day.order(pilot, :go_via(beyond)) }
+      if day.pilots[pilot].stops.is_empty() { day.order(pilot, :go_to(:place(beyond))) }
     }
 
     if tick % 20 != 0 { continue }

@@ -2,7 +2,8 @@
 import ./clock { last_tow, minutes }
 import ./first_cloud { is_choice }
 import ./glide { ticks_between }
-import ./pilot { News, Order, Pilot, has_answered, has_only_set_hurry, has_reported, has_taken }
+import ./order { Order }
+import ./pilot { News, Pilot, has_answered, has_only_set_hurry, has_reported, has_taken }
 import ./space { Fix, Point }
 import ./tow
 import ./weather { Thermal }

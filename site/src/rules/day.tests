@@ -11,7 +11,7 @@ fn run(edit day: Day, ticks: Int) {
 
 test "the towplane takes pilots in the order that they asked, and comes back in between" {
   var day = small_day(far)
-  for pilot in [2, 0, 2, 1] { day.order(pilot, :go_via(club.at)) }
+  for pilot in [2, 0, 2, 1] { day.order(pilot, :go_to(:place(club.at))) }
   day.leave_queue(0)
   expect day.queue == [2, 1]
   run(edit day, 58)
@@ -27,7 +27,7 @@ test "the towplane makes for the nearest thermal that will last, unless it's sen
   (lasting, distant) = (thermal_at(km(16.0, 20.0)), thermal_at(km(20.0, 26.0)))
   var day = small_day(far, thermals: [distant, dying, lasting])
   day.order(0, :fly_task)
-  day.order(1, :climb(distant))
+  day.order(1, :go_to(:cloud(distant)))
   day.advance()
   expect day.pilots[0].stops == [:cloud(lasting)]
   while day.tug != :towing(1) { day.advance() }
@@ -49,8 +49,8 @@ test "a tow that was aimed at a cloud that has since died goes where Tow would h
   (dying, other) = (thermal_at(km(25.0, 20.0), ends: 50), thermal_at(km(20.0, 24.0)))
   has_other = each(true, false)
   var day = small_day(far, thermals: if has_other { [dying, other] } else { [dying] })
-  day.order(0, :go_via(club.at))
-  day.order(1, :climb(dying))
+  day.order(0, :go_to(:place(club.at)))
+  day.order(1, :go_to(:cloud(dying)))
   while day.tug != :towing(1) { day.advance() }
   calls = day.radio.filter(call => call.pilot == 1)
   if has_other {
@@ -63,7 +63,7 @@ test "a tow that was aimed at a cloud that has since died goes where Tow would h
 
 test "a tow that's aimed at open country has no call, even under an empty sky" {
   var day = small_day(far)
-  day.order(0, :go_via(near))
+  day.order(0, :go_to(:place(near)))
   day.advance()
   expect day.pilots[0].stops == [:place(near)] and day.radio.is_empty()
 }
@@ -101,7 +101,7 @@ test "winding up brings home whoever is flying, and launches nobody else" {
 // The first pilot's tow keeps the second waiting until tick 89, with that route.
 fn waiting_with(stops: [Stop], thermals: List<Thermal> = []) -> Day {
   var day = small_day(far, thermals: thermals)
-  day.order(0, :go_via(club.at))
+  day.order(0, :go_to(:place(club.at)))
   for stop in stops { day.order(1, :add(stop)) }
   day
 }
@@ -160,7 +160,7 @@ test "a field that's added on the ground is for that flight, and not the next" {
   run(edit day, 400)
   expect day.radio.filter(call => call.pilot == 1).map(call => call.news)
     == [:final_glide(club), :landed(club)]
-  day.order(1, :go_via(km(20.0, 19.0)))
+  day.order(1, :go_to(:place(km(20.0, 19.0))))
   run(edit day, 70)
   expect day.pilots[1].target(day.tick) == far
 }
@@ -169,7 +169,7 @@ test "a waiting pilot's route is cleared by Cancel, by calling it a day and by t
   var day = small_day(far)
   run(edit day, last_tow - 10)
   for pilot in 0..2 {
-    for order in [Order.go_via(near), :add(:place(far)), :land_after(strip)] {
+    for order in [Order.go_to(:place(near)), :add(:place(far)), :land_after(strip)] {
       day.order(pilot, order)
     }
   }
@@ -187,7 +187,7 @@ test "a waiting pilot's route is cleared by Cancel, by calling it a day and by t
 
 test "calling it a day stops everyone's hurry, even on a final glide" {
   var day = small_day(far)
-  day.order(0, :go_via(club.at))
+  day.order(0, :go_to(:place(club.at)))
   run(edit day, 80)
   day.set_hurry(0, true)
   if each(false, true) {

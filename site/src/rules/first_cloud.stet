@@ -47,7 +47,7 @@ pub fn serves(take pilot: Pilot, cloud: Thermal, now: Int) -> Bool {
     }
   }
 
-  pilot.obey(:climb(cloud))
+  pilot.obey(:go_to(:cloud(cloud)))
   pilot.launch()
   spec start = pilot
   var climbed = 0
@@ -103,7 +103,7 @@ spec fn gained(flown: [Pilot], ticks: Int) -> Int {
 pub fn towed_toward(take pilot: Pilot, cloud: Thermal) -> Pilot {
   require pilot.can_launch()
 
-  pilot.obey(:climb(cloud))
+  pilot.obey(:go_to(:cloud(cloud)))
   pilot.launch()
   pilot
 }

@@ -2,7 +2,8 @@
 // never an estimate.
 import ./clock { minutes }
 import ./day { Day }
-import ./pilot { News, Order, Pilot }
+import ./order { Order }
+import ./pilot { News, Pilot }
 import ./space { Fix }
 import ./task { Task }
 
@@ -119,7 +120,7 @@ pub fn after_queueing(take day: Day, pilot: Int) -> Day {
 // or if the tow would come too late.
 pub fn try_out(take day: Day, pilot: Int, order: Order) -> Forecast? {
   if not day.can_order(pilot) or day.pilots[pilot].is_too_full_for(order) { return none }
-  is_first = day.pilots[pilot].place_in_route(order) == 0
+  is_first = day.pilots[pilot].stops_kept_by(order) == 0
 
   // A later cloud that has died would be struck off. For a first one, this saves Tow from choosing
   // another, for a flight that won't be shown.

@@ -15,21 +15,21 @@ test "it sees how much of a climb is left in a thermal" {
   (ends, climbed, outcome) =
     each((1000, 915, News.topped_out), (38, 80, News.lift_died), (20, 0, News.lift_died))
   var pilot = off_tow([km(1.0, 20.0)])
-  pilot.obey(:climb(thermal_at(km(17.0, 20.0), ends: ends)))
+  pilot.obey(:go_to(:cloud(thermal_at(km(17.0, 20.0), ends: ends))))
   forecast = look_ahead(pilot, 0)
   expect forecast.climbed == climbed * meter and forecast.outcome == outcome
 }
 
 test "a turning point on the way doesn't cut a stop's forecast short" {
   var pilot = off_tow([km(18.0, 20.0), km(1.0, 20.0)])
-  pilot.obey(:go_via(km(16.0, 20.0)))
+  pilot.obey(:go_to(:place(km(16.0, 20.0))))
   forecast = look_ahead(pilot, 0)
   expect forecast.outcome is none and forecast.track[40] == above(km(16.0, 20.0), 520)
 }
 
 test "the flight goes just as it was forecast" (wind: Wind, east: u8, ends: u8) {
   var pilot = off_tow([km(1.0, 20.0)], wind: wind)
-  pilot.obey(:climb(thermal_at(km(F64(east) / 6.0, 21.0), ends: ends, wind: wind)))
+  pilot.obey(:go_to(:cloud(thermal_at(km(F64(east) / 6.0, 21.0), ends: ends, wind: wind))))
   forecast = look_ahead(pilot, 7)
   for flown, fix in forecast.track {
     expect pilot.flight.fix == fix
@@ -48,8 +48,8 @@ test "a diversion that's within six minutes is warned of and drawn, whatever com
   pilot.obey(
     each(
       Order.fly_task,
-      Order.go_via(first_stop),
-      Order.climb(thermal_at(first_stop, ends: 40)),
+      Order.go_to(:place(first_stop)),
+      Order.go_to(:cloud(thermal_at(first_stop, ends: 40))),
       Order.land_at(strip),
     )
   )
@@ -75,9 +75,10 @@ test "an order comes out the same whether or not the wait in the queue is flown 
   clouds = [50, 89, 90, 91, 1000].map(life => thermal_at(km(17.0, 20.0), ends: start + life))
   var day = small_day(km(1.0, 20.0), thermals: clouds)
   for _ in 0..start { day.advance() }
-  for pilot in 0..each(0..=3) { day.order(pilot, :go_via(club.at)) }
+  for pilot in 0..each(0..=3) { day.order(pilot, :go_to(:place(club.at))) }
   for _ in 0..each(0, 1, 70) { day.advance() }
-  orders = clouds.map(cloud => Order.climb(cloud)) + [Order.go_via(strip.at), Order.fly_task]
+  orders = clouds.map(cloud => Order.go_to(:cloud(cloud)))
+    + [Order.go_to(:place(strip.at)), Order.fly_task]
   for pilot in 0..3 {
     at_turn = after_queueing(day, pilot)
     expect at_turn.can_tow(pilot) == (at_turn.tug == :ready and at_turn.queue.first() == pilot)
@@ -90,7 +91,7 @@ test "an order comes out the same whether or not the wait in the queue is flown 
 test "a route that's flown once is still right at every later tick, on the ground and in the air" {
   cloud = thermal_at(km(17.0, 20.0), ends: each(50, 200, 1000))
   var day = small_day(km(1.0, 20.0), thermals: [cloud, thermal_at(km(20.0, 24.0))])
-  day.order(0, :go_via(club.at))
+  day.order(0, :go_to(:place(club.at)))
   for stop in [Stop.cloud(cloud), :place(km(each(14.0, 1.0), 22.0)), :place(km(15.0, 18.0))] {
     day.order(1, :add(stop))
   }
@@ -111,11 +112,11 @@ test "an addition comes out the same too, whether the first cloud lasts, is repl
   (first, later) = (thermal_at(km(17.0, 20.0), ends: each(50, 1000)), thermal_at(club.at, ends: 60))
   others = [thermal_at(km(2.0, 20.0)), thermal_at(km(20.0, 26.0)), thermal_at(km(20.0, 24.0))]
   var day = small_day(km(1.0, 20.0), thermals: [first, later] + others[..each(1, 3)])
-  day.order(0, :go_via(club.at))
-  day.order(1, :climb(first))
+  day.order(0, :go_to(:place(club.at)))
+  day.order(1, :go_to(:cloud(first)))
   at_turn = after_queueing(day, 1)
-  for order in day.clouds().map(cloud => Order.climb(cloud))
-      + [Order.go_via(strip.at), :land_at(club)] {
+  for order in day.clouds().map(cloud => Order.go_to(:cloud(cloud)))
+      + [Order.go_to(:place(strip.at)), :land_at(club)] {
     expect try_out(at_turn, 1, order.added()) == try_out(day, 1, order.added())
     expect try_out(at_turn, 1, order) == try_out(day, 1, order)
   }

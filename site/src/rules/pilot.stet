@@ -5,6 +5,7 @@ import ./flight {
   Flight, can_begin_final_glide, has_circled, has_glided, has_margin_for_orders, has_set_off,
   has_set_hurry, is_on_final_glide, keeps_hurry, keeps_landing,
 }
+import ./order { Order }
 import ./route { Stop, max_stops }
 import ./space { Fix, Point }
 import ./task { Rounding, Task, TurningPoint, has_passed_over, zone_radius }
@@ -13,37 +14,6 @@ import ./world { Field }
 
 // A glider is in a thermal if it's within this many meters of the middle.
 const core_radius = 300
-
-pub type Order =
-  // An ordinary order replaces all of the pilot's stops.
-  | climb(Thermal)
-  | go_via(Point)
-  | round(TurningPoint)
-  | land_at(Field)
-  | fly_task
-  // An addition keeps them.
-  | add(Stop)
-  | land_after(Field)
-
-pub fn Order.stop(self) -> Stop? {
-  match self {
-    :climb(thermal) => :cloud(thermal)
-    :go_via(place) => :place(place)
-    :round(point) => :turn(point)
-    :add(stop) => stop
-    :land_at(_) | :land_after(_) | :fly_task => none
-  }
-}
-
-// The same order, as an addition.
-pub fn Order.added(self) -> Order {
-  if @stop() is some(stop) { return :add(stop) }
-  if @field() is some(field) { :land_after(field) } else { self }
-}
-
-pub fn Order.field(self) -> Field? {
-  if self is :land_at(field) | :land_after(field) { field } else { none }
-}
 
 // What a pilot has to say on the radio.
 pub type News =
@@ -106,9 +76,9 @@ pub fn Pilot.is_aimed(self, tick: Int) -> Bool {
   @stops.first() is some(stop) and not stop.has_died(tick)
 }
 
-// How many stops would come before the one that the order gives.
-pub fn Pilot.place_in_route(self, order: Order) -> Int {
-  if order is :add(_) { @stops.size } else { 0 }
+// How many of the stops the order would keep, which all come before what it gives.
+pub fn Pilot.stops_kept_by(self, order: Order) -> Int {
+  if order.is_addition() { @stops.size } else { 0 }
 }
 
 pub fn Pilot.is_too_full_for(self, order: Order) -> Bool {
@@ -140,11 +110,9 @@ pub fn Pilot.obey(edit self, order: Order) {
 
   if not @is_listening() or @is_too_full_for(order) { return }
   @flight.break_off()
-  if order is not :add(_) | :land_after(_) { @added_fields.clear() }
+  if not order.is_addition() { @added_fields.clear() }
   match order {
-    :climb(thermal) => @stops = [:cloud(thermal)]
-    :go_via(place) => @stops = [:place(place)]
-    :round(point) => @stops = [:turn(point)]
+    :go_to(stop) => @stops = [stop]
     :land_at(field) => (@stops, @bound_for) = ([], field)
     :fly_task => (@stops, @bound_for) = ([], none)
     :add(stop) => @stops.push(stop)
@@ -226,9 +194,7 @@ pub spec fn has_answered(before: Pilot, now: Pilot, order: Order) -> Bool {
 pub spec fn has_taken(before: Pilot, now: Pilot, order: Order) -> Bool {
   if order is :add(_) and before.stops.size == 5 { return identical(now, before) }
   match order {
-    :climb(thermal) => now.stops == [:cloud(thermal)] and now.bound_for == before.bound_for
-    :go_via(place) => now.stops == [:place(place)] and now.bound_for == before.bound_for
-    :round(point) => now.stops == [:turn(point)] and now.bound_for == before.bound_for
+    :go_to(stop) => now.stops == [stop] and now.bound_for == before.bound_for
     :land_at(field) => now.stops.is_empty() and now.bound_for == field
     :fly_task => now.stops.is_empty() and now.bound_for is none
     :add(stop) => now.stops == before.stops + [stop] and now.bound_for == before.bound_for

@@ -17,7 +17,7 @@ test "a longer task fails without a climb, and succeeds with one" {
   expect not unaided.has_completed() and unaided.can_launch()
 
   var helped = off_tow([km(8.0, 20.0)])
-  helped.obey(:climb(thermal_at(km(17.0, 20.0))))
+  helped.obey(:go_to(:cloud(thermal_at(km(17.0, 20.0)))))
   expect news_of(fly(edit helped, 0, 499))
     == [:topped_out, :rounded("Mill"), :final_glide(club), :landed(club)]
 }
@@ -25,7 +25,7 @@ test "a longer task fails without a climb, and succeeds with one" {
 test "a pilot climbs at the thermal's rate less their own sink, and drifts with it" {
   wind = Wind { east: 5 }
   var pilot = off_tow([km(8.0, 20.0)], wind: wind)
-  pilot.obey(:climb(thermal_at(club.at, wind: wind)))
+  pilot.obey(:go_to(:cloud(thermal_at(club.at, wind: wind))))
   _ = fly(edit pilot, 1, 50)
   expect pilot.flight.fix == above(km(21.0, 20.0), 720 + 50 * 8)
   _ = fly(edit pilot, 51, 98)
@@ -35,7 +35,7 @@ test "a pilot climbs at the thermal's rate less their own sink, and drifts with 
 test "drifting into the next zone while circling rounds it, and drifting into a later one doesn't" {
   wind = Wind { east: 5 }
   var pilot = off_tow([km(22.0, 20.0), km(19.0, 20.0)], wind: wind)
-  pilot.obey(:climb(thermal_at(club.at, wind: wind)))
+  pilot.obey(:go_to(:cloud(thermal_at(club.at, wind: wind))))
 
   // At 20 m a tick, the 25th is the first in the next zone and the last in the later one.
   expect news_of(fly(edit pilot, 1, 49)) == [:rounded("Mill")] and pilot.flight.phase == :circling
@@ -51,7 +51,7 @@ test "a turning point that's on the way counts during a landing" {
 
 test "a pilot leaves a thermal that has died" {
   var pilot = off_tow([km(8.0, 20.0)])
-  pilot.obey(:climb(thermal_at(club.at, ends: 10)))
+  pilot.obey(:go_to(:cloud(thermal_at(club.at, ends: 10))))
   expect news_of(fly(edit pilot, 0, 10)) == [:lift_died]
   expect pilot.flight.fix == above(km(19.9, 20.0), 795)
 }
@@ -59,7 +59,7 @@ test "a pilot leaves a thermal that has died" {
 test "a pilot with no margin won't be talked out of landing" {
   var pilot = off_tow([km(8.0, 20.0)])
   expect news_of(fly(edit pilot, 0, 59)) == [:diverting(club)]
-  pilot.obey(:climb(thermal_at(km(14.0, 20.0))))
+  pilot.obey(:go_to(:cloud(thermal_at(km(14.0, 20.0)))))
   expect news_of(fly(edit pilot, 60, 199)) == [:landed(club)]
 }
 
@@ -73,7 +73,7 @@ test "a pilot who's landing takes orders with 50 m of margin, but not with a cen
   expect flight.try_to_land(club) and flight.fix.height == height
 
   var pilot = Pilot(flight, Task([]))
-  pilot.obey(:go_via(strip.at))
+  pilot.obey(:go_to(:place(strip.at)))
   expect pilot.flight.is_soaring() == takes_orders
   expect (not pilot.stops.is_empty()) == takes_orders
 }
@@ -81,7 +81,7 @@ test "a pilot who's landing takes orders with 50 m of margin, but not with a cen
 test "a pilot who's told to land still means to after a climb" {
   var pilot = off_tow([km(8.0, 20.0)])
   pilot.obey(:land_at(strip))
-  pilot.obey(:climb(thermal_at(club.at)))
+  pilot.obey(:go_to(:cloud(thermal_at(club.at))))
   expect news_of(fly(edit pilot, 0, 499)) == [:topped_out, :final_glide(strip), :landed(strip)]
   expect not pilot.is_listening()
 }
@@ -95,7 +95,7 @@ test "a pilot who's told to land at a field that's too far makes for it, and not
 test "a thermal lifts a glider that's within 300 m of its middle" {
   (east, meters) = each((20.3, 728), (20.301, 715))
   var pilot = off_tow([km(8.0, 20.0)])
-  pilot.obey(:climb(thermal_at(km(east, 20.0))))
+  pilot.obey(:go_to(:cloud(thermal_at(km(east, 20.0)))))
   _ = pilot.advance(0)
   expect pilot.flight.fix.height == meters * meter
 }
@@ -113,7 +113,11 @@ test "Hurry leaves a climb as it is, and outlasts orders, stops and turning poin
   var calm = off_tow([km(17.0, 20.0), km(1.0, 20.0)])
   var hurried = copy calm
   hurried.set_hurry(true)
-  for order in [Order.climb(thermal_at(club.at)), :add(:place(km(13.8, 20.0))), :land_after(club)] {
+  for order in [
+    Order.go_to(:cloud(thermal_at(club.at))),
+    :add(:place(km(13.8, 20.0))),
+    :land_after(club),
+  ] {
     calm.obey(order)
     hurried.obey(order)
   }

@@ -75,7 +75,7 @@ test "Undo leaves a field once the stops before it are done, even if a later one
 
 test "an ordinary order replaces all the stops" {
   var pilot = with_route([north, northeast])
-  pilot.obey(:go_via(strip.at))
+  pilot.obey(:go_to(:place(strip.at)))
   expect pilot.stops == [:place(strip.at)]
   pilot.obey(each(:land_at(club), :fly_task))
   expect pilot.stops.is_empty()

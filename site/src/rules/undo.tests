@@ -3,7 +3,8 @@
 import random
 import ./day { Day }
 import ./fixtures { club, meadow, small_day, strip, stubble, thermal_at }
-import ./pilot { Order, Pilot }
+import ./order { Order }
+import ./pilot { Pilot }
 import ./route { Stop }
 import ./space { km }
 import ./task { TurningPoint }
@@ -62,9 +63,9 @@ fn random_order(day: Day, edit rng: random.Rng) -> Order {
   place = club.at.moved(7.0 * rng.float(), 2500.0 * rng.float())
   match rng.below(10) {
     0 => :fly_task
-    1 | 2 => :round(mill)
-    3 | 4 => :go_via(place)
-    5 | 6 => :climb(thermal_at(place, ends: day.tick + 1 + rng.below(60)))
+    1 | 2 => :go_to(:turn(mill))
+    3 | 4 => :go_to(:place(place))
+    5 | 6 => :go_to(:cloud(thermal_at(place, ends: day.tick + 1 + rng.below(60))))
     else => :land_at([club, strip, meadow, stubble][rng.below(4)])
   }
 }
@@ -75,7 +76,7 @@ test "Undo takes back whatever the model wrote last, as stops come and go" {
   var day = small_day(mill.at, thermals: [tows_choice])
 
   // The first pilot's tow keeps the second waiting for a while.
-  day.order(0, :go_via(club.at))
+  day.order(0, :go_to(:place(club.at)))
   for _ in 0..150 {
     match rng.below(10) {
       0 | 1 => {

@@ -126,7 +126,7 @@ test "the cross that a warning speaks of is drawn, even if it's beyond the pilot
   tab.pointer_up()
   expect card(tab, "ada", ".doing") == "Gliding to your mark"
   expect tab.has_text(css(".tip"), "Ada will have to divert at the cross.")
-  day.order(0, :go_via(mark))
+  day.order(0, :go_to(:place(mark)))
   while not day.pilots[0].is_diverting() { day.advance() }
   expect has_red_cross(tab, day.pilots[0].flight.fix.at)
 }

@@ -235,7 +235,7 @@ test "a waiting pilot's card names their field, and Undo takes just that" {
   var day = with_ada_aloft(tab, 2)
   pull(tab, km(41.9, 32.0), km(39.9, 41.6))
   tab.pointer_up()
-  day.order(1, :climb(cloud_at(noon(), km(39.8, 41.7))))
+  day.order(1, :go_to(:cloud(cloud_at(noon(), km(39.8, 41.7)))))
   add(tab, day, 1, long_acre)
   expect card(tab, "bram", ".doing") == "Number 1 for a tow"
   expect plan(tab, "bram") == "1 stop, Land at Long Acre"
