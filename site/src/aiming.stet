@@ -27,15 +27,20 @@ fn is_adding() -> Bool { @is_shift_held or @aim?.is_adding == true }
 // What letting go would give.
 pub live pending: Order? = @aim?.order.map(plain => as_given(plain))
 
+// A field that the pilot can't be sent to is just a place to be towed toward.
 fn as_given(plain: Order) -> Order {
-  if is_adding() { return plain.added() }
-
-  // A pilot on the ground can only land at a field after their stops.
-  if plain is :land_at(field) and not game.day.pilots[game.selected].is_flying() {
-    :go_to(:place(field.at))
-  } else {
-    plain
+  if plain is :land_at(field) and not takes_fields(game.selected, is_adding()) {
+    return :go_to(:place(field.at))
   }
+
+  if is_adding() { plain.added() } else { plain }
+}
+
+// Whether the pilot can be sent to a field. One who's on the ground can only land after a stop, so
+// they need to have one, and an ordinary order would take it away.
+fn takes_fields(index: Int, is_addition: Bool) -> Bool {
+  pilot = game.day.pilots[index]
+  pilot.is_flying() or (is_addition and not pilot.stops.is_empty())
 }
 
 pub fn hold_shift(is_held: Bool) { @is_shift_held = is_held }
@@ -137,8 +142,7 @@ pub fn step_through_turns(step: Int) {
 }
 
 pub fn step_through_fields(step: Int) {
-  pilot = game.day.pilots[game.selected]
-  if not pilot.is_flying() and (pilot.stops.is_empty() or not is_adding()) { return }
+  if not takes_fields(game.selected, is_adding()) { return }
   step_through(vale.fields.map(field => Order.land_at(field)), step)
 }
 
@@ -216,15 +220,13 @@ fn order_at(spot: Spot, size: F64, pilot: Int) -> Order {
   if choices.min_by(order => distance(spot.point(), order)) is some(order) { return order }
   field =
     vale.fields.first_where(field => spot_of(field.at).distance_to(spot) <= field_radius * size)
-  if field is some(found) and can_pick_field(pilot) {
+
+  // Shift may yet make it an addition, without the pointer moving.
+  if field is some(found) and takes_fields(pilot, true) {
     :land_at(found)
   } else {
     :go_to(:place(spot.point()))
   }
-}
-
-fn can_pick_field(index: Int) -> Bool {
-  game.day.pilots[index].is_flying() or not game.day.pilots[index].stops.is_empty()
 }
 
 fn distance(from: Point, order: Order) -> F64 { from.distance_to(place_of(order) else from) }

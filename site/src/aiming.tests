@@ -202,6 +202,21 @@ test "a waiting pilot who's dragged to a field without Shift is towed that way, 
   expect card(tab, "bram", ".doing") == "Gliding to your mark"
 }
 
+test "Shift decides whether a field is one to land at, but only for a waiting pilot with a stop" {
+  set_time_limit(120s)
+  (has_stop, with_shift) = each((true, "Land out at Otter Farm"), (false, "A: Tow this way"))
+  tab = open_game()
+  if has_stop {
+    pull(tab, bram, km(39.9, 41.6))
+    tab.pointer_up()
+  }
+
+  pull(tab, bram, km(41.0, 46.0))
+  expect verdict_shown(tab) == "Tow this way"
+  tab.key_down("shift")
+  expect verdict_shown(tab) == with_shift
+}
+
 test "a pilot's own turning point is a stop, unless a cloud's middle is nearer" {
   set_time_limit(120s)
 
