@@ -40,7 +40,7 @@ fn as_given(plain: Order) -> Order {
 // they need to have one, and an ordinary order would take it away.
 fn takes_fields(index: Int, is_addition: Bool) -> Bool {
   pilot = game.day.pilots[index]
-  pilot.is_flying() or (is_addition and not pilot.stops.is_empty())
+  pilot.is_flying() or (is_addition and pilot.route.has_stops())
 }
 
 pub fn hold_shift(is_held: Bool) { @is_shift_held = is_held }
@@ -64,7 +64,7 @@ pub fn target() -> Point? { place_of(try @pending) }
 // Where the selected pilot would set off from.
 pub fn origin() -> Point {
   pilot = game.day.pilots[game.selected]
-  if is_adding() and pilot.stops.last() is some(stop) {
+  if is_adding() and pilot.route.stops().last() is some(stop) {
     stop.at(game.day.tick)
   } else {
     pilot.flight.fix.at

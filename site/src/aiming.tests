@@ -98,7 +98,7 @@ test "the label for a pilot who's last in the queue says what comes of it, after
   for pilot in [0, 2] { day.order(pilot, :fly_task) }
   day.order(1, :go_to(:cloud(house_thermal())))
   var climbed = 0
-  while not day.pilots[1].stops.is_empty() {
+  while day.pilots[1].route.has_stops() {
     before = day.pilots[1].flight
     day.advance()
     if before.is_soaring() {

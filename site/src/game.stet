@@ -88,7 +88,7 @@ fn change_plans(change: fn(edit Day)) {
 }
 
 pub fn give(pilot: Int, order: Order) {
-  extends_route = @day.pilots[pilot].stops_kept_by(order) > 0
+  extends_route = @day.pilots[pilot].route.stops_kept_by(order) > 0
   change_plans(day => day.order(pilot, order))
 
   // The clock waits at noon for the first tow, but stays paused for the rest of a route.
@@ -113,7 +113,7 @@ pub fn shortcut_for(index: Int) -> Shortcut? {
     return if @day.queue.has(index) { :cancel } else { :tow }
   }
 
-  if pilot.bound_for is not none { return :resume }
+  if pilot.route.field() is not none { return :resume }
   if pilot.task.next() is none and not pilot.is_diverting() { none } else { :home }
 }
 

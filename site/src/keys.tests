@@ -72,9 +72,9 @@ test "the keys can send a tow to a mark, but can't land a pilot who's on the gro
 
 // This match has no `else`, so a new kind of order has to be given keys.
 fn keys_for(order: Order, day: Day, here: Point) -> List<Text> {
-  route_end = day.pilots[0].stops.last()?.at(day.tick) else here
+  route_end = day.pilots[0].route.stops().last()?.at(day.tick) else here
   match order {
-    :fly_task => if day.pilots[0].bound_for is none { ["t", "t"] } else { ["t"] }
+    :fly_task => if day.pilots[0].route.field() is none { ["t", "t"] } else { ["t"] }
     :go_to(stop) => keys_to(stop, day, here)
     :land_at(field) => presses_to("l", here, field.at, vale.fields.map(other => other.at))
     :add(stop) => with_shift(keys_for(:go_to(stop), day, route_end))
@@ -140,7 +140,8 @@ test "the keys can give every kind of order" {
 
     day.order(0, order)
     expect card(tab, "ada", ".doing") == words.status(day, 0)
-    expect card(tab, "ada", ".stops").starts_with("{day.pilots[0].stops.size}".replace("0", "No"))
+    expect card(tab, "ada", ".stops")
+      .starts_with("{day.pilots[0].route.stop_count()}".replace("0", "No"))
   }
 }
 

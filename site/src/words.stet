@@ -56,13 +56,14 @@ pub fn status(day: Day, index: Int) -> Text {
 
 fn soaring_status(pilot: Pilot, now: Int) -> Text {
   going = if pilot.flight.is_hurrying { "Hurrying" } else { "Gliding" }
-  match pilot.stops.first() {
+  match pilot.route.first_stop() {
     some(:cloud(thermal)) if pilot.is_climbing(now) =>
       "Climbing at {climb_rate(thermal, pilot.flight.wing)}"
     some(:cloud(_)) => "{going} to a cloud"
     some(:place(_)) => "{going} to your mark"
     some(:turn(point)) => "{going} to {point.name}"
-    none => "{going} to {pilot.bound_for?.name else pilot.task.next()?.name else vale.home.name}"
+    none =>
+      "{going} to {pilot.route.field()?.name else pilot.task.next()?.name else vale.home.name}"
   }
 }
 
@@ -85,7 +86,7 @@ fn bad(text: Str) -> Verdict { Verdict { text, is_good: false } }
 pub fn letter(index: Int) -> Text { "{Char(u8(65 + index))}" }
 
 pub fn verdict(pilot: Pilot, order: Order, preview: Forecast?) -> Verdict {
-  if pilot.is_too_full_for(order) { return bad("The route is full") }
+  if pilot.route.is_too_full_for(order) { return bad("The route is full") }
   if preview is none and pilot.is_flying() { return bad("Too low to do anything but land") }
   found = if preview is some(forecast) {
     outlook(pilot, order, forecast)
@@ -95,7 +96,7 @@ pub fn verdict(pilot: Pilot, order: Order, preview: Forecast?) -> Verdict {
 
   // A field isn't a stop, so it has no letter.
   if not order.is_addition() or order.stop() is none { return found }
-  Verdict { ..found, text: "{letter(pilot.stops.size)}: {found.text}" }
+  Verdict { ..found, text: "{letter(pilot.route.stop_count())}: {found.text}" }
 }
 
 fn outlook(pilot: Pilot, order: Order, forecast: Forecast) -> Verdict {
@@ -115,7 +116,7 @@ fn outlook(pilot: Pilot, order: Order, forecast: Forecast) -> Verdict {
     some(:cloud(thermal)) =>
       good("Climb {meters(forecast.climbed)} at {climb_rate(thermal, pilot.flight.wing)}")
     some(:turn(point)) => turn_outlook(point, finish.task, forecast)
-    _ if not pilot.is_flying() and pilot.stops_kept_by(order) == 0 => good("Tow this way")
+    _ if not pilot.is_flying() and pilot.route.stops_kept_by(order) == 0 => good("Tow this way")
     else => good("Pass here at {meters(finish.height)}")
   }
 }

@@ -81,9 +81,10 @@ fn with_hindsight(take day: Day, order: Order) -> Text {
       }
       :go_to(:place(place)) if before.is_soaring() and before.fix.at == place =>
         return "Pass here at {meters(before.fix.height)}"
-      :go_to(:cloud(_)) if pilot.stops.is_empty() and climbed < meter =>
+      :go_to(:cloud(_)) if pilot.route.stops().is_empty() and climbed < meter =>
         return "No climb left by then"
-      :go_to(:cloud(_)) if pilot.stops.is_empty() => return "Climb {meters(climbed)} at 2.0 m/s"
+      :go_to(:cloud(_)) if pilot.route.stops().is_empty() =>
+        return "Climb {meters(climbed)} at 2.0 m/s"
       else => continue
     }
   }

@@ -50,11 +50,11 @@ pub fn height(day: Day, pilot: Int) -> Int { day.pilots[pilot].flight.fix.height
 
 // Flies until the pilot has one stop fewer, and gives the time and their height as that tick began.
 pub fn next_stop(edit day: Day, pilot: Int) -> (Text, Int) {
-  count = day.pilots[pilot].stops.size
+  count = day.pilots[pilot].route.stop_count()
   loop {
     before = (time_text(day.tick), height(day, pilot))
     day.advance()
-    if day.pilots[pilot].stops.size < count { return before }
+    if day.pilots[pilot].route.stop_count() < count { return before }
   }
 }
 
@@ -69,6 +69,6 @@ pub fn with_ada_climbing() -> Day {
   var day = noon()
   day.order(ada, :fly_task)
   for _ in 0..minutes(6) { day.advance() }
-  expect height(day, ada) == 1106 and day.pilots[ada].stops == [cloud(day, 39.8, 32.4)]
+  expect height(day, ada) == 1106 and day.pilots[ada].route.stops() == [cloud(day, 39.8, 32.4)]
   day
 }

@@ -17,7 +17,7 @@ fn with_ada_hurrying() -> Day {
 
 test "Ada finishes her climb as usual, and then hurries to the Abbey" {
   var day = with_ada_hurrying()
-  expect status(day, ada) == "Climbing at 2.2 m/s" and day.pilots[ada].stops.size == 1
+  expect status(day, ada) == "Climbing at 2.2 m/s" and day.pilots[ada].route.stop_count() == 1
   expect next_stop(edit day, ada) == ("12:09", 1600)
   wait_until(edit day, 10)
   expect status(day, ada) == "Hurrying to Abbey" and height(day, ada) == 1575

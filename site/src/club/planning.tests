@@ -125,7 +125,7 @@ fn flown_alone(take day: Day, index: Int) -> List<Fix> {
 
 // It's mostly near the end of the route, so that many routes can be flown to their ends.
 fn random_stop(day: Day, pilot: Pilot, edit rng: random.Rng) -> Stop {
-  from = pilot.stops.last()?.at(day.tick) else pilot.flight.fix.at
+  from = pilot.route.stops().last()?.at(day.tick) else pilot.flight.fix.at
   rising = day.clouds().filter(cloud => cloud.is_rising(day.tick))
   near = rising.sorted_by(cloud => cloud.place(day.tick).squared_distance_to(from))
   match rng.below(8) {
@@ -156,14 +156,15 @@ test "a route is flown as the model flies it, and each label says what then happ
   }
 
   var field: Field? = none
-  while day.pilots[index].stops.size < 5 {
+  while day.pilots[index].route.stop_count() < 5 {
     pilot = day.pilots[index]
     stop = random_stop(day, pilot, edit rng)
     label = verdict(pilot, :add(stop), try_out(after_queueing(day, index), index, :add(stop))).text
-    lines = pilot.stops.map(earlier => Line { stop: earlier }) + [Line { stop, is_new: true }]
-    if not pilot.stops.is_empty() {
+    lines =
+      pilot.route.stops().map(earlier => Line { stop: earlier }) + [Line { stop, is_new: true }]
+    if pilot.route.has_stops() {
       log = flown_by_hand(day, index, lines, field)
-      expect label == "{"ABCDE"[pilot.stops.size..][..1]}: {label_in(log, stop, pilot)}"
+      expect label == "{"ABCDE"[pilot.route.stop_count()..][..1]}: {label_in(log, stop, pilot)}"
       day.order(index, :add(stop))
       expect flown_alone(day, index) == log.track[if pilot.is_flying() { 0 } else { 1 }..]
     } else {

@@ -51,8 +51,8 @@ test "a later cloud of Ada's dies, and the one after it takes its place" {
   last = cloud(day, 23.7, 30.2)
   expect give(edit day, ada, :add(cloud(day, 27.5, 19.5))) == "B: No climb left by then"
   expect give(edit day, ada, :add(last)).starts_with("C: Climb 684 m at ")
-  expect next_stop(edit day, ada).0 == "12:07" and day.pilots[ada].stops[1..] == [last]
-  expect next_stop(edit day, ada) == ("12:09", 1600) and day.pilots[ada].stops == [last]
+  expect next_stop(edit day, ada).0 == "12:07" and day.pilots[ada].route.stops()[1..] == [last]
+  expect next_stop(edit day, ada) == ("12:09", 1600) and day.pilots[ada].route.stops() == [last]
   expect calls(edit day, ada)[..2]
     == ["12:09 At cloudbase, pressing on.", "12:26 At cloudbase, pressing on."]
 }
@@ -74,7 +74,7 @@ test "Ada rounds the Abbey, and diverts on the way to the cloud after it" {
   expect try_out(day, ada, order) is some(ahead) and ahead.end().at.is_within(71, km(39.9, 15.9))
   expect give(edit day, ada, order) == "C: Too low: would divert to Norbury Strip"
   while not day.pilots[ada].is_diverting() { day.advance() }
-  expect day.pilots[ada].stops.is_empty()
+  expect day.pilots[ada].route.stops().is_empty()
   expect calls(edit day, ada)[1..3]
     == ["12:23 Round the Abbey!", "12:29 No margin! Diverting to Norbury Strip."]
 }
@@ -99,7 +99,8 @@ test "Ada's route is full with four marks, and Undo and Home each shorten it" {
 
   var undone = copy day, called = copy day
   expect give(edit day, ada, :add(:place(km(38.0, 34.0)))) == "The route is full"
-  expect day.pilots[ada].stops.size == 5 and day.pilots[ada].stops == undone.pilots[ada].stops
+  expect day.pilots[ada].route.stop_count() == 5
+    and day.pilots[ada].route.stops() == undone.pilots[ada].route.stops()
   for time in ["12:09", "12:11", "12:13", "12:15", "12:16"] {
     expect next_stop(edit day, ada).0 == time
   }
@@ -109,7 +110,7 @@ test "Ada's route is full with four marks, and Undo and Home each shorten it" {
   expect time_text(undone.tick) == "12:15"
   called.order(ada, :land_at(vale.home))
   called.advance()
-  expect called.pilots[ada].stops.is_empty() and height(called, ada) < 1106
+  expect called.pilots[ada].route.stops().is_empty() and height(called, ada) < 1106
 }
 
 test "Cleo's first cloud dies while she waits, and her mark follows Tow's choice" {
@@ -120,7 +121,7 @@ test "Cleo's first cloud dies while she waits, and her mark follows Tow's choice
   expect give(edit day, cleo, :add(mark)) == "B: Pass here at 1,322 m"
   while day.tug != :towing(cleo) { day.advance() }
   expect time_text(first.ends) == "12:07" and time_text(day.tick) == "12:13"
-  expect day.pilots[cleo].stops == [cloud(day, 41.4, 40.9), mark]
+  expect day.pilots[cleo].route.stops() == [cloud(day, 41.4, 40.9), mark]
   expect next_stop(edit day, cleo) == ("12:26", 1600)
   expect next_stop(edit day, cleo) == ("12:30", 1322)
 }
@@ -132,8 +133,8 @@ test "a later cloud of Cleo's is struck off on the tick that it dies, while she'
   day.order(cleo, :go_to(:cloud(first)))
   day.order(cleo, :add(cloud(day, 26.8, 19.8)))
   while day.tick < 106 { day.advance() }
-  expect day.queue.has(cleo) and day.pilots[cleo].stops.size == 2
+  expect day.queue.has(cleo) and day.pilots[cleo].route.stop_count() == 2
   day.advance()
-  expect day.queue.has(cleo) and day.pilots[cleo].stops == [:cloud(first)]
+  expect day.queue.has(cleo) and day.pilots[cleo].route.stops() == [:cloud(first)]
   expect not day.radio.any(call => call.pilot == cleo)
 }

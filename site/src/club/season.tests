@@ -7,7 +7,7 @@ import ../rules/space { Point }
 // A plain strategy: when a pilot is getting low, send them to the thermal that's most on their way.
 fn advice(day: Day, pilot: Pilot) -> Order? {
   if not pilot.is_flying() { return :fly_task }
-  if not pilot.stops.is_empty() { return none }
+  if pilot.route.has_stops() { return none }
   if pilot.flight.phase is :landing(landing) and not landing.is_diversion { return none }
   here = pilot.flight.fix
   goal = pilot.task.next()?.at else vale.home.at
@@ -28,7 +28,7 @@ fn advice(day: Day, pilot: Pilot) -> Order? {
 fn pays_off(take pilot: Pilot, order: Order, now: Int) -> Bool {
   pilot.obey(order)
   var tick = now, circled = 0
-  while not pilot.stops.is_empty() and circled < minutes(2) {
+  while pilot.route.has_stops() and circled < minutes(2) {
     tick += 1
     _ = pilot.advance(tick)
     if pilot.flight.phase is :circling { circled += 1 }
@@ -118,7 +118,7 @@ test "whatever is added to their routes, everyone is down by sunset with no stop
     (whim(now, edit rng) else advice(now, pilot))?.added()
   })
 
-  expect day.tick <= sunset and day.pilots.all(pilot => pilot.stops.is_empty())
+  expect day.tick <= sunset and day.pilots.all(pilot => pilot.route.stops().is_empty())
 }
 
 // The sum of every place and height in the traces. A test that pins it notices any change to how
@@ -168,7 +168,7 @@ test "random orders, additions and Undos of stops give the recorded flights" {
   var rng = random.new(5)
   evening = played(at_noon(number), day => {
     pilot = pilot_to_see_to(day) else return
-    if day.pilots[pilot].bound_for is none and rng.below(8) == 0 { day.undo(pilot) }
+    if day.pilots[pilot].route.field() is none and rng.below(8) == 0 { day.undo(pilot) }
     if (whim(day, edit rng) else advice(day, day.pilots[pilot])) is some(order) {
       day.order(pilot, if rng.below(4) == 0 { order } else { order.added() })
     }

@@ -13,7 +13,7 @@ import ./vale
 // Flies until the pilot gives up their cloud, and gives the meters that they gained off the tow.
 fn climb(edit day: Day, pilot: Int) -> Int {
   var climbed = 0
-  while not day.pilots[pilot].stops.is_empty() {
+  while day.pilots[pilot].route.has_stops() {
     before = day.pilots[pilot].flight
     day.advance()
     if before.is_soaring() {
@@ -35,7 +35,8 @@ test "Tow chooses for each pilot a cloud that they can climb in" {
   var day = copy start
   day.order(pilot, :fly_task)
   day.advance()
-  expect day.pilots[pilot].stops == [:cloud(cloud_at(start, place))] and day.radio.is_empty()
+  expect day.pilots[pilot].route.stops() == [:cloud(cloud_at(start, place))]
+    and day.radio.is_empty()
   expect climb(edit day, pilot) == meters
 }
 
@@ -68,7 +69,7 @@ test "when no cloud serves, Ada says so and is towed toward the Abbey, unless sh
   expect towed.radio == [Call { tick: start.tick, pilot: ada, news: :no_cloud }]
   expect towed.pilots[ada].target(towed.tick) == vale.abbey.at
   expect towed.pilots[ada].flight.fix.at.y < 30_000
-  expect aimed.radio.is_empty() and aimed.pilots[ada].stops == [:cloud(cloud)]
+  expect aimed.radio.is_empty() and aimed.pilots[ada].route.stops() == [:cloud(cloud)]
   expect aimed.pilots[ada].flight.fix.at.x < 36_000
 }
 
@@ -139,10 +140,10 @@ fn check_tow(day: Day, pilot: Int) {
   towed.advance()
   calls = towed.radio.map(call => call.news)
   if model_choice(day, pilot) is some(cloud) {
-    expect towed.pilots[pilot].stops == [:cloud(cloud)] and calls.is_empty()
+    expect towed.pilots[pilot].route.stops() == [:cloud(cloud)] and calls.is_empty()
     expect is_enough(first_climb(day, pilot, :fly_task))
   } else {
-    expect towed.pilots[pilot].stops.is_empty() and calls == [:no_cloud]
+    expect towed.pilots[pilot].route.stops().is_empty() and calls == [:no_cloud]
   }
 
   // Wherever they then run out of margin, they keep 30 m until they're over a field.

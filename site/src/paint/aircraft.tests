@@ -29,7 +29,7 @@ test "a pilot who drifts off the map in a thermal still has a tag on it" {
   // Elsa keeps taking the cloud that's furthest downwind, of those that can be seen.
   while day.pilots[0].flight.fix.at.x < 92_000 {
     expect day.pilots[0].is_flying()
-    if day.pilots[0].stops.is_empty() {
+    if day.pilots[0].route.stops().is_empty() {
       cloud = day.clouds()
         .filter(thermal => thermal.place(day.tick).x <= vale.corner.x)
         .sorted_by(thermal => -thermal.place(day.tick).x)
@@ -54,7 +54,7 @@ test "every pilot has a tag of their own on the map, whichever way they all leav
   for tick in 0..1700 {
     day.advance()
     for pilot in 0..6 {
-      if day.pilots[pilot].stops.is_empty() { day.order(pilot, :go_to(:place(beyond))) }
+      if day.pilots[pilot].route.stops().is_empty() { day.order(pilot, :go_to(:place(beyond))) }
     }
 
     if tick % 20 != 0 { continue }

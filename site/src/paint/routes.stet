@@ -12,7 +12,8 @@ pub data Badge { anchor: Spot, spot: Spot }
 // Each pilot's letters are on their own side of a stop, so that several can share a cloud.
 pub fn letters(day: Day, pilot: Int, size: F64) -> List<Badge> {
   angle = pi * (F64(pilot) / 3.0 - 5.0 / 6.0)
-  anchors = day.pilots[pilot].stops.map(stop => spot_of(stop.at(day.tick)).nearest_on_sheet())
+  anchors =
+    day.pilots[pilot].route.stops().map(stop => spot_of(stop.at(day.tick)).nearest_on_sheet())
   List.filled_by(anchors.size, i => {
     repeats = anchors[..i].count(earlier => earlier == anchors[i])
     offset = Spot { x: angle.cos(), y: angle.sin() } * ((20.0 + 17.0 * F64(repeats)) * size)

@@ -18,7 +18,8 @@ test "the + and the letters stay on the map, and the + clear of every tag, with 
     markers = aircraft.markers(day, 0.0, size)
     for pilot in 0..6 {
       spots = letters(day, pilot, size).map(badge => badge.spot)
-      expect spots.size == day.pilots[pilot].stops.size and spots.all(spot => spot.is_on_sheet())
+      expect spots.size == day.pilots[pilot].route.stop_count()
+        and spots.all(spot => spot.is_on_sheet())
       found = handle(day, pilot, markers, size)
       expect (found is not none) == day.can_order(pilot)
       plus = found else continue

@@ -3,7 +3,8 @@ import ./clock { last_tow, minutes }
 import ./first_cloud { is_choice }
 import ./glide { ticks_between }
 import ./order { Order }
-import ./pilot { News, Pilot, has_answered, has_only_set_hurry, has_reported, has_taken }
+import ./pilot { News, Pilot, has_answered, has_only_set_hurry, has_counted_turn }
+import ./route { has_taken }
 import ./space { Fix, Point }
 import ./tow
 import ./weather { Thermal }
@@ -81,7 +82,10 @@ pub fn Day.order(edit self, pilot: Int, order: Order) {
     has_answered(old @pilots[pilot], @pilots[pilot], order)
   }
 
-  claim if old @can_tow(pilot) { has_taken(old @pilots[pilot], @pilots[pilot], order) }
+  claim if old @can_tow(pilot) {
+    has_taken(old @pilots[pilot].route, @pilots[pilot].route, order)
+  }
+
   claim if old @can_order(pilot) { identical(@pilots[pilot], obeyed(old @pilots[pilot], order)) }
   claim if has_finished(old @pilots[pilot]) { identical(self, old self) }
   claim changes_only(pilot, old @pilots, @pilots)
@@ -110,8 +114,8 @@ pub proof fn undo_takes_back(day: Day, pilot: Int, addition: Order) {
 
   spec before = day.pilots[pilot]
 
-  require not before.stops.is_empty() and before.flight.phase is not :landing(_)
-  require addition is :land_after(_) or before.stops.size < 5
+  require before.route.has_stops() and before.flight.phase is not :landing(_)
+  require addition is :land_after(_) or before.route.stops().size < 5
 
   claim if ordered_and_undone(day, pilot, addition) returns now {
     identical(now.pilots[pilot], before)
@@ -144,7 +148,7 @@ pub fn Day.leave_queue(edit self, pilot: Int) {
 fn Day.strike_off_for_queue(edit self) {
   claim @tick == old @tick and keeps_flights(old self, self)
 
-  for pilot in @queue { @pilots[pilot].strike_off(@tick) }
+  for pilot in @queue { @pilots[pilot].strike_off_dead_clouds(@tick) }
 }
 
 fn Day.empty_queue(edit self) {
@@ -168,7 +172,7 @@ pub fn Day.advance(edit self) {
   // No pilot who's in the air is left out of a tick, or has their task begun again.
   claim @tick == old @tick + 1 and @pilots.size == old @pilots.size
   claim every i in 0..@pilots.size {
-    if (old @pilots)[i].is_flying() { has_reported((old @pilots)[i], @pilots[i], @tick) }
+    if (old @pilots)[i].is_flying() { has_counted_turn((old @pilots)[i], @pilots[i], @tick) }
   }
 
   // Each flies exactly one tick, so all that `Pilot.advance` claims holds for the day too.
@@ -195,7 +199,7 @@ pub fn Day.advance(edit self) {
     invariant every i in pilot..before.size { identical(@pilots[i], before[i]) }
     invariant every i in 0..pilot {
       if before[i].is_flying() {
-        has_reported(before[i], @pilots[i], @tick)
+        has_counted_turn(before[i], @pilots[i], @tick)
           and identical(@pilots[i], advanced(before[i], @tick))
       } else {
         identical(@pilots[i], before[i])
@@ -251,7 +255,7 @@ pub fn Day.wind_up(edit self) {
 
 fn Day.fly(edit self, pilot: Int) {
   claim if old @pilots[pilot].is_flying() {
-    has_reported(old @pilots[pilot], @pilots[pilot], @tick)
+    has_counted_turn(old @pilots[pilot], @pilots[pilot], @tick)
       and identical(@pilots[pilot], advanced(old @pilots[pilot], @tick))
   } else {
     identical(@pilots[pilot], old @pilots[pilot])
@@ -305,21 +309,24 @@ fn Day.launch_next(edit self) {
 // choice, and only a pilot whom no cloud serves says so. Either way, the rest of the route follows.
 spec fn has_launched(before: Day, now: Day, index: Int) -> Bool {
   (waiting, towed) = (before.pilots[index], now.pilots[index])
-  if towed.flight.phase is not :towed or towed.bound_for != waiting.bound_for { return false }
-  if waiting.is_aimed(before.tick) {
-    return towed.stops == waiting.stops and now.radio == before.radio
+  if towed.flight.phase is not :towed or towed.route.field() != waiting.route.field() {
+    return false
   }
 
-  rest = waiting.stops[min(1, waiting.stops.size)..]
+  if waiting.is_aimed(before.tick) {
+    return towed.route.stops() == waiting.route.stops() and now.radio == before.radio
+  }
+
+  rest = waiting.route.stops()[min(1, waiting.route.stops().size)..]
   if is_choice(waiting, before.clouds(), before.tick, none) {
-    return towed.stops == rest
+    return towed.route.stops() == rest
       and now.radio == before.radio + [Call { tick: before.tick, pilot: index, news: :no_cloud }]
   }
 
-  some(:cloud(cloud)) = towed.stops.first() else return false
+  some(:cloud(cloud)) = towed.route.first_stop() else return false
   trial = first_cloud.towed_toward(waiting, cloud)
   is_choice(waiting, before.clouds(), before.tick, cloud)
-    and towed.stops == trial.stops + rest
+    and towed.route.stops() == trial.route.stops() + rest
     and identical(towed.flight, trial.flight)
     and identical(towed.task, trial.task)
     and now.radio == before.radio

@@ -29,9 +29,9 @@ test "the towplane makes for the nearest thermal that will last, unless it's sen
   day.order(0, :fly_task)
   day.order(1, :go_to(:cloud(distant)))
   day.advance()
-  expect day.pilots[0].stops == [:cloud(lasting)]
+  expect day.pilots[0].route.stops() == [:cloud(lasting)]
   while day.tug != :towing(1) { day.advance() }
-  expect day.pilots[1].stops == [:cloud(distant)]
+  expect day.pilots[1].route.stops() == [:cloud(distant)]
 }
 
 test "Tow chooses as the tow begins, and not when the pilot joins the queue" {
@@ -40,9 +40,9 @@ test "Tow chooses as the tow begins, and not when the pilot joins the queue" {
   var day = small_day(far, thermals: [nearer, lasting])
   for pilot in 0..2 { day.order(pilot, :fly_task) }
   day.advance()
-  expect day.pilots[0].stops == [:cloud(nearer)] and day.pilots[1].stops.is_empty()
+  expect day.pilots[0].route.stops() == [:cloud(nearer)] and day.pilots[1].route.stops().is_empty()
   while day.tug != :towing(1) { day.advance() }
-  expect day.pilots[1].stops == [:cloud(lasting)]
+  expect day.pilots[1].route.stops() == [:cloud(lasting)]
 }
 
 test "a tow that was aimed at a cloud that has since died goes where Tow would have sent it" {
@@ -65,7 +65,7 @@ test "a tow that's aimed at open country has no call, even under an empty sky" {
   var day = small_day(far)
   day.order(0, :go_to(:place(near)))
   day.advance()
-  expect day.pilots[0].stops == [:place(near)] and day.radio.is_empty()
+  expect day.pilots[0].route.stops() == [:place(near)] and day.radio.is_empty()
 }
 
 test "the day ends early once everyone has finished" {
@@ -111,9 +111,9 @@ test "a tow makes for the first stop until the release, even if it gets there or
   first = each(Stop.place(place), Stop.cloud(thermal_at(place, ends: 100)))
   var day = waiting_with([first, :place(near)])
   run(edit day, 89 + 59)
-  expect day.pilots[1].flight.fix == above(place, 720) and day.pilots[1].stops.size == 2
+  expect day.pilots[1].flight.fix == above(place, 720) and day.pilots[1].route.stop_count() == 2
   day.advance()
-  expect day.pilots[1].stops == [:place(near)] and day.pilots[1].flight.fix.at.x < place.x
+  expect day.pilots[1].route.stops() == [:place(near)] and day.pilots[1].flight.fix.at.x < place.x
 }
 
 test "on the ground a later cloud is struck off as it dies, but the first waits for Tow's choice" {
@@ -125,16 +125,17 @@ test "on the ground a later cloud is struck off as it dies, but the first waits 
   )
 
   run(edit day, 59)
-  expect day.pilots[1].stops.size == 3
+  expect day.pilots[1].route.stop_count() == 3
   day.advance()
-  expect day.pilots[1].stops == [:cloud(dying), :place(km(20.0, 10.0))]
+  expect day.pilots[1].route.stops() == [:cloud(dying), :place(km(20.0, 10.0))]
   run(edit day, 30)
   (pilot, calls) = (day.pilots[1], day.radio.filter(call => call.pilot == 1))
   if has_other {
-    expect pilot.stops == [:cloud(other), :place(km(20.0, 10.0))] and calls.is_empty()
+    expect pilot.route.stops() == [:cloud(other), :place(km(20.0, 10.0))] and calls.is_empty()
     expect pilot.flight.fix.at == km(20.0, 20.118)
   } else {
-    expect pilot.stops == [:place(km(20.0, 10.0))] and pilot.flight.fix.at == km(20.0, 19.881)
+    expect pilot.route.stops() == [:place(km(20.0, 10.0))]
+      and pilot.flight.fix.at == km(20.0, 19.881)
     expect calls == [Call { tick: 89, pilot: 1, news: :no_cloud }]
   }
 }
@@ -148,9 +149,9 @@ test "Undo still takes back a field after Tow's choice stands in for the cloud b
   day.undo(1)
   pilot = day.pilots[1]
   if has_other {
-    expect pilot.stops == [:cloud(other)] and pilot.bound_for is none
+    expect pilot.route.stops() == [:cloud(other)] and pilot.route.field() is none
   } else {
-    expect pilot.stops.is_empty() and pilot.bound_for == strip
+    expect pilot.route.stops().is_empty() and pilot.route.field() == strip
   }
 }
 
@@ -175,14 +176,14 @@ test "a waiting pilot's route is cleared by Cancel, by calling it a day and by t
   }
 
   run(edit day, 9)
-  expect day.pilots[1].stops.size == 2
+  expect day.pilots[1].route.stop_count() == 2
   match each(0..3) {
     0 => day.leave_queue(1)
     1 => day.wind_up()
     else => day.advance()
   }
 
-  expect day.pilots[1].stops.is_empty() and day.pilots[1].bound_for is none
+  expect day.pilots[1].route.stops().is_empty() and day.pilots[1].route.field() is none
 }
 
 test "calling it a day stops everyone's hurry, even on a final glide" {

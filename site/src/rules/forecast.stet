@@ -29,19 +29,19 @@ pub data Finish { height: Int, task: Task }
 pub fn look_ahead(take pilot: Pilot, now: Int) -> Forecast {
   var forecast = Forecast { start: now, track: [pilot.flight.fix] }
   var height = pilot.flight.fix.height
-  last_stop = pilot.stops.last()
-  while pilot.is_flying() and not pilot.stops.is_empty() {
+  last_stop = pilot.route.stops().last()
+  while pilot.is_flying() and pilot.route.has_stops() {
     height = pilot.flight.fix.height
     was_soaring = pilot.flight.is_soaring()
     forecast.fly_a_tick(edit pilot)
-    if was_soaring and pilot.stops is [stop] and stop == last_stop {
+    if was_soaring and pilot.route.stop_count() == 1 and pilot.route.first_stop() == last_stop {
       forecast.climbed += max(0, pilot.flight.fix.height - height)
     }
   }
 
   if forecast.is_diversion() { return forecast }
   forecast.finish = Finish { height, task: pilot.task }
-  if last_stop is none or pilot.bound_for is not none { forecast.fly_a_leg(edit pilot) }
+  if last_stop is none or pilot.route.field() is not none { forecast.fly_a_leg(edit pilot) }
   forecast
 }
 
@@ -62,7 +62,7 @@ pub fn way_ahead(pilot: Pilot, now: Int) -> Forecast {
 
 // The pilot's whole route, after any wait for a tow. It holds good until the next order.
 pub fn route_ahead(take day: Day, pilot: Int) -> Forecast? {
-  if day.pilots[pilot].stops.is_empty() and day.pilots[pilot].bound_for is none { return none }
+  if day.pilots[pilot].route.is_empty() { return none }
   while day.queue.has(pilot) { day.advance() }
   if day.pilots[pilot].is_flying() { look_ahead(day.pilots[pilot], day.tick) } else { none }
 }
@@ -78,10 +78,12 @@ pub fn way_along(route: Forecast?, way: Forecast) -> Forecast {
 
 // Flies until the first stop is done, or else to a turning point or a landing.
 fn Forecast.fly_a_leg(edit self, edit pilot: Pilot) {
-  first_stop = pilot.stops.first()
+  first_stop = copy pilot.route.first_stop()
   while pilot.is_flying() {
     @fly_a_tick(edit pilot)
-    if pilot.stops.first() != first_stop or (first_stop is none and @outcome is not none) { break }
+    if pilot.route.first_stop() != first_stop or (first_stop is none and @outcome is not none) {
+      break
+    }
   }
 }
 
@@ -90,7 +92,7 @@ fn Forecast.fly_a_tick(edit self, edit pilot: Pilot) {
   @track.push(pilot.flight.fix)
   @outcome = news.last_where(item => match item {
     :final_glide(_) => false
-    :rounded(_) => pilot.bound_for is none
+    :rounded(_) => pilot.route.field() is none
     else => true
   })
 }
@@ -109,7 +111,7 @@ pub fn Forecast.time_to_diversion(self) -> Int? {
 pub fn after_queueing(take day: Day, pilot: Int) -> Day {
   if day.can_tow(pilot) and not day.queue.has(pilot) { day.order(pilot, :fly_task) }
   while day.queue.find(pilot) is some(place) and (place > 0 or day.tug != :ready) { day.advance() }
-  if day.queue.has(pilot) and day.pilots[pilot].stops.first()?.has_died(day.tick) == true {
+  if day.queue.has(pilot) and day.pilots[pilot].route.first_stop()?.has_died(day.tick) == true {
     day.keep_only_choice(pilot)
   }
 
@@ -119,8 +121,8 @@ pub fn after_queueing(take day: Day, pilot: Int) -> Day {
 // What would come of an order, after any wait for a tow. It's none if the pilot wouldn't take it,
 // or if the tow would come too late.
 pub fn try_out(take day: Day, pilot: Int, order: Order) -> Forecast? {
-  if not day.can_order(pilot) or day.pilots[pilot].is_too_full_for(order) { return none }
-  is_first = day.pilots[pilot].stops_kept_by(order) == 0
+  if not day.can_order(pilot) or day.pilots[pilot].route.is_too_full_for(order) { return none }
+  is_first = day.pilots[pilot].route.stops_kept_by(order) == 0
 
   // A later cloud that has died would be struck off. For a first one, this saves Tow from choosing
   // another, for a flight that won't be shown.

@@ -6,7 +6,7 @@ import ./flight {
   has_set_hurry, is_on_final_glide, keeps_hurry, keeps_landing,
 }
 import ./order { Order }
-import ./route { Stop, max_stops }
+import ./route { Route, Stop, has_taken, has_undone, survivors }
 import ./space { Fix, Point }
 import ./task { Rounding, Task, TurningPoint, has_passed_over, zone_radius }
 import ./weather { Thermal }
@@ -25,28 +25,15 @@ pub type News =
   | diverting(Field)
   | landed(Field)
 
-// What Undo needs to take back a field: how many of the pilot's stops were there before it was
-// added, and the field that was to follow them then.
-data AddedField { stops_before: Int, replaced: Field? }
-
-pub type Pilot {
-  pub readonly flight: Flight,
-  pub readonly task: Task,
-  pub readonly stops: List<Stop> = [],
-  // The field that the pilot has been told to land at after them, instead of flying the task.
-  pub readonly bound_for: Field? = none,
-  // The newest is last.
-  added_fields: List<AddedField> = [],
-}
-  claim @stops.size <= 5
-  // Undo only takes back a field while there's still a stop that came before it.
-  claim every added in @added_fields { 1 <= added.stops_before <= @stops.size }
-  claim every method except [launch, advance, report] { identical(@task, old @task) }
+pub type Pilot { pub readonly flight: Flight, pub readonly task: Task, pub readonly route: Route }
+  claim every method except [launch, advance, round_turning_point] { identical(@task, old @task) }
   claim every method except [set_hurry] {
     if @flight.is_hurrying { old @flight.is_hurrying }
   }
 
-pub fn Pilot.new(take flight: Flight, take task: Task) -> Pilot { Pilot { flight, task } }
+pub fn Pilot.new(take flight: Flight, take task: Task) -> Pilot {
+  Pilot { flight, task, route: Route() }
+}
 
 pub fn Pilot.parked_at(self) -> Field? {
   if @flight.phase is :parked(field) { field } else { none }
@@ -73,21 +60,12 @@ pub fn Pilot.turns_left(self) -> [TurningPoint] {
 
 // Whether the pilot has been sent somewhere that's still worth going to.
 pub fn Pilot.is_aimed(self, tick: Int) -> Bool {
-  @stops.first() is some(stop) and not stop.has_died(tick)
-}
-
-// How many of the stops the order would keep, which all come before what it gives.
-pub fn Pilot.stops_kept_by(self, order: Order) -> Int {
-  if order.is_addition() { @stops.size } else { 0 }
-}
-
-pub fn Pilot.is_too_full_for(self, order: Order) -> Bool {
-  order is :add(_) and @stops.size == max_stops
+  @route.first_stop() is some(stop) and not stop.has_died(tick)
 }
 
 // A flight is also circling as it leaves the tow or gives up a landing, wherever that may be.
 pub fn Pilot.is_climbing(self, now: Int) -> Bool {
-  some(:cloud(thermal)) = @stops.first() else return false
+  some(:cloud(thermal)) = @route.first_stop() else return false
   @flight.phase is :circling and thermal.is_rising(now) and @is_in(thermal, now + 1)
 }
 
@@ -103,67 +81,23 @@ pub fn Pilot.is_listening(self) -> Bool {
 pub fn Pilot.obey(edit self, order: Order) {
   claim @flight.fix == old @flight.fix and @flight.is_hurrying == old @flight.is_hurrying
   claim if old @is_flying() { has_answered(old self, self, order) }
-  claim if old @can_launch() { has_taken(old self, self, order) }
+  claim if old @can_launch() { has_taken(old @route, @route, order) }
 
   // An addition doesn't disturb a tow, a glide or a climb.
   claim if old @flight.phase is not :landing(_) { identical(@flight, old @flight) }
 
-  if not @is_listening() or @is_too_full_for(order) { return }
+  // A sixth stop changes nothing at all.
+  claim if order is :add(_) and old @route.stops().size == 5 { identical(self, old self) }
+
+  if not @is_listening() or @route.is_too_full_for(order) { return }
   @flight.break_off()
-  if not order.is_addition() { @added_fields.clear() }
-  match order {
-    :go_to(stop) => @stops = [stop]
-    :land_at(field) => (@stops, @bound_for) = ([], field)
-    :fly_task => (@stops, @bound_for) = ([], none)
-    :add(stop) => @stops.push(stop)
-    :land_after(field) => {
-      if not @stops.is_empty() {
-        @added_fields.push(AddedField { stops_before: @stops.size, replaced: @bound_for })
-      }
-
-      @bound_for = field
-    }
-  }
+  @route.apply(order)
 }
 
-// Takes back the newest field that no stop was added after, or else the last stop.
 pub fn Pilot.undo(edit self) {
-  claim identical(@flight, old @flight) and identical(@task, old @task)
-  claim if old @stops.is_empty() { identical(self, old self) }
-  claim if (old @added_fields).any(added => added.stops_before == old @stops.size) {
-    @stops == old @stops
-  } else {
-    @stops == (old @stops)[..max(0, old @stops.size - 1)] and @bound_for == old @bound_for
-  }
+  claim identical(@flight, old @flight) and has_undone(old @route, @route)
 
-  if @added_fields.find_last_where(added => added.stops_before == @stops.size) is some(newest) {
-    @bound_for = @added_fields.remove(newest).replaced
-  } else {
-    _ = @stops.pop()
-  }
-}
-
-// It's for when stops go. `left_of` says how many are left of that many at the front of the route.
-fn recounted(fields: [AddedField], left_of: fn(Int) -> Int) -> List<AddedField> {
-  fields
-    .map(added => AddedField { ..added, stops_before: left_of(added.stops_before) })
-    .filter(added => added.stops_before > 0)
-}
-
-// This is why a recount never comes to more stops than are left.
-proof fn front_keeps_no_more(stops: [Stop], is_kept: fn(Stop) -> Bool) {
-  claim every first in 0..=stops.size {
-    stops[..first].count(is_kept) <= stops.filter(is_kept).size
-  }
-
-  prove every first in 0..=stops.size { stops[..first].count(is_kept) <= stops.count(is_kept) } by {
-    count_join(stops[..first], stops[first..], is_kept)
-  }
-}
-
-fn Pilot.drop_first(edit self, count: Int) {
-  @added_fields = recounted(@added_fields, first => first - count)
-  @stops.remove_range(0, count)
+  @route.undo()
 }
 
 pub fn Pilot.set_hurry(edit self, is_on: Bool) {
@@ -175,8 +109,8 @@ pub fn Pilot.set_hurry(edit self, is_on: Bool) {
 pub spec fn has_only_set_hurry(before: Pilot, now: Pilot, is_on: Bool) -> Bool {
   has_set_hurry(before.flight, now.flight, is_on)
     and identical(now.task, before.task)
-    and now.stops == before.stops
-    and now.bound_for == before.bound_for
+    and now.route.stops() == before.route.stops()
+    and now.route.field() == before.route.field()
 }
 
 // In the air, the only pilot who ignores an order is one who's landing with under 50 m of margin.
@@ -186,27 +120,15 @@ pub spec fn has_answered(before: Pilot, now: Pilot, order: Order) -> Bool {
     return identical(now, before)
   }
 
-  (now.flight.is_soaring() or now.flight.phase is :towed or before.is_too_full_for(order))
-    and has_taken(before, now, order)
-}
-
-// Nobody takes a sixth stop.
-pub spec fn has_taken(before: Pilot, now: Pilot, order: Order) -> Bool {
-  if order is :add(_) and before.stops.size == 5 { return identical(now, before) }
-  match order {
-    :go_to(stop) => now.stops == [stop] and now.bound_for == before.bound_for
-    :land_at(field) => now.stops.is_empty() and now.bound_for == field
-    :fly_task => now.stops.is_empty() and now.bound_for is none
-    :add(stop) => now.stops == before.stops + [stop] and now.bound_for == before.bound_for
-    :land_after(field) => now.stops == before.stops and now.bound_for == field
-  }
+  (now.flight.is_soaring() or now.flight.phase is :towed or before.route.is_too_full_for(order))
+    and has_taken(before.route, now.route, order)
 }
 
 // A task has to be done in one flight, so each launch starts it afresh.
 pub fn Pilot.launch(edit self) {
   proved require @can_launch()
   claim @flight.phase is :towed and @task.points == old @task.points and @task.rounded.is_empty()
-  claim @stops == old @stops and @bound_for == old @bound_for
+  claim identical(@route, old @route)
 
   @flight.launch()
   @task = Task(@task.points)
@@ -215,9 +137,9 @@ pub fn Pilot.launch(edit self) {
 // Tow's choice takes the place of a first cloud that has died, and the rest of the route follows.
 pub fn Pilot.take_first_cloud(edit self, choice: Thermal?) {
   if choice is some(thermal) {
-    @stops = [:cloud(thermal)] + @stops[min(1, @stops.size)..]
-  } else if not @stops.is_empty() {
-    @drop_first(1)
+    @route.replace_first_stop(:cloud(thermal))
+  } else {
+    @route.drop_first_stop()
   }
 }
 
@@ -232,16 +154,19 @@ pub fn Pilot.advance(edit self, tick: Int) -> List<News> {
     identical(@flight, making_for(old @flight, stop, tick))
   }
 
-  claim if old @stop_due(tick) is not none and @flight.phase is :landing(_) { @is_diverting() }
-  claim if old @is_flying() { @stops == still_to_do(old self, self, tick) }
+  claim if old @stop_due(tick) is not none and @flight.phase is :landing(_) | :parked(_) {
+    @is_diverting()
+  }
+
+  claim if old @is_flying() { @route.stops() == still_to_do(old self, self, tick) }
 
   // A field that they were sent to holds for the whole flight, and not for the next.
   claim if old @is_flying() {
-    @bound_for == if @is_flying() { old @bound_for } else { none }
+    @route.field() == if @is_flying() { old @route.field() } else { none }
   }
 
   claim if old @is_flying() {
-    has_reported(old self, self, tick)
+    has_counted_turn(old self, self, tick)
   } else {
     identical(self, old self)
   }
@@ -251,19 +176,21 @@ pub fn Pilot.advance(edit self, tick: Int) -> List<News> {
   match @flight.phase {
     :parked(_) => return news
     :towed => {
-      @strike_off(tick)
+      @route.strike_off_dead_clouds(tick)
       @flight.follow_tug(@target(tick))
     }
     :landing(_) => @flight.continue_landing()
     :gliding(_, _) | :circling => news = @fly_route(tick)
   }
 
-  news + @report(was_soaring, tick)
+  news.append(@round_turning_point(tick))
+  @clear_route_for_landing()
+  news + @landing_calls(was_soaring)
 }
 
 fn Pilot.fly_route(edit self, tick: Int) -> List<News> {
   proved require @flight.is_soaring()
-  claim @flight.phase is not :towed and @bound_for == old @bound_for
+  claim @flight.phase is not :towed and @route.field() == old @route.field()
   claim keeps_hurry(old @flight, @flight)
   claim has_soared(old self, old @stop_due(tick), @flight, tick)
   claim lands_with_reason(old self, @flight)
@@ -272,13 +199,16 @@ fn Pilot.fly_route(edit self, tick: Int) -> List<News> {
     identical(@flight, making_for(old @flight, stop, tick))
   }
 
-  claim if old @stop_due(tick) is not none and @flight.phase is :landing(_) { @is_diverting() }
-  claim @stops == survivors((old @stops)[stops_ended(old self, tick)..], tick)
+  claim if old @stop_due(tick) is not none and @flight.phase is :landing(_) | :parked(_) {
+    @is_diverting()
+  }
 
-  ended = @stops_done(tick)
-  news = calls_on_leaving(@stops[..ended], tick)
-  @drop_first(ended)
-  @strike_off(tick)
+  claim @route.stops() == survivors((old @route.stops())[stops_ended(old self, tick)..], tick)
+
+  done = @stops_done(tick)
+  news = calls_on_leaving(done, tick)
+  @route.drop_first_stops(done.size)
+  @route.strike_off_dead_clouds(tick)
   @soar(tick)
   news
 }
@@ -294,41 +224,44 @@ fn calls_on_leaving(stops: [Stop], tick: Int) -> List<News> {
   news
 }
 
-// Notes where the tick has taken the glider, and says what's new.
-fn Pilot.report(edit self, was_soaring: Bool, tick: Int) -> List<News> {
-  claim identical(@flight, old @flight) and has_reported(old self, self, tick)
-  claim @bound_for == if @is_flying() { old @bound_for } else { none }
-  claim @stops
-    == if @flight.phase is :landing(_) { [] } else { unrounded(old @stops, old @task, @task) }
+// Rounds the next turning point if the glider is now in its zone, and strikes it off the route.
+fn Pilot.round_turning_point(edit self, tick: Int) -> List<News> {
+  claim identical(@flight, old @flight) and has_counted_turn(old self, self, tick)
+  claim @route.stops() == unrounded(old @route.stops(), old @task, @task)
+  claim @route.field() == old @route.field()
 
-  var news = List<News>()
   done = @task.rounded.size
   @task.pass_over(@flight.fix.at, tick)
-  if @task.rounded.size > done {
-    news.push(:rounded(@task.points[done].name))
-    turn = Stop.turn(@task.points[done])
-    proof front_keeps_no_more(@stops, stop => stop != turn)
-    @added_fields = recounted(@added_fields, first => @stops[..first].count(stop => stop != turn))
-    @stops.retain(stop => stop != turn)
-  }
+  if @task.rounded.size == done { return [] }
+  @route.strike_off_turn(@task.points[done])
+  [:rounded(@task.points[done].name)]
+}
 
-  if was_soaring and @flight.phase is :landing(landing) {
-    field = landing.approach.field
-    news.push(if landing.is_diversion { :diverting(field) } else { :final_glide(field) })
-  }
+// A landing clears the stops as it begins, and the field once it's over.
+fn Pilot.clear_route_for_landing(edit self) {
+  claim identical(@flight, old @flight)
+  claim @route.stops()
+    == if @flight.phase is :landing(_) | :parked(_) { [] } else { old @route.stops() }
+  claim @route.field() == if @is_flying() { old @route.field() } else { none }
 
-  if @flight.phase is :landing(_) { (@stops, @added_fields) = ([], []) }
-  if @flight.phase is :parked(field) {
-    news.push(:landed(field))
-    @bound_for = none
-  }
+  if @flight.phase is :landing(_) { @route.clear_stops() }
+  if @flight.phase is :parked(_) { @route = Route() }
+}
 
-  news
+fn Pilot.landing_calls(self, was_soaring: Bool) -> List<News> {
+  match @flight.phase {
+    :landing(landing) if was_soaring => {
+      field = landing.approach.field
+      [if landing.is_diversion { :diverting(field) } else { :final_glide(field) }]
+    }
+    :parked(field) => [:landed(field)]
+    else => []
+  }
 }
 
 // Wherever a tick takes the glider counts toward the task, whether it's on tow, gliding, circling
 // or landing.
-pub spec fn has_reported(before: Pilot, now: Pilot, tick: Int) -> Bool {
+pub spec fn has_counted_turn(before: Pilot, now: Pilot, tick: Int) -> Bool {
   has_passed_over(before.task, now.task, Rounding { at: now.flight.fix.at, tick })
 }
 
@@ -336,9 +269,12 @@ pub spec fn has_reported(before: Pilot, now: Pilot, tick: Int) -> Bool {
 // pilot is on tow, and then any later cloud that has died and any turning point that it rounds. A
 // landing has none.
 spec fn still_to_do(before: Pilot, now: Pilot, tick: Int) -> [Stop] {
-  if now.flight.phase is :landing(_) { return [] }
-  if before.flight.phase is :landing(_) { return unrounded(before.stops, before.task, now.task) }
-  unrounded(survivors(before.stops[stops_ended(before, tick)..], tick), before.task, now.task)
+  if now.flight.phase is :landing(_) | :parked(_) { return [] }
+  unrounded(
+    survivors(before.route.stops()[stops_ended(before, tick)..], tick),
+    before.task,
+    now.task,
+  )
 }
 
 spec fn unrounded(stops: [Stop], before: Task, now: Task) -> [Stop] {
@@ -350,19 +286,19 @@ spec fn unrounded(stops: [Stop], before: Task, now: Task) -> [Stop] {
 // could.
 pub proof fn skips_no_stop(pilot: Pilot, index: Int, tick: Int) {
   require pilot.flight.is_soaring() or pilot.flight.phase is :towed
-  require 0 <= index < pilot.stops.size
+  require 0 <= index < pilot.route.stops().size
 
-  spec stop = pilot.stops[index]
+  spec stop = pilot.route.stops()[index]
   claim if advanced(pilot, tick) returns now
       and not now.is_diverting()
-      and not now.stops.has(stop) {
+      and not now.route.stops().has(stop) {
     is_done(stop, pilot.flight.fix, none, tick) or is_done(stop, now.flight.fix, none, tick)
   }
 
   ended = stops_ended(pilot, tick)
   if index >= ended and not stop.has_died(tick) {
-    prove pilot.stops[ended..][index - ended] == stop
-    prove survivors(pilot.stops[ended..], tick).has(stop)
+    prove pilot.route.stops()[ended..][index - ended] == stop
+    prove survivors(pilot.route.stops()[ended..], tick).has(stop)
     prove pilot.stop_due(tick) is not none
   }
 }
@@ -371,28 +307,28 @@ pub proof fn skips_no_stop(pilot: Pilot, index: Int, tick: Int) {
 // longer route flies the same tick, and still has the other's stops first, so it holds at the next.
 pub proof fn adding_changes_nothing(pilot: Pilot, longer: Pilot, added: [Stop], tick: Int) {
   require identical(longer.flight, pilot.flight) and identical(longer.task, pilot.task)
-  require longer.stops == pilot.stops + added and pilot.stop_due(tick) is not none
+  require longer.route.stops() == pilot.route.stops() + added and pilot.stop_due(tick) is not none
   claim if advanced(pilot, tick) returns now and advanced(longer, tick) returns also {
     identical(also.flight, now.flight)
       and identical(also.task, now.task)
-      and also.stops.starts_with(now.stops)
+      and also.route.stops().starts_with(now.route.stops())
   }
 
   ended = stops_ended(pilot, tick)
-  prove every i in 0..=ended { longer.stops[i] == pilot.stops[i] }
+  prove every i in 0..=ended { longer.route.stops()[i] == pilot.route.stops()[i] }
   prove stops_ended(longer, tick) == ended
 
   // The same stop is due for both, and a tick toward it depends on nothing else.
   prove longer.stop_due(tick) == pilot.stop_due(tick)
-  prove longer.stops[ended..][1..] == pilot.stops[ended..][1..] + added
-  prove survivors(longer.stops[ended..], tick)
-    == survivors(pilot.stops[ended..], tick) + added.filter(stop => not stop.has_died(tick))
+  prove longer.route.stops()[ended..][1..] == pilot.route.stops()[ended..][1..] + added
+  prove survivors(longer.route.stops()[ended..], tick)
+    == survivors(pilot.route.stops()[ended..], tick) + added.filter(stop => not stop.has_died(tick))
 }
 
 // Stops are flown in the order given, so the one that's due is the first that isn't done.
 spec fn Pilot.stop_due(self, tick: Int) -> Stop? {
   if @flight.is_soaring() or @flight.phase is :towed {
-    @stops.get(stops_ended(self, tick))
+    @route.stops().get(stops_ended(self, tick))
   } else {
     none
   }
@@ -401,8 +337,9 @@ spec fn Pilot.stop_due(self, tick: Int) -> Stop? {
 // A tow keeps to its first stop until the release.
 spec fn stops_ended(pilot: Pilot, tick: Int) -> Int {
   if pilot.flight.phase is :towed { return 0 }
-  pilot.stops.find_where(stop => not is_done(stop, pilot.flight.fix, pilot.task.next(), tick))
-    else pilot.stops.size
+  pilot.route.stops()
+      .find_where(stop => not is_done(stop, pilot.flight.fix, pilot.task.next(), tick))
+    else pilot.route.stops().size
 }
 
 // The turning point that's `next` goes as it's rounded, and not here.
@@ -458,7 +395,7 @@ spec fn has_soared(pilot: Pilot, due: Stop?, now: Flight, tick: Int) -> Bool {
 spec fn lands_with_reason(pilot: Pilot, now: Flight) -> Bool {
   if now.phase is :landing(landing) and not landing.is_diversion {
     field = landing.approach.field
-    pilot.bound_for == field
+    pilot.route.field() == field
       or (field == now.world.home() and pilot.task.rounded.size == pilot.task.points.size)
   }
 }
@@ -477,17 +414,21 @@ spec fn climbs_only_in_lift(pilot: Pilot, now: Flight, tick: Int) -> Bool {
 // The place that the pilot is making for.
 pub fn Pilot.target(self, tick: Int) -> Point {
   if @flight.phase is :landing(landing) { return landing.approach.field.at }
-  @stops.first()?.at(tick) else @goal()
+  @route.first_stop()?.at(tick) else @goal()
 }
 
 // Where the pilot presses on to, after their stops.
 fn Pilot.goal(self) -> Point {
-  @bound_for?.at else @task.next()?.at else @flight.world.home().at
+  @route.field()?.at else @task.next()?.at else @flight.world.home().at
 }
 
 // The field to land at, once there's nowhere else to go first.
 fn Pilot.destination(self) -> Field? {
-  if @bound_for is none and @task.next() is none { @flight.world.home() } else { @bound_for }
+  if @route.field() is none and @task.next() is none {
+    @flight.world.home()
+  } else {
+    @route.field()
+  }
 }
 
 fn Pilot.is_in(self, thermal: Thermal, tick: Int) -> Bool {
@@ -499,36 +440,23 @@ fn Pilot.lift_in(self, thermal: Thermal) -> Int {
   min(thermal.lift(), thermal.top - @flight.fix.height + @flight.wing.sink())
 }
 
-// A later cloud that has died goes without a call.
-pub fn Pilot.strike_off(edit self, tick: Int) {
-  claim is_same_but_for_stops(old self, self) and @stops == survivors(old @stops, tick)
+// It's for a pilot who's waiting. One who's flying does it as part of each tick.
+pub fn Pilot.strike_off_dead_clouds(edit self, tick: Int) {
+  claim identical(@flight, old @flight) and @route.field() == old @route.field()
+  claim @route.stops() == survivors(old @route.stops(), tick)
 
-  if @stops.size > 1 {
-    proof front_keeps_no_more(@stops[1..], stop => not stop.has_died(tick))
-    @added_fields = recounted(@added_fields, first => {
-      1 + @stops[1..first].count(stop => not stop.has_died(tick))
-    })
-
-    @stops = @stops[..1] + @stops[1..].filter(stop => not stop.has_died(tick))
-  }
+  @route.strike_off_dead_clouds(tick)
 }
 
-spec fn survivors(stops: [Stop], tick: Int) -> [Stop] {
-  if stops.size <= 1 { return stops }
-  stops[..1] + stops[1..].filter(stop => not stop.has_died(tick))
-}
+// The stops at the front of the route that are done.
+fn Pilot.stops_done(self, tick: Int) -> List<Stop> {
+  claim if @flight.is_soaring() { result == @route.stops()[..stops_ended(self, tick)] }
 
-spec fn is_same_but_for_stops(before: Pilot, now: Pilot) -> Bool {
-  identical(now.flight, before.flight)
-    and identical(now.task, before.task)
-    and now.bound_for == before.bound_for
-}
-
-// How many stops are done, counting from the front.
-fn Pilot.stops_done(self, tick: Int) -> Int {
-  claim if @flight.is_soaring() { result == stops_ended(self, tick) }
-
-  @stops.find_where(stop => not @is_done_with(stop, tick)) else @stops.size
+  // On most ticks there are none, so the list isn't worth making.
+  if not (@route.first_stop() is some(first) and @is_done_with(first, tick)) { return [] }
+  var stops = @route.stops()
+  stops.truncate(stops.find_where(stop => not @is_done_with(stop, tick)) else stops.size)
+  stops
 }
 
 fn Pilot.is_done_with(self, stop: Stop, tick: Int) -> Bool {
@@ -546,15 +474,19 @@ fn Pilot.is_done_with(self, stop: Stop, tick: Int) -> Bool {
 
 fn Pilot.soar(edit self, tick: Int) {
   proved require @flight.is_soaring()
-  claim @flight.phase is not :towed and @bound_for == old @bound_for and @stops == old @stops
+  claim @flight.phase is not :towed and identical(@route, old @route)
   claim lands_with_reason(old self, @flight)
   claim keeps_hurry(old @flight, @flight)
-  claim has_soared(old self, @stops.first(), @flight, tick)
-  claim if @stops.first() is some(stop) { identical(@flight, making_for(old @flight, stop, tick)) }
+  claim has_soared(old self, @route.first_stop(), @flight, tick)
+  claim if @route.first_stop() is some(stop) {
+    identical(@flight, making_for(old @flight, stop, tick))
+  }
 
-  if @stops.first() is some(:cloud(thermal)) and @is_in(thermal, tick) {
+  if @route.first_stop() is some(:cloud(thermal)) and @is_in(thermal, tick) {
     @flight.circle(@lift_in(thermal))
-  } else if @stops.is_empty() and @destination() is some(field) and @flight.try_to_land(field) {
+  } else if not @route.has_stops()
+      and @destination() is some(field)
+      and @flight.try_to_land(field) {
     @flight.continue_landing()
   } else {
     @flight.glide_toward(@target(tick))

@@ -75,7 +75,7 @@ test "a pilot who's landing takes orders with 50 m of margin, but not with a cen
   var pilot = Pilot(flight, Task([]))
   pilot.obey(:go_to(:place(strip.at)))
   expect pilot.flight.is_soaring() == takes_orders
-  expect (not pilot.stops.is_empty()) == takes_orders
+  expect (pilot.route.has_stops()) == takes_orders
 }
 
 test "a pilot who's told to land still means to after a climb" {

@@ -47,11 +47,11 @@ fn Paper.write(edit self, order: Order) {
 
 fn Paper.cross_out(edit self, pilot: Pilot) {
   // Tow's choice goes on the first line, over any cloud that was there.
-  if pilot.stops.first() == :cloud(tows_choice) {
+  if pilot.route.first_stop() == :cloud(tows_choice) {
     @lines = [:stop(:cloud(tows_choice))] + @lines[min(1, @lines.size)..]
   }
 
-  @lines.retain(line => if line is :stop(stop) { pilot.stops.has(stop) } else { true })
+  @lines.retain(line => if line is :stop(stop) { pilot.route.stops().has(stop) } else { true })
   @settle()
 }
 
@@ -101,6 +101,7 @@ test "Undo takes back whatever the model wrote last, as stops come and go" {
       }
     }
 
-    expect (day.pilots[1].stops, day.pilots[1].bound_for) == (paper.stops(), paper.field())
+    expect (day.pilots[1].route.stops(), day.pilots[1].route.field())
+      == (paper.stops(), paper.field())
   }
 }

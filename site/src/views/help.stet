@@ -93,13 +93,14 @@ fn advice() -> Text? {
     return "{game.members[pilot].title} will have to divert at the cross. Find a cloud, quickly!"
   }
 
-  if game.day.pilots.find_where(pilot => pilot.flight.is_soaring() and pilot.stops.is_empty())
+  if game.day.pilots.find_where(pilot => pilot.flight.is_soaring() and not pilot.route.has_stops())
       is some(pilot) {
     return "{game.members[pilot].title} is sinking. Drag them to a white cloud that's on their way."
   }
 
-  if game.day.pilots.find_where(pilot => pilot.flight.is_soaring() and pilot.stops.size == 1)
-      is some(pilot) {
+  if game.day.pilots.find_where(
+    pilot => pilot.flight.is_soaring() and pilot.route.stop_count() == 1
+  ) is some(pilot) {
     name = game.members[pilot].title
     return "Plan ahead. Select {name}, and drag the + to add the next stop to their route."
   }

@@ -39,7 +39,7 @@ live scene = (
   aiming.pending,
 )
 
-live stops = game.day.pilots.map(pilot => pilot.stops)
+live stops = game.day.pilots.map(pilot => pilot.route.stops())
 live hurrying = game.day.pilots.map(pilot => pilot.flight.is_hurrying)
 
 type Layer = air | labels

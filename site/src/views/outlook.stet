@@ -8,11 +8,11 @@ import ./barogram { Barogram, Span }
 pub view Outlook() {
   pilot = game.day.pilots[game.selected]
 
-  if not pilot.is_flying() and pilot.stops.is_empty() { return }
+  if not pilot.is_flying() and not pilot.route.has_stops() { return }
 
   (now, member) = (game.day.tick, game.members[game.selected])
   way = aiming.preview else game.selected_way
-  has_route = not pilot.stops.is_empty() or aiming.preview is not none
+  has_route = pilot.route.has_stops() or aiming.preview is not none
   length = max(minutes(22), if has_route { way.start + way.ticks() + minutes(1) - now } else { 0 })
   step = minutes(if length > minutes(50) { 20 } else { 10 })
   span = Span { from: now - minutes(8), to: now + length, step }

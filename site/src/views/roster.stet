@@ -31,7 +31,7 @@ view Card(index: Int) {
         {member.title}
       </button>
       <span class="doing">{words.status(game.day, index)}</span>
-      if not pilot.stops.is_empty() {
+      if pilot.route.has_stops() {
         <button class="small undo" aria-label="{member.title}: Undo" on.click={game.undo(index)}>
           "Undo"
         </button>
@@ -78,7 +78,7 @@ view Command(index: Int) {
 
 // A pilot who's sinking with nowhere to stop is the one to see to next.
 view Stops(pilot: Pilot) {
-  count = pilot.stops.size
+  count = pilot.route.stop_count()
 
   <span
     class="stops"
@@ -113,7 +113,7 @@ view TaskLine(pilot: Pilot) {
         if i < done { "✓ " } {point.name}
       </span>
     }
-    if pilot.bound_for is some(field) {
+    if pilot.route.field() is some(field) {
       <strong class="bound-for">"Land at {field.name}"</strong>
     } else {
       <small>"{pilot.task.kilometers(vale.home.at)} km"</small>
