@@ -3,7 +3,9 @@ import ./clock { last_tow, minutes }
 import ./first_cloud { is_choice }
 import ./glide { ticks_between }
 import ./order { Order }
-import ./pilot { News, Pilot, has_answered, has_only_set_hurry, has_counted_turn }
+import ./pilot {
+  News, Pilot, advanced, has_answered, has_counted_turn, has_only_set_hurry, obeyed, undone,
+}
 import ./route { has_taken }
 import ./space { Fix, Point }
 import ./tow
@@ -210,24 +212,6 @@ pub fn Day.advance(edit self) {
   }
 
   @bring_tug_back()
-}
-
-// This lets a claim use `Pilot.advance`.
-pub fn advanced(take pilot: Pilot, tick: Int) -> Pilot {
-  _ = pilot.advance(tick)
-  pilot
-}
-
-// This lets a claim use `Pilot.obey`.
-fn obeyed(take pilot: Pilot, order: Order) -> Pilot {
-  pilot.obey(order)
-  pilot
-}
-
-// This lets a claim use `Pilot.undo`.
-fn undone(take pilot: Pilot) -> Pilot {
-  pilot.undo()
-  pilot
 }
 
 // This lets a claim use `launch_next`.

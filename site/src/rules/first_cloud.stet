@@ -1,7 +1,6 @@
 // The cloud that a tow makes for, when the player hasn't aimed it.
 import ./clock { minutes }
-import ./day { advanced }
-import ./pilot { Pilot }
+import ./pilot { Pilot, advanced }
 import ./space { Point, meter }
 import ./weather { Thermal }
 
