@@ -3,10 +3,7 @@ import ./clock { last_tow, minutes }
 import ./first_cloud { is_choice }
 import ./glide { ticks_between }
 import ./order { Order }
-import ./pilot {
-  News, Pilot, advanced, has_answered, has_counted_turn, has_only_set_hurry, obeyed, undone,
-}
-import ./route { has_taken }
+import ./pilot { News, Pilot, advanced, has_only_set_hurry, obeyed, undone }
 import ./space { Fix, Point }
 import ./tow
 import ./weather { Thermal }
@@ -80,15 +77,11 @@ pub fn Day.is_over(self) -> Bool {
 
 // An order to a pilot on the ground also puts them in the queue for a tow.
 pub fn Day.order(edit self, pilot: Int, order: Order) {
-  claim if old @pilots[pilot].is_flying() {
-    has_answered(old @pilots[pilot], @pilots[pilot], order)
+  // All that `Pilot.obey` claims holds for the day too, even for a pilot who's too low to listen.
+  claim if old @pilots[pilot].is_flying() or old @can_tow(pilot) {
+    identical(@pilots[pilot], obeyed(old @pilots[pilot], order))
   }
 
-  claim if old @can_tow(pilot) {
-    has_taken(old @pilots[pilot].route, @pilots[pilot].route, order)
-  }
-
-  claim if old @can_order(pilot) { identical(@pilots[pilot], obeyed(old @pilots[pilot], order)) }
   claim if has_finished(old @pilots[pilot]) { identical(self, old self) }
   claim changes_only(pilot, old @pilots, @pilots)
 
@@ -171,13 +164,10 @@ spec fn keeps_flights(before: Day, now: Day) -> Bool {
 }
 
 pub fn Day.advance(edit self) {
-  // No pilot who's in the air is left out of a tick, or has their task begun again.
   claim @tick == old @tick + 1 and @pilots.size == old @pilots.size
-  claim every i in 0..@pilots.size {
-    if (old @pilots)[i].is_flying() { has_counted_turn((old @pilots)[i], @pilots[i], @tick) }
-  }
 
-  // Each flies exactly one tick, so all that `Pilot.advance` claims holds for the day too.
+  // Everyone in the air flies exactly one tick, so all that `Pilot.advance` claims holds for the
+  // day too.
   claim every i in 0..@pilots.size {
     if (old @pilots)[i].is_flying() { identical(@pilots[i], advanced((old @pilots)[i], @tick)) }
   }
@@ -201,8 +191,7 @@ pub fn Day.advance(edit self) {
     invariant every i in pilot..before.size { identical(@pilots[i], before[i]) }
     invariant every i in 0..pilot {
       if before[i].is_flying() {
-        has_counted_turn(before[i], @pilots[i], @tick)
-          and identical(@pilots[i], advanced(before[i], @tick))
+        identical(@pilots[i], advanced(before[i], @tick))
       } else {
         identical(@pilots[i], before[i])
       }
@@ -239,8 +228,7 @@ pub fn Day.wind_up(edit self) {
 
 fn Day.fly(edit self, pilot: Int) {
   claim if old @pilots[pilot].is_flying() {
-    has_counted_turn(old @pilots[pilot], @pilots[pilot], @tick)
-      and identical(@pilots[pilot], advanced(old @pilots[pilot], @tick))
+    identical(@pilots[pilot], advanced(old @pilots[pilot], @tick))
   } else {
     identical(@pilots[pilot], old @pilots[pilot])
   }

@@ -90,7 +90,7 @@ spec fn climbs_only_in_lift(pilot: Pilot, now: Flight, tick: Int) -> Bool {
 
 // Wherever a tick takes the glider counts toward the task, whether it's on tow, gliding, circling
 // or landing.
-pub spec fn has_counted_turn(before: Pilot, now: Pilot, tick: Int) -> Bool {
+spec fn has_counted_turn(before: Pilot, now: Pilot, tick: Int) -> Bool {
   has_passed_over(before.task, now.task, Rounding { at: now.flight.fix.at, tick })
 }
 
