@@ -124,7 +124,7 @@ pub fn Flight.set_hurry(edit self, is_on: Bool) {
 // A pilot who's gliding or circling never refuses, and the glider stays just where it is.
 pub spec fn has_set_hurry(before: Flight, now: Flight, is_on: Bool) -> Bool {
   if before.phase is not :gliding(_, _) | :circling { return identical(now, before) }
-  now.is_hurrying == is_on and now.fix == before.fix and now.phase == before.phase
+  identical(now, Flight { ..before, is_hurrying: is_on })
 }
 
 // Hurry stays as it was until a diversion begins or the glider stops.

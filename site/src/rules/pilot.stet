@@ -84,7 +84,7 @@ pub fn Pilot.obey(edit self, order: Order) {
 
 // In the air, the only pilot who ignores an order is one who's landing with under 50 m of margin.
 // With that much, they give up the landing.
-pub spec fn has_answered(before: Pilot, now: Pilot, order: Order) -> Bool {
+spec fn has_answered(before: Pilot, now: Pilot, order: Order) -> Bool {
   if before.flight.phase is :landing(_) and not has_margin_for_orders(before.flight) {
     return identical(now, before)
   }
@@ -100,7 +100,7 @@ pub fn obeyed(take pilot: Pilot, order: Order) -> Pilot {
 }
 
 pub fn Pilot.undo(edit self) {
-  claim identical(@flight, old @flight) and has_undone(old @route, @route)
+  claim has_undone(old @route, @route) and identical(self, Pilot { ..old self, route: @route })
 
   @route.undo()
 }
@@ -117,11 +117,10 @@ pub fn Pilot.set_hurry(edit self, is_on: Bool) {
   @flight.set_hurry(is_on)
 }
 
+// It names no other part of a pilot, so it also covers any that's added later.
 pub spec fn has_only_set_hurry(before: Pilot, now: Pilot, is_on: Bool) -> Bool {
   has_set_hurry(before.flight, now.flight, is_on)
-    and identical(now.task, before.task)
-    and now.route.stops() == before.route.stops()
-    and now.route.field() == before.route.field()
+    and identical(now, Pilot { ..before, flight: now.flight })
 }
 
 // It's for a pilot who's waiting. One who's flying does it as part of each tick.
