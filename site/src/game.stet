@@ -6,7 +6,7 @@ import ./club/season { briefings }
 import ./club/vale
 import ./rules/clock { sunset }
 import ./rules/day { Day }
-import ./rules/forecast { route_ahead, way_ahead, way_along }
+import ./rules/forecast { next_leg, rest_of_route, whole_route_after_wait }
 import ./rules/order { Order }
 import ./rules/space { Point }
 
@@ -51,17 +51,17 @@ pub live outlines: List<List<Point>> = @day.pilots.map(pilot => {
   if pilot.is_flying() { pilot.flight.outline().map(corner => corner.at) } else { [] }
 })
 
-pub live forecasts = @day.pilots.map(pilot => way_ahead(pilot, @day.tick))
-pub live warnings = @forecasts.map(ahead => ahead.time_to_diversion())
+pub live next_legs = @day.pilots.map(pilot => next_leg(pilot, @day.tick))
+pub live warnings = @next_legs.map(leg => leg.time_to_diversion())
 
 // A whole route is too long to fly at every tick, so it's flown once for each order or selection.
 live selected_route = if @day_as_ordered is some(ordered) {
-  route_ahead(ordered, @selected)
+  whole_route_after_wait(ordered, @selected)
 } else {
   none
 }
 
-pub live selected_way = way_along(@selected_route, @forecasts[@selected])
+pub live selected_forecast = rest_of_route(@selected_route, @next_legs[@selected])
 
 pub live fields_in_reach =
   vale.fields.filter(field => @day.pilots[@selected].flight.can_reach(field))

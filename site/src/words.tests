@@ -1,12 +1,12 @@
 import random
 import ./rules/fixtures { above, club, off_tow, small_day, thermal_at }
-import ./rules/forecast { look_ahead, try_out }
+import ./rules/forecast { try_out, whole_route }
 import ./rules/space { km }
 
 fn verdict_on(order: Order) -> (Text, Bool) {
   var pilot = off_tow([km(1.0, 20.0)])
   pilot.obey(order)
-  found = verdict(pilot, order, look_ahead(pilot, 0))
+  found = verdict(pilot, order, whole_route(pilot, 0))
   (found.text, found.is_good)
 }
 
@@ -48,7 +48,7 @@ test "a turning point on the way doesn't make home look within reach" {
   // The glide to the club would cost 875 m.
   expect pilot.flight.fix == above(km(37.5, 20.0), 625)
   pilot.obey(:land_at(club))
-  expect verdict(pilot, :land_at(club), look_ahead(pilot, tick))
+  expect verdict(pilot, :land_at(club), whole_route(pilot, tick))
     == bad("Too low: would divert to Strip")
 }
 

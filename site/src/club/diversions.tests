@@ -1,7 +1,7 @@
 // Diversions over the real map, each on a fresh day with no order but Tow.
 import ../rules/clock { time_text }
 import ../rules/day { Day }
-import ../rules/forecast { try_out, way_ahead }
+import ../rules/forecast { next_leg, try_out }
 import ../rules/landing { approach_to }
 import ../rules/report { to_fetch }
 import ../rules/space { Fix, km, meter }
@@ -67,7 +67,7 @@ test "home is green when Ada passes it over, but her warning and her label say w
   day = until_margin_runs_out(start, ada)
   pilot = day.pilots[ada]
   expect pilot.flight.can_reach(vale.home)
-  expect way_ahead(pilot, day.tick).outcome.map(radio_call)
+  expect next_leg(pilot, day.tick).outcome.map(radio_call)
     == "No margin! Diverting to Norbury Strip."
   expect verdict(pilot, :land_at(vale.home), try_out(day, ada, :land_at(vale.home))).text
     == "Too low: would divert to Norbury Strip"

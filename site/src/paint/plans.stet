@@ -65,7 +65,7 @@ pub fn track(pen: Pen, samples: [Sample], color: Str, thickness: F64) {
 }
 
 // Dots along the way ahead, which end in a cross if that's where the margin runs out.
-pub fn way_ahead(pen: Pen, forecast: Forecast, color: Str, size: F64) {
+pub fn dots(pen: Pen, forecast: Forecast, color: Str, size: F64) {
   // Drawing from the far end keeps the dots still while the glider moves.
   path(pen, forecast.track.reversed().map(fix => spot_of(fix.at)))
   stroke(pen, color, 2.8 * size, dashes: [0.1, 7.0 * size])

@@ -56,12 +56,12 @@ pub fn Day.new(
 // The thermals whose clouds are in the sky now, including those that have stopped rising.
 pub fn Day.clouds(self) -> List<Thermal> { @thermals.filter(thermal => thermal.has_cloud(@tick)) }
 
-// Clears the sky of all but the cloud that Tow would choose for the pilot now, which makes it quick
-// to choose again. It's only for a copy of the day that orders are tried out on.
-pub fn Day.keep_only_choice(edit self, pilot: Int) {
-  if not @can_tow(pilot) { return }
+// A copy of the day whose sky has only the cloud that Tow would choose for the pilot now, which
+// makes it quick to choose again.
+pub fn Day.with_only_choice(self, pilot: Int) -> Day {
+  if not @can_tow(pilot) { return self }
   choice = first_cloud.choose(@pilots[pilot], @clouds(), @tick)
-  @thermals = Frozen.of(@thermals.filter(thermal => thermal == choice))
+  Day { ..self, thermals: Frozen.of(@thermals.filter(thermal => thermal == choice)) }
 }
 
 pub fn Day.can_tow(self, pilot: Int) -> Bool { @tick < last_tow and @pilots[pilot].can_launch() }

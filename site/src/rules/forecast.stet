@@ -24,9 +24,9 @@ pub data Forecast {
 // The pilot's height and task, as they press on from their last stop.
 pub data Finish { height: Int, task: Task }
 
-// Looks to the end of the pilot's stops, and on to any field that they're to land at. For a pilot
-// who's flying the task, it looks to the next turning point.
-pub fn look_ahead(take pilot: Pilot, now: Int) -> Forecast {
+// Flies to the end of the pilot's stops, and on to any field that they're to land at. For a pilot
+// who's flying the task, it flies to the next turning point.
+pub fn whole_route(take pilot: Pilot, now: Int) -> Forecast {
   var forecast = Forecast { start: now, track: [pilot.flight.fix] }
   var height = pilot.flight.fix.height
   last_stop = pilot.route.stops().last()
@@ -45,9 +45,9 @@ pub fn look_ahead(take pilot: Pilot, now: Int) -> Forecast {
   forecast
 }
 
-// The way that the page draws for a pilot, which is their next leg. It goes on past turning points
-// and stops to a diversion that's near, which would otherwise come with no warning.
-pub fn way_ahead(pilot: Pilot, now: Int) -> Forecast {
+// Flies only the next leg, which is cheap enough to do for everyone at every tick. It goes on past
+// turning points and stops to a diversion that's near, which would otherwise come with no warning.
+pub fn next_leg(pilot: Pilot, now: Int) -> Forecast {
   var forecast = Forecast { start: now, track: [pilot.flight.fix] }, later = copy pilot
   for _ in 0..warning_time {
     forecast.fly_a_tick(edit later)
@@ -60,19 +60,25 @@ pub fn way_ahead(pilot: Pilot, now: Int) -> Forecast {
   forecast
 }
 
-// The pilot's whole route, after any wait for a tow. It holds good until the next order.
-pub fn route_ahead(take day: Day, pilot: Int) -> Forecast? {
+// The whole route of a pilot who has one, after any wait for a tow. It holds good until the next
+// order.
+pub fn whole_route_after_wait(take day: Day, pilot: Int) -> Forecast? {
   if day.pilots[pilot].route.is_empty() { return none }
-  while day.queue.has(pilot) { day.advance() }
-  if day.pilots[pilot].is_flying() { look_ahead(day.pilots[pilot], day.tick) } else { none }
+  wait_for_tow(edit day, pilot)
+  if day.pilots[pilot].is_flying() { whole_route(day.pilots[pilot], day.tick) } else { none }
 }
 
-// What's left of a route, or else the pilot's way ahead, if that ends in a diversion or the route
-// is over.
-pub fn way_along(route: Forecast?, way: Forecast) -> Forecast {
-  whole = route else return way
-  flown = max(0, way.start - whole.start)
-  if way.is_diversion() or flown >= whole.ticks() { return way }
+// The pilot is then in the air, unless tows ended first.
+fn wait_for_tow(edit day: Day, pilot: Int) {
+  while day.queue.has(pilot) { day.advance() }
+}
+
+// What's left of a route that was forecast earlier, as the pilot's next leg begins. It's just that
+// leg if it ends in a diversion, or if the route is over.
+pub fn rest_of_route(route: Forecast?, leg: Forecast) -> Forecast {
+  whole = route else return leg
+  flown = max(0, leg.start - whole.start)
+  if leg.is_diversion() or flown >= whole.ticks() { return leg }
   Forecast { ..whole, start: whole.start + flown, track: whole.track[flown..] }
 }
 
@@ -106,32 +112,41 @@ pub fn Forecast.time_to_diversion(self) -> Int? {
   if @is_diversion() and @ticks() <= warning_time { @ticks() } else { none }
 }
 
-// The day as it will be when it's the pilot's turn for a tow, or when tows have ended. That doesn't
-// depend on where they're sent, so an order that's tried out on it comes out the same.
+// A copy of the day to try out the pilot's orders on, as it will be when it's their turn for a tow,
+// or when tows have ended. That doesn't depend on where they're sent, so an order comes out the
+// same on it as on the day itself.
 pub fn after_queueing(take day: Day, pilot: Int) -> Day {
   if day.can_tow(pilot) and not day.queue.has(pilot) { day.order(pilot, :fly_task) }
   while day.queue.find(pilot) is some(place) and (place > 0 or day.tug != :ready) { day.advance() }
-  if day.queue.has(pilot) and day.pilots[pilot].route.first_stop()?.has_died(day.tick) == true {
-    day.keep_only_choice(pilot)
-  }
 
-  day
+  // Tow would replace a dead first cloud again for every addition that's tried.
+  needs_choice =
+    day.queue.has(pilot) and day.pilots[pilot].route.first_stop()?.has_died(day.tick) == true
+  if needs_choice { day.with_only_choice(pilot) } else { day }
 }
 
 // What would come of an order, after any wait for a tow. It's none if the pilot wouldn't take it,
 // or if the tow would come too late.
 pub fn try_out(take day: Day, pilot: Int, order: Order) -> Forecast? {
   if not day.can_order(pilot) or day.pilots[pilot].route.is_too_full_for(order) { return none }
-  is_first = day.pilots[pilot].route.stops_kept_by(order) == 0
+  is_first_stop = day.pilots[pilot].route.stops_kept_by(order) == 0
 
-  // A later cloud that has died would be struck off. For a first one, this saves Tow from choosing
-  // another, for a flight that won't be shown.
-  if not has_died(order, day.tick) { day.order(pilot, order) } else if is_first { return none }
-  while day.queue.has(pilot) { day.advance() }
-  if not day.pilots[pilot].is_flying() or (is_first and has_died(order, day.tick)) { return none }
-  var forecast = look_ahead(day.pilots[pilot], day.tick)
-  if has_died(order, day.tick) { forecast.climbed = 0 }
-  forecast
+  // A cloud that has died already isn't ordered. A later one would just be struck off, and Tow
+  // would replace a first one, for a flight that won't be shown.
+  is_dead_already = is_for_dead_cloud(order, day.tick)
+  if is_dead_already and is_first_stop { return none }
+  if not is_dead_already { day.order(pilot, order) }
+
+  wait_for_tow(edit day, pilot)
+  if not day.pilots[pilot].is_flying() { return none }
+
+  // If it's dead by the launch, any climb on the route is in some other cloud.
+  is_dead_by_launch = is_for_dead_cloud(order, day.tick)
+  if is_dead_by_launch and is_first_stop { return none }
+  forecast = whole_route(day.pilots[pilot], day.tick)
+  if is_dead_by_launch { Forecast { ..forecast, climbed: 0 } } else { forecast }
 }
 
-fn has_died(order: Order, tick: Int) -> Bool { order.stop() is some(stop) and stop.has_died(tick) }
+fn is_for_dead_cloud(order: Order, tick: Int) -> Bool {
+  order.stop() is some(stop) and stop.has_died(tick)
+}

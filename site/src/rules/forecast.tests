@@ -5,7 +5,7 @@ import ./space { km, meter }
 import ./world { Wind }
 
 test "it sees where the margin will run out" {
-  forecast = look_ahead(off_tow([km(1.0, 20.0)]), 0)
+  forecast = whole_route(off_tow([km(1.0, 20.0)]), 0)
   expect forecast.outcome == :diverting(club) and forecast.ticks() == 58
   expect forecast.track[57] == above(km(14.3, 20.0), 435)
 }
@@ -16,21 +16,21 @@ test "it sees how much of a climb is left in a thermal" {
     each((1000, 915, News.topped_out), (38, 80, News.lift_died), (20, 0, News.lift_died))
   var pilot = off_tow([km(1.0, 20.0)])
   pilot.obey(:go_to(:cloud(thermal_at(km(17.0, 20.0), ends: ends))))
-  forecast = look_ahead(pilot, 0)
+  forecast = whole_route(pilot, 0)
   expect forecast.climbed == climbed * meter and forecast.outcome == outcome
 }
 
 test "a turning point on the way doesn't cut a stop's forecast short" {
   var pilot = off_tow([km(18.0, 20.0), km(1.0, 20.0)])
   pilot.obey(:go_to(:place(km(16.0, 20.0))))
-  forecast = look_ahead(pilot, 0)
+  forecast = whole_route(pilot, 0)
   expect forecast.outcome is none and forecast.track[40] == above(km(16.0, 20.0), 520)
 }
 
 test "the flight goes just as it was forecast" (wind: Wind, east: u8, ends: u8) {
   var pilot = off_tow([km(1.0, 20.0)], wind: wind)
   pilot.obey(:go_to(:cloud(thermal_at(km(F64(east) / 6.0, 21.0), ends: ends, wind: wind))))
-  forecast = look_ahead(pilot, 7)
+  forecast = whole_route(pilot, 7)
   for flown, fix in forecast.track {
     expect pilot.flight.fix == fix
     _ = pilot.advance(8 + flown)
@@ -38,8 +38,8 @@ test "the flight goes just as it was forecast" (wind: Wind, east: u8, ends: u8) 
 }
 
 test "a diversion is warned of, even if it's just beyond a turning point" {
-  expect way_ahead(off_tow([km(13.0, 20.0), km(1.0, 20.0)]), 0).time_to_diversion() == 58
-  expect way_ahead(off_tow([km(13.0, 20.0)]), 0).time_to_diversion() is none
+  expect next_leg(off_tow([km(13.0, 20.0), km(1.0, 20.0)]), 0).time_to_diversion() == 58
+  expect next_leg(off_tow([km(13.0, 20.0)]), 0).time_to_diversion() is none
 }
 
 test "a diversion that's within six minutes is warned of and drawn, whatever comes before it" {
@@ -61,7 +61,7 @@ test "a diversion that's within six minutes is warned of and drawn, whatever com
   }
 
   for now, before in earlier {
-    (ahead, ticks_left) = (way_ahead(before, now), earlier.size - now)
+    (ahead, ticks_left) = (next_leg(before, now), earlier.size - now)
     expect ahead.time_to_diversion() == if ticks_left <= 90 { ticks_left } else { none }
     if ticks_left <= 90 {
       expect ahead.is_diversion() and ahead.end() == pilot.flight.fix
@@ -97,13 +97,13 @@ test "a route that's flown once is still right at every later tick, on the groun
   }
 
   if each(true, false) { day.order(1, :land_after(club)) }
-  route = route_ahead(day, 1)
+  route = whole_route_after_wait(day, 1)
   while day.queue.has(1) or day.pilots[1].is_flying() {
-    way = way_ahead(day.pilots[1], day.tick)
-    (kept, fresh) = (way_along(route, way), way_along(route_ahead(day, 1), way))
+    leg = next_leg(day.pilots[1], day.tick)
+    (kept, fresh) = (rest_of_route(route, leg), rest_of_route(whole_route_after_wait(day, 1), leg))
     expect (kept.start, kept.track, kept.outcome) == (fresh.start, fresh.track, fresh.outcome)
     expect kept.start == if day.queue.has(1) { 90 } else { day.tick }
-    if way.time_to_diversion() is not none { expect kept == way }
+    if leg.time_to_diversion() is not none { expect kept == leg }
     day.advance()
   }
 }

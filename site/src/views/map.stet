@@ -31,8 +31,8 @@ live scene = (
   game.day.tick,
   game.part_tick,
   game.selected,
-  game.forecasts,
-  game.selected_way,
+  game.next_legs,
+  game.selected_forecast,
   @stops,
   @hurrying,
   aiming.aim,
@@ -78,7 +78,7 @@ fn paint_air(pen: Pen, size: F64) {
     places.field(pen, field, game.fields_in_reach.has(field), size)
   }
 
-  paint_ways_ahead(pen, size)
+  paint_dots(pen, size)
   paint_aircraft(pen, moment, size)
 }
 
@@ -181,14 +181,14 @@ fn paint_calls(pen: Pen, size: F64) {
 }
 
 // A pilot who's being aimed shows the way that they'd go, in place of the way that they're going.
-fn paint_ways_ahead(pen: Pen, size: F64) {
+fn paint_dots(pen: Pen, size: F64) {
   if aiming.target() is some(target) { plans.aim_line(pen, aiming.origin(), target, size) }
 
   for i, member in game.members {
     if i == game.selected {
-      plans.way_ahead(pen, aiming.preview else game.selected_way, member.color, size)
+      plans.dots(pen, aiming.preview else game.selected_forecast, member.color, size)
     } else {
-      plans.way_ahead(pen, game.forecasts[i], member.color, size)
+      plans.dots(pen, game.next_legs[i], member.color, size)
     }
   }
 }

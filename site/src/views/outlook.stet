@@ -11,12 +11,19 @@ pub view Outlook() {
   if not pilot.is_flying() and not pilot.route.has_stops() { return }
 
   (now, member) = (game.day.tick, game.members[game.selected])
-  way = aiming.preview else game.selected_way
+  forecast = aiming.preview else game.selected_forecast
   has_route = pilot.route.has_stops() or aiming.preview is not none
-  length = max(minutes(22), if has_route { way.start + way.ticks() + minutes(1) - now } else { 0 })
+  length = max(
+    minutes(22),
+    if has_route { forecast.start + forecast.ticks() + minutes(1) - now } else { 0 },
+  )
   step = minutes(if length > minutes(50) { 20 } else { 10 })
   span = Span { from: now - minutes(8), to: now + length, step }
-  ahead = List.filled_by(way.track.size, i => Sample { tick: way.start + i, fix: way.track[i] })
+  ahead = List.filled_by(forecast.track.size, i => Sample {
+    tick: forecast.start + i,
+    fix: forecast.track[i],
+  })
+
   flown = if pilot.is_flying() {
     game.day.traces[game.selected].filter(sample => sample.tick >= span.from - minutes(1))
       + [ahead[0]]
@@ -41,8 +48,8 @@ pub view Outlook() {
         "Cloudbase"
       </text>
       <circle
-        cx={span.x(way.start)}
-        cy={barogram.y(way.track[0].height)}
+        cx={span.x(forecast.start)}
+        cy={barogram.y(forecast.track[0].height)}
         r="3.5"
         fill={member.color}
         stroke="white"
