@@ -9,7 +9,7 @@ import ./rules/order { Order }
 import ./rules/route { Stop }
 import ./rules/space { Point }
 import ./rules/task { zone_radius }
-import ./words { Verdict }
+import ./words { Label }
 
 // The order is none while letting go would do nothing. It's kept as an ordinary one, since Shift
 // can make it an addition at any moment.
@@ -73,9 +73,9 @@ pub fn origin() -> Point {
 
 fn place_of(order: Order) -> Point? { order.stop()?.at(game.day.tick) else order.field()?.at }
 
-pub fn verdict() -> Verdict? {
+pub fn label() -> Label? {
   held = try @aim
-  words.verdict(game.day.pilots[held.pilot], try @pending, @preview)
+  words.label(game.day.pilots[held.pilot], try @pending, @preview)
 }
 
 // How near the pointer has to come to each kind of thing, in units of the sheet.

@@ -4,8 +4,8 @@ import ./club/flying { cloud_at }
 import ./club/season { briefings }
 import ./club/vale
 import ./playing {
-  air, card, handle, house_thermal, open_game, play_until, point_at, pull, time_shown,
-  verdict_shown, with_ada_aloft, with_ada_climbing,
+  air, card, handle, house_thermal, open_game, play_until, point_at, pull, time_shown, label_shown,
+  with_ada_aloft, with_ada_climbing,
 }
 import ./rules/space { km }
 
@@ -20,7 +20,7 @@ test "dragging a parked pilot to a cloud launches them, and starts the clock" {
   pull(tab, bram, house_thermal().place(0))
 
   // The tow ends at 832 m, the last 2.6 km cost about 130 m, and cloudbase is at 1,600.
-  expect verdict_shown(tab) == "Climb 897 m at 2.3 m/s"
+  expect label_shown(tab) == "Climb 897 m at 2.3 m/s"
   tab.pointer_up()
   wait(1s)
   expect tab.texts(css(".doing")) == ["Ready to launch", "On tow", "Ready to launch"]
@@ -62,9 +62,9 @@ test "a second finger doesn't end a drag, and a canceled touch gives no order" {
   tab.finger_move(air, 5.0, 795.0)
   tab.finger_down(air, 558.0, 449.0, finger: 2)
   tab.finger_up(finger: 2)
-  expect verdict_shown(tab) == "Too low: would divert to Cuckoo Farm"
+  expect label_shown(tab) == "Too low: would divert to Cuckoo Farm"
   tab.cancel_touch()
-  expect verdict_shown(tab) == "" and tab.count(css(".doing", text: "Ready to launch")) == 3
+  expect label_shown(tab) == "" and tab.count(css(".doing", text: "Ready to launch")) == 3
 }
 
 test "the clock stops during a drag, which says what each order would lead to" {
@@ -76,13 +76,13 @@ test "the clock stops during a drag, which says what each order would lead to" {
   pull(tab, ada.at, km(7.0, 9.0))
   wait(4s)
   expect time_shown(tab) == "12:11"
-  expect verdict_shown(tab).starts_with("Too low: would divert to ")
+  expect label_shown(tab).starts_with("Too low: would divert to ")
 
   // Going west at 23 m/s, this takes 55 ticks and costs 231 m.
   point_at(tab, ada.at.moved(math.pi, 5000.0))
-  expect verdict_shown(tab) == "Pass here at {(ada.height / 100 - 231).with_commas()} m"
+  expect label_shown(tab) == "Pass here at {(ada.height / 100 - 231).with_commas()} m"
   point_at(tab, km(26.0, 39.0))
-  expect verdict_shown(tab) == "Land out at Cuckoo Farm"
+  expect label_shown(tab) == "Land out at Cuckoo Farm"
   tab.pointer_up()
   wait(1s)
   expect card(tab, "ada", ".doing") == "Final glide to Cuckoo Farm"
@@ -110,12 +110,12 @@ test "the label for a pilot who's last in the queue says what comes of it, after
   expect 0 < climbed / 100 < 897
   pull(tab, bram, km(20.0, 20.0))
   point_at(tab, house_thermal().place(0))
-  expect verdict_shown(tab) == "Climb {climbed / 100} m at 2.3 m/s"
+  expect label_shown(tab) == "Climb {climbed / 100} m at 2.3 m/s"
   tab.press("escape")
   tab.pointer_up()
   for name in ["Ada", "Cleo"] { tab.click("{name}: Cancel") }
   pull(tab, bram, house_thermal().place(0))
-  expect verdict_shown(tab) == "Climb 897 m at 2.3 m/s"
+  expect label_shown(tab) == "Climb 897 m at 2.3 m/s"
 }
 
 test "a glider that's flying over a parked pilot's tag is picked up before them" {
@@ -139,17 +139,17 @@ test "dragging the + adds a stop, by mouse or by touch" {
   tab = open_game()
   var day = with_ada_climbing(tab)
   pull(tab, handle(day, 0), km(46.5, 9.5))
-  expect verdict_shown(tab) == "B: Round the Abbey at 709 m"
+  expect label_shown(tab) == "B: Round the Abbey at 709 m"
   tab.pointer_up()
   expect card(tab, "ada", ".doing").starts_with("Climbing")
   day.order(0, :add(:turn(vale.abbey)))
   tab.finger_down(air, F64(handle(day, 0).x) / 75.0, F64(handle(day, 0).y) / 75.0)
   tab.finger_move(air, 316.0, 403.0)
-  expect verdict_shown(tab) == "C: Too low: would divert to Norbury Strip"
+  expect label_shown(tab) == "C: Too low: would divert to Norbury Strip"
   tab.finger_up()
   day.order(0, :add(:cloud(cloud_at(day, km(23.7, 30.2)))))
   pull(tab, handle(day, 0), km(50.0, 40.0))
-  expect verdict_shown(tab).starts_with("D: ")
+  expect label_shown(tab).starts_with("D: ")
 }
 
 test "Shift makes an order an addition for as long as it's held" {
@@ -159,16 +159,16 @@ test "Shift makes an order an addition for as long as it's held" {
   pull(tab, day.pilots[0].flight.fix.at, km(39.9, 22.2))
   for _ in 0..2 {
     tab.key_down("shift")
-    expect verdict_shown(tab) == "B: Climb 403 m at 2.0 m/s"
+    expect label_shown(tab) == "B: Climb 403 m at 2.0 m/s"
     tab.key_up("shift")
-    expect verdict_shown(tab) == "Climb 847 m at 2.0 m/s"
+    expect label_shown(tab) == "Climb 847 m at 2.0 m/s"
   }
 
   tab.key_down("shift")
   tab.pointer_up()
   expect card(tab, "ada", ".doing").starts_with("Climbing")
   pull(tab, km(27.5, 19.5), km(27.5, 19.5))
-  expect verdict_shown(tab) == "C: No climb left by then"
+  expect label_shown(tab) == "C: No climb left by then"
 }
 
 test "a route can be laid on the ground, with a field to land at once it has a stop" {
@@ -177,14 +177,14 @@ test "a route can be laid on the ground, with a field to land at once it has a s
   var day = briefings[0].begin(vale.survey())
   tab.click("Cleo")
   pull(tab, handle(day, 2), km(41.0, 46.0))
-  expect verdict_shown(tab) == "A: Tow this way"
+  expect label_shown(tab) == "A: Tow this way"
   point_at(tab, km(39.8, 41.7))
   tab.pointer_up()
   day.order(2, :go_to(:cloud(cloud_at(day, km(39.8, 41.7)))))
   pull(tab, handle(day, 2), vale.viaduct.at)
-  expect verdict_shown(tab) == "B: Round the Viaduct at 1,054 m"
+  expect label_shown(tab) == "B: Round the Viaduct at 1,054 m"
   point_at(tab, km(41.0, 46.0))
-  expect verdict_shown(tab) == "Land out at Otter Farm"
+  expect label_shown(tab) == "Land out at Otter Farm"
 }
 
 test "a waiting pilot who's dragged to a field without Shift is towed that way, and doesn't land" {
@@ -195,7 +195,7 @@ test "a waiting pilot who's dragged to a field without Shift is towed that way, 
   pull(tab, bram, km(39.9, 41.6))
   tab.pointer_up()
   pull(tab, bram, km(52.0, 29.0))
-  expect verdict_shown(tab) == "Tow this way"
+  expect label_shown(tab) == "Tow this way"
   tab.pointer_up()
   expect card(tab, "bram", ":is(.stops, .bound-for)") == "1 stop"
   play_until(tab, "12:11")
@@ -212,9 +212,9 @@ test "Shift decides whether a field is one to land at, but only for a waiting pi
   }
 
   pull(tab, bram, km(41.0, 46.0))
-  expect verdict_shown(tab) == "Tow this way"
+  expect label_shown(tab) == "Tow this way"
   tab.key_down("shift")
-  expect verdict_shown(tab) == with_shift
+  expect label_shown(tab) == with_shift
 }
 
 test "a pilot's own turning point is a stop, unless a cloud's middle is nearer" {

@@ -5,11 +5,11 @@ import ./aiming
 import ./game
 import ./keys
 import ./rules/day { Day }
+import ./views/chart { Chart }
 import ./views/days { DayPicker }
 import ./views/evening { Evening }
 import ./views/help { Help, Tip }
 import ./views/map { ValeMap }
-import ./views/outlook { Outlook }
 import ./views/radio { Radio }
 import ./views/roster { Roster }
 import ./views/top_bar { TopBar }
@@ -33,7 +33,7 @@ view Page() {
       } else {
         <aside>
           <Roster/>
-          <div class="readouts"><Outlook/><Radio/></div>
+          <div class="readouts"><Chart/><Radio/></div>
         </aside>
       }
     </main>

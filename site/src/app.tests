@@ -1,5 +1,5 @@
 import test_tabs { BrowserTab, css, wait }
-import ./playing { call_it_a_day, card, open_game, verdict_shown }
+import ./playing { call_it_a_day, card, open_game, label_shown }
 
 with test_tabs
 
@@ -7,8 +7,8 @@ with test_tabs
 fn look_for_lift(tab: BrowserTab) {
   for _ in 0..3 {
     tab.press("c")
-    verdict = verdict_shown(tab).replace(",", "")
-    if verdict.words().list() is ["Climb", meters, ..] and (meters.to_int() else 0) > 600 {
+    label = label_shown(tab).replace(",", "")
+    if label.words().list() is ["Climb", meters, ..] and (meters.to_int() else 0) > 600 {
       tab.press("enter")
       return
     }

@@ -1,6 +1,6 @@
 import test_tabs { BrowserTab, wait }
 import ./playing {
-  card, handle, open_game, pull, time_shown, verdict_shown, with_ada_aloft, with_ada_climbing,
+  card, handle, open_game, pull, time_shown, label_shown, with_ada_aloft, with_ada_climbing,
 }
 import ./club/vale
 import ./rules/day { Day }
@@ -26,7 +26,7 @@ test "Enter gives the order that's aimed, and doesn't press the button that has 
   _ = with_ada_aloft(tab, 22)
   tab.focus("Ada: Home")
   for key in ["c", "c", "c", "x"] { tab.press(key) }
-  expect verdict_shown(tab).starts_with("Climb ")
+  expect label_shown(tab).starts_with("Climb ")
   for key in ["enter", "p"] { tab.press(key) }
   wait(1s)
   expect card(tab, "ada", ".doing") == "Gliding to a cloud"
@@ -40,9 +40,9 @@ test "an order that's left half given is dropped by any other control" {
   tab.click("Ada: Tow")
   for control in ["Bram", "Play", "Cleo: Tow"] {
     tab.press("c")
-    expect verdict_shown(tab) != ""
+    expect label_shown(tab) != ""
     tab.click(control)
-    expect verdict_shown(tab) == ""
+    expect label_shown(tab) == ""
   }
 
   wait(3s)
@@ -56,7 +56,7 @@ test "a pilot can be steered to open country from the keyboard" {
   for key in ["m", "left", "left", "left", "left", "left"] { tab.press(key) }
 
   // Going west at 23 m/s, 5 km takes 55 ticks and costs 231 m.
-  expect verdict_shown(tab) == "Pass here at {(ada.height / 100 - 231).with_commas()} m"
+  expect label_shown(tab) == "Pass here at {(ada.height / 100 - 231).with_commas()} m"
   tab.press("enter")
   expect card(tab, "ada", ".doing") == "Gliding to your mark"
 }
@@ -65,9 +65,9 @@ test "the keys can send a tow to a mark, but can't land a pilot who's on the gro
   set_time_limit(120s)
   tab = open_game()
   for key in ["l", "up"] { tab.press(key) }
-  expect verdict_shown(tab) == ""
+  expect label_shown(tab) == ""
   for key in ["m", "up"] { tab.press(key) }
-  expect verdict_shown(tab) == "Tow this way"
+  expect label_shown(tab) == "Tow this way"
 }
 
 // This match has no `else`, so a new kind of order has to be given keys.
@@ -134,7 +134,7 @@ test "the keys can give every kind of order" {
   ] {
     for key in keys_for(order, day, here) { tab.press(key) }
     if order != :fly_task {
-      expect verdict_shown(tab) == words.verdict(day.pilots[0], order, try_out(day, 0, order)).text
+      expect label_shown(tab) == words.label(day.pilots[0], order, try_out(day, 0, order)).text
       tab.press("enter")
     }
 
@@ -150,9 +150,9 @@ test "Shift and Enter add the order that's aimed, and U takes it off again" {
   tab = open_game()
   _ = with_ada_climbing(tab)
   for key in ["r", "r", "e", "r"] { tab.press(key) }
-  expect verdict_shown(tab).starts_with("Too low")
+  expect label_shown(tab).starts_with("Too low")
   tab.key_down("shift")
-  expect verdict_shown(tab) == "B: Round the Abbey at 709 m"
+  expect label_shown(tab) == "B: Round the Abbey at 709 m"
   tab.press("enter")
   tab.key_up("shift")
   expect card(tab, "ada", ".stops") == "2 stops"
@@ -164,23 +164,23 @@ test "the keys can lay a route on the ground, with a field after it" {
   set_time_limit(120s)
   tab = open_game()
   for key in ["m", "up", "enter", "l"] { tab.press(key) }
-  expect verdict_shown(tab) == ""
+  expect label_shown(tab) == ""
   tab.press("shift+l")
-  expect verdict_shown(tab) == "Land at home"
+  expect label_shown(tab) == "Land at home"
 }
 
 test "H hurries the selected pilot, and does nothing at all for one who's on the ground" {
   set_time_limit(120s)
   tab = open_game()
   for key in ["m", "h"] { tab.press(key) }
-  expect verdict_shown(tab) == "Tow this way"
+  expect label_shown(tab) == "Tow this way"
   tab.press("escape")
   expect tab.attribute("Pause", "aria-pressed") == "true"
   day = with_ada_climbing(tab)
   for (keys, meters) in [("2 h 1", "1,264"), ("h", "1,197"), ("h", "1,264")] {
     for key in keys.words() { tab.press(key) }
     pull(tab, handle(day, 0), km(45.0, 25.0))
-    expect verdict_shown(tab) == "B: Pass here at {meters} m"
+    expect label_shown(tab) == "B: Pass here at {meters} m"
     tab.press("escape")
     tab.pointer_up()
   }
@@ -208,10 +208,10 @@ test "a held H, U, T or P counts once, and a held C goes on stepping" {
   hold(tab, "u", 6)
   expect card(tab, "ada", ".stops") == "4 stops"
   tab.key_down("c")
-  nearest = verdict_shown(tab)
+  nearest = label_shown(tab)
   tab.key_repeat("c")
   tab.key_up("c")
-  expect nearest != "" and verdict_shown(tab) != "" and verdict_shown(tab) != nearest
+  expect nearest != "" and label_shown(tab) != "" and label_shown(tab) != nearest
   for key in ["escape", "2"] { tab.press(key) }
   hold(tab, "t", 1)
   expect card(tab, "bram", ".doing") == "Number 1 for a tow"

@@ -237,7 +237,7 @@ test "all six cards show whole at 1366 by 700, with the chart under them" {
   tab.resize(1366, 700)
   (list, last) = (tab.bounding_box(css("aside ul")), tab.bounding_box(css("#pilot-finn")))
   expect last.y + last.height <= list.y + list.height
-  chart = tab.bounding_box(css("#outlook"))
+  chart = tab.bounding_box(css("#chart"))
   expect list.y + list.height <= chart.y and chart.y + chart.height <= 700.0
 }
 

@@ -114,7 +114,7 @@ pub fn with_ada_climbing(tab: BrowserTab) -> Day {
   day
 }
 
-pub fn verdict_shown(tab: BrowserTab) -> Text { tab.texts(css("#verdict")).join("") }
+pub fn label_shown(tab: BrowserTab) -> Text { tab.texts(css("#order-label")).join("") }
 
 pub fn call_it_a_day(tab: BrowserTab) {
   tab.click("Call it a day")

@@ -77,29 +77,29 @@ pub fn tug_status(day: Day, members: [Member]) -> Text {
 }
 
 // What an order would lead to, and whether that's what the player would want.
-pub data Verdict { text: Text, is_good: Bool }
+pub data Label { text: Text, is_good: Bool }
 
-fn good(text: Str) -> Verdict { Verdict { text, is_good: true } }
-fn bad(text: Str) -> Verdict { Verdict { text, is_good: false } }
+fn good(text: Str) -> Label { Label { text, is_good: true } }
+fn bad(text: Str) -> Label { Label { text, is_good: false } }
 
 // Stops are lettered from A.
 pub fn letter(index: Int) -> Text { "{Char(u8(65 + index))}" }
 
-pub fn verdict(pilot: Pilot, order: Order, preview: Forecast?) -> Verdict {
+pub fn label(pilot: Pilot, order: Order, preview: Forecast?) -> Label {
   if pilot.route.is_too_full_for(order) { return bad("The route is full") }
   if preview is none and pilot.is_flying() { return bad("Too low to do anything but land") }
   found = if preview is some(forecast) {
-    outlook(pilot, order, forecast)
+    unlettered_label(pilot, order, forecast)
   } else {
     bad("The tow would come too late")
   }
 
   // A field isn't a stop, so it has no letter.
   if not order.is_addition() or order.stop() is none { return found }
-  Verdict { ..found, text: "{letter(pilot.route.stop_count())}: {found.text}" }
+  Label { ..found, text: "{letter(pilot.route.stop_count())}: {found.text}" }
 }
 
-fn outlook(pilot: Pilot, order: Order, forecast: Forecast) -> Verdict {
+fn unlettered_label(pilot: Pilot, order: Order, forecast: Forecast) -> Label {
   // A diversion after the last stop is only on the way to a field.
   if forecast.outcome is some(:diverting(field))
       and (forecast.finish is none or (order.stop() is none and order.field() != field)) {
@@ -115,13 +115,13 @@ fn outlook(pilot: Pilot, order: Order, forecast: Forecast) -> Verdict {
     some(:cloud(_)) if forecast.climbed < meter => bad("No climb left by then")
     some(:cloud(thermal)) =>
       good("Climb {meters(forecast.climbed)} at {climb_rate(thermal, pilot.flight.wing)}")
-    some(:turn(point)) => turn_outlook(point, finish.task, forecast)
+    some(:turn(point)) => turn_label(point, finish.task, forecast)
     _ if not pilot.is_flying() and pilot.route.stops_kept_by(order) == 0 => good("Tow this way")
     else => good("Pass here at {meters(finish.height)}")
   }
 }
 
-fn turn_outlook(point: TurningPoint, task: Task, forecast: Forecast) -> Verdict {
+fn turn_label(point: TurningPoint, task: Task, forecast: Forecast) -> Label {
   index = task.points.find(point) else panic("it's one of the pilot's own")
   rounding = task.rounded.get(index)
     else return bad("Won't count before the {task.points[task.rounded.size].name}")

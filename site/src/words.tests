@@ -3,29 +3,29 @@ import ./rules/fixtures { above, club, off_tow, small_day, thermal_at }
 import ./rules/forecast { try_out, whole_route }
 import ./rules/space { km }
 
-fn verdict_on(order: Order) -> (Text, Bool) {
+fn label_on(order: Order) -> (Text, Bool) {
   var pilot = off_tow([km(1.0, 20.0)])
   pilot.obey(order)
-  found = verdict(pilot, order, whole_route(pilot, 0))
+  found = label(pilot, order, whole_route(pilot, 0))
   (found.text, found.is_good)
 }
 
 test "a cloud is judged by how much of a climb the pilot would really get" {
-  expect verdict_on(:go_to(:cloud(thermal_at(km(17.0, 20.0))))) == ("Climb 915 m at 2.0 m/s", true)
-  expect verdict_on(:go_to(:cloud(thermal_at(km(17.0, 20.0), ends: 38))))
+  expect label_on(:go_to(:cloud(thermal_at(km(17.0, 20.0))))) == ("Climb 915 m at 2.0 m/s", true)
+  expect label_on(:go_to(:cloud(thermal_at(km(17.0, 20.0), ends: 38))))
     == ("Climb 80 m at 2.0 m/s", true)
-  expect verdict_on(:go_to(:cloud(thermal_at(km(17.0, 20.0), ends: 20))))
+  expect label_on(:go_to(:cloud(thermal_at(km(17.0, 20.0), ends: 20))))
     == ("No climb left by then", false)
-  expect verdict_on(:go_to(:cloud(thermal_at(km(9.0, 20.0)))))
+  expect label_on(:go_to(:cloud(thermal_at(km(9.0, 20.0)))))
     == ("Too low: would divert to Club", false)
 }
 
 test "a tow is judged as it would go after the wait in the queue" {
   brief = Order.go_to(:cloud(thermal_at(km(20.0, 20.0), ends: 80)))
   var day = small_day(km(1.0, 20.0))
-  expect verdict(day.pilots[1], brief, try_out(day, 1, brief)).text == "Climb 160 m at 2.0 m/s"
+  expect label(day.pilots[1], brief, try_out(day, 1, brief)).text == "Climb 160 m at 2.0 m/s"
   day.order(0, :fly_task)
-  expect verdict(day.pilots[1], brief, try_out(day, 1, brief)).text == "The tow would come too late"
+  expect label(day.pilots[1], brief, try_out(day, 1, brief)).text == "The tow would come too late"
 }
 
 test "a pilot who has no margin says so" {
@@ -33,7 +33,7 @@ test "a pilot who has no margin says so" {
   day.order(0, :fly_task)
   while not day.pilots[0].is_diverting() { day.advance() }
   order = Order.go_to(:place(km(10.0, 10.0)))
-  expect verdict(day.pilots[0], order, try_out(day, 0, order))
+  expect label(day.pilots[0], order, try_out(day, 0, order))
     == bad("Too low to do anything but land")
 }
 
@@ -48,7 +48,7 @@ test "a turning point on the way doesn't make home look within reach" {
   // The glide to the club would cost 875 m.
   expect pilot.flight.fix == above(km(37.5, 20.0), 625)
   pilot.obey(:land_at(club))
-  expect verdict(pilot, :land_at(club), whole_route(pilot, tick))
+  expect label(pilot, :land_at(club), whole_route(pilot, tick))
     == bad("Too low: would divert to Strip")
 }
 
@@ -105,8 +105,7 @@ test "every label says what then comes of the order" {
       + rising.map(thermal => Order.go_to(:cloud(thermal)))
       + [Order.go_to(:place(somewhere_near_the_club(edit rng)))]
     for order in orders {
-      expect verdict(day.pilots[0], order, try_out(day, 0, order)).text
-        == with_hindsight(day, order)
+      expect label(day.pilots[0], order, try_out(day, 0, order)).text == with_hindsight(day, order)
     }
 
     for _ in 0..25 { day.advance() }

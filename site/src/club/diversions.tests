@@ -5,7 +5,7 @@ import ../rules/forecast { next_leg, try_out }
 import ../rules/landing { approach_to }
 import ../rules/report { to_fetch }
 import ../rules/space { Fix, km, meter }
-import ../words { radio_call, verdict }
+import ../words { radio_call, label }
 import ./flying { day_at }
 import ./vale
 
@@ -69,7 +69,7 @@ test "home is green when Ada passes it over, but her warning and her label say w
   expect pilot.flight.can_reach(vale.home)
   expect next_leg(pilot, day.tick).outcome.map(radio_call)
     == "No margin! Diverting to Norbury Strip."
-  expect verdict(pilot, :land_at(vale.home), try_out(day, ada, :land_at(vale.home))).text
+  expect label(pilot, :land_at(vale.home), try_out(day, ada, :land_at(vale.home))).text
     == "Too low: would divert to Norbury Strip"
 }
 

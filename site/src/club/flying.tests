@@ -6,7 +6,7 @@ import ../rules/order { Order }
 import ../rules/route { Stop }
 import ../rules/space { Point, km, meter }
 import ../rules/weather { Thermal }
-import ../words { radio_call, verdict }
+import ../words { radio_call, label }
 import ./season { Member, briefings }
 import ./vale
 
@@ -41,9 +41,9 @@ pub fn cloud(day: Day, east: F64, south: F64) -> Stop { :cloud(cloud_at(day, km(
 
 // Gives the order, and returns the label that the page had for it.
 pub fn give(edit day: Day, pilot: Int, order: Order) -> Text {
-  label = verdict(day.pilots[pilot], order, try_out(after_queueing(day, pilot), pilot, order))
+  shown = label(day.pilots[pilot], order, try_out(after_queueing(day, pilot), pilot, order))
   day.order(pilot, order)
-  label.text
+  shown.text
 }
 
 pub fn height(day: Day, pilot: Int) -> Int { day.pilots[pilot].flight.fix.height / meter }

@@ -11,7 +11,7 @@ import ../rules/pilot { Pilot }
 import ../rules/route { Stop }
 import ../rules/space { Fix, meter }
 import ../rules/world { Field }
-import ../words { climb_rate, meters, verdict }
+import ../words { climb_rate, meters, label }
 import ./season { briefings }
 import ./vale
 
@@ -159,12 +159,12 @@ test "a route is flown as the model flies it, and each label says what then happ
   while day.pilots[index].route.stop_count() < 5 {
     pilot = day.pilots[index]
     stop = random_stop(day, pilot, edit rng)
-    label = verdict(pilot, :add(stop), try_out(after_queueing(day, index), index, :add(stop))).text
+    shown = label(pilot, :add(stop), try_out(after_queueing(day, index), index, :add(stop))).text
     lines =
       pilot.route.stops().map(earlier => Line { stop: earlier }) + [Line { stop, is_new: true }]
     if pilot.route.has_stops() {
       log = flown_by_hand(day, index, lines, field)
-      expect label == "{"ABCDE"[pilot.route.stop_count()..][..1]}: {label_in(log, stop, pilot)}"
+      expect shown == "{"ABCDE"[pilot.route.stop_count()..][..1]}: {label_in(log, stop, pilot)}"
       day.order(index, :add(stop))
       expect flown_alone(day, index) == log.track[if pilot.is_flying() { 0 } else { 1 }..]
     } else {

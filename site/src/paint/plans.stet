@@ -5,7 +5,7 @@ import ../rules/day { Sample }
 import ../rules/forecast { Forecast }
 import ../rules/space { Point }
 import ../rules/task { Task, TurningPoint, zone_radius }
-import ../words { Verdict }
+import ../words { Label }
 import ./sheet {
   Pen, Spot, caption, circle, faintly, fill, paper, path, sans, spot_of, stamp, stroke,
 }
@@ -89,10 +89,10 @@ pub fn aim_line(pen: Pen, from: Point, to: Point, size: F64) {
 }
 
 // A ring round that place, with what would come of going there.
-pub fn aim_ring(pen: Pen, at: Spot, verdict: Verdict, size: F64) {
-  color = if verdict.is_good { "#1f5c36" } else { "#b93400" }
+pub fn aim_ring(pen: Pen, at: Spot, label: Label, size: F64) {
+  color = if label.is_good { "#1f5c36" } else { "#b93400" }
   circle(pen, at, 28.0 * size.sqrt())
   stroke(pen, "white", 5.0 * size)
   stroke(pen, color, 2.5 * size)
-  sheet.bubble(pen, verdict.text, at, color, size)
+  sheet.bubble(pen, label.text, at, color, size)
 }

@@ -84,8 +84,8 @@ fn paint_air(pen: Pen, size: F64) {
 
 fn paint_labels(pen: Pen, size: F64) {
   paint_routes(pen, size)
-  if aiming.target() is some(target) and aiming.verdict() is some(verdict) {
-    plans.aim_ring(pen, spot_of(target), verdict, size)
+  if aiming.target() is some(target) and aiming.label() is some(label) {
+    plans.aim_ring(pen, spot_of(target), label, size)
   } else {
     paint_calls(pen, size)
   }
@@ -213,6 +213,6 @@ pub view ValeMap() {
       aria-hidden="true"
       on.mount={await keep_painting(element, :labels)}
     ></canvas>
-    <p id="verdict" class="sr-only" role="status">{aiming.verdict()?.text else ""}</p>
+    <p id="order-label" class="sr-only" role="status">{aiming.label()?.text else ""}</p>
   </div>
 }

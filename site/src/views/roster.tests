@@ -2,7 +2,7 @@ import test_tabs { BrowserTab, css, wait }
 import ../club/flying { cloud_at, noon }
 import ../club/vale
 import ../playing {
-  card, handle, open_game, play_until, pull, verdict_shown, with_ada_aloft, with_ada_climbing,
+  card, handle, open_game, play_until, pull, label_shown, with_ada_aloft, with_ada_climbing,
   with_cleo_aloft,
 }
 import ../rules/day { Day }
@@ -110,7 +110,7 @@ test "a card counts the stops up to five, Undo takes one off, and Home clears th
 
   expect card(tab, "ada", ".stops") == "5 stops"
   pull(tab, handle(day, 0), km(30.0, 30.0))
-  expect verdict_shown(tab) == "The route is full"
+  expect label_shown(tab) == "The route is full"
   tab.pointer_up()
   expect card(tab, "ada", ".stops") == "5 stops"
   tab.click("Ada: Undo")
@@ -142,7 +142,7 @@ test "Hurry shows whether it's on, and the card follows it" {
   expect is_hurrying(tab, "Ada") and card(tab, "ada", ".stops") == "1 stop"
   expect card(tab, "ada", ".doing") == "Climbing at 2.2 m/s"
   pull(tab, handle(day, 0), km(45.0, 25.0))
-  expect verdict_shown(tab) == "B: Pass here at 1,197 m"
+  expect label_shown(tab) == "B: Pass here at 1,197 m"
   tab.pointer_up()
   play_until(tab, "12:12")
   expect card(tab, "ada", ":is(.doing, .height)") == "Hurrying to your mark, 1,389 m"
@@ -257,7 +257,7 @@ test "a card names the field that a pilot was told through a diversion, until th
   set_time_limit(120s)
   tab = open_game()
   pull(tab, handle(with_ada_climbing(tab), 0), crows_nest)
-  expect verdict_shown(tab) == "Too low: would divert to Miller's Meadow"
+  expect label_shown(tab) == "Too low: would divert to Miller's Meadow"
   tab.pointer_up()
   play_until(tab, "12:26")
   expect card(tab, "ada", ".doing") == "Diverting to Miller's Meadow"

@@ -5,17 +5,17 @@ import ../rules/space { km }
 with test_tabs
 
 fn heights_ahead(tab: test_tabs.BrowserTab) -> List<F64> {
-  points = tab.attribute(css("#outlook .ahead"), "points") else ""
+  points = tab.attribute(css("#chart .ahead"), "points") else ""
   points.words()
     .list()
     .filter_map(point => point.cut(',').1?.to_float())
     .map(y => (76.0 - y) / 76.0 * 2000.0)
 }
 
-test "the side view shows a climb to cloudbase, or else the order that's being aimed" {
+test "the chart shows a climb to cloudbase, or else the order that's being aimed" {
   set_time_limit(120s)
   tab = open_game()
-  expect tab.count(css("#outlook")) == 0
+  expect tab.count(css("#chart")) == 0
   day = with_ada_aloft(tab, 8)
   expect heights_ahead(tab)[0].is_near(876.0, 3.0)
   expect heights_ahead(tab).max()?.round() == 1600.0
@@ -23,7 +23,7 @@ test "the side view shows a climb to cloudbase, or else the order that's being a
   expect heights_ahead(tab).max() == heights_ahead(tab)[0]
 }
 
-test "the side view follows the whole route, and has room for all of it" {
+test "the chart follows the whole route, and has room for all of it" {
   set_time_limit(120s)
   tab = open_game()
   var day = with_ada_climbing(tab)
@@ -33,13 +33,13 @@ test "the side view follows the whole route, and has room for all of it" {
 
   // She's at the Windmill at 12:30 with 1,314 m, and the last point is a tick after that.
   expect heights_ahead(tab).last() is some(last) and last.is_near(1310.0, 3.0)
-  points = tab.attribute(css("#outlook .ahead"), "points") else ""
+  points = tab.attribute(css("#chart .ahead"), "points") else ""
   expect points.words().list().last()?.cut(',').0.to_float() is some(x) and 340.0 < x < 360.0
   tab.click("Ada: Undo")
   expect heights_ahead(tab).last() is some(last) and last.is_near(1596.0, 3.0)
 }
 
-test "the side view shows a route that's laid on the ground, until it's canceled" {
+test "the chart shows a route that's laid on the ground, until it's canceled" {
   set_time_limit(120s)
   tab = open_game()
   tab.click("Cleo")
@@ -47,10 +47,10 @@ test "the side view shows a route that's laid on the ground, until it's canceled
   tab.pointer_up()
   expect heights_ahead(tab).max()?.round() == 1600.0
   tab.click("Cleo: Cancel")
-  expect tab.count(css("#outlook")) == 0
+  expect tab.count(css("#chart")) == 0
 }
 
-test "the side view allows for Hurry, on a route that was laid before it was pressed" {
+test "the chart allows for Hurry, on a route that was laid before it was pressed" {
   set_time_limit(120s)
   tab = open_game()
   day = with_ada_climbing(tab)

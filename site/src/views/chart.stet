@@ -5,7 +5,7 @@ import ../rules/clock { minutes }
 import ../rules/day { Sample }
 import ./barogram { Barogram, Span }
 
-pub view Outlook() {
+pub view Chart() {
   pilot = game.day.pilots[game.selected]
 
   if not pilot.is_flying() and not pilot.route.has_stops() { return }
@@ -13,10 +13,8 @@ pub view Outlook() {
   (now, member) = (game.day.tick, game.members[game.selected])
   forecast = aiming.preview else game.selected_forecast
   has_route = pilot.route.has_stops() or aiming.preview is not none
-  length = max(
-    minutes(22),
-    if has_route { forecast.start + forecast.ticks() + minutes(1) - now } else { 0 },
-  )
+  ticks_needed = if has_route { forecast.start + forecast.ticks() + minutes(1) - now } else { 0 }
+  length = max(minutes(22), ticks_needed)
   step = minutes(if length > minutes(50) { 20 } else { 10 })
   span = Span { from: now - minutes(8), to: now + length, step }
   ahead = List.filled_by(forecast.track.size, i => Sample {
@@ -31,7 +29,7 @@ pub view Outlook() {
     []
   }
 
-  <div id="outlook" style.--pilot={member.color}>
+  <div id="chart" style.--pilot={member.color}>
     <Barogram
       label="{member.title}'s height, and the ground ahead"
       span={span}
