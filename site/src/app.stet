@@ -8,10 +8,11 @@ import ./rules/day { Day }
 import ./views/chart { Chart }
 import ./views/days { DayPicker }
 import ./views/evening { Evening }
-import ./views/help { Help, Tip }
+import ./views/help { Help }
 import ./views/map { ValeMap }
 import ./views/radio { Radio }
 import ./views/roster { Roster }
+import ./views/tip { Tip }
 import ./views/top_bar { TopBar }
 import ./views/traces { Traces }
 

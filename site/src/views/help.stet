@@ -1,9 +1,9 @@
-// The rules, and a few tips for the first day.
+// How to play.
 import widgets/dialog
 import widgets/shortcuts
 import ../game
 import ../keys
-import ../rules/clock { last_tow, minutes, time_text }
+import ../rules/clock { last_tow, time_text }
 import ../rules/glide { hurry_airspeed, hurry_sink_rate }
 import ../rules/landing { height_in_hand, reserve }
 import ../rules/report { landing_points, points_a_kilometer, points_a_turn }
@@ -70,44 +70,4 @@ pub view Help() {
 
 view Rule(title: Str, children: view()) {
   <div><h3>{title}</h3><p>children()</p></div>
-}
-
-// A note on the map or beside it. It has each day's briefing, and then tips as the first day
-// begins. The briefing is the longest, and keeps its room all day so that the cards never move.
-pub view Tip() {
-  if game.is_evening { return }
-
-  <div class="notes">
-    <p class={if game.day.tick == 0 { "tip" } else { "briefed" }}>
-      <strong>{game.briefing.outlook}</strong>
-      " Drag a pilot from Lark Down to a white cloud, and the towplane will take them up."
-    </p>
-    if game.day_number == 0 and 0 < game.day.tick < minutes(40) and advice() is some(text) {
-      <p class="tip">{text}</p>
-    }
-  </div>
-}
-
-fn advice() -> Text? {
-  if game.warnings.find_where(warning => warning is not none) is some(pilot) {
-    return "{game.members[pilot].title} will have to divert at the cross. Find a cloud, quickly!"
-  }
-
-  if game.day.pilots.find_where(pilot => pilot.flight.is_soaring() and not pilot.route.has_stops())
-      is some(pilot) {
-    return "{game.members[pilot].title} is sinking. Drag them to a white cloud that's on their way."
-  }
-
-  if game.day.pilots.find_where(
-    pilot => pilot.flight.is_soaring() and pilot.route.stop_count() == 1
-  ) is some(pilot) {
-    name = game.members[pilot].title
-    return "Plan ahead. Select {name}, and drag the + to add the next stop to their route."
-  }
-
-  if game.day.queue.is_empty() and game.day.pilots.any(pilot => pilot.can_launch()) {
-    return "Queue the next pilot for a tow. The outline shows how far each can glide."
-  }
-
-  none
 }

@@ -1,21 +1,25 @@
 import test_tabs { css, wait }
-import ../club/season { briefings }
-import ../club/vale
-import ../playing { air, open_game, time_shown, with_ada_aloft, with_ada_climbing }
+import ../playing { open_game, time_shown, with_ada_aloft }
 
 with test_tabs
 
-test "the tips follow the first flight, and the clock waits while the rules are open" {
+test "the clock waits while the rules are open" {
   set_time_limit(120s)
   tab = open_game()
-  expect tab.has_text(css(".tip"), "Drag a pilot from Lark Down")
   _ = with_ada_aloft(tab, 20)
-  expect tab.has_text(css(".tip"), "Ada is sinking.")
   tab.click("Play")
   tab.click("How to play")
   wait(10s)
   tab.click("Close")
   expect time_shown(tab) == "12:10"
+}
+
+test "the rules explain routes" {
+  set_time_limit(120s)
+  tab = open_game()
+  tab.click("How to play")
+  expect tab.has_text(css(".rules"), "They fly up to 5 stops in order")
+  expect tab.has_text(css(".rules"), "Undo takes back the last stop or field")
 }
 
 test "the rules say that a green field can be passed over" {
@@ -26,37 +30,6 @@ test "the rules say that a green field can be passed over" {
     css(".rules"),
     "has to leave 30 m to spare all the way, so a field can be green and still be passed over.",
   )
-}
-
-test "a tip teaches routes until a stop has been added, and so do the rules" {
-  set_time_limit(120s)
-  tab = open_game()
-  _ = with_ada_climbing(tab)
-  expect tab.has_text(css(".tip"), "Select Ada, and drag the + to add the next stop")
-  for key in ["shift+c", "enter"] { tab.press(key) }
-  expect tab.has_text(css(".tip"), "Queue the next pilot")
-  tab.click("How to play")
-  expect tab.has_text(css(".rules"), "They fly up to 5 stops in order")
-  expect tab.has_text(css(".rules"), "Undo takes back the last stop or field")
-}
-
-test "no day's tip hides a field or a turning point, or their names" {
-  set_time_limit(120s)
-  tab = open_game()
-  for briefing in briefings {
-    tab.click("Days")
-    tab.click(briefing.title)
-    turns = briefing.entries.flat_map(entry => entry.points).map(point => point.at)
-    for (width, height) in [(1920, 1080), (1366, 700), (1280, 570), (1000, 700), (390, 800)] {
-      tab.resize(width, height)
-      (map, tip) = (tab.bounding_box(air), tab.bounding_box(css(".tip")))
-      km = map.width / 90.0
-      for at in vale.fields.map(field => field.at) + turns {
-        (x, y) = (map.x + F64(at.x) / 1000.0 * km, map.y + F64(at.y) / 1000.0 * km)
-        expect x + 4.0 * km < tip.x or y + 2.5 * km < tip.y or y - km > tip.y + tip.height
-      }
-    }
-  }
 }
 
 test "the rules explain Hurry, and list its key" {
