@@ -56,9 +56,10 @@ pub fn Pilot.advance(edit self, tick: Int) -> List<News> {
     :gliding(_, _) | :circling => news = @fly_route(tick)
   }
 
-  news.append(@round_turning_point(tick))
+  if @round_turning_point(tick) is some(call) { news.push(call) }
   @clear_route_for_landing()
-  news + @landing_calls(was_soaring)
+  if @landing_call(was_soaring) is some(call) { news.push(call) }
+  news
 }
 
 fn Pilot.fly_route(edit self, tick: Int) -> List<News> {
@@ -78,9 +79,13 @@ fn Pilot.fly_route(edit self, tick: Int) -> List<News> {
 
   claim @route.stops() == survivors((old @route.stops())[stops_ended(old self, tick)..], tick)
 
-  done = @stops_done(tick)
-  news = calls_on_leaving(done, tick)
-  @route.drop_first_stops(done.size)
+  var news = List<News>()
+  if @route.first_stop() is some(first) and @is_done_with(first, tick) {
+    done = @stops_done(tick)
+    news = calls_on_leaving(done, tick)
+    @route.drop_first_stops(done.size)
+  }
+
   @route.strike_off_dead_clouds(tick)
   @soar(tick)
   news
@@ -120,11 +125,8 @@ fn Pilot.goal(self) -> Point {
 
 // The field to land at, once there's nowhere else to go first.
 fn Pilot.destination(self) -> Field? {
-  if @route.field() is none and @task.next() is none {
-    @flight.world.home()
-  } else {
-    @route.field()
-  }
+  if @route.field() is some(field) { return field }
+  if @task.next() is none { @flight.world.home() } else { none }
 }
 
 fn Pilot.is_in(self, thermal: Thermal, tick: Int) -> Bool {
@@ -140,8 +142,6 @@ fn Pilot.lift_in(self, thermal: Thermal) -> Int {
 fn Pilot.stops_done(self, tick: Int) -> List<Stop> {
   claim if @flight.is_soaring() { result == @route.stops()[..stops_ended(self, tick)] }
 
-  // On most ticks there are none, so the list isn't worth making.
-  if not (@route.first_stop() is some(first) and @is_done_with(first, tick)) { return [] }
   var stops = @route.stops()
   stops.truncate(stops.find_where(stop => not @is_done_with(stop, tick)) else stops.size)
   stops
@@ -172,16 +172,16 @@ fn calls_on_leaving(stops: [Stop], tick: Int) -> List<News> {
 }
 
 // Rounds the next turning point if the glider is now in its zone, and strikes it off the route.
-fn Pilot.round_turning_point(edit self, tick: Int) -> List<News> {
+fn Pilot.round_turning_point(edit self, tick: Int) -> News? {
   claim identical(@flight, old @flight) and has_counted_turn(old self, self, tick)
   claim @route.stops() == unrounded(old @route.stops(), old @task, @task)
   claim @route.field() == old @route.field()
 
   done = @task.rounded.size
   @task.pass_over(@flight.fix.at, tick)
-  if @task.rounded.size == done { return [] }
+  if @task.rounded.size == done { return none }
   @route.strike_off_turn(@task.points[done])
-  [:rounded(@task.points[done].name)]
+  :rounded(@task.points[done].name)
 }
 
 // A landing clears the stops as it begins, and the field once it's over.
@@ -195,13 +195,13 @@ fn Pilot.clear_route_for_landing(edit self) {
   if @flight.phase is :parked(_) { @route = Route() }
 }
 
-fn Pilot.landing_calls(self, was_soaring: Bool) -> List<News> {
+fn Pilot.landing_call(self, was_soaring: Bool) -> News? {
   match @flight.phase {
     :landing(landing) if was_soaring => {
       field = landing.approach.field
-      [if landing.is_diversion { :diverting(field) } else { :final_glide(field) }]
+      if landing.is_diversion { :diverting(field) } else { :final_glide(field) }
     }
-    :parked(field) => [:landed(field)]
-    else => []
+    :parked(field) => :landed(field)
+    else => none
   }
 }
