@@ -161,8 +161,6 @@ pub fn Route.strike_off_dead_clouds(edit self, tick: Int) {
   proof {
     reads_in_parts(front, later)
     reads_in_parts(front, alive)
-    prove front + later == @entries
-    prove stops_in(front).size == 1
     prove @stops()[..1] == stops_in(front) and @stops()[1..] == stops_in(later)
   }
 

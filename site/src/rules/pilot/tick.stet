@@ -87,6 +87,12 @@ fn Pilot.fly_route(edit self, tick: Int) -> List<News> {
   }
 
   @route.strike_off_dead_clouds(tick)
+
+  // The stop that was due is now the first, which is the only one that `soar` looks at.
+  prove @route.first_stop() == old @stop_due(tick)
+
+  // It isn't done, so if it's a cloud, it's still rising.
+  prove if @route.first_stop() is some(stop) { not is_done(stop, @flight.fix, @task.next(), tick) }
   @soar(tick)
   news
 }
@@ -95,6 +101,12 @@ fn Pilot.soar(edit self, tick: Int) {
   proved require @flight.is_soaring()
   claim @flight.phase is not :towed and identical(@route, old @route)
   claim lands_with_reason(old self, @flight)
+  claim if @flight.fix.height > old @flight.fix.height {
+    @route.first_stop() is some(:cloud(thermal))
+      and (old self).is_in(thermal, tick)
+      and @flight.fix.height <= thermal.top
+  }
+
   claim keeps_hurry(old @flight, @flight)
   claim has_soared(old self, @route.first_stop(), @flight, tick)
   claim if @route.first_stop() is some(stop) {
